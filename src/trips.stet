@@ -1,0 +1,32 @@
+// Planning a trip, and listing one's own.
+import calls
+import tzdata
+import server/backend { Tx, User }
+import server/private_rows { Private }
+import ./access
+import ./state { State }
+import ./trip { Plan, Trip }
+
+pub data TripCard { key id: Text, plan: Plan }
+
+// The soonest trip comes first.
+export query mine(user: User, db: State) -> List<TripCard> {
+  var cards = List<TripCard>()
+  for id in db.trips.all_with_key(it => it.person, user.id).keys() {
+    trip = access.own_trip(db, user, id) else continue
+    cards.push(TripCard { id, plan: trip.plan })
+  }
+
+  cards.sorted_by(card => card.plan.starts)
+}
+
+export query time_zones(_user: User) -> List<Text> { tzdata.names() }
+
+// Returns the new trip's id.
+export mutation create(user: User, edit db: State, edit tx: Tx, plan: Plan, zone: Text) -> Text {
+  if tzdata.load(zone) is none { fail calls.invalid("Choose a time zone.", field: "zone") }
+
+  id = tx.new_id()
+  db.trips.insert(id, Private(id, Trip { plan, zone, organizer: user.id }))
+  id
+}
