@@ -25,8 +25,8 @@ test "an outsider can't tell what a trip is" with scenarios {
     _ = worlds.secretly_either(
       owner: ann,
       outsiders: [bo, anonymous()],
-      () => ann.post_call(Server.trips.create(ski_week, "UTC")),
-      () => ann.post_call(Server.trips.create(Plan { ..ski_week, name: "Hen party" }, "UTC")),
+      () => ann.post_call(Server.trips.create(ski_week, "UTC", :usd)),
+      () => ann.post_call(Server.trips.create(Plan { ..ski_week, name: "Hen party" }, "UTC", :usd)),
     )
     for outsider in [bo, anonymous()] {
       _ = outsider.post_call(Server.reset.set_password("a-guess", "a-password"))

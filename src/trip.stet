@@ -1,13 +1,29 @@
 // A trip as it's saved.
 import time
 import tzdata
-
-// A form shows the message that follows each `where`.
-pub type Title = Text
-  where not it.is_blank() and it.char_count() <= 80, "Enter a name of up to 80 characters."
+import ./cost { Day, Title }
+import ./sheet { Sheet }
 
 pub type Destination = Text where it.char_count() <= 80, "Keep this to 80 characters."
-pub type Day = time.Date where 2000 <= it.year <= 2999, "Check the year."
+
+// Each of these is counted in hundredths.
+pub table Currency | code: Str | label: Str {
+  usd              | "USD"     | "US dollar"
+  eur              | "EUR"     | "Euro"
+  gbp              | "GBP"     | "British pound"
+  aud              | "AUD"     | "Australian dollar"
+  brl              | "BRL"     | "Brazilian real"
+  cad              | "CAD"     | "Canadian dollar"
+  dkk              | "DKK"     | "Danish krone"
+  inr              | "INR"     | "Indian rupee"
+  mxn              | "MXN"     | "Mexican peso"
+  nzd              | "NZD"     | "New Zealand dollar"
+  nok              | "NOK"     | "Norwegian krone"
+  pln              | "PLN"     | "Polish złoty"
+  zar              | "ZAR"     | "South African rand"
+  sek              | "SEK"     | "Swedish krona"
+  chf              | "CHF"     | "Swiss franc"
+}
 
 // What the organizer says about a trip.
 pub data Plan { name: Title, destination: Destination, starts: Day, ends: Day }
@@ -16,7 +32,9 @@ pub data Plan { name: Title, destination: Destination, starts: Day, ends: Day }
 pub data Trip {
   plan: Plan,
   zone: Text,  // The time zone in which each of the trip's days ends.
+  currency: Currency,
   organizer: Text,
+  sheet: Sheet,
 }
 
 pub fn Trip.day_at(self, moment: Moment) -> time.Date {

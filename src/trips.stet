@@ -4,8 +4,9 @@ import tzdata
 import server/backend { Tx, User }
 import server/private_rows { Private }
 import ./access
+import ./sheet { Place, Sheet }
 import ./state { State }
-import ./trip { Plan, Trip }
+import ./trip { Currency, Plan, Trip }
 
 pub data TripCard { key id: Text, plan: Plan }
 
@@ -23,10 +24,18 @@ export query mine(user: User, db: State) -> List<TripCard> {
 export query time_zones(_user: User) -> List<Text> { tzdata.names() }
 
 // Returns the new trip's id.
-export mutation create(user: User, edit db: State, edit tx: Tx, plan: Plan, zone: Text) -> Text {
+export mutation create(
+  user: User,
+  edit db: State,
+  edit tx: Tx,
+  plan: Plan,
+  zone: Text,
+  currency: Currency,
+) -> Text {
   if tzdata.load(zone) is none { fail calls.invalid("Choose a time zone.", field: "zone") }
 
   id = tx.new_id()
-  db.trips.insert(id, Private(id, Trip { plan, zone, organizer: user.id }))
+  sheet = Sheet { places: [Place { person: user.id }] }
+  db.trips.insert(id, Private(id, Trip { plan, zone, currency, organizer: user.id, sheet }))
   id
 }

@@ -1,13 +1,10 @@
 import test_tabs { css }
-import time
 import server/scenarios
 import ./account { joined }
 import ./main { play }
-import ./trip { Day }
+import ./sheet { march }
 
 // A scene starts on March 1, 2027, at 09:00 UTC.
-pub fn march(day: Int) -> Day { time.Date { year: 2027, month: 3, day } }
-
 pub const ski_week = Plan {
   name: "Ski week",
   destination: "Chamonix",
@@ -18,7 +15,7 @@ pub const ski_week = Plan {
 test "a trip is listed for its organizer, and for nobody else" with scenarios, test_tabs {
   play(() => {
     (ann, bo) = (joined("ann"), joined("bo"))
-    _ = ann.send(Server.trips.create(ski_week, "Europe/Paris"))
+    _ = ann.send(Server.trips.create(ski_week, "Europe/Paris", :usd))
     expect ann.open_tab("/").texts(css("li")) == ["Ski week"]
     expect bo.send(Server.trips.mine()).is_empty()
   })
@@ -26,7 +23,7 @@ test "a trip is listed for its organizer, and for nobody else" with scenarios, t
 
 test "a trip needs a real time zone" with scenarios {
   play(() => {
-    expect joined("ann").send(Server.trips.create(ski_week, "Mars/Olympus")) fails e
+    expect joined("ann").send(Server.trips.create(ski_week, "Mars/Olympus", :usd)) fails e
       and e.message == "Choose a time zone."
   })
 }

@@ -1,0 +1,73 @@
+// A trip's cost sheet: who holds a place, and what each of them owes.
+import time
+import ./cost { Cents, Cost }
+
+// `cost_ids` are the costs that were locked in on that day. They're listed, and not found by their
+// dates, so that a cost which is entered later can't be pinned on someone who has gone. `turn`
+// orders the people who are waiting, since several may leave on one day.
+pub data Departure { day: time.Date, turn: Int, cost_ids: List<Text> }
+
+// Someone who has left keeps their place until a newcomer takes it. That's why a departure can't
+// move even a leftover cent to someone else.
+pub data Place { person: Text, departure: Departure? = none }
+
+pub data Sheet { places: List<Place>, costs: List<Cost> = [] }
+
+pub fn Place.pays(self, cost: Cost) -> Bool {
+  match @departure {
+    none => true
+    some(departure) => departure.cost_ids.has(cost.id)
+  }
+}
+
+fn Sheet.position(self, person: Str) -> Size? {
+  @places.find_where(place => place.person == person)
+}
+
+pub fn Sheet.has_place(self, person: Str) -> Bool { @position(person) is not none }
+
+pub fn Sheet.payer_count(self, cost: Cost) -> Size { @places.count(place => place.pays(cost)) }
+
+fn Sheet.share_at(self, at: Size, cost: Cost) -> Cents {
+  require at < @places.size
+
+  if not @places[at].pays(cost) { return 0 }
+  cost.portion(@payer_count(cost), rank: @places[..at].count(place => place.pays(cost)))
+}
+
+pub fn Sheet.share(self, person: Str, cost: Cost) -> Cents {
+  at = @position(person) else return 0
+  @share_at(at, cost)
+}
+
+pub fn Sheet.owed_by(self, person: Str) -> Cents { @costs.sum(cost => @share(person, cost)) }
+
+pub fn Sheet.has_one_place_each(self) -> Bool {
+  every i, place in @places {
+    every j in 0..i { @places[j].person != place.person }
+  }
+}
+
+// No cent is lost or charged twice.
+pub proof fn shares_add_up(sheet: Sheet, cost: Cost) {
+  require sheet.has_one_place_each() and sheet.payer_count(cost) > 0
+  claim sheet.places.sum(place => sheet.share(place.person, cost))
+    == cost.total(sheet.payer_count(cost))
+
+  first_shares_add_up(sheet, cost, sheet.places.size)
+}
+
+proof fn first_shares_add_up(sheet: Sheet, cost: Cost, size: Size) {
+  require sheet.has_one_place_each() and sheet.payer_count(cost) > 0 and size <= sheet.places.size
+
+  spec amount = cost.booking.amount.units
+  spec count = sheet.payer_count(cost)
+  spec paying = sheet.places[..size].count(place => place.pays(cost))
+  claim sheet.places[..size].sum(place => sheet.share(place.person, cost))
+    == match cost.booking.pricing {
+      :group => amount / count * paying + min(paying, amount % count)
+      :per_person => amount * paying
+    }
+
+  if size > 0 { first_shares_add_up(sheet, cost, size - 1) }
+}
