@@ -1,4 +1,8 @@
 // A trip's cost sheet: who holds a place, and what each of them owes.
+part sheet_joining
+part sheet_leaving
+part sheet_proofs
+
 import time
 import ./cost { Cents, Cost }
 
@@ -12,6 +16,19 @@ pub data Departure { day: time.Date, turn: Int, cost_ids: List<Text> }
 pub data Place { person: Text, departure: Departure? = none }
 
 pub data Sheet { places: List<Place>, costs: List<Cost> = [] }
+  where has_one_place_each(places) and has_distinct_ids(costs)
+
+fn has_one_place_each(places: [Place]) -> Bool {
+  every i, place in places {
+    every j in 0..i { places[j].person != place.person }
+  }
+}
+
+fn has_distinct_ids(costs: [Cost]) -> Bool {
+  every i, cost in costs {
+    every j in 0..i { costs[j].id != cost.id }
+  }
+}
 
 pub fn Place.pays(self, cost: Cost) -> Bool {
   match @departure {
@@ -20,11 +37,19 @@ pub fn Place.pays(self, cost: Cost) -> Bool {
   }
 }
 
+fn Place.turn(self) -> Int { @departure?.turn else 0 }
+
 fn Sheet.position(self, person: Str) -> Size? {
   @places.find_where(place => place.person == person)
 }
 
 pub fn Sheet.has_place(self, person: Str) -> Bool { @position(person) is not none }
+
+pub fn Sheet.place_of(self, person: Str) -> read Place? { @places[try @position(person)] }
+
+pub fn Sheet.is_going(self, person: Str) -> Bool {
+  @place_of(person) is some(place) and place.departure is none
+}
 
 pub fn Sheet.payer_count(self, cost: Cost) -> Size { @places.count(place => place.pays(cost)) }
 
@@ -41,33 +66,3 @@ pub fn Sheet.share(self, person: Str, cost: Cost) -> Cents {
 }
 
 pub fn Sheet.owed_by(self, person: Str) -> Cents { @costs.sum(cost => @share(person, cost)) }
-
-pub fn Sheet.has_one_place_each(self) -> Bool {
-  every i, place in @places {
-    every j in 0..i { @places[j].person != place.person }
-  }
-}
-
-// No cent is lost or charged twice.
-pub proof fn shares_add_up(sheet: Sheet, cost: Cost) {
-  require sheet.has_one_place_each() and sheet.payer_count(cost) > 0
-  claim sheet.places.sum(place => sheet.share(place.person, cost))
-    == cost.total(sheet.payer_count(cost))
-
-  first_shares_add_up(sheet, cost, sheet.places.size)
-}
-
-proof fn first_shares_add_up(sheet: Sheet, cost: Cost, size: Size) {
-  require sheet.has_one_place_each() and sheet.payer_count(cost) > 0 and size <= sheet.places.size
-
-  spec amount = cost.booking.amount.units
-  spec count = sheet.payer_count(cost)
-  spec paying = sheet.places[..size].count(place => place.pays(cost))
-  claim sheet.places[..size].sum(place => sheet.share(place.person, cost))
-    == match cost.booking.pricing {
-      :group => amount / count * paying + min(paying, amount % count)
-      :per_person => amount * paying
-    }
-
-  if size > 0 { first_shares_add_up(sheet, cost, size - 1) }
-}

@@ -1,0 +1,100 @@
+// Facts about shares. None of this runs.
+part of sheet
+
+// No cent is lost or charged twice.
+pub proof fn shares_add_up(sheet: Sheet, cost: Cost) {
+  require sheet.payer_count(cost) > 0
+  claim sheet.places.sum(place => sheet.share(place.person, cost))
+    == cost.total(sheet.payer_count(cost))
+
+  first_shares_add_up(sheet, cost, sheet.places.size)
+}
+
+proof fn first_shares_add_up(sheet: Sheet, cost: Cost, size: Size) {
+  require sheet.payer_count(cost) > 0 and size <= sheet.places.size
+
+  spec amount = cost.booking.amount.units
+  spec count = sheet.payer_count(cost)
+  spec paying = sheet.places[..size].count(place => place.pays(cost))
+  claim sheet.places[..size].sum(place => sheet.share(place.person, cost))
+    == match cost.booking.pricing {
+      :group => amount / count * paying + min(paying, amount % count)
+      :per_person => amount * paying
+    }
+
+  if size > 0 { first_shares_add_up(sheet, cost, size - 1) }
+}
+
+spec fn has_same_shares(before: Sheet, after: Sheet, cost: Cost) -> Bool {
+  every person: Text { after.share(person, cost) == before.share(person, cost) }
+}
+
+// A cost's shares depend only on which places pay for it.
+proof fn same_payers_same_shares(before: Sheet, after: Sheet, cost: Cost) {
+  require before.places.size == after.places.size
+  require every i, place in before.places {
+    after.places[i].person == place.person and after.places[i].pays(cost) == place.pays(cost)
+  }
+
+  claim has_same_shares(before, after, cost)
+
+  prove every person: Text { after.share(person, cost) == before.share(person, cost) } by {
+    prove after.position(person) == before.position(person)
+    if before.position(person) is some(at) {
+      more_payers_smaller_share(before, after, cost, at)
+      more_payers_smaller_share(after, before, cost, at)
+    }
+  }
+}
+
+spec fn raises_no_other_share(before: Sheet, after: Sheet, cost: Cost, person: Str) -> Bool {
+  every other: Text {
+    other == person or after.share(other, cost) <= before.share(other, cost)
+  }
+}
+
+proof fn arrival_raises_no_share(before: Sheet, after: Sheet, cost: Cost, person: Str) {
+  require before.places.size <= after.places.size
+  require every i, place in after.places {
+    if place.person == person {
+      place.departure is none
+    } else {
+      i < before.places.size and identical(place, before.places[i])
+    }
+  }
+
+  claim raises_no_other_share(before, after, cost, person)
+
+  prove every other: Text {
+    other == person or after.share(other, cost) <= before.share(other, cost)
+  } by {
+    if other != person and after.position(other) is some(at) {
+      prove before.position(other) == at
+      more_payers_smaller_share(before, after, cost, at)
+    }
+  }
+}
+
+spec fn keeps_payers(before: Sheet, after: Sheet, cost: Cost) -> Bool {
+  before.places.size <= after.places.size and every i, place in before.places {
+    if place.pays(cost) { after.places[i].pays(cost) }
+  }
+}
+
+// When other places start paying, a share can't go up, even by gaining a leftover cent.
+proof fn more_payers_smaller_share(before: Sheet, after: Sheet, cost: Cost, at: Size) {
+  require keeps_payers(before, after, cost) and at < before.places.size
+  require after.places[at].pays(cost) == before.places[at].pays(cost)
+  claim after.share_at(at, cost) <= before.share_at(at, cost)
+
+  no_fewer_payers(before, after, cost, at)
+  no_fewer_payers(before, after, cost, before.places.size)
+}
+
+proof fn no_fewer_payers(before: Sheet, after: Sheet, cost: Cost, size: Size) {
+  require keeps_payers(before, after, cost) and size <= before.places.size
+  claim before.places[..size].count(place => place.pays(cost))
+    <= after.places[..size].count(place => place.pays(cost))
+
+  if size > 0 { no_fewer_payers(before, after, cost, size - 1) }
+}
