@@ -1,6 +1,6 @@
-import test_tabs { css }
+import test_tabs { css, open_tab }
 import server/scenarios
-import ./account { joined }
+import ./account { join_by_form, joined }
 import ./main { play }
 import ./sheet { march }
 
@@ -12,12 +12,25 @@ pub const ski_week = Plan {
   ends: march(27),
 }
 
-test "a trip is listed for its organizer, and for nobody else" with scenarios, test_tabs {
+test "someone plans a trip, which is listed for them and for nobody else"
+    with scenarios, test_tabs {
   play(() => {
-    (ann, bo) = (joined("ann"), joined("bo"))
-    _ = ann.send(Server.trips.create(ski_week, "Europe/Paris", :usd))
-    expect ann.open_tab("/").texts(css("li")) == ["Ski week"]
-    expect bo.send(Server.trips.mine()).is_empty()
+    tab = open_tab("/")
+    join_by_form(tab, "ann")
+    expect tab.is_visible("No trips yet")
+    tab.click("Plan a trip")
+    tab.type("Name", "Ski week")
+    tab.type("First day", "2027-03-20")
+    tab.type("Last day", "2027-03-19")
+    tab.type("Time zone", "Europe/Paris")
+    tab.click("Create trip")
+    expect tab.is_visible("A trip can't end before it starts.")
+    tab.type("Last day", "2027-03-27")
+    tab.click("Create trip")
+    tab.visit("/")
+    expect tab.texts(css(".trip-card h2")) == ["Ski week"]
+    expect tab.is_visible("Mar 20 – Mar 27, 2027")
+    expect joined("bo").send(Server.trips.mine()).is_empty()
   })
 }
 

@@ -1,15 +1,39 @@
 // The first screen lists the user's trips.
-import ../../src/trips
-import ./layout { Layout }
+import icons { Icon }
+import ../../src/trips { TripCard }
+import ./layout { Shell }
+import ./plan { WhereAndWhen }
+import ./welcome { HouseRules }
 
-view Home() at "/" in Layout {
+view Home() at "/" in Shell {
   live cards = await Server.trips.mine()
 
-  <header>
-    <h1>"Your trips"</h1>
-    <button on.click={Server.sign_out("/")}>"Sign out"</button>
-  </header>
-  <ul class="list">
-    for card in @cards { <li>{card.plan.name}</li> }
-  </ul>
+  <title>"Your trips"</title>
+  <main class="flow">
+    <header>
+      <h1>"Your trips"</h1>
+      <a class="button primary" href="/new"><Icon name={icons.plus}/>"Plan a trip"</a>
+    </header>
+    if @cards.is_empty() {
+      <div class="empty">
+        <Icon name={icons.luggage}/>
+        <h2>"No trips yet"</h2>
+        <p>"Plan one, or open the invitation link that a friend sent you."</p>
+      </div>
+    } else {
+      <div class="trip-cards">
+        for card in @cards { <Card card={card}/> }
+      </div>
+    }
+    <section><h2>"How it works"</h2><HouseRules/></section>
+  </main>
+}
+
+view Card(card: TripCard) {
+  <div class="trip-card">
+    <div class="scenery">
+      <h2>{card.plan.name}</h2>
+      <WhereAndWhen plan={card.plan}/>
+    </div>
+  </div>
 }

@@ -1,0 +1,28 @@
+// A trip's name, place and dates, to read and to edit.
+import editing { Draft }
+import icons { Icon }
+import locale
+import ../../src/trip { Plan }
+import ./layout { Field }
+
+pub view WhereAndWhen(plan: Plan) {
+  <p class="where-and-when">
+    if not plan.destination.is_blank() {
+      <span><Icon name={icons.map_pin}/>{plan.destination}</span>
+    }
+    <span>
+      <Icon name={icons.calendar}/>
+      if plan.starts != plan.ends { "{locale.date(plan.starts, :month_and_day)} – " }
+      {locale.date(plan.ends)}
+    </span>
+  </p>
+}
+
+pub view PlanFields(edit plan: Draft<Plan>) {
+  <Field label="Name" value={edit @plan.name} placeholder="Ski week" required/>
+  <Field label="Where to" value={edit @plan.destination} placeholder="Chamonix, France"/>
+  <div class="pair">
+    <Field label="First day" type="date" value={edit @plan.starts} required/>
+    <Field label="Last day" type="date" value={edit @plan.ends} required/>
+  </div>
+}
