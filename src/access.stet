@@ -1,15 +1,46 @@
 // Who may see and do what. Queries and mutations get their trips from these functions, and don't
 // test the user themselves.
-import server/backend { User }
+import calls
 import server/private_rows
 import ./state { State }
-import ./trip { Trip }
+import ./trip { Role, Trip }
 
-// Returns none unless the user is on this trip.
-pub fn own_trip(db: State, user: User, id: Str) -> Trip? {
-  claim if result is some(found) { found.organizer == user.id }
+pub type Action = see | manage | leave
 
+// Says why someone may not do this. The first row that matches wins.
+table refusal(role: Role, action: Action) -> Str? {
+  :former    | _       => "You've left this trip, and you owe none of its costs."
+  _          | :see    => none
+  :organizer | :manage => none
+  _          | :manage => "Only the organizer can do that."
+  :traveler  | :leave  => none
+  :organizer | :leave  => "Make someone else the organizer before you leave."
+  :waiting   | :leave  => "You've already left this trip."
+}
+
+pub fn may(trip: Trip, user_id: Str, action: Action) -> Bool {
+  refusal(trip.role_of(user_id), action) is none
+}
+
+// Returns the trip if the user may do `action` to it.
+pub fn trip(db: State, user_id: Str, id: Str, action: Action) -> Trip {
+  claim if succeeds { result.sheet.has_place(user_id) }
+  claim if succeeds and action is :manage { result.organizer == user_id }
+
+  found = joined_trip(db, user_id, id)
+  if refusal(found.role_of(user_id), action) is some(reason) { fail calls.forbidden(reason) }
+  found
+}
+
+// This lets in people who have left too, so it's only for their list of trips.
+pub fn joined_trip(db: State, user_id: Str, id: Str) -> Trip {
+  claim if succeeds { result.people.has(user_id) }
+
+  if open(db, id) is some(found) and found.people.has(user_id) { return found }
+  fail calls.not_found("That isn't one of your trips.")
+}
+
+fn open(db: State, id: Str) -> Trip? {
   stored = try db.trips.get(id)
-  trip = try stored.read(private_rows.read_as(id))
-  if trip.organizer == user.id { trip } else { none }
+  stored.read(private_rows.read_as(id))
 }

@@ -3,9 +3,10 @@ import server/backend
 import server/http
 import ./account
 import ./account_mail
-import ./trips
+import ./costs
 import ./reset
 import ./state { database }
+import ./trips
 
 // To keep one user from filling the server, add `calls_per_tenant` (`stet doc OVERLOAD`).
 pub fn config() -> http.Config {
@@ -17,8 +18,9 @@ pub fn config() -> http.Config {
 // A file's add_routes serves its queries and mutations.
 pub fn add(edit router: backend.Router) {
   account.add_routes(edit router)
-  trips.add_routes(edit router)
+  costs.add_routes(edit router)
   reset.add_routes(edit router)
+  trips.add_routes(edit router)
   backend.add_sign_out(edit router, database)
   router.background(() => account_mail.send_codes(database))
   router.background(() => account_mail.send_links(database))

@@ -20,13 +20,13 @@ pub data Sheet { places: List<Place>, costs: List<Cost> = [] }
 
 fn has_one_place_each(places: [Place]) -> Bool {
   every i, place in places {
-    every j in 0..i { places[j].person != place.person }
+    every j, other in places { i == j or place.person != other.person }
   }
 }
 
 fn has_distinct_ids(costs: [Cost]) -> Bool {
   every i, cost in costs {
-    every j in 0..i { costs[j].id != cost.id }
+    every j, other in costs { i == j or cost.id != other.id }
   }
 }
 
@@ -66,3 +66,19 @@ pub fn Sheet.share(self, person: Str, cost: Cost) -> Cents {
 }
 
 pub fn Sheet.owed_by(self, person: Str) -> Cents { @costs.sum(cost => @share(person, cost)) }
+
+pub fn Sheet.costs_by_last_day(self) -> List<Cost> {
+  @costs.sorted_by(cost => cost.booking.last_day)
+}
+
+// Anyone who was held to this cost alone leaves the line, so that no newcomer is spent on them.
+pub fn Sheet.remove_cost(edit self, cost_id: Str) {
+  claim identical(@costs, (old @costs).filter(cost => cost.id != cost_id))
+
+  @costs.retain(cost => cost.id != cost_id)
+  for edit place in @places {
+    if edit place.departure is some(departure) { departure.cost_ids.retain(id => id != cost_id) }
+  }
+
+  @places.retain(place => place.departure?.cost_ids.is_empty() != true)
+}

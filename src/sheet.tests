@@ -102,3 +102,11 @@ test "someone who comes back releases nobody, and loses their turn" {
   sheet.leave("bo", march(6))
   expect sheet.line() == ["cy", "bo"]
 }
+
+test "removing a cost frees just the people who were held to nothing else" {
+  var sheet = three_friends()
+  sheet.leave("bo", march(6))
+  sheet.leave("cy", march(11))
+  sheet.remove_cost("Chalet")
+  expect debts(sheet) == "ann 15000, cy 15000" and sheet.line() == ["cy"]
+}

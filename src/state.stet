@@ -5,6 +5,7 @@ import server/private_rows { Private }
 import server/saved_state
 import server/store
 import ./trip { Trip }
+import ./trip_rules { Change }
 
 // A form shows the message that follows each `where`.
 pub type UserName = Text
@@ -14,8 +15,8 @@ pub data TripIndexes { person: store.Index<Text> }
 
 pub TripIndexes is store.Indexes<Text, Private<Trip>> {
   fn add_keys(edit self, _id: Text, stored: Private<Trip>) {
-    organizer = copy stored.read_for_index(@person).organizer
-    @person.add(organizer)
+    people = copy stored.read_for_index(@person).people
+    for person in people { @person.add(person) }
   }
 }
 
@@ -29,6 +30,9 @@ pub type State {
 
 pub State is store.Tables
 
+pub fn State.add(edit self, id: Str, take trip: Trip) { @trips.insert(id, Private(id, trip)) }
+pub fn State.save(edit self, id: Str, take trip: Trip) { @trips.put(id, Private(id, trip)) }
+
 pub const database = saved_state.Database<State>.new()
 
 // Users sign in with an email address that they've shown is theirs. Their session is in a cookie.
@@ -41,12 +45,39 @@ pub State is saved_state.Stored {
   keeps_jobs = true
 
   // This runs after every change, whichever mutation, job or sign-up made it. If a rule is broken,
-  // nothing is saved. To add a rule, copy one of these, and test it in state.tests.
+  // nothing is saved. Those that say `keeps_rule` are also proved never to be broken.
   fn rules(before: State, after: State, edit tx: saved_state.Tx) {
     // A new table won't compile until it's listed here. Give it a rule, or write `name: _`.
     State { names, trips: _ } = after
 
     only_own_name = names.all_changes(before.names, (member_id, _, _) => member_id == tx.user_id)
     tx.guard_rule("nobody can set someone else's name", only_own_name)
+
+    by_organizer = all_trip_changes(before, after, tx, it => it.respects_organizer())
+    kept_by_organizer =
+      tx.keeps_rule("only the organizer changes a trip or its costs", by_organizer)
+    proved require kept_by_organizer
+
+    same_units = all_trip_changes(before, after, tx, it => it.keeps_zone_and_currency())
+    kept_same_units = tx.keeps_rule("a trip's time zone and currency never change", same_units)
+    proved require kept_same_units
+
+    locks_hold = all_trip_changes(before, after, tx, it => it.keeps_locked_costs())
+    tx.guard_rule("a cost that's locked in isn't raised or moved", locks_hold)
   }
+}
+
+// Tests each trip that was edited.
+fn all_trip_changes(
+  before: State,
+  after: State,
+  tx: saved_state.Tx,
+  holds: fn(Change) -> Bool,
+) -> Bool {
+  after.trips.all_changes(before.trips, (id, old_row, new_row) => {
+    reader = private_rows.read_as(id)
+    was = (old_row else return true).read(reader) else return false
+    trip = (new_row else return true).read(reader) else return false
+    holds(Change { before: was, after: trip, actor: tx.user_id, today: was.day_at(tx.now) })
+  })
 }

@@ -1,16 +1,56 @@
 // These tests break each rule in `State.rules` on purpose. The mutations never do, so nothing else
-// would notice if a rule were weakened or removed. The same works for a rule that you add.
+// would notice if a rule were weakened or removed.
+import ./sheet { booked, march, sheet_of }
+import ./trips { ski_week }
 
-// Returns whether the rules let `user_id` make this edit to an empty State.
-fn is_allowed(user_id: Str, make_edit: fn(edit State)) -> Bool {
-  before = State {}
-  var after = copy before, tx = saved_state.fake_tx(user_id, Moment.epoch())
+// It's March 8, so the chalet is locked in and the van isn't. Bo has left, and then Cy.
+fn sample_trip() -> Trip {
+  var sheet =
+    sheet_of(["ann", "cy", "bo", "di"], [booked("Chalet", 900.02, 5), booked("Van", 300, 10)])
+  for person in ["bo", "cy"] { sheet.leave(person, march(6)) }
+  people = sheet.places.map(place => place.person)
+  Trip { plan: ski_week, zone: "UTC", currency: :usd, organizer: "ann", people, sheet }
+}
+
+// Returns the name of the first rule that this edit breaks, or "" if it breaks none.
+fn broken_by(user_id: Str, make_edit: fn(edit State)) -> Text {
+  var before = State {}
+  before.save("ski", sample_trip())
+  var after = copy before, tx = saved_state.fake_tx(user_id, march(8).start_of_day())
   make_edit(edit after)
   saved_state.run_rules(before, after, edit tx)
-  tx.broken_rule is none  // It's an Error, whose text() is the rule's message, or else its name.
+  if tx.broken_rule is some(rule) { "{rule.text()}" } else { "" }
+}
+
+fn broken_in_trip(user_id: Str, make_edit: fn(edit Trip)) -> Text {
+  var trip = sample_trip()
+  make_edit(edit trip)
+  broken_by(user_id, db => db.save("ski", trip))
 }
 
 test "nobody can set someone else's name" {
-  expect is_allowed("ann", current => current.names.put("ann", "Ann"))
-  expect not is_allowed("bo", current => current.names.put("ann", "Ann"))
+  expect broken_by("ann", db => db.names.put("ann", "Ann")) == ""
+  expect broken_by("bo", db => db.names.put("ann", "Ann")) == "nobody can set someone else's name"
+}
+
+test "only the organizer changes a trip or its costs" {
+  (user, rule) = each(("ann", ""), ("di", "only the organizer changes a trip or its costs"))
+  expect broken_in_trip(user, trip => trip.plan.name = "Spa week") == rule
+  expect broken_in_trip(user, trip => trip.organizer = "di") == rule
+  expect broken_in_trip(user, trip => trip.sheet.costs[1].booking.amount = 400) == rule
+  expect broken_in_trip(user, trip => trip.sheet.remove_cost("Chalet")) == rule
+}
+
+test "a trip's time zone and currency never change" {
+  rule = "a trip's time zone and currency never change"
+  expect broken_in_trip("ann", trip => trip.zone = "Asia/Tokyo") == rule
+  expect broken_in_trip("ann", trip => trip.currency = :gbp) == rule
+}
+
+test "a cost that's locked in isn't raised or moved" {
+  rule = "a cost that's locked in isn't raised or moved"
+  expect broken_in_trip("ann", trip => trip.sheet.costs[0].booking.amount = 900.03) == rule
+  expect broken_in_trip("ann", trip => trip.sheet.costs[0].booking.pricing = :per_person) == rule
+  expect broken_in_trip("ann", trip => trip.sheet.costs[0].booking.last_day = march(9)) == rule
+  expect broken_in_trip("ann", trip => trip.sheet.costs[0].booking.amount = 800) == ""
 }

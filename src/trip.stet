@@ -34,7 +34,19 @@ pub data Trip {
   zone: Text,  // The time zone in which each of the trip's days ends.
   currency: Currency,
   organizer: Text,
+  people: List<Text>,  // Everyone who has ever joined, by user id.
   sheet: Sheet,
+}
+  // So every cost has at least one payer.
+  where sheet.is_going(organizer)
+
+// Someone who has left is `waiting` while they're held to a cost, and otherwise `former`.
+pub type Role = organizer | traveler | waiting | former
+
+pub fn Trip.role_of(self, person: Str) -> Role {
+  if not @sheet.has_place(person) { return :former }
+  if not @sheet.is_going(person) { return :waiting }
+  if person == @organizer { :organizer } else { :traveler }
 }
 
 pub fn Trip.day_at(self, moment: Moment) -> time.Date {

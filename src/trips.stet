@@ -2,7 +2,6 @@
 import calls
 import tzdata
 import server/backend { Tx, User }
-import server/private_rows { Private }
 import ./access
 import ./sheet { Place, Sheet }
 import ./state { State }
@@ -14,7 +13,7 @@ pub data TripCard { key id: Text, plan: Plan }
 export query mine(user: User, db: State) -> List<TripCard> {
   var cards = List<TripCard>()
   for id in db.trips.all_with_key(it => it.person, user.id).keys() {
-    trip = access.own_trip(db, user, id) else continue
+    trip = access.joined_trip(db, user.id, id)
     cards.push(TripCard { id, plan: trip.plan })
   }
 
@@ -25,7 +24,6 @@ export query time_zones(_user: User) -> List<Text> { tzdata.names() }
 
 // Returns the new trip's id.
 export mutation create(
-  user: User,
   edit db: State,
   edit tx: Tx,
   plan: Plan,
@@ -35,7 +33,8 @@ export mutation create(
   if tzdata.load(zone) is none { fail calls.invalid("Choose a time zone.", field: "zone") }
 
   id = tx.new_id()
-  sheet = Sheet { places: [Place { person: user.id }] }
-  db.trips.insert(id, Private(id, Trip { plan, zone, currency, organizer: user.id, sheet }))
+  organizer = copy tx.user_id
+  sheet = Sheet { places: [Place { person: organizer }] }
+  db.add(id, Trip { plan, zone, currency, organizer, people: [organizer], sheet })
   id
 }

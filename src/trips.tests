@@ -1,5 +1,5 @@
 import test_tabs { css, open_tab }
-import server/scenarios
+import server/scenarios { TestClient }
 import ./account { join_by_form, joined }
 import ./main { play }
 import ./sheet { march }
@@ -10,6 +10,10 @@ pub const ski_week = Plan {
   destination: "Chamonix",
   starts: march(20),
   ends: march(27),
+}
+
+pub fn planned_by(organizer: TestClient) -> Text {
+  organizer.send(Server.trips.create(ski_week, "UTC", :usd))
 }
 
 test "someone plans a trip, which is listed for them and for nobody else"

@@ -1,0 +1,84 @@
+// A trip's costs, which its organizer enters.
+import calls { Edit, Seen }
+import server/backend { Now, Tx, User }
+import ./access
+import ./cost { Booking, Cents, Cost }
+import ./state { State }
+import ./trip { Trip }
+
+const max_costs = 100
+
+pub data ListedCost { cost: Cost, is_locked: Bool, payer_count: Int, total: Cents, my_share: Cents }
+
+// They're in the order in which they lock.
+export query list(user: User, now: Now, db: State, id: Text) -> List<ListedCost> {
+  trip = access.trip(db, user.id, id, :see)
+  today = trip.day_at(now)
+  trip.sheet.costs_by_last_day().map(cost => {
+    payer_count = trip.sheet.payer_count(cost)
+    ListedCost {
+      cost,
+      is_locked: cost.is_locked(today),
+      payer_count,
+      total: cost.total(payer_count),
+      my_share: trip.sheet.share(user.id, cost),
+    }
+  })
+}
+
+export mutation add(edit db: State, edit tx: Tx, id: Text, booking: Booking) {
+  var trip = access.trip(db, tx.user_id, id, :manage)
+  if trip.sheet.costs.size >= max_costs {
+    fail calls.invalid("A trip can have up to {max_costs} costs.")
+  }
+
+  check_last_day(trip, booking)
+  trip.sheet.costs.push(Cost { id: tx.new_id(), booking })
+  db.save(id, trip)
+}
+
+export mutation change(
+  edit db: State,
+  edit tx: Tx,
+  id: Text,
+  cost_id: Text,
+  edited: Edit<Booking>,
+) -> Booking {
+  var trip = access.trip(db, tx.user_id, id, :manage)
+  at = position_of(trip, cost_id)
+  saved = copy trip.sheet.costs[at]
+  booking = edited.over(saved.booking)
+  if saved.is_locked(trip.day_at(tx.now)) { check_locked_change(saved.booking, booking) }
+  check_last_day(trip, booking)
+  trip.sheet.costs[at].booking = booking
+  db.save(id, trip)
+  booking
+}
+
+// A cost that's locked in can be removed too, since it may have been refunded or mistyped.
+export mutation remove(edit db: State, edit tx: Tx, id: Text, seen: Seen<Cost>) {
+  var trip = access.trip(db, tx.user_id, id, :manage)
+  saved = copy trip.sheet.costs[position_of(trip, seen.value.id)]
+  seen.check_unchanged(saved)
+  trip.sheet.remove_cost(saved.id)
+  db.save(id, trip)
+}
+
+fn position_of(trip: Trip, cost_id: Str) -> Size {
+  trip.sheet.costs.find_where(cost => cost.id == cost_id)
+    else fail calls.not_found("That cost has been removed.")
+}
+
+fn check_last_day(trip: Trip, booking: Booking) {
+  if booking.last_day > trip.plan.ends {
+    fail calls.invalid("The last day to cancel can't be after the trip ends.")
+  }
+}
+
+fn check_locked_change(saved: Booking, edited: Booking) {
+  if edited.amount > saved.amount
+      or edited.pricing != saved.pricing
+      or edited.last_day != saved.last_day {
+    fail calls.invalid("This cost is locked in, so you can only rename it or lower it.")
+  }
+}

@@ -1,0 +1,73 @@
+import server/scenarios { TestClient, wait }
+import ./account { joined }
+import ./main { play }
+import ./sheet { booked, march }
+import ./trips { planned_by }
+
+pub const chalet = booked("Chalet", 900, 2).booking
+pub const van = booked("Van", 300, 4).booking
+
+// Returns the id of a trip that has the chalet and the van.
+pub fn booked_by(organizer: TestClient) -> Text {
+  id = planned_by(organizer)
+  for booking in [van, chalet] { organizer.send(Server.costs.add(id, booking)) }
+  id
+}
+
+pub fn cost_named(member: TestClient, id: Str, title: Str) -> Cost {
+  listed = member.send(Server.costs.list(id))
+  (listed.first_where(it => it.cost.booking.title == title) else panic("it isn't listed")).cost
+}
+
+// Replaces the booking that has the same title.
+pub fn rebook(member: TestClient, id: Str, booking: Booking) {
+  saved = cost_named(member, id, booking.title)
+  _ = member.send(Server.costs.change(id, saved.id, Edit.of(saved.booking, booking)))
+}
+
+test "a cost can be raised through its last day, and after that only lowered" with scenarios {
+  play(() => {
+    ann = joined("ann")
+    id = booked_by(ann)
+    wait(24h)
+    rebook(ann, id, Booking { ..chalet, amount: 1000 })
+    wait(24h)
+    for booking in [
+      Booking { ..chalet, amount: 1000.01 },
+      Booking { ..chalet, last_day: march(9) },
+      Booking { ..chalet, pricing: :per_person },
+    ] {
+      expect rebook(ann, id, booking) fails e and e.message.contains("This cost is locked in")
+    }
+
+    rebook(ann, id, chalet)
+    expect ann.send(Server.costs.list(id)).map(it => it.total) == [900_00, 300_00]
+  })
+}
+
+test "a cost isn't changed or removed from a screen that's out of date" with scenarios {
+  play(() => {
+    ann = joined("ann")
+    id = booked_by(ann)
+    seen = cost_named(ann, id, "Van")
+    rebook(ann, id, Booking { ..van, amount: 350 })
+    late_edit = Server.costs.change(id, seen.id, Edit.of(van, Booking { ..van, amount: 10 }))
+    expect ann.send(late_edit) fails e and e.code == "changed_elsewhere"
+    expect ann.send(Server.costs.remove(id, Seen.of(seen))) fails e
+      and e.code == "changed_elsewhere"
+    ann.send(Server.costs.remove(id, Seen.of(cost_named(ann, id, "Van"))))
+    expect ann.send(late_edit) fails e and e.message == "That cost has been removed."
+  })
+}
+
+test "a last day after the trip is refused, and so is one cost too many" with scenarios {
+  play(() => {
+    ann = joined("ann")
+    id = booked_by(ann)
+    too_late = Booking { ..van, last_day: march(28) }
+    expect ann.send(Server.costs.add(id, too_late)) fails e and e.message.contains("after the trip")
+    expect rebook(ann, id, too_late) fails e and e.message.contains("after the trip")
+    for _ in 2..100 { ann.send(Server.costs.add(id, van)) }
+    expect ann.send(Server.costs.add(id, van)) fails e and e.message.contains("up to 100 costs")
+  })
+}
