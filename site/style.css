@@ -42,6 +42,17 @@ fieldset[name=code] { display: contents }
 .trip-card:hover { border-color: var(--primary) }
 .trip-card .scenery { align-content: start; padding: 1.25rem 1.25rem 3.25rem; background-size: auto 4.5rem, auto }
 .trip-card h2 { font-size: 1.35rem }
+.banner { overflow: hidden; border: 1px solid var(--border); border-radius: 14px; background: var(--card) }
+.banner h1 { font-size: 2.1rem }
+.banner nav { display: flex; gap: clamp(1rem, 3vw, 1.75rem); padding-inline: clamp(1.1rem, 3vw, 1.5rem); overflow-x: auto }
+.banner nav a { padding-block: .75rem .6rem; border-block-end: 3px solid transparent; color: var(--muted-foreground); font-weight: 500; text-decoration: none; white-space: nowrap }
+.banner nav a:is(:hover, [aria-current]) { color: var(--foreground) }
+.banner nav a[aria-current] { border-color: var(--primary) }
+
+/* Tables */
+.two-lines { display: inline-grid; padding-block: .3rem; white-space: normal }
+.two-lines small { color: var(--muted-foreground) }
+.cell-row { display: inline-flex; align-items: center; gap: .5rem }
 
 @media (max-width: 48rem) {
   .welcome { grid-template-columns: 1fr; gap: 2rem }

@@ -1,5 +1,6 @@
 // A trip's costs, which its organizer enters.
 import calls { Edit, Seen }
+import fields
 import server/backend { Now, Tx, User }
 import ./access
 import ./cost { Booking, Cents, Cost }
@@ -9,6 +10,7 @@ import ./trip { Trip }
 const max_costs = 100
 
 pub data ListedCost { cost: Cost, is_locked: Bool, payer_count: Int, total: Cents, my_share: Cents }
+pub ListedCost is fields.Fields
 
 // They're in the order in which they lock.
 export query list(user: User, now: Now, db: State, id: Text) -> List<ListedCost> {

@@ -1,8 +1,10 @@
 // Planning a trip, and listing one's own.
 import calls
+import time
 import tzdata
-import server/backend { Tx, User }
+import server/backend { Now, Tx, User }
 import ./access
+import ./account
 import ./sheet { Place, Sheet }
 import ./state { State }
 import ./trip { Currency, Plan, Trip }
@@ -18,6 +20,30 @@ export query mine(user: User, db: State) -> List<TripCard> {
   }
 
   cards.sorted_by(card => card.plan.starts)
+}
+
+// What each of a trip's screens needs to know. `today` is the date in the trip's time zone.
+pub data Heading {
+  id: Text,
+  plan: Plan,
+  currency: Currency,
+  zone: Text,
+  today: time.Date,
+  organizer_name: Text,
+  may_manage: Bool,
+}
+
+export query heading(user: User, now: Now, db: State, id: Text) -> Heading {
+  trip = access.trip(db, user.id, id, :see)
+  Heading {
+    id,
+    plan: trip.plan,
+    currency: trip.currency,
+    zone: trip.zone,
+    today: trip.day_at(now),
+    organizer_name: account.name_of(db, trip.organizer),
+    may_manage: access.may(trip, user.id, :manage),
+  }
 }
 
 export query time_zones(_user: User) -> List<Text> { tzdata.names() }

@@ -30,10 +30,10 @@ view Home() at "/" in Shell {
 }
 
 view Card(card: TripCard) {
-  <div class="trip-card">
+  <a class="trip-card" href="/trips/{card.id}">
     <div class="scenery">
       <h2>{card.plan.name}</h2>
       <WhereAndWhen plan={card.plan}/>
     </div>
-  </div>
+  </a>
 }

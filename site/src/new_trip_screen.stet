@@ -8,6 +8,7 @@ import ../../src/trip { Currency, Plan }
 import ../../src/trips
 import ./layout { Shell }
 import ./plan { PlanFields }
+import ./words { zone_label }
 
 view NewTrip() at "/new" in Shell {
   live zones = await Server.trips.time_zones()
@@ -24,8 +25,8 @@ view NewTrip() at "/new" in Shell {
       edits={edit @plan}
       key={1}
       on.submit={
-        _ = await Server.trips.create(form)
-        router.push("/")
+        id = await Server.trips.create(form)
+        router.push("/trips/{id}")
       }
     >
       <PlanFields plan={edit @plan}/>
@@ -68,5 +69,5 @@ view ZoneField(zones: [Text]) {
 }
 
 fn zone_option(name: Text) -> combobox.Option {
-  combobox.Option { value: name, label: name.replace("_", " ") }
+  combobox.Option { value: name, label: zone_label(name) }
 }
