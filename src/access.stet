@@ -1,6 +1,7 @@
 // Who may see and do what. Queries and mutations get their trips from these functions, and don't
 // test the user themselves.
 import calls
+import sha256
 import server/private_rows
 import ./state { State }
 import ./trip { Role, Trip }
@@ -38,6 +39,14 @@ pub fn joined_trip(db: State, user_id: Str, id: Str) -> Trip {
 
   if open(db, id) is some(found) and found.people.has(user_id) { return found }
   fail calls.not_found("That isn't one of your trips.")
+}
+
+// This is for someone who has opened an invitation link.
+pub fn linked_trip(db: State, id: Str, code: Str) -> Trip {
+  claim if succeeds { result.link_code == code }
+
+  if open(db, id) is some(found) and sha256.constant_time_eq(found.link_code, code) { return found }
+  fail calls.not_found("That invitation link doesn't work. Ask your friend for a new one.")
 }
 
 fn open(db: State, id: Str) -> Trip? {

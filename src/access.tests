@@ -1,37 +1,41 @@
+import calls { Seen }
 import server/access_test { Customer }
 import server/scenarios { anonymous }
 import server/two_worlds
 import ./account { joined }
+import ./costs { booked_by }
+import ./joining { party_of_three }
 import ./main { play }
-import ./trip { Plan }
-import ./trips { ski_week }
-import ./reset
 
 // This fails if a user can see or change what's another's. It finds each export by itself.
 test "each route keeps users apart" with scenarios {
   set_time_limit(5m)
   access_test.run(play, set_up_users, [
-    :shared("/_calls/account/join"), :shared("/_calls/reset/*"),
+    :shared("/_calls/account/join"),
+    :shared("/_calls/reset/*"),
     :shared("/_calls/trips/time_zones"),
+    :shared_input("POST /_calls/joining/invitation", "code"),
+    :shared_input("POST /_calls/joining/join", "code"),
   ])
 }
 
 // This plays a scene twice, changing only a secret, and fails if any route then sends an outsider
-// something different.
-test "an outsider can't tell what a trip is" with scenarios {
+// something different. The outsiders try every value in the scene, so they have the link too.
+test "an outsider can't tell who is going, even with the link" with scenarios {
   set_time_limit(5m)
-  two_worlds.run(play, worlds => {
-    (ann, bo) = (joined("ann"), joined("bo"))
-    _ = worlds.secretly_either(
-      owner: ann,
-      outsiders: [bo, anonymous()],
-      () => ann.post_call(Server.trips.create(ski_week, "UTC", :usd)),
-      () => ann.post_call(Server.trips.create(Plan { ..ski_week, name: "Hen party" }, "UTC", :usd)),
-    )
-    for outsider in [bo, anonymous()] {
-      _ = outsider.post_call(Server.reset.set_password("a-guess", "a-password"))
-    }
-  })
+  two_worlds.run(
+    play,
+    worlds => {
+      (party, di, ed, mal) = (party_of_three(), joined("di"), joined("ed"), joined("mal"))
+      _ = worlds.secretly_either(
+        owner: party.ann,
+        outsiders: [mal, anonymous()],
+        () => di.post_call(party.joining_call(di)),
+        () => ed.post_call(party.joining_call(ed)),
+      )
+    },
+    except: ["POST /_calls/joining/join"],
+  )
 }
 
 // This is called for each of two users, on one server. If the test can't make an export work, it
@@ -39,5 +43,9 @@ test "an outsider can't tell what a trip is" with scenarios {
 fn set_up_users(name: Str) -> Customer {
   (user, signed_out) = (joined(name), joined("old-{name}"))
   expect signed_out.post("/_calls/sign_out", "").status() == 204
-  Customer { people: [user], refused: [(signed_out, "/_calls/account/my_name")] }
+  (friend, id) = (joined("friend-{name}"), booked_by(user))
+  code = user.send(Server.joining.link_code(id))
+  :open(offer) = friend.send(Server.joining.invitation(id, code)).entry else panic("it isn't open")
+  friend.send(Server.joining.join(id, code, Seen.of(offer.terms)))
+  Customer { people: [user, friend], refused: [(signed_out, "/_calls/account/my_name")] }
 }

@@ -1,9 +1,11 @@
 // A trip's costs, which its organizer enters.
 import calls { Edit, Seen }
 import fields
+import time
 import server/backend { Now, Tx, User }
 import ./access
 import ./cost { Booking, Cents, Cost }
+import ./sheet { Sheet }
 import ./state { State }
 import ./trip { Trip }
 
@@ -15,15 +17,18 @@ pub ListedCost is fields.Fields
 // They're in the order in which they lock.
 export query list(user: User, now: Now, db: State, id: Text) -> List<ListedCost> {
   trip = access.trip(db, user.id, id, :see)
-  today = trip.day_at(now)
-  trip.sheet.costs_by_last_day().map(cost => {
-    payer_count = trip.sheet.payer_count(cost)
+  listed_for(trip.sheet, user.id, trip.day_at(now))
+}
+
+pub fn listed_for(sheet: Sheet, person: Str, today: time.Date) -> List<ListedCost> {
+  sheet.costs_by_last_day().map(cost => {
+    payer_count = sheet.payer_count(cost)
     ListedCost {
       cost,
       is_locked: cost.is_locked(today),
       payer_count,
       total: cost.total(payer_count),
-      my_share: trip.sheet.share(user.id, cost),
+      my_share: sheet.share(person, cost),
     }
   })
 }

@@ -17,7 +17,11 @@ import ./routes
 import ./state { database }
 
 // Only these functions can look inside a saved trip.
-claim never uses private_rows.read_as except [access.joined_trip, state.State.rules]
+claim never uses private_rows.read_as except [
+  access.joined_trip,
+  access.linked_trip,
+  state.State.rules,
+]
 
 fn main() {
   system.private_file_modes()  // so that this machine's other users can't read what it saves

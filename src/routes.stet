@@ -4,7 +4,9 @@ import server/http
 import ./account
 import ./account_mail
 import ./costs
+import ./joining
 import ./reset
+import ./shares
 import ./state { database }
 import ./trips
 
@@ -19,7 +21,9 @@ pub fn config() -> http.Config {
 pub fn add(edit router: backend.Router) {
   account.add_routes(edit router)
   costs.add_routes(edit router)
+  joining.add_routes(edit router)
   reset.add_routes(edit router)
+  shares.add_routes(edit router)
   trips.add_routes(edit router)
   backend.add_sign_out(edit router, database)
   router.background(() => account_mail.send_codes(database))

@@ -51,6 +51,10 @@ pub fn Sheet.is_going(self, person: Str) -> Bool {
   @place_of(person) is some(place) and place.departure is none
 }
 
+pub fn Sheet.going(self) -> List<Text> {
+  @places.filter(place => place.departure is none).map(place => place.person)
+}
+
 pub fn Sheet.payer_count(self, cost: Cost) -> Size { @places.count(place => place.pays(cost)) }
 
 fn Sheet.share_at(self, at: Size, cost: Cost) -> Cents {

@@ -64,6 +64,12 @@ pub State is saved_state.Stored {
 
     locks_hold = all_trip_changes(before, after, tx, it => it.keeps_locked_costs())
     tx.guard_rule("a cost that's locked in isn't raised or moved", locks_hold)
+
+    by_choice = all_trip_changes(before, after, tx, it => it.moves_only_the_actor())
+    tx.guard_rule("nobody joins or leaves for someone else", by_choice)
+
+    in_turn = all_trip_changes(before, after, tx, it => it.keeps_the_line())
+    tx.guard_rule("one newcomer releases one person, earliest departure first", in_turn)
   }
 }
 

@@ -1,15 +1,23 @@
 // These tests break each rule in `State.rules` on purpose. The mutations never do, so nothing else
 // would notice if a rule were weakened or removed.
-import ./sheet { booked, march, sheet_of }
+import ./sheet { Place, booked, march, sheet_of }
 import ./trips { ski_week }
 
 // It's March 8, so the chalet is locked in and the van isn't. Bo has left, and then Cy.
-fn sample_trip() -> Trip {
+pub fn sample_trip() -> Trip {
   var sheet =
     sheet_of(["ann", "cy", "bo", "di"], [booked("Chalet", 900.02, 5), booked("Van", 300, 10)])
   for person in ["bo", "cy"] { sheet.leave(person, march(6)) }
   people = sheet.places.map(place => place.person)
-  Trip { plan: ski_week, zone: "UTC", currency: :usd, organizer: "ann", people, sheet }
+  Trip {
+    plan: ski_week,
+    zone: "UTC",
+    currency: :usd,
+    organizer: "ann",
+    link_code: "a-code",
+    people,
+    sheet,
+  }
 }
 
 // Returns the name of the first rule that this edit breaks, or "" if it breaks none.
@@ -36,6 +44,7 @@ test "nobody can set someone else's name" {
 test "only the organizer changes a trip or its costs" {
   (user, rule) = each(("ann", ""), ("di", "only the organizer changes a trip or its costs"))
   expect broken_in_trip(user, trip => trip.plan.name = "Spa week") == rule
+  expect broken_in_trip(user, trip => trip.link_code = "another") == rule
   expect broken_in_trip(user, trip => trip.organizer = "di") == rule
   expect broken_in_trip(user, trip => trip.sheet.costs[1].booking.amount = 400) == rule
   expect broken_in_trip(user, trip => trip.sheet.remove_cost("Chalet")) == rule
@@ -53,4 +62,26 @@ test "a cost that's locked in isn't raised or moved" {
   expect broken_in_trip("ann", trip => trip.sheet.costs[0].booking.pricing = :per_person) == rule
   expect broken_in_trip("ann", trip => trip.sheet.costs[0].booking.last_day = march(9)) == rule
   expect broken_in_trip("ann", trip => trip.sheet.costs[0].booking.amount = 800) == ""
+}
+
+test "nobody joins or leaves for someone else" {
+  rule = "nobody joins or leaves for someone else"
+  expect broken_in_trip("ann", trip => { _ = trip.sheet.join("ed") }) == rule
+  expect broken_in_trip("ann", trip => trip.sheet.leave("di", march(8))) == rule
+  expect broken_in_trip("di", trip => trip.sheet.leave("di", march(8))) == ""
+}
+
+test "one newcomer releases one person, earliest departure first" {
+  rule = "one newcomer releases one person, earliest departure first"
+  (cys, bos, ed) = (1, 2, Place { person: "ed" })
+  expect broken_in_trip("ed", trip => trip.sheet.places[bos] = ed) == ""
+  expect broken_in_trip("ed", trip => trip.sheet.places[cys] = ed) == rule
+  expect broken_in_trip("ed", trip => trip.sheet.places.push(ed)) == rule
+  expect broken_in_trip("bo", trip => { _ = trip.sheet.places.remove(bos) }) == rule
+  releasing_both = broken_in_trip("ed", trip => {
+    trip.sheet.places[bos] = ed
+    _ = trip.sheet.places.remove(cys)
+  })
+
+  expect releasing_both == rule
 }

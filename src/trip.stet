@@ -34,6 +34,7 @@ pub data Trip {
   zone: Text,  // The time zone in which each of the trip's days ends.
   currency: Currency,
   organizer: Text,
+  link_code: Text,     // The secret part of the invitation link.
   people: List<Text>,  // Everyone who has ever joined, by user id.
   sheet: Sheet,
 }
@@ -53,3 +54,5 @@ pub fn Trip.day_at(self, moment: Moment) -> time.Date {
   zone = tzdata.load(@zone) else panic("a trip's zone is checked when it's created")
   zone.to_local(moment).date
 }
+
+pub fn Trip.is_over(self, today: time.Date) -> Bool { today > @plan.ends }

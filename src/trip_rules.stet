@@ -11,6 +11,7 @@ pub fn Change.respects_organizer(self) -> Bool {
   @actor == @before.organizer
     or (@after.plan == @before.plan
       and @after.organizer == @before.organizer
+      and @after.link_code == @before.link_code
       and @after.sheet.costs == @before.sheet.costs)
 }
 
@@ -29,4 +30,29 @@ pub fn Change.keeps_locked_costs(self) -> Bool {
 
 fn is_no_worse(was: Booking, now: Booking) -> Bool {
   now.amount <= was.amount and now.pricing == was.pricing and now.last_day == was.last_day
+}
+
+pub fn Change.moves_only_the_actor(self) -> Bool {
+  @after.sheet.going().all(person => person == @actor or @before.sheet.is_going(person))
+    and @before.sheet.going().all(person => person == @actor or @after.sheet.is_going(person))
+}
+
+// A newcomer takes one person off the front of the line, and a leaver goes to its end. The only
+// other ways out are to come back, or for all of one's costs to be removed.
+pub fn Change.keeps_the_line(self) -> Bool {
+  (was, now) = (@before.sheet, @after.sheet)
+  var expected = was.line()
+  is_newcomer = now.has_place(@actor) and not was.has_place(@actor)
+  if is_newcomer and not expected.is_empty() { _ = expected.remove(0) }
+  expected.retain(person => not now.is_going(person) and @is_still_held(person))
+  if @is_departure() and now.has_place(@actor) { expected.push(@actor) }
+  now.line() == expected
+}
+
+fn Change.is_departure(self) -> Bool {
+  @before.sheet.is_going(@actor) and not @after.sheet.is_going(@actor)
+}
+
+fn Change.is_still_held(self, person: Str) -> Bool {
+  @before.sheet.place_of(person) is some(place) and @after.sheet.costs.any(cost => place.pays(cost))
 }

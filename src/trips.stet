@@ -30,20 +30,18 @@ pub data Heading {
   zone: Text,
   today: time.Date,
   organizer_name: Text,
-  may_manage: Bool,
+  may_manage: Bool = false,
+}
+
+pub fn Heading.new(db: State, id: Str, trip: Trip, today: time.Date) -> Heading {
+  organizer_name = account.name_of(db, trip.organizer)
+  Heading { id, plan: trip.plan, currency: trip.currency, zone: trip.zone, today, organizer_name }
 }
 
 export query heading(user: User, now: Now, db: State, id: Text) -> Heading {
   trip = access.trip(db, user.id, id, :see)
-  Heading {
-    id,
-    plan: trip.plan,
-    currency: trip.currency,
-    zone: trip.zone,
-    today: trip.day_at(now),
-    organizer_name: account.name_of(db, trip.organizer),
-    may_manage: access.may(trip, user.id, :manage),
-  }
+  may_manage = access.may(trip, user.id, :manage)
+  Heading { ..Heading(db, id, trip, trip.day_at(now)), may_manage }
 }
 
 export query time_zones(_user: User) -> List<Text> { tzdata.names() }
@@ -58,9 +56,9 @@ export mutation create(
 ) -> Text {
   if tzdata.load(zone) is none { fail calls.invalid("Choose a time zone.", field: "zone") }
 
-  id = tx.new_id()
+  (id, link_code) = (tx.new_id(), tx.new_id())
   organizer = copy tx.user_id
   sheet = Sheet { places: [Place { person: organizer }] }
-  db.add(id, Trip { plan, zone, currency, organizer, people: [organizer], sheet })
+  db.add(id, Trip { plan, zone, currency, organizer, link_code, people: [organizer], sheet })
   id
 }

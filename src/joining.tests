@@ -1,0 +1,93 @@
+import calls { ExportCall }
+import server/scenarios { TestClient, move_clock }
+import ./account { joined }
+import ./cost { Booking }
+import ./costs { booked_by, rebook, van }
+import ./main { play }
+import ./sheet { march, sheet_of }
+import ./state { sample_trip }
+
+// Ann organizes a trip with Bo and Cy. The $900 chalet can be canceled through March 2, and the
+// $300 van through March 4.
+pub data Party { id: Text, code: Text, ann: TestClient, bo: TestClient, cy: TestClient }
+
+pub fn party_of_three() -> Party {
+  ann = joined("ann")
+  id = booked_by(ann)
+  code = ann.send(Server.joining.link_code(id))
+  party = Party { id, code, ann, bo: joined("bo"), cy: joined("cy") }
+  party.admit(party.bo)
+  party.admit(party.cy)
+  party
+}
+
+pub fn Party.offer_to(self, guest: TestClient) -> Offer {
+  :open(offer) = guest.send(Server.joining.invitation(@id, @code)).entry else panic("it isn't open")
+  offer
+}
+
+pub fn Party.joining_call(self, guest: TestClient) -> ExportCall<()> {
+  Server.joining.join(@id, @code, Seen.of(@offer_to(guest).terms))
+}
+
+pub fn Party.admit(self, guest: TestClient) { guest.send(@joining_call(guest)) }
+
+pub fn skip_days(count: Int) { move_clock(24h * count) }
+
+test "a guest is offered their share as it would be, and joins only once" with scenarios {
+  play(() => {
+    (party, di) = (party_of_three(), joined("di"))
+    skip_days(2)
+    expect party.offer_to(di).terms == Terms { total: 300_00, locked: 225_00 }
+    call = party.joining_call(di)
+    di.send(call)
+    expect di.send(Server.costs.list(party.id)).map(it => it.my_share) == [225_00, 75_00]
+    expect di.send(call) fails e and e.message == "You're already on this trip."
+  })
+}
+
+test "nobody joins on terms that have changed" with scenarios {
+  play(() => {
+    (party, di) = (party_of_three(), joined("di"))
+    call = party.joining_call(di)
+    if each(true, false) {
+      skip_days(2)
+    } else {
+      rebook(party.ann, party.id, Booking { ..van, amount: 400 })
+    }
+
+    expect di.send(call) fails e and e.message.starts_with("Your share has changed.")
+    expect di.send(Server.trips.mine()).is_empty()
+  })
+}
+
+test "without the link's code, a stranger can neither look nor join" with scenarios {
+  play(() => {
+    (party, mal) = (party_of_three(), joined("mal"))
+    terms = Seen.of(Terms { total: 300_00, locked: 0 })
+    for guess in [Text(""), party.id] {
+      expect mal.send(Server.joining.invitation(party.id, guess)) fails e and e.kind is :not_found
+      expect mal.send(Server.joining.join(party.id, guess, terms)) fails e and e.kind is :not_found
+    }
+  })
+}
+
+test "someone can join on a trip's last day, but not after it" with scenarios {
+  play(() => {
+    party = party_of_three()
+    skip_days(26)
+    di = joined("di")
+    call = party.joining_call(di)
+    skip_days(1)
+    expect di.send(call) fails e and e.message.starts_with("This trip is over")
+  })
+}
+
+test "a full trip opens again when someone leaves" {
+  var trip = sample_trip()
+  trip.sheet = sheet_of(["ann"], trip.sheet.costs)
+  for number in 2..=50 { _ = trip.sheet.join("{number}") }
+  expect why_closed(trip, march(8)) == "This trip is full, with 50 people."
+  trip.sheet.leave("2", march(8))
+  expect why_closed(trip, march(8)) is none
+}
