@@ -3,6 +3,7 @@
 @palette { color: #0b6a8a; gray: warm }
 
 :root {
+  --held: light-dark(#a44a06, #f5b066);
   --radius: 10px;
   --font-size: 15px;
   --font-heading: "Iowan Old Style", Charter, Georgia, serif;
@@ -48,6 +49,17 @@ fieldset[name=code] { display: contents }
 .banner nav a { padding-block: .75rem .6rem; border-block-end: 3px solid transparent; color: var(--muted-foreground); font-weight: 500; text-decoration: none; white-space: nowrap }
 .banner nav a:is(:hover, [aria-current]) { color: var(--foreground) }
 .banner nav a[aria-current] { border-color: var(--primary) }
+
+/* Large figures */
+.figures { display: flex; flex-wrap: wrap; gap: 1rem 3rem; margin: 0 }
+.figures > div { display: grid; align-content: start; gap: .1rem }
+.figures dt { color: var(--muted-foreground); font-weight: 400 }
+.figures dd { margin: 0; font-size: clamp(1.5rem, 3.5vw, 2.1rem); font-weight: 650; line-height: 1.2; letter-spacing: -.02em }
+
+/* People */
+.people header { min-height: 2.4rem }
+.turn { display: grid; place-content: center; flex: none; width: 2rem; height: 2rem; border: 2px dashed var(--held); border-radius: 50%; color: var(--held); font-weight: 700 }
+.invite-link { display: grid; grid-template-columns: 1fr auto; gap: .5rem }
 
 /* Tables */
 .two-lines { display: inline-grid; padding-block: .3rem; white-space: normal }

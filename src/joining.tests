@@ -1,6 +1,7 @@
 import calls { ExportCall }
+import test_tabs { BrowserTab, css, open_tab }
 import server/scenarios { TestClient, move_clock }
-import ./account { joined }
+import ./account { join_by_form, joined }
 import ./cost { Booking }
 import ./costs { booked_by, rebook, van }
 import ./main { play }
@@ -31,6 +32,10 @@ pub fn Party.joining_call(self, guest: TestClient) -> ExportCall<()> {
 }
 
 pub fn Party.admit(self, guest: TestClient) { guest.send(@joining_call(guest)) }
+
+pub fn Party.open(self, member: TestClient, screen: Str = "") -> BrowserTab {
+  member.open_tab("/trips/{@id}{screen}")
+}
 
 pub fn skip_days(count: Int) { move_clock(24h * count) }
 
@@ -90,4 +95,27 @@ test "a full trip opens again when someone leaves" {
   expect why_closed(trip, march(8)) == "This trip is full, with 50 people."
   trip.sheet.leave("2", march(8))
   expect why_closed(trip, march(8)) is none
+}
+
+// ## Through the page
+
+test "a friend follows the link, creates an account, and joins" with scenarios, test_tabs {
+  play(() => {
+    party = party_of_three()
+    skip_days(2)
+    bo = party.open(party.bo)
+    bo.click("Invite friends")
+    path = "/join/{party.id}/{party.code}"
+    expect bo.value("Invitation link").starts_with("http")
+      and bo.value("Invitation link").ends_with(path)
+
+    di = open_tab(path, browser: "di's phone")
+    join_by_form(di, "di")
+    expect di.is_visible("Organized by ann · 3 going")
+    expect di.texts(css(".figures dd")) == ["$300.00", "$225.00"]
+    expect di.texts(css(".my-share")) == ["$225.00", "$75.00"]
+    di.click("Join the trip")
+    expect di.texts(css(".going .name")) == ["ann", "bo", "cy", "di (you)"]
+    expect not di.is_visible("Add a cost") and not di.is_visible("Edit Van")
+  })
 }

@@ -5,6 +5,7 @@ import site
 import ./layout { Layout }
 import ./account_screen
 import ./home_screen
+import ./join_screen
 import ./new_trip_screen
 import ./reset_screens
 import ./trip_screen

@@ -1,12 +1,16 @@
 // A trip's overview.
 import ../../src/costs
+import ../../src/shares
 import ../../src/trips
 import ./cost_list { CostList }
+import ./people { People }
 import ./trip_layout { TripLayout }
 
 view Overview(id: Text) at "/trips/{id}" in TripLayout {
   live trip = await Server.trips.heading(id)
   live listed = await Server.costs.list(id)
+  live payers = await Server.shares.payers(id)
 
   <CostList trip={@trip} listed={@listed}/>
+  <People trip={@trip} payers={@payers}/>
 }

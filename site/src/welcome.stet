@@ -1,5 +1,6 @@
 // What a visitor sees, in place of any screen that needs an account.
 import icons { Icon }
+import router
 import ./layout { Brand }
 import ./sign_in { SignInForm }
 
@@ -9,6 +10,11 @@ pub view Welcome() {
       <Brand/>
       <h1>"Someone always cancels. Agree now on who pays."</h1>
       <p>"A cost sheet for group trips that stays fair when plans change."</p>
+      if router.segments().first() == "join" {
+        <div class="alert primary">
+          "You've been invited on a trip. Sign in or create an account to see it."
+        </div>
+      }
     </div>
     <SignInForm/>
     <HouseRules/>

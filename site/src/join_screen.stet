@@ -1,0 +1,70 @@
+// What an invitation link opens.
+import calls
+import router
+import ../../src/joining { Offer }
+import ../../src/trips { Heading }
+import ./cost_list { CostTable }
+import ./layout { Shell }
+import ./plan { WhereAndWhen }
+import ./welcome { HouseRules }
+import ./words { money }
+
+view Join(id: Text, code: Text) at "/join/{id}/{code}" in Shell {
+  live invitation = await Server.joining.invitation(id, code)
+  live trip = @invitation.trip
+
+  <title>"Join {@trip.plan.name}"</title>
+  <main class="flow">
+    <div class="banner">
+      <div class="scenery">
+        <span>"Organized by {@trip.organizer_name} · {@invitation.going_count} going"</span>
+        <h1>{@trip.plan.name}</h1>
+        <WhereAndWhen plan={@trip.plan}/>
+      </div>
+    </div>
+    match @invitation.entry {
+      :open(offer) => <OfferForm trip={@trip} code={code} offer={offer}/>
+      :closed(reason) => <p class="alert warning">{reason}</p>
+      :already_going => {
+        <div class="empty">
+          <h2>"You're on this trip"</h2>
+          <a class="button primary" href="/trips/{id}">"Open it"</a>
+        </div>
+      }
+    }
+    <section><h2>"How it works"</h2><HouseRules/></section>
+  </main>
+}
+
+view OfferForm(trip: Heading, code: Str, offer: Offer) {
+  live decision = calls.deciding_on(offer.terms)
+
+  <div class="card stack">
+    <dl class="figures">
+      <div><dt>"Your share would be"</dt><dd>{money(offer.terms.total, trip.currency)}</dd></div>
+      <div>
+        <dt>"Locked in as soon as you join"</dt>
+        <dd>{money(offer.terms.locked, trip.currency)}</dd>
+      </div>
+    </dl>
+    if offer.releases is some(name) {
+      <p class="alert success">"You'd take over from {name}, who would then owe nothing."</p>
+    } else if offer.is_own_place {
+      <p class="alert">"You'd take your own place back, and give up your turn in line."</p>
+    }
+    <div class="row">
+      <button
+        class="primary"
+        on.click={
+          await Server.joining.join(trip.id, code, @decision.seen)
+          router.push("/trips/{trip.id}")
+        }
+      >
+        "Join the trip"
+      </button>
+    </div>
+  </div>
+  if not offer.costs.is_empty() {
+    <section><h2>"Costs"</h2><CostTable trip={trip} listed={offer.costs}/></section>
+  }
+}
