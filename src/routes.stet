@@ -5,6 +5,7 @@ import ./account
 import ./account_mail
 import ./costs
 import ./joining
+import ./leaving
 import ./reset
 import ./shares
 import ./state { database }
@@ -22,6 +23,7 @@ pub fn add(edit router: backend.Router) {
   account.add_routes(edit router)
   costs.add_routes(edit router)
   joining.add_routes(edit router)
+  leaving.add_routes(edit router)
   reset.add_routes(edit router)
   shares.add_routes(edit router)
   trips.add_routes(edit router)

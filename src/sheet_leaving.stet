@@ -31,6 +31,17 @@ pub fn Sheet.next_rise(self, person: Str, today: time.Date) -> Rise? {
   Rise { after, price }
 }
 
+// Every rise that's still to come, soonest first.
+pub fn Sheet.rises(self, person: Str, today: time.Date) -> List<Rise> {
+  var rises = List<Rise>(), from = today
+  while @next_rise(person, from) is some(rise) {
+    from = rise.after.plus_days(1) else panic("a last day is before the year 3000")
+    rises.push(rise)
+  }
+
+  rises
+}
+
 pub fn Sheet.leave(edit self, person: Str, today: time.Date) {
   require @is_going(person)
 

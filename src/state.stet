@@ -70,6 +70,15 @@ pub State is saved_state.Stored {
 
     in_turn = all_trip_changes(before, after, tx, it => it.keeps_the_line())
     tx.guard_rule("one newcomer releases one person, earliest departure first", in_turn)
+
+    others_safe = all_trip_changes(before, after, tx, it => it.raises_no_locked_share())
+    tx.guard_rule("a departure raises nobody's share of a locked cost", others_safe)
+
+    leaver_held = all_trip_changes(before, after, tx, it => it.holds_leaver_to_locked_costs())
+    tx.guard_rule("a leaver owes their share of just the locked costs", leaver_held)
+
+    debt_capped = all_trip_changes(before, after, tx, it => it.raises_no_leavers_debt())
+    tx.guard_rule("what someone owes never goes up after they've left", debt_capped)
   }
 }
 

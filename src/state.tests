@@ -85,3 +85,21 @@ test "one newcomer releases one person, earliest departure first" {
 
   expect releasing_both == rule
 }
+
+test "a departure raises nobody's share of a locked cost" {
+  expect broken_in_trip("di", trip => trip.sheet.leave("di", march(1)))
+    == "a departure raises nobody's share of a locked cost"
+}
+
+test "a leaver owes their share of just the locked costs" {
+  expect broken_in_trip("di", trip => trip.sheet.leave("di", march(11)))
+    == "a leaver owes their share of just the locked costs"
+}
+
+test "what someone owes never goes up after they've left" {
+  adding_the_van = broken_in_trip("ann", trip => {
+    if edit trip.sheet.places[1].departure is some(departure) { departure.cost_ids.push("Van") }
+  })
+
+  expect adding_the_van == "what someone owes never goes up after they've left"
+}

@@ -49,6 +49,27 @@ pub fn Change.keeps_the_line(self) -> Bool {
   now.line() == expected
 }
 
+pub fn Change.holds_leaver_to_locked_costs(self) -> Bool {
+  if not @is_departure() { return true }
+  @before.sheet.costs.all(cost => {
+    kept = if cost.is_locked(@today) { @before.sheet.share(@actor, cost) } else { 0 }
+    @after.sheet.share(@actor, cost) == kept
+  })
+}
+
+pub fn Change.raises_no_locked_share(self) -> Bool {
+  if not @is_departure() { return true }
+  (was, now) = (@before.sheet, @after.sheet)
+  was.costs.filter(cost => cost.is_locked(@today)).all(cost => {
+    now.places.all(place => now.share(place.person, cost) <= was.share(place.person, cost))
+  })
+}
+
+pub fn Change.raises_no_leavers_debt(self) -> Bool {
+  (was, now) = (@before.sheet, @after.sheet)
+  now.line().all(person => was.is_going(person) or now.owed_by(person) <= was.owed_by(person))
+}
+
 fn Change.is_departure(self) -> Bool {
   @before.sheet.is_going(@actor) and not @after.sheet.is_going(@actor)
 }

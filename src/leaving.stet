@@ -1,0 +1,57 @@
+// Where someone stands on a trip, what leaving would cost them, and leaving.
+import calls { Seen }
+import time
+import server/backend { Now, Tx, User }
+import ./access
+import ./cost { Cents }
+import ./sheet { Rise }
+import ./state { State }
+import ./trip { Trip }
+
+// `share` is what they owe if they go, and `price` is what they'd owe if they left today.
+pub data Quote { share: Cents, price: Cents, rises: List<Rise>, may_leave: Bool }
+
+// `turn` is 1 for the next person to be released.
+pub data Hold { owes: Cents, turn: Int }
+
+pub type Standing = going(Quote) | waiting(Hold) | former | trip_over(owes: Cents)
+
+pub fn standing_of(trip: Trip, person: Str, today: time.Date) -> Standing {
+  if not trip.sheet.has_place(person) { return :former }
+
+  owes = trip.sheet.owed_by(person)
+  if trip.is_over(today) { return :trip_over(owes) }
+  if trip.sheet.line().find(person) is some(ahead) {
+    return :waiting(Hold { owes, turn: ahead + 1 })
+  }
+
+  :going(Quote {
+    share: owes,
+    price: trip.sheet.price_of_leaving(person, today),
+    rises: trip.sheet.rises(person, today),
+    may_leave: access.may(trip, person, :leave),
+  })
+}
+
+export query standing(user: User, now: Now, db: State, id: Text) -> Standing {
+  trip = access.trip(db, user.id, id, :see)
+  standing_of(trip, user.id, trip.day_at(now))
+}
+
+// The price is worked out again in this transaction, so neither midnight nor anyone else's change
+// can come between the check and the departure.
+export mutation leave(edit db: State, edit tx: Tx, id: Text, seen_price: Seen<Cents>) {
+  var trip = access.trip(db, tx.user_id, id, :leave)
+  today = trip.day_at(tx.now)
+  if trip.is_over(today) {
+    fail calls.invalid("This trip is over, so it's too late to leave.")
+  }
+
+  price = trip.sheet.price_of_leaving(tx.user_id, today)
+  seen_price.check_unchanged(
+    price,
+    message: "The price of leaving has changed, so you're still on the trip. Please confirm again.",
+  )
+  trip.sheet.leave(tx.user_id, today)
+  db.save(id, trip)
+}
