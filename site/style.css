@@ -42,6 +42,7 @@ fieldset[name=code] { display: contents }
 .trip-card { display: grid; grid-template-rows: 1fr auto; overflow: hidden; border: 1px solid var(--border); border-radius: 14px; background: var(--card); color: inherit; text-decoration: none }
 .trip-card:hover { border-color: var(--primary) }
 .trip-card .scenery { align-content: start; padding: 1.25rem 1.25rem 3.25rem; background-size: auto 4.5rem, auto }
+.trip-card .two-lines { padding: .9rem 1.25rem }
 .trip-card h2 { font-size: 1.35rem }
 .banner { overflow: hidden; border: 1px solid var(--border); border-radius: 14px; background: var(--card) }
 .banner h1 { font-size: 2.1rem }
@@ -55,6 +56,9 @@ fieldset[name=code] { display: contents }
 .figures > div { display: grid; align-content: start; gap: .1rem }
 .figures dt { color: var(--muted-foreground); font-weight: 400 }
 .figures dd { margin: 0; font-size: clamp(1.5rem, 3.5vw, 2.1rem); font-weight: 650; line-height: 1.2; letter-spacing: -.02em }
+.held { color: var(--held) }
+.standing { display: grid; grid-template-columns: repeat(auto-fit, minmax(min(24rem, 100%), 1fr)); gap: 1.5rem 2.5rem; align-items: center }
+.card.waiting { border-color: var(--held); background: color-mix(in srgb, var(--held) 5%, var(--card)) }
 
 /* People */
 .people header { min-height: 2.4rem }

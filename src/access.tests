@@ -6,6 +6,7 @@ import ./account { joined }
 import ./costs { booked_by }
 import ./joining { party_of_three }
 import ./main { play }
+import ./leaving
 
 // This fails if a user can see or change what's another's. It finds each export by itself.
 test "each route keeps users apart" with scenarios {
@@ -46,6 +47,8 @@ fn set_up_users(name: Str) -> Customer {
   (friend, id) = (joined("friend-{name}"), booked_by(user))
   code = user.send(Server.joining.link_code(id))
   :open(offer) = friend.send(Server.joining.invitation(id, code)).entry else panic("it isn't open")
+  friend.send(Server.joining.join(id, code, Seen.of(offer.terms)))
+  friend.send(Server.leaving.leave(id, Seen.of(0)))
   friend.send(Server.joining.join(id, code, Seen.of(offer.terms)))
   Customer { people: [user, friend], refused: [(signed_out, "/_calls/account/my_name")] }
 }

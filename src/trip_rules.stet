@@ -5,7 +5,7 @@ import ./cost { Booking }
 import ./trip { Trip }
 
 // `actor` changed the trip from `before` to `after`, on the trip's own `today`.
-pub data Change { before: Trip, after: Trip, actor: Text, today: time.Date }
+pub data Change { before: read Trip, after: read Trip, actor: Str, today: time.Date }
 
 pub fn Change.respects_organizer(self) -> Bool {
   @actor == @before.organizer

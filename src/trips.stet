@@ -5,21 +5,29 @@ import tzdata
 import server/backend { Now, Tx, User }
 import ./access
 import ./account
+import ./leaving { Standing }
 import ./sheet { Place, Sheet }
 import ./state { State }
 import ./trip { Currency, Plan, Trip }
 
-pub data TripCard { key id: Text, plan: Plan }
+pub data TripCard {
+  key id: Text,
+  plan: Plan,
+  currency: Currency,
+  today: time.Date,
+  standing: Standing,
+}
 
-// The soonest trip comes first.
-export query mine(user: User, db: State) -> List<TripCard> {
-  var cards = List<TripCard>()
-  for id in db.trips.all_with_key(it => it.person, user.id).keys() {
+// The soonest trip comes first, and those that are over come last.
+export query mine(user: User, now: Now, db: State) -> List<TripCard> {
+  cards = db.trips.all_with_key(it => it.person, user.id).keys().map(id => {
     trip = access.joined_trip(db, user.id, id)
-    cards.push(TripCard { id, plan: trip.plan })
-  }
+    today = trip.day_at(now)
+    standing = leaving.standing_of(trip, user.id, today)
+    TripCard { id, plan: trip.plan, currency: trip.currency, today, standing }
+  })
 
-  cards.sorted_by(card => card.plan.starts)
+  cards.sorted_by(card => (card.plan.ends < card.today, card.plan.starts))
 }
 
 // What each of a trip's screens needs to know. `today` is the date in the trip's time zone.

@@ -6,6 +6,7 @@ import ./layout { Layout }
 import ./account_screen
 import ./home_screen
 import ./join_screen
+import ./leave_screen
 import ./new_trip_screen
 import ./reset_screens
 import ./trip_screen

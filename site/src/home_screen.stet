@@ -4,6 +4,7 @@ import ../../src/trips { TripCard }
 import ./layout { Shell }
 import ./plan { WhereAndWhen }
 import ./welcome { HouseRules }
+import ./words { day_after, money, release_text, short_date }
 
 view Home() at "/" in Shell {
   live cards = await Server.trips.mine()
@@ -35,5 +36,32 @@ view Card(card: TripCard) {
       <h2>{card.plan.name}</h2>
       <WhereAndWhen plan={card.plan}/>
     </div>
+    <div class="two-lines"><Summary card={card}/></div>
   </a>
+}
+
+view Summary(card: TripCard) {
+  match card.standing {
+    :going(quote) => {
+      <b>"You're going, for {money(quote.share, card.currency)}"</b>
+      <small>
+        "Leaving costs {money(quote.price, card.currency)} today"
+        if quote.rises.first() is some(rise) {
+          ", and {money(rise.price, card.currency)} from {short_date(day_after(rise.after), card.today)}"
+        }
+      </small>
+    }
+    :waiting(hold) => {
+      <b class="held">"You've left, and are held to {money(hold.owes, card.currency)}"</b>
+      <small>"You'll owe nothing {release_text(hold.turn)}"</small>
+    }
+    :trip_over(owes) => {
+      <b>"This trip is over"</b>
+      <small>"Your share came to {money(owes, card.currency)}"</small>
+    }
+    :former => {
+      <b>"You've left"</b>
+      <small>"You owe nothing"</small>
+    }
+  }
 }

@@ -1,16 +1,20 @@
 // A trip's overview.
 import ../../src/costs
+import ../../src/leaving
 import ../../src/shares
 import ../../src/trips
 import ./cost_list { CostList }
 import ./people { People }
+import ./standing { StandingCard }
 import ./trip_layout { TripLayout }
 
 view Overview(id: Text) at "/trips/{id}" in TripLayout {
   live trip = await Server.trips.heading(id)
+  live standing = await Server.leaving.standing(id)
   live listed = await Server.costs.list(id)
   live payers = await Server.shares.payers(id)
 
+  <StandingCard trip={@trip} standing={@standing}/>
   <CostList trip={@trip} listed={@listed}/>
   <People trip={@trip} payers={@payers}/>
 }

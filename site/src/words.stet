@@ -11,3 +11,12 @@ pub fn short_date(day: time.Date, today: time.Date) -> Text {
 }
 
 pub fn zone_label(zone: Str) -> Text { zone.replace("_", " ") }
+
+pub fn day_after(day: time.Date) -> time.Date {
+  day.plus_days(1) else panic("a trip's days are before the year 3000")
+}
+
+// When the person with this turn in line will be released.
+pub fn release_text(turn: Int) -> Text {
+  if turn == 1 { "as soon as someone new joins" } else { "once {turn} new people have joined" }
+}

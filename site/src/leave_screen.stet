@@ -1,0 +1,87 @@
+// Where a traveler sees the price of leaving, and confirms it.
+import calls
+import router
+import ../../src/costs { ListedCost }
+import ../../src/leaving { Quote }
+import ../../src/shares
+import ../../src/trip { Currency }
+import ../../src/trips { Heading }
+import ./standing { NextRise, StandingCard }
+import ./trip_layout { TripLayout }
+import ./words { money, release_text }
+
+view Leave(id: Text) at "/trips/{id}/leave" in TripLayout {
+  live trip = await Server.trips.heading(id)
+  live standing = await Server.leaving.standing(id)
+  live listed = await Server.costs.list(id)
+  live payers = await Server.shares.payers(id)
+  live turn = @payers.count(payer => payer.role is :waiting) + 1
+
+  <title>"Leave {@trip.plan.name}?"</title>
+  if @standing is :going(quote) and quote.may_leave {
+    <Confirmation trip={@trip} quote={quote} turn={@turn}/>
+    <div class="columns">
+      <section class="kept">
+        <hgroup><h2>"You'd still owe"</h2><p>"It's too late to cancel these."</p></hgroup>
+        <Shares listed={@listed.filter(row => row.is_locked)} currency={@trip.currency}/>
+      </section>
+      <section class="dropped">
+        <hgroup>
+          <h2>"You'd be let off"</h2><p>"The others can share these, or cancel them."</p>
+        </hgroup>
+        <Shares listed={@listed.filter(row => not row.is_locked)} currency={@trip.currency}/>
+      </section>
+    </div>
+  } else {
+    <StandingCard trip={@trip} standing={@standing}/>
+  }
+}
+
+// If a new price arrives while this is open, `decision` stops the next press. If it hasn't arrived
+// yet, the server does. The button's label has to stay the same, or it would count as a new button.
+view Confirmation(trip: Heading, quote: Quote, turn: Int) {
+  live decision = calls.deciding_on(quote.price)
+  var opening_price = quote.price
+
+  <div class="card stack">
+    <dl class="figures">
+      <div>
+        <dt>"Leaving today costs you"</dt><dd class="held">{money(quote.price, trip.currency)}</dd>
+      </div>
+    </dl>
+    <div>
+      <NextRise trip={trip} quote={quote}/>
+      if quote.price > 0 {
+        <p>"You'd be No. {turn} in line, and would owe nothing {release_text(turn)}."</p>
+      }
+    </div>
+    if quote.price != @opening_price {
+      <p class="alert warning" role="status">
+        "It was {money(@opening_price, trip.currency)} when you opened this screen, and it's now {money(quote.price, trip.currency)}."
+      </p>
+    }
+    <form
+      on.submit={
+        await Server.leaving.leave(trip.id, @decision.seen)
+        router.push("/trips/{trip.id}")
+      }
+    >
+      <div class="row">
+        <button class="danger">"Leave at this price"</button>
+        <a class="button" href="/trips/{trip.id}">"Stay on the trip"</a>
+      </div>
+    </form>
+  </div>
+}
+
+view Shares(listed: [ListedCost], currency: Currency) {
+  <ul class="list">
+    for row in listed key row.cost.id {
+      <li>
+        <div>{row.cost.booking.title}</div>
+        <span class="number end">{money(row.my_share, currency)}</span>
+      </li>
+    }
+    if listed.is_empty() { <li class="muted">"Nothing"</li> }
+  </ul>
+}
