@@ -7,6 +7,7 @@ import ./costs { chalet, rebook }
 import ./joining { party_of_three, skip_days }
 import ./leaving { debts, leave_at }
 import ./main { play }
+import ./sheet { booked }
 
 with scenarios
 
@@ -29,6 +30,25 @@ test "a traveler sees today's price and the next rise, as the days pass" with te
 
     expect tab.texts(css(".figures dd")) == ["$400.00", "$400.00"]
     expect tab.has_text(css(".next-rise"), "Every cost is locked in")
+  })
+}
+
+test "the staircase draws each price to scale" with test_tabs {
+  play(() => {
+    party = party_of_three()
+    for cost in [
+      booked("Bus", 600, 1), booked("Pass", 150, 9, :per_person), booked("Spa", 150, 12),
+    ] {
+      party.ann.send(Server.costs.add(party.id, cost.booking))
+    }
+
+    skip_days(1)
+    tab = party.open(party.bo)
+    expect tab.texts(css(".price-steps li span")) == ["Today", "Mar 3", "Mar 5", "Mar 10"]
+    expect tab.texts(css(".bar")) == ["$200.00", "$500.00", "$600.00", "$750.00"]
+    expect tab.attribute(css(".bar", text: "$200.00"), "style") == "height: 25%;"
+    expect tab.attribute(css(".bar", text: "$600.00"), "style") == "height: 75%;"
+    expect tab.is_visible("It goes on up to $800.00 on Mar 13.")
   })
 }
 

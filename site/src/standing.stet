@@ -4,6 +4,7 @@ import ../../src/joining
 import ../../src/leaving { Hold, Quote, Standing }
 import ../../src/trips { Heading }
 import ./invite { InviteButton }
+import ./price_steps { PriceSteps }
 import ./words { day_after, money, release_text, short_date }
 
 pub view StandingCard(trip: Heading, standing: Standing) {
@@ -41,6 +42,7 @@ view GoingCard(trip: Heading, quote: Quote) {
         <small class="muted">"To leave, first make someone else the organizer."</small>
       }
     </div>
+    <PriceSteps trip={trip} quote={quote}/>
   </div>
 }
 
