@@ -15,10 +15,11 @@ h1, h2, p, li { overflow-wrap: anywhere }
 .pair { display: grid; grid-template-columns: repeat(auto-fit, minmax(11rem, 1fr)); gap: 1rem; align-items: start }
 
 /* Signing in */
-.welcome { display: grid; grid-template-columns: 1.4fr 1fr; gap: 3.5rem; align-content: center; align-items: center; max-width: 66rem; min-height: 100dvh; margin-inline: auto; padding: 2rem 1.25rem }
+.welcome { display: grid; grid-template-columns: 1.6fr 1fr; gap: 3rem 2rem; align-content: center; align-items: center; max-width: 66rem; min-height: 100dvh; margin-inline: auto; padding: 2rem 1.25rem }
 .welcome .house-rules { grid-column: 1 / -1 }
-.pitch h1 { font-size: clamp(1.8rem, 4.5vw, 3.1rem); line-height: 1.12 }
-.pitch p { font-size: 1.15rem; color: var(--muted-foreground) }
+.welcome .scenery { align-self: stretch; align-content: start; gap: 1rem; padding: clamp(1.25rem, 3vw, 2.25rem); padding-block-end: 22%; border-radius: 16px; background-size: 100% auto, auto }
+.welcome .brand { color: inherit }
+.welcome h1 { font-size: clamp(1.7rem, 4vw, 2.7rem); line-height: 1.12 }
 .sign-in { width: 100%; max-width: 24rem; margin-inline: auto }
 .signed-out { visibility: hidden }
 .sign-in-again { width: 26rem; border: 0; background: none; box-shadow: none }
@@ -61,6 +62,7 @@ fieldset[name=code] { display: contents }
 .card.waiting { border-color: var(--held); background: color-mix(in srgb, var(--held) 5%, var(--card)) }
 
 /* People */
+.people li { align-items: center; min-height: 3.75rem }
 .people header { min-height: 2.4rem }
 .turn { display: grid; place-content: center; flex: none; width: 2rem; height: 2rem; border: 2px dashed var(--held); border-radius: 50%; color: var(--held); font-weight: 700 }
 .invite-link { display: grid; grid-template-columns: 1fr auto; gap: .5rem }
@@ -68,7 +70,10 @@ fieldset[name=code] { display: contents }
 /* Tables */
 .two-lines { display: inline-grid; padding-block: .3rem; white-space: normal }
 .two-lines small { color: var(--muted-foreground) }
-.cell-row { display: inline-flex; align-items: center; gap: .5rem }
+.cell-row { display: inline-flex; flex-wrap: wrap; align-items: center; gap: .2rem .5rem; white-space: nowrap }
+.last-day { min-width: 3.2rem }
+.row-buttons { display: inline-flex }
+.row-buttons button { margin: 0 }
 
 @media (max-width: 48rem) {
   .welcome { grid-template-columns: 1fr; gap: 2rem }

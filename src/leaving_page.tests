@@ -48,6 +48,8 @@ test "the staircase draws each price to scale" with test_tabs {
     expect tab.texts(css(".bar")) == ["$200.00", "$500.00", "$600.00", "$750.00"]
     expect tab.attribute(css(".bar", text: "$200.00"), "style") == "height: 25%;"
     expect tab.attribute(css(".bar", text: "$600.00"), "style") == "height: 75%;"
+    expect tab.is_visible("$2,400.00 in all, with $600.00 locked in")
+    expect tab.is_visible("$150.00 each, for 3")
     expect tab.is_visible("It goes on up to $800.00 on Mar 13.")
   })
 }

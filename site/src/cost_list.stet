@@ -11,11 +11,18 @@ import ./cost_forms { CostEditor, NewCost }
 import ./words { money, short_date, zone_label }
 
 pub view CostList(trip: Heading, listed: List<ListedCost>) {
+  live total = listed.sum(row => row.total)
+  live locked = listed.filter(row => row.is_locked).sum(row => row.total)
   var is_adding = false
 
   <section>
     <header>
-      <h2>"Costs"</h2>
+      <hgroup>
+        <h2>"Costs"</h2>
+        <p>
+          "{money(@total, trip.currency)} in all, with {money(@locked, trip.currency)} locked in"
+        </p>
+      </hgroup>
       if trip.may_manage {
         <button class="primary" on.click={@is_adding = true}>
           <Icon name={icons.plus}/>"Add a cost"
@@ -108,10 +115,12 @@ view CostButtons(trip_id: Str, cost: Cost, on.open) {
     }
   }
 
-  <button class="ghost icon" aria-label="Edit {cost.booking.title}" on.click={on.open()}>
-    <Icon name={icons.pencil}/>
-  </button>
-  <button class="ghost icon" aria-label="Remove {cost.booking.title}" on.click={await remove()}>
-    <Icon name={icons.trash_2}/>
-  </button>
+  <span class="row-buttons">
+    <button class="ghost icon" aria-label="Edit {cost.booking.title}" on.click={on.open()}>
+      <Icon name={icons.pencil}/>
+    </button>
+    <button class="ghost icon" aria-label="Remove {cost.booking.title}" on.click={await remove()}>
+      <Icon name={icons.trash_2}/>
+    </button>
+  </span>
 }

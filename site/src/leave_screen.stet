@@ -6,6 +6,7 @@ import ../../src/leaving { Quote }
 import ../../src/shares
 import ../../src/trip { Currency }
 import ../../src/trips { Heading }
+import ./price_steps { PriceSteps }
 import ./standing { NextRise, StandingCard }
 import ./trip_layout { TripLayout }
 import ./words { money, release_text }
@@ -43,34 +44,42 @@ view Confirmation(trip: Heading, quote: Quote, turn: Int) {
   live decision = calls.deciding_on(quote.price)
   var opening_price = quote.price
 
-  <div class="card stack">
-    <dl class="figures">
-      <div>
-        <dt>"Leaving today costs you"</dt><dd class="held">{money(quote.price, trip.currency)}</dd>
-      </div>
-    </dl>
-    <div>
-      <NextRise trip={trip} quote={quote}/>
-      if quote.price > 0 {
-        <p>"You'd be No. {turn} in line, and would owe nothing {release_text(turn)}."</p>
-      }
-    </div>
-    if quote.price != @opening_price {
-      <p class="alert warning" role="status">
-        "It was {money(@opening_price, trip.currency)} when you opened this screen, and it's now {money(quote.price, trip.currency)}."
-      </p>
+  fn leave() {
+    await Server.leaving.leave(trip.id, @decision.seen) catch refusal {
+      if refusal.code != "changed_elsewhere" { fail refusal }
+      fail calls.invalid(
+        "The price has changed, so you're still on the trip. Please confirm again."
+      )
     }
-    <form
-      on.submit={
-        await Server.leaving.leave(trip.id, @decision.seen)
-        router.push("/trips/{trip.id}")
+
+    router.push("/trips/{trip.id}")
+  }
+
+  <div class="card standing">
+    <form on.submit={await leave()}>
+      <dl class="figures">
+        <div>
+          <dt>"Leaving today costs you"</dt>
+          <dd class="held">{money(quote.price, trip.currency)}</dd>
+        </div>
+      </dl>
+      <div>
+        <NextRise trip={trip} quote={quote}/>
+        if quote.price > 0 {
+          <p>"You'd be No. {turn} in line, and would owe nothing {release_text(turn)}."</p>
+        }
+      </div>
+      if quote.price != @opening_price {
+        <p class="alert warning" role="status">
+          "It was {money(@opening_price, trip.currency)} when you opened this screen, and it's now {money(quote.price, trip.currency)}."
+        </p>
       }
-    >
       <div class="row">
         <button class="danger">"Leave at this price"</button>
         <a class="button" href="/trips/{trip.id}">"Stay on the trip"</a>
       </div>
     </form>
+    <PriceSteps trip={trip} quote={quote}/>
   </div>
 }
 

@@ -6,14 +6,12 @@ import ./sign_in { SignInForm }
 
 pub view Welcome() {
   <main class="welcome">
-    <div class="pitch stack">
+    <div class="scenery">
       <Brand/>
       <h1>"Someone always cancels. Agree now on who pays."</h1>
       <p>"A cost sheet for group trips that stays fair when plans change."</p>
       if router.segments().first() == "join" {
-        <div class="alert primary">
-          "You've been invited on a trip. Sign in or create an account to see it."
-        </div>
+        <b>"You've been invited on a trip. Sign in or create an account to see it."</b>
       }
     </div>
     <SignInForm/>
