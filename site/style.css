@@ -62,7 +62,7 @@ fieldset[name=code] { display: contents }
 .card.waiting { border-color: var(--held); background: color-mix(in srgb, var(--held) 5%, var(--card)) }
 
 /* People */
-.people li { align-items: center; min-height: 3.75rem }
+:is(.people, .history) li { align-items: center; min-height: 3.75rem }
 .people header { min-height: 2.4rem }
 .turn { display: grid; place-content: center; flex: none; width: 2rem; height: 2rem; border: 2px dashed var(--held); border-radius: 50%; color: var(--held); font-weight: 700 }
 .invite-link { display: grid; grid-template-columns: 1fr auto; gap: .5rem }

@@ -3,6 +3,8 @@
 import calls
 import sha256
 import server/private_rows
+import server/store
+import ./event { Event }
 import ./state { State }
 import ./trip { Role, Trip }
 
@@ -47,6 +49,22 @@ pub fn linked_trip(db: State, id: Str, code: Str) -> Trip {
 
   if open(db, id) is some(found) and sha256.constant_time_eq(found.link_code, code) { return found }
   fail calls.not_found("That invitation link doesn't work. Ask your friend for a new one.")
+}
+
+// A page of a trip's history, newest first. Each event comes with its id.
+pub fn events(
+  db: State,
+  user_id: Str,
+  id: Str,
+  cursor: Str,
+  size: Size,
+) -> store.Page<(Text, Event)> {
+  claim before private_rows.read_as(owner) { trip(user_id: user_id, id: owner) returned _ }
+
+  _ = trip(db, user_id, id, :see)
+  reader = private_rows.read_as(id)
+  newest_first = db.events.all().under(id).reversed()
+  newest_first.page(cursor, size, (key, stored) => some((key.1, try stored.read(reader))))
 }
 
 fn open(db: State, id: Str) -> Trip? {

@@ -41,7 +41,7 @@ export mutation add(edit db: State, edit tx: Tx, id: Text, booking: Booking) {
 
   check_last_day(trip, booking)
   trip.sheet.costs.push(Cost { id: tx.new_id(), booking })
-  db.save(id, trip)
+  db.save(edit tx, id, trip, :added_cost(booking))
 }
 
 export mutation change(
@@ -55,10 +55,11 @@ export mutation change(
   at = position_of(trip, cost_id)
   saved = copy trip.sheet.costs[at]
   booking = edited.over(saved.booking)
+  if booking == saved.booking { return booking }
   if saved.is_locked(trip.day_at(tx.now)) { check_locked_change(saved.booking, booking) }
   check_last_day(trip, booking)
   trip.sheet.costs[at].booking = booking
-  db.save(id, trip)
+  db.save(edit tx, id, trip, :changed_cost(saved.booking, booking))
   booking
 }
 
@@ -68,7 +69,7 @@ export mutation remove(edit db: State, edit tx: Tx, id: Text, seen: Seen<Cost>) 
   saved = copy trip.sheet.costs[position_of(trip, seen.value.id)]
   seen.check_unchanged(saved)
   trip.sheet.remove_cost(saved.id)
-  db.save(id, trip)
+  db.save(edit tx, id, trip, :removed_cost(saved.booking))
 }
 
 fn position_of(trip: Trip, cost_id: Str) -> Size {

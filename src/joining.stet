@@ -42,13 +42,14 @@ export mutation join(edit db: State, edit tx: Tx, id: Text, code: Text, seen: Se
   if trip.sheet.is_going(person) { fail calls.invalid("You're already on this trip.") }
   if why_closed(trip, today) is some(reason) { fail calls.invalid(reason) }
 
-  _ = trip.sheet.join(person)
+  is_own_place = trip.sheet.has_place(person)
+  released = trip.sheet.join(person).map(leaver => account.name_of(db, leaver))
   seen.check_unchanged(
     terms_of(trip, person, today),
     message: "Your share has changed. Check the new figures, and then join.",
   )
   if not trip.people.has(person) { trip.people.push(person) }
-  db.save(id, trip)
+  db.save(edit tx, id, trip, if is_own_place { :came_back } else { :joined(released) })
 }
 
 // This has them join a copy of the trip, so the offer can't differ from what joining does.

@@ -53,5 +53,5 @@ export mutation leave(edit db: State, edit tx: Tx, id: Text, seen_price: Seen<Ce
     message: "The price of leaving has changed, so you're still on the trip. Please confirm again.",
   )
   trip.sheet.leave(tx.user_id, today)
-  db.save(id, trip)
+  db.save(edit tx, id, trip, :left(price))
 }

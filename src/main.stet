@@ -16,8 +16,9 @@ import ./access
 import ./routes
 import ./state { database }
 
-// Only these functions can look inside a saved trip.
+// Only these functions can look inside a saved trip or its history.
 claim never uses private_rows.read_as except [
+  access.events,
   access.joined_trip,
   access.linked_trip,
   state.State.rules,

@@ -4,6 +4,7 @@ import server/http
 import ./account
 import ./account_mail
 import ./costs
+import ./history
 import ./joining
 import ./leaving
 import ./reset
@@ -22,6 +23,7 @@ pub fn config() -> http.Config {
 pub fn add(edit router: backend.Router) {
   account.add_routes(edit router)
   costs.add_routes(edit router)
+  history.add_routes(edit router)
   joining.add_routes(edit router)
   leaving.add_routes(edit router)
   reset.add_routes(edit router)

@@ -4,6 +4,7 @@ import server/members
 import server/private_rows { Private }
 import server/saved_state
 import server/store
+import ./event { Deed, Event }
 import ./trip { Trip }
 import ./trip_rules { Change }
 
@@ -25,13 +26,27 @@ pub type State {
   // By user id. Show these to others, and not email addresses.
   pub names: store.Table<Text, UserName> = store.Table(),
   // by id
+  pub events: store.Table<(Text, Text), Private<Event>> = store.Table(),  // by trip, in order
   pub trips: store.Table<Text, Private<Trip>, store.InMemory, TripIndexes> = store.Table(),
 }
 
 pub State is store.Tables
 
-pub fn State.add(edit self, id: Str, take trip: Trip) { @trips.insert(id, Private(id, trip)) }
-pub fn State.save(edit self, id: Str, take trip: Trip) { @trips.put(id, Private(id, trip)) }
+pub fn State.add(edit self, edit tx: saved_state.Tx, id: Str, take trip: Trip) {
+  @record(edit tx, id, trip, :planned)
+  @trips.insert(id, Private(id, trip))
+}
+
+// Saves an edited trip, and adds what was done to its history.
+pub fn State.save(edit self, edit tx: saved_state.Tx, id: Str, take trip: Trip, deed: Deed) {
+  @record(edit tx, id, trip, deed)
+  @trips.put(id, Private(id, trip))
+}
+
+fn State.record(edit self, edit tx: saved_state.Tx, id: Str, trip: Trip, deed: Deed) {
+  event = Event { day: trip.day_at(tx.now), actor: tx.user_id, deed }
+  @events.insert((id, tx.new_id()), Private(id, event))
+}
 
 pub const database = saved_state.Database<State>.new()
 
@@ -48,7 +63,7 @@ pub State is saved_state.Stored {
   // nothing is saved. Those that say `keeps_rule` are also proved never to be broken.
   fn rules(before: State, after: State, edit tx: saved_state.Tx) {
     // A new table won't compile until it's listed here. Give it a rule, or write `name: _`.
-    State { names, trips: _ } = after
+    State { names, trips, events } = after
 
     only_own_name = names.all_changes(before.names, (member_id, _, _) => member_id == tx.user_id)
     tx.guard_rule("nobody can set someone else's name", only_own_name)
@@ -79,6 +94,9 @@ pub State is saved_state.Stored {
 
     debt_capped = all_trip_changes(before, after, tx, it => it.raises_no_leavers_debt())
     tx.guard_rule("what someone owes never goes up after they've left", debt_capped)
+
+    history_fixed = events.all_old_rows(before.events, event => not trips.has(event.owner))
+    tx.guard_rule("history is never rewritten", history_fixed)
   }
 }
 

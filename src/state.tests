@@ -23,7 +23,13 @@ pub fn sample_trip() -> Trip {
 // Returns the name of the first rule that this edit breaks, or "" if it breaks none.
 fn broken_by(user_id: Str, make_edit: fn(edit State)) -> Text {
   var before = State {}
-  before.save("ski", sample_trip())
+  before.trips.insert("ski", Private("ski", sample_trip()))
+  before.events.insert(("ski", "1"), Private("ski", Event {
+    day: march(1),
+    actor: "ann",
+    deed: :planned,
+  }))
+
   var after = copy before, tx = saved_state.fake_tx(user_id, march(8).start_of_day())
   make_edit(edit after)
   saved_state.run_rules(before, after, edit tx)
@@ -33,7 +39,7 @@ fn broken_by(user_id: Str, make_edit: fn(edit State)) -> Text {
 fn broken_in_trip(user_id: Str, make_edit: fn(edit Trip)) -> Text {
   var trip = sample_trip()
   make_edit(edit trip)
-  broken_by(user_id, db => db.save("ski", trip))
+  broken_by(user_id, db => db.trips.put("ski", Private("ski", trip)))
 }
 
 test "nobody can set someone else's name" {
@@ -102,4 +108,8 @@ test "what someone owes never goes up after they've left" {
   })
 
   expect adding_the_van == "what someone owes never goes up after they've left"
+}
+
+test "history is never rewritten" {
+  expect broken_by("ann", db => db.events.remove(("ski", "1"))) == "history is never rewritten"
 }

@@ -67,6 +67,15 @@ export mutation create(
   (id, link_code) = (tx.new_id(), tx.new_id())
   organizer = copy tx.user_id
   sheet = Sheet { places: [Place { person: organizer }] }
-  db.add(id, Trip { plan, zone, currency, organizer, link_code, people: [organizer], sheet })
+  db.add(edit tx, id, Trip {
+    plan,
+    zone,
+    currency,
+    organizer,
+    link_code,
+    people: [organizer],
+    sheet,
+  })
+
   id
 }

@@ -19,6 +19,9 @@ pub view TripLayout(id: Text, children: view()) at "/trips/{id}" in Shell {
         <a href="/trips/{id}" aria-current={if @section == "" { "page" }}>
           "Overview"
         </a>
+        <a href="/trips/{id}/history" aria-current={if @section == "history" { "page" }}>
+          "History"
+        </a>
       </nav>
     </div>
     children()

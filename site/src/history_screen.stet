@@ -1,0 +1,66 @@
+// A trip's history, newest first.
+import avatar { Avatar }
+import locale
+import ../../src/cost { Booking }
+import ../../src/event { Deed }
+import ../../src/history
+import ../../src/trips { Heading }
+import ./trip_layout { TripLayout }
+import ./words { money, short_date }
+
+view History(id: Text, before: Text? = none) at "/trips/{id}/history" in TripLayout {
+  live trip = await Server.trips.heading(id)
+  live page = await Server.history.newest(id, before)
+
+  <title>"History of {@trip.plan.name}"</title>
+  <ol class="list history">
+    for line in @page.lines {
+      <li>
+        <Avatar name={line.name}/>
+        <div>
+          <span class="deed"><b>{line.name}</b>" {describe(line.deed, @trip)}"</span>
+          if detail(line.deed, @trip) is some(text) { <small>{text}</small> }
+        </div>
+        <span class="muted end">{short_date(line.day, @trip.today)}</span>
+      </li>
+    }
+  </ol>
+  <nav class="row">
+    if before is not none { <a href="/trips/{id}/history">"Newest"</a> }
+    if @page.next is some(next) {
+      <a class="end" href="/trips/{id}/history?before={next}">"Older"</a>
+    }
+  </nav>
+}
+
+fn describe(deed: Deed, trip: Heading) -> Text {
+  match deed {
+    :planned => "started the trip"
+    :replanned(_) => "changed the plan"
+    :handed_over(name) => "made {name} the organizer"
+    :joined(none) => "joined"
+    :joined(some(name)) => "joined, and released {name}"
+    :came_back => "came back"
+    :left(0) => "left, owing nothing"
+    :left(owing) => "left, owing {money(owing, trip.currency)}"
+    :added_cost(booking) => "added {booking.title}"
+    :changed_cost(was, now) if was.title != now.title => "changed {was.title} to {now.title}"
+    :changed_cost(was, _) => "changed {was.title}"
+    :removed_cost(booking) => "removed {booking.title}"
+  }
+}
+
+fn detail(deed: Deed, trip: Heading) -> Text? {
+  match deed {
+    :replanned(plan) => "{plan.name}, {locale.date(plan.starts)} – {locale.date(plan.ends)}"
+    :added_cost(booking) | :removed_cost(booking) => terms(booking, trip)
+    :changed_cost(was, now) => "Now {terms(now, trip)}. It was {terms(was, trip)}."
+    else => none
+  }
+}
+
+fn terms(booking: Booking, trip: Heading) -> Text {
+  amount = money(booking.amount.units, trip.currency)
+  unit = if booking.pricing is :per_person { " each" } else { "" }
+  "{amount}{unit}, cancel by {short_date(booking.last_day, trip.today)}"
+}

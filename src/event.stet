@@ -1,0 +1,18 @@
+// A line in a trip's history.
+import time
+import ./cost { Booking, Cents }
+import ./trip { Plan }
+
+// People other than the actor are saved by name, since that's all that is shown of them.
+pub type Deed =
+  | planned
+  | replanned(Plan)
+  | handed_over(to: Text)
+  | joined(releasing: Text?)
+  | came_back
+  | left(owing: Cents)
+  | added_cost(Booking)
+  | changed_cost(was: Booking, now: Booking)
+  | removed_cost(Booking)
+
+pub data Event { day: time.Date, actor: Text, deed: Deed }

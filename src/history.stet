@@ -1,0 +1,26 @@
+// What has happened on a trip, so that everyone can see why their share has changed.
+import time
+import server/backend { User }
+import ./access
+import ./account
+import ./event { Deed }
+import ./state { State }
+
+const page_size = 50
+
+pub data Line { key id: Text, day: time.Date, name: Text, deed: Deed }
+
+// `next` is what to pass as `before` for older lines, if there are any.
+pub data Page { lines: List<Line>, next: Text? }
+
+export query newest(user: User, db: State, id: Text, before: Text?) -> Page {
+  page = access.events(db, user.id, id, before else "", page_size)
+  lines = page.items.map(((event_id, event)) => Line {
+    id: event_id,
+    day: event.day,
+    name: account.name_of(db, event.actor),
+    deed: event.deed,
+  })
+
+  Page { lines, next: page.next }
+}

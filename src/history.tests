@@ -1,0 +1,52 @@
+import calls { Seen }
+import test_tabs { css }
+import server/scenarios
+import ./account { joined }
+import ./cost { Booking }
+import ./costs { booked_by, cost_named, rebook, van }
+import ./joining { party_of_three, skip_days }
+import ./leaving { leave_at }
+import ./main { play }
+
+test "the history tells who left, who released whom and how costs changed"
+    with scenarios, test_tabs {
+  play(() => {
+    party = party_of_three()
+    skip_days(2)
+    leave_at(party, party.cy, 300_00)
+    leave_at(party, party.bo, 300_00)
+    party.admit(joined("di"))
+    party.admit(party.bo)
+    rebook(party.ann, party.id, Booking { ..van, amount: 40, pricing: :per_person })
+    party.ann.send(Server.costs.remove(party.id, Seen.of(cost_named(party.ann, party.id, "Van"))))
+
+    tab = party.open(party.bo)
+    tab.click("History")
+    expect tab.texts(css(".deed")).reversed() == [
+      "ann started the trip",
+      "ann added Van",
+      "ann added Chalet",
+      "bo joined",
+      "cy joined",
+      "cy left, owing $300.00",
+      "bo left, owing $300.00",
+      "di joined, and released cy",
+      "bo came back",
+      "ann changed Van",
+      "ann removed Van",
+    ]
+    expect tab.is_visible("Now $40.00 each, cancel by Mar 4. It was $300.00, cancel by Mar 4.")
+    expect party.cy.send(Server.history.newest(party.id, none)) fails e and e.kind is :forbidden
+  })
+}
+
+test "a long history comes in pages, and has only its own trip's lines" with scenarios {
+  play(() => {
+    ann = joined("ann")
+    (_, id) = (booked_by(ann), booked_by(ann))
+    for _ in 0..49 { ann.send(Server.costs.add(id, van)) }
+    first = ann.send(Server.history.newest(id, none))
+    second = ann.send(Server.history.newest(id, first.next))
+    expect first.lines.size == 50 and second.lines.size == 2 and second.lines[1].deed is :planned
+  })
+}
