@@ -59,7 +59,7 @@ pub fn events(
   cursor: Str,
   size: Size,
 ) -> store.Page<(Text, Event)> {
-  claim before private_rows.read_as(owner) { trip(user_id: user_id, id: owner) returned _ }
+  claim if succeeds { trip(user_id: user_id, id: id) returned _ }
 
   _ = trip(db, user_id, id, :see)
   reader = private_rows.read_as(id)

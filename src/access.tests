@@ -7,6 +7,8 @@ import ./costs { booked_by }
 import ./joining { party_of_three }
 import ./main { play }
 import ./leaving
+import ./shares
+import ./organizing
 
 // This fails if a user can see or change what's another's. It finds each export by itself.
 test "each route keeps users apart" with scenarios {
@@ -50,5 +52,8 @@ fn set_up_users(name: Str) -> Customer {
   friend.send(Server.joining.join(id, code, Seen.of(offer.terms)))
   friend.send(Server.leaving.leave(id, Seen.of(0)))
   friend.send(Server.joining.join(id, code, Seen.of(offer.terms)))
+  payers = user.send(Server.shares.payers(id))
+  user.send(Server.organizing.hand_over(id, payers[1].id))
+  friend.send(Server.organizing.hand_over(id, payers[0].id))
   Customer { people: [user, friend], refused: [(signed_out, "/_calls/account/my_name")] }
 }

@@ -8,6 +8,7 @@ pub type Deed =
   | planned
   | replanned(Plan)
   | handed_over(to: Text)
+  | replaced_link
   | joined(releasing: Text?)
   | came_back
   | left(owing: Cents)

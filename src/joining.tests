@@ -7,6 +7,7 @@ import ./costs { booked_by, rebook, van }
 import ./main { play }
 import ./sheet { march, sheet_of }
 import ./state { sample_trip }
+import ./shares
 
 // Ann organizes a trip with Bo and Cy. The $900 chalet can be canceled through March 2, and the
 // $300 van through March 4.
@@ -32,6 +33,11 @@ pub fn Party.joining_call(self, guest: TestClient) -> ExportCall<()> {
 }
 
 pub fn Party.admit(self, guest: TestClient) { guest.send(@joining_call(guest)) }
+
+pub fn Party.id_of(self, name: Str) -> Text {
+  payers = @ann.send(Server.shares.payers(@id))
+  (payers.first_where(payer => payer.name == name) else panic("they aren't listed")).id
+}
 
 pub fn Party.open(self, member: TestClient, screen: Str = "") -> BrowserTab {
   member.open_tab("/trips/{@id}{screen}")

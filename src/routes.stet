@@ -7,6 +7,7 @@ import ./costs
 import ./history
 import ./joining
 import ./leaving
+import ./organizing
 import ./reset
 import ./shares
 import ./state { database }
@@ -26,6 +27,7 @@ pub fn add(edit router: backend.Router) {
   history.add_routes(edit router)
   joining.add_routes(edit router)
   leaving.add_routes(edit router)
+  organizing.add_routes(edit router)
   reset.add_routes(edit router)
   shares.add_routes(edit router)
   trips.add_routes(edit router)

@@ -100,7 +100,7 @@ pub State is saved_state.Stored {
   }
 }
 
-// Tests each trip that was edited.
+// Tests each trip that was edited. Deleting one that concerns other people breaks every rule.
 fn all_trip_changes(
   before: State,
   after: State,
@@ -110,7 +110,7 @@ fn all_trip_changes(
   after.trips.all_changes(before.trips, (id, old_row, new_row) => {
     reader = private_rows.read_as(id)
     was = (old_row else return true).read(reader) else return false
-    trip = (new_row else return true).read(reader) else return false
+    trip = (new_row else return not was.concerns_others()).read(reader) else return false
     holds(Change { before: was, after: trip, actor: tx.user_id, today: was.day_at(tx.now) })
   })
 }

@@ -113,3 +113,7 @@ test "what someone owes never goes up after they've left" {
 test "history is never rewritten" {
   expect broken_by("ann", db => db.events.remove(("ski", "1"))) == "history is never rewritten"
 }
+
+test "a trip that other people are on isn't deleted" {
+  expect broken_by("ann", db => db.trips.remove("ski")) != ""
+}

@@ -56,3 +56,6 @@ pub fn Trip.day_at(self, moment: Moment) -> time.Date {
 }
 
 pub fn Trip.is_over(self, today: time.Date) -> Bool { today > @plan.ends }
+
+// Whether anyone but the organizer has money at stake.
+pub fn Trip.concerns_others(self) -> Bool { @sheet.places.size > 1 }

@@ -10,6 +10,7 @@ import ./join_screen
 import ./leave_screen
 import ./new_trip_screen
 import ./reset_screens
+import ./settings_screen
 import ./trip_screen
 import ./welcome { Welcome }
 

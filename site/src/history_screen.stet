@@ -38,6 +38,7 @@ fn describe(deed: Deed, trip: Heading) -> Text {
     :planned => "started the trip"
     :replanned(_) => "changed the plan"
     :handed_over(name) => "made {name} the organizer"
+    :replaced_link => "replaced the invitation link"
     :joined(none) => "joined"
     :joined(some(name)) => "joined, and released {name}"
     :came_back => "came back"

@@ -22,6 +22,11 @@ pub view TripLayout(id: Text, children: view()) at "/trips/{id}" in Shell {
         <a href="/trips/{id}/history" aria-current={if @section == "history" { "page" }}>
           "History"
         </a>
+        if @trip.may_manage {
+          <a href="/trips/{id}/settings" aria-current={if @section == "settings" { "page" }}>
+            "Settings"
+          </a>
+        }
       </nav>
     </div>
     children()

@@ -1,0 +1,46 @@
+// What an organizer does to the trip itself.
+import calls { Edit }
+import server/backend { Tx }
+import ./access
+import ./account
+import ./state { State }
+import ./trip { Plan }
+
+export mutation change_plan(edit db: State, edit tx: Tx, id: Text, edited: Edit<Plan>) -> Plan {
+  var trip = access.trip(db, tx.user_id, id, :manage)
+  plan = edited.over(trip.plan)
+  if plan == trip.plan { return plan }
+  if trip.sheet.costs.first_where(cost => cost.booking.last_day > plan.ends) is some(late) {
+    fail calls.invalid("The trip can't end before the last day to cancel {late.booking.title}.")
+  }
+
+  trip.plan = plan
+  db.save(edit tx, id, trip, :replanned(plan))
+  plan
+}
+
+export mutation hand_over(edit db: State, edit tx: Tx, id: Text, person: Text) {
+  var trip = access.trip(db, tx.user_id, id, :manage)
+  if trip.role_of(person) != :traveler {
+    fail calls.invalid("Choose someone else who is still going.")
+  }
+
+  trip.organizer = person
+  db.save(edit tx, id, trip, :handed_over(account.name_of(db, person)))
+}
+
+export mutation replace_link(edit db: State, edit tx: Tx, id: Text) {
+  var trip = access.trip(db, tx.user_id, id, :manage)
+  trip.link_code = tx.new_id()
+  db.save(edit tx, id, trip, :replaced_link)
+}
+
+export mutation delete(edit db: State, edit tx: Tx, id: Text) {
+  trip = access.trip(db, tx.user_id, id, :manage)
+  if trip.concerns_others() {
+    fail calls.invalid("Other people are on this trip's cost sheet, so it can't be deleted.")
+  }
+
+  for key in db.events.all().under(id).keys() { db.events.remove(key) }
+  db.trips.remove(id)
+}

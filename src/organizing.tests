@@ -1,0 +1,84 @@
+import calls { Seen }
+import test_tabs { css }
+import server/scenarios
+import ./account { joined }
+import ./cost { Booking }
+import ./costs { booked_by, cost_named, rebook, van }
+import ./joining { party_of_three, skip_days }
+import ./leaving { leave_at }
+import ./main { play }
+import ./sheet { march }
+import ./trips { ski_week }
+
+with scenarios
+
+test "nobody but the organizer can do the organizer's jobs" {
+  play(() => {
+    party = party_of_three()
+    (id, bo) = (party.id, party.bo)
+    expect rebook(bo, id, Booking { ..van, amount: 1 }) fails e and e.kind is :forbidden
+    renaming = Edit.of(ski_week, Plan { ..ski_week, name: "Bo's week" })
+    expect bo.send(Server.organizing.change_plan(id, renaming)) fails e and e.kind is :forbidden
+    for call in [
+      Server.costs.add(id, van),
+      Server.costs.remove(id, Seen.of(cost_named(bo, id, "Van"))),
+      Server.organizing.hand_over(id, party.id_of("bo")),
+      Server.organizing.replace_link(id),
+      Server.organizing.delete(id),
+    ] {
+      expect bo.send(call) fails e and e.message == "Only the organizer can do that."
+    }
+  })
+}
+
+test "a trip isn't handed to someone who has left, or deleted while they owe" {
+  play(() => {
+    party = party_of_three()
+    skip_days(2)
+    leave_at(party, party.bo, 300_00)
+    leave_at(party, party.cy, 300_00)
+    expect party.ann.send(Server.organizing.hand_over(party.id, party.id_of("bo"))) fails e
+      and e.message == "Choose someone else who is still going."
+    expect party.ann.send(Server.organizing.delete(party.id)) fails e
+      and e.message.contains("can't be deleted")
+  })
+}
+
+test "the organizer edits the plan, replaces the link and hands over" with test_tabs {
+  play(() => {
+    party = party_of_three()
+    tab = party.open(party.ann)
+    expect not tab.is_visible("I can't make it")
+    tab.click("Settings")
+    tab.type("Name", "Spa day")
+    tab.type("First day", "2027-03-03")
+    tab.type("Last day", "2027-03-03")
+    tab.click("Save")
+    expect tab.is_visible("The trip can't end before the last day to cancel Van.")
+    tab.type("Last day", "2027-03-04")
+    tab.click("Save")
+    expect tab.texts(css("h1")) == ["Spa day"]
+
+    tab.click("Replace the link")
+    tab.click("Replace")
+    (di, new_code) = (joined("di"), Text(tab.value("Invitation link").cut_last('/').1 else ""))
+    expect di.send(Server.joining.invitation(party.id, party.code)) fails e and e.kind is :not_found
+    expect di.send(Server.joining.invitation(party.id, new_code)).trip.plan.ends == march(4)
+
+    tab.type("New organizer", party.id_of("bo"))
+    tab.click("Hand over")
+    tab.click("Yes, hand it over")
+    expect tab.is_visible("I can't make it") and not tab.is_visible("Settings")
+    party.bo.send(Server.costs.add(party.id, van))
+  })
+}
+
+test "an organizer deletes a trip that nobody has joined" with test_tabs {
+  play(() => {
+    ann = joined("ann")
+    tab = ann.open_tab("/trips/{booked_by(ann)}/settings")
+    tab.click("Delete this trip")
+    tab.click("Delete")
+    expect tab.is_visible("No trips yet")
+  })
+}
