@@ -10,8 +10,8 @@
 - **Anyone signed in who has a trip's invitation link** sees its costs, what joining would cost them and whom they'd release, and can join.
 - **A traveler** sees the whole cost sheet, its history and the link, and can leave.
 - **Someone who left and is waiting in line** sees the same, so that they can look for a replacement, and can come back.
-- **Someone who left and owes nothing** sees only that, with the trip's name, place and dates.
-- **The organizer** alone changes the trip, its costs and its link, and can hand the job to another traveler.
+- **Someone who left and owes nothing** sees only that, what they've paid, and the trip's name, place and dates.
+- **The organizer** alone changes the trip, its costs and its link, records what people have paid, and can hand the job to another traveler.
 - **Anyone else** can't tell that the trip exists.
 
 ## Rules that must always hold

@@ -15,5 +15,6 @@ pub type Deed =
   | added_cost(Booking)
   | changed_cost(was: Booking, now: Booking)
   | removed_cost(Booking)
+  | set_paid(name: Text, total: Cents)
 
 pub data Event { day: time.Date, actor: Text, deed: Deed }

@@ -51,6 +51,7 @@ test "only the organizer changes a trip or its costs" {
   (user, rule) = each(("ann", ""), ("di", "only the organizer changes a trip or its costs"))
   expect broken_in_trip(user, trip => trip.plan.name = "Spa week") == rule
   expect broken_in_trip(user, trip => trip.link_code = "another") == rule
+  expect broken_in_trip(user, trip => trip.paid["di"] = 100) == rule
   expect broken_in_trip(user, trip => trip.organizer = "di") == rule
   expect broken_in_trip(user, trip => trip.sheet.costs[1].booking.amount = 400) == rule
   expect broken_in_trip(user, trip => trip.sheet.remove_cost("Chalet")) == rule

@@ -1,10 +1,11 @@
 // A trip as it's saved.
 import time
 import tzdata
-import ./cost { Day, Title }
+import ./cost { Day, Money, Title }
 import ./sheet { Sheet }
 
 pub type Destination = Text where it.char_count() <= 80, "Keep this to 80 characters."
+pub type Paid = Money where 0 <= it <= 1_000_000_000, "Enter an amount from 0 to a billion."
 
 // Each of these is counted in hundredths.
 pub table Currency | code: Str | label: Str {
@@ -37,6 +38,7 @@ pub data Trip {
   link_code: Text,     // The secret part of the invitation link.
   people: List<Text>,  // Everyone who has ever joined, by user id.
   sheet: Sheet,
+  paid: Map<Text, Paid> = Map(),  // By user id, for those who have paid anything.
 }
   // So every cost has at least one payer.
   where sheet.is_going(organizer)
@@ -57,5 +59,9 @@ pub fn Trip.day_at(self, moment: Moment) -> time.Date {
 
 pub fn Trip.is_over(self, today: time.Date) -> Bool { today > @plan.ends }
 
+pub fn Trip.paid_by(self, person: Str) -> Paid { @paid.get(person) else 0 }
+
 // Whether anyone but the organizer has money at stake.
-pub fn Trip.concerns_others(self) -> Bool { @sheet.places.size > 1 }
+pub fn Trip.concerns_others(self) -> Bool {
+  @sheet.places.size > 1 or @paid.any((person, _) => person != @organizer)
+}

@@ -12,6 +12,7 @@ pub fn Change.respects_organizer(self) -> Bool {
     or (@after.plan == @before.plan
       and @after.organizer == @before.organizer
       and @after.link_code == @before.link_code
+      and @after.paid == @before.paid
       and @after.sheet.costs == @before.sheet.costs)
 }
 

@@ -8,7 +8,7 @@ import ./account
 import ./leaving { Standing }
 import ./sheet { Place, Sheet }
 import ./state { State }
-import ./trip { Currency, Plan, Trip }
+import ./trip { Currency, Paid, Plan, Trip }
 
 pub data TripCard {
   key id: Text,
@@ -16,6 +16,7 @@ pub data TripCard {
   currency: Currency,
   today: time.Date,
   standing: Standing,
+  paid: Paid,
 }
 
 // The soonest trip comes first, and those that are over come last.
@@ -24,7 +25,8 @@ export query mine(user: User, now: Now, db: State) -> List<TripCard> {
     trip = access.joined_trip(db, user.id, id)
     today = trip.day_at(now)
     standing = leaving.standing_of(trip, user.id, today)
-    TripCard { id, plan: trip.plan, currency: trip.currency, today, standing }
+    paid = trip.paid_by(user.id)
+    TripCard { id, plan: trip.plan, currency: trip.currency, today, standing, paid }
   })
 
   cards.sorted_by(card => (card.plan.ends < card.today, card.plan.starts))

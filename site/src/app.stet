@@ -11,6 +11,7 @@ import ./leave_screen
 import ./new_trip_screen
 import ./reset_screens
 import ./settings_screen
+import ./shares_screen
 import ./trip_screen
 import ./welcome { Welcome }
 

@@ -48,6 +48,7 @@ fn describe(deed: Deed, trip: Heading) -> Text {
     :changed_cost(was, now) if was.title != now.title => "changed {was.title} to {now.title}"
     :changed_cost(was, _) => "changed {was.title}"
     :removed_cost(booking) => "removed {booking.title}"
+    :set_paid(name, total) => "noted that {name} has paid {money(total, trip.currency)} in all"
   }
 }
 

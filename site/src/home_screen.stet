@@ -61,7 +61,13 @@ view Summary(card: TripCard) {
     }
     :former => {
       <b>"You've left"</b>
-      <small>"You owe nothing"</small>
+      <small>
+        if card.paid == 0 {
+          "You owe nothing"
+        } else {
+          "You should get back the {money(card.paid.units, card.currency)} that you paid"
+        }
+      </small>
     }
   }
 }

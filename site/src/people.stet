@@ -6,7 +6,7 @@ import ./invite { InviteButton }
 import ./words { money, short_date }
 
 pub view People(trip: Heading, payers: [Payer]) {
-  live going = payers.filter(payer => payer.role != :waiting)
+  live going = payers.filter(payer => payer.role is :organizer | :traveler)
   live waiting = payers.filter(payer => payer.role == :waiting)
 
   <div class="columns people">

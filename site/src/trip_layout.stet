@@ -6,7 +6,6 @@ import ./plan { WhereAndWhen }
 
 pub view TripLayout(id: Text, children: view()) at "/trips/{id}" in Shell {
   live trip = await Server.trips.heading(id)
-  live section = router.segments().get(2) else ""
 
   <title>{@trip.plan.name}</title>
   <main class="flow">
@@ -16,19 +15,22 @@ pub view TripLayout(id: Text, children: view()) at "/trips/{id}" in Shell {
         <WhereAndWhen plan={@trip.plan}/>
       </div>
       <nav aria-label="This trip">
-        <a href="/trips/{id}" aria-current={if @section == "" { "page" }}>
-          "Overview"
-        </a>
-        <a href="/trips/{id}/history" aria-current={if @section == "history" { "page" }}>
-          "History"
-        </a>
+        <TripLink href="/trips/{id}" section="">"Overview"</TripLink>
+        <TripLink href="/trips/{id}/shares" section="shares">"Who pays"</TripLink>
+        <TripLink href="/trips/{id}/history" section="history">"History"</TripLink>
         if @trip.may_manage {
-          <a href="/trips/{id}/settings" aria-current={if @section == "settings" { "page" }}>
-            "Settings"
-          </a>
+          <TripLink href="/trips/{id}/settings" section="settings">"Settings"</TripLink>
         }
       </nav>
     </div>
     children()
   </main>
+}
+
+view TripLink(section: Str, children: view(), ...a) {
+  live is_current = section == (router.segments().get(2) else "")
+
+  <a aria-current={if @is_current { "page" }} ...>
+    children()
+  </a>
 }
