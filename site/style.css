@@ -13,6 +13,8 @@ h1, h2, p, li { overflow-wrap: anywhere }
 .brand { display: flex; align-items: center; gap: .5rem; font: 700 1.2rem var(--font-heading); color: var(--primary-text); text-decoration: none }
 .account-link { display: flex; align-items: center; gap: .5rem; color: inherit; text-decoration: none }
 .pair { display: grid; grid-template-columns: repeat(auto-fit, minmax(11rem, 1fr)); gap: 1rem; align-items: start }
+.pair input { width: 100% }
+form.card { max-width: none; align-content: start }
 
 /* Signing in */
 .welcome { display: grid; grid-template-columns: 1.6fr 1fr; gap: 3rem 2rem; align-content: center; align-items: center; max-width: 66rem; min-height: 100dvh; margin-inline: auto; padding: 2rem 1.25rem }
@@ -29,7 +31,7 @@ h1, h2, p, li { overflow-wrap: anywhere }
 fieldset[name=code] { display: contents }
 
 /* How it works */
-.house-rules { display: grid; grid-template-columns: repeat(auto-fit, minmax(16rem, 1fr)); gap: 1.5rem; margin: 0; padding: 0 }
+.house-rules { display: grid; grid-template-columns: repeat(auto-fit, minmax(16rem, 1fr)); gap: 1.5rem; margin: 1rem 0 0; padding: 0 }
 .house-rules li { display: grid; grid-template-columns: auto 1fr; column-gap: .85rem; align-content: start; margin: 0 }
 .house-rules svg { grid-row: span 2; width: 2.5rem; height: 2.5rem; padding: .6rem; border-radius: 50%; color: var(--primary-text); background: color-mix(in srgb, var(--primary) 12%, transparent) }
 .house-rules span { color: var(--muted-foreground) }
@@ -71,6 +73,7 @@ fieldset[name=code] { display: contents }
 .two-lines { display: inline-grid; padding-block: .3rem; white-space: normal }
 .two-lines small { color: var(--muted-foreground) }
 .cell-row { display: inline-flex; flex-wrap: wrap; align-items: center; gap: .2rem .5rem; white-space: nowrap }
+.share-grid b { display: inline-block; min-width: min(14rem, 30vw); padding-block: .4rem }
 .last-day { min-width: 3.2rem }
 .row-buttons { display: inline-flex }
 .row-buttons button { margin: 0 }

@@ -17,9 +17,17 @@ test "a traveler sees today's price and the next rise, as the days pass" with te
     tab = party.open(party.bo)
     for (price, rise, badges) in [
       ("$0.00", "That rises to $300.00 on Mar 3.", "1 day left, 3 days left"),
-      ("$0.00", "That rises to $300.00 at midnight tonight.", "Locks tonight, 2 days left"),
+      (
+        "$0.00",
+        "That rises to $300.00 at midnight tonight, UTC time.",
+        "Locks tonight, 2 days left",
+      ),
       ("$300.00", "That rises to $400.00 on Mar 5.", "Locked in, 1 day left"),
-      ("$300.00", "That rises to $400.00 at midnight tonight.", "Locked in, Locks tonight"),
+      (
+        "$300.00",
+        "That rises to $400.00 at midnight tonight, UTC time.",
+        "Locked in, Locks tonight",
+      ),
     ] {
       expect tab.texts(css(".figures dd")) == ["$400.00", price]
       expect tab.texts(css(".next-rise")) == [rise]

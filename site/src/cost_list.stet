@@ -58,7 +58,9 @@ pub view CostTable(trip: Heading, listed: List<ListedCost>) {
       }
     }
   </data_table.Table>
-  <small class="muted">"A last day ends at midnight, {zone_label(trip.zone)} time."</small>
+  <small class="muted">
+    "A cost locks in when its last day ends, at midnight {zone_label(trip.zone)} time."
+  </small>
   if listed.first_where(row => @edited_id == row.cost.id) is some(row) {
     <CostEditor trip={trip} listed={row} on.close={@edited_id = none}/>
   }
@@ -67,7 +69,7 @@ pub view CostTable(trip: Heading, listed: List<ListedCost>) {
 fn columns(may_manage: Bool) -> List<data_table.Column> {
   var all: List<data_table.Column> = [
     data_table.column("cost.booking.title", "Cost"),
-    data_table.column("cost.booking.last_day", "Last day"),
+    data_table.column("cost.booking.last_day", "Cancel by"),
     data_table.column("total", "Total"),
     data_table.column("my_share", "Your share"),
   ]

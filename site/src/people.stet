@@ -50,5 +50,7 @@ pub view NameAndRole(trip: Heading, payer: Payer) {
     <small>"Left {short_date(day, trip.today)}"</small>
   } else if payer.role is :organizer {
     <small>"Organizer"</small>
+  } else if payer.role is :former {
+    <small>"No longer on the trip"</small>
   }
 }

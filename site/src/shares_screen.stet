@@ -39,10 +39,12 @@ view ShareGrid(trip: Heading, payers: [Payer], costs: List<CostShares>) {
   >
     view cell(row, field) {
       if field == "title" {
-        <b>"{row.title} "</b>
-        if row.is_locked {
-          <Icon name={icons.lock}/><span class="sr-only">"Locked in"</span>
-        }
+        <b>
+          "{row.title} "
+          if row.is_locked {
+            <Icon name={icons.lock}/><span class="sr-only">"Locked in"</span>
+          }
+        </b>
       } else if row.shares.first_where(share => share.person == field) is some(share) {
         <span class="share" class.held={share.is_held}>{money(share.amount, trip.currency)}</span>
       } else {

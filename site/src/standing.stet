@@ -5,7 +5,7 @@ import ../../src/leaving { Hold, Quote, Standing }
 import ../../src/trips { Heading }
 import ./invite { InviteButton }
 import ./price_steps { PriceSteps }
-import ./words { day_after, money, release_text, short_date }
+import ./words { day_after, money, release_text, short_date, zone_label }
 
 pub view StandingCard(trip: Heading, standing: Standing) {
   match standing {
@@ -53,6 +53,7 @@ pub view NextRise(trip: Heading, quote: Quote) {
       <b>{money(rise.price, trip.currency)}</b>
       if rise.after == trip.today {
         <b class="danger">" at midnight tonight"</b>
+        ", {zone_label(trip.zone)} time"
       } else {
         " on "
         <b>{short_date(day_after(rise.after), trip.today)}</b>
