@@ -36,6 +36,7 @@ test "an outsider can't tell who is going, even with the link" with scenarios {
         () => di.post_call(party.joining_call(di)),
         () => ed.post_call(party.joining_call(ed)),
       )
+      _ = mal.send(Server.joining.invitation(party.id, party.code))
     },
     except: ["POST /_calls/joining/join"],
   )

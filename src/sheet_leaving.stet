@@ -55,6 +55,13 @@ pub fn Sheet.leave(edit self, person: Str, today: time.Date) {
     if cost.is_locked(today) { has_same_shares(old self, self, cost) }
   }
 
+  // They go to the end of the line.
+  claim every place in old @places {
+    if place.departure is some(earlier) and @departure_of(person) is some(own) {
+      earlier.turn < own.turn
+    }
+  }
+
   at = @position(person) else panic("they're going")
   cost_ids = @costs.filter(cost => cost.is_locked(today)).map(cost => cost.id)
   if cost_ids.is_empty() {
