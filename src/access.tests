@@ -5,10 +5,10 @@ import server/two_worlds
 import ./account { joined }
 import ./costs { booked_by }
 import ./joining { party_of_three }
-import ./main { play }
 import ./leaving
-import ./shares
+import ./main { play }
 import ./organizing
+import ./shares
 
 // This fails if a user can see or change what's another's. It finds each export by itself.
 test "each route keeps users apart" with scenarios {

@@ -5,9 +5,9 @@ import ./account { join_by_form, joined }
 import ./cost { Booking }
 import ./costs { booked_by, rebook, van }
 import ./main { play }
+import ./shares
 import ./sheet { march, sheet_of }
 import ./state { sample_trip }
-import ./shares
 
 // Ann organizes a trip with Bo and Cy. The $900 chalet can be canceled through March 2, and the
 // $300 van through March 4.

@@ -1,13 +1,13 @@
 import tasks
 import server/scenarios { TestClient, kill, move_clock, start }
 import ./account { joined }
-import ./costs { chalet, rebook, van }
 import ./cost { Booking }
+import ./costs { chalet, rebook, van }
 import ./joining { Party, party_of_three, skip_days }
 import ./main { play }
+import ./shares
 import ./sheet { booked }
 import ./trips { ski_week }
-import ./shares
 
 pub fn leave_at(party: Party, member: TestClient, price: Cents) {
   member.send(Server.leaving.leave(party.id, Seen.of(price)))

@@ -39,7 +39,7 @@ proof fn same_payers_same_shares(before: Sheet, after: Sheet, cost: Cost) {
   claim has_same_shares(before, after, cost)
 
   prove every person: Text { after.share(person, cost) == before.share(person, cost) } by {
-    prove after.position(person) == before.position(person)
+    // Neither sheet's share is larger than the other's.
     if before.position(person) is some(at) {
       more_payers_smaller_share(before, after, cost, at)
       more_payers_smaller_share(after, before, cost, at)
@@ -69,7 +69,6 @@ proof fn arrival_raises_no_share(before: Sheet, after: Sheet, cost: Cost, person
     other == person or after.share(other, cost) <= before.share(other, cost)
   } by {
     if other != person and after.position(other) is some(at) {
-      prove before.position(other) == at
       more_payers_smaller_share(before, after, cost, at)
     }
   }

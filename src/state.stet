@@ -25,9 +25,10 @@ pub TripIndexes is store.Indexes<Text, Private<Trip>> {
 pub type State {
   // By user id. Show these to others, and not email addresses.
   pub names: store.Table<Text, UserName> = store.Table(),
-  // by id
-  pub events: store.Table<(Text, Text), Private<Event>> = store.Table(),  // by trip, in order
+  // By trip id.
   pub trips: store.Table<Text, Private<Trip>, store.InMemory, TripIndexes> = store.Table(),
+  // By trip id, and then in the order that they happened.
+  pub events: store.Table<(Text, Text), Private<Event>> = store.Table(),
 }
 
 pub State is store.Tables

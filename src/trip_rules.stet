@@ -1,5 +1,5 @@
-// What any change to a saved trip has to respect. These don't call the code that makes the changes,
-// so that one mistake can't be in both.
+// What any change to a saved trip has to respect. These compare the trip before and after, and
+// don't call the code that joins or leaves, so a mistake there can't also be here.
 import time
 import ./cost { Booking }
 import ./trip { Trip }
