@@ -78,6 +78,12 @@ test "someone leaves second, moves up the line, and is released" with test_tabs 
     expect tab.texts(css(".figures dd")) == ["$300.00", "No. 2"]
     expect tab.texts(css(".line .name")) == ["cy", "bo (you)"]
     expect tab.texts(css(".people .number")) == ["$600.00", "$300.00", "$300.00"]
+    expect tab.texts(css(".people h2")) == ["Going (1)", "Waiting to be replaced (2)"]
+    expect tab.texts(css(".turn")) == ["1", "2"]
+    expect tab.texts(css(".line small")) == ["Left Mar 3", "Left Mar 3"]
+    expect tab.texts(css(".last-day")) == ["Mar 2", "Mar 4"]
+    expect tab.texts(css(".cost-total")) == ["$900.00", "$300.00"]
+    expect tab.texts(css(".my-share")) == ["$300.00", "$0.00"]
     expect tab.texts(css(".cost-split")) == ["Shared by 3", "Shared by 1"]
 
     party.admit(joined("di"))
@@ -162,5 +168,6 @@ test "a trip's card says where its reader stands" with test_tabs {
     skip_days(25)
     expect party.ann.open_tab("/").texts(summary)
       == ["This trip is over", "Your share came to $450.00"]
+    expect party.open(party.cy).texts(css(".figures dd")) == ["$300.00"]
   })
 }
