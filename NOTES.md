@@ -26,3 +26,14 @@ A cost is *locked in* once its last day to cancel has ended.
 7. A cost that is locked in can't be raised or given another last day.
 8. Nobody is put on a trip, or made to leave it, by someone else. Nobody holds two places.
 9. Only the organizer changes a trip or its costs, and the organizer is always someone who is going.
+10. A trip's time zone and currency never change, and its history is never rewritten.
+
+## Other rules
+- Someone who leaves is let off every cost that can still be canceled, so the others' shares of those go up.
+- A newcomer shares every cost, including those that the person they release was let off. That can lower what others in line owe.
+- Leftover cents go to the earliest places, one each. A newcomer takes the place of the person they release.
+- A cost that's locked in can still be renamed, lowered or removed, as after a refund or a typing mistake. Anyone held to nothing else then leaves the line.
+- A cost's last day can't be after the trip ends. Once it has ended, nobody can join or leave, so those in line owe their share for good.
+- A guest confirms again if their share, or the locked part of it, has changed since they opened the invitation.
+- The organizer has to hand the job over before leaving. They can delete a trip only while nobody else is on it, waiting, or due money back.
+- A trip has up to 50 people and 100 costs, each of up to 10,000,000.
