@@ -56,9 +56,9 @@ pub fn Sheet.leave(edit self, person: Str, today: time.Date) {
   }
 
   // They go to the end of the line.
-  claim every place in old @places {
-    if place.departure is some(earlier) and @departure_of(person) is some(own) {
-      earlier.turn < own.turn
+  claim every place in @places {
+    if place.departure is some(other) and @departure_of(person) is some(own) {
+      place.person == person or other.turn < own.turn
     }
   }
 
