@@ -1,83 +1,56 @@
-// Plays generated histories on a Sheet and on a plain model. The model has no places: it keeps a
-// list of payers for each cost, and a queue.
-import ./cost { Amount, Pricing }
-import ./sheet { Sheet, booked, march, sheet_of }
+// Plays generated histories on a Sheet and on the plain model.
+import ./model { Friend, Model, Step, opening }
+import ./sheet { Rise, Sheet, booked, march, sheet_of }
 import ./state { sample_trip }
 import ./trip_rules { Change }
 
-type Friend = bo | cy | di | ed | flo
-type Slot = Int where 0 <= it < 3
-type LastDay = Int where 1 <= it <= 5
-type Step = come_or_go(Friend) | add_or_remove(Slot, Amount, LastDay, Pricing) | next_day
-
-data ModelCost { last_day: Int, payers: List<Text> }
-
-data Model {
-  day: Int = 2,
-  going: List<Text> = ["ann"],
-  queue: List<Text> = [],
-  costs: Map<Text, ModelCost> = Map(),
-}
-
-fn Model.leave(edit self, person: Str) {
-  @going.retain(other => other != person)
-  for _, edit cost in @costs {
-    if @day <= cost.last_day { cost.payers.retain(other => other != person) }
-  }
-
-  if @costs.any((_, cost) => cost.payers.has(person)) { @queue.push(person) }
-}
-
-fn Model.join(edit self, person: Str) {
-  replaced = Text(if @queue.has(person) { person } else { @queue.first() else "" })
-  @queue.retain(other => other != replaced)
-  @going.push(person)
-  for _, edit cost in @costs {
-    cost.payers.retain(other => other != replaced)
-    cost.payers.push(person)
-  }
-}
-
-fn Model.remove_cost(edit self, id: Str) {
-  _ = @costs.swap_remove(id)
-  @queue = @queue.filter(person => @costs.any((_, cost) => cost.payers.has(person)))
-}
-
-fn take_step(edit sheet: Sheet, edit model: Model, step: Step) {
+// The model has already taken this step.
+fn take_step(edit sheet: Sheet, model: Model, step: Step) {
   match step {
-    :come_or_go(friend) if model.going.has(friend.name) => {
-      sheet.leave(friend.name, march(model.day))
-      model.leave(friend.name)
+    :come_or_go(friend) if sheet.is_going(friend.name) => sheet.leave(friend.name, march(model.day))
+    :come_or_go(friend) => _ = sheet.join(friend.name)
+    :book(slot, _) | :reprice(slot, _) => {
+      deal = model.costs.get("{slot}")?.deal else panic("it was booked")
+      cost = booked("{slot}", deal.amount, deal.last_day, deal.pricing)
+      match sheet.costs.find_where(saved => saved.id == cost.id) {
+        some(at) => sheet.costs[at] = cost
+        none => sheet.costs.push(cost)
+      }
     }
-    :come_or_go(friend) => {
-      _ = sheet.join(friend.name)
-      model.join(friend.name)
+    :remove(slot) => sheet.remove_cost("{slot}")
+    :next_day => {}
+  }
+}
+
+fn expect_same(sheet: Sheet, model: Model) {
+  expect sheet.line() == model.queue and sheet.going().sorted() == model.going.sorted()
+  expect sheet.costs.map(cost => cost.id).sorted() == model.costs.keys().sorted()
+  for cost in sheet.costs {
+    payers = model.costs.get(cost.id)?.payers else []
+    expect sheet.payer_count(cost) == payers.size
+    expect payers.sum(person => sheet.share(person, cost)) == cost.total(payers.size)
+  }
+
+  for person in [Text("ann")] + Friend.all.map(friend => Text(friend.name)) {
+    for cost in sheet.costs {
+      expect sheet.share(person, cost) == model.share(person, cost.id)
     }
-    :add_or_remove(slot, _, _, _) if model.costs.has("{slot}") => {
-      sheet.remove_cost("{slot}")
-      model.remove_cost("{slot}")
-    }
-    :add_or_remove(slot, amount, last_day, pricing) => {
-      sheet.costs.push(booked("{slot}", amount, last_day, pricing))
-      model.costs["{slot}"] = ModelCost { last_day, payers: model.going }
-    }
-    :next_day => model.day = min(model.day + 1, 6)
+
+    expect sheet.price_of_leaving(person, march(model.day)) == model.price(person, model.day)
+    expect sheet.rises(person, march(model.day))
+      == model.rises(person).map(((day, price)) => Rise { after: march(day), price })
   }
 }
 
 test "the sheet agrees with the model, and no rule refuses a fair change" (steps: List<Step>) {
   var trip = sample_trip(), model = Model {}
   trip.sheet = sheet_of(["ann"], [])
-  for step in Friend.all.map(friend => Step.come_or_go(friend))[..3] + steps {
+  only_joins = Friend.all.map(friend => Step.come_or_go(friend))[..3]
+  for step in each(only_joins, opening) + steps {
+    if not model.play(step) { continue }
     before = copy trip
-    take_step(edit trip.sheet, edit model, step)
-
-    expect trip.sheet.line() == model.queue and trip.sheet.going().sorted() == model.going.sorted()
-    for cost in trip.sheet.costs {
-      payers = model.costs.get(cost.id)?.payers else []
-      expect trip.sheet.payer_count(cost) == payers.size
-      expect payers.sum(person => trip.sheet.share(person, cost)) == cost.total(payers.size)
-    }
+    take_step(edit trip.sheet, model, step)
+    expect_same(trip.sheet, model)
 
     actor = if step is :come_or_go(friend) { friend.name } else { "ann" }
     change = Change { before, after: trip, actor, today: march(model.day) }

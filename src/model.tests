@@ -1,0 +1,125 @@
+// A plain model of a trip, written from NOTES.md. It calls none of the sheet's code, and has no
+// places: it keeps a list of payers for each cost, and a queue. Its days are those of March 2027.
+import ./cost { Amount, Pricing }
+
+pub type Friend = bo | cy | di | ed | flo
+pub type Slot = Int where 0 <= it < 3
+pub type LastDay = Int where 1 <= it <= 5
+pub data Deal { amount: Amount, last_day: LastDay, pricing: Pricing = :group }
+
+// Ann organizes. `book` adds the slot's cost or changes all of it, and `reprice` just its amount.
+pub type Step =
+  | come_or_go(Friend)
+  | book(Slot, Deal)
+  | reprice(Slot, Amount)
+  | remove(Slot)
+  | next_day
+
+// Generated steps follow these, so that they start with a locked cost, an open one and a line.
+pub const opening: List<Step> = [
+  :book(0, Deal { amount: 100.03, last_day: 1 }),
+  :book(1, Deal { amount: 0.05, last_day: 2 }),
+  :come_or_go(:bo),
+  :come_or_go(:cy),
+  :come_or_go(:di),
+  :come_or_go(:cy),
+]
+
+pub data ModelCost { deal: Deal, payers: List<Text> }
+
+pub data Model {
+  day: Int = 2,
+  going: List<Text> = ["ann"],
+  queue: List<Text> = [],
+  costs: Map<Text, ModelCost> = Map(),
+  cent_order: List<Text> = ["ann"],  // Leftover cents go to people in this order.
+}
+
+// Returns false, and changes nothing, if the step isn't allowed.
+pub fn Model.play(edit self, step: Step) -> Bool {
+  match step {
+    :come_or_go(friend) if @going.has(friend.name) => @leave(friend.name)
+    :come_or_go(friend) => @join(friend.name)
+    :book(slot, deal) => return @book("{slot}", deal)
+    :reprice(slot, amount) => {
+      deal = @costs.get("{slot}")?.deal else return false
+      return @book("{slot}", Deal { ..deal, amount })
+    }
+    :remove(slot) => return @remove("{slot}")
+    :next_day => @day = min(@day + 1, 6)
+  }
+
+  true
+}
+
+fn Model.leave(edit self, person: Str) {
+  @going.retain(other => other != person)
+  for _, edit cost in @costs {
+    if @day <= cost.deal.last_day { cost.payers.retain(other => other != person) }
+  }
+
+  if @costs.any((_, cost) => cost.payers.has(person)) { @queue.push(person) }
+}
+
+fn Model.join(edit self, person: Str) {
+  replaced = Text(if @queue.has(person) { person } else { @queue.first() else "" })
+  @queue.retain(other => other != replaced)
+  @going.push(person)
+  for _, edit cost in @costs {
+    cost.payers.retain(other => other != replaced)
+    cost.payers.push(person)
+  }
+
+  if replaced != person { @cent_order.retain(other => other != person) }
+  if @cent_order.find(replaced) is some(at) {
+    @cent_order[at] = person
+  } else {
+    @cent_order.push(person)
+  }
+}
+
+fn Model.book(edit self, id: Str, deal: Deal) -> Bool {
+  if @costs.get(id)?.deal is some(was) and was.last_day < @day {
+    if deal.amount > was.amount or Deal { ..deal, amount: was.amount } != was { return false }
+  }
+
+  @costs.get_or_insert(id, ModelCost { deal, payers: @going }).deal = deal
+  true
+}
+
+fn Model.remove(edit self, id: Str) -> Bool {
+  if @costs.swap_remove(id) is none { return false }
+  @queue = @queue.filter(person => @costs.any((_, cost) => cost.payers.has(person)))
+  true
+}
+
+// Each payer in turn takes an even part of what's left, rounded up.
+pub fn Model.share(self, person: Str, id: Str) -> Int {
+  cost = @costs.get(id) else return 0
+  if not cost.payers.has(person) { return 0 }
+  if cost.deal.pricing is :per_person { return cost.deal.amount.units }
+
+  var left: Int = cost.deal.amount.units
+  for done, payer in @cent_order.filter(other => cost.payers.has(other)) {
+    part = left.ceil_div(cost.payers.size - done)
+    if payer == person { return part }
+    left -= part
+  }
+
+  panic("every payer has a turn")
+}
+
+pub fn Model.price(self, person: Str, day: Int) -> Int {
+  @costs.map((id, cost) => if cost.deal.last_day < day { @share(person, id) } else { 0 }).sum()
+}
+
+// Each day after which the price is different, with what it then is.
+pub fn Model.rises(self, person: Str) -> List<(Int, Int)> {
+  var rises = List<(Int, Int)>()
+  for day in @day..=5 {
+    tomorrow = @price(person, day + 1)
+    if tomorrow != @price(person, day) { rises.push((day, tomorrow)) }
+  }
+
+  rises
+}
