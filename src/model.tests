@@ -35,21 +35,22 @@ pub data Model {
   cent_order: List<Text> = ["ann"],  // Leftover cents go to people in this order.
 }
 
-// Returns false, and changes nothing, if the step isn't allowed.
-pub fn Model.play(edit self, step: Step) -> Bool {
+pub type Outcome = done | no_such_cost | locked_in
+
+pub fn Model.play(edit self, step: Step) -> Outcome {
   match step {
     :come_or_go(friend) if @going.has(friend.name) => @leave(friend.name)
     :come_or_go(friend) => @join(friend.name)
     :book(slot, deal) => return @book("{slot}", deal)
     :reprice(slot, amount) => {
-      deal = @costs.get("{slot}")?.deal else return false
+      deal = @costs.get("{slot}")?.deal else return :no_such_cost
       return @book("{slot}", Deal { ..deal, amount })
     }
     :remove(slot) => return @remove("{slot}")
     :next_day => @day = min(@day + 1, 6)
   }
 
-  true
+  :done
 }
 
 fn Model.leave(edit self, person: Str) {
@@ -78,19 +79,19 @@ fn Model.join(edit self, person: Str) {
   }
 }
 
-fn Model.book(edit self, id: Str, deal: Deal) -> Bool {
+fn Model.book(edit self, id: Str, deal: Deal) -> Outcome {
   if @costs.get(id)?.deal is some(was) and was.last_day < @day {
-    if deal.amount > was.amount or Deal { ..deal, amount: was.amount } != was { return false }
+    if deal.amount > was.amount or Deal { ..deal, amount: was.amount } != was { return :locked_in }
   }
 
   @costs.get_or_insert(id, ModelCost { deal, payers: @going }).deal = deal
-  true
+  :done
 }
 
-fn Model.remove(edit self, id: Str) -> Bool {
-  if @costs.swap_remove(id) is none { return false }
+fn Model.remove(edit self, id: Str) -> Outcome {
+  if @costs.swap_remove(id) is none { return :no_such_cost }
   @queue = @queue.filter(person => @costs.any((_, cost) => cost.payers.has(person)))
-  true
+  :done
 }
 
 // Each payer in turn takes an even part of what's left, rounded up.
@@ -108,6 +109,8 @@ pub fn Model.share(self, person: Str, id: Str) -> Int {
 
   panic("every payer has a turn")
 }
+
+pub fn Model.owed(self, person: Str) -> Int { @costs.keys().sum(id => @share(person, id)) }
 
 pub fn Model.price(self, person: Str, day: Int) -> Int {
   @costs.map((id, cost) => if cost.deal.last_day < day { @share(person, id) } else { 0 }).sum()

@@ -47,7 +47,7 @@ test "the sheet agrees with the model, and no rule refuses a fair change" (steps
   trip.sheet = sheet_of(["ann"], [])
   only_joins = Friend.all.map(friend => Step.come_or_go(friend))[..3]
   for step in each(only_joins, opening) + steps {
-    if not model.play(step) { continue }
+    if model.play(step) != :done { continue }
     before = copy trip
     take_step(edit trip.sheet, model, step)
     expect_same(trip.sheet, model)
