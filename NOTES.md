@@ -33,6 +33,7 @@ A cost is *locked in* once its last day to cancel has ended.
 - A newcomer shares every cost, including those that the person they release was let off. That can lower what others in line owe.
 - Leftover cents go to the earliest places, one each. A newcomer takes the place of the person they release.
 - A cost that's locked in can still be renamed, lowered or removed, as after a refund or a typing mistake. Anyone held to nothing else then leaves the line.
+- If the server's clock is set back, a cost that someone is already held to still can't be raised or moved, and nobody can leave that trip until the cost's last day has ended again.
 - A cost's last day can't be after the trip ends. Once it has ended, nobody can join or leave, so those in line owe their share for good.
 - A guest confirms again if their share, or the locked part of it, has changed since they opened the invitation.
 - The organizer has to hand the job over before leaving. They can delete a trip only while nobody else is on it, waiting, or due money back.

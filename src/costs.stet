@@ -56,7 +56,10 @@ export mutation change(
   saved = copy trip.sheet.costs[at]
   booking = edited.over(saved.booking)
   if booking == saved.booking { return booking }
-  if saved.is_locked(trip.day_at(tx.now)) { check_locked_change(saved.booking, booking) }
+  if saved.is_locked(trip.day_at(tx.now)) or trip.sheet.holds_anyone_to(saved) {
+    check_locked_change(saved.booking, booking)
+  }
+
   check_last_day(trip, booking)
   trip.sheet.costs[at].booking = booking
   db.save(edit tx, id, trip, :changed_cost(saved.booking, booking))

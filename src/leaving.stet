@@ -47,6 +47,13 @@ export mutation leave(edit db: State, edit tx: Tx, id: Text, seen_price: Seen<Ce
     fail calls.invalid("This trip is over, so it's too late to leave.")
   }
 
+  // Letting them off a cost that an earlier leaver is held to would raise what that person owes.
+  if trip.sheet.is_ahead_of(today) {
+    fail calls.invalid(
+      "The server's clock has been set back, so you can't leave yet. Try again later."
+    )
+  }
+
   price = trip.sheet.price_of_leaving(tx.user_id, today)
   seen_price.check_unchanged(
     price,

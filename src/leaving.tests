@@ -6,7 +6,7 @@ import ./costs { chalet, rebook, van }
 import ./joining { Party, party_of_three, skip_days }
 import ./main { play }
 import ./shares
-import ./sheet { booked }
+import ./sheet { booked, march }
 import ./trips { ski_week }
 
 pub fn leave_at(party: Party, member: TestClient, price: Cents) {
@@ -130,5 +130,36 @@ test "a newcomer releases only one person, through crashes, repeats and a restar
     kill()
     start([])
     expect debts(party) == "ann 45000, di 45000, bo 30000"
+  })
+}
+
+// ## If the server's clock is set back
+
+// Bo left once the chalet had locked in. The clock now says that it can still be canceled.
+fn party_with_clock_set_back() -> Party {
+  party = party_of_three()
+  skip_days(2)
+  leave_at(party, party.bo, 300_00)
+  skip_days(-1)
+  party
+}
+
+test "a cost that someone is held to isn't raised or moved, though the clock is set back"
+    with scenarios {
+  booking = each(Booking { ..chalet, last_day: march(9) }, Booking { ..chalet, amount: 1000 })
+  play(() => {
+    party = party_with_clock_set_back()
+    expect rebook(party.ann, party.id, booking) fails e and e.message.contains("is locked in")
+  })
+}
+
+test "nobody is let off a cost that someone else is held to, though the clock is set back"
+    with scenarios {
+  play(() => {
+    party = party_with_clock_set_back()
+    expect leave_at(party, party.cy, 0) fails e and e.message.contains("clock")
+    skip_days(1)
+    leave_at(party, party.cy, 300_00)
+    expect debts(party) == "ann 60000, bo 30000, cy 30000"
   })
 }

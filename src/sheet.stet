@@ -57,6 +57,16 @@ pub fn Sheet.going(self) -> List<Text> {
 
 pub fn Sheet.payer_count(self, cost: Cost) -> Size { @places.count(place => place.pays(cost)) }
 
+// If so, the cost has locked in, even if the clock has since been set back.
+pub fn Sheet.holds_anyone_to(self, cost: Cost) -> Bool {
+  @places.any(place => place.departure is not none and place.pays(cost))
+}
+
+// Whether someone is held to a cost that hasn't locked in yet, so that `today` is in their past.
+pub fn Sheet.is_ahead_of(self, today: time.Date) -> Bool {
+  @costs.any(cost => not cost.is_locked(today) and @holds_anyone_to(cost))
+}
+
 fn Sheet.share_at(self, at: Size, cost: Cost) -> Cents {
   require at < @places.size
 
