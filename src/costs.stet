@@ -40,7 +40,7 @@ export mutation add(edit db: State, edit tx: Tx, id: Text, booking: Booking) {
   }
 
   check_last_day(trip, booking)
-  trip.sheet.costs.push(Cost { id: tx.new_id(), booking })
+  trip.sheet.add_cost(Cost { id: tx.new_id(), booking })
   db.save(edit tx, id, trip, :added_cost(booking))
 }
 
@@ -61,7 +61,7 @@ export mutation change(
   }
 
   check_last_day(trip, booking)
-  trip.sheet.costs[at].booking = booking
+  trip.sheet.change_cost(at, booking)
   db.save(edit tx, id, trip, :changed_cost(saved.booking, booking))
   booking
 }

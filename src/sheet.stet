@@ -4,7 +4,8 @@ part sheet_leaving
 part sheet_proofs
 
 import time
-import ./cost { Cents, Cost }
+import server/store
+import ./cost { Booking, Cents, Cost }
 
 // `cost_ids` are the costs that were locked in on that day. They're listed, and not found by their
 // dates, so that a cost which is entered later can't be pinned on someone who has gone. `turn`
@@ -15,8 +16,24 @@ pub data Departure { day: time.Date, turn: Int, cost_ids: List<Text> }
 // move even a leftover cent to someone else.
 pub data Place { person: Text, departure: Departure? = none }
 
-pub data Sheet { places: List<Place>, costs: List<Cost> = [] }
-  where has_one_place_each(places) and has_distinct_ids(costs)
+// Only this module can edit a sheet, and each edit is proved to keep these claims.
+pub type Sheet { pub readonly places: List<Place>, pub readonly costs: List<Cost> = [] }
+  claim has_one_place_each(@places) and has_distinct_ids(@costs)
+  // There's never a tie for who is released next.
+  claim has_distinct_turns(@places)
+  // Whoever waits is held to some cost, and never to an id that a later cost could be given.
+  // allow(slow-guard): this only runs as a saved sheet is read, and it has at most 50 places and 100 costs.
+  claim every place in @places {
+    if place.departure is some(departure) {
+      not departure.cost_ids.is_empty() and every id in departure.cost_ids {
+        any cost in @costs { cost.id == id }
+      }
+    }
+  }
+
+pub Sheet is store.Row
+
+pub fn Sheet.new(person: Str) -> Sheet { Sheet { places: [Place { person }] } }
 
 fn has_one_place_each(places: [Place]) -> Bool {
   every i, place in places {
@@ -29,6 +46,16 @@ fn has_distinct_ids(costs: [Cost]) -> Bool {
     every j, other in costs { i == j or cost.id != other.id }
   }
 }
+
+fn has_distinct_turns(places: [Place]) -> Bool {
+  every i, place in places {
+    every j, other in places {
+      i == j or not place.is_waiting() or not other.is_waiting() or place.turn() != other.turn()
+    }
+  }
+}
+
+fn Place.is_waiting(self) -> Bool { @departure is not none }
 
 pub fn Place.pays(self, cost: Cost) -> Bool {
   match @departure {
@@ -59,7 +86,7 @@ pub fn Sheet.payer_count(self, cost: Cost) -> Size { @places.count(place => plac
 
 // If so, the cost has locked in, even if the clock has since been set back.
 pub fn Sheet.holds_anyone_to(self, cost: Cost) -> Bool {
-  @places.any(place => place.departure is not none and place.pays(cost))
+  @places.any(place => place.is_waiting() and place.pays(cost))
 }
 
 // Whether someone is held to a cost that hasn't locked in yet, so that `today` is in their past.
@@ -84,6 +111,13 @@ pub fn Sheet.owed_by(self, person: Str) -> Cents { @costs.sum(cost => @share(per
 pub fn Sheet.costs_by_last_day(self) -> List<Cost> {
   @costs.sorted_by(cost => cost.booking.last_day)
 }
+
+pub fn Sheet.add_cost(edit self, take cost: Cost) {
+  if @costs.any(other => other.id == cost.id) { panic("a new cost has a new id") }
+  @costs.push(cost)
+}
+
+pub fn Sheet.change_cost(edit self, at: Size, booking: Booking) { @costs[at].booking = booking }
 
 // Anyone who was held to this cost alone leaves the line, so that no newcomer is spent on them.
 pub fn Sheet.remove_cost(edit self, cost_id: Str) {

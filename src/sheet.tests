@@ -11,6 +11,13 @@ pub fn sheet_of(people: [Str], costs: List<Cost>) -> Sheet {
   Sheet { places: people.map(person => Place { person }), costs }
 }
 
+// These two let a test make an edit that the sheet's own methods never would.
+pub fn forge_places(edit sheet: Sheet, forge: fn(edit List<Place>)) { forge(edit sheet.places) }
+
+pub fn forge_cost(edit sheet: Sheet, at: Size, forge: fn(edit Booking)) {
+  forge(edit sheet.costs[at].booking)
+}
+
 // What each person with a place owes, in cents.
 pub fn debts(sheet: Sheet) -> Text {
   sheet.places.map(place => "{place.person} {sheet.owed_by(place.person)}").join(", ")

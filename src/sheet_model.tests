@@ -13,8 +13,8 @@ fn take_step(edit sheet: Sheet, model: Model, step: Step) {
       deal = model.costs.get("{slot}")?.deal else panic("it was booked")
       cost = booked("{slot}", deal.amount, deal.last_day, deal.pricing)
       match sheet.costs.find_where(saved => saved.id == cost.id) {
-        some(at) => sheet.costs[at] = cost
-        none => sheet.costs.push(cost)
+        some(at) => sheet.change_cost(at, cost.booking)
+        none => sheet.add_cost(cost)
       }
     }
     :remove(slot) => sheet.remove_cost("{slot}")

@@ -1,6 +1,7 @@
 // These tests break each rule in `State.rules` on purpose. The mutations never do, so nothing else
 // would notice if a rule were weakened or removed.
-import ./sheet { Place, booked, march, sheet_of }
+import ./cost { Booking }
+import ./sheet { Place, booked, forge_cost, forge_places, march, sheet_of }
 import ./trips { ski_week }
 
 // It's March 8, so the chalet is locked in and the van isn't. Bo has left, and then Cy.
@@ -42,6 +43,14 @@ fn broken_in_trip(user_id: Str, make_edit: fn(edit Trip)) -> Text {
   broken_by(user_id, db => db.trips.put("ski", Private("ski", trip)))
 }
 
+fn broken_in_places(user_id: Str, forge: fn(edit List<Place>)) -> Text {
+  broken_in_trip(user_id, trip => forge_places(edit trip.sheet, forge))
+}
+
+fn broken_in_cost(user_id: Str, at: Size, forge: fn(edit Booking)) -> Text {
+  broken_in_trip(user_id, trip => forge_cost(edit trip.sheet, at, forge))
+}
+
 test "nobody can set someone else's name" {
   expect broken_by("ann", db => db.names.put("ann", "Ann")) == ""
   expect broken_by("bo", db => db.names.put("ann", "Ann")) == "nobody can set someone else's name"
@@ -53,7 +62,7 @@ test "only the organizer changes a trip or its costs" {
   expect broken_in_trip(user, trip => trip.link_code = "another") == rule
   expect broken_in_trip(user, trip => trip.paid["di"] = 100) == rule
   expect broken_in_trip(user, trip => trip.organizer = "di") == rule
-  expect broken_in_trip(user, trip => trip.sheet.costs[1].booking.amount = 400) == rule
+  expect broken_in_cost(user, 1, booking => booking.amount = 400) == rule
   expect broken_in_trip(user, trip => trip.sheet.remove_cost("Chalet")) == rule
 }
 
@@ -65,10 +74,10 @@ test "a trip's time zone and currency never change" {
 
 test "a cost that's locked in isn't raised or moved" {
   rule = "a cost that's locked in isn't raised or moved"
-  expect broken_in_trip("ann", trip => trip.sheet.costs[0].booking.amount = 900.03) == rule
-  expect broken_in_trip("ann", trip => trip.sheet.costs[0].booking.pricing = :per_person) == rule
-  expect broken_in_trip("ann", trip => trip.sheet.costs[0].booking.last_day = march(9)) == rule
-  expect broken_in_trip("ann", trip => trip.sheet.costs[0].booking.amount = 800) == ""
+  expect broken_in_cost("ann", 0, booking => booking.amount = 900.03) == rule
+  expect broken_in_cost("ann", 0, booking => booking.pricing = :per_person) == rule
+  expect broken_in_cost("ann", 0, booking => booking.last_day = march(9)) == rule
+  expect broken_in_cost("ann", 0, booking => booking.amount = 800) == ""
 }
 
 test "nobody joins or leaves for someone else" {
@@ -81,13 +90,13 @@ test "nobody joins or leaves for someone else" {
 test "one newcomer releases one person, earliest departure first" {
   rule = "one newcomer releases one person, earliest departure first"
   (cys, bos, ed) = (1, 2, Place { person: "ed" })
-  expect broken_in_trip("ed", trip => trip.sheet.places[bos] = ed) == ""
-  expect broken_in_trip("ed", trip => trip.sheet.places[cys] = ed) == rule
-  expect broken_in_trip("ed", trip => trip.sheet.places.push(ed)) == rule
-  expect broken_in_trip("bo", trip => { _ = trip.sheet.places.remove(bos) }) == rule
-  releasing_both = broken_in_trip("ed", trip => {
-    trip.sheet.places[bos] = ed
-    _ = trip.sheet.places.remove(cys)
+  expect broken_in_places("ed", places => places[bos] = ed) == ""
+  expect broken_in_places("ed", places => places[cys] = ed) == rule
+  expect broken_in_places("ed", places => places.push(ed)) == rule
+  expect broken_in_places("bo", places => { _ = places.remove(bos) }) == rule
+  releasing_both = broken_in_places("ed", places => {
+    places[bos] = ed
+    _ = places.remove(cys)
   })
 
   expect releasing_both == rule
@@ -104,8 +113,8 @@ test "a leaver owes their share of just the locked costs" {
 }
 
 test "what someone owes never goes up after they've left" {
-  adding_the_van = broken_in_trip("ann", trip => {
-    if edit trip.sheet.places[1].departure is some(departure) { departure.cost_ids.push("Van") }
+  adding_the_van = broken_in_places("ann", places => {
+    if edit places[1].departure is some(departure) { departure.cost_ids.push("Van") }
   })
 
   expect adding_the_van == "what someone owes never goes up after they've left"

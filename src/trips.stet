@@ -6,7 +6,7 @@ import server/backend { Now, Tx, User }
 import ./access
 import ./account
 import ./leaving { Standing }
-import ./sheet { Place, Sheet }
+import ./sheet { Sheet }
 import ./state { State }
 import ./trip { Currency, Paid, Plan, Trip }
 
@@ -68,7 +68,7 @@ export mutation create(
 
   (id, link_code) = (tx.new_id(), tx.new_id())
   organizer = copy tx.user_id
-  sheet = Sheet { places: [Place { person: organizer }] }
+  sheet = Sheet(organizer)
   db.add(edit tx, id, Trip {
     plan,
     zone,
