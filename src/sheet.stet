@@ -1,6 +1,7 @@
 // A trip's cost sheet: who holds a place, and what each of them owes.
 part sheet_joining
 part sheet_leaving
+part sheet_line
 part sheet_proofs
 
 import time

@@ -1,13 +1,5 @@
-// The line of people who are waiting to be replaced, and joining.
+// Joining, and whom it releases.
 part of sheet
-
-pub fn Sheet.departure_of(self, person: Str) -> Departure? { @place_of(person)?.departure }
-
-// The people who have left and haven't been replaced, earliest first.
-pub fn Sheet.line(self) -> List<Text> {
-  waiting = @places.filter(place => place.departure is not none)
-  waiting.sorted_by(place => place.turn()).map(place => place.person)
-}
 
 fn Sheet.first_open_place(self) -> Size? {
   claim match result {
@@ -41,7 +33,14 @@ pub fn Sheet.join(edit self, person: Str) -> Text? {
 
   claim if result is some(released) { not @has_place(released) and @owed_by(released) == 0 }
 
+  // It's also whoever people were shown at the front of the line.
+  claim if not (old self).has_place(person) { result == (old self).line().first() }
+
   // Everyone else stays as they were.
+  claim every other: Text {
+    other == person or result == other or identical(@place_of(other), (old self).place_of(other))
+  }
+
   claim every i, place in old @places {
     place.person == person or result == place.person or identical(@places[i], place)
   }

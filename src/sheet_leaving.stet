@@ -62,6 +62,13 @@ pub fn Sheet.leave(edit self, person: Str, today: time.Date) {
     }
   }
 
+  claim if @has_place(person) { @line().last() == person }
+
+  // Everyone else stays going, or keeps their turn and the costs that they're held to.
+  claim every other: Text {
+    other == person or identical(@place_of(other), (old self).place_of(other))
+  }
+
   at = @position(person) else panic("they're going")
   cost_ids = @costs.filter(cost => cost.is_locked(today)).map(cost => cost.id)
   if cost_ids.is_empty() {
