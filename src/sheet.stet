@@ -2,6 +2,7 @@
 part sheet_joining
 part sheet_leaving
 part sheet_line
+part sheet_prices
 part sheet_proofs
 
 import time

@@ -1,46 +1,5 @@
-// What it costs to leave, when that goes up, and leaving itself.
+// Leaving, and what it does to everyone else.
 part of sheet
-
-// Leaving costs `price` once the day `after` has ended.
-pub data Rise { after: time.Date, price: Cents }
-
-pub fn Sheet.price_of_leaving(self, person: Str, day: time.Date) -> Cents {
-  @costs.sum(cost => if cost.is_locked(day) { @share(person, cost) } else { 0 })
-}
-
-// This supposes that the people and the costs stay as they are.
-pub fn Sheet.next_rise(self, person: Str, today: time.Date) -> Rise? {
-  // The price holds for as long as we say that it does, and then it really is higher.
-  claim every day: time.Date {
-    if today <= day and (result is not some(rise) or day <= rise.after) {
-      @price_of_leaving(person, day) == @price_of_leaving(person, today)
-    }
-  }
-
-  claim if result is some(rise) {
-    today <= rise.after and rise.price > @price_of_leaving(person, today)
-  }
-
-  claim every day: time.Date {
-    if result is some(rise) and rise.after < day { @price_of_leaving(person, day) >= rise.price }
-  }
-
-  ahead = @costs.filter(cost => not cost.is_locked(today) and @share(person, cost) > 0)
-  after = (try ahead.min_by(cost => cost.booking.last_day)).booking.last_day
-  price = @costs.sum(cost => if cost.booking.last_day <= after { @share(person, cost) } else { 0 })
-  Rise { after, price }
-}
-
-// Every rise that's still to come, soonest first.
-pub fn Sheet.rises(self, person: Str, today: time.Date) -> List<Rise> {
-  var rises = List<Rise>(), from = today
-  while @next_rise(person, from) is some(rise) {
-    from = rise.after.plus_days(1) else panic("a last day is before the year 3000")
-    rises.push(rise)
-  }
-
-  rises
-}
 
 pub fn Sheet.leave(edit self, person: Str, today: time.Date) {
   require @is_going(person)
