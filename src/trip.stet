@@ -1,8 +1,8 @@
 // A trip as it's saved.
 import time
 import tzdata
-import ./cost { Day, Money, Title }
-import ./sheet { Sheet }
+import ./cost { Cost, Day, Money, Title }
+import ./sheet { Sheet, shares_add_up }
 
 pub type Destination = Text where it.char_count() <= 80, "Keep this to 80 characters."
 pub type Paid = Money where 0 <= it <= 1_000_000_000, "Enter an amount from 0 to a billion."
@@ -39,9 +39,26 @@ pub data Trip {
   people: List<Text>,  // Everyone who has ever joined, by user id.
   sheet: Sheet,
   paid: Map<Text, Paid> = Map(),  // By user id, for those who have paid anything.
+} where sheet.is_going(organizer)
+
+// On any trip, no cent is lost or charged twice, since at least the organizer pays for each cost.
+pub proof fn every_cost_is_covered(trip: Trip, cost: Cost) {
+  spec amount = cost.booking.amount.units
+  claim trip.sheet.payer_count(cost) > 0
+  claim trip.sheet.places.sum(place => trip.sheet.share(place.person, cost))
+    == match cost.booking.pricing {
+      :group => amount
+      :per_person => amount * trip.sheet.payer_count(cost)
+    }
+
+  // Nobody is paid to go, charged more than the whole cost, or charged without having a place.
+  claim every person: Text { 0 <= trip.sheet.share(person, cost) <= amount }
+  claim every person: Text {
+    trip.sheet.has_place(person) or trip.sheet.share(person, cost) == 0
+  }
+
+  shares_add_up(trip.sheet, cost)
 }
-  // So every cost has at least one payer.
-  where sheet.is_going(organizer)
 
 // Someone who has left is `waiting` while they're held to a cost, and otherwise `former`.
 pub type Role = organizer | traveler | waiting | former
