@@ -24,8 +24,8 @@ A cost is *locked in* once its last day to cancel has ended.
 5. What someone owes never goes up after they've left.
 6. The shares of a cost add up to that cost, to the cent.
 7. A cost that is locked in can't be raised or given another last day.
-8. Nobody is put on a trip, or made to leave it, by someone else. Nobody holds two places.
-9. Only the organizer changes a trip or its costs, and the organizer is always someone who is going.
+8. Nobody is put on a trip, or made to leave it, by someone else. A new trip has only the person who planned it, and nobody holds two places.
+9. Only the organizer changes or deletes a trip or its costs, and the organizer is always someone who is going.
 10. A trip's time zone and currency never change, and its history is never rewritten.
 
 ## Other rules

@@ -6,7 +6,7 @@ import server/saved_state
 import server/store
 import ./event { Deed, Event }
 import ./trip { Trip }
-import ./trip_rules { Change }
+import ./trip_rules { Change, is_fair_start }
 
 // A form shows the message that follows each `where`.
 pub type UserName = Text
@@ -69,6 +69,12 @@ pub State is saved_state.Stored {
     only_own_name = names.all_changes(before.names, (member_id, _, _) => member_id == tx.user_id)
     tx.guard_rule("nobody can set someone else's name", only_own_name)
 
+    starts_alone = trips.all_changes(before.trips, (id, old_row, new_row) => {
+      old_row is not none or (opened(id, new_row) is some(trip) and is_fair_start(trip, tx.user_id))
+    })
+
+    tx.guard_rule("a new trip has nobody on it but whoever planned it", starts_alone)
+
     by_organizer = all_trip_changes(before, after, tx, it => it.respects_organizer())
     kept_by_organizer =
       tx.keeps_rule("only the organizer changes a trip or its costs", by_organizer)
@@ -83,6 +89,9 @@ pub State is saved_state.Stored {
 
     by_choice = all_trip_changes(before, after, tx, it => it.moves_only_the_actor())
     tx.guard_rule("nobody joins or leaves for someone else", by_choice)
+
+    list_kept = all_trip_changes(before, after, tx, it => it.lists_just_who_joined())
+    tx.guard_rule("a trip lists just the people who have joined it", list_kept)
 
     in_turn = all_trip_changes(before, after, tx, it => it.keeps_the_line())
     tx.guard_rule("one newcomer releases one person, earliest departure first", in_turn)
@@ -101,7 +110,8 @@ pub State is saved_state.Stored {
   }
 }
 
-// Tests each trip that was edited. Deleting one that concerns other people breaks every rule.
+// Tests each trip that was edited. Deleting one breaks every rule, unless its organizer does it and
+// it concerns nobody else.
 fn all_trip_changes(
   before: State,
   after: State,
@@ -109,9 +119,20 @@ fn all_trip_changes(
   holds: fn(Change) -> Bool,
 ) -> Bool {
   after.trips.all_changes(before.trips, (id, old_row, new_row) => {
-    reader = private_rows.read_as(id)
-    was = (old_row else return true).read(reader) else return false
-    trip = (new_row else return not was.concerns_others()).read(reader) else return false
+    if old_row is none { return true }
+    was = opened(id, old_row) else return false
+    if new_row is none {
+      return tx.user_id == was.organizer and not was.concerns_others()
+    }
+
+    trip = opened(id, new_row) else return false
     holds(Change { before: was, after: trip, actor: tx.user_id, today: was.day_at(tx.now) })
   })
+}
+
+// Returns none if there's no row, or if it belongs to another trip.
+fn opened<T>(trip_id: Str, row: Private<T>?) -> read T? {
+  from row
+
+  (try row).read(private_rows.read_as(trip_id))
 }

@@ -21,10 +21,15 @@ pub fn sample_trip() -> Trip {
   }
 }
 
+fn trip_for_one() -> Trip {
+  Trip { ..sample_trip(), people: ["ann"], sheet: sheet_of(["ann"], []) }
+}
+
 // Returns the name of the first rule that this edit breaks, or "" if it breaks none.
 fn broken_by(user_id: Str, make_edit: fn(edit State)) -> Text {
   var before = State {}
   before.trips.insert("ski", Private("ski", sample_trip()))
+  before.trips.insert("spa", Private("spa", trip_for_one()))
   before.events.insert(("ski", "1"), Private("ski", Event {
     day: march(1),
     actor: "ann",
@@ -44,7 +49,10 @@ fn broken_in_trip(user_id: Str, make_edit: fn(edit Trip)) -> Text {
 }
 
 fn broken_in_places(user_id: Str, forge: fn(edit List<Place>)) -> Text {
-  broken_in_trip(user_id, trip => forge_places(edit trip.sheet, forge))
+  broken_in_trip(user_id, trip => {
+    forge_places(edit trip.sheet, forge)
+    if not trip.people.has(user_id) { trip.people.push(user_id) }
+  })
 }
 
 fn broken_in_cost(user_id: Str, at: Size, forge: fn(edit Booking)) -> Text {
@@ -54,6 +62,30 @@ fn broken_in_cost(user_id: Str, at: Size, forge: fn(edit Booking)) -> Text {
 test "nobody can set someone else's name" {
   expect broken_by("ann", db => db.names.put("ann", "Ann")) == ""
   expect broken_by("bo", db => db.names.put("ann", "Ann")) == "nobody can set someone else's name"
+}
+
+fn broken_in_new_trip(user_id: Str, make_edit: fn(edit Trip)) -> Text {
+  var trip = trip_for_one()
+  make_edit(edit trip)
+  broken_by(user_id, db => db.trips.insert("new", Private("new", trip)))
+}
+
+test "a new trip has nobody on it but whoever planned it" {
+  rule = "a new trip has nobody on it but whoever planned it"
+  expect broken_in_new_trip("ann", _ => {}) == ""
+  expect broken_in_new_trip("bo", trip => trip.people = ["bo"]) == rule
+  expect broken_in_new_trip("ann", trip => { _ = trip.sheet.join("bo") }) == rule
+  expect broken_in_new_trip("ann", trip => trip.people.push("bo")) == rule
+  expect broken_in_new_trip("ann", trip => trip.paid["bo"] = 5) == rule
+  expect broken_by("ann", db => db.trips.insert("new", Private("ski", trip_for_one()))) == rule
+}
+
+test "a trip lists just the people who have joined it" {
+  rule = "a trip lists just the people who have joined it"
+  expect broken_in_trip("ann", trip => trip.people.push("mal")) == rule
+  expect broken_in_trip("mal", trip => trip.people.push("mal")) == rule
+  expect broken_in_trip("ann", trip => trip.people.retain(person => person != "bo")) == rule
+  expect broken_in_trip("ed", trip => { _ = trip.sheet.join("ed") }) == rule
 }
 
 test "only the organizer changes a trip or its costs" {
@@ -126,4 +158,10 @@ test "history is never rewritten" {
 
 test "a trip that other people are on isn't deleted" {
   expect broken_by("ann", db => db.trips.remove("ski")) != ""
+}
+
+test "only its organizer deletes a trip" {
+  expect broken_by("ann", db => db.trips.remove("spa")) == ""
+  expect broken_by("mal", db => db.trips.remove("spa"))
+    == "only the organizer changes a trip or its costs"
 }

@@ -4,6 +4,11 @@ import time
 import ./cost { Booking }
 import ./trip { Trip }
 
+// A trip starts with nobody on it but the person who planned it.
+pub fn is_fair_start(trip: Trip, actor: Str) -> Bool {
+  trip.organizer == actor and trip.people == [actor] and not trip.concerns_others()
+}
+
 // `actor` changed the trip from `before` to `after`, on the trip's own `today`.
 pub data Change { before: read Trip, after: read Trip, actor: Str, today: time.Date }
 
@@ -19,6 +24,12 @@ pub fn Change.respects_organizer(self) -> Bool {
 // Another zone would move every deadline, and another currency would change every price.
 pub fn Change.keeps_zone_and_currency(self) -> Bool {
   @after.zone == @before.zone and @after.currency == @before.currency
+}
+
+// `people` decides who can open the trip, so it gains whoever joins, and never loses anyone.
+pub fn Change.lists_just_who_joined(self) -> Bool {
+  is_first_time = @after.sheet.is_going(@actor) and not @before.people.has(@actor)
+  if is_first_time { @after.people == @before.people + [Text(@actor)] } else { @after.people == @before.people }
 }
 
 pub fn Change.keeps_locked_costs(self) -> Bool {
