@@ -27,6 +27,7 @@ A cost is *locked in* once its last day to cancel has ended.
 8. Nobody is put on a trip, or made to leave it, by someone else. A new trip has only the person who planned it, and nobody holds two places.
 9. Only the organizer changes or deletes a trip or its costs, and the organizer is always someone who is going.
 10. A trip's time zone and currency never change, and its history is never rewritten.
+11. Each change to a trip adds one line to the end of its history, with that day's date and the name of whoever made it.
 
 ## Other rules
 - Someone who leaves is let off every cost that can still be canceled, so the others' shares of those go up.

@@ -105,8 +105,33 @@ pub State is saved_state.Stored {
     debt_capped = all_trip_changes(before, after, tx, it => it.raises_no_leavers_debt())
     tx.guard_rule("what someone owes never goes up after they've left", debt_capped)
 
-    history_fixed = events.all_old_rows(before.events, event => not trips.has(event.owner))
+    history_fixed = events.all_changes(before.events, (key, old_row, new_row) => {
+      old_row is none or (new_row is none and not trips.has(key.0))
+    })
+
     tx.guard_rule("history is never rewritten", history_fixed)
+
+    is_recorded = trips.all_changes(before.trips, (id, _, new_row) => {
+      events.count_under(id) == if new_row is none { 0 } else { before.events.count_under(id) + 1 }
+    })
+
+    tx.guard_rule("a trip's history has a line for each change, and goes with it", is_recorded)
+
+    is_signed = events.all_changes(before.events, (key, _, new_row) => {
+      if new_row is none { return true }
+      event = opened(key.0, new_row) else return false
+      stored = trips.get(key.0)
+      trip = opened(key.0, stored) else return false
+      event.actor == tx.user_id and trip.people.has(tx.user_id) and event.day == trip.day_at(tx.now)
+    })
+
+    tx.guard_rule("a new line has today's date, and the name of the member who acted", is_signed)
+
+    is_newest = events.all_changes(before.events, (key, _, new_row) => {
+      new_row is none or before.events.all().under(key.0).after(key).count() == 0
+    })
+
+    tx.guard_rule("a new line goes at the end of its history", is_newest)
   }
 }
 

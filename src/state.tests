@@ -25,19 +25,22 @@ fn trip_for_one() -> Trip {
   Trip { ..sample_trip(), people: ["ann"], sheet: sheet_of(["ann"], []) }
 }
 
+// This sorts before any new id.
+const first_line: (Text, Text) = ("ski", "0")
+
 // Returns the name of the first rule that this edit breaks, or "" if it breaks none.
-fn broken_by(user_id: Str, make_edit: fn(edit State)) -> Text {
+fn broken_by(user_id: Str, make_edit: fn(edit State, edit saved_state.Tx)) -> Text {
   var before = State {}
   before.trips.insert("ski", Private("ski", sample_trip()))
   before.trips.insert("spa", Private("spa", trip_for_one()))
-  before.events.insert(("ski", "1"), Private("ski", Event {
+  before.events.insert(first_line, Private("ski", Event {
     day: march(1),
     actor: "ann",
     deed: :planned,
   }))
 
   var after = copy before, tx = saved_state.fake_tx(user_id, march(8).start_of_day())
-  make_edit(edit after)
+  make_edit(edit after, edit tx)
   saved_state.run_rules(before, after, edit tx)
   if tx.broken_rule is some(rule) { "{rule.text()}" } else { "" }
 }
@@ -45,7 +48,7 @@ fn broken_by(user_id: Str, make_edit: fn(edit State)) -> Text {
 fn broken_in_trip(user_id: Str, make_edit: fn(edit Trip)) -> Text {
   var trip = sample_trip()
   make_edit(edit trip)
-  broken_by(user_id, db => db.trips.put("ski", Private("ski", trip)))
+  broken_by(user_id, (db, tx) => db.save(edit tx, "ski", trip, :planned))
 }
 
 fn broken_in_places(user_id: Str, forge: fn(edit List<Place>)) -> Text {
@@ -60,14 +63,15 @@ fn broken_in_cost(user_id: Str, at: Size, forge: fn(edit Booking)) -> Text {
 }
 
 test "nobody can set someone else's name" {
-  expect broken_by("ann", db => db.names.put("ann", "Ann")) == ""
-  expect broken_by("bo", db => db.names.put("ann", "Ann")) == "nobody can set someone else's name"
+  expect broken_by("ann", (db, _) => db.names.put("ann", "Ann")) == ""
+  expect broken_by("bo", (db, _) => db.names.put("ann", "Ann"))
+    == "nobody can set someone else's name"
 }
 
 fn broken_in_new_trip(user_id: Str, make_edit: fn(edit Trip)) -> Text {
   var trip = trip_for_one()
   make_edit(edit trip)
-  broken_by(user_id, db => db.trips.insert("new", Private("new", trip)))
+  broken_by(user_id, (db, tx) => db.add(edit tx, "new", trip))
 }
 
 test "a new trip has nobody on it but whoever planned it" {
@@ -77,7 +81,7 @@ test "a new trip has nobody on it but whoever planned it" {
   expect broken_in_new_trip("ann", trip => { _ = trip.sheet.join("bo") }) == rule
   expect broken_in_new_trip("ann", trip => trip.people.push("bo")) == rule
   expect broken_in_new_trip("ann", trip => trip.paid["bo"] = 5) == rule
-  expect broken_by("ann", db => db.trips.insert("new", Private("ski", trip_for_one()))) == rule
+  expect broken_by("ann", (db, _) => db.trips.insert("new", Private("ski", trip_for_one()))) == rule
 }
 
 test "a trip lists just the people who have joined it" {
@@ -152,16 +156,49 @@ test "what someone owes never goes up after they've left" {
   expect adding_the_van == "what someone owes never goes up after they've left"
 }
 
+const dis_line = Event { day: march(8), actor: "di", deed: :came_back }
+
+fn broken_by_line(user_id: Str, key: (Text, Text), event: Event) -> Text {
+  broken_by(user_id, (db, _) => db.events.put(key, Private("ski", event)))
+}
+
 test "history is never rewritten" {
-  expect broken_by("ann", db => db.events.remove(("ski", "1"))) == "history is never rewritten"
+  rule = "history is never rewritten"
+  expect broken_by("ann", (db, _) => db.events.remove(first_line)) == rule
+  expect broken_by_line("di", first_line, dis_line) == rule
+}
+
+test "a trip's history has a line for each change, and goes with it" {
+  rule = "a trip's history has a line for each change, and goes with it"
+  relinked = Trip { ..sample_trip(), link_code: "another" }
+  expect broken_by("ann", (db, _) => db.trips.put("ski", Private("ski", relinked))) == rule
+  leaving_a_line = broken_by("ann", (db, tx) => {
+    db.save(edit tx, "spa", trip_for_one(), :planned)
+    db.trips.remove("spa")
+  })
+
+  expect leaving_a_line == rule
+}
+
+test "a new line has today's date, and the name of the member who acted" {
+  rule = "a new line has today's date, and the name of the member who acted"
+  expect broken_by_line("di", ("ski", "1"), dis_line) == ""
+  expect broken_by_line("ann", ("ski", "1"), dis_line) == rule
+  expect broken_by_line("di", ("ski", "1"), Event { ..dis_line, day: march(5) }) == rule
+  expect broken_by_line("mal", ("ski", "1"), Event { ..dis_line, actor: "mal" }) == rule
+  expect broken_by_line("ann", ("spa", "1"), Event { ..dis_line, actor: "ann" }) == rule
+}
+
+test "a new line goes at the end of its history" {
+  expect broken_by_line("di", ("ski", ""), dis_line) == "a new line goes at the end of its history"
 }
 
 test "a trip that other people are on isn't deleted" {
-  expect broken_by("ann", db => db.trips.remove("ski")) != ""
+  expect broken_by("ann", (db, _) => db.trips.remove("ski")) != ""
 }
 
 test "only its organizer deletes a trip" {
-  expect broken_by("ann", db => db.trips.remove("spa")) == ""
-  expect broken_by("mal", db => db.trips.remove("spa"))
+  expect broken_by("ann", (db, _) => db.trips.remove("spa")) == ""
+  expect broken_by("mal", (db, _) => db.trips.remove("spa"))
     == "only the organizer changes a trip or its costs"
 }

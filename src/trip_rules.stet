@@ -29,7 +29,11 @@ pub fn Change.keeps_zone_and_currency(self) -> Bool {
 // `people` decides who can open the trip, so it gains whoever joins, and never loses anyone.
 pub fn Change.lists_just_who_joined(self) -> Bool {
   is_first_time = @after.sheet.is_going(@actor) and not @before.people.has(@actor)
-  if is_first_time { @after.people == @before.people + [Text(@actor)] } else { @after.people == @before.people }
+  if is_first_time {
+    @after.people == @before.people + [Text(@actor)]
+  } else {
+    @after.people == @before.people
+  }
 }
 
 pub fn Change.keeps_locked_costs(self) -> Bool {
