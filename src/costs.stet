@@ -56,12 +56,11 @@ export mutation change(
   saved = copy trip.sheet.costs[at]
   booking = edited.over(saved.booking)
   if booking == saved.booking { return booking }
-  if saved.is_locked(trip.day_at(tx.now)) or trip.sheet.holds_anyone_to(saved) {
-    check_locked_change(saved.booking, booking)
+  if not trip.sheet.change_cost(at, booking, trip.day_at(tx.now)) {
+    fail calls.invalid("This cost is locked in, so you can only rename it or lower it.")
   }
 
   check_last_day(trip, booking)
-  trip.sheet.change_cost(at, booking)
   db.save(edit tx, id, trip, :changed_cost(saved.booking, booking))
   booking
 }
@@ -83,13 +82,5 @@ fn position_of(trip: Trip, cost_id: Str) -> Size {
 fn check_last_day(trip: Trip, booking: Booking) {
   if booking.last_day > trip.plan.ends {
     fail calls.invalid("The last day to cancel can't be after the trip ends.")
-  }
-}
-
-fn check_locked_change(saved: Booking, edited: Booking) {
-  if edited.amount > saved.amount
-      or edited.pricing != saved.pricing
-      or edited.last_day != saved.last_day {
-    fail calls.invalid("This cost is locked in, so you can only rename it or lower it.")
   }
 }

@@ -1,9 +1,12 @@
 // A trip's cost sheet: who holds a place, and what each of them owes.
+part sheet_costs
+part sheet_fairness
 part sheet_joining
 part sheet_leaving
 part sheet_line
 part sheet_prices
 part sheet_proofs
+part sheet_removal_proofs
 
 import time
 import server/store
@@ -108,27 +111,15 @@ pub fn Sheet.share(self, person: Str, cost: Cost) -> Cents {
   @share_at(at, cost)
 }
 
-pub fn Sheet.owed_by(self, person: Str) -> Cents { @costs.sum(cost => @share(person, cost)) }
+pub fn Sheet.owed_by(self, person: Str) -> Cents {
+  claim result == @debt_of(person)
+
+  @costs.sum(cost => @share(person, cost))
+}
+
+// This is `owed_by` for claims, whose sums can't overflow.
+pub spec fn Sheet.debt_of(self, person: Str) -> Int { @costs.sum(cost => @share(person, cost)) }
 
 pub fn Sheet.costs_by_last_day(self) -> List<Cost> {
   @costs.sorted_by(cost => cost.booking.last_day)
-}
-
-pub fn Sheet.add_cost(edit self, take cost: Cost) {
-  if @costs.any(other => other.id == cost.id) { panic("a new cost has a new id") }
-  @costs.push(cost)
-}
-
-pub fn Sheet.change_cost(edit self, at: Size, booking: Booking) { @costs[at].booking = booking }
-
-// Anyone who was held to this cost alone leaves the line, so that no newcomer is spent on them.
-pub fn Sheet.remove_cost(edit self, cost_id: Str) {
-  claim identical(@costs, (old @costs).filter(cost => cost.id != cost_id))
-
-  @costs.retain(cost => cost.id != cost_id)
-  for edit place in @places {
-    if edit place.departure is some(departure) { departure.cost_ids.retain(id => id != cost_id) }
-  }
-
-  @places.retain(place => place.departure?.cost_ids.is_empty() != true)
 }

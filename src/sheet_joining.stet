@@ -48,6 +48,8 @@ pub fn Sheet.join(edit self, person: Str) -> Text? {
   // And none of them pays more for anything.
   claim every cost in @costs { raises_no_other_share(old self, self, cost, person) }
 
+  claim every today: time.Date { is_fair(old self, self, person, today) }
+
   var released: Text? = none
   if @position(person) is some(own) {
     @places[own].departure = none
@@ -61,5 +63,7 @@ pub fn Sheet.join(edit self, person: Str) -> Text? {
     arrival_raises_no_share(old self, self, cost, person)
   }
 
+  prove keeps_turns(old self, self, person)
+  prove raises_no_debt(old self, self)
   released
 }

@@ -28,6 +28,8 @@ pub fn Sheet.leave(edit self, person: Str, today: time.Date) {
     other == person or identical(@place_of(other), (old self).place_of(other))
   }
 
+  claim (old self).is_ahead_of(today) or is_fair(old self, self, person, today)
+
   at = @position(person) else panic("they're going")
   cost_ids = @costs.filter(cost => cost.is_locked(today)).map(cost => cost.id)
   if cost_ids.is_empty() {
@@ -42,6 +44,10 @@ pub fn Sheet.leave(edit self, person: Str, today: time.Date) {
       if cost.is_locked(today) { same_payers_same_shares(old self, self, cost) }
     }
   }
+
+  prove keeps_turns(old self, self, person)
+  prove is_fair_departure(old self, self, person, today)
+  prove (old self).is_ahead_of(today) or raises_no_debt(old self, self)
 }
 
 fn Sheet.next_turn(self) -> Int {

@@ -14,6 +14,12 @@ pub fn Sheet.line(self) -> List<Text> {
 // This is none for anyone who isn't waiting.
 pub spec fn Sheet.turn_of(self, person: Str) -> Int? { @place_of(person)?.departure?.turn }
 
+pub spec fn Sheet.is_first_in_line(self, person: Str) -> Bool {
+  @turn_of(person) is some(first) and every other: Text {
+    if @turn_of(other) is some(turn) { first <= turn }
+  }
+}
+
 // Whether `people` are just those who are waiting, in the order of their turns.
 pub spec fn Sheet.has_line(self, people: [Text]) -> Bool {
   is_everyone = every person: Text { people.has(person) == (@turn_of(person) is not none) }

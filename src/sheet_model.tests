@@ -13,7 +13,7 @@ fn take_step(edit sheet: Sheet, model: Model, step: Step) {
       deal = model.costs.get("{slot}")?.deal else panic("it was booked")
       cost = booked("{slot}", deal.amount, deal.last_day, deal.pricing)
       match sheet.costs.find_where(saved => saved.id == cost.id) {
-        some(at) => sheet.change_cost(at, cost.booking)
+        some(at) => expect sheet.change_cost(at, cost.booking, march(model.day))
         none => sheet.add_cost(cost)
       }
     }
