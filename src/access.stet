@@ -27,6 +27,7 @@ pub fn may(trip: Trip, user_id: Str, action: Action) -> Bool {
 
 // Returns the trip if the user may do `action` to it.
 pub fn trip(db: State, user_id: Str, id: Str, action: Action) -> Trip {
+  claim if succeeds { identical(db.saved_trip(id), some(result)) }
   claim if succeeds { result.sheet.has_place(user_id) }
   claim if succeeds and action is :manage { result.organizer == user_id }
 
@@ -37,6 +38,7 @@ pub fn trip(db: State, user_id: Str, id: Str, action: Action) -> Trip {
 
 // This lets in people who have left too, so it's only for their list of trips.
 pub fn joined_trip(db: State, user_id: Str, id: Str) -> Trip {
+  claim if succeeds { identical(db.saved_trip(id), some(result)) }
   claim if succeeds { result.people.has(user_id) }
 
   if open(db, id) is some(found) and found.people.has(user_id) { return found }
@@ -45,6 +47,7 @@ pub fn joined_trip(db: State, user_id: Str, id: Str) -> Trip {
 
 // This is for someone who has opened an invitation link.
 pub fn linked_trip(db: State, id: Str, code: Str) -> Trip {
+  claim if succeeds { identical(db.saved_trip(id), some(result)) }
   claim if succeeds { result.link_code == code }
 
   if open(db, id) is some(found) and sha256.constant_time_eq(found.link_code, code) { return found }

@@ -34,6 +34,8 @@ pub fn listed_for(sheet: Sheet, person: Str, today: time.Date) -> List<ListedCos
 }
 
 export mutation add(edit db: State, edit tx: Tx, id: Text, booking: Booking) {
+  claim if succeeds { db.is_fair_save(old db, id, tx) }
+
   var trip = access.trip(db, tx.user_id, id, :manage)
   if trip.sheet.costs.size >= max_costs {
     fail calls.invalid("A trip can have up to {max_costs} costs.")
@@ -51,6 +53,8 @@ export mutation change(
   cost_id: Text,
   edited: Edit<Booking>,
 ) -> Booking {
+  claim if succeeds { identical(db, old db) or db.is_fair_save(old db, id, tx) }
+
   var trip = access.trip(db, tx.user_id, id, :manage)
   at = position_of(trip, cost_id)
   saved = copy trip.sheet.costs[at]
@@ -67,6 +71,8 @@ export mutation change(
 
 // A cost that's locked in can be removed too, since it may have been refunded or mistyped.
 export mutation remove(edit db: State, edit tx: Tx, id: Text, seen: Seen<Cost>) {
+  claim if succeeds { db.is_fair_save(old db, id, tx) }
+
   var trip = access.trip(db, tx.user_id, id, :manage)
   saved = copy trip.sheet.costs[position_of(trip, seen.value.id)]
   seen.check_unchanged(saved)

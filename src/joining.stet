@@ -37,6 +37,8 @@ export query invitation(user: User, now: Now, db: State, id: Text, code: Text) -
 }
 
 export mutation join(edit db: State, edit tx: Tx, id: Text, code: Text, seen: Seen<Terms>) {
+  claim if succeeds { db.is_fair_save(old db, id, tx) }
+
   var trip = access.linked_trip(db, id, code)
   (person, today) = (copy tx.user_id, trip.day_at(tx.now))
   if trip.sheet.is_going(person) { fail calls.invalid("You're already on this trip.") }

@@ -41,6 +41,8 @@ export query standing(user: User, now: Now, db: State, id: Text) -> Standing {
 // The price is worked out again in this transaction, so neither midnight nor anyone else's change
 // can come between the check and the departure.
 export mutation leave(edit db: State, edit tx: Tx, id: Text, seen_price: Seen<Cents>) {
+  claim if succeeds { db.is_fair_save(old db, id, tx) }
+
   var trip = access.trip(db, tx.user_id, id, :leave)
   today = trip.day_at(tx.now)
   if trip.is_over(today) {

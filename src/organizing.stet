@@ -7,6 +7,8 @@ import ./state { State }
 import ./trip { Plan }
 
 export mutation change_plan(edit db: State, edit tx: Tx, id: Text, edited: Edit<Plan>) -> Plan {
+  claim if succeeds { identical(db, old db) or db.is_fair_save(old db, id, tx) }
+
   var trip = access.trip(db, tx.user_id, id, :manage)
   plan = edited.over(trip.plan)
   if plan == trip.plan { return plan }
@@ -20,6 +22,8 @@ export mutation change_plan(edit db: State, edit tx: Tx, id: Text, edited: Edit<
 }
 
 export mutation hand_over(edit db: State, edit tx: Tx, id: Text, person: Text) {
+  claim if succeeds { db.is_fair_save(old db, id, tx) }
+
   var trip = access.trip(db, tx.user_id, id, :manage)
   if trip.role_of(person) != :traveler {
     fail calls.invalid("Choose someone else who is still going.")
@@ -30,6 +34,8 @@ export mutation hand_over(edit db: State, edit tx: Tx, id: Text, person: Text) {
 }
 
 export mutation replace_link(edit db: State, edit tx: Tx, id: Text) {
+  claim if succeeds { db.is_fair_save(old db, id, tx) }
+
   var trip = access.trip(db, tx.user_id, id, :manage)
   trip.link_code = tx.new_id()
   db.save(edit tx, id, trip, :replaced_link)
@@ -41,6 +47,6 @@ export mutation delete(edit db: State, edit tx: Tx, id: Text) {
     fail calls.invalid("Other people are on this trip's cost sheet, so it can't be deleted.")
   }
 
-  for key in db.events.all().under(id).keys() { db.events.remove(key) }
+  _ = db.events.remove_range(:under(id))
   db.trips.remove(id)
 }

@@ -70,6 +70,8 @@ export mutation set_paid(
   person: Text,
   edited: Edit<Paid>,
 ) -> Paid {
+  claim if succeeds { identical(db, old db) or db.is_fair_save(old db, id, tx) }
+
   var trip = access.trip(db, tx.user_id, id, :manage)
   if not trip.people.has(person) { fail calls.invalid("They were never on this trip.") }
 

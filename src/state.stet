@@ -1,12 +1,13 @@
 // What the server saves, and the rules that it follows. Rows are held in memory, and each change is
 // synced to a log on disk before the reply is sent.
+import time
 import server/members
 import server/private_rows { Private }
 import server/saved_state
 import server/store
 import ./event { Deed, Event }
-import ./trip { Trip }
-import ./trip_rules { Change, is_fair_start }
+import ./trip { Trip, day_in }
+import ./trip_rules { Change, is_fair_edit, is_fair_start }
 
 // A form shows the message that follows each `where`.
 pub type UserName = Text
@@ -33,6 +34,32 @@ pub type State {
 
 pub State is store.Tables
 
+// Only claims can call this. Code gets its trips from access.stet.
+pub spec fn State.saved_trip(self, id: Str) -> Trip? { opened(id, @trips.row(id)) }
+
+// Whether just this trip has changed since `before`, by the rules, and its history says who did it.
+// Each mutation that edits a trip claims this, and `State.rules` is proved from that.
+pub spec fn State.is_fair_save(self, before: State, id: Str, tx: saved_state.Tx) -> Bool {
+  was = before.saved_trip(id) else return false
+  trip = @saved_trip(id) else return false
+  today = day_in(was.zone, tx.now) else return false
+  @trips.differs_only_at(before.trips, id)
+    and is_fair_edit(was, trip, tx.user_id, today)
+    and @has_new_line(before, id, tx.user_id, today)
+}
+
+spec fn State.has_new_line(self, before: State, id: Str, actor: Str, day: time.Date) -> Bool {
+  @events.count_in(:under(id)) == before.events.count_in(:under(id)) + 1
+    and every key: (Text, Text) {
+      identical(@events.row(key), before.events.row(key))
+        or (key.0 == id
+          and before.events.row(key) is none
+          and opened(id, @events.row(key)) is some(line)
+          and line.actor == actor
+          and line.day == day)
+    }
+}
+
 pub fn State.add(edit self, edit tx: saved_state.Tx, id: Str, take trip: Trip) {
   @record(edit tx, id, trip, :planned)
   @trips.insert(id, Private(id, trip))
@@ -40,6 +67,10 @@ pub fn State.add(edit self, edit tx: saved_state.Tx, id: Str, take trip: Trip) {
 
 // Saves an edited trip, and adds what was done to its history.
 pub fn State.save(edit self, edit tx: saved_state.Tx, id: Str, take trip: Trip, deed: Deed) {
+  claim @trips.differs_only_at(old @trips, id) and identical(@saved_trip(id), some(old trip))
+  claim day_in(old trip.zone, tx.now) is some(today)
+    and @has_new_line(old self, id, tx.user_id, today)
+
   @record(edit tx, id, trip, deed)
   @trips.put(id, Private(id, trip))
 }
@@ -73,7 +104,9 @@ pub State is saved_state.Stored {
       old_row is not none or (opened(id, new_row) is some(trip) and is_fair_start(trip, tx.user_id))
     })
 
-    tx.guard_rule("a new trip has nobody on it but whoever planned it", starts_alone)
+    kept_starts_alone =
+      tx.keeps_rule("a new trip has nobody on it but whoever planned it", starts_alone)
+    proved require kept_starts_alone
 
     by_organizer = all_trip_changes(before, after, tx, it => it.respects_organizer())
     kept_by_organizer =
@@ -85,37 +118,51 @@ pub State is saved_state.Stored {
     proved require kept_same_units
 
     locks_hold = all_trip_changes(before, after, tx, it => it.keeps_locked_costs())
-    tx.guard_rule("a cost that's locked in isn't raised or moved", locks_hold)
+    kept_locks_hold = tx.keeps_rule("a cost that's locked in isn't raised or moved", locks_hold)
+    proved require kept_locks_hold
 
     by_choice = all_trip_changes(before, after, tx, it => it.moves_only_the_actor())
-    tx.guard_rule("nobody joins or leaves for someone else", by_choice)
+    kept_by_choice = tx.keeps_rule("nobody joins or leaves for someone else", by_choice)
+    proved require kept_by_choice
 
     list_kept = all_trip_changes(before, after, tx, it => it.lists_just_who_joined())
-    tx.guard_rule("a trip lists just the people who have joined it", list_kept)
+    kept_list_kept = tx.keeps_rule("a trip lists just the people who have joined it", list_kept)
+    proved require kept_list_kept
 
     in_turn = all_trip_changes(before, after, tx, it => it.keeps_the_line())
-    tx.guard_rule("one newcomer releases one person, earliest departure first", in_turn)
+    kept_in_turn =
+      tx.keeps_rule("one newcomer releases one person, earliest departure first", in_turn)
+    proved require kept_in_turn
 
     others_safe = all_trip_changes(before, after, tx, it => it.raises_no_locked_share())
-    tx.guard_rule("a departure raises nobody's share of a locked cost", others_safe)
+    kept_others_safe =
+      tx.keeps_rule("a departure raises nobody's share of a locked cost", others_safe)
+    proved require kept_others_safe
 
     leaver_held = all_trip_changes(before, after, tx, it => it.holds_leaver_to_locked_costs())
-    tx.guard_rule("a leaver owes their share of just the locked costs", leaver_held)
+    kept_leaver_held =
+      tx.keeps_rule("a leaver owes their share of just the locked costs", leaver_held)
+    proved require kept_leaver_held
 
     debt_capped = all_trip_changes(before, after, tx, it => it.raises_no_leavers_debt())
-    tx.guard_rule("what someone owes never goes up after they've left", debt_capped)
+    kept_debt_capped =
+      tx.keeps_rule("what someone owes never goes up after they've left", debt_capped)
+    proved require kept_debt_capped
 
     history_fixed = events.all_changes(before.events, (key, old_row, new_row) => {
       old_row is none or (new_row is none and not trips.has(key.0))
     })
 
-    tx.guard_rule("history is never rewritten", history_fixed)
+    kept_history_fixed = tx.keeps_rule("history is never rewritten", history_fixed)
+    proved require kept_history_fixed
 
     is_recorded = trips.all_changes(before.trips, (id, _, new_row) => {
       events.count_under(id) == if new_row is none { 0 } else { before.events.count_under(id) + 1 }
     })
 
-    tx.guard_rule("a trip's history has a line for each change, and goes with it", is_recorded)
+    kept_is_recorded =
+      tx.keeps_rule("a trip's history has a line for each change, and goes with it", is_recorded)
+    proved require kept_is_recorded
 
     is_signed = events.all_changes(before.events, (key, _, new_row) => {
       if new_row is none { return true }
@@ -125,7 +172,9 @@ pub State is saved_state.Stored {
       event.actor == tx.user_id and trip.people.has(tx.user_id) and event.day == trip.day_at(tx.now)
     })
 
-    tx.guard_rule("a new line has today's date, and the name of the member who acted", is_signed)
+    kept_is_signed =
+      tx.keeps_rule("a new line has today's date, and the name of the member who acted", is_signed)
+    proved require kept_is_signed
 
     is_newest = events.all_changes(before.events, (key, _, new_row) => {
       new_row is none or before.events.all().under(key.0).after(key).count() == 0

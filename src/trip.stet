@@ -70,9 +70,13 @@ pub fn Trip.role_of(self, person: Str) -> Role {
 }
 
 pub fn Trip.day_at(self, moment: Moment) -> time.Date {
-  zone = tzdata.load(@zone) else panic("a trip's zone is checked when it's created")
-  zone.to_local(moment).date
+  claim day_in(@zone, moment) == result
+
+  day_in(@zone, moment) else panic("a trip's zone is checked when it's created")
 }
+
+// Claims call this in place of `day_at`, since they can't rely on code that may panic.
+pub fn day_in(zone: Str, moment: Moment) -> time.Date? { tzdata.load(zone)?.to_local(moment).date }
 
 pub fn Trip.is_over(self, today: time.Date) -> Bool { today > @plan.ends }
 

@@ -2,6 +2,7 @@
 // don't call the code that joins or leaves, so a mistake there can't also be here.
 import time
 import ./cost { Booking }
+import ./sheet { fair_line, is_fair, stays_in_line }
 import ./trip { Trip }
 
 // A trip starts with nobody on it but the person who planned it.
@@ -12,7 +13,32 @@ pub fn is_fair_start(trip: Trip, actor: Str) -> Bool {
 // `actor` changed the trip from `before` to `after`, on the trip's own `today`.
 pub data Change { before: read Trip, after: read Trip, actor: Str, today: time.Date }
 
+// Each rule below is proved to pass an edit like this.
+pub spec fn is_fair_edit(before: Trip, after: Trip, actor: Str, today: time.Date) -> Bool {
+  people = if after.sheet.is_going(actor) and not before.people.has(actor) {
+    before.people + [actor]
+  } else {
+    before.people
+  }
+
+  is_own_business = identical(after.sheet.costs, before.sheet.costs)
+    and after.plan == before.plan
+    and after.organizer == before.organizer
+    and after.link_code == before.link_code
+    and identical(after.paid, before.paid)
+  (actor == before.organizer or is_own_business)
+    and after.zone == before.zone
+    and after.currency == before.currency
+    and after.people == people
+    and after.people.has(actor)
+    and (identical(before.sheet, after.sheet) or is_fair(before.sheet, after.sheet, actor, today))
+}
+
+spec fn Change.is_fair(self) -> Bool { is_fair_edit(@before, @after, @actor, @today) }
+
 pub fn Change.respects_organizer(self) -> Bool {
+  claim if @is_fair() { result }
+
   @actor == @before.organizer
     or (@after.plan == @before.plan
       and @after.organizer == @before.organizer
@@ -23,11 +49,15 @@ pub fn Change.respects_organizer(self) -> Bool {
 
 // Another zone would move every deadline, and another currency would change every price.
 pub fn Change.keeps_zone_and_currency(self) -> Bool {
+  claim if @is_fair() { result }
+
   @after.zone == @before.zone and @after.currency == @before.currency
 }
 
 // `people` decides who can open the trip, so it gains whoever joins, and never loses anyone.
 pub fn Change.lists_just_who_joined(self) -> Bool {
+  claim if @is_fair() { result }
+
   is_first_time = @after.sheet.is_going(@actor) and not @before.people.has(@actor)
   if is_first_time {
     @after.people == @before.people + [Text(@actor)]
@@ -37,6 +67,8 @@ pub fn Change.lists_just_who_joined(self) -> Bool {
 }
 
 pub fn Change.keeps_locked_costs(self) -> Bool {
+  claim if @is_fair() { result }
+
   every _, was in @before.sheet.costs {
     every _, cost in @after.sheet.costs {
       cost.id != was.id or not was.is_locked(@today) or is_no_worse(was.booking, cost.booking)
@@ -49,6 +81,8 @@ fn is_no_worse(was: Booking, now: Booking) -> Bool {
 }
 
 pub fn Change.moves_only_the_actor(self) -> Bool {
+  claim if @is_fair() { result }
+
   @after.sheet.going().all(person => person == @actor or @before.sheet.is_going(person))
     and @before.sheet.going().all(person => person == @actor or @after.sheet.is_going(person))
 }
@@ -56,16 +90,24 @@ pub fn Change.moves_only_the_actor(self) -> Bool {
 // A newcomer takes one person off the front of the line, and a leaver goes to its end. The only
 // other ways out are to come back, or for all of one's costs to be removed.
 pub fn Change.keeps_the_line(self) -> Bool {
+  claim if @is_fair() { result }
+
   (was, now) = (@before.sheet, @after.sheet)
   var expected = was.line()
   is_newcomer = now.has_place(@actor) and not was.has_place(@actor)
   if is_newcomer and not expected.is_empty() { _ = expected.remove(0) }
   expected.retain(person => not now.is_going(person) and @is_still_held(person))
+  spec staying = expected
   if @is_departure() and now.has_place(@actor) { expected.push(@actor) }
-  now.line() == expected
+  line = now.line()
+  prove if @is_fair() { line == expected } by { fair_line(was, now, @actor, @today, staying, line) }
+
+  line == expected
 }
 
 pub fn Change.holds_leaver_to_locked_costs(self) -> Bool {
+  claim if @is_fair() { result }
+
   if not @is_departure() { return true }
   @before.sheet.costs.all(cost => {
     kept = if cost.is_locked(@today) { @before.sheet.share(@actor, cost) } else { 0 }
@@ -74,6 +116,8 @@ pub fn Change.holds_leaver_to_locked_costs(self) -> Bool {
 }
 
 pub fn Change.raises_no_locked_share(self) -> Bool {
+  claim if @is_fair() { result }
+
   if not @is_departure() { return true }
   (was, now) = (@before.sheet, @after.sheet)
   was.costs.filter(cost => cost.is_locked(@today)).all(cost => {
@@ -82,6 +126,8 @@ pub fn Change.raises_no_locked_share(self) -> Bool {
 }
 
 pub fn Change.raises_no_leavers_debt(self) -> Bool {
+  claim if @is_fair() { result }
+
   (was, now) = (@before.sheet, @after.sheet)
   now.line().all(person => was.is_going(person) or now.owed_by(person) <= was.owed_by(person))
 }
