@@ -7,7 +7,7 @@ import ./account
 import ./cost { Cents }
 import ./costs { ListedCost }
 import ./state { State }
-import ./trip { Trip }
+import ./trip { Trip, day_in }
 import ./trips { Heading }
 
 const max_places = 50
@@ -38,6 +38,15 @@ export query invitation(user: User, now: Now, db: State, id: Text, code: Text) -
 
 export mutation join(edit db: State, edit tx: Tx, id: Text, code: Text, seen: Seen<Terms>) {
   claim if succeeds { db.is_fair_save(old db, id, tx) }
+
+  // Nobody joins unless they then have exactly the terms that they confirmed.
+  claim if succeeds {
+    db.saved_trip(id) is some(saved)
+      and day_in(saved.zone, tx.now) is some(day)
+      and saved.sheet.is_going(tx.user_id)
+      and saved.sheet.debt_of(tx.user_id) == seen.value.total
+      and saved.sheet.price_on(tx.user_id, day) == seen.value.locked
+  }
 
   var trip = access.linked_trip(db, id, code)
   (person, today) = (copy tx.user_id, trip.day_at(tx.now))

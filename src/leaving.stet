@@ -6,7 +6,7 @@ import ./access
 import ./cost { Cents }
 import ./sheet { Rise }
 import ./state { State }
-import ./trip { Trip }
+import ./trip { Trip, day_in }
 
 // `share` is what they owe if they go, and `price` is what they'd owe if they left today.
 pub data Quote { share: Cents, price: Cents, rises: List<Rise>, may_leave: Bool }
@@ -17,6 +17,17 @@ pub data Hold { owes: Cents, turn: Int }
 pub type Standing = going(Quote) | waiting(Hold) | former | trip_over(owes: Cents)
 
 pub fn standing_of(trip: Trip, person: Str, today: time.Date) -> Standing {
+  claim (result is :going(_)) == (trip.sheet.is_going(person) and today <= trip.plan.ends)
+  claim if result is :going(quote) {
+    quote.share == trip.sheet.debt_of(person)
+      and quote.price == trip.sheet.price_on(person, today)
+      and quote.rises == trip.sheet.rises(person, today)
+  }
+
+  claim if result is :waiting(hold) {
+    hold.owes == trip.sheet.debt_of(person) and trip.sheet.line().find(person) == hold.turn - 1
+  }
+
   if not trip.sheet.has_place(person) { return :former }
 
   owes = trip.sheet.owed_by(person)
@@ -43,6 +54,20 @@ export query standing(user: User, now: Now, db: State, id: Text) -> Standing {
 export mutation leave(edit db: State, edit tx: Tx, id: Text, seen_price: Seen<Cents>) {
   claim if succeeds { db.is_fair_save(old db, id, tx) }
 
+  // Nobody leaves unless they then owe exactly the price that they confirmed.
+  claim if succeeds {
+    db.saved_trip(id) is some(saved)
+      and not saved.sheet.is_going(tx.user_id)
+      and saved.sheet.debt_of(tx.user_id) == seen_price.value
+  }
+
+  // And a traveler who confirms today's price isn't kept on the trip.
+  claim if (old db).saved_trip(id) is some(was)
+      and day_in(was.zone, tx.now) is some(day)
+      and is_free_to_leave(was, tx.user_id, day) {
+    succeeds == (seen_price.value == was.sheet.price_on(tx.user_id, day))
+  }
+
   var trip = access.trip(db, tx.user_id, id, :leave)
   today = trip.day_at(tx.now)
   if trip.is_over(today) {
@@ -63,4 +88,13 @@ export mutation leave(edit db: State, edit tx: Tx, id: Text, seen_price: Seen<Ce
   )
   trip.sheet.leave(tx.user_id, today)
   db.save(edit tx, id, trip, :left(price))
+}
+
+// This doesn't ask access.stet, so that a mistake there would be noticed.
+spec fn is_free_to_leave(trip: Trip, person: Str, today: time.Date) -> Bool {
+  trip.people.has(person)
+    and trip.sheet.is_going(person)
+    and person != trip.organizer
+    and today <= trip.plan.ends
+    and not trip.sheet.is_ahead_of(today)
 }

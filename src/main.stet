@@ -13,7 +13,9 @@ import server/http
 import server/private_rows
 import server/saved_state
 import ./access
+import ./leaving
 import ./routes
+import ./sheet
 import ./state { database }
 
 // Only these functions can look inside a saved trip or its history.
@@ -23,6 +25,9 @@ claim never uses private_rows.read_as except [
   access.linked_trip,
   state.State.rules,
 ]
+
+// No other mutation can take someone off a trip, and so skip confirming the price.
+claim never uses sheet.Sheet.leave except [leaving.leave]
 
 fn main() {
   system.private_file_modes()  // so that this machine's other users can't read what it saves

@@ -31,7 +31,7 @@ pub fn Sheet.join(edit self, person: Str) -> Text? {
     }
   }
 
-  claim if result is some(released) { not @has_place(released) and @owed_by(released) == 0 }
+  claim if result is some(released) { not @has_place(released) and @debt_of(released) == 0 }
 
   // It's also whoever people were shown at the front of the line.
   claim if not (old self).has_place(person) { result == (old self).line().first() }

@@ -6,7 +6,7 @@ pub fn Sheet.leave(edit self, person: Str, today: time.Date) {
 
   // They owe exactly what they were quoted.
   claim not @is_going(person)
-  claim @owed_by(person) == (old self).price_of_leaving(person, today)
+  claim @debt_of(person) == (old self).price_on(person, today)
 
   // Nobody's share of a cost that's locked in moves at all.
   claim identical(@costs, old @costs)
