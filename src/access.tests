@@ -1,14 +1,16 @@
-import calls { Seen }
+import calls { Edit, Seen }
 import server/access_test { Customer }
-import server/scenarios { anonymous }
+import server/scenarios { TestClient, anonymous }
 import server/two_worlds
 import ./account { joined }
 import ./costs { booked_by }
-import ./joining { party_of_three }
-import ./leaving
+import ./joining { Party, party_of_three }
+import ./leaving { leave_at }
 import ./main { play }
 import ./organizing
+import ./reset
 import ./shares
+import ./trips { ski_week }
 
 // This fails if a user can see or change what's another's. It finds each export by itself.
 test "each route keeps users apart" with scenarios {
@@ -22,24 +24,60 @@ test "each route keeps users apart" with scenarios {
   ])
 }
 
-// This plays a scene twice, changing only a secret, and fails if any route then sends an outsider
+// These play a scene twice, changing only a secret, and fail if any route then sends an outsider
 // something different. The outsiders try every value in the scene, so they have the link too.
-test "an outsider can't tell who is going, even with the link" with scenarios {
+test "an outsider can't tell who is going, even with the link or a past on the trip"
+    with scenarios {
   set_time_limit(5m)
   two_worlds.run(
     play,
     worlds => {
-      (party, di, ed, mal) = (party_of_three(), joined("di"), joined("ed"), joined("mal"))
+      (party, di, ed) = (party_of_three(), joined("di"), joined("ed"))
+      outsiders = outsiders_to(party)
       _ = worlds.secretly_either(
         owner: party.ann,
-        outsiders: [mal, anonymous()],
+        outsiders: outsiders,
         () => di.post_call(party.joining_call(di)),
         () => ed.post_call(party.joining_call(ed)),
       )
-      _ = mal.send(Server.joining.invitation(party.id, party.code))
+      pry(party, outsiders)
     },
     except: ["POST /_calls/joining/join"],
   )
+}
+
+test "an outsider can't tell what others have paid, even with the link or a past on the trip"
+    with scenarios {
+  set_time_limit(5m)
+  two_worlds.run(
+    play,
+    worlds => {
+      party = party_of_three()
+      outsiders = outsiders_to(party)
+      paying = Server.shares.set_paid(party.id, party.id_of("bo"), Edit.of(0, 400))
+      _ = worlds.secretly(owner: party.ann, outsiders: outsiders, () => party.ann.post_call(paying))
+      pry(party, outsiders)
+    },
+    except: ["POST /_calls/joining/join"],
+  )
+}
+
+// Cy pays something, and then leaves for free. Mal was never on the trip.
+fn outsiders_to(party: Party) -> List<TestClient> {
+  _ = party.ann.send(Server.shares.set_paid(party.id, party.id_of("cy"), Edit.of(0, 25)))
+  leave_at(party, party.cy, 0)
+  [party.cy, joined("mal"), anonymous()]
+}
+
+// Makes the calls whose arguments have to agree. An edit's refusal could confirm a guess.
+fn pry(party: Party, outsiders: [TestClient]) {
+  guess = Server.shares.set_paid(party.id, party.id_of("bo"), Edit.of(400, 400))
+  for outsider in outsiders {
+    _ = outsider.post_call(Server.joining.invitation(party.id, party.code))
+    _ = outsider.post_call(Server.organizing.change_plan(party.id, Edit.of(ski_week, ski_week)))
+    _ = outsider.post_call(guess)
+    _ = outsider.post_call(Server.reset.set_password(party.code, "a-password"))
+  }
 }
 
 // This is called for each of two users, on one server. If the test can't make an export work, it
