@@ -8,11 +8,18 @@ import ./event { Event }
 import ./state { State }
 import ./trip { Role, Trip }
 
+pub const not_yours = calls.not_found("That isn't one of your trips.")
+
+pub const dead_link =
+  calls.not_found("That invitation link doesn't work. Ask your friend for a new one.")
+
+pub const has_left = "You've left this trip, and you owe none of its costs."
+
 pub type Action = see | manage | leave
 
 // Says why someone may not do this. The first row that matches wins.
 table refusal(role: Role, action: Action) -> Str? {
-  :former    | _       => "You've left this trip, and you owe none of its costs."
+  :former    | _       => has_left
   _          | :see    => none
   :organizer | :manage => none
   _          | :manage => "Only the organizer can do that."
@@ -42,7 +49,7 @@ pub fn joined_trip(db: State, user_id: Str, id: Str) -> Trip {
   claim if succeeds { result.people.has(user_id) }
 
   if open(db, id) is some(found) and found.people.has(user_id) { return found }
-  fail calls.not_found("That isn't one of your trips.")
+  fail not_yours
 }
 
 // This is for someone who has opened an invitation link.
@@ -51,7 +58,7 @@ pub fn linked_trip(db: State, id: Str, code: Str) -> Trip {
   claim if succeeds { result.link_code == code }
 
   if open(db, id) is some(found) and sha256.constant_time_eq(found.link_code, code) { return found }
-  fail calls.not_found("That invitation link doesn't work. Ask your friend for a new one.")
+  fail dead_link
 }
 
 // A page of a trip's history, newest first. Each event comes with its id.

@@ -1,0 +1,82 @@
+// Proves that the queries about a trip tell outsiders nothing. No code calls this.
+// - It trusts sign-in to find the real user, and says nothing of timing.
+// - It leaves out `trips.mine`, what a working link shows, and the mutations. See access.tests.
+import calls { CallError }
+import error
+import server/backend { Now, User }
+import ./access
+import ./costs
+import ./history
+import ./joining
+import ./leaving
+import ./shares
+import ./state { State }
+import ./trips
+
+// Every query that takes a trip's id, with its other parameters. Add a case for each new one.
+pub type Query =
+  | heading
+  | costs
+  | standing
+  | payers
+  | by_cost
+  | link_code
+  | history(before: Text?)
+  | invitation(code: Text)
+
+pub type Reply =
+  | heading(trips.Heading)
+  | costs(List<costs.ListedCost>)
+  | standing(leaving.Standing)
+  | payers(List<shares.Payer>)
+  | by_cost(List<shares.CostShares>)
+  | link_code(Text)
+  | history(history.Page)
+  | invitation(joining.Invitation)
+  | refused(CallError)
+  | failed(error.Error)
+
+const has_left = calls.forbidden(access.has_left)
+
+// Each refusal here is a constant, so it can't depend on anything that's saved.
+pub fn reply_to(user: User, now: Now, db: State, id: Text, asked: Query) -> Reply fails nothing {
+  spec saved = db.saved_trip(id)
+
+  // Someone who never joined a trip is answered as if it didn't exist.
+  claim if asked is not :invitation(_) and saved?.people.has(user.id) != true {
+    result is :refused(reason) and reason == access.not_yours
+  }
+
+  // So is someone who doesn't give its link's code.
+  claim if asked is :invitation(code) and saved?.link_code != code {
+    result is :refused(reason) and reason == access.dead_link
+  }
+
+  // Someone who has left and owes nothing is told only that.
+  claim if asked is not :invitation(_)
+      and saved is some(trip)
+      and trip.people.has(user.id)
+      and not trip.sheet.has_place(user.id) {
+    result is :refused(reason) and reason == has_left
+  }
+
+  answer(user, now, db, id, asked) catch refusal {
+    return match refusal {
+      CallError(reason) => :refused(reason)
+      error.Error(reason) => :failed(reason)
+    }
+  }
+}
+
+fn answer(user: User, now: Now, db: State, id: Text, asked: Query) -> Reply {
+  match asked {
+    :heading => :heading(trips.heading(user, now, db, id))
+    :costs => :costs(costs.list(user, now, db, id))
+    :standing => :standing(leaving.standing(user, now, db, id))
+    :payers => :payers(shares.payers(user, db, id))
+    :by_cost => :by_cost(shares.by_cost(user, now, db, id))
+    :link_code => :link_code(joining.link_code(user, db, id))
+    :history(before) => :history(history.newest(user, db, id, before))
+    :invitation(code) => :invitation(joining.invitation(user, now, db, id, code))
+  }
+}
