@@ -8,6 +8,7 @@ import ./main { play }
 import ./shares
 import ./sheet { booked, march }
 import ./trips { ski_week }
+import ./history
 
 pub fn leave_at(party: Party, member: TestClient, price: Cents) {
   member.send(Server.leaving.leave(party.id, Seen.of(price)))
@@ -161,5 +162,16 @@ test "nobody is let off a cost that someone else is held to, though the clock is
     skip_days(1)
     leave_at(party, party.cy, 300_00)
     expect debts(party) == "ann 60000, bo 30000, cy 30000"
+  })
+}
+
+test "history stays in order, though the clock is set back and the server restarts" with scenarios {
+  play(() => {
+    party = party_with_clock_set_back()
+    kill()
+    start([])
+    rebook(party.ann, party.id, Booking { ..chalet, amount: 600 })
+    lines = party.ann.send(Server.history.newest(party.id, none)).lines
+    expect lines[..2].map(line => "{line.name} {line.day}") == ["ann 2027-03-02", "bo 2027-03-03"]
   })
 }

@@ -27,7 +27,7 @@ pub type Sheet { pub readonly places: List<Place>, pub readonly costs: List<Cost
   // There's never a tie for who is released next.
   claim has_distinct_turns(@places)
   // Whoever waits is held to some cost, and never to an id that a later cost could be given.
-  // allow(slow-guard): this only runs as a saved sheet is read, and it has at most 50 places and 100 costs.
+  // allow(slow-guard): it only runs as a sheet is loaded, on up to 50 places and 100 costs.
   claim every place in @places {
     if place.departure is some(departure) {
       not departure.cost_ids.is_empty() and every id in departure.cost_ids {

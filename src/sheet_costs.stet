@@ -52,6 +52,7 @@ pub fn Sheet.remove_cost(edit self, cost_id: Str) {
     if edit place.departure is some(departure) { departure.cost_ids.retain(id => id != cost_id) }
   }
 
+  // These steps tell the prover what that loop has done.
   spec let_off = @places
   prove every i, place in old @places {
     let_off[i].person == place.person and let_off[i].departure?.turn == place.departure?.turn

@@ -28,6 +28,7 @@ pub fn Sheet.leave(edit self, person: Str, today: time.Date) {
     other == person or identical(@place_of(other), (old self).place_of(other))
   }
 
+  // If the clock has been set back, an earlier leaver could owe more, so `leaving.leave` refuses.
   claim (old self).is_ahead_of(today) or is_fair(old self, self, person, today)
 
   at = @position(person) else panic("they're going")

@@ -125,9 +125,9 @@ pub State is saved_state.Stored {
     kept_by_choice = tx.keeps_rule("nobody joins or leaves for someone else", by_choice)
     proved require kept_by_choice
 
-    list_kept = all_trip_changes(before, after, tx, it => it.lists_just_who_joined())
-    kept_list_kept = tx.keeps_rule("a trip lists just the people who have joined it", list_kept)
-    proved require kept_list_kept
+    true_list = all_trip_changes(before, after, tx, it => it.lists_just_who_joined())
+    kept_true_list = tx.keeps_rule("a trip lists just the people who have joined it", true_list)
+    proved require kept_true_list
 
     in_turn = all_trip_changes(before, after, tx, it => it.keeps_the_line())
     kept_in_turn =
