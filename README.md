@@ -11,25 +11,34 @@ That needs Node 22.15 or later, and the tests need Chromium and Python 3. To try
 The app keeps the books, and doesn't move money or send reminders. It trusts friends not to replace themselves with a second account, though the history would show who did.
 
 ## What's proved and what's tested
-NOTES.md has the rules, and the questions that the spec left open. "Checked" means that the server tests the rule on every save, and saves nothing if it's broken.
+NOTES.md has the rules, by these numbers, and the questions that the spec left open. "Checked" means that the server tests the rule on every save, and saves nothing if it's broken. "For every mutation" includes any that's added later.
 
 | Rule | How we know |
 |-|-|
-| A departure changes nobody's share of a locked cost | Proved for `Sheet.leave`. That none rises is also checked |
-| Someone who leaves owes exactly that day's price, and if they wait, it's at the end of the line | Proved for `Sheet.leave`, and checked |
-| If anyone is waiting, a newcomer releases just the first in line | Proved for `Sheet.join`, and checked |
-| A newcomer raises nobody else's share | Proved for `Sheet.join` |
-| If nothing else changes, the price of leaving holds until its next rise, and is then at least the figure given | Proved for `Sheet.next_rise`. That it's exactly that figure is only tested |
-| A cost's shares add up to it, to the cent | Proved |
-| Only the organizer edits a trip's plan, costs, link or payments, and nobody its time zone or currency | Proved for every mutation, and checked |
-| A locked cost isn't raised or moved, a leaver's debt never rises, nobody joins or leaves for another, and history isn't rewritten | Checked |
-| A changed price has to be confirmed again | Only tested, on the server and on the page |
-| A saved trip opens only for someone who has joined it or has its link | Proved for the functions in src/access.stet, the only ones through which a query or a mutation can open one. That each passes them the real caller, and what it then shows, is only tested |
+| 1. A leaver keeps their share of each locked cost, and of no other | Proved for every mutation, and checked |
+| 2. A departure raises nobody's share of a locked cost | Proved for every mutation, and checked |
+| 3. A newcomer releases just the first in line, a leaver who waits goes to its end, and the rest keep their order | Proved for every mutation, and checked. It's also proved that the line has just those who are waiting, in turn, and that no two turns are equal |
+| 4. Nobody leaves unless they then owe exactly the price that they confirmed | Proved for `leaving.leave`, the only code that may call `Sheet.leave`. That the page sends the price which it showed is only tested |
+| A guest joins only on the figures that they confirmed | Proved for `joining.join`, with the same limit |
+| 5. What someone owes never goes up while they wait | Proved for every mutation, and checked |
+| 6. A cost's shares add up to it, to the cent. None is negative, and nobody without a place has one | Proved for any trip, since its organizer is going |
+| 7. A locked cost isn't raised or moved | Proved for every mutation, and checked |
+| 8. Nobody joins or leaves for another, and a new trip has only whoever planned it | Proved for every mutation, and checked |
+| 8. Nobody holds two places | Proved for every edit of a sheet, and tested as a saved one is loaded |
+| 9. Only the organizer deletes a trip, or edits its plan, costs, link or payments | Proved for every mutation, and checked |
+| 9. The organizer is going | Checked |
+| 10. A trip's time zone and currency never change, and its history isn't rewritten | Proved for every mutation, and checked |
+| 11. Each change adds one line of history, with that day's date and the caller's name | Proved for every mutation, and checked. That it goes at the end is only checked, and that it describes the change is only tested |
+| If nothing else changes, the listed rises give the exact price of leaving on every day to come | Proved for `Sheet.rises`, and for the quote that `standing_of` makes from it. That the queries pass that the caller and today's date is only tested |
+| A traveler other than the organizer can leave at today's price, unless the trip is over or the clock has been set back | Proved. Telling that it's been set back is only tested, and so is that other fair requests are accepted |
+| A saved trip opens only for someone who has joined it or has its link | Proved for the functions in src/access.stet, the only ones through which a query or a mutation can open one |
+| Without the link, a stranger is answered as if the trip didn't exist, and someone who left owing nothing is told only that | Proved for the eight queries that take a trip's id, which src/privacy.stet lists by hand |
+| Neither of them learns who is going, or what others have paid, from a link, their list of trips or a mutation other than joining | Only tested, by playing a scene in two worlds. That test can't get a password reset to work, so it leaves those out |
 
-Nothing is proved about the page, or about which day it is in a time zone. Tests read the page's figures back, and cover stale screens, races, lost replies, crashes and strangers. One compares the sheet with a plain model on generated histories.
+The proofs are about calls that return, and trust Stet's store and sign-in. Nothing is proved about the page, or about which day it is in a time zone. Tests read the page's figures back, and cover stale screens, races, lost replies, crashes, strangers and a clock that's set back. Two play generated histories, one on the sheet and one on the real server, and compare each person's shares, price of leaving, rises and turn with a plain model.
 
 ## The code
-- src/sheet.stet and its parts work out the shares, and have the proofs. Start there.
+- src/sheet.stet and its parts work out the shares, and have the proofs. Start there. src/sheet_fairness.stet states the rules that each edit of a sheet is proved to keep.
 - src/state.stet and src/trip_rules.stet say what's saved and how it may change. src/access.stet says who may do what.
 - src/routes.stet lists the files of queries and mutations, which the screens in site/src/ call.
 
