@@ -48,7 +48,9 @@ pub fn Sheet.leave(edit self, person: Str, today: time.Date) {
 
   prove keeps_turns(old self, self, person)
   prove is_fair_departure(old self, self, person, today)
-  prove (old self).is_ahead_of(today) or raises_no_debt(old self, self)
+  prove if not (old self).is_ahead_of(today) { raises_no_debt(old self, self) } by {
+    departure_raises_no_debt(old self, self, person, today)
+  }
 }
 
 fn Sheet.next_turn(self) -> Int {

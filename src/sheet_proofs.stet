@@ -97,3 +97,22 @@ proof fn no_fewer_payers(before: Sheet, after: Sheet, cost: Cost, size: Size) {
 
   if size > 0 { no_fewer_payers(before, after, cost, size - 1) }
 }
+
+// Those who left earlier pay only for locked costs, and a departure moves no share of those.
+proof fn departure_raises_no_debt(before: Sheet, after: Sheet, leaver: Str, today: time.Date) {
+  require before.is_going(leaver) and not before.is_ahead_of(today)
+  require is_fair_departure(before, after, leaver, today)
+  require every other: Text {
+    other == leaver or identical(after.place_of(other), before.place_of(other))
+  }
+
+  claim raises_no_debt(before, after)
+
+  prove every person: Text {
+    before.is_going(person) or after.debt_of(person) == before.debt_of(person)
+  } by {
+    if not before.is_going(person) {
+      sum_same(before.costs, cost => after.share(person, cost), cost => before.share(person, cost))
+    }
+  }
+}
