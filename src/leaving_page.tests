@@ -1,7 +1,7 @@
 // Leaving, and being released, as people see them on the page.
 import test_tabs { css }
 import server/scenarios { becomes_true, move_clock, wait }
-import ./account { joined }
+import ./account { joined, sign_in_by_form }
 import ./cost { Booking }
 import ./costs { chalet, rebook }
 import ./joining { party_of_three, skip_days }
@@ -123,6 +123,20 @@ test "if the price changes while the press is on its way, they confirm again" wi
     expect tab.texts(css(".figures dd")) == ["$200.00"]
     tab.click("Leave at this price")
     expect debts(party) == "ann 35000, cy 35000, bo 20000"
+  })
+}
+
+test "if the price changes while they're signed out, they confirm again" with test_tabs {
+  play(() => {
+    party = party_of_three()
+    tab = party.open(party.bo, "/leave")
+    expect party.bo.post("/_calls/sign_out", "").status() == 204
+    wait(1m)
+    skip_days(2)
+    sign_in_by_form(tab, "bo", "a-password")
+    wait(3s)
+    tab.click("Leave at this price")
+    expect debts(party) == "ann 40000, bo 40000, cy 40000"
   })
 }
 
