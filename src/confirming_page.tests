@@ -1,0 +1,87 @@
+// If a screen's figures change while it's open, the next press does nothing but say so. That has to
+// hold however the page comes to hear of the change.
+import test_tabs { BrowserTab, css }
+import server/scenarios { TestClient, kill, start, wait }
+import ./account { joined, sign_in_by_form }
+import ./cost { Amount, Booking }
+import ./costs { chalet, rebook }
+import ./joining { Party, party_of_three, skip_days }
+import ./leaving { debts }
+import ./main { play }
+
+with scenarios
+
+type Absence = watching | tab_hidden | offline | server_restarted | signed_out
+
+data Viewer { name: Text, client: TestClient, tab: BrowserTab }
+
+fn Viewer.miss(self, absence: Absence, change: fn()) {
+  match absence {
+    :watching => change()
+    :tab_hidden => {
+      @tab.hide()
+      change()
+      @tab.show()
+    }
+    :offline => {
+      @tab.set_network(:offline)
+      change()
+      @tab.set_network(:ok)
+    }
+    :server_restarted => {
+      kill()
+      start([])
+      change()
+    }
+    :signed_out => {
+      expect @client.post("/_calls/sign_out", "").status() == 204
+      wait(40s)
+      change()
+      sign_in_by_form(@tab, @name, "a-password")
+    }
+  }
+
+  wait(10s)
+}
+
+fn Viewer.expect_stopped(self, party: Party, button: Str) {
+  before = debts(party)
+  @tab.double_click(button)
+  wait(2s)
+  expect debts(party) == before and @tab.has_text(css("body"), "changed")
+}
+
+// They watch the chalet go down to $720, and then miss it going down to $600.
+fn Viewer.confirm_after_changes(self, party: Party, absence: Absence, button: Str) {
+  changes: List<(Absence, Amount)> = [(:watching, 720), (absence, 600)]
+  for (how, amount) in changes {
+    @miss(how, () => rebook(party.ann, party.id, Booking { ..chalet, amount }))
+    @expect_stopped(party, button)
+  }
+
+  @tab.click(button)
+}
+
+test "each change of price stops one press of Leave, however it reaches the page" with test_tabs {
+  set_time_limit(2m)
+  absence = each(Absence.all)
+  play(() => {
+    party = party_of_three()
+    skip_days(2)
+    bo = Viewer { name: "bo", client: party.bo, tab: party.open(party.bo, "/leave") }
+    bo.confirm_after_changes(party, absence, "Leave at this price")
+    expect debts(party) == "ann 35000, cy 35000, bo 20000"
+  })
+}
+
+test "each change of terms stops one press of Join, however it reaches the page" with test_tabs {
+  set_time_limit(2m)
+  absence = each(Absence.all)
+  play(() => {
+    (party, client) = (party_of_three(), joined("di"))
+    skip_days(2)
+    di = Viewer { name: "di", client, tab: client.open_tab("/join/{party.id}/{party.code}") }
+    di.confirm_after_changes(party, absence, "Join the trip")
+    expect debts(party) == "ann 22500, bo 22500, cy 22500, di 22500"
+  })
+}
