@@ -103,6 +103,7 @@ test "if midnight passes while the screen is open, the traveler confirms again" 
     wait(2m)
     expect tab.is_visible("It was $0.00 when you opened this screen, and it's now $300.00.")
     tab.click("Leave at this price")
+    expect becomes_true(1s, () => tab.has_text(css("body"), "Please confirm again."))
     expect debts(party) == "ann 40000, bo 40000, cy 40000"
     tab.click("Leave at this price")
     expect debts(party) == "ann 45000, cy 45000, bo 30000"
@@ -136,6 +137,7 @@ test "if the price changes while they're signed out, they confirm again" with te
     sign_in_by_form(tab, "bo", "a-password")
     wait(3s)
     tab.click("Leave at this price")
+    expect becomes_true(1s, () => tab.has_text(css("body"), "Please confirm again."))
     expect debts(party) == "ann 40000, bo 40000, cy 40000"
   })
 }

@@ -1,8 +1,9 @@
 // What an invitation link opens.
-import calls
+import calls { Seen }
 import router
-import ../../src/joining { Offer }
+import ../../src/joining { Offer, Terms }
 import ../../src/trips { Heading }
+import ./confirming { confirming }
 import ./cost_list { CostTable }
 import ./layout { Shell }
 import ./plan { WhereAndWhen }
@@ -36,8 +37,15 @@ view Join(id: Text, code: Text) at "/join/{id}/{code}" in Shell {
   </main>
 }
 
+const offer_changed = "Your share has changed. Check the new figures, and then join."
+
 view OfferForm(trip: Heading, code: Str, offer: Offer) {
-  live decision = calls.deciding_on(offer.terms)
+  live decision = confirming(offer.terms, offer_changed, on.confirm: await join(value))
+
+  fn join(terms: Seen<Terms>) {
+    await Server.joining.join(trip.id, code, terms)
+    router.push("/trips/{trip.id}")
+  }
 
   <div class="card stack">
     <dl class="figures">
@@ -53,15 +61,7 @@ view OfferForm(trip: Heading, code: Str, offer: Offer) {
       <p class="alert">"You'd take your own place back, and give up your turn in line."</p>
     }
     <div class="row">
-      <button
-        class="primary"
-        on.click={
-          await Server.joining.join(trip.id, code, @decision.seen)
-          router.push("/trips/{trip.id}")
-        }
-      >
-        "Join the trip"
-      </button>
+      <button class="primary" on.click={await @decision.press()}>"Join the trip"</button>
     </div>
   </div>
   if not offer.costs.is_empty() {

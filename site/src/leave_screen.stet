@@ -1,11 +1,12 @@
 // Where a traveler sees the price of leaving, and confirms it.
-import calls
+import calls { Seen }
 import router
 import ../../src/costs { ListedCost }
 import ../../src/leaving { Quote }
 import ../../src/shares
 import ../../src/trip { Currency }
 import ../../src/trips { Heading }
+import ./confirming { confirming }
 import ./price_steps { PriceSteps }
 import ./standing { NextRise, StandingCard }
 import ./trip_layout { TripLayout }
@@ -38,25 +39,19 @@ view Leave(id: Text) at "/trips/{id}/leave" in TripLayout {
   }
 }
 
-// If a new price arrives while this is open, `decision` stops the next press. If it hasn't arrived
-// yet, the server does. The button's label has to stay the same, or it would count as a new button.
+const price_changed = "The price has changed, so you're still on the trip. Please confirm again."
+
 view Confirmation(trip: Heading, quote: Quote, turn: Int) {
-  live decision = calls.deciding_on(quote.price)
+  live decision = confirming(quote.price, price_changed, on.confirm: await leave(value))
   var opening_price = quote.price
 
-  fn leave() {
-    await Server.leaving.leave(trip.id, @decision.seen) catch refusal {
-      if refusal.code != "changed_elsewhere" { fail refusal }
-      fail calls.invalid(
-        "The price has changed, so you're still on the trip. Please confirm again."
-      )
-    }
-
+  fn leave(price: Seen<Int>) {
+    await Server.leaving.leave(trip.id, price)
     router.push("/trips/{trip.id}")
   }
 
   <div class="card standing">
-    <form on.submit={await leave()}>
+    <form on.submit={await @decision.press()}>
       <dl class="figures">
         <div>
           <dt>"Leaving today costs you"</dt>
