@@ -4,6 +4,7 @@ import server/scenarios { TestClient, move_clock }
 import ./account { join_by_form, joined }
 import ./cost { Booking }
 import ./costs { booked_by, rebook, van }
+import ./leaving { debts, leave_at }
 import ./main { play }
 import ./shares
 import ./sheet { march, sheet_of }
@@ -69,6 +70,19 @@ test "nobody joins on terms that have changed" with scenarios {
 
     expect di.send(call) fails e and e.message.starts_with("Your share has changed.")
     expect di.send(Server.trips.mine()).is_empty()
+  })
+}
+
+test "someone who is released just before they come back is asked again" with scenarios {
+  play(() => {
+    party = party_of_three()
+    skip_days(4)
+    leave_at(party, party.bo, 400_00)
+    leave_at(party, party.cy, 400_00)
+    coming_back = party.joining_call(party.bo)
+    party.admit(joined("di"))
+    expect party.bo.send(coming_back) fails e and e.code == "changed_elsewhere"
+    expect debts(party) == "ann 40000, di 40000, cy 40000"
   })
 }
 
