@@ -4,6 +4,7 @@ import server/scenarios { TestClient, move_clock }
 import ./account { join_by_form, joined }
 import ./cost { Booking }
 import ./costs { booked_by, rebook, van }
+import ./history
 import ./leaving { debts, leave_at }
 import ./main { play }
 import ./shares
@@ -83,6 +84,35 @@ test "someone who is released just before they come back is asked again" with sc
     party.admit(joined("di"))
     expect party.bo.send(coming_back) fails e and e.code == "changed_elsewhere"
     expect debts(party) == "ann 40000, di 40000, cy 40000"
+  })
+}
+
+fn Party.come_or_go(self, friend: TestClient) {
+  if friend.send(Server.trips.mine()).first()?.standing is some(:going(quote)) {
+    leave_at(self, friend, quote.price)
+  } else {
+    @admit(friend)
+  }
+}
+
+test "joining does just what the offer said, whoever has come or gone since" with scenarios {
+  (guest, moves) = (each(0..4), [each(0..4), each(0..4)])
+  play(() => {
+    party = party_of_three()
+    friends = [copy party.bo, copy party.cy, joined("di"), joined("ed")]
+    skip_days(4)
+    for leaver in friends[..2] { party.come_or_go(leaver) }
+    (offer, call) = (party.offer_to(friends[guest]), party.joining_call(friends[guest]))
+    for who in moves {
+      if who != guest { party.come_or_go(friends[who]) }
+    }
+
+    is_same_offer = party.offer_to(friends[guest]) == offer
+    expect (friends[guest].post_call(call).status() == 200) == is_same_offer
+    if is_same_offer {
+      deed = copy party.ann.send(Server.history.newest(party.id, none)).lines[0].deed
+      expect deed == if offer.is_own_place { :came_back } else { :joined(offer.releases) }
+    }
   })
 }
 
