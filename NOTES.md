@@ -36,6 +36,6 @@ A cost is *locked in* once its last day to cancel has ended.
 - A cost that's locked in can still be renamed, lowered or removed, as after a refund or a typing mistake. Anyone held to nothing else then leaves the line.
 - If the server's clock is set back, a cost that someone is already held to still can't be raised or moved, and nobody can leave that trip until the cost's last day has ended again.
 - A cost's last day can't be after the trip ends. Once it has ended, nobody can join or leave, so those in line owe their share for good.
-- A guest confirms again if their share, or the locked part of it, has changed since they opened the invitation.
+- A guest confirms again if their share, the locked part of it, or whose place they'd take has changed since they opened the invitation.
 - The organizer has to hand the job over before leaving. They can delete a trip only while nobody else is on it, waiting, or due money back.
 - A trip has up to 50 people and 100 costs, each of up to 10,000,000.

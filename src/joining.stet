@@ -6,17 +6,19 @@ import ./access
 import ./account
 import ./cost { Cents }
 import ./costs { ListedCost }
+import ./sheet { Sheet }
 import ./state { State }
 import ./trip { Trip, day_in }
 import ./trips { Heading }
 
 const max_places = 50
 
-// What someone agrees to by joining. They'd owe `locked` even if they left at once.
-pub data Terms { total: Cents, locked: Cents }
+// What someone agrees to by joining. They'd owe `locked` even if they left at once. `releases` is
+// the name of the person whom they'd take over from.
+pub data Terms { total: Cents, locked: Cents, releases: Text?, is_own_place: Bool }
 
 // The costs are as they'd be once this person had joined.
-pub data Offer { terms: Terms, costs: List<ListedCost>, releases: Text?, is_own_place: Bool }
+pub data Offer { terms: Terms, costs: List<ListedCost> }
 
 pub type Entry = open(Offer) | already_going | closed(reason: Text)
 
@@ -48,19 +50,24 @@ export mutation join(edit db: State, edit tx: Tx, id: Text, code: Text, seen: Se
       and saved.sheet.price_on(tx.user_id, day) == seen.value.locked
   }
 
+  // They get the place that they were offered: their own, the first in line's, or a new one.
+  claim if succeeds and (old db).saved_trip(id) is some(was) {
+    seen.value.is_own_place == was.sheet.has_place(tx.user_id) and match was.sheet.line().first() {
+      some(first) if not seen.value.is_own_place =>
+        seen.value.releases == account.name_of(old db, first)
+      else => seen.value.releases is none
+    }
+  }
+
   var trip = access.linked_trip(db, id, code)
   (person, today) = (copy tx.user_id, trip.day_at(tx.now))
   if trip.sheet.is_going(person) { fail calls.invalid("You're already on this trip.") }
   if why_closed(trip, today) is some(reason) { fail calls.invalid(reason) }
 
-  is_own_place = trip.sheet.has_place(person)
-  released = trip.sheet.join(person).map(leaver => account.name_of(db, leaver))
-  seen.check_unchanged(
-    terms_of(trip, person, today),
-    message: "Your share has changed. Check the new figures, and then join.",
-  )
+  terms = take_place(db, edit trip.sheet, person, today)
+  seen.check_unchanged(terms, message: "This offer has changed. Check it again, and then join.")
   if not trip.people.has(person) { trip.people.push(person) }
-  db.save(edit tx, id, trip, if is_own_place { :came_back } else { :joined(released) })
+  db.save(edit tx, id, trip, if terms.is_own_place { :came_back } else { :joined(terms.releases) })
 }
 
 // This has them join a copy of the trip, so the offer can't differ from what joining does.
@@ -68,18 +75,19 @@ fn entry_for(db: State, take trip: Trip, person: Str, today: time.Date) -> Entry
   if trip.sheet.is_going(person) { return :already_going }
   if why_closed(trip, today) is some(reason) { return :closed(reason) }
 
-  is_own_place = trip.sheet.has_place(person)
-  released = trip.sheet.join(person)
-  :open(Offer {
-    terms: terms_of(trip, person, today),
-    costs: costs.listed_for(trip.sheet, person, today),
-    releases: released.map(id => account.name_of(db, id)),
-    is_own_place,
-  })
+  terms = take_place(db, edit trip.sheet, person, today)
+  :open(Offer { terms, costs: costs.listed_for(trip.sheet, person, today) })
 }
 
-fn terms_of(trip: Trip, person: Str, today: time.Date) -> Terms {
-  Terms { total: trip.sheet.owed_by(person), locked: trip.sheet.price_of_leaving(person, today) }
+fn take_place(db: State, edit sheet: Sheet, person: Str, today: time.Date) -> Terms {
+  is_own_place = sheet.has_place(person)
+  released = sheet.join(person)
+  Terms {
+    total: sheet.owed_by(person),
+    locked: sheet.price_of_leaving(person, today),
+    releases: released.map(leaver => account.name_of(db, leaver)),
+    is_own_place,
+  }
 }
 
 fn why_closed(trip: Trip, today: time.Date) -> Text? {

@@ -51,7 +51,8 @@ test "a guest is offered their share as it would be, and joins only once" with s
   play(() => {
     (party, di) = (party_of_three(), joined("di"))
     skip_days(2)
-    expect party.offer_to(di).terms == Terms { total: 300_00, locked: 225_00 }
+    expect party.offer_to(di).terms
+      == Terms { total: 300_00, locked: 225_00, releases: none, is_own_place: false }
     call = party.joining_call(di)
     di.send(call)
     expect di.send(Server.costs.list(party.id)).map(it => it.my_share) == [225_00, 75_00]
@@ -69,7 +70,7 @@ test "nobody joins on terms that have changed" with scenarios {
       rebook(party.ann, party.id, Booking { ..van, amount: 400 })
     }
 
-    expect di.send(call) fails e and e.message.starts_with("Your share has changed.")
+    expect di.send(call) fails e and e.message.starts_with("This offer has changed.")
     expect di.send(Server.trips.mine()).is_empty()
   })
 }
@@ -111,7 +112,8 @@ test "joining does just what the offer said, whoever has come or gone since" wit
     expect (friends[guest].post_call(call).status() == 200) == is_same_offer
     if is_same_offer {
       deed = copy party.ann.send(Server.history.newest(party.id, none)).lines[0].deed
-      expect deed == if offer.is_own_place { :came_back } else { :joined(offer.releases) }
+      expect deed
+        == if offer.terms.is_own_place { :came_back } else { :joined(offer.terms.releases) }
     }
   })
 }
@@ -119,7 +121,7 @@ test "joining does just what the offer said, whoever has come or gone since" wit
 test "without the link's code, a stranger can neither look nor join" with scenarios {
   play(() => {
     (party, mal) = (party_of_three(), joined("mal"))
-    terms = Seen.of(Terms { total: 300_00, locked: 0 })
+    terms = Seen.of(Terms { total: 300_00, locked: 0, releases: none, is_own_place: false })
     for guess in [Text(""), party.id] {
       expect mal.send(Server.joining.invitation(party.id, guess)) fails e and e.kind is :not_found
       expect mal.send(Server.joining.join(party.id, guess, terms)) fails e and e.kind is :not_found

@@ -25,7 +25,14 @@ fn Group.send(self, step: Step, before: Model, after: Model) {
       @friends[Int(friend)].send(Server.leaving.leave(@id, Seen.of(price)))
     }
     :come_or_go(friend) => {
-      terms = Terms { total: after.owed(friend.name), locked: after.price(friend.name, after.day) }
+      is_own_place = before.queue.has(friend.name)
+      terms = Terms {
+        total: after.owed(friend.name),
+        locked: after.price(friend.name, after.day),
+        releases: if is_own_place { none } else { before.queue.first() },
+        is_own_place,
+      }
+
       @friends[Int(friend)].send(Server.joining.join(@id, @code, Seen.of(terms)))
     }
     :book(slot, deal) if before.costs.has("{slot}") => @rebook(slot, deal)

@@ -37,7 +37,7 @@ view Join(id: Text, code: Text) at "/join/{id}/{code}" in Shell {
   </main>
 }
 
-const offer_changed = "Your share has changed. Check the new figures, and then join."
+const offer_changed = "This offer has changed. Check it again, and then join."
 
 view OfferForm(trip: Heading, code: Str, offer: Offer) {
   live decision = confirming(offer.terms, offer_changed, on.confirm: await join(value))
@@ -55,9 +55,9 @@ view OfferForm(trip: Heading, code: Str, offer: Offer) {
         <dd>{money(offer.terms.locked, trip.currency)}</dd>
       </div>
     </dl>
-    if offer.releases is some(name) {
+    if offer.terms.releases is some(name) {
       <p class="alert success">"You'd take over from {name}, who would then owe nothing."</p>
-    } else if offer.is_own_place {
+    } else if offer.terms.is_own_place {
       <p class="alert">"You'd take your own place back, and give up your turn in line."</p>
     }
     <div class="row">
