@@ -95,6 +95,19 @@ test "someone who is released no longer sees the sheet or the link" with scenari
   })
 }
 
+test "no newcomer is spent on someone whose share of a locked cost was nothing" with scenarios {
+  play(() => {
+    party = party_of_three()
+    party.ann.send(Server.costs.add(party.id, booked("Price to come", 0.01, 1).booking))
+    skip_days(1)
+    leave_at(party, party.bo, 0)
+    skip_days(1)
+    leave_at(party, party.cy, 450_00)
+    party.admit(joined("di"))
+    expect debts(party) == "ann 60001, di 60000"
+  })
+}
+
 test "two people leave at once, and two newcomers who race each release one" with scenarios {
   play(() => {
     (party, guests) = (party_of_three(), [joined("di"), joined("ed")])
