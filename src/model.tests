@@ -54,12 +54,13 @@ pub fn Model.play(edit self, step: Step) -> Outcome {
 }
 
 fn Model.leave(edit self, person: Str) {
+  is_free = @price(person, @day) == 0
   @going.retain(other => other != person)
   for _, edit cost in @costs {
-    if @day <= cost.deal.last_day { cost.payers.retain(other => other != person) }
+    if is_free or @day <= cost.deal.last_day { cost.payers.retain(other => other != person) }
   }
 
-  if @costs.any((_, cost) => cost.payers.has(person)) { @queue.push(person) }
+  if not is_free { @queue.push(person) }
 }
 
 fn Model.join(edit self, person: Str) {

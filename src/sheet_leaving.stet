@@ -8,6 +8,9 @@ pub fn Sheet.leave(edit self, person: Str, today: time.Date) {
   claim not @is_going(person)
   claim @debt_of(person) == (old self).price_on(person, today)
 
+  // They wait for a newcomer only if there's something to take over.
+  claim @has_place(person) == ((old self).price_on(person, today) > 0)
+
   // Nobody's share of a cost that's locked in moves at all.
   claim identical(@costs, old @costs)
   claim every cost in @costs {
