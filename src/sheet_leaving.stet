@@ -35,11 +35,12 @@ pub fn Sheet.leave(edit self, person: Str, today: time.Date) {
   claim (old self).is_ahead_of(today) or is_fair(old self, self, person, today)
 
   at = @position(person) else panic("they're going")
-  cost_ids = @costs.filter(cost => cost.is_locked(today)).map(cost => cost.id)
-  if cost_ids.is_empty() {
+  if @price_of_leaving(person, today) == 0 {
     // There's nothing for a newcomer to take over, so they don't wait for one.
     _ = @places.remove(at)
+    proof free_departure_is_fair(old self, self, at, today)
   } else {
+    cost_ids = @costs.filter(cost => cost.is_locked(today)).map(cost => cost.id)
     @places[at].departure = Departure { day: today, turn: @next_turn(), cost_ids }
     prove every cost in @costs { @places[at].pays(cost) == cost.is_locked(today) }
     prove every cost in @costs {

@@ -116,3 +116,38 @@ proof fn departure_raises_no_debt(before: Sheet, after: Sheet, leaver: Str, toda
     }
   }
 }
+
+proof fn free_departure_is_fair(before: Sheet, after: Sheet, at: Size, today: time.Date) {
+  require at < before.places.size and before.price_on(before.places[at].person, today) == 0
+  require identical(after.places, before.places.without(at))
+    and identical(after.costs, before.costs)
+
+  spec leaver = before.places[at].person
+  claim not after.has_place(leaver) and is_fair_departure(before, after, leaver, today)
+
+  prove every cost in before.costs { before.share(leaver, cost) >= 0 }
+  prove every cost in before.costs {
+    if cost.is_locked(today) { has_same_shares(before, after, cost) }
+  } by {
+    if cost.is_locked(today) { free_place_moves_no_share(before, after, cost, at) }
+  }
+}
+
+// If a payer's share is nothing, those ahead of them have taken every cent, one each.
+proof fn free_place_moves_no_share(before: Sheet, after: Sheet, cost: Cost, at: Size) {
+  require at < before.places.size and before.share_at(at, cost) == 0
+  require identical(after.places, before.places.without(at))
+  claim has_same_shares(before, after, cost)
+
+  prove every person: Text { after.share(person, cost) == before.share(person, cost) } by {
+    if after.position(person) is some(now) {
+      if now < at {
+        prove before.position(person) == now
+        prove identical(after.places[..now], before.places[..now])
+      } else {
+        prove before.position(person) == now + 1
+        prove identical(after.places[..now], before.places[..now + 1].without(at))
+      }
+    }
+  }
+}
