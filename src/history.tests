@@ -1,4 +1,4 @@
-import calls { Seen }
+import calls { Edit, Seen }
 import test_tabs { css }
 import server/scenarios
 import ./account { joined }
@@ -7,6 +7,9 @@ import ./costs { booked_by, cost_named, rebook, van }
 import ./joining { party_of_three, skip_days }
 import ./leaving { leave_at }
 import ./main { play }
+import ./organizing
+import ./trip { Plan }
+import ./trips { ski_week }
 
 test "the history tells who left, who released whom and how costs changed"
     with scenarios, test_tabs {
@@ -37,6 +40,16 @@ test "the history tells who left, who released whom and how costs changed"
     ]
     expect tab.is_visible("Now $40.00 each, cancel by Mar 4. It was $300.00, cancel by Mar 4.")
     expect party.cy.send(Server.history.newest(party.id, none)) fails e and e.kind is :forbidden
+  })
+}
+
+test "the history says where a trip has been moved to" with scenarios, test_tabs {
+  play(() => {
+    party = party_of_three()
+    moved = Edit.of(ski_week, Plan { ..ski_week, destination: "Zermatt" })
+    _ = party.ann.send(Server.organizing.change_plan(party.id, moved))
+    expect party.open(party.bo, "/history").texts(css(".history small"))[0]
+      == "Ski week, Zermatt, Mar 20, 2027 – Mar 27, 2027"
   })
 }
 
