@@ -8,6 +8,7 @@ import ./joining { party_of_three, skip_days }
 import ./leaving { leave_at }
 import ./main { play }
 import ./organizing
+import ./sheet { march }
 import ./trip { Plan }
 import ./trips { ski_week }
 
@@ -50,6 +51,25 @@ test "the history says where a trip has been moved to" with scenarios, test_tabs
     _ = party.ann.send(Server.organizing.change_plan(party.id, moved))
     expect party.open(party.bo, "/history").texts(css(".history small"))[0]
       == "Ski week, Zermatt, Mar 20, 2027 – Mar 27, 2027"
+  })
+}
+
+test "a change to any one part of a plan shows in the history" with scenarios, test_tabs {
+  play(() => {
+    party = party_of_three()
+    for plan in [
+      Plan { ..ski_week, name: "Spa week" },
+      Plan { ..ski_week, destination: "" },
+      Plan { ..ski_week, starts: march(21) },
+      Plan { ..ski_week, ends: march(28) },
+    ] {
+      for step in [Edit.of(ski_week, plan), Edit.of(plan, ski_week)] {
+        _ = party.ann.send(Server.organizing.change_plan(party.id, step))
+      }
+
+      details = party.open(party.bo, "/history").texts(css(".history small"))
+      expect details[0] != details[1]
+    }
   })
 }
 
