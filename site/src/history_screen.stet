@@ -54,7 +54,10 @@ fn describe(deed: Deed, trip: Heading) -> Text {
 
 fn detail(deed: Deed, trip: Heading) -> Text? {
   match deed {
-    :replanned(plan) => "{plan.name}, {locale.date(plan.starts)} – {locale.date(plan.ends)}"
+    :replanned(plan) => {
+      place: Text = if plan.destination.is_blank() { "" } else { ", {plan.destination}" }
+      "{plan.name}{place}, {locale.date(plan.starts)} – {locale.date(plan.ends)}"
+    }
     :added_cost(booking) | :removed_cost(booking) => terms(booking, trip)
     :changed_cost(was, now) => "Now {terms(now, trip)}. It was {terms(was, trip)}."
     else => none
