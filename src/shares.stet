@@ -72,6 +72,16 @@ export mutation set_paid(
 ) -> Paid {
   claim if succeeds { identical(db, old db) or db.is_fair_save(old db, id, tx) }
 
+  // The total that it returns is the one saved, and nobody else's changes.
+  claim if succeeds {
+    db.saved_trip(id) is some(saved)
+      and (old db).saved_trip(id) is some(was)
+      and saved.paid_by(person) == result
+      and every other: Text {
+        other == person or saved.paid_by(other) == was.paid_by(other)
+      }
+  }
+
   var trip = access.trip(db, tx.user_id, id, :manage)
   if not trip.people.has(person) { fail calls.invalid("They were never on this trip.") }
 

@@ -33,6 +33,13 @@ pub fn Sheet.join(edit self, person: Str) -> Text? {
 
   claim if result is some(released) { not @has_place(released) and @debt_of(released) == 0 }
 
+  // The newcomer takes over each of their shares, to the cent.
+  claim every cost in @costs {
+    if result is some(released) and (old self).share(released, cost) > 0 {
+      @share(person, cost) == (old self).share(released, cost)
+    }
+  }
+
   // It's also whoever people were shown at the front of the line.
   claim if not (old self).has_place(person) { result == (old self).line().first() }
 

@@ -57,6 +57,15 @@ pub proof fn every_cost_is_covered(trip: Trip, cost: Cost) {
     trip.sheet.has_place(person) or trip.sheet.share(person, cost) == 0
   }
 
+  // Everyone who is going pays the same, but for a leftover cent.
+  claim every one: Text {
+    every other: Text {
+      if trip.sheet.is_going(one) {
+        trip.sheet.share(other, cost) <= trip.sheet.share(one, cost) + 1
+      }
+    }
+  }
+
   shares_add_up(trip.sheet, cost)
 }
 
@@ -84,5 +93,10 @@ pub fn Trip.paid_by(self, person: Str) -> Paid { @paid.get(person) else 0 }
 
 // Whether anyone but the organizer has money at stake.
 pub fn Trip.concerns_others(self) -> Bool {
+  // Deleting and its rule both call this, so only this claim would notice if it missed someone.
+  claim result or every person: Text {
+    person == @organizer or (not @sheet.has_place(person) and @paid_by(person) == 0)
+  }
+
   @sheet.places.size > 1 or @paid.any((person, _) => person != @organizer)
 }
