@@ -1,8 +1,8 @@
 import calls { Edit, Seen }
 import server/access_test { Customer }
-import server/scenarios { TestClient, anonymous }
+import server/scenarios { TestClient, anonymous, checkpoint }
 import server/two_worlds
-import ./account { joined }
+import ./account { joined, mailed_code }
 import ./costs { booked_by }
 import ./joining { Party, party_of_three }
 import ./leaving { leave_at }
@@ -77,6 +77,16 @@ fn pry(party: Party, outsiders: [TestClient]) {
     _ = outsider.post_call(Server.organizing.change_plan(party.id, Edit.of(ski_week, ski_week)))
     _ = outsider.post_call(guess)
     _ = outsider.post_call(Server.reset.set_password(party.code, "a-password"))
+  }
+
+  // A reset signs its member out, so it's for a spare account.
+  for number, outsider in outsiders {
+    _ = joined("spare{number}")
+    since = checkpoint()
+    outsider.send(Server.reset.send_link("spare{number}@example.com"))
+    outsider.send(
+      Server.reset.set_password(mailed_code("spare{number}", since), "another-password")
+    )
   }
 }
 
