@@ -131,6 +131,24 @@ test "two people leave at once, and two newcomers who race each release one" wit
   })
 }
 
+test "a leaver and a newcomer race, and whoever comes second is asked again" with scenarios {
+  play(() => {
+    (party, di) = (party_of_three(), joined("di"))
+    skip_days(2)
+    callers = [copy party.bo, copy di]
+    racing = [Server.leaving.leave(party.id, Seen.of(300_00)), party.joining_call(di)]
+    statuses =
+      simulate(only: [], () => tasks.map_index(2, i => callers[i].post_call(racing[i]).status()))
+    expect statuses.count(status => status == 200) == 1
+    expect debts(party)
+      == if statuses[0] == 200 {
+        "ann 45000, cy 45000, bo 30000"
+      } else {
+        "ann 30000, bo 30000, cy 30000, di 30000"
+      }
+  })
+}
+
 test "a newcomer releases only one person, through crashes, repeats and a restart" with scenarios {
   play(() => {
     party = party_of_three()
