@@ -8,7 +8,7 @@ A cost sheet for a group trip. The organizer enters each cost with the last day 
 
 That needs Node 22.15 or later, and the tests need Chromium and Python 3. To try a built server with no mail relay, set SMTP=log.
 
-The app keeps the books, and doesn't move money or send reminders. It trusts friends not to replace themselves with a second account, though the history would show who did.
+The app keeps the books, and doesn't move money or send reminders. It trusts the organizer to enter costs honestly, and friends not to replace themselves with a second account. People choose their own names, so the history can't show whose account that is.
 
 ## What's proved and what's tested
 NOTES.md has the rules, by these numbers, and the questions that the spec left open. "Checked" means that the server tests the rule on every save, and saves nothing if it's broken. "For every mutation" includes any that's added later.
@@ -16,26 +16,29 @@ NOTES.md has the rules, by these numbers, and the questions that the spec left o
 | Rule | How we know |
 |-|-|
 | 1. A leaver keeps their share of each locked cost, and of no other | Proved for every mutation, and checked |
+| A leaver joins the line just when they owe something | Proved for `Sheet.leave` |
 | 2. A departure raises nobody's share of a locked cost | Proved for every mutation, and checked |
-| 3. A newcomer releases just the first in line, a leaver who waits goes to its end, and the rest keep their order | Proved for every mutation, and checked. It's also proved that the line has just those who are waiting, in turn, and that no two turns are equal |
-| 4. Nobody leaves unless they then owe exactly the price that they confirmed | Proved for `leaving.leave`, the only code that may call `Sheet.leave`. That the page sends the price which it showed is only tested |
-| A guest joins only on the figures that they confirmed | Proved for `joining.join`, with the same limit |
+| 3. A newcomer releases just the first in line, a leaver who waits goes to its end, and the rest keep their order | Proved for every mutation, and checked. It's also proved that the line has just those who are waiting, in turn, that no two turns are equal, and that the newcomer takes over each share to the cent |
+| 4. Nobody leaves unless they then owe exactly the price that they confirmed | Proved for `leaving.leave`, the only code that may call `Sheet.leave`. That the page sends the price which it showed, and asks again after a change, is only tested |
+| A guest joins only on the figures, and in the place, that they confirmed | Proved for `joining.join`, with the same limit |
 | 5. What someone owes never goes up while they wait | Proved for every mutation, and checked |
-| 6. A cost's shares add up to it, to the cent. None is negative, and nobody without a place has one | Proved for any trip, since its organizer is going |
-| 7. A locked cost isn't raised or moved | Proved for every mutation, and checked |
+| 6. A cost's shares add up to it, to the cent. None is negative, those who are going pay within a cent of each other, and nobody without a place has one | Proved for any trip, since its organizer is going |
+| 7. A locked cost isn't raised or moved | Proved for every mutation, and checked. That doesn't stop the organizer from removing it and entering a dearer one |
 | 8. Nobody joins or leaves for another, and a new trip has only whoever planned it | Proved for every mutation, and checked |
 | 8. Nobody holds two places | Proved for every edit of a sheet, and tested as a saved one is loaded |
 | 9. Only the organizer deletes a trip, or edits its plan, costs, link or payments | Proved for every mutation, and checked |
+| A trip isn't deleted while anyone else has a place or a payment on it | Proved for every mutation, and checked |
+| Recording a payment changes only that person's total | Proved for `shares.set_paid` |
 | 9. The organizer is going | Checked |
 | 10. A trip's time zone and currency never change, and its history isn't rewritten | Proved for every mutation, and checked |
 | 11. Each change adds one line of history, with that day's date and the caller's name | Proved for every mutation, and checked. That it goes at the end is only checked, and that it describes the change is only tested |
 | If nothing else changes, the listed rises give the exact price of leaving on every day to come | Proved for `Sheet.rises`, and for the quote that `standing_of` makes from it. That the queries pass that the caller and today's date is only tested |
 | A traveler other than the organizer can leave at today's price, unless the trip is over or the clock has been set back | Proved. Telling that it's been set back is only tested, and so is that other fair requests are accepted |
 | A saved trip opens only for someone who has joined it or has its link | Proved for the functions in src/access.stet, the only ones through which a query or a mutation can open one |
-| Without the link, a stranger is answered as if the trip didn't exist, and someone who left owing nothing is told only that | Proved for the eight queries that take a trip's id, which src/privacy.stet lists by hand |
-| Neither of them learns who is going, or what others have paid, from a link, their list of trips or a mutation other than joining | Only tested, by playing a scene in two worlds. That test can't get a password reset to work, so it leaves those out |
+| Without the link, a stranger is answered as if the trip didn't exist, and someone who has left and isn't in line is told only that | Proved for the eight queries that take a trip's id, which src/privacy.stet lists by hand |
+| Neither of them learns who is going, or what others have paid, from a link, their list of trips or a mutation other than joining | Only tested, by playing a scene in two worlds |
 
-The proofs are about calls that return, and trust Stet's store and sign-in. Nothing is proved about the page, or about which day it is in a time zone. Tests read the page's figures back, and cover stale screens, races, lost replies, crashes, strangers and a clock that's set back. Two play generated histories, one on the sheet and one on the real server, and compare each person's shares, price of leaving, rises and turn with a plain model.
+The proofs are about calls that return, and trust Stet's store and sign-in. Nothing is proved about the page, or about which day it is in a time zone. Tests read the page's figures back, and cover stale screens, ended sessions, races, lost replies, crashes, strangers and a clock that's set back. Two play generated histories, one on the sheet and one on the real server, and compare each person's shares, price of leaving, rises and turn with a plain model.
 
 ## The code
 - src/sheet.stet and its parts work out the shares, and have the proofs. Start there. src/sheet_fairness.stet states the rules that each edit of a sheet is proved to keep.
