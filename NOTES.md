@@ -1,15 +1,7 @@
 # Notes
 
 ## Open questions
-- **Does someone who left for free use up a newcomer?** Read to the letter, they too "dropped out and haven't been replaced". But they have no share to take over, so the newcomer would release nobody. We pass over them: only people who owe something when they leave wait in line.
-- **Is someone who comes back a newcomer?** Not while they're still in line. They take their own place back and release nobody, since they'd otherwise hold two shares. Someone who was released, or left for free, comes back as a newcomer.
-- **May the organizer enter a cost whose last day has already passed?** We allow it, since some bookings can never be canceled. It binds everyone who is going at once, but nobody who has already left. They can also raise an open cost and move its last day into the past, in one edit, so a price of leaving can jump with no warning. The alternative is a few days in which travelers can still leave at the old price.
-- **May the organizer get round a lock by removing a cost and entering it again?** We allow it, to mend mistakes, and the history shows it. But it lets off everyone in line, can raise the cost, and lets the organizer reopen it, hand over and leave for free. The alternative is to have a second traveler agree to removing a locked cost.
 - **May anyone with the link take over a debt?** They may, and nobody can remove them. So a leaver can release themselves with a second account, under any name, even another traveler's. Replacing the link doesn't stop that, since those in line see the new one. The alternative is for the organizer to approve newcomers, or to see their addresses.
-- **Should someone have to accept the organizer's job?** They don't today, and they then can't leave until they've passed it on. So the last traveler can be left with every open cost.
-- **Who pays if the server's clock ran fast, someone left, and it was then put right?** Nobody else can leave until the last days of the costs that the leaver is held to have really ended, and by then they owe those costs too. The alternative is to let the first leaver off, which is wrong if it's the new time that's mistaken. The organizer can do that by removing those costs and entering them again.
-- **May the organizer reopen a trip that's over?** They can, by moving its last day, as for a postponement. Those in line can then be released after all. They can also end it early, which closes the line.
-- **Does someone in line whose debt falls to nothing keep their turn?** That takes a cost of fewer cents than it has payers, such as one lowered to 0.01. They keep it, as the spec's words say, and so use up a newcomer. The alternative is to pass over them too.
 
 ## Who may see and do what
 - **Anyone with an account** can plan a trip, and is then its organizer and its first traveler.
@@ -37,11 +29,16 @@ A cost is *locked in* once its last day to cancel has ended.
 
 ## Other rules
 - Someone who leaves is let off every cost that can still be canceled, so the others' shares of those go up.
+- Only someone who owes something when they leave waits in line, so no newcomer is spent on someone who left for free. Someone in line whose share later falls to nothing, as when a cost is lowered to 0.01, keeps their turn and uses up a newcomer.
+- Someone who comes back while they're in line takes their own place, and releases nobody. Someone who was released, or left for free, comes back as a newcomer.
 - A newcomer shares every cost, including those that the person they release was let off. That can lower what others in line owe.
 - Leftover cents go to the earliest places, one each. A newcomer takes the place of the person they release.
-- A cost that's locked in can still be renamed, lowered or removed, as after a refund or a typing mistake. Anyone held to nothing else then leaves the line.
-- If the server's clock is set back, a cost that someone is already held to still can't be raised or moved, and nobody can leave that trip until the cost's last day has ended again.
-- A cost's last day can't be after the trip ends. Once it has ended, nobody can join or leave, so nobody in line is released.
+- The organizer is trusted with costs and dates, and the history shows what they did. No second traveler has to agree, and there are no days of grace.
+- The organizer may enter a cost whose last day has passed, or raise an open cost and move its last day into the past in one edit. That binds everyone who is going at once, but nobody who has already left.
+- A cost that's locked in can still be renamed, lowered or removed, as after a refund or a typing mistake. Anyone held to nothing else then leaves the line. The organizer may enter a removed cost again, with any amount and last day.
+- If the server's clock is set back, a cost that someone is already held to still can't be raised or moved, and nobody can leave that trip until the cost's last day has ended again. By then they owe that cost too, and the earlier leaver isn't let off.
+- A cost's last day can't be after the trip ends. Once it has ended, nobody can join or leave, so nobody in line is released. The organizer may move its end, which can reopen a trip that's over, or close the line early.
 - A guest confirms again if their share, the locked part of it, or whose place they'd take has changed since they opened the invitation.
-- The organizer has to hand the job over before leaving. They can delete a trip only while nobody else is on it, waiting, or due money back.
+- The organizer has to hand the job over before leaving. The traveler who gets it isn't asked, and can't leave until they've passed it on.
+- The organizer can delete a trip only while nobody else is on it, waiting, or due money back.
 - A trip has up to 50 people and 100 costs, each of up to 10,000,000.

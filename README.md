@@ -8,7 +8,10 @@ A cost sheet for a group trip. The organizer enters each cost with the last day 
 
 That needs Node 22.15 or later, and the tests need Chromium and Python 3. To try a built server with no mail relay, set SMTP=log.
 
-The app keeps the books, and doesn't move money or send reminders. It trusts the organizer to enter costs honestly, and friends not to replace themselves with a second account. People choose their own names, so the history can't show whose account that is.
+The app keeps the books, and doesn't move money or send reminders. It has three limits:
+- **The organizer is trusted with costs and dates.** They can backdate a cost, remove a locked one and enter it again, or move the trip's end, with nobody's consent and no days of grace. The history shows what they did.
+- **A leaver can replace themselves with a second account.** People choose their own names, so the history can't show whose account that is.
+- **A server's clock that ran fast can cost a traveler money.** Whoever leaves meanwhile is held to the costs that it locked early. Once it's put right, nobody else can leave until those costs have really locked, and by then they owe their share of them too, and of any others that have locked since.
 
 ## What's proved and what's tested
 NOTES.md has the rules, by these numbers, and the questions that the spec left open. "Checked" means that the server tests the rule on every save, and saves nothing if it's broken. "For every mutation" includes any that's added later.
