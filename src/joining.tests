@@ -88,7 +88,7 @@ test "someone who is released just before they come back is asked again" with sc
   })
 }
 
-fn Party.come_or_go(self, friend: TestClient) {
+pub fn Party.come_or_go(self, friend: TestClient) {
   if friend.send(Server.trips.mine()).first()?.standing is some(:going(quote)) {
     leave_at(self, friend, quote.price)
   } else {

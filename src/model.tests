@@ -127,3 +127,32 @@ pub fn Model.rises(self, person: Str) -> List<(Int, Int)> {
 
   rises
 }
+
+// ## Names
+
+// These are chosen to clash, with each other and with the numbers that they're given.
+pub table Spelling | text: Str {
+  plain | "Cy"
+  shouted | "CY"
+  padded | " cy  "
+  second | "Cy (2)"
+  third | "cy (3) "
+  second_second | "CY (2) (2)"
+  organizers | "Ann"
+  other | "Di"
+}
+
+// What people are shown as, if they first join in this order. It only knows ASCII.
+pub fn shown_names(typed: [Text]) -> List<Text> {
+  var shown = List<Text>()
+  for name in typed {
+    choices = [copy name] + List.filled_by(typed.size, i => Text("{name.trim()} ({i + 2})"))
+    free = choices.filter(choice => {
+      not shown.any(other => other.trim().equals_no_case_ascii(choice.trim()))
+    })
+
+    shown.push(free[0])
+  }
+
+  shown
+}
