@@ -26,6 +26,7 @@ A cost is *locked in* once its last day to cancel has ended.
 9. Only the organizer changes or deletes a trip or its costs, and the organizer is always someone who is going.
 10. A trip's time zone and currency never change, and its history is never rewritten.
 11. Each change to a trip adds one line to the end of its history, with that day's date and the name of whoever made it.
+12. No two people on a trip are shown under the same name.
 
 ## Other rules
 - Someone who leaves is let off every cost that can still be canceled, so the others' shares of those go up.
@@ -41,4 +42,7 @@ A cost is *locked in* once its last day to cancel has ended.
 - A guest confirms again if their share, the locked part of it, or whose place they'd take has changed since they opened the invitation.
 - The organizer has to hand the job over before leaving. The traveler who gets it isn't asked, and can't leave until they've passed it on.
 - The organizer can delete a trip only while nobody else is on it, waiting, or due money back.
+- If a joiner's name is already shown for anyone else who has ever been on the trip, theirs gets the lowest free number from 2, as in "Cy (2)". They keep that on this trip for good, and their account's name stays as it is.
+- Names are compared without case, outer spaces, or what a browser wouldn't draw: invisible characters and repeated spaces. Accents count, and so do letters of another alphabet that only look the same.
+- Trips that were saved before names were numbered are numbered too, in the order in which people first joined. Their old lines of history show the number of whoever acted, and any other name as it was written.
 - A trip has up to 50 people and 100 costs, each of up to 10,000,000.

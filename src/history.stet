@@ -2,8 +2,8 @@
 import time
 import server/backend { User }
 import ./access
-import ./account
 import ./event { Deed }
+import ./roster { Roster }
 import ./state { State }
 
 const page_size = 50
@@ -14,11 +14,12 @@ pub data Line { key id: Text, day: time.Date, name: Text, deed: Deed }
 pub data Page { lines: List<Line>, next: Text? }
 
 export query newest(user: User, db: State, id: Text, before: Text?) -> Page {
+  roster = Roster(db, access.trip(db, user.id, id, :see).people)
   page = access.events(db, user.id, id, before else "", page_size)
   lines = page.items.map(((event_id, event)) => Line {
     id: event_id,
     day: event.day,
-    name: account.name_of(db, event.actor),
+    name: roster.name_of(event.actor),
     deed: event.deed,
   })
 

@@ -3,10 +3,9 @@ import calls { Seen }
 import time
 import server/backend { Now, Tx, User }
 import ./access
-import ./account
 import ./cost { Cents }
 import ./costs { ListedCost }
-import ./sheet { Sheet }
+import ./roster { Roster }
 import ./state { State }
 import ./trip { Trip, day_in }
 import ./trips { Heading }
@@ -54,7 +53,7 @@ export mutation join(edit db: State, edit tx: Tx, id: Text, code: Text, seen: Se
   claim if succeeds and (old db).saved_trip(id) is some(was) {
     seen.value.is_own_place == was.sheet.has_place(tx.user_id) and match was.sheet.line().first() {
       some(first) if not seen.value.is_own_place =>
-        seen.value.releases == account.name_of(old db, first)
+        seen.value.releases == Roster(old db, was.people).name_of(first)
       else => seen.value.releases is none
     }
   }
@@ -64,7 +63,7 @@ export mutation join(edit db: State, edit tx: Tx, id: Text, code: Text, seen: Se
   if trip.sheet.is_going(person) { fail calls.invalid("You're already on this trip.") }
   if why_closed(trip, today) is some(reason) { fail calls.invalid(reason) }
 
-  terms = take_place(db, edit trip.sheet, person, today)
+  terms = take_place(db, edit trip, person, today)
   seen.check_unchanged(terms, message: "This offer has changed. Check it again, and then join.")
   if not trip.people.has(person) { trip.people.push(person) }
   db.save(edit tx, id, trip, if terms.is_own_place { :came_back } else { :joined(terms.releases) })
@@ -75,17 +74,17 @@ fn entry_for(db: State, take trip: Trip, person: Str, today: time.Date) -> Entry
   if trip.sheet.is_going(person) { return :already_going }
   if why_closed(trip, today) is some(reason) { return :closed(reason) }
 
-  terms = take_place(db, edit trip.sheet, person, today)
+  terms = take_place(db, edit trip, person, today)
   :open(Offer { terms, costs: costs.listed_for(trip.sheet, person, today) })
 }
 
-fn take_place(db: State, edit sheet: Sheet, person: Str, today: time.Date) -> Terms {
-  is_own_place = sheet.has_place(person)
-  released = sheet.join(person)
+fn take_place(db: State, edit trip: Trip, person: Str, today: time.Date) -> Terms {
+  is_own_place = trip.sheet.has_place(person)
+  released = trip.sheet.join(person)
   Terms {
-    total: sheet.owed_by(person),
-    locked: sheet.price_of_leaving(person, today),
-    releases: released.map(leaver => account.name_of(db, leaver)),
+    total: trip.sheet.owed_by(person),
+    locked: trip.sheet.price_of_leaving(person, today),
+    releases: released.map(leaver => Roster(db, trip.people).name_of(leaver)),
     is_own_place,
   }
 }

@@ -13,8 +13,10 @@ import server/http
 import server/private_rows
 import server/saved_state
 import ./access
+import ./account
 import ./leaving
 import ./privacy  // so that its claims are proved
+import ./roster
 import ./routes
 import ./sheet
 import ./state { database }
@@ -29,6 +31,9 @@ claim never uses private_rows.read_as except [
 
 // No other mutation can take someone off a trip, and so skip confirming the price.
 claim never uses sheet.Sheet.leave except [leaving.leave]
+
+// A trip's screens get their names from its roster, which tells namesakes apart.
+claim never uses account.name_of except [account.my_name, roster.Roster.new]
 
 fn main() {
   system.private_file_modes()  // so that this machine's other users can't read what it saves

@@ -132,14 +132,14 @@ pub fn Model.rises(self, person: Str) -> List<(Int, Int)> {
 
 // These are chosen to clash, with each other and with the numbers that they're given.
 pub table Spelling | text: Str {
-  plain | "Cy"
-  shouted | "CY"
-  padded | " cy  "
-  second | "Cy (2)"
-  third | "cy (3) "
-  second_second | "CY (2) (2)"
-  organizers | "Ann"
-  other | "Di"
+  plain            | "Cy"
+  shouted          | "CY"
+  padded           | " cy  "
+  second           | "Cy (2)"
+  third            | "cy (3) "
+  second_second    | "CY (2) (2)"
+  organizers       | "Ann"
+  other            | "Di"
 }
 
 // What people are shown as, if they first join in this order. It only knows ASCII.

@@ -1,15 +1,16 @@
 // People who share a name, as the others on their trip see them.
 import calls { Edit }
+import test_tabs { css }
 import server/scenarios { TestClient }
 import ./account { joined_as }
 import ./history
 import ./joining { Party, party_of_three, skip_days }
-import ./leaving { debts }
+import ./leaving { debts, leave_at }
 import ./main { play }
 import ./model { Spelling, shown_names }
 import ./organizing
 import ./shares
-import ./trips
+import ./trips { planned_by }
 
 with scenarios
 
@@ -18,6 +19,28 @@ test "a second Cy is told apart from the first" {
     party = party_of_three()
     party.admit(joined_as("bo2", "cy"))
     expect debts(party) == "ann 30000, bo 30000, cy 30000, cy (2) 30000"
+  })
+}
+
+test "namesakes get the lowest free number, and keep it on that trip alone" with test_tabs {
+  play(() => {
+    (party, last) = (party_of_three(), joined_as("third", "Cy"))
+    skip_days(2)
+    party.admit(joined_as("first", "cy"))
+    party.admit(joined_as("second", "Cy (2)"))
+    party.admit(last)
+    expect party.open(party.ann).texts(css(".going .name"))
+      == ["ann (you)", "bo", "cy", "cy (2)", "Cy (2) (2)", "Cy (3)"]
+
+    leave_at(party, last, 150_00)
+    di = joined_as("di", "di").open_tab("/join/{party.id}/{party.code}")
+    expect di.is_visible("You'd take over from Cy (3), who would then owe nothing.")
+
+    party.admit(last)
+    expect party.open(party.ann, "/shares").is_visible("Record what Cy (3) has paid")
+    expect party.open(party.bo, "/history").texts(css(".deed"))[..2]
+      == ["Cy (3) came back", "Cy (3) left, owing $150.00"]
+    expect last.send(Server.shares.payers(planned_by(last)))[0].name == "Cy"
   })
 }
 

@@ -2,7 +2,7 @@
 import calls { Edit }
 import server/backend { Tx }
 import ./access
-import ./account
+import ./roster { Roster }
 import ./state { State }
 import ./trip { Plan }
 
@@ -30,7 +30,7 @@ export mutation hand_over(edit db: State, edit tx: Tx, id: Text, person: Text) {
   }
 
   trip.organizer = person
-  db.save(edit tx, id, trip, :handed_over(account.name_of(db, person)))
+  db.save(edit tx, id, trip, :handed_over(Roster(db, trip.people).name_of(person)))
 }
 
 export mutation replace_link(edit db: State, edit tx: Tx, id: Text) {

@@ -4,8 +4,8 @@ import fields
 import time
 import server/backend { Now, Tx, User }
 import ./access
-import ./account
 import ./cost { Cents }
+import ./roster { Roster }
 import ./state { State }
 import ./trip { Paid, Role }
 
@@ -32,12 +32,13 @@ pub CostShares is fields.Fields
 // Those who are going come first, then the line in its order, and then anyone else who has paid.
 export query payers(user: User, db: State, id: Text) -> List<Payer> {
   trip = access.trip(db, user.id, id, :see)
+  roster = Roster(db, trip.people)
   due_a_refund = trip.paid.keys().filter(person => not trip.sheet.has_place(person))
   (trip.sheet.going() + trip.sheet.line() + due_a_refund).map(person => {
     (owes, paid) = (trip.sheet.owed_by(person), trip.paid_by(person))
     Payer {
       id: person,
-      name: account.name_of(db, person),
+      name: roster.name_of(person),
       is_me: person == user.id,
       role: trip.role_of(person),
       left_on: trip.sheet.departure_of(person)?.day,
@@ -88,6 +89,6 @@ export mutation set_paid(
   paid = edited.over(trip.paid_by(person))
   if paid == trip.paid_by(person) { return paid }
   if paid == 0 { _ = trip.paid.swap_remove(person) } else { trip.paid[person] = paid }
-  db.save(edit tx, id, trip, :set_paid(account.name_of(db, person), paid.units))
+  db.save(edit tx, id, trip, :set_paid(Roster(db, trip.people).name_of(person), paid.units))
   paid
 }

@@ -24,7 +24,7 @@ pub TripIndexes is store.Indexes<Text, Private<Trip>> {
 
 // The owner of a private row is its trip's id.
 pub type State {
-  // By user id. Show these to others, and not email addresses.
+  // By user id. A trip shows these through its Roster.
   pub names: store.Table<Text, UserName> = store.Table(),
   // By trip id.
   pub trips: store.Table<Text, Private<Trip>, store.InMemory, TripIndexes> = store.Table(),
@@ -99,6 +99,10 @@ pub State is saved_state.Stored {
 
     only_own_name = names.all_changes(before.names, (member_id, _, _) => member_id == tx.user_id)
     tx.guard_rule("nobody can set someone else's name", only_own_name)
+
+    names_fixed = names.all_old_rows(before.names, _ => false)
+    kept_names_fixed = tx.keeps_rule("an account's name never changes", names_fixed)
+    proved require kept_names_fixed
 
     starts_alone = trips.all_changes(before.trips, (id, old_row, new_row) => {
       old_row is not none or (opened(id, new_row) is some(trip) and is_fair_start(trip, tx.user_id))

@@ -31,6 +31,7 @@ const first_line: (Text, Text) = ("ski", "0")
 // Returns the name of the first rule that this edit breaks, or "" if it breaks none.
 fn broken_by(user_id: Str, make_edit: fn(edit State, edit saved_state.Tx)) -> Text {
   var before = State {}
+  before.names.insert("cy", "Cy")
   before.trips.insert("ski", Private("ski", sample_trip()))
   before.trips.insert("spa", Private("spa", trip_for_one()))
   before.events.insert(first_line, Private("ski", Event {
@@ -66,6 +67,12 @@ test "nobody can set someone else's name" {
   expect broken_by("ann", (db, _) => db.names.put("ann", "Ann")) == ""
   expect broken_by("bo", (db, _) => db.names.put("ann", "Ann"))
     == "nobody can set someone else's name"
+}
+
+test "an account's name never changes" {
+  rule = "an account's name never changes"
+  expect broken_by("cy", (db, _) => db.names.put("cy", "Bo")) == rule
+  expect broken_by("cy", (db, _) => db.names.remove("cy")) == rule
 }
 
 fn broken_in_new_trip(user_id: Str, make_edit: fn(edit Trip)) -> Text {

@@ -4,8 +4,8 @@ import time
 import tzdata
 import server/backend { Now, Tx, User }
 import ./access
-import ./account
 import ./leaving { Standing }
+import ./roster { Roster }
 import ./sheet { Sheet }
 import ./state { State }
 import ./trip { Currency, Paid, Plan, Trip }
@@ -44,7 +44,7 @@ pub data Heading {
 }
 
 pub fn Heading.new(db: State, id: Str, trip: Trip, today: time.Date) -> Heading {
-  organizer_name = account.name_of(db, trip.organizer)
+  organizer_name = Roster(db, trip.people).name_of(trip.organizer)
   Heading { id, plan: trip.plan, currency: trip.currency, zone: trip.zone, today, organizer_name }
 }
 
