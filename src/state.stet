@@ -6,8 +6,9 @@ import server/private_rows { Private }
 import server/saved_state
 import server/store
 import ./event { Deed, Event }
+import ./request { Request }
 import ./trip { Trip, day_in }
-import ./trip_rules { Change, is_fair_edit, is_fair_start }
+import ./trip_rules { Change, is_fair_edit, is_fair_start, replaces_someone }
 
 // A form shows the message that follows each `where`.
 pub type UserName = Text
@@ -30,6 +31,8 @@ pub type State {
   pub trips: store.Table<Text, Private<Trip>, store.InMemory, TripIndexes> = store.Table(),
   // By trip id, and then in the order that they happened.
   pub events: store.Table<(Text, Text), Private<Event>> = store.Table(),
+  // By trip id, and then by the guest's user id.
+  pub requests: store.Table<(Text, Text), Request> = store.Table(),
 }
 
 pub State is store.Tables
@@ -95,7 +98,7 @@ pub State is saved_state.Stored {
   // nothing is saved. Those that say `keeps_rule` are also proved never to be broken.
   fn rules(before: State, after: State, edit tx: saved_state.Tx) {
     // A new table won't compile until it's listed here. Give it a rule, or write `name: _`.
-    State { names, trips, events } = after
+    State { names, trips, events, requests: _ } = after
 
     only_own_name = names.all_changes(before.names, (member_id, _, _) => member_id == tx.user_id)
     tx.guard_rule("nobody can set someone else's name", only_own_name)
@@ -137,6 +140,17 @@ pub State is saved_state.Stored {
     kept_in_turn =
       tx.keeps_rule("one newcomer releases one person, earliest departure first", in_turn)
     proved require kept_in_turn
+
+    is_approved = trips.all_changes(before.trips, (id, old_row, new_row) => {
+      was = opened(id, old_row) else return true
+      trip = opened(id, new_row) else return true
+      not replaces_someone(was, trip, tx.user_id)
+        or before.requests.get((id, tx.user_id))?.status == :approved
+    })
+
+    kept_is_approved =
+      tx.keeps_rule("only a newcomer who has been approved releases anyone", is_approved)
+    proved require kept_is_approved
 
     others_safe = all_trip_changes(before, after, tx, it => it.raises_no_locked_share())
     kept_others_safe =

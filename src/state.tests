@@ -1,6 +1,7 @@
 // These tests break each rule in `State.rules` on purpose. The mutations never do, so nothing else
 // would notice if a rule were weakened or removed.
 import ./cost { Booking }
+import ./request { Status }
 import ./sheet { Place, booked, forge_cost, forge_places, march, sheet_of }
 import ./trips { ski_week }
 
@@ -28,12 +29,19 @@ fn trip_for_one() -> Trip {
 // This sorts before any new id.
 const first_line: (Text, Text) = ("ski", "0")
 
+fn request_with(status: Status) -> Request {
+  Request { order: "0", address: Private("ski", "guest@example.com"), status }
+}
+
 // Returns the name of the first rule that this edit breaks, or "" if it breaks none.
 fn broken_by(user_id: Str, make_edit: fn(edit State, edit saved_state.Tx)) -> Text {
   var before = State {}
   before.names.insert("cy", "Cy")
   before.trips.insert("ski", Private("ski", sample_trip()))
   before.trips.insert("spa", Private("spa", trip_for_one()))
+  before.requests.insert(("ski", "ed"), request_with(:approved))
+  before.requests.insert(("ski", "flo"), request_with(:unanswered))
+  before.requests.insert(("ski", "gus"), request_with(:declined))
   before.events.insert(first_line, Private("ski", Event {
     day: march(1),
     actor: "ann",
@@ -143,6 +151,12 @@ test "one newcomer releases one person, earliest departure first" {
   })
 
   expect releasing_both == rule
+}
+
+test "only a newcomer who has been approved releases anyone" {
+  guest = each("flo", "gus", "mal")
+  expect broken_in_places(guest, places => places[2] = Place { person: guest })
+    == "only a newcomer who has been approved releases anyone"
 }
 
 test "a departure raises nobody's share of a locked cost" {

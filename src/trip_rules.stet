@@ -10,6 +10,13 @@ pub fn is_fair_start(trip: Trip, actor: Str) -> Bool {
   trip.organizer == actor and trip.people == [actor] and not trip.concerns_others()
 }
 
+// Whether `actor` has gained a place, and someone else has lost theirs.
+pub fn replaces_someone(before: Trip, after: Trip, actor: Str) -> Bool {
+  after.sheet.has_place(actor)
+    and not before.sheet.has_place(actor)
+    and before.sheet.places.any(place => not after.sheet.has_place(place.person))
+}
+
 // `actor` changed the trip from `before` to `after`, on the trip's own `today`.
 pub data Change { before: read Trip, after: read Trip, actor: Str, today: time.Date }
 
