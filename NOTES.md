@@ -1,15 +1,15 @@
 # Notes
 
 ## Open questions
-- **May anyone with the link take over a debt?** They may, and nobody can remove them. So a leaver can release themselves with a second account, under any name, even another traveler's. Replacing the link doesn't stop that, since those in line see the new one. The alternative is for the organizer to approve newcomers, or to see their addresses.
+None.
 
 ## Who may see and do what
 - **Anyone with an account** can plan a trip, and is then its organizer and its first traveler.
-- **Anyone signed in who has a trip's invitation link** sees its costs, what joining would cost them and whom they'd release, and can join.
+- **Anyone signed in who has a trip's invitation link** sees its costs, what joining would cost them and whom they'd release. They can join, or ask for the place if joining would release someone. Asking opens no more of the trip.
 - **A traveler** sees the whole cost sheet, its history and the link, and can leave.
 - **Someone who left and is waiting in line** sees the same, so that they can look for a replacement, and can come back.
 - **Someone who left and owes nothing** sees only that, what they've paid, and the trip's name, place and dates, once they're out of the line.
-- **The organizer** alone changes the trip, its costs and its link, records what people have paid, and can hand the job to another traveler.
+- **The organizer** alone changes the trip, its costs and its link, records what people have paid, sees and answers requests for a place, and can hand the job to another traveler.
 - **Anyone else** can't tell that the trip exists.
 
 ## Rules that must always hold
@@ -25,8 +25,10 @@ A cost is *locked in* once its last day to cancel has ended.
 8. Nobody is put on a trip, or made to leave it, by someone else. A new trip has only the person who planned it, and nobody holds two places.
 9. Only the organizer changes or deletes a trip or its costs, and the organizer is always someone who is going.
 10. A trip's time zone and currency never change, and its history is never rewritten.
-11. Each change to a trip adds one line to the end of its history, with that day's date and the name of whoever made it.
+11. Each change to a trip adds one line to the end of its history, with that day's date and the name of whoever made it. So does each answer to a request, without the address. Asking adds none.
 12. No two people on a trip are shown under the same name.
+13. Nobody is released by a newcomer whom the organizer hasn't approved, and neither asking nor answering changes what anyone owes.
+14. Nobody is shown another person's email address, except the organizer, for someone who has asked for a place on that trip.
 
 ## Other rules
 - Someone who leaves is let off every cost that can still be canceled, so the others' shares of those go up.
@@ -39,6 +41,12 @@ A cost is *locked in* once its last day to cancel has ended.
 - A cost that's locked in can still be renamed, lowered or removed, as after a refund or a typing mistake. Anyone held to nothing else then leaves the line. The organizer may enter a removed cost again, with any amount and last day.
 - If the server's clock is set back, a cost that someone is already held to still can't be raised or moved, and nobody can leave that trip until the cost's last day has ended again. By then they owe that cost too, and the earlier leaver isn't let off.
 - A cost's last day can't be after the trip ends. Once it has ended, nobody can join or leave, so nobody in line is released. The organizer may move its end, which can reopen a trip that's over, or close the line early.
+- A guest whose joining would release someone sees the offer, but can only ask for the place. That commits them to nothing, and asking again changes nothing. Nobody else can ask, and nor can anyone once the trip is over.
+- The organizer approves or declines, and can change the answer until the guest joins. Giving the same answer again changes nothing, and adds no line. A new organizer takes over the requests with their answers, and can change those.
+- An approved guest joins by their own press, on the terms of that moment. Approval holds no place for them.
+- Joining while nobody is in line needs no approval, even after being declined. Nor does taking one's own place back.
+- Joining uses up the request, so a later join needs a new one.
+- A guest gets no number until they join. Until then a request has their account's name, and the history calls them "a guest named Cy".
 - A guest confirms again if their share, the locked part of it, or whose place they'd take has changed since they opened the invitation.
 - The organizer has to hand the job over before leaving. The traveler who gets it isn't asked, and can't leave until they've passed it on.
 - The organizer can delete a trip only while nobody else is on it, waiting, or due money back.

@@ -5,6 +5,7 @@ import sha256
 import server/private_rows
 import server/store
 import ./event { Event }
+import ./request { Status }
 import ./state { State }
 import ./trip { Role, Trip }
 
@@ -59,6 +60,31 @@ pub fn linked_trip(db: State, id: Str, code: Str) -> Trip {
 
   if open(db, id) is some(found) and sha256.constant_time_eq(found.link_code, code) { return found }
   fail dead_link
+}
+
+// Whether their joining would release someone, and the organizer hasn't approved that.
+pub fn needs_approval(db: State, id: Str, trip: Trip, user_id: Str) -> Bool {
+  not trip.sheet.has_place(user_id)
+    and not trip.sheet.line().is_empty()
+    and db.status_of(id, user_id) != :approved
+}
+
+// Each guest who has asked for a place, oldest first, with their email address.
+pub fn requests(db: State, user_id: Str, id: Str) -> List<(Text, Text, Status)> {
+  // Only a trip's organizer is given an address, and only from a request for that trip.
+  claim if succeeds {
+    every (guest, address, _) in result {
+      db.saved_trip(id)?.organizer == user_id and db.saved_address(id, guest) == address
+    }
+  }
+
+  if not may(trip(db, user_id, id, :see), user_id, :manage) { return [] }
+  reader = private_rows.read_as(id)
+  oldest_first =
+    db.requests.all().under(id).to_list().sorted_by(((_, request)) => request.order[..])
+  oldest_first.filter_map(((key, request)) => {
+    some((key.1, try request.address.read(reader), request.status))
+  })
 }
 
 // A page of a trip's history, newest first. Each event comes with its id.

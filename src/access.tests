@@ -1,13 +1,16 @@
 import calls { Edit, Seen }
+import time
 import server/access_test { Customer }
 import server/scenarios { TestClient, anonymous, checkpoint }
 import server/two_worlds
 import ./account { joined, mailed_code }
-import ./costs { booked_by }
+import ./cost { Booking }
+import ./costs { booked_by, chalet }
 import ./joining { Party, party_of_three }
 import ./leaving { leave_at }
 import ./main { play }
 import ./organizing
+import ./requests
 import ./reset
 import ./shares
 import ./trips { ski_week }
@@ -21,6 +24,7 @@ test "each route keeps users apart" with scenarios {
     :shared("/_calls/trips/time_zones"),
     :shared_input("POST /_calls/joining/invitation", "code"),
     :shared_input("POST /_calls/joining/join", "code"),
+    :shared_input("POST /_calls/requests/ask", "code"),
   ])
 }
 
@@ -75,6 +79,7 @@ fn pry(party: Party, outsiders: [TestClient]) {
   for outsider in outsiders {
     _ = outsider.post_call(Server.joining.invitation(party.id, party.code))
     _ = outsider.post_call(Server.organizing.change_plan(party.id, Edit.of(ski_week, ski_week)))
+    _ = outsider.post_call(Server.requests.ask(party.id, party.code))
     _ = outsider.post_call(guess)
     _ = outsider.post_call(Server.reset.set_password(party.code, "a-password"))
   }
@@ -104,5 +109,20 @@ fn set_up_users(name: Str) -> Customer {
   payers = user.send(Server.shares.payers(id))
   user.send(Server.organizing.hand_over(id, payers[1].id))
   friend.send(Server.organizing.hand_over(id, payers[0].id))
-  Customer { people: [user, friend], refused: [(signed_out, "/_calls/account/my_name")] }
+
+  // Someone is in line, and a guest has asked for their place.
+  (leaver, guest) = (joined("leaver-{name}"), joined("guest-{name}"))
+  party = Party { id, code, ann: user, bo: friend, cy: leaver }
+  party.admit(leaver)
+  user.send(Server.costs.add(id, Booking {
+    ..chalet,
+    last_day: time.Date { year: 2027, month: 2, day: 1 },
+  }))
+
+  leave_at(party, leaver, 300_00)
+  party.clear_the_way(guest)
+  Customer {
+    people: [user, friend, leaver, guest],
+    refused: [(signed_out, "/_calls/account/my_name")],
+  }
 }

@@ -3,6 +3,10 @@ import time
 import ./cost { Booking, Cents }
 import ./trip { Plan }
 
+// Someone who has asked for a place. If they're new to the trip, `name` is just their account's,
+// and may be a traveler's too.
+pub data Guest { name: Text, is_new: Bool }
+
 // People other than the actor are saved by name, since that's all that is shown of them.
 pub type Deed =
   | planned
@@ -16,5 +20,7 @@ pub type Deed =
   | changed_cost(was: Booking, now: Booking)
   | removed_cost(Booking)
   | set_paid(name: Text, total: Cents)
+  | approved(Guest)
+  | declined(Guest)
 
 pub data Event { day: time.Date, actor: Text, deed: Deed }

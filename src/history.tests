@@ -34,6 +34,7 @@ test "the history tells who left, who released whom and how costs changed"
       "cy joined",
       "cy left, owing $300.00",
       "bo left, owing $300.00",
+      "ann approved a request from a guest named di",
       "di joined, and released cy",
       "bo came back",
       "ann changed Van",

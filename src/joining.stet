@@ -5,6 +5,7 @@ import server/backend { Now, Tx, User }
 import ./access
 import ./cost { Cents }
 import ./costs { ListedCost }
+import ./request { Status }
 import ./roster { Roster }
 import ./state { State }
 import ./trip { Trip, day_in }
@@ -21,7 +22,14 @@ pub data Offer { terms: Terms, costs: List<ListedCost> }
 
 pub type Entry = open(Offer) | already_going | closed(reason: Text)
 
-pub data Invitation { trip: Heading, going_count: Int, entry: Entry }
+// `request` is none if they haven't asked for a place.
+pub data Invitation {
+  trip: Heading,
+  going_count: Int,
+  entry: Entry,
+  needs_approval: Bool,
+  request: Status?,
+}
 
 export query link_code(user: User, db: State, id: Text) -> Text {
   access.trip(db, user.id, id, :see).link_code
@@ -34,6 +42,8 @@ export query invitation(user: User, now: Now, db: State, id: Text, code: Text) -
     trip: Heading(db, id, trip, today),
     going_count: trip.sheet.going().size,
     entry: entry_for(db, trip, user.id, today),
+    needs_approval: access.needs_approval(db, id, trip, user.id),
+    request: db.status_of(id, user.id),
   }
 }
 
@@ -63,8 +73,14 @@ export mutation join(edit db: State, edit tx: Tx, id: Text, code: Text, seen: Se
   if trip.sheet.is_going(person) { fail calls.invalid("You're already on this trip.") }
   if why_closed(trip, today) is some(reason) { fail calls.invalid(reason) }
 
+  needs_approval = access.needs_approval(db, id, trip, person)
   terms = take_place(db, edit trip, person, today)
   seen.check_unchanged(terms, message: "This offer has changed. Check it again, and then join.")
+  if needs_approval {
+    fail calls.forbidden("You need the organizer's approval to take someone's place.")
+  }
+
+  db.requests.remove((id, person))
   if not trip.people.has(person) { trip.people.push(person) }
   db.save(edit tx, id, trip, if terms.is_own_place { :came_back } else { :joined(terms.releases) })
 }
@@ -89,7 +105,7 @@ fn take_place(db: State, edit trip: Trip, person: Str, today: time.Date) -> Term
   }
 }
 
-fn why_closed(trip: Trip, today: time.Date) -> Text? {
+pub fn why_closed(trip: Trip, today: time.Date) -> Text? {
   if trip.is_over(today) { return "This trip is over, so nobody can join it now." }
   if trip.sheet.going().size >= max_places { return "This trip is full, with {max_places} people." }
   none

@@ -7,6 +7,7 @@ import ./costs { booked_by, rebook, van }
 import ./history
 import ./leaving { debts, leave_at }
 import ./main { play }
+import ./requests
 import ./shares
 import ./sheet { march, sheet_of }
 import ./state { sample_trip }
@@ -26,7 +27,7 @@ pub fn party_of_three() -> Party {
 }
 
 pub fn Party.offer_to(self, guest: TestClient) -> Offer {
-  :open(offer) = guest.send(Server.joining.invitation(@id, @code)).entry else panic("it isn't open")
+  :open(offer) = @invitation_to(guest).entry else panic("it isn't open")
   offer
 }
 
@@ -34,7 +35,34 @@ pub fn Party.joining_call(self, guest: TestClient) -> ExportCall<()> {
   Server.joining.join(@id, @code, Seen.of(@offer_to(guest).terms))
 }
 
-pub fn Party.admit(self, guest: TestClient) { guest.send(@joining_call(guest)) }
+pub fn Party.invitation_to(self, guest: TestClient) -> Invitation {
+  guest.send(Server.joining.invitation(@id, @code))
+}
+
+pub fn Party.ask(self, guest: TestClient) { guest.send(Server.requests.ask(@id, @code)) }
+
+pub fn Party.answering_call(self, guest: TestClient, is_approved: Bool) -> ExportCall<()> {
+  listed = @ann.send(Server.requests.list(@id))
+  request = listed.first_where(it => it.address == "{guest.name}@example.com")
+    else panic("they haven't asked")
+  Server.requests.answer(@id, request.id, is_approved)
+}
+
+pub fn Party.approve(self, guest: TestClient) { @ann.send(@answering_call(guest, true)) }
+
+pub fn Party.decline(self, guest: TestClient) { @ann.send(@answering_call(guest, false)) }
+
+// If they need Ann's approval, they ask and get it.
+pub fn Party.clear_the_way(self, guest: TestClient) {
+  if not @invitation_to(guest).needs_approval { return }
+  @ask(guest)
+  @approve(guest)
+}
+
+pub fn Party.admit(self, guest: TestClient) {
+  @clear_the_way(guest)
+  guest.send(@joining_call(guest))
+}
 
 pub fn Party.id_of(self, name: Str) -> Text {
   payers = @ann.send(Server.shares.payers(@id))
@@ -108,6 +136,7 @@ test "joining does just what the offer said, whoever has come or gone since" wit
       if who != guest { party.come_or_go(friends[who]) }
     }
 
+    party.clear_the_way(friends[guest])
     is_same_offer = party.offer_to(friends[guest]) == offer
     expect (friends[guest].post_call(call).status() == 200) == is_same_offer
     if is_same_offer {

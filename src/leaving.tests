@@ -118,6 +118,7 @@ test "two people leave at once, and two newcomers who race each release one" wit
       second_in_line = copy party.ann.send(Server.shares.payers(party.id))[2].name
 
       // The first to arrive changes the other's share of the van, so the other is asked again.
+      for guest in guests { party.clear_the_way(guest) }
       joins = guests.map(guest => party.joining_call(guest))
       statuses = tasks.map_index(2, i => guests[i].post_call(joins[i]).status())
       expect statuses.count(status => status == 200) == 1
@@ -156,6 +157,7 @@ test "a newcomer releases only one person, through crashes, repeats and a restar
     leave_at(party, party.cy, 300_00)
     leave_at(party, party.bo, 300_00)
     di = joined("di")
+    party.clear_the_way(di)
     (same_call, joining) = (di.with_header("idempotency-key", "di-joins"), party.joining_call(di))
     _ = simulate(() => same_call.post_call(joining))
     same_call.send(joining)

@@ -88,7 +88,9 @@ test "someone leaves second, moves up the line, and is released" with test_tabs 
 
     party.admit(joined("di"))
     expect becomes_true(5s, () => tab.texts(css(".figures dd")) == ["$300.00", "No. 1"])
-    ed = joined("ed").open_tab("/join/{party.id}/{party.code}")
+    guest = joined("ed")
+    party.clear_the_way(guest)
+    ed = guest.open_tab("/join/{party.id}/{party.code}")
     expect ed.is_visible("You'd take over from bo, who would then owe nothing.")
     ed.click("Join the trip")
     expect becomes_true(5s, () => tab.has_text(css("body"), "you owe none of its costs"))

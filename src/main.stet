@@ -21,11 +21,12 @@ import ./routes
 import ./sheet
 import ./state { database }
 
-// Only these functions can look inside a saved trip or its history.
+// Only these functions can look inside a saved trip, its history or a guest's address.
 claim never uses private_rows.read_as except [
   access.events,
   access.joined_trip,
   access.linked_trip,
+  access.requests,
   state.State.rules,
 ]
 
@@ -33,7 +34,7 @@ claim never uses private_rows.read_as except [
 claim never uses sheet.Sheet.leave except [leaving.leave]
 
 // A trip's screens get their names from its roster, which tells namesakes apart.
-claim never uses account.name_of except [account.my_name, roster.Roster.new]
+claim never uses account.name_of except [account.my_name, roster.Roster.new, roster.Roster.guest]
 
 fn main() {
   system.private_file_modes()  // so that this machine's other users can't read what it saves

@@ -9,6 +9,7 @@ import ./costs
 import ./history
 import ./joining
 import ./leaving
+import ./requests
 import ./shares
 import ./state { State }
 import ./trips
@@ -21,6 +22,7 @@ pub type Query =
   | payers
   | by_cost
   | link_code
+  | requests
   | history(before: Text?)
   | invitation(code: Text)
 
@@ -31,6 +33,7 @@ pub type Reply =
   | payers(List<shares.Payer>)
   | by_cost(List<shares.CostShares>)
   | link_code(Text)
+  | requests(List<requests.ListedRequest>)
   | history(history.Page)
   | invitation(joining.Invitation)
   | refused(CallError)
@@ -76,6 +79,7 @@ fn answer(user: User, now: Now, db: State, id: Text, asked: Query) -> Reply {
     :payers => :payers(shares.payers(user, db, id))
     :by_cost => :by_cost(shares.by_cost(user, now, db, id))
     :link_code => :link_code(joining.link_code(user, db, id))
+    :requests => :requests(requests.list(user, db, id))
     :history(before) => :history(history.newest(user, db, id, before))
     :invitation(code) => :invitation(joining.invitation(user, now, db, id, code))
   }

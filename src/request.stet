@@ -4,7 +4,7 @@ import server/private_rows { Private }
 pub type Status = unanswered | approved | declined
 
 pub data Request {
-  order: Text,  // This sorts after that of any earlier request.
+  order: Text,             // This sorts after that of any earlier request.
   address: Private<Text>,  // The guest's email address. Its owner is the trip's id.
   status: Status,
 }

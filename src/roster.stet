@@ -2,6 +2,7 @@
 // `State.rules` only lets a trip's list of people grow at its end, and lets no account be renamed.
 import unicode
 import ./account
+import ./event { Guest }
 import ./state { State }
 
 // `names` is by user id.
@@ -35,6 +36,13 @@ pub fn Roster.new(db: State, people: [Text]) -> Roster {
 
 pub fn Roster.name_of(self, person: Str) -> Text {
   @names.get(person) else panic("a trip lists everyone who has joined it")
+}
+
+pub fn Roster.guest(self, db: State, person: Str) -> Guest {
+  Guest {
+    name: @names.get(person) else account.name_of(db, person),
+    is_new: not @names.has(person),
+  }
 }
 
 spec fn are_distinct(names: Map<Text, Text>) -> Bool {

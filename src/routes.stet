@@ -8,6 +8,7 @@ import ./history
 import ./joining
 import ./leaving
 import ./organizing
+import ./requests
 import ./reset
 import ./shares
 import ./state { database }
@@ -28,6 +29,7 @@ pub fn add(edit router: backend.Router) {
   joining.add_routes(edit router)
   leaving.add_routes(edit router)
   organizing.add_routes(edit router)
+  requests.add_routes(edit router)
   reset.add_routes(edit router)
   shares.add_routes(edit router)
   trips.add_routes(edit router)

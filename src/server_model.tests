@@ -9,6 +9,7 @@ import ./joining { Terms, skip_days }
 import ./leaving { Hold, Quote, Standing }
 import ./main { play }
 import ./model { Deal, Friend, Model, Step, opening }
+import ./requests
 import ./shares
 import ./sheet { Rise, booked, march }
 import ./trips { planned_by }
@@ -31,6 +32,11 @@ fn Group.send(self, step: Step, before: Model, after: Model) {
         locked: after.price(friend.name, after.day),
         releases: if is_own_place { none } else { before.queue.first() },
         is_own_place,
+      }
+
+      if terms.releases is not none {
+        @friends[Int(friend)].send(Server.requests.ask(@id, @code))
+        @ann.send(Server.requests.answer(@id, @ann.send(Server.requests.list(@id))[0].id, true))
       }
 
       @friends[Int(friend)].send(Server.joining.join(@id, @code, Seen.of(terms)))

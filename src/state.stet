@@ -6,7 +6,7 @@ import server/private_rows { Private }
 import server/saved_state
 import server/store
 import ./event { Deed, Event }
-import ./request { Request }
+import ./request { Request, Status }
 import ./trip { Trip, day_in }
 import ./trip_rules { Change, is_fair_edit, is_fair_start, replaces_someone }
 
@@ -39,6 +39,13 @@ pub State is store.Tables
 
 // Only claims can call this. Code gets its trips from access.stet.
 pub spec fn State.saved_trip(self, id: Str) -> Trip? { opened(id, @trips.row(id)) }
+
+pub spec fn State.saved_address(self, id: Str, guest: Str) -> Text? {
+  opened(id, @requests.row((id, guest))?.address)
+}
+
+// This is none if they haven't asked for a place on that trip.
+pub fn State.status_of(self, id: Str, guest: Str) -> Status? { @requests.get((id, guest))?.status }
 
 // Whether just this trip has changed since `before`, by the rules, and its history says who did it.
 // Each mutation that edits a trip claims this, and `State.rules` is proved from that.
@@ -144,8 +151,7 @@ pub State is saved_state.Stored {
     is_approved = trips.all_changes(before.trips, (id, old_row, new_row) => {
       was = opened(id, old_row) else return true
       trip = opened(id, new_row) else return true
-      not replaces_someone(was, trip, tx.user_id)
-        or before.requests.get((id, tx.user_id))?.status == :approved
+      not replaces_someone(was, trip, tx.user_id) or before.status_of(id, tx.user_id) == :approved
     })
 
     kept_is_approved =

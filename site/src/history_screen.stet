@@ -2,7 +2,7 @@
 import avatar { Avatar }
 import locale
 import ../../src/cost { Booking }
-import ../../src/event { Deed }
+import ../../src/event { Deed, Guest }
 import ../../src/history
 import ../../src/trips { Heading }
 import ./trip_layout { TripLayout }
@@ -49,7 +49,14 @@ fn describe(deed: Deed, trip: Heading) -> Text {
     :changed_cost(was, _) => "changed {was.title}"
     :removed_cost(booking) => "removed {booking.title}"
     :set_paid(name, total) => "noted that {name} has paid {money(total, trip.currency)} in all"
+    :approved(guest) => "approved a request from {guest_label(guest)}"
+    :declined(guest) => "declined a request from {guest_label(guest)}"
   }
+}
+
+// A guest only gets a number by joining, so this keeps them from passing for a traveler.
+fn guest_label(guest: Guest) -> Text {
+  if guest.is_new { "a guest named {guest.name}" } else { guest.name }
 }
 
 fn detail(deed: Deed, trip: Heading) -> Text? {
