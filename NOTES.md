@@ -45,7 +45,7 @@ A cost is *locked in* once its last day to cancel has ended.
 - The organizer approves or declines, and can change the answer until the guest joins. Giving the same answer again changes nothing, and adds no line. A new organizer takes over the requests with their answers, and can change those.
 - An approved guest joins by their own press, on the terms of that moment. Approval holds no place for them.
 - Joining while nobody is in line needs no approval, even after being declined. Nor does taking one's own place back.
-- Joining uses up the request, so a later join needs a new one.
+- Joining uses up the request, so a later join needs a new one. Replacing the link or deleting the trip clears every request, answered or not. A guest can't withdraw one.
 - A guest gets no number until they join. Until then a request has their account's name, and the history calls them "a guest named Cy".
 - A guest confirms again if their share, the locked part of it, or whose place they'd take has changed since they opened the invitation.
 - The organizer has to hand the job over before leaving. The traveler who gets it isn't asked, and can't leave until they've passed it on.
@@ -53,4 +53,4 @@ A cost is *locked in* once its last day to cancel has ended.
 - If a joiner's name is already shown for anyone else who has ever been on the trip, theirs gets the lowest free number from 2, as in "Cy (2)". They keep that on this trip for good, and their account's name stays as it is.
 - Names are compared without case, outer spaces, or what a browser wouldn't draw: invisible characters and repeated spaces. Accents count, and so do letters of another alphabet that only look the same.
 - Trips that were saved before names were numbered are numbered too, in the order in which people first joined. Their old lines of history show the number of whoever acted, and any other name as it was written.
-- A trip has up to 50 people and 100 costs, each of up to 10,000,000.
+- A trip has up to 50 people and 100 costs, each of up to 10,000,000. It holds up to 50 requests, answered or not, and refuses more with a reason.

@@ -38,6 +38,7 @@ export mutation replace_link(edit db: State, edit tx: Tx, id: Text) {
 
   var trip = access.trip(db, tx.user_id, id, :manage)
   trip.link_code = tx.new_id()
+  _ = db.requests.remove_range(:under(id))
   db.save(edit tx, id, trip, :replaced_link)
 }
 
@@ -48,5 +49,6 @@ export mutation delete(edit db: State, edit tx: Tx, id: Text) {
   }
 
   _ = db.events.remove_range(:under(id))
+  _ = db.requests.remove_range(:under(id))
   db.trips.remove(id)
 }

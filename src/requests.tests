@@ -1,12 +1,15 @@
-import server/scenarios { TestClient }
+import calls { Seen }
+import server/scenarios { TestClient, stored_rows }
 import ./account { joined, joined_as }
+import ./costs { cost_named }
 import ./event { Guest }
 import ./history
 import ./joining { Party, party_of_three, skip_days }
 import ./leaving { debts, leave_at }
 import ./main { play }
+import ./organizing
 import ./shares
-import ./trips
+import ./trips { planned_by }
 
 with scenarios
 
@@ -158,5 +161,76 @@ test "nobody asks without the link, without a need to, or after the trip" {
     skip_days(25)
     expect party.ask(di) fails e and e.message.starts_with("This trip is over")
     expect requests_seen_by(party, party.ann).is_empty()
+  })
+}
+
+// Returns the party with its new link.
+fn replace_link(party: Party) -> Party {
+  party.ann.send(Server.organizing.replace_link(party.id))
+  Party { ..party, code: party.ann.send(Server.joining.link_code(party.id)) }
+}
+
+test "a new link clears an approval, and a new organizer takes over the requests" {
+  play(() => {
+    (first, di) = (party_without_bo(), joined("di"))
+    first.clear_the_way(di)
+    party = replace_link(first)
+    expect first.ask(di) fails e and e.kind is :not_found
+    expect party.invitation_to(di).request is none
+    expect_kept_out(party, di)
+
+    party.ask(di)
+    approving = party.answering_call(di, true)
+    party.ann.send(Server.organizing.hand_over(party.id, party.id_of("cy")))
+    expect requests_seen_by(party, party.ann).is_empty()
+    expect party.ann.send(approving) fails e and e.kind is :forbidden
+    expect requests_seen_by(party, party.cy) == ["di di@example.com unanswered"]
+    party.cy.send(approving)
+    di.send(party.joining_call(di))
+  })
+}
+
+test "a request and its approval count on just their own trip" {
+  play(() => {
+    (party, second) = (party_without_bo(), joined_as("bo2", "Robert"))
+    party.ask(second)
+    guest = copy party.ann.send(Server.requests.list(party.id))[0].id
+    bos_trip = planned_by(party.bo)
+    expect party.bo.send(Server.requests.list(bos_trip)).is_empty()
+    expect party.bo.send(Server.requests.answer(bos_trip, guest, true)) fails e
+      and e.kind is :not_found
+    party.bo.send(Server.organizing.replace_link(bos_trip))
+    expect requests_seen_by(party, party.ann) == ["Robert bo2@example.com unanswered"]
+  })
+}
+
+test "a trip holds 50 requests, answered or not, until its link is replaced" {
+  set_time_limit(2m)
+  play(() => {
+    party = party_without_bo()
+    guests = List.filled_by(51, i => joined("guest{i}"))
+    for guest in guests[..50] { party.ask(guest) }
+    party.approve(guests[0])
+    party.decline(guests[1])
+    expect party.ask(guests[50]) fails e and e.message.contains("already has 50 requests")
+    party.ask(guests[49])
+    expect requests_seen_by(party, party.ann).size == 50
+
+    replace_link(party).ask(guests[50])
+    expect requests_seen_by(party, party.ann) == ["guest50 guest50@example.com unanswered"]
+  })
+}
+
+test "a deleted trip leaves no request behind" {
+  play(() => {
+    party = party_without_bo()
+    party.ask(joined("di"))
+    party.ann.send(
+      Server.costs.remove(party.id, Seen.of(cost_named(party.ann, party.id, "Chalet")))
+    )
+    leave_at(party, party.cy, 0)
+    expect stored_rows("requests").size == 1
+    party.ann.send(Server.organizing.delete(party.id))
+    expect stored_rows("requests").is_empty()
   })
 }

@@ -105,7 +105,7 @@ pub State is saved_state.Stored {
   // nothing is saved. Those that say `keeps_rule` are also proved never to be broken.
   fn rules(before: State, after: State, edit tx: saved_state.Tx) {
     // A new table won't compile until it's listed here. Give it a rule, or write `name: _`.
-    State { names, trips, events, requests: _ } = after
+    State { names, trips, events, requests } = after
 
     only_own_name = names.all_changes(before.names, (member_id, _, _) => member_id == tx.user_id)
     tx.guard_rule("nobody can set someone else's name", only_own_name)
@@ -205,7 +205,40 @@ pub State is saved_state.Stored {
     })
 
     tx.guard_rule("a new line goes at the end of its history", is_newest)
+
+    is_own_part = requests.all_changes(before.requests, (key, old_row, new_row) => {
+      (id, guest) = key
+      stored = before.trips.get(id)
+      was = opened(id, stored) else return false
+      match (old_row, new_row) {
+        (none, _) => tx.user_id == guest and new_row?.status == :unanswered
+        (_, some(request)) => tx.user_id == was.organizer and old_row?.address == request.address
+        (_, none) => tx.user_id == was.organizer or has_just_joined(before, after, id, guest)
+      }
+    })
+
+    kept_is_own_part = tx.keeps_rule(
+      "only its guest makes a request, and only the organizer answers or clears it",
+      is_own_part,
+    )
+    proved require kept_is_own_part
+
+    none_left_over = trips.all_changes(before.trips, (id, old_row, new_row) => {
+      was = opened(id, old_row) else return true
+      if opened(id, new_row)?.link_code != was.link_code { return requests.count_under(id) == 0 }
+      not (requests.has((id, tx.user_id)) and has_just_joined(before, after, id, tx.user_id))
+    })
+
+    kept_none_left_over =
+      tx.keeps_rule("a request goes with its link, or when its guest joins", none_left_over)
+    proved require kept_none_left_over
   }
+}
+
+fn has_just_joined(before: State, after: State, id: Str, person: Str) -> Bool {
+  (old_row, new_row) = (before.trips.get(id), after.trips.get(id))
+  opened(id, old_row)?.sheet.is_going(person) == false
+    and opened(id, new_row)?.sheet.is_going(person) == true
 }
 
 // Tests each trip that was edited. Deleting one breaks every rule, unless its organizer does it and

@@ -57,7 +57,11 @@ fn broken_by(user_id: Str, make_edit: fn(edit State, edit saved_state.Tx)) -> Te
 fn broken_in_trip(user_id: Str, make_edit: fn(edit Trip)) -> Text {
   var trip = sample_trip()
   make_edit(edit trip)
-  broken_by(user_id, (db, tx) => db.save(edit tx, "ski", trip, :planned))
+  broken_by(user_id, (db, tx) => {
+    if trip.sheet.is_going(user_id) { db.requests.remove(("ski", user_id)) }
+    if trip.link_code != sample_trip().link_code { _ = db.requests.remove_range(:under("ski")) }
+    db.save(edit tx, "ski", trip, :planned)
+  })
 }
 
 fn broken_in_places(user_id: Str, forge: fn(edit List<Place>)) -> Text {
@@ -157,6 +161,35 @@ test "only a newcomer who has been approved releases anyone" {
   guest = each("flo", "gus", "mal")
   expect broken_in_places(guest, places => places[2] = Place { person: guest })
     == "only a newcomer who has been approved releases anyone"
+}
+
+fn broken_by_request(user_id: Str, guest: Str, request: Request) -> Text {
+  broken_by(user_id, (db, _) => db.requests.put(("ski", guest), request))
+}
+
+test "only its guest makes a request, and only the organizer answers or clears it" {
+  rule = "only its guest makes a request, and only the organizer answers or clears it"
+  (unanswered, approved) = (request_with(:unanswered), request_with(:approved))
+  expect broken_by_request("mal", "mal", unanswered) == ""
+  expect broken_by_request("mal", "mal", approved) == rule
+  expect broken_by_request("ann", "mal", unanswered) == rule
+  expect broken_by_request("ann", "gus", approved) == ""
+  expect broken_by_request(each("bo", "di", "gus"), "gus", approved) == rule
+  expect broken_by_request("ann", "gus", Request { ..approved, address: Private("ski", "another") })
+    == rule
+  expect broken_by("gus", (db, _) => db.requests.remove(("ski", "gus"))) == rule
+  expect broken_by("mal", (db, _) => db.requests.put(("no trip", "mal"), unanswered)) == rule
+}
+
+test "a request goes with its link, or when its guest joins" {
+  rule = "a request goes with its link, or when its guest joins"
+  relinked = Trip { ..sample_trip(), link_code: "another" }
+  expect broken_by("ann", (db, tx) => db.save(edit tx, "ski", relinked, :replaced_link)) == rule
+
+  var with_ed = sample_trip()
+  released = with_ed.sheet.join("ed")
+  with_ed.people.push("ed")
+  expect broken_by("ed", (db, tx) => db.save(edit tx, "ski", with_ed, :joined(released))) == rule
 }
 
 test "a departure raises nobody's share of a locked cost" {
