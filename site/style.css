@@ -46,6 +46,7 @@ fieldset[name=code] { display: contents }
 .trip-card:hover { border-color: var(--primary) }
 .trip-card .scenery { align-content: start; padding: 1.25rem 1.25rem 3.25rem; background-size: auto 4.5rem, auto }
 .trip-card .two-lines { padding: .9rem 1.25rem }
+.trip-card .badge { justify-self: start; margin-block-start: .5rem }
 .trip-card h2 { font-size: 1.35rem }
 .banner { overflow: hidden; border: 1px solid var(--border); border-radius: 14px; background: var(--card) }
 .banner h1 { font-size: 2.1rem }
@@ -64,9 +65,12 @@ fieldset[name=code] { display: contents }
 .card.waiting { border-color: var(--held); background: color-mix(in srgb, var(--held) 5%, var(--card)) }
 
 /* People */
-:is(.people, .history) li { align-items: center; min-height: 3.75rem }
+:is(.people, .history, .requests) li { align-items: center; min-height: 3.75rem }
 .people header { min-height: 2.4rem }
 .turn { display: grid; place-content: center; flex: none; width: 2rem; height: 2rem; border: 2px dashed var(--held); border-radius: 50%; color: var(--held); font-weight: 700 }
+.requests li { flex-wrap: wrap }
+.requests .guest { flex: 1 1 12rem }
+.requests .guest small { white-space: normal } /* so that no part of an address is cut off */
 .invite-link { display: grid; grid-template-columns: 1fr auto; gap: .5rem }
 
 /* Tables */

@@ -17,6 +17,7 @@ pub data TripCard {
   today: time.Date,
   standing: Standing,
   paid: Paid,
+  requests_to_answer: Int,
 }
 
 // The soonest trip comes first, and those that are over come last.
@@ -26,10 +27,28 @@ export query mine(user: User, now: Now, db: State) -> List<TripCard> {
     today = trip.day_at(now)
     standing = leaving.standing_of(trip, user.id, today)
     paid = trip.paid_by(user.id)
-    TripCard { id, plan: trip.plan, currency: trip.currency, today, standing, paid }
+    requests_to_answer = if access.may(trip, user.id, :manage) {
+      count_unanswered(db, id)
+    } else {
+      0
+    }
+
+    TripCard {
+      id,
+      plan: trip.plan,
+      currency: trip.currency,
+      today,
+      standing,
+      paid,
+      requests_to_answer,
+    }
   })
 
   cards.sorted_by(card => (card.plan.ends < card.today, card.plan.starts))
+}
+
+fn count_unanswered(db: State, id: Str) -> Int {
+  db.requests.all().under(id).values().count(request => request.status is :unanswered)
 }
 
 // What each of a trip's screens needs to know. `today` is the date in the trip's time zone.

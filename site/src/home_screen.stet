@@ -36,7 +36,14 @@ view Card(card: TripCard) {
       <h2>{card.plan.name}</h2>
       <WhereAndWhen plan={card.plan}/>
     </div>
-    <div class="two-lines"><Summary card={card}/></div>
+    <div class="two-lines">
+      <Summary card={card}/>
+      if card.requests_to_answer > 0 {
+        <span class="badge warning">
+          "{card.requests_to_answer.with_noun("request", "requests")} to answer"
+        </span>
+      }
+    </div>
   </a>
 }
 

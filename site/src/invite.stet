@@ -14,7 +14,7 @@ pub view InviteButton(trip_id: Str, label: Str, ...button) {
       <div class="stack">
         <h2>"Share this trip"</h2>
         <p>
-          "Anyone with this link can see the costs and join. If people are waiting to be replaced, each newcomer releases the first of them."
+          "Anyone with this link can see the costs and join. If people are waiting to be replaced, each newcomer needs the organizer's approval, and releases the first of them."
         </p>
         <InviteLink trip_id={trip_id}/>
         <div class="row"><button class="end" on.click={@is_open = false}>"Done"</button></div>

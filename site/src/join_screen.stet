@@ -2,6 +2,8 @@
 import calls { Seen }
 import router
 import ../../src/joining { Offer, Terms }
+import ../../src/request { Status }
+import ../../src/requests
 import ../../src/trips { Heading }
 import ./confirming { confirming }
 import ./cost_list { CostTable }
@@ -24,7 +26,13 @@ view Join(id: Text, code: Text) at "/join/{id}/{code}" in Shell {
       </div>
     </div>
     match @invitation.entry {
-      :open(offer) => <OfferForm trip={@trip} code={code} offer={offer}/>
+      :open(offer) => <OfferForm
+        trip={@trip}
+        code={code}
+        offer={offer}
+        needs_approval={@invitation.needs_approval}
+        status={@invitation.request}
+      />
       :closed(reason) => <p class="alert warning">{reason}</p>
       :already_going => {
         <div class="empty">
@@ -39,7 +47,7 @@ view Join(id: Text, code: Text) at "/join/{id}/{code}" in Shell {
 
 const offer_changed = "This offer has changed. Check it again, and then join."
 
-view OfferForm(trip: Heading, code: Str, offer: Offer) {
+view OfferForm(trip: Heading, code: Str, offer: Offer, needs_approval: Bool, status: Status?) {
   live decision = confirming(offer.terms, offer_changed, on.confirm: await join(value))
 
   fn join(terms: Seen<Terms>) {
@@ -60,11 +68,38 @@ view OfferForm(trip: Heading, code: Str, offer: Offer) {
     } else if offer.terms.is_own_place {
       <p class="alert">"You'd take your own place back, and give up your turn in line."</p>
     }
-    <div class="row">
-      <button class="primary" on.click={await @decision.press()}>"Join the trip"</button>
-    </div>
+    if status is some(known) {
+      <p class="request" role="status">
+        <b>{status_text(known)}</b>
+        if offer.terms.releases is none {
+          " Nobody is in line now, so you need no approval."
+        } else if known is :approved {
+          " The place isn't held for you until you join."
+        }
+      </p>
+    }
+    if not needs_approval {
+      <div class="row">
+        <button class="primary" on.click={await @decision.press()}>"Join the trip"</button>
+      </div>
+    } else if status is none {
+      <p class="request">
+        "Taking someone's place needs approval. If you ask, the organizer will see your email address. Asking commits you to nothing."
+      </p>
+      <div class="row">
+        <button class="primary" on.click={await Server.requests.ask(trip.id, code)}>
+          "Ask for this place"
+        </button>
+      </div>
+    }
   </div>
   if not offer.costs.is_empty() {
     <section><h2>"Costs"</h2><CostTable trip={trip} listed={offer.costs}/></section>
   }
+}
+
+table status_text(status: Status) -> Str {
+  :unanswered => "The organizer hasn't answered your request yet."
+  :approved   => "The organizer has approved your request."
+  :declined   => "The organizer has declined your request."
 }

@@ -54,7 +54,7 @@ view LinkSettings(id: Str) {
   fn replace_link() {
     if await dialog.confirm(
       "Replace the link?",
-      detail: "The old one will stop working.",
+      detail: "The old one will stop working, and any requests for a place will be cleared.",
       accept: "Replace",
     ) {
       await Server.organizing.replace_link(id)

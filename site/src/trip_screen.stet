@@ -1,10 +1,12 @@
 // A trip's overview.
 import ../../src/costs
 import ../../src/leaving
+import ../../src/requests
 import ../../src/shares
 import ../../src/trips
 import ./cost_list { CostList }
 import ./people { People }
+import ./request_list { RequestList }
 import ./standing { StandingCard }
 import ./trip_layout { TripLayout }
 
@@ -13,8 +15,10 @@ view Overview(id: Text) at "/trips/{id}" in TripLayout {
   live standing = await Server.leaving.standing(id)
   live listed = await Server.costs.list(id)
   live payers = await Server.shares.payers(id)
+  live asked = await Server.requests.list(id)
 
   <StandingCard trip={@trip} standing={@standing}/>
+  if not @asked.is_empty() { <RequestList trip_id={id} listed={@asked}/> }
   <CostList trip={@trip} listed={@listed}/>
   <People trip={@trip} payers={@payers}/>
 }
