@@ -78,6 +78,7 @@ fieldset[name=code] { display: contents }
 .two-lines small { color: var(--muted-foreground) }
 .cell-row { display: inline-flex; flex-wrap: wrap; align-items: center; gap: .2rem .5rem; white-space: nowrap }
 .share-grid b { display: inline-block; min-width: min(14rem, 30vw); padding-block: .4rem }
+.share-grid thead th, .share-grid thead th * { white-space: normal; overflow-wrap: anywhere } /* so that a name keeps its number */
 .last-day { min-width: 3.2rem }
 .row-buttons { display: inline-flex }
 .row-buttons button { margin: 0 }

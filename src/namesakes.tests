@@ -29,15 +29,19 @@ test "namesakes get the lowest free number, and keep it on that trip alone" with
     party.admit(joined_as("first", "cy"))
     party.admit(joined_as("second", "Cy (2)"))
     party.admit(last)
-    expect party.open(party.ann).texts(css(".going .name"))
+    ann = party.open(party.ann)
+    expect ann.texts(css(".going .name"))
       == ["ann (you)", "bo", "cy", "cy (2)", "Cy (2) (2)", "Cy (3)"]
+    expect ann.texts(css(".going .avatar")).last() == "C3"
 
     leave_at(party, last, 150_00)
     di = joined_as("di", "di").open_tab("/join/{party.id}/{party.code}")
     expect di.is_visible("You'd take over from Cy (3), who would then owe nothing.")
 
     party.admit(last)
-    expect party.open(party.ann, "/shares").is_visible("Record what Cy (3) has paid")
+    ann.click("Who pays")
+    expect ann.is_visible("Record what Cy (3) has paid")
+    expect ann.texts(css(".share-grid thead th")).last() == "Cy (3)"
     expect party.open(party.bo, "/history").texts(css(".deed"))[..2]
       == ["Cy (3) came back", "Cy (3) left, owing $150.00"]
     expect last.send(Server.shares.payers(planned_by(last)))[0].name == "Cy"

@@ -1,10 +1,10 @@
 // A trip's history, newest first.
-import avatar { Avatar }
 import locale
 import ../../src/cost { Booking }
 import ../../src/event { Deed, Guest }
 import ../../src/history
 import ../../src/trips { Heading }
+import ./people { Initials }
 import ./trip_layout { TripLayout }
 import ./words { money, short_date }
 
@@ -16,7 +16,7 @@ view History(id: Text, before: Text? = none) at "/trips/{id}/history" in TripLay
   <ol class="list history">
     for line in @page.lines {
       <li>
-        <Avatar name={line.name}/>
+        <Initials name={line.name}/>
         <div>
           <span class="deed"><b>{line.name}</b>" {describe(line.deed, @trip)}"</span>
           if detail(line.deed, @trip) is some(text) { <small>{text}</small> }

@@ -17,7 +17,7 @@ pub view People(trip: Heading, payers: [Payer]) {
       </header>
       <ul class="list going">
         for payer in @going {
-          <li><Avatar name={payer.name}/><Person trip={trip} payer={payer}/></li>
+          <li><Initials name={payer.name}/><Person trip={trip} payer={payer}/></li>
         }
       </ul>
     </section>
@@ -36,6 +36,9 @@ pub view People(trip: Heading, payers: [Payer]) {
     </section>
   </div>
 }
+
+// "Cy (2)" has the initials C2.
+pub view Initials(name: Str) { <Avatar name={name.replace("(", "")}/> }
 
 view Person(trip: Heading, payer: Payer) {
   <div><NameAndRole trip={trip} payer={payer}/></div>

@@ -1,6 +1,6 @@
 // The guests who have asked for a place, and the organizer's buttons to answer them.
-import avatar { Avatar }
 import ../../src/requests { ListedRequest }
+import ./people { Initials }
 
 pub view RequestList(trip_id: Str, listed: [ListedRequest]) {
   <section class="requests">
@@ -18,7 +18,7 @@ pub view RequestList(trip_id: Str, listed: [ListedRequest]) {
 
 view RequestRow(trip_id: Str, request: ListedRequest) {
   <li>
-    <Avatar name={request.name}/>
+    <Initials name={request.name}/>
     <div class="guest"><b>{request.name}</b><small>{request.address}</small></div>
     <span class="row end">
       match request.status {
