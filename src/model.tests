@@ -1,6 +1,7 @@
 // A plain model of a trip, written from NOTES.md. It calls none of the sheet's code, and has no
 // places: it keeps a list of payers for each cost, and a queue. Its days are those of March 2027.
 import ./cost { Amount, Pricing }
+import ./request { Status }
 
 pub type Friend = bo | cy | di | ed | flo
 pub type Slot = Int where 0 <= it < 3
@@ -33,6 +34,7 @@ pub data Model {
   queue: List<Text> = [],
   costs: Map<Text, ModelCost> = Map(),
   cent_order: List<Text> = ["ann"],  // Leftover cents go to people in this order.
+  requests: Map<Text, Status> = Map(),
 }
 
 pub type Outcome = done | no_such_cost | locked_in
@@ -67,6 +69,7 @@ fn Model.join(edit self, person: Str) {
   replaced = Text(if @queue.has(person) { person } else { @queue.first() else "" })
   @queue.retain(other => other != replaced)
   @going.push(person)
+  @requests.retain((guest, _) => guest != person)
   for _, edit cost in @costs {
     cost.payers.retain(other => other != replaced)
     cost.payers.push(person)
@@ -126,6 +129,34 @@ pub fn Model.rises(self, person: Str) -> List<(Int, Int)> {
   }
 
   rises
+}
+
+// ## Requests
+
+// `press` is a try at joining or leaving, whether or not they've been approved.
+pub type Move = ask(Friend) | answer(Friend, is_approved: Bool) | press(Friend) | replace_link
+
+fn Model.would_release(self, person: Str) -> Bool {
+  not (@going.has(person) or @queue.has(person) or @queue.is_empty())
+}
+
+pub fn Model.is_kept_out(self, person: Str) -> Bool {
+  @would_release(person) and @requests.get(person) != :approved
+}
+
+// Returns false if it's refused.
+pub fn Model.attempt(edit self, move: Move) -> Bool {
+  match move {
+    :ask(friend) if @requests.has(friend.name) => {}
+    :ask(friend) if @would_release(friend.name) => @requests[friend.name] = :unanswered
+    :answer(friend, true) if @requests.has(friend.name) => @requests[friend.name] = :approved
+    :answer(friend, false) if @requests.has(friend.name) => @requests[friend.name] = :declined
+    :press(friend) if not @is_kept_out(friend.name) => _ = @play(:come_or_go(friend))
+    :replace_link => @requests = Map()
+    else => return false
+  }
+
+  true
 }
 
 // ## Names

@@ -1,5 +1,6 @@
 import calls { Seen }
-import server/scenarios { TestClient, stored_rows }
+import tasks
+import server/scenarios { TestClient, kill, start, stored_rows }
 import ./account { joined, joined_as }
 import ./costs { cost_named }
 import ./event { Guest }
@@ -232,5 +233,29 @@ test "a deleted trip leaves no request behind" {
     expect stored_rows("requests").size == 1
     party.ann.send(Server.organizing.delete(party.id))
     expect stored_rows("requests").is_empty()
+  })
+}
+
+test "a guest's join races the organizer's change of mind, and just one succeeds" {
+  play(() => {
+    (party, di) = (party_without_bo(), joined("di"))
+    party.clear_the_way(di)
+    callers = [copy di, copy party.ann]
+    racing = [party.joining_call(di), party.answering_call(di, false)]
+    statuses =
+      simulate(only: [], () => tasks.map_index(2, i => callers[i].post_call(racing[i]).status()))
+    expect statuses.count(status => status == 200) == 1
+    expect debts(party)
+      == if statuses[0] == 200 { "ann 40000, di 40000, cy 40000" } else { bo_is_held }
+  })
+}
+
+test "a request and its answer outlast a crash" {
+  play(() => {
+    (party, di) = (party_without_bo(), joined("di"))
+    party.clear_the_way(di)
+    kill()
+    start([])
+    expect requests_seen_by(party, party.ann) == ["di di@example.com approved"]
   })
 }

@@ -8,7 +8,8 @@ import ./costs { cost_named }
 import ./joining { Terms, skip_days }
 import ./leaving { Hold, Quote, Standing }
 import ./main { play }
-import ./model { Deal, Friend, Model, Step, opening }
+import ./model { Deal, Friend, Model, Move, Step, opening }
+import ./organizing
 import ./requests
 import ./shares
 import ./sheet { Rise, booked, march }
@@ -34,11 +35,6 @@ fn Group.send(self, step: Step, before: Model, after: Model) {
         is_own_place,
       }
 
-      if terms.releases is not none {
-        @friends[Int(friend)].send(Server.requests.ask(@id, @code))
-        @ann.send(Server.requests.answer(@id, @ann.send(Server.requests.list(@id))[0].id, true))
-      }
-
       @friends[Int(friend)].send(Server.joining.join(@id, @code, Seen.of(terms)))
     }
     :book(slot, deal) if before.costs.has("{slot}") => @rebook(slot, deal)
@@ -50,6 +46,27 @@ fn Group.send(self, step: Step, before: Model, after: Model) {
       @ann.send(Server.costs.remove(@id, Seen.of(cost_named(@ann, @id, "{slot}"))))
     }
     :next_day => skip_days(after.day - before.day)
+  }
+}
+
+fn Group.send_move(edit self, move: Move, before: Model) {
+  match move {
+    :ask(friend) => @friends[Int(friend)].send(Server.requests.ask(@id, @code))
+    :answer(friend, is_approved) => {
+      listed = @ann.send(Server.requests.list(@id))
+      guest = listed.first_where(request => request.name == friend.name)?.id else "nobody"
+      @ann.send(Server.requests.answer(@id, guest, is_approved))
+    }
+    :press(friend) => {
+      // They send the right terms, so only a lack of approval can stop them.
+      var if_let_in = copy before
+      _ = if_let_in.play(:come_or_go(friend))
+      @send(:come_or_go(friend), before, if_let_in)
+    }
+    :replace_link => {
+      @ann.send(Server.organizing.replace_link(@id))
+      @code = @ann.send(Server.joining.link_code(@id))
+    }
   }
 }
 
@@ -92,27 +109,76 @@ fn Group.expect_same(self, model: Model) {
   for friend in Friend.all {
     cards = @friends[Int(friend)].send(Server.trips.mine())
     expect (cards.first()?.standing else :former) == standing_in(model, friend.name)
+    invitation = @friends[Int(friend)].send(Server.joining.invitation(@id, @code))
+    expect invitation.request == model.requests.get(friend.name)
+    expect invitation.needs_approval == model.is_kept_out(friend.name)
   }
+
+  expect @ann.send(Server.requests.list(@id)).map(it => Text("{it.address} {it.status.name}"))
+    == model.requests.map((guest, status) => Text("{guest}@example.com {status.name}"))
+  expect @ann.send(Server.trips.mine())[0].requests_to_answer
+    == model.requests.count((_, status) => status is :unanswered)
+}
+
+fn new_group(model: Model) -> Group {
+  ann = joined("ann")
+  id = planned_by(ann)
+  code = ann.send(Server.joining.link_code(id))
+  group = Group { id, code, ann, friends: Friend.all.map(friend => joined(friend.name)) }
+  skip_days(model.day - 1)  // A scene starts on March 1.
+  group
+}
+
+// Anyone who needs Ann's approval gets it first.
+fn Group.take_step(edit self, edit model: Model, step: Step) {
+  if step is :come_or_go(friend) and model.is_kept_out(friend.name) {
+    @attempt(edit model, :ask(friend))
+    @attempt(edit model, :answer(friend, true))
+  }
+
+  before = copy model
+  if model.play(step) != :locked_in {
+    @send(step, before, model)
+  } else {
+    expect @send(step, before, model) fails e and e.message.contains("is locked in")
+  }
+
+  @expect_same(model)
+}
+
+fn Group.attempt(edit self, edit model: Model, move: Move) {
+  before = copy model
+  if model.attempt(move) {
+    @send_move(move, before)
+  } else {
+    expect @send_move(move, before) fails e and e.message.contains(match move {
+      :ask(_) => "no need to ask"
+      :answer(_, _) => "That request is gone."
+      else => "organizer's approval"
+    })
+  }
+
+  @expect_same(model)
 }
 
 test "the server agrees with the model, and refuses just what it does" (steps: Steps)
     with scenarios {
   play(() => {
-    ann = joined("ann")
-    id = planned_by(ann)
-    code = ann.send(Server.joining.link_code(id))
-    group = Group { id, code, ann, friends: Friend.all.map(friend => joined(friend.name)) }
-    var model = Model {}
-    skip_days(model.day - 1)  // A scene starts on March 1.
-    for step in opening + steps {
-      before = copy model
-      if model.play(step) != :locked_in {
-        group.send(step, before, model)
-      } else {
-        expect group.send(step, before, model) fails e and e.message.contains("is locked in")
-      }
+    var model = Model {}, group = new_group(model)
+    for step in opening + steps { group.take_step(edit model, step) }
+  })
+}
 
-      group.expect_same(model)
-    }
+type Moves = List<Move> where 10 <= it.size <= 20
+
+// Generated moves follow these, so that they start with two in line and two requests.
+const first_moves: List<Move> = [:press(:bo), :ask(:flo), :ask(:ed), :answer(:ed, true)]
+
+test "the server agrees with the model on who may ask, and who may join" (moves: Moves)
+    with scenarios {
+  play(() => {
+    var model = Model {}, group = new_group(model)
+    for step in opening { group.take_step(edit model, step) }
+    for move in first_moves + moves { group.attempt(edit model, move) }
   })
 }
