@@ -1,16 +1,16 @@
 import calls { Edit, Seen }
 import time
 import server/access_test { Customer }
-import server/scenarios { TestClient, anonymous, checkpoint }
+import server/scenarios { Reply, TestClient, anonymous, checkpoint }
 import server/two_worlds
-import ./account { joined, mailed_code }
+import ./account { joined, joined_as, mailed_code }
 import ./cost { Booking }
 import ./costs { booked_by, chalet }
-import ./joining { Party, party_of_three }
+import ./joining { Party, party_of_three, skip_days }
 import ./leaving { leave_at }
 import ./main { play }
 import ./organizing
-import ./requests
+import ./requests { party_without_bo }
 import ./reset
 import ./shares
 import ./trips { ski_week }
@@ -45,6 +45,7 @@ test "an outsider can't tell who is going, even with the link or a past on the t
         () => ed.post_call(party.joining_call(ed)),
       )
       pry(party, outsiders)
+      pry_once_bo_has_left(party, outsiders)
     },
     except: ["POST /_calls/joining/join"],
   )
@@ -61,9 +62,30 @@ test "an outsider can't tell what others have paid, even with the link or a past
       paying = Server.shares.set_paid(party.id, party.id_of("bo"), Edit.of(0, 400))
       _ = worlds.secretly(owner: party.ann, outsiders: outsiders, () => party.ann.post_call(paying))
       pry(party, outsiders)
+      pry_once_bo_has_left(party, outsiders)
     },
     except: ["POST /_calls/joining/join"],
   )
+}
+
+test "nobody but the organizer can tell whose account has asked for a place" with scenarios {
+  set_time_limit(10m)
+  two_worlds.run(play, worlds => {
+    (party, di, second) = (party_without_bo(), joined("di"), joined_as("bo2", "di"))
+    outsiders = [copy party.bo, copy party.cy, joined("mal")]
+    _ = worlds.secretly_either(
+      owner: party.ann,
+      outsiders: outsiders,
+      () => ask_in_vain(party, di),
+      () => ask_in_vain(party, second),
+    )
+    pry(party, outsiders)
+  })
+}
+
+fn ask_in_vain(party: Party, guest: TestClient) -> Reply {
+  party.ask(guest)
+  party.ann.post_call(party.answering_call(guest, false))
 }
 
 // Cy pays something, and then leaves for free. Mal was never on the trip.
@@ -71,6 +93,15 @@ fn outsiders_to(party: Party) -> List<TestClient> {
   _ = party.ann.send(Server.shares.set_paid(party.id, party.id_of("cy"), Edit.of(0, 25)))
   leave_at(party, party.cy, 0)
   [party.cy, joined("mal"), anonymous()]
+}
+
+// With Bo in line, they can ask for his place too.
+fn pry_once_bo_has_left(party: Party, outsiders: [TestClient]) {
+  skip_days(2)
+  party.come_or_go(party.bo)
+  for outsider in outsiders {
+    _ = outsider.post_call(Server.requests.ask(party.id, party.code))
+  }
 }
 
 // Makes the calls whose arguments have to agree. An edit's refusal could confirm a guess.

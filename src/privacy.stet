@@ -63,6 +63,13 @@ pub fn reply_to(user: User, now: Now, db: State, id: Text, asked: Query) -> Repl
     result is :refused(reason) and reason == has_left
   }
 
+  // Only the organizer is shown requests, and each address is from a request for this trip.
+  claim if result is :requests(listed) {
+    every request in listed {
+      saved?.organizer == user.id and db.saved_address(id, request.id) == request.address
+    }
+  }
+
   answer(user, now, db, id, asked) catch refusal {
     return match refusal {
       CallError(reason) => :refused(reason)

@@ -28,6 +28,11 @@ export mutation ask(edit db: State, edit tx: Tx, id: Text, code: Text) {
   // Asking again changes nothing.
   claim if (old db).status_of(id, tx.user_id) is not none { identical(db, old db) }
 
+  // The organizer will see the address that they sign in with.
+  claim if succeeds and (old db).status_of(id, tx.user_id) is none {
+    db.saved_address(id, tx.user_id) == (old tx.members).get(tx.user_id)?.name
+  }
+
   trip = access.linked_trip(db, id, code)
   if db.requests.has((id, tx.user_id)) { return }
   if joining.why_closed(trip, trip.day_at(tx.now)) is some(reason) { fail calls.invalid(reason) }
