@@ -1,49 +1,15 @@
 #!/usr/bin/env python3
-"""Runs the largest allowed trip through the built server: 50 people and 100 costs."""
-import datetime, json, os, re, subprocess, time, urllib.request, uuid
+"""Runs the largest allowed trip through the built server: 50 people, 100 costs and 50 requests."""
+import datetime
+from built_server import Person, serving, slowest
 
-slowest = {}
-
-
-class Person:
-    def __init__(self, name):
-        self.cookie = ""
-        account = dict(name=name, email=f"{name}@example.com", password="a-password")
-        self.call("account/join", **account, code=None)
-        code = logged(rf"{name}@example\.com.*?(\w{{4}}-\w{{4}}-\w{{4}})")
-        self.call("account/join", **account, code=code)
-
-    def call(self, export, **arguments):
-        headers = {
-            "Content-Type": "application/json",
-            "Idempotency-Key": str(uuid.uuid4()),
-            "Cookie": self.cookie,
-        }
-        url = f"{os.environ['URL'].rstrip('/')}/_calls/{export}"
-        request = urllib.request.Request(url, json.dumps(arguments).encode(), headers)
-        started = time.monotonic()
-        with urllib.request.urlopen(request, timeout=30) as reply:
-            self.cookie = reply.headers.get("Set-Cookie", self.cookie).split(";")[0]
-            body = reply.read()
-        slowest[export] = max(slowest.get(export, 0), time.monotonic() - started)
-        return json.loads(body or "null")
-
-    def join(self, trip, code):
-        offer = self.call("joining/invitation", id=trip, code=code)["entry"]["open"]
-        self.call("joining/join", id=trip, code=code, seen=offer["terms"])
-
-
-def logged(pattern):
-    for _ in range(1000):
-        with open("server.log") as log:
-            if found := re.search(pattern, log.read(), re.DOTALL):
-                return found[1]
-        time.sleep(0.02)
-    raise TimeoutError(f"the server didn't log {pattern}")
+longest_name = "é" * 100
 
 
 def play():
-    organizer, newcomer, *friends = [Person(f"person{n:02}") for n in range(51)]
+    logins = [f"person{n:02}" for n in range(51)]
+    organizer, newcomer, *friends = [Person().sign_up(login, login) for login in logins]
+    namesakes = [Person().sign_up(f"guest{n:02}", longest_name) for n in range(49)]
     today = datetime.date.today()
     day = lambda offset: str(today + datetime.timedelta(offset))
     plan = dict(name="Reunion", destination="", starts=day(90), ends=day(97))
@@ -59,6 +25,11 @@ def play():
         friend.join(trip, code)
     for friend in reversed(friends):
         friend.call("leaving/leave", id=trip, seen_price=10_000_000_00)
+    for guest in [newcomer, *namesakes]:
+        guest.call("requests/ask", id=trip, code=code)
+    assert organizer.call("trips/mine")[0]["requests_to_answer"] == 50
+    for request in organizer.call("requests/list", id=trip):
+        organizer.call("requests/answer", id=trip, guest=request["id"], is_approved=True)
     newcomer.join(trip, code)
 
     payers = organizer.call("shares/payers", id=trip)
@@ -67,16 +38,20 @@ def play():
     assert len(newcomer.call("leaving/standing", id=trip)["going"]["rises"]) == 50
     assert len(newcomer.call("shares/by_cost", id=trip)) == 100
 
+    for guest in namesakes[:48]:
+        guest.join(trip, code)
+    payers = organizer.call("shares/payers", id=trip)
+    numbered = [longest_name] + [f"{longest_name} ({n})" for n in range(2, 49)]
+    assert [payer["name"] for payer in payers] == ["person00", *reversed(numbered), "person01"]
+    assert organizer.call("history/newest", id=trip, before=None)["lines"][0]["name"] == numbered[-1]
+    organizer.call("organizing/replace_link", id=trip)
+    assert organizer.call("requests/list", id=trip) == []
+    organizer.call("organizing/hand_over", id=trip, person=payers[1]["id"])
+    assert organizer.call("trips/heading", id=trip)["organizer_name"] == numbered[-1]
 
-settings = dict(os.environ, SMTP="log", DATA="data")
-with open("server.log", "w") as log:
-    server = subprocess.Popen([os.environ["PROGRAM"]], env=settings, stdout=log, stderr=log)
-try:
-    logged(r"ready (\d+)")
+
+with serving():
     play()
-finally:
-    server.terminate()
-    server.wait()
 
 for export, seconds in slowest.items():
     print(f"{export}: {seconds * 1000:.0f} ms at most")
