@@ -1,6 +1,6 @@
 # Who Pays When Someone Cancels
 
-A cost sheet for a group trip. The organizer enters each cost with the last day that it can be canceled, and friends join by a link. A cost locks in when that day ends, in the trip's time zone. Whoever leaves still owes their share of what's locked in, until a newcomer takes their place. Everyone sees what leaving would cost today, when that goes up, who has paid what, and the trip's history.
+A cost sheet for a group trip. The organizer enters each cost with the last day that it can be canceled, and friends join by a link. A cost locks in when that day ends, in the trip's time zone. Whoever leaves still owes their share of what's locked in, until a newcomer whom the organizer has approved takes their place. Everyone sees what leaving would cost today, when that goes up, who has paid what, and the trip's history.
 
     stet run --watch    # serves it at http://127.0.0.1:8081, and prints the sign-up codes that it would mail
     stet prove
@@ -10,11 +10,11 @@ That needs Node 22.15 or later, and the tests need Chromium and Python 3. To try
 
 The app keeps the books, and doesn't move money or send reminders. It has three limits:
 - **The organizer is trusted with costs and dates.** They can backdate a cost, remove a locked one and enter it again, or move the trip's end, with nobody's consent and no days of grace. The history shows what they did.
-- **A leaver can replace themselves with a second account.** People choose their own names, so the history can't show whose account that is.
+- **A second account can still join while nobody is in line,** since that needs no approval. It releases nobody, but it takes a share and sees the sheet, and nobody can see whose it is or remove it.
 - **A server's clock that ran fast can cost a traveler money.** Whoever leaves meanwhile is held to the costs that it locked early. Once it's put right, nobody else can leave until those costs have really locked, and by then they owe their share of them too, and of any others that have locked since.
 
 ## What's proved and what's tested
-NOTES.md has the rules, by these numbers, and the questions that the spec left open. "Checked" means that the server tests the rule on every save, and saves nothing if it's broken. "For every mutation" includes any that's added later.
+NOTES.md has the rules, by these numbers. "Checked" means that the server tests the rule on every save, and saves nothing if it's broken. "For every mutation" includes any that's added later.
 
 | Rule | How we know |
 |-|-|
@@ -35,17 +35,24 @@ NOTES.md has the rules, by these numbers, and the questions that the spec left o
 | 9. The organizer is going | Checked |
 | 10. A trip's time zone and currency never change, and its history isn't rewritten | Proved for every mutation, and checked |
 | 11. Each change adds one line of history, with that day's date and the caller's name | Proved for every mutation, and checked. That it goes at the end is only checked, and that it describes the change is only tested |
+| 12. No two people on a trip are shown under the same name | Proved for a trip's `Roster`. Which spellings count as the same, that the number is the lowest free one, and that every screen uses the roster are only tested |
+| Someone keeps their name on a trip for good | Only tested. It rests on two things that are proved for every mutation, and checked: no account is renamed, and a trip's list of people only grows at its end |
+| 13. A newcomer releases nobody unless their request for that trip is approved | Proved for every mutation, and checked |
+| Only its guest makes a request, only the organizer answers it, and it goes when they join, the link is replaced or the trip is deleted | Proved for every mutation, and checked. The limit of 50 is only tested |
+| 13. Neither asking nor answering changes what anyone owes | Proved for `requests.ask` and `requests.answer`. So is that asking adds no line of history, that asking again changes nothing, and that a new answer adds one line |
+| 14. Only a trip's organizer is sent an address, and only from a request for that trip | Proved for `requests.list`, and for `access.requests`, the only function that gives out a saved address. That no other reply has one is only tested, by playing a scene in two worlds |
 | If nothing else changes, the listed rises give the exact price of leaving on every day to come | Proved for `Sheet.rises`, and for the quote that `standing_of` makes from it. That the queries pass that the caller and today's date is only tested |
 | A traveler other than the organizer can leave at today's price, unless the trip is over or the clock has been set back | Proved. Telling that it's been set back is only tested, and so is that other fair requests are accepted |
 | A saved trip opens only for someone who has joined it or has its link | Proved for the functions in src/access.stet, the only ones through which a query or a mutation can open one |
-| Without the link, a stranger is answered as if the trip didn't exist, and someone who has left and isn't in line is told only that | Proved for the eight queries that take a trip's id, which src/privacy.stet lists by hand |
+| Without the link, a stranger is answered as if the trip didn't exist, and someone who has left and isn't in line is told only that | Proved for the nine queries that take a trip's id, which src/privacy.stet lists by hand |
 | Neither of them learns who is going, or what others have paid, from a link, their list of trips or a mutation other than joining | Only tested, by playing a scene in two worlds |
 
-The proofs are about calls that return, and trust Stet's store and sign-in. Nothing is proved about the page, or about which day it is in a time zone. Tests read the page's figures back, and cover stale screens, ended sessions, races, lost replies, crashes, strangers and a clock that's set back. Two play generated histories, one on the sheet and one on the real server, and compare each person's shares, price of leaving, rises and turn with a plain model.
+The proofs are about calls that return, and trust Stet's store and sign-in. Nothing is proved about the page, or about which day it is in a time zone. Tests read the page's figures back, and cover stale screens, ended sessions, races, lost replies, crashes, strangers and a clock that's set back. Others play generated histories, on the sheet and on the real server, and compare each person's shares, price of leaving, rises, turn, request and name with a plain model. The scripts in test/ run the largest trip through the built server, and open one that an earlier version saved.
 
 ## The code
 - src/sheet.stet and its parts work out the shares, and have the proofs. Start there. src/sheet_fairness.stet states the rules that each edit of a sheet is proved to keep.
 - src/state.stet and src/trip_rules.stet say what's saved and how it may change. src/access.stet says who may do what.
+- src/requests.stet has guests' requests for a place, and src/roster.stet tells apart people who share a name.
 - src/routes.stet lists the files of queries and mutations, which the screens in site/src/ call.
 
 The page uses Stet's look, data tables, dialogs, toasts, combobox, avatars and icons. It leaves out widgets/tabs, since each of a trip's sections has its own address and so is a link. Stet has no chart, so the staircase of prices is drawn by hand.
