@@ -5,15 +5,16 @@ None.
 
 ## Who may see and do what
 - **Anyone with an account** can plan a trip, and is then its organizer and its first traveler.
-- **Anyone signed in who has a trip's invitation link** sees its costs, what joining would cost them and whom they'd release. They can join, or ask for the place if joining would release someone. Asking opens no more of the trip.
-- **A traveler** sees the whole cost sheet, its history and the link, and can leave.
+- **Anyone signed in who has a trip's invitation link** sees its costs, what joining would cost them and whom they'd release. They can join, or ask for the place if joining would release someone. Asking opens no more of the trip, and a link shows no payments.
+- **A traveler** sees the whole cost sheet, the payments, the plan for settling up, the history and the link, and can leave.
 - **Someone who left and is waiting in line** sees the same, so that they can look for a replacement, and can come back.
-- **Someone who left and owes nothing** sees only that, what they've paid, and the trip's name, place and dates, once they're out of the line.
-- **The organizer** alone changes the trip, its costs and its link, records what people have paid, sees and answers requests for a place, and can hand the job to another traveler.
+- **Someone who left and isn't in line** sees only the trip's name, place and dates, and their own balance, refunds, payments and lines of the plan, with the other person's name.
+- **A payment's sender, its receiver and the organizer** can record it, and cancel it until it's confirmed, even if the first two have left. Its receiver confirms it, or an organizer who isn't its sender.
+- **The organizer** alone changes the trip, its costs and its link, records what people have paid suppliers, clears old totals, sees and answers requests for a place, and can hand the job to another traveler.
 - **Anyone else** can't tell that the trip exists.
 
 ## Rules that must always hold
-A cost is *locked in* once its last day to cancel has ended.
+A cost is *locked in* once its last day to cancel has ended. What someone *owes* is their share of the costs, whatever they've paid. Their *balance* is that share less what they've paid.
 
 1. Whoever leaves still owes their share of each cost that was locked in that day, and of no other.
 2. A departure never raises anyone else's share of a cost that is locked in, even by a cent.
@@ -25,10 +26,16 @@ A cost is *locked in* once its last day to cancel has ended.
 8. Nobody is put on a trip, or made to leave it, by someone else. A new trip has only the person who planned it, and nobody holds two places.
 9. Only the organizer changes or deletes a trip or its costs, and the organizer is always someone who is going.
 10. A trip's time zone and currency never change, and its history is never rewritten.
-11. Each change to a trip adds one line to the end of its history, with that day's date and the name of whoever made it. So does each answer to a request, without the address. Asking adds none.
+11. Each change to a trip adds one line to the end of its history, with that day's date and the name of whoever made it. So does recording, confirming or canceling a payment, and each answer to a request, without the address. Asking adds none.
 12. No two people on a trip are shown under the same name.
 13. Nobody is released by a newcomer whom the organizer hasn't approved, and neither asking nor answering changes what anyone owes.
 14. Nobody is shown another person's email address, except the organizer, for someone who has asked for a place on that trip.
+15. Following the plan brings every balance to exactly zero, except the organizer's, which is then what suppliers are due. Paying all or part of a line changes no other line.
+16. A payment to a person never counts on its sender's word alone. Once it's confirmed, it's final.
+17. No payment changes anyone's share, price of leaving or turn in line.
+18. No rise takes what's been paid toward a cost past its total, and a cost isn't removed while anything is paid toward it.
+19. A trip isn't deleted while anyone but its organizer has a place, a balance, a refund to collect or an unconfirmed payment.
+20. An old total, from before there were payments, can only be cleared.
 
 ## Other rules
 - Someone who leaves is let off every cost that can still be canceled, so the others' shares of those go up.
@@ -38,7 +45,7 @@ A cost is *locked in* once its last day to cancel has ended.
 - Leftover cents go to the earliest places, one each. A newcomer takes the place of the person they release.
 - The organizer is trusted with costs and dates, and the history shows what they did. No second traveler has to agree, and there are no days of grace.
 - The organizer may enter a cost whose last day has passed, or raise an open cost and move its last day into the past in one edit. That binds everyone who is going at once, but nobody who has already left.
-- A cost that's locked in can still be renamed, lowered or removed, as after a refund or a typing mistake. Anyone held to nothing else then leaves the line. The organizer may enter a removed cost again, with any amount and last day.
+- A cost that's locked in can still be renamed, lowered or, if nothing is paid toward it, removed, as after a refund or a typing mistake. Anyone held to nothing else then leaves the line. The organizer may enter a removed cost again, with any amount and last day.
 - If the server's clock is set back, a cost that someone is already held to still can't be raised or moved, and nobody can leave that trip until the cost's last day has ended again. By then they owe that cost too, and the earlier leaver isn't let off.
 - A cost's last day can't be after the trip ends. Once it has ended, nobody can join or leave, so nobody in line is released. The organizer may move its end, which can reopen a trip that's over, or close the line early.
 - A guest whose joining would release someone sees the offer, but can only ask for the place, and is told that the organizer will see their address. That commits them to nothing, and asking again changes nothing. Nobody else can ask, and nor can anyone once the trip is over.
@@ -51,8 +58,20 @@ A cost is *locked in* once its last day to cancel has ended.
 - A guest gets no number until they join. Until then a request has their account's name, and the history calls them "a guest named Cy".
 - A guest confirms again if their share, the locked part of it, or whose place they'd take has changed since they opened the invitation.
 - The organizer has to hand the job over before leaving. The traveler who gets it isn't asked, and can't leave until they've passed it on.
-- The organizer can delete a trip only while nobody else is on it, waiting, or due money back.
+- For each cost, the organizer records how much each person who has ever joined has paid its supplier. Lowering a figure records a refund.
+- If a cost's total falls below what's been paid toward it, the excess is a refund to collect, and stops counting as paid. It falls on those who paid more than their share of that cost, in order of first joining, each up to their surplus. A refund names its cost, even to someone who has left.
+- A payment is between two different people who have ever joined. If whoever records it could confirm it, it counts at once. Until it's confirmed it changes no figure, and afterward a mistake is mended by a payment the other way.
+- The organizer who may confirm or cancel a payment is whoever has the job at that moment. A handover confirms nothing.
+- Confirming a payment again, canceling it again or clearing a total again changes nothing, and adds no line. A canceled payment can't be confirmed, and shows only in the history.
+- Recording never confirms an earlier payment, so money that two people both record makes two payments.
+- Payments are listed newest first, a page at a time. Among unconfirmed ones, those that await the reader as receiver come first.
+- Both kinds of payment still work after the trip ends.
+- What someone has paid is what counts toward suppliers, plus what they've sent, less what they've received, plus any old total. It can be negative.
+- For the plan alone, what suppliers are due comes off the organizer's balance. Then, in order of first joining, the first who owes pays the first who is owed, as much as fits both, and so on. While any old total remains, a notice replaces the plan.
+- The first screen and the list of trips say what someone is to pay or get by the plan, and tell the organizer what they're to pay suppliers. While there's no plan they give the balance. Both mark payments that await the reader as receiver.
+- The leave screen gives the balance and refunds that leaving would bring. Only a change of price has to be confirmed again.
+- Someone who left and isn't in line stays among the balances while they have a balance, a refund to collect or an old total. Their own page offers a payment only with those named in their lines and payments.
 - If a joiner's name is already shown for anyone else who has ever been on the trip, theirs gets the lowest free number from 2, as in "Cy (2)". They keep that on this trip for good, and their account's name stays as it is.
 - Names are compared without case, outer spaces, or what a browser wouldn't draw: invisible characters and repeated spaces. Accents count, and so do letters of another alphabet that only look the same.
 - Trips that were saved before names were numbered are numbered too, in the order in which people first joined. Their old lines of history show the number of whoever acted, and any other name as it was written.
-- A trip has up to 50 people and 100 costs, each of up to 10,000,000. It holds up to 50 requests, answered or not, and refuses more with a reason.
+- A trip has up to 50 people and 100 costs, each of up to 10,000,000. A payment is from 0.01 to 10,000,000, and each person can record 500 on a trip, counting any that were canceled. A trip holds up to 50 requests, answered or not, and refuses more with a reason.
