@@ -76,11 +76,15 @@ export mutation remove(edit db: State, edit tx: Tx, id: Text, seen: Seen<Cost>) 
   var trip = access.trip(db, tx.user_id, id, :manage)
   saved = copy trip.sheet.costs[position_of(trip, seen.value.id)]
   seen.check_unchanged(saved)
+  if trip.sum_paid(saved.id) != 0 {
+    fail calls.invalid("Something has been paid toward this cost. Record its refund first.")
+  }
+
   trip.sheet.remove_cost(saved.id)
   db.save(edit tx, id, trip, :removed_cost(saved.booking))
 }
 
-fn position_of(trip: Trip, cost_id: Str) -> Size {
+pub fn position_of(trip: Trip, cost_id: Str) -> Size {
   trip.sheet.costs.find_where(cost => cost.id == cost_id)
     else fail calls.not_found("That cost has been removed.")
 }

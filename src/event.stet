@@ -22,5 +22,6 @@ pub type Deed =
   | set_paid(name: Text, total: Cents)
   | approved(Guest)
   | declined(Guest)
+  | paid_supplier(name: Text, title: Text, was: Cents, now: Cents)
 
 pub data Event { day: time.Date, actor: Text, deed: Deed }

@@ -12,6 +12,7 @@ import ./leaving
 import ./requests
 import ./shares
 import ./state { State }
+import ./suppliers
 import ./trips
 
 // Every query that takes a trip's id, with its other parameters. Add a case for each new one.
@@ -21,6 +22,7 @@ pub type Query =
   | standing
   | payers
   | by_cost
+  | bills
   | link_code
   | requests
   | history(before: Text?)
@@ -32,6 +34,7 @@ pub type Reply =
   | standing(leaving.Standing)
   | payers(List<shares.Payer>)
   | by_cost(List<shares.CostShares>)
+  | bills(List<suppliers.ListedBill>)
   | link_code(Text)
   | requests(List<requests.ListedRequest>)
   | history(history.Page)
@@ -85,6 +88,7 @@ fn answer(user: User, now: Now, db: State, id: Text, asked: Query) -> Reply {
     :standing => :standing(leaving.standing(user, now, db, id))
     :payers => :payers(shares.payers(user, db, id))
     :by_cost => :by_cost(shares.by_cost(user, now, db, id))
+    :bills => :bills(suppliers.list(user, db, id))
     :link_code => :link_code(joining.link_code(user, db, id))
     :requests => :requests(requests.list(user, db, id))
     :history(before) => :history(history.newest(user, db, id, before))

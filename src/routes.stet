@@ -12,6 +12,7 @@ import ./requests
 import ./reset
 import ./shares
 import ./state { database }
+import ./suppliers
 import ./trips
 
 // To keep one user from filling the server, add `calls_per_tenant` (`stet doc OVERLOAD`).
@@ -32,6 +33,7 @@ pub fn add(edit router: backend.Router) {
   requests.add_routes(edit router)
   reset.add_routes(edit router)
   shares.add_routes(edit router)
+  suppliers.add_routes(edit router)
   trips.add_routes(edit router)
   backend.add_sign_out(edit router, database)
   router.background(() => account_mail.send_codes(database))

@@ -173,6 +173,12 @@ pub State is saved_state.Stored {
       tx.keeps_rule("what someone owes never goes up after they've left", debt_capped)
     proved require kept_debt_capped
 
+    within_total = all_trip_changes(before, after, tx, it => it.overpays_no_supplier())
+    tx.guard_rule("no rise takes what's paid toward a cost past its total", within_total)
+
+    paid_costs_stay = all_trip_changes(before, after, tx, it => it.keeps_paid_costs())
+    tx.guard_rule("a cost with anything paid toward it isn't removed", paid_costs_stay)
+
     history_fixed = events.all_changes(before.events, (key, old_row, new_row) => {
       old_row is none or (new_row is none and not trips.has(key.0))
     })

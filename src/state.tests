@@ -3,6 +3,7 @@
 import ./cost { Booking }
 import ./request { Status }
 import ./sheet { Place, booked, forge_cost, forge_places, march, sheet_of }
+import ./trip { Paid }
 import ./trips { ski_week }
 
 // It's March 8, so the chalet is locked in and the van isn't. Bo has left, and then Cy.
@@ -11,7 +12,7 @@ pub fn sample_trip() -> Trip {
     sheet_of(["ann", "cy", "bo", "di"], [booked("Chalet", 900.02, 5), booked("Van", 300, 10)])
   for person in ["bo", "cy"] { sheet.leave(person, march(6)) }
   people = sheet.places.map(place => place.person)
-  Trip {
+  var trip = Trip {
     plan: ski_week,
     zone: "UTC",
     currency: :usd,
@@ -20,10 +21,17 @@ pub fn sample_trip() -> Trip {
     people,
     sheet,
   }
+
+  pay(edit trip, "Van", "ann", 200)
+  trip
+}
+
+fn pay(edit trip: Trip, cost_id: Str, person: Str, paid: Paid) {
+  trip.supplier_figures.get_or_insert(cost_id, Map())[person] = paid
 }
 
 fn trip_for_one() -> Trip {
-  Trip { ..sample_trip(), people: ["ann"], sheet: sheet_of(["ann"], []) }
+  Trip { ..sample_trip(), people: ["ann"], sheet: sheet_of(["ann"], []), supplier_figures: Map() }
 }
 
 // This sorts before any new id.
@@ -100,6 +108,7 @@ test "a new trip has nobody on it but whoever planned it" {
   expect broken_in_new_trip("ann", trip => { _ = trip.sheet.join("bo") }) == rule
   expect broken_in_new_trip("ann", trip => trip.people.push("bo")) == rule
   expect broken_in_new_trip("ann", trip => trip.paid["bo"] = 5) == rule
+  expect broken_in_new_trip("ann", trip => pay(edit trip, "Van", "bo", 5)) == rule
   expect broken_by("ann", (db, _) => db.trips.insert("new", Private("ski", trip_for_one()))) == rule
 }
 
@@ -116,6 +125,7 @@ test "only the organizer changes a trip or its costs" {
   expect broken_in_trip(user, trip => trip.plan.name = "Spa week") == rule
   expect broken_in_trip(user, trip => trip.link_code = "another") == rule
   expect broken_in_trip(user, trip => trip.paid["di"] = 100) == rule
+  expect broken_in_trip(user, trip => pay(edit trip, "Van", "di", 100)) == rule
   expect broken_in_trip(user, trip => trip.organizer = "di") == rule
   expect broken_in_cost(user, 1, booking => booking.amount = 400) == rule
   expect broken_in_trip(user, trip => trip.sheet.remove_cost("Chalet")) == rule
@@ -208,6 +218,17 @@ test "what someone owes never goes up after they've left" {
   })
 
   expect adding_the_van == "what someone owes never goes up after they've left"
+}
+
+test "no rise takes what's paid toward a cost past its total" {
+  expect broken_in_trip("ann", trip => pay(edit trip, "Van", "di", 100.01))
+    == "no rise takes what's paid toward a cost past its total"
+  expect broken_in_cost("ann", 1, booking => booking.amount = 50) == ""
+}
+
+test "a cost with anything paid toward it isn't removed" {
+  expect broken_in_trip("ann", trip => trip.sheet.remove_cost("Van"))
+    == "a cost with anything paid toward it isn't removed"
 }
 
 const dis_line = Event { day: march(8), actor: "di", deed: :came_back }

@@ -1,7 +1,7 @@
 // A trip as it's saved.
 import time
 import tzdata
-import ./cost { Cost, Day, Money, Title }
+import ./cost { Cents, Cost, Day, Money, Title }
 import ./sheet { Sheet, shares_add_up }
 
 pub type Destination = Text where it.char_count() <= 80, "Keep this to 80 characters."
@@ -39,6 +39,7 @@ pub data Trip {
   people: List<Text>,  // Everyone who has ever joined, by user id.
   sheet: Sheet,
   paid: Map<Text, Paid> = Map(),  // By user id, for those who have paid anything.
+  supplier_figures: Map<Text, Map<Text, Paid>> = Map(),  // By cost id, and then by user id.
 } where sheet.is_going(organizer)
 
 // On any trip, no cent is lost or charged twice, since at least the organizer pays for each cost.
@@ -90,6 +91,17 @@ pub fn day_in(zone: Str, moment: Moment) -> time.Date? { tzdata.load(zone)?.to_l
 pub fn Trip.is_over(self, today: time.Date) -> Bool { today > @plan.ends }
 
 pub fn Trip.paid_by(self, person: Str) -> Paid { @paid.get(person) else 0 }
+
+pub fn Trip.total_of(self, cost: Cost) -> Cents { cost.total(@sheet.payer_count(cost)) }
+
+// What they've paid this cost's supplier, including any refund that they have yet to collect.
+pub fn Trip.paid_toward(self, cost_id: Str, person: Str) -> Paid {
+  @supplier_figures.get(cost_id)?.get(person) else 0
+}
+
+pub fn Trip.sum_paid(self, cost_id: Str) -> Cents {
+  @people.sum(person => @paid_toward(cost_id, person).units)
+}
 
 // Whether anyone but the organizer has money at stake.
 pub fn Trip.concerns_others(self) -> Bool {

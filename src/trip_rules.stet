@@ -7,7 +7,10 @@ import ./trip { Trip }
 
 // A trip starts with nobody on it but the person who planned it.
 pub fn is_fair_start(trip: Trip, actor: Str) -> Bool {
-  trip.organizer == actor and trip.people == [actor] and not trip.concerns_others()
+  trip.organizer == actor
+    and trip.people == [actor]
+    and not trip.concerns_others()
+    and trip.supplier_figures.is_empty()
 }
 
 // Whether `actor` has gained a place, and someone else has lost theirs.
@@ -33,6 +36,7 @@ pub spec fn is_fair_edit(before: Trip, after: Trip, actor: Str, today: time.Date
     and after.organizer == before.organizer
     and after.link_code == before.link_code
     and identical(after.paid, before.paid)
+    and identical(after.supplier_figures, before.supplier_figures)
   (actor == before.organizer or is_own_business)
     and after.zone == before.zone
     and after.currency == before.currency
@@ -51,6 +55,7 @@ pub fn Change.respects_organizer(self) -> Bool {
       and @after.organizer == @before.organizer
       and @after.link_code == @before.link_code
       and @after.paid == @before.paid
+      and @after.supplier_figures == @before.supplier_figures
       and @after.sheet.costs == @before.sheet.costs)
 }
 
@@ -137,6 +142,22 @@ pub fn Change.raises_no_leavers_debt(self) -> Bool {
 
   (was, now) = (@before.sheet, @after.sheet)
   now.line().all(person => was.is_going(person) or now.owed_by(person) <= was.owed_by(person))
+}
+
+pub fn Change.overpays_no_supplier(self) -> Bool {
+  @after.sheet.costs.all(cost => {
+    has_rise = @after.people.any(person => {
+      @after.paid_toward(cost.id, person) > @before.paid_toward(cost.id, person)
+    })
+
+    not has_rise or @after.sum_paid(cost.id) <= @after.total_of(cost)
+  })
+}
+
+pub fn Change.keeps_paid_costs(self) -> Bool {
+  @before.sheet.costs.all(was => {
+    @after.sheet.costs.any(cost => cost.id == was.id) or @before.sum_paid(was.id) == 0
+  })
 }
 
 fn Change.is_departure(self) -> Bool {

@@ -49,6 +49,10 @@ fn describe(deed: Deed, trip: Heading) -> Text {
     :changed_cost(was, _) => "changed {was.title}"
     :removed_cost(booking) => "removed {booking.title}"
     :set_paid(name, total) => "noted that {name} has paid {money(total, trip.currency)} in all"
+    :paid_supplier(name, title, was, now) if now < was =>
+      "noted that {name} got {money(was - now, trip.currency)} back for {title}"
+    :paid_supplier(name, title, was, now) =>
+      "noted that {name} paid {money(now - was, trip.currency)} toward {title}"
     :approved(guest) => "approved a request from {guest_label(guest)}"
     :declined(guest) => "declined a request from {guest_label(guest)}"
   }
@@ -67,6 +71,8 @@ fn detail(deed: Deed, trip: Heading) -> Text? {
     }
     :added_cost(booking) | :removed_cost(booking) => terms(booking, trip)
     :changed_cost(was, now) => "Now {terms(now, trip)}. It was {terms(was, trip)}."
+    :paid_supplier(_, _, was, now) if was > 0 =>
+      "Now {money(now, trip.currency)} in all. It was {money(was, trip.currency)}."
     else => none
   }
 }
