@@ -1,7 +1,7 @@
 # Notes
 
 ## Open questions
-None.
+- **Should someone who has gone be able to record a payment with a person whom they were never shown?** The ticket allows any two who have ever joined, so they can. But if they have a user's id from another trip, a hand-made call then tells them whether that user has joined this one. A right guess shows in the history.
 
 ## Who may see and do what
 - **Anyone with an account** can plan a trip, and is then its organizer and its first traveler.

@@ -5,6 +5,7 @@ import sha256
 import server/private_rows
 import server/store
 import ./event { Event }
+import ./payment { Payment }
 import ./request { Status }
 import ./state { State }
 import ./trip { Role, Trip }
@@ -15,6 +16,9 @@ pub const dead_link =
   calls.not_found("That invitation link doesn't work. Ask your friend for a new one.")
 
 pub const has_left = "You've left this trip, and you owe none of its costs."
+
+pub const not_your_payment =
+  calls.forbidden("Only a payment's sender, its receiver or the organizer can do that.")
 
 pub type Action = see | manage | leave
 
@@ -44,7 +48,7 @@ pub fn trip(db: State, user_id: Str, id: Str, action: Action) -> Trip {
   found
 }
 
-// This lets in people who have left too, so it's only for their list of trips.
+// This lets in people who have left too, so it's only for their list of trips and their own money.
 pub fn joined_trip(db: State, user_id: Str, id: Str) -> Trip {
   claim if succeeds { identical(db.saved_trip(id), some(result)) }
   claim if succeeds { result.people.has(user_id) }
@@ -85,6 +89,46 @@ pub fn requests(db: State, user_id: Str, id: Str) -> List<(Text, Text, Status)> 
   oldest_first.filter_map(((key, request)) => {
     some((key.1, try request.address.read(reader), request.status))
   })
+}
+
+// Whether they may see a payment, or a line of the plan, between these two people.
+pub fn may_see(trip: Trip, user_id: Str, sender: Str, receiver: Str) -> Bool {
+  user_id == sender or user_id == receiver or may(trip, user_id, :see)
+}
+
+// Whether they may record this payment, or cancel it.
+pub fn may_handle(trip: Trip, user_id: Str, payment: Payment) -> Bool {
+  user_id == payment.sender or user_id == payment.receiver or user_id == trip.organizer
+}
+
+pub fn may_confirm(trip: Trip, user_id: Str, payment: Payment) -> Bool {
+  may_handle(trip, user_id, payment) and user_id != payment.sender
+}
+
+// All of a trip's payments, oldest first. Even someone who has left needs them all for their lines
+// of the plan to be worked out, so ask `may_see` before you show one.
+pub fn payments(db: State, user_id: Str, id: Str) -> List<Payment> {
+  claim if succeeds { db.saved_trip(id)?.people.has(user_id) == true }
+
+  _ = joined_trip(db, user_id, id)
+  db.payments_of(id, private_rows.read_as(id))
+}
+
+// Returns a payment that the user may see, with its trip.
+pub fn payment(db: State, user_id: Str, id: Str, payment_id: Str) -> (Trip, Payment) {
+  claim if succeeds {
+    identical(db.saved_trip(id), some(result.0)) and result.0.people.has(user_id)
+  }
+
+  joined = joined_trip(db, user_id, id)
+  if db.payments.get((id, payment_id)) is some(stored)
+      and stored.read(private_rows.read_as(id)) is some(found)
+      and found.id == payment_id
+      and may_see(joined, user_id, found.sender, found.receiver) {
+    return (joined, found)
+  }
+
+  fail calls.not_found("There's no such payment.")
 }
 
 // A page of a trip's history, newest first. Each event comes with its id.

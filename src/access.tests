@@ -5,14 +5,16 @@ import server/scenarios { Reply, TestClient, anonymous, checkpoint }
 import server/two_worlds
 import ./account { joined, joined_as, mailed_code }
 import ./cost { Booking }
-import ./costs { booked_by, chalet }
+import ./costs { booked_by, chalet, cost_named }
 import ./joining { Party, party_of_three, skip_days }
 import ./leaving { leave_at }
 import ./main { play }
 import ./organizing
+import ./payments { awaited, sending }
 import ./requests { party_without_bo }
 import ./reset
 import ./shares
+import ./suppliers { paying_call }
 import ./trips { ski_week }
 
 // This fails if a user can see or change what's another's. It finds each export by itself.
@@ -47,7 +49,9 @@ test "an outsider can't tell who is going, even with the link or a past on the t
       pry(party, outsiders)
       pry_once_bo_has_left(party, outsiders)
     },
-    except: ["POST /_calls/joining/join"],
+    // Someone who has gone may record a payment with anyone who has ever joined. So if they have a
+    // user's id from elsewhere, that tells them whether the user has.
+    except: ["POST /_calls/joining/join", "POST /_calls/payments/record"],
   )
 }
 
@@ -59,8 +63,12 @@ test "an outsider can't tell what others have paid, even with the link or a past
     worlds => {
       party = party_of_three()
       outsiders = outsiders_to(party)
-      paying = Server.shares.set_paid(party.id, party.id_of("bo"), Edit.of(0, 400))
-      _ = worlds.secretly(owner: party.ann, outsiders: outsiders, () => party.ann.post_call(paying))
+      paying = paying_call(party, "Chalet", party.id_of("bo"), 400)
+      _ = worlds.secretly(owner: party.ann, outsiders: outsiders, () => {
+        for member in [party.ann, party.bo] { member.send(sending(party, "bo", "ann", 10)) }
+        party.ann.post_call(paying)
+      })
+
       pry(party, outsiders)
       pry_once_bo_has_left(party, outsiders)
     },
@@ -88,9 +96,10 @@ fn ask_in_vain(party: Party, guest: TestClient) -> Reply {
   party.ann.post_call(party.answering_call(guest, false))
 }
 
-// Cy pays something, and then leaves for free. Mal was never on the trip.
+// Cy is paid something, and then leaves for free, so he's to pay Ann back. Mal was never on the
+// trip.
 fn outsiders_to(party: Party) -> List<TestClient> {
-  _ = party.ann.send(Server.shares.set_paid(party.id, party.id_of("cy"), Edit.of(0, 25)))
+  party.cy.send(sending(party, "ann", "cy", 25))
   leave_at(party, party.cy, 0)
   [party.cy, joined("mal"), anonymous()]
 }
@@ -106,12 +115,18 @@ fn pry_once_bo_has_left(party: Party, outsiders: [TestClient]) {
 
 // Makes the calls whose arguments have to agree. An edit's refusal could confirm a guess.
 fn pry(party: Party, outsiders: [TestClient]) {
-  guess = Server.shares.set_paid(party.id, party.id_of("bo"), Edit.of(400, 400))
+  chalet_id = cost_named(party.ann, party.id, "Chalet").id
+  guess = Server.suppliers.set_paid(party.id, chalet_id, party.id_of("bo"), Edit.of(400, 400))
   for outsider in outsiders {
     _ = outsider.post_call(Server.joining.invitation(party.id, party.code))
     _ = outsider.post_call(Server.organizing.change_plan(party.id, Edit.of(ski_week, ski_week)))
     _ = outsider.post_call(Server.requests.ask(party.id, party.code))
     _ = outsider.post_call(guess)
+    _ = outsider.post_call(sending(party, "cy", "ann", 1))
+    for is_confirmed in [false, true] {
+      _ = outsider.post_call(Server.payments.list(party.id, is_confirmed, 1))
+    }
+
     _ = outsider.post_call(Server.reset.set_password(party.code, "a-password"))
   }
 
@@ -152,6 +167,16 @@ fn set_up_users(name: Str) -> Customer {
 
   leave_at(party, leaver, 300_00)
   party.clear_the_way(guest)
+
+  _ = user.send(paying_call(party, "Van", payers[1].id, 20))
+
+  // One payment is confirmed, one is canceled and one awaits the user.
+  for _ in 0..3 {
+    friend.send(Server.payments.record(id, payers[1].id, payers[0].id, 5))
+  }
+
+  user.send(Server.payments.confirm(id, awaited(party, user)))
+  user.send(Server.payments.cancel(id, awaited(party, user)))
   Customer {
     people: [user, friend, leaver, guest],
     refused: [(signed_out, "/_calls/account/my_name")],

@@ -1,23 +1,24 @@
-// What's been paid to a cost's supplier, and what the supplier is due or has to give back.
+// What a cost's supplier is still due, or has to give back.
 import ./cost { Cents, Cost }
 import ./trip { Trip }
 
-// `paid` and `refunds` have a figure for each of the trip's people, in order of first joining.
-pub data Bill { cost: Cost, due: Cents, paid: List<Cents>, refunds: List<Cents> }
+// `refunds` is by user id.
+pub type Bill { pub readonly cost: Cost, pub readonly due: Cents, refunds: Map<Text, Cents> }
 
 pub fn Bill.new(trip: Trip, cost: Cost) -> Bill {
-  paid = trip.people.map(person => trip.paid_toward(cost.id, person).units)
-  unpaid = trip.total_of(cost) - paid.sum()
+  unpaid = trip.total_of(cost) - trip.sum_paid(cost.id)
 
   // Nobody knows whom the supplier will pay back, so this is a guess.
-  var excess = max(-unpaid, 0), refunds = List<Cents>()
-  for i, person in trip.people {
-    // A share is slow to work out, and most costs have no excess.
-    surplus = if excess == 0 { 0 } else { max(paid[i] - trip.sheet.share(person, cost), 0) }
+  var excess = max(-unpaid, 0), refunds = Map<Text, Cents>()
+  for person in trip.people {
+    if excess == 0 { continue }
+    surplus = max(trip.paid_toward(cost.id, person).units - trip.sheet.share(person, cost), 0)
     refund = min(surplus, excess)
-    refunds.push(refund)
+    refunds[person] = refund
     excess -= refund
   }
 
-  Bill { cost, due: max(unpaid, 0), paid, refunds }
+  Bill { cost, due: max(unpaid, 0), refunds }
 }
+
+pub fn Bill.refund_to(self, person: Str) -> Cents { @refunds.get(person) else 0 }

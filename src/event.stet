@@ -7,6 +7,9 @@ import ./trip { Plan }
 // and may be a traveler's too.
 pub data Guest { name: Text, is_new: Bool }
 
+// A payment, with its people by name.
+pub data Transfer { sender: Text, receiver: Text, amount: Cents }
+
 // People other than the actor are saved by name, since that's all that is shown of them.
 pub type Deed =
   | planned
@@ -19,9 +22,13 @@ pub type Deed =
   | added_cost(Booking)
   | changed_cost(was: Booking, now: Booking)
   | removed_cost(Booking)
-  | set_paid(name: Text, total: Cents)
+  | set_paid(name: Text, total: Cents)  // Only older trips have this.
   | approved(Guest)
   | declined(Guest)
   | paid_supplier(name: Text, title: Text, was: Cents, now: Cents)
+  | recorded_payment(Transfer, is_confirmed: Bool)
+  | confirmed_payment(Transfer)
+  | canceled_payment(Transfer)
+  | cleared_total(name: Text, total: Cents)
 
 pub data Event { day: time.Date, actor: Text, deed: Deed }

@@ -21,11 +21,14 @@ import ./routes
 import ./sheet
 import ./state { database }
 
-// Only these functions can look inside a saved trip, its history or a guest's address.
+// Only these functions can look inside a saved trip, its history, its payments or a guest's
+// address.
 claim never uses private_rows.read_as except [
   access.events,
   access.joined_trip,
   access.linked_trip,
+  access.payment,
+  access.payments,
   access.requests,
   state.State.rules,
 ]

@@ -1,5 +1,4 @@
 // People who share a name, as the others on their trip see them.
-import calls { Edit }
 import test_tabs { css }
 import server/scenarios { TestClient }
 import ./account { joined_as }
@@ -9,7 +8,9 @@ import ./leaving { debts, leave_at }
 import ./main { play }
 import ./model { Spelling, shown_names }
 import ./organizing
+import ./payments { seen_by, sending }
 import ./shares
+import ./suppliers { pay_supplier }
 import ./trips { planned_by }
 
 with scenarios
@@ -40,7 +41,7 @@ test "namesakes get the lowest free number, and keep it on that trip alone" with
 
     party.admit(last)
     ann.click("Who pays")
-    expect ann.is_visible("Record what Cy (3) has paid")
+    expect ann.texts(css(".name")).last() == "Cy (3)"
     expect ann.texts(css(".share-grid thead th")).last() == "Cy (3)"
     expect party.open(party.bo, "/history").texts(css(".deed"))[..2]
       == ["Cy (3) came back", "Cy (3) left, owing $150.00"]
@@ -54,7 +55,11 @@ fn expect_shown_as(party: Party, member: TestClient, name: Str) {
     else panic("they're going")
   expect me.name == name
 
-  paid = party.ann.send(Server.shares.set_paid(party.id, me.id, Edit.of(me.paid, me.paid + 1)))
+  member.send(sending(party, name, "ann", 1))
+  expect seen_by(party, party.bo).starts_with("{name}>ann 100?")
+  pay_supplier(party, "Chalet", name, 1)
+  expect party.bo.send(Server.suppliers.list(party.id))[0].outlays[0].name == name
+  pay_supplier(party, "Chalet", name, 0)
   party.ann.send(Server.organizing.hand_over(party.id, me.id))
   expect party.bo.send(Server.trips.heading(party.id)).organizer_name == name
   expect party.bo.send(Server.joining.invitation(party.id, party.code)).trip.organizer_name == name
@@ -62,7 +67,8 @@ fn expect_shown_as(party: Party, member: TestClient, name: Str) {
   member.send(Server.organizing.hand_over(party.id, party.id_of("ann")))
   lines = party.bo.send(Server.history.newest(party.id, none)).lines
   expect lines[0].name == name
-  expect lines[1].deed == :handed_over(name) and lines[2].deed == :set_paid(name, paid.units)
+  expect lines[1].deed == :handed_over(name)
+    and lines[2].deed == :paid_supplier(name, "Chalet", 1_00, 0)
   party.come_or_go(member)
 }
 

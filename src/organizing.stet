@@ -2,6 +2,7 @@
 import calls { Edit }
 import server/backend { Tx }
 import ./access
+import ./books { Books }
 import ./roster { Roster }
 import ./state { State }
 import ./trip { Plan }
@@ -44,11 +45,14 @@ export mutation replace_link(edit db: State, edit tx: Tx, id: Text) {
 
 export mutation delete(edit db: State, edit tx: Tx, id: Text) {
   trip = access.trip(db, tx.user_id, id, :manage)
-  if trip.concerns_others() {
-    fail calls.invalid("Other people are on this trip's cost sheet, so it can't be deleted.")
+  if Books(trip, access.payments(db, tx.user_id, id)).concern_others() {
+    fail calls.invalid(
+      "Other people are on this trip, or have yet to settle up, so it can't be deleted."
+    )
   }
 
   _ = db.events.remove_range(:under(id))
   _ = db.requests.remove_range(:under(id))
+  _ = db.payments.remove_range(:under(id))
   db.trips.remove(id)
 }

@@ -1,13 +1,15 @@
 import calls { Seen }
 import test_tabs { css }
-import server/scenarios
+import server/scenarios { stored_rows }
 import ./account { joined }
 import ./cost { Booking }
 import ./costs { booked_by, cost_named, rebook, van }
 import ./joining { party_of_three, skip_days }
 import ./leaving { leave_at }
 import ./main { play }
+import ./payments { awaited, sending }
 import ./sheet { march }
+import ./suppliers { pay_supplier }
 import ./trips { ski_week }
 
 with scenarios
@@ -41,6 +43,35 @@ test "a trip isn't handed to someone who has left, or deleted while they owe" {
       and e.message == "Choose someone else who is still going."
     expect party.ann.send(Server.organizing.delete(party.id)) fails e
       and e.message.contains("can't be deleted")
+  })
+}
+
+type Stake = balance | refund | unconfirmed_payment
+
+test "a trip isn't deleted until those who have gone have nothing at stake" {
+  stake = each(Stake.all)
+  play(() => {
+    party = party_of_three()
+    rebook(party.ann, party.id, Booking { ..van, amount: 100, pricing: :per_person })
+    pay_supplier(party, "Van", "ann", 100)
+    match stake {
+      :balance => party.ann.send(sending(party, "bo", "ann", 0.01))
+      :refund => pay_supplier(party, "Van", "bo", 100)
+      :unconfirmed_payment => party.bo.send(sending(party, "bo", "cy", 1))
+    }
+
+    for leaver in [party.bo, party.cy] { leave_at(party, leaver, 0) }
+    deletion = Server.organizing.delete(party.id)
+    expect party.ann.send(deletion) fails e and e.message.contains("can't be deleted")
+    match stake {
+      :balance => party.bo.send(sending(party, "ann", "bo", 0.01))
+      :refund => pay_supplier(party, "Van", "bo", 0)
+      :unconfirmed_payment =>
+        party.ann.send(Server.payments.cancel(party.id, awaited(party, party.ann)))
+    }
+
+    party.ann.send(deletion)
+    expect not stored_rows().any(row => row.table == "payments")
   })
 }
 

@@ -8,6 +8,7 @@ import ./history
 import ./joining
 import ./leaving
 import ./organizing
+import ./payments
 import ./requests
 import ./reset
 import ./shares
@@ -30,6 +31,7 @@ pub fn add(edit router: backend.Router) {
   joining.add_routes(edit router)
   leaving.add_routes(edit router)
   organizing.add_routes(edit router)
+  payments.add_routes(edit router)
   requests.add_routes(edit router)
   reset.add_routes(edit router)
   shares.add_routes(edit router)

@@ -1,15 +1,16 @@
 // Who is on a trip's sheet, what each of them owes, and what they've paid.
-import calls { Edit }
 import fields
 import time
 import server/backend { Now, Tx, User }
 import ./access
+import ./books { Books }
 import ./cost { Cents }
 import ./roster { Roster }
 import ./state { State }
-import ./trip { Paid, Role }
+import ./trip { Role }
 
-// `balance` is what they have left to pay. It's negative if they should get money back.
+// `balance` is what they have left to pay. It's negative if they should get money back. `paid`
+// includes `old_total`, and leaves out the `refunds` that they have to collect from suppliers.
 pub data Payer {
   key id: Text,
   name: Text,
@@ -17,8 +18,10 @@ pub data Payer {
   role: Role,
   left_on: time.Date?,
   owes: Cents,
-  paid: Paid,
+  paid: Cents,
   balance: Cents,
+  refunds: Cents,
+  old_total: Cents,
 }
 
 pub Payer is fields.Fields
@@ -29,13 +32,18 @@ pub data Share { person: Text, amount: Cents, is_held: Bool }
 pub data CostShares { key id: Text, title: Text, is_locked: Bool, shares: List<Share> }
 pub CostShares is fields.Fields
 
-// Those who are going come first, then the line in its order, and then anyone else who has paid.
+// Those who are going come first, then the line in order, and then anyone else who isn't settled.
 export query payers(user: User, db: State, id: Text) -> List<Payer> {
   trip = access.trip(db, user.id, id, :see)
   roster = Roster(db, trip.people)
-  due_a_refund = trip.paid.keys().filter(person => not trip.sheet.has_place(person))
-  (trip.sheet.going() + trip.sheet.line() + due_a_refund).map(person => {
-    (owes, paid) = (trip.sheet.owed_by(person), trip.paid_by(person))
+  books = Books(trip, access.payments(db, user.id, id))
+  unsettled = trip.people.filter(person => {
+    not trip.sheet.has_place(person)
+      and (trip.old_totals.has(person) or not books.is_settled(person))
+  })
+
+  (trip.sheet.going() + trip.sheet.line() + unsettled).map(person => {
+    (owes, paid) = (trip.sheet.owed_by(person), books.paid_by(person))
     Payer {
       id: person,
       name: roster.name_of(person),
@@ -44,7 +52,9 @@ export query payers(user: User, db: State, id: Text) -> List<Payer> {
       left_on: trip.sheet.departure_of(person)?.day,
       owes,
       paid,
-      balance: owes - paid.units,
+      balance: owes - paid,
+      refunds: books.refunds_to(person),
+      old_total: trip.old_total_of(person).units,
     }
   })
 }
@@ -63,32 +73,21 @@ export query by_cost(user: User, now: Now, db: State, id: Text) -> List<CostShar
   })
 }
 
-// This sets a total, so it also records a refund or mends a mistake.
-export mutation set_paid(
-  edit db: State,
-  edit tx: Tx,
-  id: Text,
-  person: Text,
-  edited: Edit<Paid>,
-) -> Paid {
+// An old total can't change in any other way, so the person says all that the organizer saw.
+export mutation clear_total(edit db: State, edit tx: Tx, id: Text, person: Text) {
   claim if succeeds { identical(db, old db) or db.is_fair_save(old db, id, tx) }
 
-  // The total that it returns is the one saved, and nobody else's changes.
+  // Their total goes, and nobody else's changes.
   claim if succeeds {
     db.saved_trip(id) is some(saved)
       and (old db).saved_trip(id) is some(was)
-      and saved.paid_by(person) == result
+      and saved.old_total_of(person) == 0
       and every other: Text {
-        other == person or saved.paid_by(other) == was.paid_by(other)
+        other == person or saved.old_total_of(other) == was.old_total_of(other)
       }
   }
 
   var trip = access.trip(db, tx.user_id, id, :manage)
-  if not trip.people.has(person) { fail calls.invalid("They were never on this trip.") }
-
-  paid = edited.over(trip.paid_by(person))
-  if paid == trip.paid_by(person) { return paid }
-  if paid == 0 { _ = trip.paid.swap_remove(person) } else { trip.paid[person] = paid }
-  db.save(edit tx, id, trip, :set_paid(Roster(db, trip.people).name_of(person), paid.units))
-  paid
+  total = trip.old_totals.swap_remove(person) else return
+  db.save(edit tx, id, trip, :cleared_total(Roster(db, trip.people).name_of(person), total.units))
 }

@@ -4,7 +4,8 @@ import ./account { joined }
 import ./joining { party_of_three, skip_days }
 import ./leaving { leave_at }
 import ./main { play }
-import ./organizing
+import ./payments { sending }
+import ./suppliers { pay_supplier }
 
 test "everyone sees each share of each cost" with scenarios, test_tabs {
   play(() => {
@@ -24,11 +25,10 @@ test "someone who paid and was released is listed until they're paid back"
     with scenarios, test_tabs {
   play(() => {
     party = party_of_three()
+    pay_supplier(party, "Chalet", "ann", 650.50)
+    pay_supplier(party, "Van", "cy", 100)
+    party.ann.send(sending(party, "bo", "ann", 250.50))
     tab = party.open(party.ann, "/shares")
-    for (name, amount) in [("ann", "400"), ("bo", "250.50"), ("cy", "100")] {
-      record_payment(tab, name, amount)
-    }
-
     expect tab.is_visible("$750.50 paid in, toward $1,200.00")
     expect tab.texts(css(".paid")) == ["$400.00", "$250.50", "$100.00"]
 
@@ -41,28 +41,8 @@ test "someone who paid and was released is listed until they're paid back"
     expect party.bo.open_tab("/").is_visible("You should get back the $250.50 that you paid")
     expect party.open(party.cy).texts(css(".people .name")) == ["ann", "di", "cy (you)"]
 
-    record_payment(tab, "bo", "0")
+    party.bo.send(sending(party, "ann", "bo", 250.50))
+    tab.reload()
     expect tab.texts(css(".name")) == ["ann (you)", "di", "cy"]
-  })
-}
-
-fn record_payment(tab: test_tabs.BrowserTab, name: Str, amount: Str) {
-  tab.click("Record what {name} has paid")
-  tab.type("Paid so far (USD)", amount)
-  tab.click("Save")
-}
-
-test "only the organizer records a payment, and can't delete a trip to lose it" with scenarios {
-  play(() => {
-    party = party_of_three()
-    paying = Server.shares.set_paid(party.id, party.id_of("bo"), Edit.of(0, 400))
-    expect party.bo.send(paying) fails e and e.kind is :forbidden
-    expect party.ann.send(Server.shares.set_paid(party.id, "nobody", Edit.of(0, 1))) fails e
-      and e.message == "They were never on this trip."
-    _ = party.ann.send(paying)
-    leave_at(party, party.bo, 0)
-    leave_at(party, party.cy, 0)
-    expect party.ann.send(Server.organizing.delete(party.id)) fails e
-      and e.message.contains("can't be deleted")
   })
 }

@@ -5,10 +5,12 @@ import server/members
 import server/private_rows { Private }
 import server/saved_state
 import server/store
+import ./books { Books }
 import ./event { Deed, Event }
+import ./payment { Payment }
 import ./request { Request, Status }
 import ./trip { Trip, day_in }
-import ./trip_rules { Change, is_fair_edit, is_fair_start, replaces_someone }
+import ./trip_rules { Change, is_fair_edit, is_fair_start, is_fair_step, replaces_someone }
 
 // A form shows the message that follows each `where`.
 pub type UserName = Text
@@ -23,6 +25,16 @@ pub TripIndexes is store.Indexes<Text, Private<Trip>> {
   }
 }
 
+// `recorder` is a trip's id and a user's.
+pub data PaymentIndexes { recorder: store.Index<(Text, Text)> }
+
+pub PaymentIndexes is store.Indexes<(Text, Text), Private<Payment>> {
+  fn add_keys(edit self, key: (Text, Text), stored: Private<Payment>) {
+    recorder = copy stored.read_for_index(@recorder).recorder
+    @recorder.add((key.0, recorder))
+  }
+}
+
 // The owner of a private row is its trip's id.
 pub type State {
   // By user id. A trip shows these through its Roster.
@@ -33,6 +45,9 @@ pub type State {
   pub events: store.Table<(Text, Text), Private<Event>> = store.Table(),
   // By trip id, and then by the guest's user id.
   pub requests: store.Table<(Text, Text), Request> = store.Table(),
+  // By trip id, and then by the payment's.
+  pub payments: store.Table<(Text, Text), Private<Payment>, store.InMemory, PaymentIndexes> =
+    store.Table(),
 }
 
 pub State is store.Tables
@@ -46,6 +61,10 @@ pub spec fn State.saved_address(self, id: Str, guest: Str) -> Text? {
 
 // This is none if they haven't asked for a place on that trip.
 pub fn State.status_of(self, id: Str, guest: Str) -> Status? { @requests.get((id, guest))?.status }
+
+pub fn State.payments_of(self, id: Str, reader: private_rows.Reader) -> List<Payment> {
+  @payments.all().under(id).values().filter_map(stored => some(copy try stored.read(reader)))
+}
 
 // Whether just this trip has changed since `before`, by the rules, and its history says who did it.
 // Each mutation that edits a trip claims this, and `State.rules` is proved from that.
@@ -85,6 +104,19 @@ pub fn State.save(edit self, edit tx: saved_state.Tx, id: Str, take trip: Trip, 
   @trips.put(id, Private(id, trip))
 }
 
+// Saves a payment that's new, confirmed or canceled, and adds that to its trip's history.
+pub fn State.save_payment(
+  edit self,
+  edit tx: saved_state.Tx,
+  id: Str,
+  trip: Trip,
+  take payment: Payment,
+  deed: Deed,
+) {
+  @record(edit tx, id, trip, deed)
+  @payments.put((id, copy payment.id), Private(id, payment))
+}
+
 fn State.record(edit self, edit tx: saved_state.Tx, id: Str, trip: Trip, deed: Deed) {
   event = Event { day: trip.day_at(tx.now), actor: tx.user_id, deed }
   @events.insert((id, tx.new_id()), Private(id, event))
@@ -105,7 +137,7 @@ pub State is saved_state.Stored {
   // nothing is saved. Those that say `keeps_rule` are also proved never to be broken.
   fn rules(before: State, after: State, edit tx: saved_state.Tx) {
     // A new table won't compile until it's listed here. Give it a rule, or write `name: _`.
-    State { names, trips, events, requests } = after
+    State { names, trips, events, requests, payments } = after
 
     only_own_name = names.all_changes(before.names, (member_id, _, _) => member_id == tx.user_id)
     tx.guard_rule("nobody can set someone else's name", only_own_name)
@@ -179,6 +211,18 @@ pub State is saved_state.Stored {
     paid_costs_stay = all_trip_changes(before, after, tx, it => it.keeps_paid_costs())
     tx.guard_rule("a cost with anything paid toward it isn't removed", paid_costs_stay)
 
+    only_cleared = all_trip_changes(before, after, tx, it => it.only_clears_old_totals())
+    tx.guard_rule("an old total can only be cleared", only_cleared)
+
+    all_settled = trips.all_changes(before.trips, (id, old_row, new_row) => {
+      if new_row is not none { return true }
+      was = opened(id, old_row) else return false
+      not Books(was, before.payments_of(id, private_rows.read_as(id))).concern_others()
+    })
+
+    kept_all_settled = tx.keeps_rule("a trip that concerns others isn't deleted", all_settled)
+    proved require kept_all_settled
+
     history_fixed = events.all_changes(before.events, (key, old_row, new_row) => {
       old_row is none or (new_row is none and not trips.has(key.0))
     })
@@ -238,6 +282,32 @@ pub State is saved_state.Stored {
     kept_none_left_over =
       tx.keeps_rule("a request goes with its link, or when its guest joins", none_left_over)
     proved require kept_none_left_over
+
+    fair_steps = payments.all_changes(before.payments, ((id, _), old_row, new_row) => {
+      if new_row is none { return not trips.has(id) }
+      stored = before.trips.get(id)
+      trip = opened(id, stored) else return false
+      payment = opened(id, new_row) else return false
+      is_fair_step(trip, tx.user_id, opened(id, old_row), payment)
+    })
+
+    kept_fair_steps =
+      tx.keeps_rule("a payment takes more than its sender's word, and is then final", fair_steps)
+    proved require kept_fair_steps
+
+    steps_recorded = payments.all_changes(before.payments, ((id, _), _, new_row) => {
+      new_row is none or events.count_under(id) == before.events.count_under(id) + 1
+    })
+
+    kept_steps_recorded = tx.keeps_rule("each step of a payment adds a line", steps_recorded)
+    proved require kept_steps_recorded
+
+    go_with_trip = trips.all_changes(before.trips, (id, _, new_row) => {
+      new_row is not none or payments.count_under(id) == 0
+    })
+
+    kept_go_with_trip = tx.keeps_rule("a trip's payments go with it", go_with_trip)
+    proved require kept_go_with_trip
   }
 }
 
@@ -247,8 +317,7 @@ fn has_just_joined(before: State, after: State, id: Str, person: Str) -> Bool {
     and opened(id, new_row)?.sheet.is_going(person) == true
 }
 
-// Tests each trip that was edited. Deleting one breaks every rule, unless its organizer does it and
-// it concerns nobody else.
+// Tests each trip that was edited. Deleting one breaks every rule, unless its organizer does it.
 fn all_trip_changes(
   before: State,
   after: State,
@@ -258,9 +327,7 @@ fn all_trip_changes(
   after.trips.all_changes(before.trips, (id, old_row, new_row) => {
     if old_row is none { return true }
     was = opened(id, old_row) else return false
-    if new_row is none {
-      return tx.user_id == was.organizer and not was.concerns_others()
-    }
+    if new_row is none { return tx.user_id == was.organizer }
 
     trip = opened(id, new_row) else return false
     holds(Change { before: was, after: trip, actor: tx.user_id, today: was.day_at(tx.now) })

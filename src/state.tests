@@ -1,6 +1,7 @@
 // These tests break each rule in `State.rules` on purpose. The mutations never do, so nothing else
 // would notice if a rule were weakened or removed.
 import ./cost { Booking }
+import ./payment { Stage }
 import ./request { Status }
 import ./sheet { Place, booked, forge_cost, forge_places, march, sheet_of }
 import ./trip { Paid }
@@ -23,6 +24,7 @@ pub fn sample_trip() -> Trip {
   }
 
   pay(edit trip, "Van", "ann", 200)
+  trip.old_totals["di"] = 100
   trip
 }
 
@@ -31,7 +33,13 @@ fn pay(edit trip: Trip, cost_id: Str, person: Str, paid: Paid) {
 }
 
 fn trip_for_one() -> Trip {
-  Trip { ..sample_trip(), people: ["ann"], sheet: sheet_of(["ann"], []), supplier_figures: Map() }
+  Trip {
+    ..sample_trip(),
+    people: ["ann"],
+    sheet: sheet_of(["ann"], []),
+    supplier_figures: Map(),
+    old_totals: Map(),
+  }
 }
 
 // This sorts before any new id.
@@ -39,6 +47,11 @@ const first_line: (Text, Text) = ("ski", "0")
 
 fn request_with(status: Status) -> Request {
   Request { order: "0", address: Private("ski", "guest@example.com"), status }
+}
+
+// Bo pays Di.
+pub fn payment_at(stage: Stage, id: Str) -> Payment {
+  Payment { id, sender: "bo", receiver: "di", amount: 5, recorder: "bo", day: march(8), stage }
 }
 
 // Returns the name of the first rule that this edit breaks, or "" if it breaks none.
@@ -50,6 +63,10 @@ fn broken_by(user_id: Str, make_edit: fn(edit State, edit saved_state.Tx)) -> Te
   before.requests.insert(("ski", "ed"), request_with(:approved))
   before.requests.insert(("ski", "flo"), request_with(:unanswered))
   before.requests.insert(("ski", "gus"), request_with(:declined))
+  for stage in Stage.all {
+    before.payments.insert(("ski", stage.name), Private("ski", payment_at(stage, stage.name)))
+  }
+
   before.events.insert(first_line, Private("ski", Event {
     day: march(1),
     actor: "ann",
@@ -107,7 +124,7 @@ test "a new trip has nobody on it but whoever planned it" {
   expect broken_in_new_trip("bo", trip => trip.people = ["bo"]) == rule
   expect broken_in_new_trip("ann", trip => { _ = trip.sheet.join("bo") }) == rule
   expect broken_in_new_trip("ann", trip => trip.people.push("bo")) == rule
-  expect broken_in_new_trip("ann", trip => trip.paid["bo"] = 5) == rule
+  expect broken_in_new_trip("ann", trip => trip.old_totals["bo"] = 5) == rule
   expect broken_in_new_trip("ann", trip => pay(edit trip, "Van", "bo", 5)) == rule
   expect broken_by("ann", (db, _) => db.trips.insert("new", Private("ski", trip_for_one()))) == rule
 }
@@ -124,7 +141,7 @@ test "only the organizer changes a trip or its costs" {
   (user, rule) = each(("ann", ""), ("di", "only the organizer changes a trip or its costs"))
   expect broken_in_trip(user, trip => trip.plan.name = "Spa week") == rule
   expect broken_in_trip(user, trip => trip.link_code = "another") == rule
-  expect broken_in_trip(user, trip => trip.paid["di"] = 100) == rule
+  expect broken_in_trip(user, trip => trip.old_totals = Map()) == rule
   expect broken_in_trip(user, trip => pay(edit trip, "Van", "di", 100)) == rule
   expect broken_in_trip(user, trip => trip.organizer = "di") == rule
   expect broken_in_cost(user, 1, booking => booking.amount = 400) == rule
@@ -231,6 +248,47 @@ test "a cost with anything paid toward it isn't removed" {
     == "a cost with anything paid toward it isn't removed"
 }
 
+test "an old total can only be cleared" {
+  person = each("bo", "di")
+  expect broken_in_trip("ann", trip => trip.old_totals[person] = 50)
+    == "an old total can only be cleared"
+}
+
+fn broken_by_payment(user_id: Str, payment: Payment) -> Text {
+  broken_by(user_id, (db, tx) => db.save_payment(edit tx, "ski", sample_trip(), payment, :planned))
+}
+
+test "a payment takes more than its sender's word, and is then final" {
+  rule = "a payment takes more than its sender's word, and is then final"
+  (fresh, confirming) = (payment_at(:unconfirmed, "new"), payment_at(:confirmed, "unconfirmed"))
+  expect broken_by_payment("bo", fresh) == ""
+  expect broken_by_payment("di", fresh) == rule
+  expect broken_by_payment("bo", payment_at(:confirmed, "new")) == rule
+  expect broken_by_payment("bo", Payment { ..fresh, receiver: each("bo", "mal") }) == rule
+  expect broken_by_payment("ann", Payment {
+    ..fresh,
+    sender: "ann",
+    recorder: "ann",
+    stage: :confirmed,
+  }) == rule
+
+  for (user, broken) in [("ann", ""), ("di", ""), ("bo", rule), ("cy", rule)] {
+    expect broken_by_payment(user, confirming) == broken
+  }
+
+  expect broken_by_payment("di", Payment { ..confirming, amount: 4 }) == rule
+  expect broken_by_payment("cy", payment_at(:canceled, "unconfirmed")) == rule
+  expect broken_by_payment("di", payment_at(:canceled, "confirmed")) == rule
+  expect broken_by_payment("di", payment_at(:confirmed, "canceled")) == rule
+  expect broken_by("ann", (db, _) => db.payments.remove(("ski", "confirmed"))) == rule
+}
+
+test "each step of a payment adds a line" {
+  row = Private("ski", payment_at(:unconfirmed, "new"))
+  expect broken_by("bo", (db, _) => db.payments.put(("ski", "new"), row))
+    == "each step of a payment adds a line"
+}
+
 const dis_line = Event { day: march(8), actor: "di", deed: :came_back }
 
 fn broken_by_line(user_id: Str, key: (Text, Text), event: Event) -> Text {
@@ -269,7 +327,8 @@ test "a new line goes at the end of its history" {
 }
 
 test "a trip that other people are on isn't deleted" {
-  expect broken_by("ann", (db, _) => db.trips.remove("ski")) != ""
+  expect broken_by("ann", (db, _) => db.trips.remove("ski"))
+    == "a trip that concerns others isn't deleted"
 }
 
 test "only its organizer deletes a trip" {

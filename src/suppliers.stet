@@ -23,10 +23,15 @@ export query list(user: User, db: State, id: Text) -> List<ListedBill> {
   trip.sheet.costs_by_last_day().map(cost => {
     bill = Bill(trip, cost)
     var outlays = List<Outlay>()
-    for i, person in trip.people {
+    for person in trip.people {
       paid = trip.paid_toward(cost.id, person)
       if paid == 0 { continue }
-      outlays.push(Outlay { person, name: roster.name_of(person), paid, refund: bill.refunds[i] })
+      outlays.push(Outlay {
+        person,
+        name: roster.name_of(person),
+        paid,
+        refund: bill.refund_to(person),
+      })
     }
 
     total = trip.total_of(cost)

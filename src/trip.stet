@@ -1,6 +1,7 @@
 // A trip as it's saved.
 import time
 import tzdata
+import server/store
 import ./cost { Cents, Cost, Day, Money, Title }
 import ./sheet { Sheet, shares_add_up }
 
@@ -38,9 +39,12 @@ pub data Trip {
   link_code: Text,     // The secret part of the invitation link.
   people: List<Text>,  // Everyone who has ever joined, by user id.
   sheet: Sheet,
-  paid: Map<Text, Paid> = Map(),  // By user id, for those who have paid anything.
+  // By user id. These are from when a trip kept one total for each person, and no payments.
+  old_totals: Map<Text, Paid> = Map(),
   supplier_figures: Map<Text, Map<Text, Paid>> = Map(),  // By cost id, and then by user id.
 } where sheet.is_going(organizer)
+
+pub Trip is store.Row { old_totals as "paid" }
 
 // On any trip, no cent is lost or charged twice, since at least the organizer pays for each cost.
 pub proof fn every_cost_is_covered(trip: Trip, cost: Cost) {
@@ -90,7 +94,7 @@ pub fn day_in(zone: Str, moment: Moment) -> time.Date? { tzdata.load(zone)?.to_l
 
 pub fn Trip.is_over(self, today: time.Date) -> Bool { today > @plan.ends }
 
-pub fn Trip.paid_by(self, person: Str) -> Paid { @paid.get(person) else 0 }
+pub fn Trip.old_total_of(self, person: Str) -> Paid { @old_totals.get(person) else 0 }
 
 pub fn Trip.total_of(self, cost: Cost) -> Cents { cost.total(@sheet.payer_count(cost)) }
 
@@ -101,14 +105,4 @@ pub fn Trip.paid_toward(self, cost_id: Str, person: Str) -> Paid {
 
 pub fn Trip.sum_paid(self, cost_id: Str) -> Cents {
   @people.sum(person => @paid_toward(cost_id, person).units)
-}
-
-// Whether anyone but the organizer has money at stake.
-pub fn Trip.concerns_others(self) -> Bool {
-  // Deleting and its rule both call this, so only this claim would notice if it missed someone.
-  claim result or every person: Text {
-    person == @organizer or (not @sheet.has_place(person) and @paid_by(person) == 0)
-  }
-
-  @sheet.places.size > 1 or @paid.any((person, _) => person != @organizer)
 }

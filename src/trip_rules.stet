@@ -2,6 +2,7 @@
 // don't call the code that joins or leaves, so a mistake there can't also be here.
 import time
 import ./cost { Booking }
+import ./payment { Payment }
 import ./sheet { fair_line, is_fair, stays_in_line }
 import ./trip { Trip }
 
@@ -9,7 +10,8 @@ import ./trip { Trip }
 pub fn is_fair_start(trip: Trip, actor: Str) -> Bool {
   trip.organizer == actor
     and trip.people == [actor]
-    and not trip.concerns_others()
+    and trip.sheet.places.size == 1
+    and trip.old_totals.is_empty()
     and trip.supplier_figures.is_empty()
 }
 
@@ -18,6 +20,28 @@ pub fn replaces_someone(before: Trip, after: Trip, actor: Str) -> Bool {
   after.sheet.has_place(actor)
     and not before.sheet.has_place(actor)
     and before.sheet.places.any(place => not after.sheet.has_place(place.person))
+}
+
+// Whether `actor` may take a payment from `was`, which is none if it's new, to `now`.
+pub fn is_fair_step(trip: Trip, actor: Str, was: read Payment?, now: Payment) -> Bool {
+  // Rule 16, whatever else this comes to allow.
+  claim if result and now.stage is :confirmed { actor != now.sender }
+  claim if result { was?.stage != :confirmed }
+
+  is_sound = match was {
+    none => now.recorder == actor
+      and now.sender != now.receiver
+      and trip.people.has(now.sender)
+      and trip.people.has(now.receiver)
+    some(saved) => saved == Payment { ..now, stage: :unconfirmed }
+  }
+
+  is_sound
+    and if actor == now.sender {
+      now.stage != :confirmed
+    } else {
+      actor == now.receiver or actor == trip.organizer
+    }
 }
 
 // `actor` changed the trip from `before` to `after`, on the trip's own `today`.
@@ -35,7 +59,7 @@ pub spec fn is_fair_edit(before: Trip, after: Trip, actor: Str, today: time.Date
     and after.plan == before.plan
     and after.organizer == before.organizer
     and after.link_code == before.link_code
-    and identical(after.paid, before.paid)
+    and identical(after.old_totals, before.old_totals)
     and identical(after.supplier_figures, before.supplier_figures)
   (actor == before.organizer or is_own_business)
     and after.zone == before.zone
@@ -54,7 +78,7 @@ pub fn Change.respects_organizer(self) -> Bool {
     or (@after.plan == @before.plan
       and @after.organizer == @before.organizer
       and @after.link_code == @before.link_code
-      and @after.paid == @before.paid
+      and @after.old_totals == @before.old_totals
       and @after.supplier_figures == @before.supplier_figures
       and @after.sheet.costs == @before.sheet.costs)
 }
@@ -158,6 +182,10 @@ pub fn Change.keeps_paid_costs(self) -> Bool {
   @before.sheet.costs.all(was => {
     @after.sheet.costs.any(cost => cost.id == was.id) or @before.sum_paid(was.id) == 0
   })
+}
+
+pub fn Change.only_clears_old_totals(self) -> Bool {
+  @after.old_totals.all((person, total) => @before.old_totals.get(person) == total)
 }
 
 fn Change.is_departure(self) -> Bool {

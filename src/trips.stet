@@ -4,11 +4,13 @@ import time
 import tzdata
 import server/backend { Now, Tx, User }
 import ./access
+import ./books { Books }
+import ./cost { Cents }
 import ./leaving { Standing }
 import ./roster { Roster }
 import ./sheet { Sheet }
 import ./state { State }
-import ./trip { Currency, Paid, Plan, Trip }
+import ./trip { Currency, Plan, Trip }
 
 pub data TripCard {
   key id: Text,
@@ -16,7 +18,7 @@ pub data TripCard {
   currency: Currency,
   today: time.Date,
   standing: Standing,
-  paid: Paid,
+  paid: Cents,
   requests_to_answer: Int,
 }
 
@@ -26,7 +28,7 @@ export query mine(user: User, now: Now, db: State) -> List<TripCard> {
     trip = access.joined_trip(db, user.id, id)
     today = trip.day_at(now)
     standing = leaving.standing_of(trip, user.id, today)
-    paid = trip.paid_by(user.id)
+    paid = Books(trip, access.payments(db, user.id, id)).paid_by(user.id)
     requests_to_answer = if access.may(trip, user.id, :manage) {
       count_unanswered(db, id)
     } else {

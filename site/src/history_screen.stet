@@ -1,7 +1,7 @@
 // A trip's history, newest first.
 import locale
 import ../../src/cost { Booking }
-import ../../src/event { Deed, Guest }
+import ../../src/event { Deed, Guest, Transfer }
 import ../../src/history
 import ../../src/trips { Heading }
 import ./people { Initials }
@@ -53,9 +53,17 @@ fn describe(deed: Deed, trip: Heading) -> Text {
       "noted that {name} got {money(was - now, trip.currency)} back for {title}"
     :paid_supplier(name, title, was, now) =>
       "noted that {name} paid {money(now - was, trip.currency)} toward {title}"
+    :recorded_payment(transfer, _) => "recorded {payment_label(transfer, trip)}"
+    :confirmed_payment(transfer) => "confirmed {payment_label(transfer, trip)}"
+    :canceled_payment(transfer) => "canceled {payment_label(transfer, trip)}"
+    :cleared_total(name, total) => "cleared {name}'s old total of {money(total, trip.currency)}"
     :approved(guest) => "approved a request from {guest_label(guest)}"
     :declined(guest) => "declined a request from {guest_label(guest)}"
   }
+}
+
+fn payment_label(transfer: Transfer, trip: Heading) -> Text {
+  "{money(transfer.amount, trip.currency)} from {transfer.sender} to {transfer.receiver}"
 }
 
 // A guest only gets a number by joining, so this keeps them from passing for a traveler.
@@ -73,6 +81,8 @@ fn detail(deed: Deed, trip: Heading) -> Text? {
     :changed_cost(was, now) => "Now {terms(now, trip)}. It was {terms(was, trip)}."
     :paid_supplier(_, _, was, now) if was > 0 =>
       "Now {money(now, trip.currency)} in all. It was {money(was, trip.currency)}."
+    :recorded_payment(_, true) => "It counted at once."
+    :recorded_payment(_, false) => "It had yet to be confirmed."
     else => none
   }
 }

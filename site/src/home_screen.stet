@@ -71,8 +71,10 @@ view Summary(card: TripCard) {
       <small>
         if card.paid == 0 {
           "You owe nothing"
+        } else if card.paid < 0 {
+          "You're to pay {money(-card.paid, card.currency)}"
         } else {
-          "You should get back the {money(card.paid.units, card.currency)} that you paid"
+          "You should get back the {money(card.paid, card.currency)} that you paid"
         }
       </small>
     }

@@ -1,0 +1,62 @@
+// A trip's books: what each person has paid, their balance, and what suppliers are due.
+import ./bill { Bill }
+import ./cost { Cents }
+import ./payment { Payment }
+import ./trip { Trip }
+
+// None of this is saved. `sent` is what each person has sent, less what they've received.
+pub type Books {
+  pub readonly trip: Trip,
+  pub readonly payments: List<Payment>,
+  pub readonly bills: List<Bill>,
+  sent: Map<Text, Cents>,
+}
+
+pub fn Books.new(take trip: Trip, take payments: List<Payment>) -> Books {
+  var sent = Map<Text, Cents>()
+  for payment in payments {
+    if payment.stage is not :confirmed { continue }
+    sent.get_or_insert(payment.sender, 0) += payment.amount.units
+    sent.get_or_insert(payment.receiver, 0) -= payment.amount.units
+  }
+
+  bills = trip.sheet.costs.map(cost => Bill(trip, cost))
+  Books { trip, payments, bills, sent }
+}
+
+pub fn Books.suppliers_due(self) -> Cents { @bills.sum(bill => bill.due) }
+
+pub fn Books.refunds_to(self, person: Str) -> Cents { @bills.sum(bill => bill.refund_to(person)) }
+
+pub fn Books.paid_by(self, person: Str) -> Cents {
+  to_suppliers =
+    @bills.sum(bill => @trip.paid_toward(bill.cost.id, person).units - bill.refund_to(person))
+  to_suppliers + (@sent.get(person) else 0) + @trip.old_total_of(person).units
+}
+
+// What they have left to pay. It's negative if they should get money back.
+pub fn Books.balance_of(self, person: Str) -> Cents {
+  @trip.sheet.owed_by(person) - @paid_by(person)
+}
+
+// Whether anyone but the organizer has money at stake.
+pub fn Books.concern_others(self) -> Bool {
+  // Deleting and its rule both call this, so only this claim would notice if it missed someone.
+  claim result or every person: Text {
+    person == @trip.organizer or not @trip.sheet.has_place(person)
+  }
+
+  claim result or every person in @trip.people {
+    person == @trip.organizer or (@balance_of(person) == 0 and @refunds_to(person) == 0)
+  }
+
+  claim result or every payment in @payments { payment.stage != :unconfirmed }
+
+  @trip.sheet.places.size > 1
+    or @payments.any(payment => payment.stage is :unconfirmed)
+    or @trip.people.any(person => person != @trip.organizer and not @is_settled(person))
+}
+
+pub fn Books.is_settled(self, person: Str) -> Bool {
+  @balance_of(person) == 0 and @refunds_to(person) == 0
+}

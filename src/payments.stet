@@ -1,0 +1,146 @@
+// Recording, confirming and canceling a payment from one person to another.
+import calls
+import fields
+import time
+import extra/data_table
+import server/backend { Tx, User }
+import ./access
+import ./cost { Amount }
+import ./event { Transfer }
+import ./payment { Payment, Stage }
+import ./roster { Roster }
+import ./state { State }
+
+const max_recorded = 500
+
+pub data ListedPayment {
+  key id: Text,
+  transfer: Transfer,
+  day: time.Date,
+  may_confirm: Bool,
+  may_cancel: Bool,
+}
+
+pub ListedPayment is fields.Fields
+
+// Those that await the user come first, and then the newest. Pages count from 1.
+export query list(
+  user: User,
+  db: State,
+  id: Text,
+  is_confirmed: Bool,
+  page: Int,
+) -> data_table.ServerPage<ListedPayment> {
+  trip = access.joined_trip(db, user.id, id)
+  stage: Stage = if is_confirmed { :confirmed } else { :unconfirmed }
+  var found = access.payments(db, user.id, id)
+  found.retain(
+    payment => payment.stage == stage
+      and access.may_see(trip, user.id, payment.sender, payment.receiver)
+  )
+  found.reverse()
+  found.sort_by(payment => not payment.awaits(user.id))
+
+  roster = Roster(db, trip.people)
+  shown = data_table.Query { page }.page_of(found)
+  rows = shown.rows.map(payment => ListedPayment {
+    id: payment.id,
+    transfer: named(roster, payment),
+    day: payment.day,
+    may_confirm: not is_confirmed and access.may_confirm(trip, user.id, payment),
+    may_cancel: not is_confirmed and access.may_handle(trip, user.id, payment),
+  })
+
+  data_table.ServerPage { rows, total: shown.total, query: shown.query }
+}
+
+export mutation record(
+  edit db: State,
+  edit tx: Tx,
+  id: Text,
+  sender: Text,
+  receiver: Text,
+  amount: Amount,
+) {
+  claim identical(db.trips, old db.trips)
+
+  trip = access.joined_trip(db, tx.user_id, id)
+  (recorder, day) = (copy tx.user_id, trip.day_at(tx.now))
+  var payment = Payment {
+    id: tx.new_id(),
+    sender,
+    receiver,
+    amount,
+    recorder,
+    day,
+    stage: :unconfirmed,
+  }
+
+  if not access.may_handle(trip, recorder, payment) { fail access.not_your_payment }
+  if sender == receiver { fail calls.invalid("Choose two different people.") }
+  if not trip.people.has(sender) or not trip.people.has(receiver) {
+    fail calls.invalid("They were never on this trip.")
+  }
+
+  if db.payments.count_by(it => it.recorder, (id, recorder)) >= max_recorded {
+    fail calls.invalid("You can record up to {max_recorded} payments on a trip.")
+  }
+
+  is_confirmed = access.may_confirm(trip, recorder, payment)
+  if is_confirmed { payment.stage = :confirmed }
+  transfer = named(Roster(db, trip.people), payment)
+  db.save_payment(edit tx, id, trip, payment, :recorded_payment(transfer, is_confirmed))
+}
+
+// Only a payment's stage ever changes, so its id says all that the user saw.
+export mutation confirm(edit db: State, edit tx: Tx, id: Text, payment_id: Text) {
+  claim identical(db.trips, old db.trips)
+
+  (trip, payment) = access.payment(db, tx.user_id, id, payment_id)
+  if not access.may_confirm(trip, tx.user_id, payment) {
+    fail calls.forbidden(
+      "Only its receiver can confirm a payment, or an organizer who didn't send it."
+    )
+  }
+
+  if payment.stage is :confirmed { return }
+  if payment.stage is :canceled { fail calls.invalid("That payment has been canceled.") }
+  transfer = named(Roster(db, trip.people), payment)
+  db.save_payment(
+    edit tx,
+    id,
+    trip,
+    Payment { ..payment, stage: :confirmed },
+    :confirmed_payment(transfer),
+  )
+}
+
+export mutation cancel(edit db: State, edit tx: Tx, id: Text, payment_id: Text) {
+  claim identical(db.trips, old db.trips)
+
+  (trip, payment) = access.payment(db, tx.user_id, id, payment_id)
+  if not access.may_handle(trip, tx.user_id, payment) { fail access.not_your_payment }
+  if payment.stage is :canceled { return }
+  if payment.stage is :confirmed {
+    fail calls.invalid(
+      "That payment is confirmed, so it's final. Record one the other way to mend it."
+    )
+  }
+
+  transfer = named(Roster(db, trip.people), payment)
+  db.save_payment(
+    edit tx,
+    id,
+    trip,
+    Payment { ..payment, stage: :canceled },
+    :canceled_payment(transfer),
+  )
+}
+
+fn named(roster: Roster, payment: Payment) -> Transfer {
+  Transfer {
+    sender: roster.name_of(payment.sender),
+    receiver: roster.name_of(payment.receiver),
+    amount: payment.amount.units,
+  }
+}
