@@ -96,13 +96,13 @@ pub fn may_see(trip: Trip, user_id: Str, sender: Str, receiver: Str) -> Bool {
   user_id == sender or user_id == receiver or may(trip, user_id, :see)
 }
 
-// Whether they may record this payment, or cancel it.
-pub fn may_handle(trip: Trip, user_id: Str, payment: Payment) -> Bool {
-  user_id == payment.sender or user_id == payment.receiver or user_id == trip.organizer
+// Whether they may record or cancel a payment between these two people.
+pub fn may_handle(trip: Trip, user_id: Str, sender: Str, receiver: Str) -> Bool {
+  user_id == sender or user_id == receiver or user_id == trip.organizer
 }
 
 pub fn may_confirm(trip: Trip, user_id: Str, payment: Payment) -> Bool {
-  may_handle(trip, user_id, payment) and user_id != payment.sender
+  may_handle(trip, user_id, payment.sender, payment.receiver) and user_id != payment.sender
 }
 
 // All of a trip's payments, oldest first. Even someone who has left needs them all for their lines

@@ -2,6 +2,7 @@
 import ./bill { Bill }
 import ./cost { Cents }
 import ./payment { Payment }
+import ./settlement { Line, lines_for }
 import ./trip { Trip }
 
 // None of this is saved. `sent` is what each person has sent, less what they've received.
@@ -37,6 +38,23 @@ pub fn Books.paid_by(self, person: Str) -> Cents {
 // What they have left to pay. It's negative if they should get money back.
 pub fn Books.balance_of(self, person: Str) -> Cents {
   @trip.sheet.owed_by(person) - @paid_by(person)
+}
+
+// Nobody knows where the money in an old total went.
+pub fn Books.have_plan(self) -> Bool { @trip.old_totals.is_empty() }
+
+// In the plan, the organizer collects whatever suppliers are still due.
+pub fn Books.collected_by(self, person: Str) -> Cents {
+  if @have_plan() and person == @trip.organizer { @suppliers_due() } else { 0 }
+}
+
+// A line's people are positions in the trip's `people`.
+pub fn Books.plan(self) -> List<Line> {
+  if @have_plan() { lines_for(@to_settle()) } else { [] }
+}
+
+fn Books.to_settle(self) -> List<Cents> {
+  @trip.people.map(person => @balance_of(person) - @collected_by(person))
 }
 
 // Whether anyone but the organizer has money at stake.

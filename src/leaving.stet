@@ -3,7 +3,9 @@ import calls { Seen }
 import time
 import server/backend { Now, Tx, User }
 import ./access
+import ./books { Books }
 import ./cost { Cents }
+import ./settling { Position }
 import ./sheet { Rise }
 import ./state { State }
 import ./trip { Trip, day_in }
@@ -47,6 +49,17 @@ pub fn standing_of(trip: Trip, person: Str, today: time.Date) -> Standing {
 export query standing(user: User, now: Now, db: State, id: Text) -> Standing {
   trip = access.trip(db, user.id, id, :see)
   standing_of(trip, user.id, trip.day_at(now))
+}
+
+// Their balance and refunds if they left today, or none if they can't. This has them leave a copy of
+// the trip, so it can't differ from what leaving does.
+export query outlook(user: User, now: Now, db: State, id: Text) -> Position? {
+  var trip = access.trip(db, user.id, id, :see)
+  today = trip.day_at(now)
+  if not access.may(trip, user.id, :leave) or trip.is_over(today) { return none }
+
+  trip.sheet.leave(user.id, today)
+  settling.position_of(Books(trip, access.payments(db, user.id, id)), user.id)
 }
 
 // The price is worked out again in this transaction, so neither midnight nor anyone else's change

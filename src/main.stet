@@ -33,8 +33,9 @@ claim never uses private_rows.read_as except [
   state.State.rules,
 ]
 
-// No other mutation can take someone off a trip, and so skip confirming the price.
-claim never uses sheet.Sheet.leave except [leaving.leave]
+// No other mutation can take someone off a trip, and so skip confirming the price. `outlook` is a
+// query, which can't save anything.
+claim never uses sheet.Sheet.leave except [leaving.leave, leaving.outlook]
 
 // A trip's screens get their names from its roster, which tells namesakes apart.
 claim never uses account.name_of except [account.my_name, roster.Roster.new, roster.Roster.guest]

@@ -17,3 +17,5 @@ pub data Payment {
 }
 
 pub fn Payment.awaits(self, person: Str) -> Bool { @stage is :unconfirmed and @receiver == person }
+
+pub fn Payment.involves(self, person: Str) -> Bool { @sender == person or @receiver == person }

@@ -48,7 +48,8 @@ export query list(
     transfer: named(roster, payment),
     day: payment.day,
     may_confirm: not is_confirmed and access.may_confirm(trip, user.id, payment),
-    may_cancel: not is_confirmed and access.may_handle(trip, user.id, payment),
+    may_cancel: not is_confirmed
+      and access.may_handle(trip, user.id, payment.sender, payment.receiver),
   })
 
   data_table.ServerPage { rows, total: shown.total, query: shown.query }
@@ -76,7 +77,7 @@ export mutation record(
     stage: :unconfirmed,
   }
 
-  if not access.may_handle(trip, recorder, payment) { fail access.not_your_payment }
+  if not access.may_handle(trip, recorder, sender, receiver) { fail access.not_your_payment }
   if sender == receiver { fail calls.invalid("Choose two different people.") }
   if not trip.people.has(sender) or not trip.people.has(receiver) {
     fail calls.invalid("They were never on this trip.")
@@ -119,7 +120,10 @@ export mutation cancel(edit db: State, edit tx: Tx, id: Text, payment_id: Text) 
   claim identical(db.trips, old db.trips)
 
   (trip, payment) = access.payment(db, tx.user_id, id, payment_id)
-  if not access.may_handle(trip, tx.user_id, payment) { fail access.not_your_payment }
+  if not access.may_handle(trip, tx.user_id, payment.sender, payment.receiver) {
+    fail access.not_your_payment
+  }
+
   if payment.stage is :canceled { return }
   if payment.stage is :confirmed {
     fail calls.invalid(

@@ -11,6 +11,7 @@ import ./organizing
 import ./payments
 import ./requests
 import ./reset
+import ./settling
 import ./shares
 import ./state { database }
 import ./suppliers
@@ -34,6 +35,7 @@ pub fn add(edit router: backend.Router) {
   payments.add_routes(edit router)
   requests.add_routes(edit router)
   reset.add_routes(edit router)
+  settling.add_routes(edit router)
   shares.add_routes(edit router)
   suppliers.add_routes(edit router)
   trips.add_routes(edit router)
