@@ -16,7 +16,7 @@ test "everyone sees each share of each cost" with scenarios, test_tabs {
     tab.click("Who pays")
     expect tab.texts(css(".share-grid thead th")) == ["Cost", "ann", "cy", "bo (left)"]
     expect tab.texts(css(".share")) == ["$300.00", "$300.00", "$300.00", "$150.00", "$150.00", "–"]
-    expect tab.count(css(".share.held")) == 1 and not tab.is_visible("Record what bo has paid")
+    expect tab.count(css(".share.held")) == 1 and not tab.is_visible("Record who paid for Van")
     expect tab.texts(css(".owes")) == ["$450.00", "$450.00", "$300.00"]
   })
 }

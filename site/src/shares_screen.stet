@@ -1,9 +1,12 @@
 // Everyone's share of every cost, and what they've paid toward it.
 import icons { Icon }
 import extra/data_table
+import ../../src/settling
 import ../../src/shares { CostShares, Payer }
+import ../../src/suppliers
 import ../../src/trips { Heading }
 import ./balances { Balances }
+import ./bill_list { BillList }
 import ./trip_layout { TripLayout }
 import ./words { money }
 
@@ -11,9 +14,12 @@ view WhoPays(id: Text) at "/trips/{id}/shares" in TripLayout {
   live trip = await Server.trips.heading(id)
   live payers = await Server.shares.payers(id)
   live costs = await Server.shares.by_cost(id)
+  live bills = await Server.suppliers.list(id)
+  live summary = await Server.settling.summary(id)
 
   <title>"Who pays for {@trip.plan.name}"</title>
   <Balances trip={@trip} payers={@payers}/>
+  <BillList trip={@trip} bills={@bills} members={@summary.members}/>
   <section>
     <hgroup>
       <h2>"Cost by cost"</h2>
