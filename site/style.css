@@ -13,7 +13,7 @@ h1, h2, p, li { overflow-wrap: anywhere }
 .brand { display: flex; align-items: center; gap: .5rem; font: 700 1.2rem var(--font-heading); color: var(--primary-text); text-decoration: none }
 .account-link { display: flex; align-items: center; gap: .5rem; color: inherit; text-decoration: none }
 .pair { display: grid; grid-template-columns: repeat(auto-fit, minmax(11rem, 1fr)); gap: 1rem; align-items: start }
-.pair input { width: 100% }
+.pair :is(input, select) { width: 100% }
 form.card { max-width: none; align-content: start }
 
 /* Signing in */
@@ -65,12 +65,13 @@ fieldset[name=code] { display: contents }
 .card.waiting { border-color: var(--held); background: color-mix(in srgb, var(--held) 5%, var(--card)) }
 
 /* People */
-:is(.people, .history, .requests) li { align-items: center; min-height: 3.75rem }
+:is(.people, .history, .requests, .settle-up) li { align-items: center; min-height: 3.75rem }
 .people header { min-height: 2.4rem }
 .turn { display: grid; place-content: center; flex: none; width: 2rem; height: 2rem; border: 2px dashed var(--held); border-radius: 50%; color: var(--held); font-weight: 700 }
 .requests li { flex-wrap: wrap }
 .requests .guest { flex: 1 1 12rem }
 .requests .guest small { white-space: normal } /* so that no part of an address is cut off */
+.plan-line span { white-space: normal }
 .invite-link { display: grid; grid-template-columns: 1fr auto; gap: .5rem }
 
 /* Tables */

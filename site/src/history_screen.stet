@@ -1,12 +1,12 @@
 // A trip's history, newest first.
 import locale
 import ../../src/cost { Booking }
-import ../../src/event { Deed, Guest, Transfer }
+import ../../src/event { Deed, Guest }
 import ../../src/history
 import ../../src/trips { Heading }
 import ./people { Initials }
 import ./trip_layout { TripLayout }
-import ./words { money, short_date }
+import ./words { money, payment_label, short_date }
 
 view History(id: Text, before: Text? = none) at "/trips/{id}/history" in TripLayout {
   live trip = await Server.trips.heading(id)
@@ -53,17 +53,13 @@ fn describe(deed: Deed, trip: Heading) -> Text {
       "noted that {name} got {money(was - now, trip.currency)} back for {title}"
     :paid_supplier(name, title, was, now) =>
       "noted that {name} paid {money(now - was, trip.currency)} toward {title}"
-    :recorded_payment(transfer, _) => "recorded {payment_label(transfer, trip)}"
-    :confirmed_payment(transfer) => "confirmed {payment_label(transfer, trip)}"
-    :canceled_payment(transfer) => "canceled {payment_label(transfer, trip)}"
+    :recorded_payment(transfer, _) => "recorded {payment_label(transfer, trip.currency)}"
+    :confirmed_payment(transfer) => "confirmed {payment_label(transfer, trip.currency)}"
+    :canceled_payment(transfer) => "canceled {payment_label(transfer, trip.currency)}"
     :cleared_total(name, total) => "cleared {name}'s old total of {money(total, trip.currency)}"
     :approved(guest) => "approved a request from {guest_label(guest)}"
     :declined(guest) => "declined a request from {guest_label(guest)}"
   }
-}
-
-fn payment_label(transfer: Transfer, trip: Heading) -> Text {
-  "{money(transfer.amount, trip.currency)} from {transfer.sender} to {transfer.receiver}"
 }
 
 // A guest only gets a number by joining, so this keeps them from passing for a traveler.

@@ -1,25 +1,33 @@
-// Everyone's share of every cost, and what they've paid toward it.
+// Who is to pay whom, what's been paid, and everyone's share of every cost.
 import icons { Icon }
 import extra/data_table
+import ../../src/payments
 import ../../src/settling
 import ../../src/shares { CostShares, Payer }
 import ../../src/suppliers
 import ../../src/trips { Heading }
 import ./balances { Balances }
 import ./bill_list { BillList }
+import ./payment_list { PaymentList }
+import ./settle_up { SettleUp }
 import ./trip_layout { TripLayout }
 import ./words { money }
 
-view WhoPays(id: Text) at "/trips/{id}/shares" in TripLayout {
+view WhoPays(id: Text, edit unconfirmed_page: Int = 1, edit page: Int = 1) at "/trips/{id}/shares" in TripLayout {
   live trip = await Server.trips.heading(id)
   live payers = await Server.shares.payers(id)
   live costs = await Server.shares.by_cost(id)
   live bills = await Server.suppliers.list(id)
   live summary = await Server.settling.summary(id)
+  live unconfirmed = await Server.payments.list(id, false, @unconfirmed_page)
+  live confirmed = await Server.payments.list(id, true, @page)
 
   <title>"Who pays for {@trip.plan.name}"</title>
+  <SettleUp trip_id={id} currency={@trip.currency} summary={@summary}/>
+  <PaymentList trip_id={id} currency={@trip.currency} is_confirmed={false} found={@unconfirmed} page={edit @unconfirmed_page}/>
   <Balances trip={@trip} payers={@payers}/>
   <BillList trip={@trip} bills={@bills} members={@summary.members}/>
+  <PaymentList trip_id={id} currency={@trip.currency} is_confirmed={true} found={@confirmed} page={edit @page}/>
   <section>
     <hgroup>
       <h2>"Cost by cost"</h2>

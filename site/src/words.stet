@@ -1,9 +1,14 @@
 // How amounts and days are written.
 import locale
 import time
+import ../../src/event { Transfer }
 import ../../src/trip { Currency }
 
 pub fn money(cents: Int, currency: Currency) -> Text { locale.money_minor(cents, currency.code) }
+
+pub fn payment_label(transfer: Transfer, currency: Currency) -> Text {
+  "{money(transfer.amount, currency)} from {transfer.sender} to {transfer.receiver}"
+}
 
 // This leaves out the year if it's the current one.
 pub fn short_date(day: time.Date, today: time.Date) -> Text {

@@ -1,0 +1,82 @@
+// A trip's confirmed payments, or those that have yet to be, a page at a time.
+import locale
+import extra/data_table { ServerPage }
+import extra/data_table/pagination { Pagination }
+import ../../src/payments { ListedPayment }
+import ../../src/trip { Currency }
+import ./words { money, payment_label }
+
+pub view PaymentList(
+  trip_id: Str,
+  currency: Currency,
+  is_confirmed: Bool,
+  found: ServerPage<ListedPayment>,
+  edit page: Int,
+) {
+  live title = if is_confirmed { "Payments" } else { "Not confirmed yet" }
+  live table = data_table.table(found.rows, row => row.id, columns(is_confirmed), is_paged: false)
+  live page_count = found.total.ceil_div(found.query.limit())
+
+  if found.total > 0 {
+    <section class={if is_confirmed { "confirmed" } else { "unconfirmed" }}>
+      <hgroup>
+        <h2>{@title}</h2>
+        <p>
+          if is_confirmed {
+            "These are final. To mend a mistake, record a payment the other way."
+          } else {
+            "These change no figure until they're confirmed."
+          }
+        </p>
+      </hgroup>
+      <data_table.Table table={@table} label={@title}>
+        view cell(row, field) {
+          match field {
+            "people" => {
+              <span class="two-lines">
+                <b>"{row.transfer.sender} to {row.transfer.receiver}"</b>
+                <small>{locale.date(row.day)}</small>
+              </span>
+            }
+            "amount" => <b>{money(row.transfer.amount, currency)}</b>
+            else => <PaymentButtons trip_id={trip_id} currency={currency} row={row}/>
+          }
+        }
+      </data_table.Table>
+      if @page_count > 1 {
+        <Pagination page={@page.clamp(1, @page_count)} page_count={@page_count} label={@title} on.change={@page = value}/>
+      }
+    </section>
+  }
+}
+
+fn columns(is_confirmed: Bool) -> List<data_table.Column> {
+  var all: List<data_table.Column> = [
+    data_table.column("people", "Payment", has_data: false),
+    data_table.column("amount", "Amount", numeric: true, has_data: false),
+  ]
+  if not is_confirmed { all.push(data_table.actions_column("Confirm or cancel", width: 200)) }
+  all
+}
+
+view PaymentButtons(trip_id: Str, currency: Currency, row: ListedPayment) {
+  <span class="cell-row">
+    if row.may_confirm {
+      <button
+        aria-label="Confirm {payment_label(row.transfer, currency)}"
+        on.click={await Server.payments.confirm(trip_id, row.id)}
+      >
+        "Confirm"
+      </button>
+    }
+    if row.may_cancel {
+      <button
+        class="ghost"
+        aria-label="Cancel {payment_label(row.transfer, currency)}"
+        on.click={await Server.payments.cancel(trip_id, row.id)}
+      >
+        "Cancel"
+      </button>
+    }
+  </span>
+}

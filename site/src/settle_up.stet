@@ -1,0 +1,59 @@
+// The plan: who is to pay whom.
+import icons { Icon }
+import ../../src/settling { PlanLine, Summary }
+import ../../src/trip { Currency }
+import ./payment_form { NewPayment }
+import ./words { money }
+
+pub view SettleUp(trip_id: Str, currency: Currency, summary: Summary) {
+  var is_recording = false
+  var chosen: PlanLine? = none
+
+  <section class="settle-up">
+    <header>
+      <h2>"Settling up"</h2>
+      if summary.members.size > 1 {
+        <button on.click={@chosen = none; @is_recording = true}>
+          <Icon name={icons.plus}/>"Record a payment"
+        </button>
+      }
+    </header>
+    if summary.plan is some(lines) {
+      if lines.is_empty() { <p class="muted">"There's nothing to settle."</p> }
+      <ul class="list">
+        for line in lines key "{line.sender.id} {line.receiver.id}" {
+          <li>
+            <div class="plan-line">
+              <span>
+                "{line.sender.name} is to pay {line.receiver.name} "
+                <b>{money(line.amount, currency)}</b>
+              </span>
+            </div>
+            if line.may_record {
+              <button
+                class="end"
+                aria-label="Record a payment from {line.sender.name} to {line.receiver.name}"
+                on.click={@chosen = line; @is_recording = true}
+              >
+                "Record"
+              </button>
+            }
+          </li>
+        }
+      </ul>
+    } else {
+      <p class="alert warning">
+        "There's no plan yet. This trip has old totals, which count as paid, but nobody knows where that money went. The organizer has to clear them, and record the real payments."
+      </p>
+    }
+    if @is_recording {
+      <NewPayment
+        trip_id={trip_id}
+        currency={currency}
+        members={summary.members}
+        line={@chosen}
+        on.close={@is_recording = false}
+      />
+    }
+  </section>
+}
