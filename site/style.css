@@ -64,6 +64,11 @@ fieldset[name=code] { display: contents }
 .standing { display: grid; grid-template-columns: repeat(auto-fit, minmax(min(24rem, 100%), 1fr)); gap: 1.5rem 2.5rem; align-items: center }
 .card.waiting { border-color: var(--held); background: color-mix(in srgb, var(--held) 5%, var(--card)) }
 
+/* What someone is to pay or get */
+.position { display: grid; justify-items: start; gap: .2rem; overflow-wrap: anywhere }
+.position small { color: var(--muted-foreground) }
+.trip-card .position { padding: .75rem 1.25rem; border-block-start: 1px solid var(--border) }
+
 /* People */
 :is(.people, .history, .requests, .settle-up) li { align-items: center; min-height: 3.75rem }
 .people header { min-height: 2.4rem }

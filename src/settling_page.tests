@@ -1,8 +1,11 @@
 // Settling up, as people see it on the page.
 import test_tabs { css }
 import server/scenarios { becomes_true, wait }
+import ./account { joined }
+import ./leaving { debts }
 import ./main { play }
 import ./payments { seen_by, sending }
+import ./settling { party_with_flights }
 import ./suppliers { locked_party, pay_supplier }
 
 with scenarios
@@ -64,5 +67,67 @@ test "a payment that isn't in the plan is recorded, and later found on the next 
     expect becomes_true(5s, () => tab.count(css(".confirmed td small")) == 25)
     tab.click(css(".confirmed nav button", text: "2"))
     expect becomes_true(5s, () => tab.texts(css(".confirmed td b")) == ["cy to bo", "$12.34"])
+  })
+}
+
+test "the first screen and the list say what each is to pay or get, and what awaits them"
+    with test_tabs {
+  play(() => {
+    party = locked_party()
+    pay_supplier(party, "Chalet", "bo", 900)
+    party.cy.send(sending(party, "cy", "bo", 50))
+    notes = css(".position > *")
+    expect party.open(party.ann).texts(notes)
+      == ["You're to pay $100.00", "$100.00 to bo", "You're to pay suppliers $300.00"]
+    expect party.open(party.bo).texts(notes)
+      == ["You're to get $500.00", "$100.00 from ann", "$400.00 from cy", "1 payment to confirm"]
+    expect party.bo.open_tab("/").texts(notes) == ["You're to get $500.00", "1 payment to confirm"]
+    expect party.cy.open_tab("/").texts(notes) == ["You're to pay $400.00"]
+  })
+}
+
+test "the leave screen gives the balance and refunds, and a payment stops nobody's press"
+    with test_tabs {
+  play(() => {
+    party = party_with_flights()
+    tab = party.open(party.bo, "/leave")
+    expect tab.texts(css(".figures dd")) == ["$300.00"]
+    expect tab.texts(css(".outlook")) == [
+      "Counting what you've paid, you'd have $300.00 to pay.",
+      "You'd have a refund of $200.00 to collect for Flights.",
+    ]
+    party.ann.send(sending(party, "bo", "ann", 300))
+    expect becomes_true(5s, () => tab.has_text(css("main"), "you'd have nothing to pay."))
+    tab.click("Leave at this price")
+    expect debts(party) == "ann 65000, cy 65000, bo 30000"
+    expect tab.texts(css(".position > *"))
+      == ["You have a refund of $200.00 to collect for Flights"]
+  })
+}
+
+test "someone who is released goes on to a page of their own, and settles there" with test_tabs {
+  play(() => {
+    (party, di) = (locked_party(), joined("di"))
+    pay_supplier(party, "Chalet", "ann", 900)
+    for name in ["bo", "cy"] { party.ann.send(sending(party, name, "ann", 400)) }
+    tab = party.open(party.bo, "/leave")
+    expect tab.texts(css(".outlook")) == ["Counting what you've paid, you'd get $100.00 back."]
+    tab.click("Leave at this price")
+    party.admit(di)
+    expect becomes_true(5s, () => tab.texts(css(".plan-line")) == ["di is to pay bo $400.00"])
+    expect tab.texts(css(".confirmed td b")) == ["bo to ann", "$400.00"]
+    tab.click("Record a payment")
+    expect tab.texts(css("[name=receiver] option")) == ["Choose someone", "ann", "bo", "di"]
+    tab.click("Cancel")
+
+    di.send(sending(party, "di", "bo", 400))
+    tab.click("Go to your trips")
+    expect tab.is_visible("1 payment to confirm")
+    tab.click(css(".trip-card"))
+    tab.click("Confirm $400.00 from di to bo")
+    expect tab.texts(css(".position > *")) == ["You're settled"]
+    expect tab.is_visible("There's nothing to settle.") and not tab.screen().contains("cy")
+    tab.back()
+    expect tab.address() == "/"
   })
 }

@@ -38,7 +38,7 @@ test "someone who paid and was released is listed until they're paid back"
     tab.reload()
     expect tab.texts(css(".balance"))
       == ["Settled", "Owes $400.00", "Owes $300.00", "Gets $250.50 back"]
-    expect party.bo.open_tab("/").is_visible("You should get back the $250.50 that you paid")
+    expect party.bo.open_tab("/").is_visible("You're to get $250.50")
     expect party.open(party.cy).texts(css(".people .name")) == ["ann", "di", "cy (you)"]
 
     party.bo.send(sending(party, "ann", "bo", 250.50))

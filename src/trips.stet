@@ -5,9 +5,9 @@ import tzdata
 import server/backend { Now, Tx, User }
 import ./access
 import ./books { Books }
-import ./cost { Cents }
 import ./leaving { Standing }
 import ./roster { Roster }
+import ./settling { Position }
 import ./sheet { Sheet }
 import ./state { State }
 import ./trip { Currency, Plan, Trip }
@@ -18,35 +18,29 @@ pub data TripCard {
   currency: Currency,
   today: time.Date,
   standing: Standing,
-  paid: Cents,
+  position: Position,
   requests_to_answer: Int,
 }
 
 // The soonest trip comes first, and those that are over come last.
 export query mine(user: User, now: Now, db: State) -> List<TripCard> {
-  cards = db.trips.all_with_key(it => it.person, user.id).keys().map(id => {
-    trip = access.joined_trip(db, user.id, id)
-    today = trip.day_at(now)
-    standing = leaving.standing_of(trip, user.id, today)
-    paid = Books(trip, access.payments(db, user.id, id)).paid_by(user.id)
-    requests_to_answer = if access.may(trip, user.id, :manage) {
-      count_unanswered(db, id)
-    } else {
-      0
-    }
+  ids = db.trips.all_with_key(it => it.person, user.id).keys()
+  cards = ids.map(id => card(user, now, db, id))
+  cards.sorted_by(it => (it.plan.ends < it.today, it.plan.starts))
+}
 
-    TripCard {
-      id,
-      plan: trip.plan,
-      currency: trip.currency,
-      today,
-      standing,
-      paid,
-      requests_to_answer,
-    }
-  })
-
-  cards.sorted_by(card => (card.plan.ends < card.today, card.plan.starts))
+export query card(user: User, now: Now, db: State, id: Text) -> TripCard {
+  trip = access.joined_trip(db, user.id, id)
+  today = trip.day_at(now)
+  TripCard {
+    id,
+    plan: trip.plan,
+    currency: trip.currency,
+    today,
+    standing: leaving.standing_of(trip, user.id, today),
+    position: settling.position_of(Books(trip, access.payments(db, user.id, id)), user.id),
+    requests_to_answer: if access.may(trip, user.id, :manage) { count_unanswered(db, id) } else { 0 },
+  }
 }
 
 fn count_unanswered(db: State, id: Str) -> Int {

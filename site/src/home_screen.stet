@@ -3,6 +3,7 @@ import icons { Icon }
 import ../../src/trips { TripCard }
 import ./layout { Shell }
 import ./plan { WhereAndWhen }
+import ./position { PositionNotes }
 import ./welcome { HouseRules }
 import ./words { day_after, money, release_text, short_date }
 
@@ -44,6 +45,7 @@ view Card(card: TripCard) {
         </span>
       }
     </div>
+    <PositionNotes position={card.position} currency={card.currency}/>
   </a>
 }
 
@@ -68,15 +70,7 @@ view Summary(card: TripCard) {
     }
     :former => {
       <b>"You've left"</b>
-      <small>
-        if card.paid == 0 {
-          "You owe nothing"
-        } else if card.paid < 0 {
-          "You're to pay {money(-card.paid, card.currency)}"
-        } else {
-          "You should get back the {money(card.paid, card.currency)} that you paid"
-        }
-      </small>
+      if card.position.balance <= 0 { <small>"You owe nothing"</small> }
     }
   }
 }

@@ -3,6 +3,7 @@ import calls { Seen }
 import router
 import ../../src/costs { ListedCost }
 import ../../src/leaving { Quote }
+import ../../src/settling { Position }
 import ../../src/shares
 import ../../src/trip { Currency }
 import ../../src/trips { Heading }
@@ -17,11 +18,12 @@ view Leave(id: Text) at "/trips/{id}/leave" in TripLayout {
   live standing = await Server.leaving.standing(id)
   live listed = await Server.costs.list(id)
   live payers = await Server.shares.payers(id)
+  live outlook = await Server.leaving.outlook(id)
   live turn = @payers.count(payer => payer.role is :waiting) + 1
 
   <title>"Leave {@trip.plan.name}?"</title>
   if @standing is :going(quote) and quote.may_leave {
-    <Confirmation trip={@trip} quote={quote} turn={@turn}/>
+    <Confirmation trip={@trip} quote={quote} turn={@turn} outlook={@outlook}/>
     <div class="columns">
       <section class="kept">
         <hgroup><h2>"You'd still owe"</h2><p>"It's too late to cancel these."</p></hgroup>
@@ -41,7 +43,7 @@ view Leave(id: Text) at "/trips/{id}/leave" in TripLayout {
 
 const price_changed = "The price has changed, so you're still on the trip. Please confirm again."
 
-view Confirmation(trip: Heading, quote: Quote, turn: Int) {
+view Confirmation(trip: Heading, quote: Quote, turn: Int, outlook: Position?) {
   live decision = confirming(quote.price, price_changed, on.confirm: await leave(value))
   var opening_price = quote.price
 
@@ -63,6 +65,7 @@ view Confirmation(trip: Heading, quote: Quote, turn: Int) {
         if quote.price > 0 {
           <p>"You'd be No. {turn} in line, and would owe nothing {release_text(turn)}."</p>
         }
+        if outlook is some(position) { <Outlook position={position} currency={trip.currency}/> }
       </div>
       if quote.price != @opening_price {
         <p class="alert warning" role="status">
@@ -76,6 +79,23 @@ view Confirmation(trip: Heading, quote: Quote, turn: Int) {
     </form>
     <PriceSteps trip={trip} quote={quote}/>
   </div>
+}
+
+view Outlook(position: Position, currency: Currency) {
+  <p class="outlook">
+    if position.balance > 0 {
+      "Counting what you've paid, you'd have {money(position.balance, currency)} to pay."
+    } else if position.balance < 0 {
+      "Counting what you've paid, you'd get {money(-position.balance, currency)} back."
+    } else {
+      "Counting what you've paid, you'd have nothing to pay."
+    }
+  </p>
+  for i, refund in position.refunds key i {
+    <p class="outlook">
+      "You'd have a refund of {money(refund.amount, currency)} to collect for {refund.title}."
+    </p>
+  }
 }
 
 view Shares(listed: [ListedCost], currency: Currency) {

@@ -1,0 +1,35 @@
+// All that someone sees of a trip once they've left it, and aren't in line.
+import ../../src/payments
+import ../../src/settling
+import ../../src/trips
+import ./layout { Shell }
+import ./payment_list { PaymentList }
+import ./plan { WhereAndWhen }
+import ./position { PositionNotes }
+import ./settle_up { SettleUp }
+
+view Former(id: Text, edit unconfirmed_page: Int = 1, edit page: Int = 1) at "/left/{id}" in Shell {
+  live card = await Server.trips.card(id)
+  live summary = await Server.settling.summary(id)
+  live unconfirmed = await Server.payments.list(id, false, @unconfirmed_page)
+  live confirmed = await Server.payments.list(id, true, @page)
+
+  <title>{@card.plan.name}</title>
+  <main class="flow">
+    <div class="banner">
+      <div class="scenery"><h1>{@card.plan.name}</h1><WhereAndWhen plan={@card.plan}/></div>
+    </div>
+    <div class="row">
+      if @card.standing is :former {
+        <span>"You've left this trip, and you owe none of its costs."</span>
+      } else {
+        <a href="/trips/{id}">"You're on this trip's cost sheet. Open it"</a>
+      }
+      <a class="end" href="/">"Go to your trips"</a>
+    </div>
+    <div class="card"><PositionNotes position={@summary.position} currency={@card.currency}/></div>
+    <SettleUp trip_id={id} currency={@card.currency} summary={@summary}/>
+    <PaymentList trip_id={id} currency={@card.currency} is_confirmed={false} found={@unconfirmed} page={edit @unconfirmed_page}/>
+    <PaymentList trip_id={id} currency={@card.currency} is_confirmed={true} found={@confirmed} page={edit @page}/>
+  </main>
+}
