@@ -70,7 +70,7 @@ fieldset[name=code] { display: contents }
 .trip-card .position { padding: .75rem 1.25rem; border-block-start: 1px solid var(--border) }
 
 /* People */
-:is(.people, .history, .requests, .settle-up) li { align-items: center; min-height: 3.75rem }
+:is(.people, .history, .requests, .settle-up, .old-totals) li { align-items: center; min-height: 3.75rem }
 .people header { min-height: 2.4rem }
 .turn { display: grid; place-content: center; flex: none; width: 2rem; height: 2rem; border: 2px dashed var(--held); border-radius: 50%; color: var(--held); font-weight: 700 }
 .requests li { flex-wrap: wrap }

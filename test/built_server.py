@@ -1,5 +1,5 @@
 """What the scripts share: running the built server, and calling it."""
-import contextlib, json, os, re, subprocess, time, urllib.request, uuid
+import contextlib, json, os, re, subprocess, time, urllib.error, urllib.request, uuid
 
 slowest = {}
 
@@ -32,6 +32,14 @@ class Person:
     def join(self, trip, code):
         offer = self.call("joining/invitation", id=trip, code=code)["entry"]["open"]
         self.call("joining/join", id=trip, code=code, seen=offer["terms"])
+
+
+def refusal(call):
+    """Returns the status with which a call is refused, or None if it isn't."""
+    try:
+        call()
+    except urllib.error.HTTPError as error:
+        return error.code
 
 
 def logged(pattern):

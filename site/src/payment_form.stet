@@ -16,6 +16,7 @@ pub view NewPayment(trip_id: Str, currency: Currency, members: [Member], line: P
     <form
       key="{trip_id} {@sender} {@receiver}"
       on.submit={
+        // allow(unchecked-edit): this adds a payment, and the line only suggests its figures.
         await Server.payments.record(trip_id, form)
         on.close()
       }

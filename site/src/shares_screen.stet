@@ -8,6 +8,7 @@ import ../../src/suppliers
 import ../../src/trips { Heading }
 import ./balances { Balances }
 import ./bill_list { BillList }
+import ./old_totals { OldTotals }
 import ./payment_list { PaymentList }
 import ./settle_up { SettleUp }
 import ./trip_layout { TripLayout }
@@ -24,6 +25,7 @@ view WhoPays(id: Text, edit unconfirmed_page: Int = 1, edit page: Int = 1) at "/
 
   <title>"Who pays for {@trip.plan.name}"</title>
   <SettleUp trip_id={id} currency={@trip.currency} summary={@summary}/>
+  <OldTotals trip={@trip} payers={@payers}/>
   <PaymentList trip_id={id} currency={@trip.currency} is_confirmed={false} found={@unconfirmed} page={edit @unconfirmed_page}/>
   <Balances trip={@trip} payers={@payers}/>
   <BillList trip={@trip} bills={@bills} members={@summary.members}/>
