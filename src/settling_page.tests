@@ -32,6 +32,7 @@ test "part of a line is recorded from the plan, and counts once it's confirmed" 
 
     ann = party.open(party.ann, "/shares")
     ann.click("Confirm $150.00 from bo to ann")
+    ann.click("Yes, it arrived")
     expect ann.texts(css(".plan-line")) == ["bo is to pay ann $250.00", "cy is to pay ann $400.00"]
     expect ann.texts(css(".paid")) == ["$750.00", "$150.00", "$0.00"]
     expect becomes_true(5s, () => bo.texts(css(".confirmed td b")) == ["bo to ann", "$150.00"])
@@ -125,6 +126,7 @@ test "someone who is released goes on to a page of their own, and settles there"
     expect tab.is_visible("1 payment to confirm")
     tab.click(css(".trip-card"))
     tab.click("Confirm $400.00 from di to bo")
+    tab.click("Yes, it arrived")
     expect tab.texts(css(".position > *")) == ["You're settled"]
     expect tab.is_visible("There's nothing to settle.") and not tab.screen().contains("cy")
     tab.back()

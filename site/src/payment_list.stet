@@ -2,6 +2,7 @@
 import locale
 import extra/data_table { ServerPage }
 import extra/data_table/pagination { Pagination }
+import widgets/dialog
 import ../../src/payments { ListedPayment }
 import ../../src/trip { Currency }
 import ./words { money, payment_label }
@@ -60,11 +61,19 @@ fn columns(is_confirmed: Bool) -> List<data_table.Column> {
 }
 
 view PaymentButtons(trip_id: Str, currency: Currency, row: ListedPayment) {
+  // This can't be undone, and a double click could otherwise land on the row that moves up.
+  fn confirm() {
+    question = "Confirm {payment_label(row.transfer, currency)}?"
+    if await dialog.confirm(question, detail: "It's then final.", accept: "Yes, it arrived") {
+      await Server.payments.confirm(trip_id, row.id)
+    }
+  }
+
   <span class="cell-row">
     if row.may_confirm {
       <button
         aria-label="Confirm {payment_label(row.transfer, currency)}"
-        on.click={await Server.payments.confirm(trip_id, row.id)}
+        on.click={await confirm()}
       >
         "Confirm"
       </button>

@@ -20,7 +20,7 @@ view Settings(id: Text) at "/trips/{id}/settings" in TripLayout {
       <PlanEditor trip={@trip}/>
       <div class="stack">
         <LinkSettings id={id}/>
-        if @payers.size == 1 {
+        if @payers.all(payer => payer.is_me or payer.role is :former) {
           <Deletion trip={@trip}/>
         } else {
           <Handover id={id} travelers={@payers.filter(payer => payer.role is :traveler)}/>
@@ -114,7 +114,7 @@ view Deletion(trip: Heading) {
 
   <div class="card stack">
     <hgroup>
-      <h2>"Calling it off"</h2><p>"You can delete a trip while you're the only one on it."</p>
+      <h2>"Calling it off"</h2><p>"You can delete a trip once everyone else has left it and settled up."</p>
     </hgroup>
     <button class="danger" on.click={await delete()}>"Delete this trip"</button>
   </div>
