@@ -1,18 +1,22 @@
 // Plays generated histories on the real server and on the plain model. A server that refused
 // everything would keep every rule, so this also expects each fair request to be accepted.
-import calls { Seen }
+import calls { Edit, Seen }
 import server/scenarios { TestClient }
 import ./account { joined }
-import ./cost { Booking }
+import ./cost { Booking, Money }
 import ./costs { cost_named }
 import ./joining { Terms, skip_days }
 import ./leaving { Hold, Quote, Standing }
 import ./main { play }
 import ./model { Deal, Friend, Model, Move, Step, opening }
+import ./money_model { Cash, Dealing, Purse }
 import ./organizing
+import ./payments
 import ./requests
+import ./settling
 import ./shares
 import ./sheet { Rise, booked, march }
+import ./suppliers
 import ./trips { planned_by }
 
 type Steps = List<Step> where it.size <= 14
@@ -91,7 +95,11 @@ fn standing_in(model: Model, person: Str) -> Standing {
 }
 
 fn Group.expect_same(self, model: Model) {
-  payers = @ann.send(Server.shares.payers(@id))
+  // Anyone who is only listed for their money is left to `expect_same_money`.
+  payers = @ann.send(Server.shares.payers(@id)).filter(payer => {
+    payer.role != :former or (payer.paid == 0 and payer.refunds == 0)
+  })
+
   names = payers.map(payer => payer.name)
   expect names[..model.going.size].sorted() == model.going.sorted()
   expect names[model.going.size..] == model.queue
@@ -180,5 +188,105 @@ test "the server agrees with the model on who may ask, and who may join" (moves:
     var model = Model {}, group = new_group(model)
     for step in opening { group.take_step(edit model, step) }
     for move in first_moves + moves { group.attempt(edit model, move) }
+  })
+}
+
+// ## Payments
+
+fn Group.client(self, name: Str) -> TestClient {
+  @friends.first_where(friend => friend.name == name) else @ann
+}
+
+fn Group.id_of(self, name: Str) -> Text {
+  members = @ann.send(Server.settling.summary(@id)).members
+  members.first_where(member => member.name == name)?.id else "nobody"
+}
+
+fn Group.send_dealing(self, dealing: Dealing, before: Purse) {
+  // An id sorts after earlier ones.
+  unconfirmed = @ann.send(Server.payments.list(@id, false, 1)).rows.map(row => row.id)
+  oldest = unconfirmed.min() else "none"
+  match dealing {
+    :pay_supplier(slot, person, figure) => {
+      bills = @ann.send(Server.suppliers.list(@id))
+      cost_id = bills.first_where(bill => bill.title == "{slot}")?.id else "none"
+      was = Money.units(before.figure("{slot}", person.name))
+      _ = @ann.send(
+        Server.suppliers.set_paid(
+          @id,
+          cost_id,
+          @id_of(person.name),
+          Edit.of(was, Money.units(figure)),
+        )
+      )
+    }
+    :record(by, sender, receiver, amount) => {
+      (from, to) = (@id_of(sender.name), @id_of(receiver.name))
+      @client(by.name).send(Server.payments.record(@id, from, to, Money.units(amount)))
+    }
+    :confirm(by) => @client(by.name).send(Server.payments.confirm(@id, oldest))
+    :cancel(by) => @client(by.name).send(Server.payments.cancel(@id, oldest))
+  }
+}
+
+fn Group.expect_same_money(self, model: Model, purse: Purse) {
+  expect @ann.send(Server.suppliers.list(@id)).sum(bill => bill.due) == purse.due(model)
+  payers = @ann.send(Server.shares.payers(@id))
+  for name in purse.people {
+    figures = (purse.balance(model, name), purse.refunds(model, name))
+    has_place = model.going.has(name) or model.queue.has(name)
+    expect payers.first_where(it => it.name == name).map(it => (it.balance, it.refunds))
+      == if has_place or figures != (0, 0) { some(figures) } else { none }
+
+    summary = @client(name).send(Server.settling.summary(@id))
+    expect (summary.position.balance, summary.position.refunds.sum(it => it.amount)) == figures
+    expect summary.position.to_confirm == purse.unconfirmed.count(cash => cash.receiver == name)
+    lines = summary.plan else panic("there are no old totals")
+    expect lines.map(it => Cash {
+      sender: it.sender.name,
+      receiver: it.receiver.name,
+      amount: it.amount,
+    }) == purse.plan(model).filter(it => has_place or it.sender == name or it.receiver == name)
+  }
+}
+
+// Each round is a dealing, and then perhaps a change to the sheet.
+type Rounds = List<(Dealing, Step?)> where 6 <= it.size <= 14
+
+// Generated rounds follow these, so that they start with refunds and an unconfirmed payment.
+const first_rounds: List<(Dealing, Step?)> = [
+  (:pay_supplier(0, :cy, 60_00), none),
+  (:pay_supplier(0, :bo, 40_03), some(:reprice(0, 70.01))),
+  (:record(:di, :di, :cy, 10_00), none),
+]
+
+test "the server agrees with the model on payments, refunds and the plan" (rounds: Rounds)
+    with scenarios {
+  set_time_limit(2m)
+  play(() => {
+    var model = Model {}, group = new_group(model)
+    for step in opening { group.take_step(edit model, step) }
+    var purse = Purse { people: ["ann", "bo", "cy", "di"] }
+    for (dealing, change) in first_rounds + rounds {
+      before = copy purse
+      if purse.attempt(model, dealing) {
+        group.send_dealing(dealing, before)
+      } else {
+        expect group.send_dealing(dealing, before) fails e
+          and e.kind is :invalid | :forbidden | :not_found
+      }
+
+      match change {
+        none => group.expect_same(model)
+        some(:remove(slot)) if purse.people.any(name => purse.figure("{slot}", name) > 0) => {
+          expect group.send(:remove(slot), model, model) fails e
+            and e.message.contains("paid toward")
+        }
+        some(step) => group.take_step(edit model, step)
+      }
+
+      purse.people += model.going.filter(name => not purse.people.has(name))
+      group.expect_same_money(model, purse)
+    }
   })
 }
