@@ -120,6 +120,10 @@ pub fn payment(db: State, user_id: Str, id: Str, payment_id: Str) -> (Trip, Paym
     identical(db.saved_trip(id), some(result.0)) and result.0.people.has(user_id)
   }
 
+  claim if succeeds {
+    identical(db.saved_payment(id, payment_id), some(result.1)) and result.1.id == payment_id
+  }
+
   joined = joined_trip(db, user_id, id)
   if db.payments.get((id, payment_id)) is some(stored)
       and stored.read(private_rows.read_as(id)) is some(found)

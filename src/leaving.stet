@@ -51,8 +51,8 @@ export query standing(user: User, now: Now, db: State, id: Text) -> Standing {
   standing_of(trip, user.id, trip.day_at(now))
 }
 
-// Their balance and refunds if they left today, or none if they can't. This has them leave a copy of
-// the trip, so it can't differ from what leaving does.
+// Their balance and refunds if they left today, or none if they can't. This has them leave a copy
+// of the trip, so it can't differ from what leaving does.
 export query outlook(user: User, now: Now, db: State, id: Text) -> Position? {
   var trip = access.trip(db, user.id, id, :see)
   today = trip.day_at(now)

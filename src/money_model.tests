@@ -16,7 +16,7 @@ pub type Dealing =
 pub data Cash { sender: Text, receiver: Text, amount: Int }
 
 pub data Purse {
-  people: List<Text>,  // In order of first joining.
+  people: List<Text>,                       // In order of first joining.
   figures: Map<(Text, Text), Int> = Map(),  // By cost and person.
   unconfirmed: List<Cash> = [],
   confirmed: List<Cash> = [],

@@ -63,6 +63,7 @@ export mutation record(
   receiver: Text,
   amount: Amount,
 ) {
+  // No payment changes anyone's share, price of leaving or turn in line.
   claim identical(db.trips, old db.trips)
 
   trip = access.joined_trip(db, tx.user_id, id)
@@ -77,6 +78,7 @@ export mutation record(
     stage: :unconfirmed,
   }
 
+  if db.payments.has((id, payment.id)) { panic("a new payment has a new id") }
   if not access.may_handle(trip, recorder, sender, receiver) { fail access.not_your_payment }
   if sender == receiver { fail calls.invalid("Choose two different people.") }
   if not trip.people.has(sender) or not trip.people.has(receiver) {
@@ -96,6 +98,9 @@ export mutation record(
 // Only a payment's stage ever changes, so its id says all that the user saw.
 export mutation confirm(edit db: State, edit tx: Tx, id: Text, payment_id: Text) {
   claim identical(db.trips, old db.trips)
+  claim if succeeds {
+    identical(db, old db) or db.is_fair_payment(old db, id, payment_id, tx)
+  }
 
   (trip, payment) = access.payment(db, tx.user_id, id, payment_id)
   if not access.may_confirm(trip, tx.user_id, payment) {
@@ -118,6 +123,9 @@ export mutation confirm(edit db: State, edit tx: Tx, id: Text, payment_id: Text)
 
 export mutation cancel(edit db: State, edit tx: Tx, id: Text, payment_id: Text) {
   claim identical(db.trips, old db.trips)
+  claim if succeeds {
+    identical(db, old db) or db.is_fair_payment(old db, id, payment_id, tx)
+  }
 
   (trip, payment) = access.payment(db, tx.user_id, id, payment_id)
   if not access.may_handle(trip, tx.user_id, payment.sender, payment.receiver) {

@@ -9,7 +9,9 @@ import ./costs
 import ./history
 import ./joining
 import ./leaving
+import ./payments
 import ./requests
+import ./settling
 import ./shares
 import ./state { State }
 import ./suppliers
@@ -20,6 +22,7 @@ pub type Query =
   | heading
   | costs
   | standing
+  | outlook
   | payers
   | by_cost
   | bills
@@ -27,11 +30,15 @@ pub type Query =
   | requests
   | history(before: Text?)
   | invitation(code: Text)
+  | card
+  | summary
+  | payments(is_confirmed: Bool, page: Int)
 
 pub type Reply =
   | heading(trips.Heading)
   | costs(List<costs.ListedCost>)
   | standing(leaving.Standing)
+  | outlook(settling.Position?)
   | payers(List<shares.Payer>)
   | by_cost(List<shares.CostShares>)
   | bills(List<suppliers.ListedBill>)
@@ -39,6 +46,9 @@ pub type Reply =
   | requests(List<requests.ListedRequest>)
   | history(history.Page)
   | invitation(joining.Invitation)
+  | card(trips.TripCard)
+  | summary(settling.Summary)
+  | payments(List<payments.ListedPayment>)
   | refused(CallError)
   | failed(error.Error)
 
@@ -58,12 +68,19 @@ pub fn reply_to(user: User, now: Now, db: State, id: Text, asked: Query) -> Repl
     result is :refused(reason) and reason == access.dead_link
   }
 
-  // Someone who has left and owes nothing is told only that.
-  claim if asked is not :invitation(_)
+  // Someone who has left and owes nothing is told only that, unless they ask about their own money.
+  claim if asked is not :invitation(_) | :card | :summary | :payments(_, _)
       and saved is some(trip)
       and trip.people.has(user.id)
       and not trip.sheet.has_place(user.id) {
     result is :refused(reason) and reason == has_left
+  }
+
+  // They're given no line of the plan but their own.
+  claim if result is :summary(summary)
+      and summary.plan is some(lines)
+      and saved?.sheet.has_place(user.id) != true {
+    every line in lines { line.sender.id == user.id or line.receiver.id == user.id }
   }
 
   // Only the organizer is shown requests, and each address is from a request for this trip.
@@ -86,6 +103,7 @@ fn answer(user: User, now: Now, db: State, id: Text, asked: Query) -> Reply {
     :heading => :heading(trips.heading(user, now, db, id))
     :costs => :costs(costs.list(user, now, db, id))
     :standing => :standing(leaving.standing(user, now, db, id))
+    :outlook => :outlook(leaving.outlook(user, now, db, id))
     :payers => :payers(shares.payers(user, db, id))
     :by_cost => :by_cost(shares.by_cost(user, now, db, id))
     :bills => :bills(suppliers.list(user, db, id))
@@ -93,5 +111,8 @@ fn answer(user: User, now: Now, db: State, id: Text, asked: Query) -> Reply {
     :requests => :requests(requests.list(user, db, id))
     :history(before) => :history(history.newest(user, db, id, before))
     :invitation(code) => :invitation(joining.invitation(user, now, db, id, code))
+    :card => :card(trips.card(user, now, db, id))
+    :summary => :summary(settling.summary(user, db, id))
+    :payments(is_confirmed, page) => :payments(payments.list(user, db, id, is_confirmed, page).rows)
   }
 }

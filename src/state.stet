@@ -59,6 +59,10 @@ pub spec fn State.saved_address(self, id: Str, guest: Str) -> Text? {
   opened(id, @requests.row((id, guest))?.address)
 }
 
+pub spec fn State.saved_payment(self, id: Str, payment_id: Str) -> Payment? {
+  opened(id, @payments.row((id, payment_id)))
+}
+
 // This is none if they haven't asked for a place on that trip.
 pub fn State.status_of(self, id: Str, guest: Str) -> Status? { @requests.get((id, guest))?.status }
 
@@ -74,6 +78,23 @@ pub spec fn State.is_fair_save(self, before: State, id: Str, tx: saved_state.Tx)
   today = day_in(was.zone, tx.now) else return false
   @trips.differs_only_at(before.trips, id)
     and is_fair_edit(was, trip, tx.user_id, today)
+    and @has_new_line(before, id, tx.user_id, today)
+}
+
+// The same for a payment. Each mutation that changes one claims this.
+pub spec fn State.is_fair_payment(
+  self,
+  before: State,
+  id: Str,
+  payment_id: Str,
+  tx: saved_state.Tx,
+) -> Bool {
+  trip = before.saved_trip(id) else return false
+  payment = @saved_payment(id, payment_id) else return false
+  today = day_in(trip.zone, tx.now) else return false
+  @payments.differs_only_at(before.payments, (id, payment_id))
+    and is_fair_step(trip, tx.user_id, before.saved_payment(id, payment_id), payment)
+    and trip.people.has(tx.user_id)
     and @has_new_line(before, id, tx.user_id, today)
 }
 
@@ -113,6 +134,10 @@ pub fn State.save_payment(
   take payment: Payment,
   deed: Deed,
 ) {
+  claim @payments.differs_only_at(old @payments, (id, old payment.id))
+  claim identical(@saved_payment(id, old payment.id), some(old payment))
+  claim day_in(trip.zone, tx.now) is some(today) and @has_new_line(old self, id, tx.user_id, today)
+
   @record(edit tx, id, trip, deed)
   @payments.put((id, copy payment.id), Private(id, payment))
 }
@@ -283,7 +308,8 @@ pub State is saved_state.Stored {
       tx.keeps_rule("a request goes with its link, or when its guest joins", none_left_over)
     proved require kept_none_left_over
 
-    fair_steps = payments.all_changes(before.payments, ((id, _), old_row, new_row) => {
+    fair_steps = payments.all_changes(before.payments, (key, old_row, new_row) => {
+      id = key.0
       if new_row is none { return not trips.has(id) }
       stored = before.trips.get(id)
       trip = opened(id, stored) else return false

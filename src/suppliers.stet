@@ -50,6 +50,24 @@ export mutation set_paid(
 ) -> Paid {
   claim if succeeds { identical(db, old db) or db.is_fair_save(old db, id, tx) }
 
+  // The figure that it returns is the one saved. No other changes, and nor does anyone's share,
+  // price of leaving or turn in line.
+  claim if succeeds {
+    db.saved_trip(id) is some(saved)
+      and (old db).saved_trip(id) is some(before)
+      and identical(saved.sheet, before.sheet)
+      and every any_cost: Text {
+        every anyone: Text {
+          saved.paid_toward(any_cost, anyone)
+            == if any_cost == cost_id and anyone == person {
+              result
+            } else {
+              before.paid_toward(any_cost, anyone)
+            }
+        }
+      }
+  }
+
   var trip = access.trip(db, tx.user_id, id, :manage)
   cost = copy trip.sheet.costs[costs.position_of(trip, cost_id)]
   if not trip.people.has(person) { fail calls.invalid("They were never on this trip.") }

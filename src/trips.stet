@@ -39,7 +39,11 @@ export query card(user: User, now: Now, db: State, id: Text) -> TripCard {
     today,
     standing: leaving.standing_of(trip, user.id, today),
     position: settling.position_of(Books(trip, access.payments(db, user.id, id)), user.id),
-    requests_to_answer: if access.may(trip, user.id, :manage) { count_unanswered(db, id) } else { 0 },
+    requests_to_answer: if access.may(trip, user.id, :manage) {
+      count_unanswered(db, id)
+    } else {
+      0
+    },
   }
 }
 

@@ -29,7 +29,19 @@ view Former(id: Text, edit unconfirmed_page: Int = 1, edit page: Int = 1) at "/l
     </div>
     <div class="card"><PositionNotes position={@summary.position} currency={@card.currency}/></div>
     <SettleUp trip_id={id} currency={@card.currency} summary={@summary}/>
-    <PaymentList trip_id={id} currency={@card.currency} is_confirmed={false} found={@unconfirmed} page={edit @unconfirmed_page}/>
-    <PaymentList trip_id={id} currency={@card.currency} is_confirmed={true} found={@confirmed} page={edit @page}/>
+    <PaymentList
+      trip_id={id}
+      currency={@card.currency}
+      is_confirmed={false}
+      found={@unconfirmed}
+      page={edit @unconfirmed_page}
+    />
+    <PaymentList
+      trip_id={id}
+      currency={@card.currency}
+      is_confirmed={true}
+      found={@confirmed}
+      page={edit @page}
+    />
   </main>
 }

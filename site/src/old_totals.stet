@@ -9,7 +9,12 @@ pub view OldTotals(trip: Heading, payers: [Payer]) {
 
   fn clear(payer: Payer) {
     detail = "It will stop counting as paid, and can't be put back. Then record the real payments."
-    if await dialog.confirm("Clear {payer.name}'s old total?", detail: detail, accept: "Yes, clear it", is_destructive: true) {
+    if await dialog.confirm(
+      "Clear {payer.name}'s old total?",
+      detail: detail,
+      accept: "Yes, clear it",
+      is_destructive: true,
+    ) {
       await Server.shares.clear_total(trip.id, payer.id)
     }
   }
@@ -23,7 +28,9 @@ pub view OldTotals(trip: Heading, payers: [Payer]) {
             <div><b>{payer.name}</b></div>
             <span class="number end">{money(payer.old_total, trip.currency)}</span>
             if trip.may_manage {
-              <button aria-label="Clear {payer.name}'s total" on.click={await clear(payer)}>"Clear"</button>
+              <button aria-label="Clear {payer.name}'s total" on.click={await clear(payer)}>
+                "Clear"
+              </button>
             }
           </li>
         }

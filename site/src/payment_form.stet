@@ -7,7 +7,13 @@ import ../../src/trip { Currency }
 import ./layout { Field }
 
 // If there's a `line`, it fills the form in.
-pub view NewPayment(trip_id: Str, currency: Currency, members: [Member], line: PlanLine?, on.close) {
+pub view NewPayment(
+  trip_id: Str,
+  currency: Currency,
+  members: [Member],
+  line: PlanLine?,
+  on.close,
+) {
   live me = members.first_where(member => member.is_me)?.id else ""
   live sender: Text = line?.sender.id else @me
   live receiver: Text = line?.receiver.id else ""

@@ -45,7 +45,12 @@ pub view PaymentList(
         }
       </data_table.Table>
       if @page_count > 1 {
-        <Pagination page={@page.clamp(1, @page_count)} page_count={@page_count} label={@title} on.change={@page = value}/>
+        <Pagination
+          page={@page.clamp(1, @page_count)}
+          page_count={@page_count}
+          label={@title}
+          on.change={@page = value}
+        />
       }
     </section>
   }
@@ -56,7 +61,10 @@ fn columns(is_confirmed: Bool) -> List<data_table.Column> {
     data_table.column("people", "Payment", has_data: false),
     data_table.column("amount", "Amount", numeric: true, has_data: false),
   ]
-  if not is_confirmed { all.push(data_table.actions_column("Confirm or cancel", width: 200)) }
+  if not is_confirmed {
+    all.push(data_table.actions_column("Confirm or cancel", width: 200))
+  }
+
   all
 }
 

@@ -38,7 +38,9 @@ pub view PositionNotes(position: Position, currency: Currency, children: view())
       <b>"You're to pay suppliers {money(position.to_suppliers, currency)}"</b>
     }
     for i, refund in position.refunds key i {
-      <span>"You have a refund of {money(refund.amount, currency)} to collect for {refund.title}"</span>
+      <span>
+        "You have a refund of {money(refund.amount, currency)} to collect for {refund.title}"
+      </span>
     }
     if position.to_confirm > 0 {
       <span class="badge warning">

@@ -114,7 +114,8 @@ view Deletion(trip: Heading) {
 
   <div class="card stack">
     <hgroup>
-      <h2>"Calling it off"</h2><p>"You can delete a trip once everyone else has left it and settled up."</p>
+      <h2>"Calling it off"</h2>
+      <p>"You can delete a trip once everyone else has left it and settled up."</p>
     </hgroup>
     <button class="danger" on.click={await delete()}>"Delete this trip"</button>
   </div>

@@ -13,7 +13,12 @@ pub view SettleUp(trip_id: Str, currency: Currency, summary: Summary) {
     <header>
       <h2>"Settling up"</h2>
       if summary.members.size > 1 {
-        <button on.click={@chosen = none; @is_recording = true}>
+        <button
+          on.click={
+            @chosen = none
+            @is_recording = true
+          }
+        >
           <Icon name={icons.plus}/>"Record a payment"
         </button>
       }
@@ -33,7 +38,10 @@ pub view SettleUp(trip_id: Str, currency: Currency, summary: Summary) {
               <button
                 class="end"
                 aria-label="Record a payment from {line.sender.name} to {line.receiver.name}"
-                on.click={@chosen = line; @is_recording = true}
+                on.click={
+                  @chosen = line
+                  @is_recording = true
+                }
               >
                 "Record"
               </button>

@@ -14,7 +14,11 @@ import ./settle_up { SettleUp }
 import ./trip_layout { TripLayout }
 import ./words { money }
 
-view WhoPays(id: Text, edit unconfirmed_page: Int = 1, edit page: Int = 1) at "/trips/{id}/shares" in TripLayout {
+view WhoPays(
+  id: Text,
+  edit unconfirmed_page: Int = 1,
+  edit page: Int = 1,
+) at "/trips/{id}/shares" in TripLayout {
   live trip = await Server.trips.heading(id)
   live payers = await Server.shares.payers(id)
   live costs = await Server.shares.by_cost(id)
@@ -26,10 +30,22 @@ view WhoPays(id: Text, edit unconfirmed_page: Int = 1, edit page: Int = 1) at "/
   <title>"Who pays for {@trip.plan.name}"</title>
   <SettleUp trip_id={id} currency={@trip.currency} summary={@summary}/>
   <OldTotals trip={@trip} payers={@payers}/>
-  <PaymentList trip_id={id} currency={@trip.currency} is_confirmed={false} found={@unconfirmed} page={edit @unconfirmed_page}/>
+  <PaymentList
+    trip_id={id}
+    currency={@trip.currency}
+    is_confirmed={false}
+    found={@unconfirmed}
+    page={edit @unconfirmed_page}
+  />
   <Balances trip={@trip} payers={@payers}/>
   <BillList trip={@trip} bills={@bills} members={@summary.members}/>
-  <PaymentList trip_id={id} currency={@trip.currency} is_confirmed={true} found={@confirmed} page={edit @page}/>
+  <PaymentList
+    trip_id={id}
+    currency={@trip.currency}
+    is_confirmed={true}
+    found={@confirmed}
+    page={edit @page}
+  />
   <section>
     <hgroup>
       <h2>"Cost by cost"</h2>
