@@ -1,9 +1,13 @@
 // A trip's books: what each person has paid, their balance, and what suppliers are due.
+part books_proofs
+
 import ./bill { Bill }
 import ./cost { Cents }
 import ./payment { Payment }
-import ./settlement { Line, lines_for }
-import ./trip { Trip }
+import ./settlement {
+  Line, amount_between, change_for, is_plan_for, lines_for, net_sent, paying_keeps_other_lines,
+}
+import ./trip { Trip, are_distinct, counted_once }
 
 // None of this is saved. `sent` is what each person has sent, less what they've received.
 pub type Books {
@@ -12,10 +16,23 @@ pub type Books {
   pub readonly bills: List<Bill>,
   sent: Map<Text, Cents>,
 }
+  claim identical(@bills, @trip.sheet.costs.map(cost => Bill(@trip, cost)))
+  claim @bills.size == @trip.sheet.costs.size and every i, bill in @bills {
+    identical(bill.cost, @trip.sheet.costs[i])
+      and (not @trip.lists_everyone_once() or bill.adds_up(@trip))
+  }
+  // Only a confirmed payment counts, and it counts once.
+  claim every person: Text {
+    (@sent.get(person) else 0) == @payments.sum(payment => effect_on(person, payment))
+  }
 
 pub fn Books.new(take trip: Trip, take payments: List<Payment>) -> Books {
   var sent = Map<Text, Cents>()
-  for payment in payments {
+  for done, payment in payments {
+    invariant every person: Text {
+      (sent.get(person) else 0) == payments[..done].sum(earlier => effect_on(person, earlier))
+    }
+
     if payment.stage is not :confirmed { continue }
     sent.get_or_insert(payment.sender, 0) += payment.amount.units
     sent.get_or_insert(payment.receiver, 0) -= payment.amount.units
@@ -37,6 +54,9 @@ pub fn Books.paid_by(self, person: Str) -> Cents {
 
 // What they have left to pay. It's negative if they should get money back.
 pub fn Books.balance_of(self, person: Str) -> Cents {
+  claim result == @left_to_pay(person)
+
+  proof unpaid_is_share_less_paid(self, person, @bills.size)
   @trip.sheet.owed_by(person) - @paid_by(person)
 }
 
@@ -50,11 +70,20 @@ pub fn Books.collected_by(self, person: Str) -> Cents {
 
 // A line's people are positions in the trip's `people`.
 pub fn Books.plan(self) -> List<Line> {
-  if @have_plan() { lines_for(@to_settle()) } else { [] }
-}
+  // Following it brings every balance to zero, but the organizer's to what suppliers are due.
+  claim if @have_plan() {
+    every at, person in @trip.people {
+      @balance_of(person) - net_sent(result, at)
+        == if person == @trip.organizer { @suppliers_due() } else { 0 }
+    }
+  }
 
-fn Books.to_settle(self) -> List<Cents> {
-  @trip.people.map(person => @balance_of(person) - @collected_by(person))
+  claim if @have_plan() { @are_settled_by(result) }
+
+  if not @have_plan() { return [] }
+  balances = @trip.people.map(person => @balance_of(person) - @collected_by(person))
+  prove identical(balances, @to_settle())
+  lines_for(balances)
 }
 
 // Whether anyone but the organizer has money at stake.

@@ -92,3 +92,16 @@ spec fn moves_only(before: Sheet, after: Sheet, actor: Str) -> Bool {
     person == actor or after.is_going(person) == before.is_going(person)
   }
 }
+
+pub proof fn only_the_actor_gains_a_place(
+  before: Sheet,
+  after: Sheet,
+  actor: Str,
+  today: time.Date,
+) {
+  claim every person: Text {
+    if is_fair(before, after, actor, today) and after.has_place(person) {
+      before.has_place(person) or (person == actor and after.is_going(actor))
+    }
+  }
+}

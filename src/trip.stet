@@ -46,6 +46,26 @@ pub data Trip {
 
 pub Trip is store.Row { old_totals as "paid" }
 
+// The books go through `people`, so they only add up if this is true. See
+// `lists_everyone_for_good`.
+pub spec fn Trip.lists_everyone_once(self) -> Bool {
+  are_distinct(@people) and every place in @sheet.places { @people.has(place.person) }
+}
+
+pub spec fn are_distinct(people: [Text]) -> Bool {
+  every i, person in people {
+    every j, other in people { i == j or person != other }
+  }
+}
+
+pub proof fn counted_once(people: [Text], one: Str, amount: Int) {
+  require are_distinct(people)
+  claim people.sum(person => if person == one { amount } else { 0 })
+    == if people.has(one) { amount } else { 0 }
+
+  if people.size > 0 { counted_once(people[..people.size - 1], one, amount) }
+}
+
 // On any trip, no cent is lost or charged twice, since at least the organizer pays for each cost.
 pub proof fn every_cost_is_covered(trip: Trip, cost: Cost) {
   spec amount = cost.booking.amount.units

@@ -3,7 +3,7 @@
 import time
 import ./cost { Booking }
 import ./payment { Payment }
-import ./sheet { fair_line, is_fair, stays_in_line }
+import ./sheet { fair_line, is_fair, only_the_actor_gains_a_place, stays_in_line }
 import ./trip { Trip }
 
 // A trip starts with nobody on it but the person who planned it.
@@ -67,6 +67,20 @@ pub spec fn is_fair_edit(before: Trip, after: Trip, actor: Str, today: time.Date
     and after.people == people
     and after.people.has(actor)
     and (identical(before.sheet, after.sheet) or is_fair(before.sheet, after.sheet, actor, today))
+}
+
+// A new trip lists everyone who has a place, once each, and every fair edit keeps it so.
+pub proof fn lists_everyone_for_good(before: Trip, after: Trip, actor: Str, today: time.Date) {
+  claim if is_fair_start(after, actor) { after.lists_everyone_once() }
+  claim if before.lists_everyone_once() and is_fair_edit(before, after, actor, today) {
+    after.lists_everyone_once()
+  }
+
+  only_the_actor_gains_a_place(before.sheet, after.sheet, actor, today)
+  prove every place in after.sheet.places { after.sheet.has_place(place.person) }
+  prove every person: Text {
+    if before.lists_everyone_once() and before.sheet.has_place(person) { before.people.has(person) }
+  }
 }
 
 spec fn Change.is_fair(self) -> Bool { is_fair_edit(@before, @after, @actor, @today) }
