@@ -55,7 +55,7 @@ def play():
     assert [payer["balance"] for payer in payers()] == [-10_000_000_00, 10_000_000_00] + [0] * 48
     assert [line["amount"] for line in organizer.call("settling/summary", id=trip)["plan"]] == [10_000_000_00]
     assert sum(len(bill["outlays"]) for bill in organizer.call("suppliers/list", id=trip)) == 5000
-    assert organizer.call("payments/list", id=trip, is_confirmed=True, page=1000)["total"] == 24_999
+    assert len(organizer.call("payments/list", id=trip, is_confirmed=True, page=1000)["rows"]) == 24
     assert refusal(lambda: organizer.call("organizing/delete", id=trip)) == 400
 
     organizer.call("payments/confirm", id=trip, payment_id=awaited_by(organizer))

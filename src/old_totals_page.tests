@@ -24,7 +24,7 @@ OldTrip is Server {
         \{"plan": {plan}, "members": [], "position":
         \{"balance": {400_00 - total}, "to_suppliers": 0, "refunds": [], "to_confirm": 0}}
         """
-      "payments/list" => `{"rows": [], "total": 0, "query": {}}`
+      "payments/list" => `{"rows": [], "number": 1, "page_count": 1}`
       "shares/by_cost" | "suppliers/list" => "[]"
       "shares/clear_total" => {
         @has_total = not request.body.contains(`"anns"`)

@@ -2,7 +2,6 @@
 import calls
 import fields
 import time
-import extra/data_table
 import server/backend { Tx, User }
 import ./access
 import ./cost { Amount }
@@ -12,6 +11,7 @@ import ./roster { Roster }
 import ./state { State }
 
 const max_recorded = 500
+const page_size = 25
 
 pub data ListedPayment {
   key id: Text,
@@ -23,14 +23,12 @@ pub data ListedPayment {
 
 pub ListedPayment is fields.Fields
 
-// Those that await the user come first, and then the newest. Pages count from 1.
-export query list(
-  user: User,
-  db: State,
-  id: Text,
-  is_confirmed: Bool,
-  page: Int,
-) -> data_table.ServerPage<ListedPayment> {
+// Pages count from 1, and there's always at least one.
+pub data PaymentPage { rows: List<ListedPayment>, number: Size, page_count: Size }
+
+// Those that await the user come first, and then the newest. If there's no such page, as when its
+// last payment has just been confirmed, this gives the nearest.
+export query list(user: User, db: State, id: Text, is_confirmed: Bool, page: Int) -> PaymentPage {
   trip = access.joined_trip(db, user.id, id)
   stage: Stage = if is_confirmed { :confirmed } else { :unconfirmed }
   var found = access.payments(db, user.id, id)
@@ -42,8 +40,10 @@ export query list(
   found.sort_by(payment => not payment.awaits(user.id))
 
   roster = Roster(db, trip.people)
-  shown = data_table.Query { page }.page_of(found)
-  rows = shown.rows.map(payment => ListedPayment {
+  page_count = max(found.size.ceil_div(page_size), 1)
+  number = page.clamp(1, page_count)
+  shown = found[(number - 1) * page_size..min(number * page_size, found.size)]
+  rows = shown.map(payment => ListedPayment {
     id: payment.id,
     transfer: named(roster, payment),
     day: payment.day,
@@ -52,7 +52,7 @@ export query list(
       and access.may_handle(trip, user.id, payment.sender, payment.receiver),
   })
 
-  data_table.ServerPage { rows, total: shown.total, query: shown.query }
+  PaymentPage { rows, number, page_count }
 }
 
 export mutation record(

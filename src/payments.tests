@@ -32,7 +32,7 @@ pub fn line_count(party: Party) -> Int {
   party.ann.send(Server.history.newest(party.id, none)).lines.size
 }
 
-test "a payment counts at once only if its receiver records it, or an organizer who didn't send it" {
+test "a payment counts at once if its receiver records it, or an organizer who didn't send it" {
   play(() => {
     party = party_of_three()
     party.bo.send(sending(party, "bo", "cy", 1))
@@ -117,8 +117,9 @@ test "each person records up to 500 payments, which come in pages" {
     party.bo.send(sending(party, "bo", "cy", 10_000_000))
     call = sending(party, "bo", "cy", 0.01)
     for _ in 1..500 { party.bo.send(call) }
-    last = party.cy.send(Server.payments.list(party.id, false, 20))
-    expect last.total == 500 and last.rows.last()?.transfer.amount == 10_000_000_00
+    last = party.cy.send(Server.payments.list(party.id, false, 21))
+    expect (last.number, last.rows.size) == (20, 25)
+      and last.rows.last()?.transfer.amount == 10_000_000_00
     party.bo.send(Server.payments.cancel(party.id, awaited(party, party.bo)))
     expect party.bo.send(call) fails e and e.message.contains("up to 500 payments")
     party.cy.send(call)

@@ -1,9 +1,9 @@
 // A trip's confirmed payments, or those that have yet to be, a page at a time.
 import locale
-import extra/data_table { ServerPage }
+import extra/data_table
 import extra/data_table/pagination { Pagination }
 import widgets/dialog
-import ../../src/payments { ListedPayment }
+import ../../src/payments { ListedPayment, PaymentPage }
 import ../../src/trip { Currency }
 import ./words { money, payment_label }
 
@@ -11,14 +11,13 @@ pub view PaymentList(
   trip_id: Str,
   currency: Currency,
   is_confirmed: Bool,
-  found: ServerPage<ListedPayment>,
+  found: PaymentPage,
   edit page: Int,
 ) {
   live title = if is_confirmed { "Payments" } else { "Not confirmed yet" }
   live table = data_table.table(found.rows, row => row.id, columns(is_confirmed), is_paged: false)
-  live page_count = found.total.ceil_div(found.query.limit())
 
-  if found.total > 0 {
+  if not found.rows.is_empty() {
     <section class={if is_confirmed { "confirmed" } else { "unconfirmed" }}>
       <hgroup>
         <h2>{@title}</h2>
@@ -44,10 +43,10 @@ pub view PaymentList(
           }
         }
       </data_table.Table>
-      if @page_count > 1 {
+      if found.page_count > 1 {
         <Pagination
-          page={@page.clamp(1, @page_count)}
-          page_count={@page_count}
+          page={found.number}
+          page_count={found.page_count}
           label={@title}
           on.change={@page = value}
         />
