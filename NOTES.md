@@ -63,6 +63,7 @@ A cost is *locked in* once its last day to cancel has ended. What someone *owes*
 - A payment is between two different people who have ever joined. If whoever records it could confirm it, it counts at once. Until it's confirmed it changes no figure, and afterward a mistake is mended by a payment the other way.
 - The organizer who may confirm or cancel a payment is whoever has the job at that moment. A handover confirms nothing.
 - Confirming a payment again, canceling it again or clearing a total again changes nothing, and adds no line. A canceled payment can't be confirmed, and shows only in the history.
+- The page asks before it confirms a payment, since that can't be undone.
 - Recording never confirms an earlier payment, so money that two people both record makes two payments.
 - Payments are listed newest first, a page at a time. Among unconfirmed ones, those that await the reader as receiver come first.
 - Both kinds of payment still work after the trip ends.

@@ -1,6 +1,7 @@
 // Proves that the queries about a trip tell outsiders nothing. No code calls this.
 // - It trusts sign-in to find the real user, and says nothing of timing.
-// - It leaves out `trips.mine`, what a working link shows, and the mutations. See access.tests.
+// - It leaves out `trips.mine`, what a working link shows, the mutations, and most of what a leaver
+//   is told of their own money. See access.tests.
 import calls { CallError }
 import error
 import server/backend { Now, User }
