@@ -15,7 +15,6 @@ import ./requests { party_without_bo }
 import ./reset
 import ./shares
 import ./suppliers { paying_call }
-import ./trip { Plan }
 import ./trips { ski_week }
 
 // This fails if a user can see or change what's another's. It finds each export by itself.
@@ -170,9 +169,6 @@ fn set_up_users(name: Str) -> Customer {
   party.clear_the_way(guest)
 
   _ = user.send(paying_call(party, "Van", payers[1].id, 20))
-
-  renaming = Edit.of(ski_week, Plan { ..ski_week, name: "{name}'s week" })
-  _ = user.send(Server.organizing.change_plan(id, renaming))
 
   // One payment is confirmed, one is canceled and one awaits the user.
   for _ in 0..3 {
