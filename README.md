@@ -43,7 +43,7 @@ NOTES.md has the rules, by these numbers. "Checked" means that the server tests 
 | Only its guest makes a request, only the organizer answers it, and it goes when they join, the link is replaced or the trip is deleted | Proved for every mutation, and checked. The limit of 50 is only tested |
 | 13. Neither asking nor answering changes what anyone owes | Proved for `requests.ask` and `requests.answer`. So is that asking adds no line of history, that asking again changes nothing, and that a new answer adds one line |
 | 14. Only a trip's organizer is sent an address, and only from a request for that trip | Proved for `requests.list`, and for `access.requests`, the only function that gives out a saved address. That no other reply has one is only tested, by playing a scene in two worlds |
-| 15. Following the plan brings every balance to zero, and the organizer's to what suppliers are due | Proved for `Books.plan`, which checks on every call that the balances add up. It's proved that they do if the trip lists each person once, including all who have a place or a payment, and that the rules for each save keep it so |
+| 15. Following the plan brings every balance to zero, and the organizer's to what suppliers are due | Proved for `Books.plan`, which checks on every call that the balances add up. It's proved that they do if the trip lists each person once, including all who have a place or a payment, and that today's mutations keep it so |
 | 15. Paying all or part of a line changes no other | Proved for the amount between every two people. That the lines are listed in order, and reach the page with the right names, is only tested |
 | Nobody is sent to collect more than they paid over their share, and a cost's refunds come to its excess | Proved for a `Bill`. Who comes first is only tested |
 | 16. Only a payment's receiver, or an organizer who didn't send it, makes it count, and it's then final. Nobody but those and its sender records or cancels it, and each step adds a line of history | Proved for every mutation, and checked. It's also proved that a balance counts just the confirmed payments, once each. That a payment is saved as it was typed, and the limit of 500, are only tested |
