@@ -1,7 +1,7 @@
 # Notes
 
 ## Open questions
-- **Should someone who has gone be able to record a payment with a person whom they were never shown?** The ticket allows any two who have ever joined, so they can. But if they have a user's id from another trip, a hand-made call then tells them whether that user has joined this one. A right guess shows in the history.
+- **Should moving a trip also move a cost that's already locked in?** The ticket moves "its costs' last days", but rule 7 gives a locked cost no other last day. Moving one later would reopen it, so that a traveler could leave for free and raise the others' shares. So it keeps its last day while the rest of the trip moves, and the form says so. If its supplier has agreed to new terms, the organizer has to remove it and enter it again.
 
 ## Who may see and do what
 - **Anyone with an account** can plan a trip, and is then its organizer and its first traveler.
@@ -9,8 +9,8 @@
 - **A traveler** sees the whole cost sheet, the payments, the plan for settling up, the history and the link, and can leave.
 - **Someone who left and is waiting in line** sees the same, so that they can look for a replacement, and can come back.
 - **Someone who left and isn't in line** sees only the trip's name, place and dates, and their own balance, refunds, payments and lines of the plan, with the other person's name.
-- **A payment's sender, its receiver and the organizer** can record it, and cancel it until it's confirmed, even if the first two have left. Its receiver confirms it, or an organizer who isn't its sender.
-- **The organizer** alone changes the trip, its costs and its link, records what people have paid suppliers, clears old totals, sees and answers requests for a place, and can hand the job to another traveler.
+- **A payment's sender, its receiver and the organizer** can record it, and cancel it until it's confirmed, even if the first two have left. But someone who left and isn't in line records one only with a person named in their own lines of the plan, or in their own payments that aren't canceled. Its receiver confirms it, or an organizer who isn't its sender.
+- **The organizer** alone changes or moves the trip, changes its costs and its link, records what people have paid suppliers, clears old totals, sees and answers requests for a place, and can hand the job to another traveler.
 - **Anyone else** can't tell that the trip exists.
 
 ## Rules that must always hold
@@ -36,6 +36,9 @@ A cost is *locked in* once its last day to cancel has ended. What someone *owes*
 18. No rise takes what's been paid toward a cost past its total, and a cost isn't removed while anything is paid toward it.
 19. A trip isn't deleted while anyone but its organizer has a place, a balance, a refund to collect or an unconfirmed payment.
 20. An old total, from before there were payments, can only be cleared.
+21. Moving a trip changes nobody's share, balance or turn in line.
+22. A refused move changes nothing.
+23. Recording a payment tells someone who has gone nothing about who has joined, beyond what their own page shows.
 
 ## Other rules
 - Someone who leaves is let off every cost that can still be canceled, so the others' shares of those go up.
@@ -48,6 +51,11 @@ A cost is *locked in* once its last day to cancel has ended. What someone *owes*
 - A cost that's locked in can still be renamed, lowered or, if nothing is paid toward it, removed, as after a refund or a typing mistake. Anyone held to nothing else then leaves the line. The organizer may enter a removed cost again, with any amount and last day.
 - If the server's clock is set back, a cost that someone is already held to still can't be raised or moved, and nobody can leave that trip until the cost's last day has ended again. By then they owe that cost too, and the earlier leaver isn't let off.
 - A cost's last day can't be after the trip ends. Once it has ended, nobody can join or leave, so nobody in line is released. The organizer may move its end, which can reopen a trip that's over, or close the line early.
+- To move a trip, the organizer chooses a new first day, which is today or later in the trip's time zone. Its end, and the last day of each cost that isn't locked in, move by the same number of days. A trip that has begun or is over can be moved too. Editing its dates under "The plan" moves no cost.
+- The form shows the new dates, or why they'd be refused, but a move goes by the dates as they are at saving. Choosing the day on which the trip already starts changes nothing and adds no line, even if that day has passed.
+- A move is refused if it would take a date past the year 2999, or lock a cost at once. That refusal names the cost with the earliest last day, and of several, the first that was entered.
+- If the clock has been set back, a cost that someone is held to keeps its last day in a move, and the trip can't be moved to end before that day.
+- A move's line of history gives the number of days, the direction and the trip's new dates.
 - A guest whose joining would release someone sees the offer, but can only ask for the place, and is told that the organizer will see their address. That commits them to nothing, and asking again changes nothing. Nobody else can ask, and nor can anyone once the trip is over.
 - The organizer sees each request, oldest first, with its name and address, on the trip's first screen. Their list of trips marks a trip with an unanswered one. Until the trip is over, the invitation tells the guest where theirs stands.
 - The organizer approves or declines, and can change the answer until the guest joins. Giving the same answer again changes nothing, and adds no line. A new organizer takes over the requests with their answers, and can change those.
@@ -71,8 +79,9 @@ A cost is *locked in* once its last day to cancel has ended. What someone *owes*
 - For the plan alone, what suppliers are due comes off the organizer's balance. Then, in order of first joining, the first who owes pays the first who is owed, as much as fits both, and so on. While any old total remains, a notice replaces the plan.
 - The first screen and the list of trips say what someone is to pay or get by the plan, and tell the organizer what they're to pay suppliers. While there's no plan they give the balance. Both mark payments that await the reader as receiver.
 - The leave screen gives the balance and refunds that leaving would bring. Only a change of price has to be confirmed again.
-- Someone who left and isn't in line stays among the balances while they have a balance, a refund to collect or an old total. Their own page offers a payment only with those named in their lines and payments.
+- Someone who left and isn't in line stays among the balances while they have a balance, a refund to collect or an old total. Their own page offers a payment with just those with whom they may record one. For anyone else they get the same refusal, in the same words, as for someone who never joined.
 - If a joiner's name is already shown for anyone else who has ever been on the trip, theirs gets the lowest free number from 2, as in "Cy (2)". They keep that on this trip for good, and their account's name stays as it is.
 - Names are compared without case, outer spaces, or what a browser wouldn't draw: invisible characters and repeated spaces. Accents count, and so do letters of another alphabet that only look the same.
 - Trips that were saved before names were numbered are numbered too, in the order in which people first joined. Their old lines of history show the number of whoever acted, and any other name as it was written.
 - A trip has up to 50 people and 100 costs, each of up to 10,000,000. A payment is from 0.01 to 10,000,000, and each person can record 500 on a trip, counting any that were canceled. A trip holds up to 50 requests, answered or not, and refuses more with a reason.
+- On the list of trips, a month and its day stay on one line.
