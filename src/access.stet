@@ -4,6 +4,7 @@ import calls
 import sha256
 import server/private_rows
 import server/store
+import ./books { Books }
 import ./event { Event }
 import ./payment { Payment }
 import ./request { Status }
@@ -99,6 +100,14 @@ pub fn may_see(trip: Trip, user_id: Str, sender: Str, receiver: Str) -> Bool {
 // Whether they may record or cancel a payment between these two people.
 pub fn may_handle(trip: Trip, user_id: Str, sender: Str, receiver: Str) -> Bool {
   user_id == sender or user_id == receiver or user_id == trip.organizer
+}
+
+// Those whom the user may name in a new payment. For someone who has gone, that's just the people
+// on their own page, so that trying an id can't tell them who else has joined.
+pub fn known_people(db: State, user_id: Str, id: Str) -> List<Text> {
+  joined = joined_trip(db, user_id, id)
+  if may(joined, user_id, :see) { return joined.people }
+  Books(joined, payments(db, user_id, id)).named_to(user_id)
 }
 
 pub fn may_confirm(trip: Trip, user_id: Str, payment: Payment) -> Bool {

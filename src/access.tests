@@ -49,9 +49,7 @@ test "an outsider can't tell who is going, even with the link or a past on the t
       pry(party, outsiders)
       pry_once_bo_has_left(party, outsiders)
     },
-    // Someone who has gone may record a payment with anyone who has ever joined. So if they have a
-    // user's id from elsewhere, that tells them whether the user has.
-    except: ["POST /_calls/joining/join", "POST /_calls/payments/record"],
+    except: ["POST /_calls/joining/join"],
   )
 }
 

@@ -86,6 +86,17 @@ pub fn Books.plan(self) -> List<Line> {
   lines_for(balances)
 }
 
+// Everyone who is named in their lines of the plan, or in their payments that aren't canceled.
+pub fn Books.named_to(self, person: Str) -> List<Text> {
+  people = @trip.people
+  lines = @plan().filter(line => people[line.sender] == person or people[line.receiver] == person)
+  own = @payments.filter(payment => payment.stage != :canceled and payment.involves(person))
+  people.filter(other => {
+    lines.any(line => people[line.sender] == other or people[line.receiver] == other)
+      or own.any(payment => payment.involves(other))
+  })
+}
+
 // Whether anyone but the organizer has money at stake.
 pub fn Books.concern_others(self) -> Bool {
   // Deleting and its rule both call this, so only this claim would notice if it missed someone.

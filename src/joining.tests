@@ -3,7 +3,7 @@ import test_tabs { BrowserTab, css, open_tab }
 import server/scenarios { TestClient, move_clock }
 import ./account { join_by_form, joined }
 import ./cost { Booking }
-import ./costs { booked_by, rebook, van }
+import ./costs { booked_by, chalet, rebook, van }
 import ./history
 import ./leaving { debts, leave_at }
 import ./main { play }
@@ -23,6 +23,15 @@ pub fn party_of_three() -> Party {
   party = Party { id, code, ann, bo: joined("bo"), cy: joined("cy") }
   party.admit(party.bo)
   party.admit(party.cy)
+  party
+}
+
+// It's March 3. The chalet can be canceled through March 10, and the van through March 14.
+pub fn open_party() -> Party {
+  party = party_of_three()
+  rebook(party.ann, party.id, Booking { ..chalet, last_day: march(10) })
+  rebook(party.ann, party.id, Booking { ..van, last_day: march(14) })
+  skip_days(2)
   party
 }
 

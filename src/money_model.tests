@@ -37,6 +37,15 @@ fn can_vouch(person: Str, cash: Cash) -> Bool {
   person == cash.receiver or (person == "ann" and cash.sender != "ann")
 }
 
+// Someone who has gone knows only of those in their own lines and payments.
+pub fn Purse.knows_of(self, model: Model, person: Str, other: Str) -> Bool {
+  if model.going.has(person) or model.queue.has(person) { return @people.has(other) }
+  (@plan(model) + @unconfirmed + @confirmed).any(cash => {
+    pair = [cash.sender, cash.receiver]
+    pair.has(person) and pair.has(other)
+  })
+}
+
 // Returns false if it's refused.
 pub fn Purse.attempt(edit self, model: Model, dealing: Dealing) -> Bool {
   match dealing {
@@ -49,8 +58,8 @@ pub fn Purse.attempt(edit self, model: Model, dealing: Dealing) -> Bool {
     }
     :record(by, sender, receiver, amount) => {
       cash = Cash { sender: sender.name, receiver: receiver.name, amount }
-      have_joined = @people.has(cash.sender) and @people.has(cash.receiver)
-      if sender == receiver or not have_joined or not is_concerned(by.name, cash) { return false }
+      are_known = [sender, receiver].all(it => @knows_of(model, by.name, it.name))
+      if sender == receiver or not are_known or not is_concerned(by.name, cash) { return false }
       if can_vouch(by.name, cash) { @confirmed.push(cash) } else { @unconfirmed.push(cash) }
     }
     :confirm(by) => {

@@ -81,7 +81,8 @@ export mutation record(
   if db.payments.has((id, payment.id)) { panic("a new payment has a new id") }
   if not access.may_handle(trip, recorder, sender, receiver) { fail access.not_your_payment }
   if sender == receiver { fail calls.invalid("Choose two different people.") }
-  if not trip.people.has(sender) or not trip.people.has(receiver) {
+  known = access.known_people(db, recorder, id)
+  if not known.has(sender) or not known.has(receiver) {
     fail calls.invalid("They were never on this trip.")
   }
 

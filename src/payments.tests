@@ -1,11 +1,15 @@
 import calls { ExportCall }
 import tasks
 import server/scenarios { TestClient, kill, start }
+import ./account { joined }
 import ./history
-import ./joining { Party, party_of_three }
+import ./joining { Party, open_party, party_of_three, skip_days }
 import ./leaving { leave_at }
 import ./main { play }
 import ./organizing
+import ./settling { plan_for }
+import ./shares
+import ./trips { planned_by }
 
 with scenarios
 
@@ -92,9 +96,9 @@ test "someone who has gone handles their own payments, and can't tell that there
     party.cy.send(sending(party, "cy", "ann", 1))
     cys = awaited(party, party.cy)
     (to_bo, from_bo) = (sending(party, "ann", "bo", 2), sending(party, "bo", "cy", 3))
+    party.bo.send(from_bo)
     leave_at(party, party.bo, 0)
     party.ann.send(to_bo)
-    party.bo.send(from_bo)
     expect seen_by(party, party.bo) == "ann>bo 200?, bo>cy 300?"
     party.bo.send(Server.payments.confirm(party.id, awaited(party, party.bo)))
     party.bo.send(Server.payments.cancel(party.id, awaited(party, party.bo)))
@@ -107,6 +111,73 @@ test "someone who has gone handles their own payments, and can't tell that there
         expect party.bo.send(call) fails e and e.message == "There's no such payment."
       }
     }
+  })
+}
+
+// Anyone can learn an id like this one from another trip.
+fn id_of_a_stranger() -> Text {
+  ed = joined("ed")
+  ed.send(Server.shares.payers(planned_by(ed)))[0].id
+}
+
+// How the member is answered as they record a cent to `other`, and then a cent from them.
+fn answers_to(party: Party, member: TestClient, own_id: Text, other: Text) -> List<Text> {
+  [(own_id, other), (other, own_id)].map(((sender, receiver)) => {
+    reply = member.post_call(Server.payments.record(party.id, sender, receiver, 0.01))
+    Text("{reply.status()} {reply.body}")
+  })
+}
+
+test "someone who has gone records a payment only with those who are named on their own page" {
+  play(() => {
+    (party, ed) = (open_party(), id_of_a_stranger())
+    (bo, cy) = (party.id_of("bo"), party.id_of("cy"))
+    party.ann.send(sending(party, "cy", "ann", 100))
+    leave_at(party, party.cy, 0)
+    party.admit(joined("di"))
+    expect plan_for(party, party.ann) == "bo>ann 40000, di>ann 30000, di>cy 10000"
+    for name in ["ann", "di"] { party.cy.send(sending(party, "cy", name, 1)) }
+
+    (refusals, lines) = (answers_to(party, party.cy, cy, ed), line_count(party))
+    expect refusals.all(it => it.starts_with("400") and it.contains("never on this trip"))
+    expect answers_to(party, party.cy, cy, bo) == refusals and line_count(party) == lines
+
+    // A payment names him until it's canceled.
+    party.bo.send(sending(party, "bo", "cy", 5))
+    party.cy.send(Server.payments.cancel(party.id, awaited(party, party.cy)))
+    expect answers_to(party, party.cy, cy, bo) == refusals
+    party.bo.send(sending(party, "bo", "cy", 5))
+    party.cy.send(sending(party, "cy", "bo", 2))
+    party.cy.send(sending(party, "bo", "cy", 3))
+    expect seen_by(party, party.cy)
+      == "bo>cy 500?, cy>bo 200?, cy>di 100?, cy>ann 100?, bo>cy 300, cy>ann 10000"
+  })
+}
+
+test "someone in line records a payment with anyone, and once released, with nobody unnamed" {
+  play(() => {
+    party = party_of_three()
+    (to_ann, to_cy) = (sending(party, "bo", "ann", 1), sending(party, "bo", "cy", 1))
+    skip_days(2)
+    leave_at(party, party.bo, 300_00)
+    party.bo.send(to_cy)
+    party.bo.send(Server.payments.cancel(party.id, awaited(party, party.bo)))
+    party.admit(joined("di"))
+    for call in [to_ann, to_cy] {
+      expect party.bo.send(call) fails e and e.message == "They were never on this trip."
+    }
+  })
+}
+
+test "at their limit of payments, someone who has gone still can't tell who has joined" {
+  set_time_limit(2m)
+  play(() => {
+    (party, ed) = (party_of_three(), id_of_a_stranger())
+    (bo, cy, call) = (party.id_of("bo"), party.id_of("cy"), sending(party, "cy", "ann", 1))
+    for _ in 0..500 { party.cy.send(call) }
+    leave_at(party, party.cy, 0)
+    expect party.cy.send(call) fails e and e.message.contains("up to 500 payments")
+    expect answers_to(party, party.cy, cy, bo) == answers_to(party, party.cy, cy, ed)
   })
 }
 

@@ -241,6 +241,8 @@ fn Group.expect_same_money(self, model: Model, purse: Purse) {
     summary = @client(name).send(Server.settling.summary(@id))
     expect (summary.position.balance, summary.position.refunds.sum(it => it.amount)) == figures
     expect summary.position.to_confirm == purse.unconfirmed.count(cash => cash.receiver == name)
+    expect summary.members.map(it => it.name)
+      == purse.people.filter(other => purse.knows_of(model, name, other))
     lines = summary.plan else panic("there are no old totals")
     expect lines.map(it => Cash {
       sender: it.sender.name,

@@ -50,11 +50,8 @@ export query summary(user: User, db: State, id: Text) -> Summary {
   }
 
   if not access.may(trip, user.id, :see) {
-    own = books.payments.filter(payment => payment.stage != :canceled and payment.involves(user.id))
-    members.retain(member => {
-      lines.any(line => line.sender == member or line.receiver == member)
-        or own.any(payment => payment.involves(member.id))
-    })
+    named = books.named_to(user.id)
+    members.retain(member => named.has(member.id))
   }
 
   plan = if books.have_plan() { some(lines) } else { none }

@@ -15,7 +15,7 @@ import ./suppliers { locked_party, pay_supplier, refunds }
 with scenarios
 
 // The lines that they're shown, in cents.
-fn plan_for(party: Party, member: TestClient) -> Text {
+pub fn plan_for(party: Party, member: TestClient) -> Text {
   lines = member.send(Server.settling.summary(party.id)).plan else panic("there's no plan")
   lines.map(it => "{it.sender.name}>{it.receiver.name} {it.amount}").join(", ")
 }
