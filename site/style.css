@@ -10,6 +10,7 @@
 }
 
 h1, h2, p, li { overflow-wrap: anywhere }
+.date { white-space: nowrap }
 .brand { display: flex; align-items: center; gap: .5rem; font: 700 1.2rem var(--font-heading); color: var(--primary-text); text-decoration: none }
 .account-link { display: flex; align-items: center; gap: .5rem; color: inherit; text-decoration: none }
 .pair { display: grid; grid-template-columns: repeat(auto-fit, minmax(11rem, 1fr)); gap: 1rem; align-items: start }
@@ -40,7 +41,7 @@ fieldset[name=code] { display: contents }
 .scenery { display: grid; gap: .4rem; padding: 1.5rem; color: white; background: url(./hills.svg) right bottom / auto 100% no-repeat, linear-gradient(110deg, #083c50, #0b6a8a) }
 .scenery :is(h1, h2) { margin: 0; color: inherit }
 .where-and-when { display: flex; flex-wrap: wrap; gap: .2rem 1.1rem; margin: 0 }
-.where-and-when span { display: flex; align-items: center; gap: .35rem }
+.where-and-when > span { display: flex; align-items: center; gap: .35rem }
 .trip-cards { display: grid; grid-template-columns: repeat(auto-fill, minmax(min(20rem, 100%), 1fr)); gap: 1.25rem }
 .trip-card { display: grid; grid-template-rows: 1fr auto; overflow: hidden; border: 1px solid var(--border); border-radius: 14px; background: var(--card); color: inherit; text-decoration: none }
 .trip-card:hover { border-color: var(--primary) }

@@ -2,6 +2,7 @@ import test_tabs { css, open_tab }
 import time
 import server/scenarios { TestClient }
 import ./account { join_by_form, joined }
+import ./joining { party_of_three, skip_days }
 import ./main { play }
 import ./sheet { march }
 
@@ -54,5 +55,19 @@ test "trips are listed soonest first, and those that are over come last" with sc
     }
 
     expect ann.send(Server.trips.mine()).map(card => Int(card.plan.starts.day)) == [3, 9, 1]
+  })
+}
+
+test "on the list, a month and its day stay on one line at any width" with scenarios, test_tabs {
+  play(() => {
+    party = party_of_three()
+    skip_days(2)
+    (tab, dates) = (party.bo.open_tab("/"), css(".trip-card .date"))
+    expect tab.texts(dates) == ["Mar 20", "Mar 27, 2027", "Mar 5"]
+    heights = tab.bounding_boxes(dates).map(box => box.height)
+    for width in 160..=420 by 10 {
+      tab.resize(width, 800)
+      expect tab.bounding_boxes(dates).map(box => box.height) == heights
+    }
   })
 }

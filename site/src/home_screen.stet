@@ -56,7 +56,8 @@ view Summary(card: TripCard) {
       <small>
         "Leaving costs {money(quote.price, card.currency)} today"
         if quote.rises.first() is some(rise) {
-          ", and {money(rise.price, card.currency)} from {short_date(day_after(rise.after), card.today)}"
+          ", and {money(rise.price, card.currency)} from "
+          <span class="date">{short_date(day_after(rise.after), card.today)}</span>
         }
       </small>
     }

@@ -12,8 +12,12 @@ pub view WhereAndWhen(plan: Plan) {
     }
     <span>
       <Icon name={icons.calendar}/>
-      if plan.starts != plan.ends { "{locale.date(plan.starts, :month_and_day)} – " }
-      {locale.date(plan.ends)}
+      <span>
+        if plan.starts != plan.ends {
+          <span class="date">{locale.date(plan.starts, :month_and_day)}</span>" – "
+        }
+        <span class="date">{locale.date(plan.ends)}</span>
+      </span>
     </span>
   </p>
 }
