@@ -7,6 +7,9 @@ pub type Title = Text
 
 pub type Day = time.Date where 2000 <= it.year <= 2999, "Check the year."
 
+// This is earlier if `days` is negative, and none if it's outside a Day's years.
+pub fn moved_by(day: Day, days: Int) -> Day? { Day.of(try day.plus_days(days)) }
+
 // People type Money, and every share is worked out in whole Cents.
 pub type Money = Decimal(2)
 pub type Amount = Money where 0 < it <= 10_000_000, "Enter an amount from 0.01 to 10,000,000."

@@ -1,6 +1,6 @@
 // A line in a trip's history.
 import time
-import ./cost { Booking, Cents }
+import ./cost { Booking, Cents, Day }
 import ./trip { Plan }
 
 // Someone who has asked for a place. If they're new to the trip, `name` is just their account's,
@@ -30,5 +30,6 @@ pub type Deed =
   | confirmed_payment(Transfer)
   | canceled_payment(Transfer)
   | cleared_total(name: Text, total: Cents)
+  | moved(days: Int, starts: Day, ends: Day)  // `days` is negative for an earlier date.
 
 pub data Event { day: time.Date, actor: Text, deed: Deed }

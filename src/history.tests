@@ -7,6 +7,7 @@ import ./costs { booked_by, cost_named, rebook, van }
 import ./joining { party_of_three, skip_days }
 import ./leaving { leave_at }
 import ./main { play }
+import ./moving
 import ./organizing
 import ./sheet { march }
 import ./trip { Plan }
@@ -52,6 +53,18 @@ test "the history says where a trip has been moved to" with scenarios, test_tabs
     _ = party.ann.send(Server.organizing.change_plan(party.id, moved))
     expect party.open(party.bo, "/history").texts(css(".history small"))[0]
       == "Ski week, Zermatt, Mar 20, 2027 – Mar 27, 2027"
+  })
+}
+
+test "a move's line gives the days, the direction and the new dates" with scenarios, test_tabs {
+  play(() => {
+    party = party_of_three()
+    for day in [24, 23] { party.ann.send(Server.moving.move(party.id, march(day))) }
+    tab = party.open(party.bo, "/history")
+    expect tab.texts(css(".deed"))[..2]
+      == ["ann moved the trip 1 day earlier", "ann moved the trip 4 days later"]
+    expect tab.texts(css(".history small"))[..2]
+      == ["Mar 23, 2027 – Mar 30, 2027", "Mar 24, 2027 – Mar 31, 2027"]
   })
 }
 

@@ -7,6 +7,7 @@ import ./costs
 import ./history
 import ./joining
 import ./leaving
+import ./moving
 import ./organizing
 import ./payments
 import ./requests
@@ -31,6 +32,7 @@ pub fn add(edit router: backend.Router) {
   history.add_routes(edit router)
   joining.add_routes(edit router)
   leaving.add_routes(edit router)
+  moving.add_routes(edit router)
   organizing.add_routes(edit router)
   payments.add_routes(edit router)
   requests.add_routes(edit router)

@@ -10,7 +10,7 @@ part sheet_removal_proofs
 
 import time
 import server/store
-import ./cost { Booking, Cents, Cost }
+import ./cost { Booking, Cents, Cost, moved_by }
 
 // `cost_ids` are the costs that were locked in on that day. They're listed, and not found by their
 // dates, so that a cost which is entered later can't be pinned on someone who has gone. `turn`
@@ -92,6 +92,11 @@ pub fn Sheet.payer_count(self, cost: Cost) -> Size { @places.count(place => plac
 // If so, the cost has locked in, even if the clock has since been set back.
 pub fn Sheet.holds_anyone_to(self, cost: Cost) -> Bool {
   @places.any(place => place.is_waiting() and place.pays(cost))
+}
+
+// Whether it's too late to raise this cost, or to give it another last day.
+pub fn Sheet.is_fixed(self, cost: Cost, today: time.Date) -> Bool {
+  cost.is_locked(today) or @holds_anyone_to(cost)
 }
 
 // Whether someone is held to a cost that hasn't locked in yet, so that `today` is in their past.

@@ -1,4 +1,4 @@
-// Adding, changing and removing a cost.
+// Adding, changing, moving and removing a cost.
 part of sheet
 
 pub fn Sheet.add_cost(edit self, take cost: Cost) {
@@ -33,11 +33,24 @@ pub fn Sheet.change_cost(edit self, at: Size, booking: Booking, today: time.Date
   is_worse = booking.amount > saved.booking.amount
     or booking.pricing != saved.booking.pricing
     or booking.last_day != saved.booking.last_day
-  if is_worse and (saved.is_locked(today) or @holds_anyone_to(saved)) { return false }
+  if is_worse and @is_fixed(saved, today) { return false }
   @costs[at].booking = booking
   prove raises_no_debt(old self, self)
   prove every actor: Text { keeps_turns(old self, self, actor) }
   true
+}
+
+// Moves each cost's last day by `days`, unless the cost is locked in.
+pub fn Sheet.move_costs(edit self, days: Int, today: time.Date) {
+  claim every actor: Text { is_fair(old self, self, actor, today) }
+
+  @costs = @costs.map(cost => if @is_fixed(cost, today) { cost } else { moved(cost, days) })
+}
+
+fn moved(cost: Cost, days: Int) -> Cost {
+  last_day = moved_by(cost.booking.last_day, days)
+    else panic("a new last day is between today and the trip's end")
+  Cost { ..cost, booking: Booking { ..cost.booking, last_day } }
 }
 
 // Anyone who was held to this cost alone leaves the line, so that no newcomer is spent on them.

@@ -6,7 +6,7 @@ import ../../src/history
 import ../../src/trips { Heading }
 import ./people { Initials }
 import ./trip_layout { TripLayout }
-import ./words { money, payment_label, short_date }
+import ./words { money, move_text, payment_label, short_date }
 
 view History(id: Text, before: Text? = none) at "/trips/{id}/history" in TripLayout {
   live trip = await Server.trips.heading(id)
@@ -37,6 +37,7 @@ fn describe(deed: Deed, trip: Heading) -> Text {
   match deed {
     :planned => "started the trip"
     :replanned(_) => "changed the plan"
+    :moved(days, _, _) => "moved the trip {move_text(days)}"
     :handed_over(name) => "made {name} the organizer"
     :replaced_link => "replaced the invitation link"
     :joined(none) => "joined"
@@ -73,6 +74,7 @@ fn detail(deed: Deed, trip: Heading) -> Text? {
       place: Text = if plan.destination.is_blank() { "" } else { ", {plan.destination}" }
       "{plan.name}{place}, {locale.date(plan.starts)} – {locale.date(plan.ends)}"
     }
+    :moved(_, starts, ends) => "{locale.date(starts)} – {locale.date(ends)}"
     :added_cost(booking) | :removed_cost(booking) => terms(booking, trip)
     :changed_cost(was, now) => "Now {terms(now, trip)}. It was {terms(was, trip)}."
     :paid_supplier(_, _, was, now) if was > 0 =>

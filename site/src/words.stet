@@ -15,6 +15,11 @@ pub fn short_date(day: time.Date, today: time.Date) -> Text {
   locale.date(day, if day.year == today.year { :month_and_day } else { :medium })
 }
 
+// `days` is negative for a move to an earlier date.
+pub fn move_text(days: Int) -> Text {
+  "{days.abs().with_noun("day", "days")} {if days < 0 { "earlier" } else { "later" }}"
+}
+
 pub fn zone_label(zone: Str) -> Text { zone.replace("_", " ") }
 
 pub fn day_after(day: time.Date) -> time.Date {
