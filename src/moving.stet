@@ -1,29 +1,54 @@
 // Moving a trip, with its costs' last days, to new dates.
-import calls
+import calls { CallError }
 import time
-import server/backend { Tx }
+import server/backend { Now, Tx, User }
 import ./access
-import ./cost { Day, moved_by }
+import ./cost { Day, Title, moved_by }
 import ./state { State }
 import ./trip { Plan, Trip }
 
+// A cost `stays` if it's locked in.
+pub data MovedCost { key id: Text, title: Title, last_day: Day, stays: Bool }
+
+// `days` is negative for an earlier date.
+pub data NewDates { days: Int, plan: Plan, costs: List<MovedCost> }
+
+// A refusal is a result, since a page goes on showing the last result of a query that fails.
+pub type Preview = allowed(NewDates) | refused(reason: Text)
+
+// This moves a copy of the trip, so its dates and its refusals can't differ from those of `move`.
+export query preview(user: User, now: Now, db: State, id: Text, starts: time.Date) -> Preview {
+  trip = access.trip(db, user.id, id, :manage)
+  today = trip.day_at(now)
+  after = moved(trip, starts, today) catch CallError(refusal) { return :refused(refusal.message) }
+  costs = after.sheet.costs_by_last_day().map(cost => MovedCost {
+    id: cost.id,
+    title: cost.booking.title,
+    last_day: cost.booking.last_day,
+    stays: after.sheet.is_fixed(cost, today),
+  })
+
+  days = time.days_between(trip.plan.starts, starts)
+  :allowed(NewDates { days, plan: after.plan, costs })
+}
+
 // This takes a day, and not a number of days, so a second screen can't move the trip twice.
-export mutation move(edit db: State, edit tx: Tx, id: Text, starts: Day) {
+export mutation move(edit db: State, edit tx: Tx, id: Text, starts: time.Date) {
   claim if succeeds { identical(db, old db) or db.is_fair_save(old db, id, tx) }
 
   trip = access.trip(db, tx.user_id, id, :manage)
-  if starts == trip.plan.starts { return }
-
   after = moved(trip, starts, trip.day_at(tx.now))
   days = time.days_between(trip.plan.starts, starts)
-  db.save(edit tx, id, after, :moved(days, starts, after.plan.ends))
+  if days == 0 { return }
+  db.save(edit tx, id, after, :moved(days, after.plan.starts, after.plan.ends))
 }
 
-fn moved(take trip: Trip, starts: Day, today: time.Date) -> Trip {
+fn moved(take trip: Trip, starts: time.Date, today: time.Date) -> Trip {
+  if starts == trip.plan.starts { return trip }
   if starts < today { fail calls.invalid("Choose today or a later day.") }
 
   days = time.days_between(trip.plan.starts, starts)
-  ends = moved_by(trip.plan.ends, days)
+  (some(first_day), some(ends)) = (Day.of(starts), moved_by(trip.plan.ends, days))
     else fail calls.invalid("That would take the trip past the year 2999.")
 
   for cost in trip.sheet.costs_by_last_day() {
@@ -38,7 +63,7 @@ fn moved(take trip: Trip, starts: Day, today: time.Date) -> Trip {
     }
   }
 
-  trip.plan = Plan { ..trip.plan, starts, ends }
+  trip.plan = Plan { ..trip.plan, starts: first_day, ends }
   trip.sheet.move_costs(days, today)
   trip
 }

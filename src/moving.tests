@@ -18,7 +18,7 @@ import ./trips { ski_week }
 
 with scenarios
 
-fn day(text: Str) -> Day { time.Date.parse(text) else panic("it isn't a date") }
+fn day(text: Str) -> time.Date { time.Date.parse(text) else panic("it isn't a date") }
 
 fn move_to(party: Party, starts: Str) { party.ann.send(Server.moving.move(party.id, day(starts))) }
 
@@ -93,7 +93,7 @@ test "a refusal names the earliest cost that would lock, and not one that alread
 test "a move counts a leap day, and stops at the end of 2999" {
   play(() => {
     party = open_party()
-    for starts in ["2999-12-28", "2999-12-25"] {
+    for starts in ["2999-12-28", "2999-12-25", "3000-01-01", "9999-12-31"] {
       expect_refused(party, starts, "That would take the trip past the year 2999.")
     }
 

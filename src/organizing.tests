@@ -7,6 +7,7 @@ import ./costs { booked_by, cost_named, rebook, van }
 import ./joining { party_of_three, skip_days }
 import ./leaving { leave_at }
 import ./main { play }
+import ./moving
 import ./payments { awaited, sending }
 import ./sheet { march }
 import ./suppliers { pay_supplier }
@@ -21,7 +22,9 @@ test "nobody but the organizer can do the organizer's jobs" {
     expect rebook(bo, id, Booking { ..van, amount: 1 }) fails e and e.kind is :forbidden
     renaming = Edit.of(ski_week, Plan { ..ski_week, name: "Bo's week" })
     expect bo.send(Server.organizing.change_plan(id, renaming)) fails e and e.kind is :forbidden
+    expect bo.send(Server.moving.preview(id, march(21))) fails e and e.kind is :forbidden
     for call in [
+      Server.moving.move(id, march(21)),
       Server.costs.add(id, van),
       Server.costs.remove(id, Seen.of(cost_named(bo, id, "Van"))),
       Server.organizing.hand_over(id, party.id_of("bo")),

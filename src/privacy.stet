@@ -4,12 +4,14 @@
 //   is told of their own money. See access.tests.
 import calls { CallError }
 import error
+import time
 import server/backend { Now, User }
 import ./access
 import ./costs
 import ./history
 import ./joining
 import ./leaving
+import ./moving
 import ./payments
 import ./requests
 import ./settling
@@ -34,6 +36,7 @@ pub type Query =
   | card
   | summary
   | payments(is_confirmed: Bool, page: Int)
+  | preview(starts: time.Date)
 
 pub type Reply =
   | heading(trips.Heading)
@@ -50,6 +53,7 @@ pub type Reply =
   | card(trips.TripCard)
   | summary(settling.Summary)
   | payments(List<payments.ListedPayment>)
+  | preview(moving.Preview)
   | refused(CallError)
   | failed(error.Error)
 
@@ -115,5 +119,6 @@ fn answer(user: User, now: Now, db: State, id: Text, asked: Query) -> Reply {
     :card => :card(trips.card(user, now, db, id))
     :summary => :summary(settling.summary(user, db, id))
     :payments(is_confirmed, page) => :payments(payments.list(user, db, id, is_confirmed, page).rows)
+    :preview(starts) => :preview(moving.preview(user, now, db, id, starts))
   }
 }

@@ -7,6 +7,7 @@ import ../../src/organizing
 import ../../src/shares { Payer }
 import ../../src/trips { Heading }
 import ./invite { InviteLink }
+import ./move_form { MoveForm }
 import ./plan { PlanFields }
 import ./trip_layout { TripLayout }
 
@@ -17,7 +18,10 @@ view Settings(id: Text) at "/trips/{id}/settings" in TripLayout {
   <title>"Settings for {@trip.plan.name}"</title>
   if @trip.may_manage {
     <div class="columns">
-      <PlanEditor trip={@trip}/>
+      <div class="stack">
+        <PlanEditor trip={@trip}/>
+        <MoveForm trip={@trip}/>
+      </div>
       <div class="stack">
         <LinkSettings id={id}/>
         if @payers.all(payer => payer.is_me or payer.role is :former) {
