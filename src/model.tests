@@ -6,20 +6,22 @@ import ./request { Status }
 pub type Friend = bo | cy | di | ed | flo
 pub type Slot = Int where 0 <= it < 3
 pub type LastDay = Int where 1 <= it <= 5
-pub data Deal { amount: Amount, last_day: LastDay, pricing: Pricing = :group }
+pub type FirstDay = Int where 18 <= it <= 22
+pub data Deal { amount: Amount, last_day: Int, pricing: Pricing }
 
 // Ann organizes. `book` adds the slot's cost or changes all of it, and `reprice` just its amount.
 pub type Step =
   | come_or_go(Friend)
-  | book(Slot, Deal)
+  | book(Slot, Amount, LastDay, Pricing)
   | reprice(Slot, Amount)
   | remove(Slot)
+  | move_trip(FirstDay)
   | next_day
 
 // Generated steps follow these, so that they start with a locked cost, an open one and a line.
 pub const opening: List<Step> = [
-  :book(0, Deal { amount: 100.03, last_day: 1 }),
-  :book(1, Deal { amount: 0.05, last_day: 2 }),
+  :book(0, 100.03, 1, :group),
+  :book(1, 0.05, 2, :group),
   :come_or_go(:bo),
   :come_or_go(:cy),
   :come_or_go(:di),
@@ -30,6 +32,7 @@ pub data ModelCost { deal: Deal, payers: List<Text> }
 
 pub data Model {
   day: Int = 2,
+  starts: Int = 20,
   going: List<Text> = ["ann"],
   queue: List<Text> = [],
   costs: Map<Text, ModelCost> = Map(),
@@ -37,18 +40,19 @@ pub data Model {
   requests: Map<Text, Status> = Map(),
 }
 
-pub type Outcome = done | no_such_cost | locked_in
+pub type Outcome = done | no_such_cost | locked_in | would_lock
 
 pub fn Model.play(edit self, step: Step) -> Outcome {
   match step {
     :come_or_go(friend) if @going.has(friend.name) => @leave(friend.name)
     :come_or_go(friend) => @join(friend.name)
-    :book(slot, deal) => return @book("{slot}", deal)
+    :book(slot, amount, last_day, pricing) => return @book("{slot}", Deal { amount, last_day, pricing })
     :reprice(slot, amount) => {
       deal = @costs.get("{slot}")?.deal else return :no_such_cost
       return @book("{slot}", Deal { ..deal, amount })
     }
     :remove(slot) => return @remove("{slot}")
+    :move_trip(starts) => return @move_trip(starts)
     :next_day => @day = min(@day + 1, 6)
   }
 
@@ -98,6 +102,19 @@ fn Model.remove(edit self, id: Str) -> Outcome {
   :done
 }
 
+fn Model.move_trip(edit self, starts: Int) -> Outcome {
+  var costs = copy @costs
+  for _, edit cost in costs {
+    if cost.deal.last_day < @day { continue }
+    cost.deal.last_day += starts - @starts
+    if cost.deal.last_day < @day { return :would_lock }
+  }
+
+  @costs = costs
+  @starts = starts
+  :done
+}
+
 // Each payer in turn takes an even part of what's left, rounded up.
 pub fn Model.share(self, person: Str, id: Str) -> Int {
   cost = @costs.get(id) else return 0
@@ -120,10 +137,11 @@ pub fn Model.price(self, person: Str, day: Int) -> Int {
   @costs.map((id, cost) => if cost.deal.last_day < day { @share(person, id) } else { 0 }).sum()
 }
 
-// Each day after which the price is different, with what it then is.
+// Each day after which the price is different, with what it then is. A move can take a last day as
+// far as the 9th.
 pub fn Model.rises(self, person: Str) -> List<(Int, Int)> {
   var rises = List<(Int, Int)>()
-  for day in @day..=5 {
+  for day in @day..=9 {
     tomorrow = @price(person, day + 1)
     if tomorrow != @price(person, day) { rises.push((day, tomorrow)) }
   }

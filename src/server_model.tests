@@ -10,6 +10,7 @@ import ./leaving { Hold, Quote, Standing }
 import ./main { play }
 import ./model { Deal, Friend, Model, Move, Step, opening }
 import ./money_model { Cash, Dealing, Purse }
+import ./moving
 import ./organizing
 import ./payments
 import ./requests
@@ -41,14 +42,21 @@ fn Group.send(self, step: Step, before: Model, after: Model) {
 
       @friends[Int(friend)].send(Server.joining.join(@id, @code, Seen.of(terms)))
     }
-    :book(slot, deal) if before.costs.has("{slot}") => @rebook(slot, deal)
-    :book(slot, deal) => @ann.send(Server.costs.add(@id, booking_of(slot, deal)))
+    :book(slot, amount, last_day, pricing) => {
+      deal = Deal { amount, last_day, pricing }
+      if before.costs.has("{slot}") {
+        @rebook(slot, deal)
+      } else {
+        @ann.send(Server.costs.add(@id, booking_of(slot, deal)))
+      }
+    }
     :reprice(slot, amount) => if before.costs.get("{slot}") is some(cost) {
       @rebook(slot, Deal { ..cost.deal, amount })
     }
     :remove(slot) => if before.costs.has("{slot}") {
       @ann.send(Server.costs.remove(@id, Seen.of(cost_named(@ann, @id, "{slot}"))))
     }
+    :move_trip(starts) => @ann.send(Server.moving.move(@id, march(starts)))
     :next_day => skip_days(after.day - before.day)
   }
 }
@@ -105,6 +113,13 @@ fn Group.expect_same(self, model: Model) {
   expect names[model.going.size..] == model.queue
   for payer in payers { expect payer.owes == model.owed(payer.name) }
 
+  plan = @ann.send(Server.trips.heading(@id)).plan
+  expect (plan.starts, plan.ends) == (march(model.starts), march(model.starts + 7))
+  for row in @ann.send(Server.costs.list(@id)) {
+    booking = row.cost.booking
+    expect model.costs.get(booking.title)?.deal.last_day == Int(booking.last_day.day)
+  }
+
   grid = @ann.send(Server.shares.by_cost(@id))
   expect grid.map(row => row.title).sorted() == model.costs.keys().sorted()
   for row in grid {
@@ -145,10 +160,10 @@ fn Group.take_step(edit self, edit model: Model, step: Step) {
   }
 
   before = copy model
-  if model.play(step) != :locked_in {
-    @send(step, before, model)
-  } else {
-    expect @send(step, before, model) fails e and e.message.contains("is locked in")
+  match model.play(step) {
+    :locked_in => expect @send(step, before, model) fails e and e.message.contains("is locked in")
+    :would_lock => expect @send(step, before, model) fails e and e.message.contains("would lock")
+    :done | :no_such_cost => @send(step, before, model)
   }
 
   @expect_same(model)

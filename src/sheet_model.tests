@@ -4,12 +4,12 @@ import ./sheet { Rise, Sheet, booked, march, sheet_of }
 import ./state { sample_trip }
 import ./trip_rules { Change }
 
-// The model has already taken this step.
-fn take_step(edit sheet: Sheet, model: Model, step: Step) {
+// The model has already taken this step, which moved the trip by `days`.
+fn take_step(edit sheet: Sheet, model: Model, step: Step, days: Int) {
   match step {
     :come_or_go(friend) if sheet.is_going(friend.name) => sheet.leave(friend.name, march(model.day))
     :come_or_go(friend) => _ = sheet.join(friend.name)
-    :book(slot, _) | :reprice(slot, _) => {
+    :book(slot, _, _, _) | :reprice(slot, _) => {
       deal = model.costs.get("{slot}")?.deal else panic("it was booked")
       cost = booked("{slot}", deal.amount, deal.last_day, deal.pricing)
       match sheet.costs.find_where(saved => saved.id == cost.id) {
@@ -18,6 +18,7 @@ fn take_step(edit sheet: Sheet, model: Model, step: Step) {
       }
     }
     :remove(slot) => sheet.remove_cost("{slot}")
+    :move_trip(_) => sheet.move_costs(days, march(model.day))
     :next_day => {}
   }
 }
@@ -27,6 +28,7 @@ fn expect_same(sheet: Sheet, model: Model) {
   expect sheet.costs.map(cost => cost.id).sorted() == model.costs.keys().sorted()
   for cost in sheet.costs {
     payers = model.costs.get(cost.id)?.payers else []
+    expect model.costs.get(cost.id)?.deal.last_day == Int(cost.booking.last_day.day)
     expect sheet.payer_count(cost) == payers.size
     expect payers.sum(person => sheet.share(person, cost)) == cost.total(payers.size)
   }
@@ -47,9 +49,10 @@ test "the sheet agrees with the model, and no rule refuses a fair change" (steps
   trip.sheet = sheet_of(["ann"], [])
   only_joins = Friend.all.map(friend => Step.come_or_go(friend))[..3]
   for step in each(only_joins, opening) + steps {
+    started = copy model.starts
     if model.play(step) != :done { continue }
     before = copy trip
-    take_step(edit trip.sheet, model, step)
+    take_step(edit trip.sheet, model, step, model.starts - started)
     expect_same(trip.sheet, model)
 
     actor = if step is :come_or_go(friend) { friend.name } else { "ann" }
