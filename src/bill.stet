@@ -17,7 +17,7 @@ pub fn Bill.new(trip: Trip, cost: Cost) -> Bill {
   }
 
   claim result.due >= 0
-  claim if trip.lists_everyone_once() { result.adds_up(trip) }
+  claim if trip.lists_everyone_once() { result.adds_up(trip) and result.refunds_in_turn(trip) }
 
   unpaid = trip.total_of(cost) - trip.sum_paid(cost.id)
 
@@ -33,6 +33,12 @@ pub fn Bill.new(trip: Trip, cost: Cost) -> Bill {
     invariant if are_distinct(trip.people) {
       trip.people[..done].sum(it => refunds.get(it) else 0) == whole - excess
         and every i in done..trip.people.size { not refunds.has(trip.people[i]) }
+    }
+
+    invariant if are_distinct(trip.people) {
+      every at in 0..done {
+        (refunds.get(trip.people[at]) else 0) == refund_at(trip, cost, at)
+      }
     }
 
     if excess == 0 { continue }
@@ -67,7 +73,26 @@ pub spec fn Bill.unpaid_by(self, trip: Trip, person: Str) -> Int {
 }
 
 spec fn surplus_of(trip: Trip, cost: Cost, person: Str) -> Int {
+  require person.size <= Size.max_items()
+
   max(trip.paid_toward(cost.id, person).units - trip.sheet.share(person, cost), 0)
+}
+
+// Each gets what those who joined before them have left of the excess, up to their own surplus.
+pub spec fn Bill.refunds_in_turn(self, trip: Trip) -> Bool {
+  every at, person in trip.people { @refund_to(person) == refund_at(trip, @cost, at) }
+}
+
+// This is `Trip.total_of` for claims, whose products can't overflow.
+spec fn total(trip: Trip, cost: Cost) -> Int {
+  count = if cost.booking.pricing is :per_person { trip.sheet.payer_count(cost) } else { 1 }
+  cost.booking.amount.units * count
+}
+
+spec fn refund_at(trip: Trip, cost: Cost, at: Int) -> Int {
+  excess = trip.people.sum(person => trip.paid_toward(cost.id, person).units) - total(trip, cost)
+  left = excess - trip.people[..at].sum(person => surplus_of(trip, cost, person))
+  min(max(left, 0), surplus_of(trip, cost, trip.people[at]))
 }
 
 // The first `count` places' shares come to the same, whether they're added up by place or by
@@ -99,4 +124,20 @@ proof fn sums_split(bill: Bill, trip: Trip, count: Size) {
   claim people.sum(person => surplus_of(trip, bill.cost, person)) >= -unpaid
 
   if count > 0 { sums_split(bill, trip, count - 1) }
+}
+
+// A bill doesn't depend on its cost's last day.
+pub proof fn same_shares_same_bill(before: Trip, after: Trip, was: Bill, now: Bill, at: Size) {
+  require after.is_redated(before) and at < before.people.size
+  require was.refunds_in_turn(before) and now.refunds_in_turn(after)
+  require now.cost.id == was.cost.id and total(after, now.cost) == total(before, was.cost)
+  require every person: Text {
+    after.sheet.share(person, now.cost) == before.sheet.share(person, was.cost)
+  }
+
+  claim now.unpaid_by(after, before.people[at]) == was.unpaid_by(before, before.people[at])
+
+  prove before.people[..at].sum(person => surplus_of(after, now.cost, person))
+    == before.people[..at].sum(person => surplus_of(before, was.cost, person))
+  prove refund_at(after, now.cost, at) == refund_at(before, was.cost, at)
 }

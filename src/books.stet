@@ -1,12 +1,13 @@
 // A trip's books: what each person has paid, their balance, and what suppliers are due.
 part books_proofs
 
-import ./bill { Bill }
+import ./bill { Bill, same_shares_same_bill }
 import ./cost { Cents }
 import ./payment { Payment }
 import ./settlement {
   Line, amount_between, change_for, is_plan_for, lines_for, net_sent, paying_keeps_other_lines,
 }
+import ./sheet { redating_changes_no_share }
 import ./trip { Trip, are_distinct, counted_once }
 
 // None of this is saved. `sent` is what each person has sent, less what they've received.
@@ -19,7 +20,7 @@ pub type Books {
   claim identical(@bills, @trip.sheet.costs.map(cost => Bill(@trip, cost)))
   claim @bills.size == @trip.sheet.costs.size and every i, bill in @bills {
     identical(bill.cost, @trip.sheet.costs[i])
-      and (not @trip.lists_everyone_once() or bill.adds_up(@trip))
+      and (not @trip.lists_everyone_once() or (bill.adds_up(@trip) and bill.refunds_in_turn(@trip)))
   }
   // Only a confirmed payment counts, and it counts once.
   claim every person: Text {

@@ -120,3 +120,32 @@ pub proof fn paying_changes_no_other_line(
     paid.amount,
   )
 }
+
+// Rule 21. `moving.move` claims that it changes a trip and its payments no more than this.
+pub proof fn redating_changes_no_balance(before: Books, after: Books, at: Size) {
+  require after.trip.is_redated(before.trip) and identical(after.payments, before.payments)
+  require before.trip.lists_everyone_once() and at < before.trip.people.size
+  claim after.left_to_pay(before.trip.people[at]) == before.left_to_pay(before.trip.people[at])
+
+  redating_changes_no_bill(before, after, at, before.bills.size)
+}
+
+proof fn redating_changes_no_bill(before: Books, after: Books, at: Size, count: Size) {
+  require after.trip.is_redated(before.trip) and count <= before.bills.size
+  require before.trip.lists_everyone_once() and at < before.trip.people.size
+
+  spec person = before.trip.people[at]
+  claim unpaid_by(after, person, count) == unpaid_by(before, person, count)
+
+  if count > 0 {
+    redating_changes_no_bill(before, after, at, count - 1)
+    redating_changes_no_share(before.trip.sheet, after.trip.sheet)
+    same_shares_same_bill(
+      before.trip,
+      after.trip,
+      before.bills[count - 1],
+      after.bills[count - 1],
+      at,
+    )
+  }
+}

@@ -46,7 +46,8 @@ pub fn Model.play(edit self, step: Step) -> Outcome {
   match step {
     :come_or_go(friend) if @going.has(friend.name) => @leave(friend.name)
     :come_or_go(friend) => @join(friend.name)
-    :book(slot, amount, last_day, pricing) => return @book("{slot}", Deal { amount, last_day, pricing })
+    :book(slot, amount, last_day, pricing) =>
+      return @book("{slot}", Deal { amount, last_day, pricing })
     :reprice(slot, amount) => {
       deal = @costs.get("{slot}")?.deal else return :no_such_cost
       return @book("{slot}", Deal { ..deal, amount })

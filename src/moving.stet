@@ -5,7 +5,7 @@ import server/backend { Now, Tx, User }
 import ./access
 import ./cost { Day, Title, moved_by }
 import ./state { State }
-import ./trip { Plan, Trip }
+import ./trip { Plan, Trip, day_in }
 
 // A cost `stays` if it's locked in.
 pub data MovedCost { key id: Text, title: Title, last_day: Day, stays: Bool }
@@ -35,6 +35,20 @@ export query preview(user: User, now: Now, db: State, id: Text, starts: time.Dat
 // This takes a day, and not a number of days, so a second screen can't move the trip twice.
 export mutation move(edit db: State, edit tx: Tx, id: Text, starts: time.Date) {
   claim if succeeds { identical(db, old db) or db.is_fair_save(old db, id, tx) }
+  claim if fails { identical(db, old db) }
+
+  // Only dates change, and `redating_changes_no_balance` says what follows from that.
+  claim identical(db.payments, old db.payments)
+  claim if succeeds {
+    (old db).saved_trip(id) is some(was)
+      and db.saved_trip(id) is some(saved)
+      and day_in(was.zone, tx.now) is some(today)
+      and saved.is_redated(was)
+      and is_moved(was, saved, starts, today)
+      and locks_the_same_costs(was, saved, today)
+  }
+
+  claim if (old db).saved_trip(id)?.plan.starts == starts { identical(db, old db) }
 
   trip = access.trip(db, tx.user_id, id, :manage)
   after = moved(trip, starts, trip.day_at(tx.now))
@@ -44,6 +58,12 @@ export mutation move(edit db: State, edit tx: Tx, id: Text, starts: time.Date) {
 }
 
 fn moved(take trip: Trip, starts: time.Date, today: time.Date) -> Trip {
+  claim if succeeds {
+    result.is_redated(old trip) and is_moved(old trip, result, starts, today)
+  }
+
+  claim if succeeds { locks_the_same_costs(old trip, result, today) }
+
   if starts == trip.plan.starts { return trip }
   if starts < today { fail calls.invalid("Choose today or a later day.") }
 
@@ -66,4 +86,25 @@ fn moved(take trip: Trip, starts: time.Date, today: time.Date) -> Trip {
   trip.plan = Plan { ..trip.plan, starts: first_day, ends }
   trip.sheet.move_costs(days, today)
   trip
+}
+
+// The trip's end, and the last day of each cost that's still open, have moved as far as its start.
+spec fn is_moved(before: Trip, after: Trip, starts: time.Date, today: time.Date) -> Bool {
+  days = time.days_between(before.plan.starts, starts)
+  after.plan.starts == starts
+    and (days == 0 or today <= starts)
+    and time.days_between(before.plan.ends, after.plan.ends) == days
+    and every i, was in before.sheet.costs {
+      is_open = today <= was.booking.last_day and not before.sheet.holds_anyone_to(was)
+      time.days_between(was.booking.last_day, after.sheet.costs[i].booking.last_day)
+        == if is_open { days } else { 0 }
+    }
+}
+
+// Nobody finds that they're suddenly held to a cost, or that others can suddenly walk away from
+// one.
+spec fn locks_the_same_costs(before: Trip, after: Trip, today: time.Date) -> Bool {
+  every i, was in before.sheet.costs {
+    after.sheet.costs[i].is_locked(today) == was.is_locked(today)
+  }
 }

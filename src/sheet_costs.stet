@@ -42,9 +42,18 @@ pub fn Sheet.change_cost(edit self, at: Size, booking: Booking, today: time.Date
 
 // Moves each cost's last day by `days`, unless the cost is locked in.
 pub fn Sheet.move_costs(edit self, days: Int, today: time.Date) {
+  claim @is_redated(old self) and every i, was in old @costs {
+    spec is_open = today <= was.booking.last_day and not (old self).holds_anyone_to(was)
+    time.days_between(was.booking.last_day, @costs[i].booking.last_day)
+      == if is_open { days } else { 0 }
+  }
+
   claim every actor: Text { is_fair(old self, self, actor, today) }
 
   @costs = @costs.map(cost => if @is_fixed(cost, today) { cost } else { moved(cost, days) })
+  proof redating_changes_no_share(old self, self)
+  prove raises_no_debt(old self, self)
+  prove every actor: Text { keeps_turns(old self, self, actor) }
 }
 
 fn moved(cost: Cost, days: Int) -> Cost {

@@ -151,3 +151,27 @@ proof fn free_place_moves_no_share(before: Sheet, after: Sheet, cost: Cost, at: 
     }
   }
 }
+
+// Whether this differs from `before` in nothing but its costs' last days.
+pub spec fn Sheet.is_redated(self, before: Sheet) -> Bool {
+  identical(@places, before.places)
+    and @costs.size == before.costs.size
+    and every i, was in before.costs {
+      (cost, booking) = (@costs[i], @costs[i].booking)
+      cost.id == was.id and Booking { ..booking, last_day: was.booking.last_day } == was.booking
+    }
+}
+
+pub proof fn redating_changes_no_share(before: Sheet, after: Sheet) {
+  require after.is_redated(before)
+  claim every person: Text {
+    after.debt_of(person) == before.debt_of(person)
+      and after.turn_of(person) == before.turn_of(person)
+  }
+
+  claim every i, was in before.costs {
+    after.payer_count(after.costs[i]) == before.payer_count(was) and every person: Text {
+      after.share(person, after.costs[i]) == before.share(person, was)
+    }
+  }
+}

@@ -52,6 +52,14 @@ pub spec fn Trip.lists_everyone_once(self) -> Bool {
   are_distinct(@people) and every place in @sheet.places { @people.has(place.person) }
 }
 
+// Whether this differs from `before` in nothing but its dates and its costs' last days.
+pub spec fn Trip.is_redated(self, before: Trip) -> Bool {
+  @sheet.is_redated(before.sheet)
+    and identical(before, Trip { ..self, plan: before.plan, sheet: before.sheet })
+    and @plan.name == before.plan.name
+    and @plan.destination == before.plan.destination
+}
+
 pub spec fn are_distinct(people: [Text]) -> Bool {
   every i, person in people {
     every j, other in people { i == j or person != other }

@@ -62,7 +62,9 @@ view DateList(trip: Heading, dates: NewDates) {
             {short_date(cost.last_day, trip.today)}
           </small>
         </div>
-        if cost.stays { <span class="badge end"><Icon name={icons.lock}/>"Locked in"</span> }
+        if cost.stays {
+          <span class="badge end"><Icon name={icons.lock}/>"Locked in"</span>
+        }
       </li>
     }
   </ul>
