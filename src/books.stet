@@ -89,6 +89,8 @@ pub fn Books.plan(self) -> List<Line> {
 
 // Everyone who is named in their lines of the plan, or in their payments that aren't canceled.
 pub fn Books.named_to(self, person: Str) -> List<Text> {
+  claim every other in result { @trip.people.has(other) }
+
   people = @trip.people
   lines = @plan().filter(line => people[line.sender] == person or people[line.receiver] == person)
   own = @payments.filter(payment => payment.stage != :canceled and payment.involves(person))

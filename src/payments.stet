@@ -13,6 +13,8 @@ import ./state { State }
 const max_recorded = 500
 const page_size = 25
 
+pub const never_joined = calls.invalid("They were never on this trip.")
+
 pub data ListedPayment {
   key id: Text,
   transfer: Transfer,
@@ -82,9 +84,7 @@ export mutation record(
   if not access.may_handle(trip, recorder, sender, receiver) { fail access.not_your_payment }
   if sender == receiver { fail calls.invalid("Choose two different people.") }
   known = access.known_people(db, recorder, id)
-  if not known.has(sender) or not known.has(receiver) {
-    fail calls.invalid("They were never on this trip.")
-  }
+  if not known.has(sender) or not known.has(receiver) { fail never_joined }
 
   if db.payments.count_by(it => it.recorder, (id, recorder)) >= max_recorded {
     fail calls.invalid("You can record up to {max_recorded} payments on a trip.")

@@ -1,12 +1,13 @@
 // Proves that the queries about a trip tell outsiders nothing. No code calls this.
 // - It trusts sign-in to find the real user, and says nothing of timing.
-// - It leaves out `trips.mine`, what a working link shows, the mutations, and most of what a leaver
-//   is told of their own money. See access.tests.
+// - It leaves out `trips.mine`, what a working link shows, the mutations other than recording a
+//   payment, and most of what a leaver is told of their own money. See access.tests.
 import calls { CallError }
 import error
 import time
-import server/backend { Now, User }
+import server/backend { Now, Tx, User }
 import ./access
+import ./cost { Amount }
 import ./costs
 import ./history
 import ./joining
@@ -121,4 +122,33 @@ fn answer(user: User, now: Now, db: State, id: Text, asked: Query) -> Reply {
     :payments(is_confirmed, page) => :payments(payments.list(user, db, id, is_confirmed, page).rows)
     :preview(starts) => :preview(moving.preview(user, now, db, id, starts))
   }
+}
+
+// The user opens their page, and then records a payment to or from `other`. This returns the people
+// whom the page offered, and any refusal.
+pub fn try_recording(
+  user: User,
+  edit db: State,
+  edit tx: Tx,
+  id: Text,
+  other: Text,
+  is_sender: Bool,
+  amount: Amount,
+) -> (List<settling.Member>, CallError?) {
+  require user.id == tx.user_id and other != user.id
+
+  // Rule 23: someone who has gone gets one fixed refusal for anyone else, joined or not.
+  claim if succeeds
+      and (old db).saved_trip(id)?.sheet.has_place(user.id) == false
+      and not result.0.any(member => member.id == other) {
+    result.1 == payments.never_joined and identical(db, old db)
+  }
+
+  offered = settling.summary(user, db, id).members
+  (sender, receiver) = if is_sender { (copy user.id, other) } else { (other, copy user.id) }
+  payments.record(edit db, edit tx, id, sender, receiver, amount) catch CallError(reason) {
+    return (offered, some(reason))
+  }
+
+  (offered, none)
 }

@@ -34,6 +34,13 @@ pub data Summary { position: Position, plan: List<PlanLine>?, members: List<Memb
 
 // Someone who has gone gets only their own lines, and the people in those and in their payments.
 export query summary(user: User, db: State, id: Text) -> Summary {
+  // The page offers just those with whom they may record a payment.
+  claim if succeeds and access.known_people(db, user.id, id) returns known {
+    every person: Text {
+      known.has(person) == result.members.any(member => member.id == person)
+    }
+  }
+
   trip = access.joined_trip(db, user.id, id)
   books = Books(trip, access.payments(db, user.id, id))
   roster = Roster(db, trip.people)
@@ -51,6 +58,8 @@ export query summary(user: User, db: State, id: Text) -> Summary {
 
   if not access.may(trip, user.id, :see) {
     named = books.named_to(user.id)
+    prove if access.known_people(db, user.id, id) returns known { identical(known, named) }
+    prove every person in trip.people { members.any(member => member.id == person) }
     members.retain(member => named.has(member.id))
   }
 
