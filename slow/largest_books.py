@@ -51,6 +51,7 @@ def play():
         assert friend.call("trips/mine")[0]["position"]["to_confirm"] == 1
         friend.call("payments/confirm", id=trip, payment_id=awaited_by(friend))
 
+    organizer.call("moving/move", id=trip, starts=day(104))
     assert [payer["refunds"] for payer in payers()] == [250_000_000_00] + [750_000_000_00] * 49
     assert [payer["balance"] for payer in payers()] == [-10_000_000_00, 10_000_000_00] + [0] * 48
     assert [line["amount"] for line in organizer.call("settling/summary", id=trip)["plan"]] == [10_000_000_00]
@@ -64,6 +65,12 @@ def play():
             refunded = dict(was=10_000_000, now=0)
             organizer.call("suppliers/set_paid", id=trip, cost_id=row["cost"]["id"], person=id, edited=refunded)
         organizer.call("costs/remove", id=trip, seen=row["cost"])
+
+        # Once the locked costs are removed, the others have gone. They're all at their limit.
+        leaver = friends[0]
+        assert len(leaver.call("settling/summary", id=trip)["members"]) >= 3
+        one_more = dict(id=trip, sender=ids[1], receiver=ids[0], amount=1)
+        assert refusal(lambda: leaver.call("payments/record", **one_more)) == 400
     organizer.call("organizing/delete", id=trip)
 
 

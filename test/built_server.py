@@ -23,10 +23,12 @@ class Person:
         url = f"{os.environ['URL'].rstrip('/')}/_calls/{export}"
         request = urllib.request.Request(url, json.dumps(arguments).encode(), headers)
         started = time.monotonic()
-        with urllib.request.urlopen(request, timeout=30) as reply:
-            self.cookie = reply.headers.get("Set-Cookie", self.cookie).split(";")[0]
-            body = reply.read()
-        slowest[export] = max(slowest.get(export, 0), time.monotonic() - started)
+        try:
+            with urllib.request.urlopen(request, timeout=30) as reply:
+                self.cookie = reply.headers.get("Set-Cookie", self.cookie).split(";")[0]
+                body = reply.read()
+        finally:
+            slowest[export] = max(slowest.get(export, 0), time.monotonic() - started)
         return json.loads(body or "null")
 
     def join(self, trip, code):

@@ -32,6 +32,12 @@ def play():
         organizer.call("requests/answer", id=trip, guest=request["id"], is_approved=True)
     newcomer.join(trip, code)
 
+    # Only the open costs move.
+    assert len(organizer.call("moving/preview", id=trip, starts=day(104))["allowed"]["costs"]) == 100
+    organizer.call("moving/move", id=trip, starts=day(104))
+    last_days = [row["cost"]["booking"]["last_day"] for row in organizer.call("costs/list", id=trip)]
+    assert last_days == [day(offset) for offset in [-5] * 50 + list(range(19, 69))]
+
     payers = organizer.call("shares/payers", id=trip)
     assert [payer["name"] for payer in payers] == [f"person{n:02}" for n in [0, 1, *range(49, 1, -1)]]
     assert [payer["owes"] for payer in payers] == [260_000_000_00] * 2 + [10_000_000_00] * 48
