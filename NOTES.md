@@ -2,6 +2,7 @@
 
 ## Open questions
 - **Should moving a trip also move a cost that's already locked in?** The ticket moves "its costs' last days", but rule 7 gives a locked cost no other last day. Moving one later would reopen it, so that a traveler could leave for free and raise the others' shares. So it keeps its last day while the rest of the trip moves, and the form says so. If its supplier has agreed to new terms, the organizer has to remove it and enter it again.
+- **Should money that someone who has gone records as received still count at once?** It does, as for anyone. But that changes their balance, so a made-up payment can bring a person who is owed money into their lines of the plan, and so onto their page. Rule 23 allows that, and the history shows the payment.
 
 ## Who may see and do what
 - **Anyone with an account** can plan a trip, and is then its organizer and its first traveler.
