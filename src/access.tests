@@ -9,6 +9,7 @@ import ./costs { booked_by, chalet, cost_named }
 import ./joining { Party, party_of_three, skip_days }
 import ./leaving { leave_at }
 import ./main { play }
+import ./moving
 import ./organizing
 import ./payments { awaited, sending }
 import ./requests { party_without_bo }
@@ -119,6 +120,8 @@ fn pry(party: Party, outsiders: [TestClient]) {
     _ = outsider.post_call(Server.joining.invitation(party.id, party.code))
     _ = outsider.post_call(Server.organizing.change_plan(party.id, Edit.of(ski_week, ski_week)))
     _ = outsider.post_call(Server.requests.ask(party.id, party.code))
+    _ = outsider.post_call(Server.moving.preview(party.id, ski_week.ends))
+    _ = outsider.post_call(Server.moving.move(party.id, ski_week.ends))
     _ = outsider.post_call(guess)
     _ = outsider.post_call(sending(party, "cy", "ann", 1))
     for is_confirmed in [false, true] {
