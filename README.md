@@ -16,55 +16,79 @@ The app keeps the books, and doesn't move money or send reminders. It has these 
 - **A refund to collect is a guess until the real refund is recorded.** If a cost's total falls below what's been paid toward it, the app puts the excess on those who paid more than their share, in order of first joining. The supplier may pay back someone else, and the plan can change when the organizer records that. If the total goes back up first, as when a newcomer joins, the money counts as paid again.
 - **The organizer is trusted with payments,** except those that they send. They record what anyone has paid a supplier, themselves included, and can make a payment between two others count. They could also hand the job to a second account of their own, which could then confirm theirs.
 - **The organizer is trusted with costs and dates.** They can backdate a cost, remove a locked one and enter it again, or move the trip's end, with nobody's consent and no days of grace. The history shows what they did.
-- **Someone who has gone can change their own lines of the plan.** Money that they record as received counts at once, and their new lines may name someone whom they hadn't been shown. The history shows that payment.
+- **Someone who has gone can change the plan.** Money that they record as received counts at once, and their new lines may name someone whom they hadn't been shown. That can change other people's lines too. The history shows that payment.
 - **A second account can still join while nobody is in line,** since that needs no approval. It releases nobody, but it takes a share and sees the sheet, and nobody can see whose it is or remove it.
 - **A server's clock that ran fast can cost a traveler money.** Whoever leaves meanwhile is held to the costs that it locked early. Once it's put right, nobody else can leave until those costs have really locked, and by then they owe their share of them too, and of any others that have locked since.
 
 ## What's proved and what's tested
-NOTES.md has the rules, by these numbers. "Checked" means that the server tests the rule on every save, and saves nothing if it's broken. "For every mutation" includes any that's added later.
+The numbers are those of the rules in NOTES.md. What someone *owes* is their share of the costs, whatever they've paid, and their *balance* is that less what they've paid. A rule is known in one of four ways:
+- **Always:** it's proved for every change that the server can save, including any that's added later. It's checked too.
+- **Proved:** it's proved for the code that does that job today.
+- **Checked:** the server tests it on every save, and saves nothing if it's broken.
+- **Tested:** only tests cover it.
 
-| Rule | How we know |
+These gaps apply to every rule below:
+- **Nothing is proved about the page,** or that each figure and name reaches the right place on it. That's tested, and REVIEWS.md lists the known bugs.
+- **The proofs about money start from a list of payments.** That the list has all of a trip's saved payments is tested. They also need the trip to list each of its people once, and it's proved that today's code keeps it so.
+- **Which day it is in the trip's time zone** is tested.
+- **Most proofs say what can't happen.** That a fair request is accepted and saved is tested.
+- The proofs are about calls that return, and trust Stet's store and sign-in. They say nothing of how long a reply takes.
+
+| Leaving and joining | How we know |
 |-|-|
-| 1. A leaver keeps their share of each locked cost, and of no other | Proved for every mutation, and checked |
-| A leaver joins the line just when they owe something | Proved for `Sheet.leave` |
-| 2. A departure raises nobody's share of a locked cost | Proved for every mutation, and checked |
-| 3. A newcomer releases just the first in line, a leaver who waits goes to its end, and the rest keep their order | Proved for every mutation, and checked. It's also proved that the line has just those who are waiting, in turn, that no two turns are equal, and that the newcomer takes over each share to the cent |
-| 4. Nobody leaves unless they then owe exactly the price that they confirmed | Proved for `leaving.leave`, the only mutation that may call `Sheet.leave`. That the page sends the price which it showed, and asks again after a change, is only tested |
-| A guest joins only on the figures, and in the place, that they confirmed | Proved for `joining.join`, with the same limit |
-| 5. What someone owes never goes up while they wait | Proved for every mutation, and checked |
-| 6. A cost's shares add up to it, to the cent. None is negative, those who are going pay within a cent of each other, and nobody without a place has one | Proved for any trip, since its organizer is going |
-| 7. A locked cost isn't raised or moved | Proved for every mutation, and checked. That doesn't stop the organizer from removing it and entering a dearer one |
-| 8. Nobody joins or leaves for another, and a new trip has only whoever planned it | Proved for every mutation, and checked |
-| 8. Nobody holds two places | Proved for every edit of a sheet, and tested as a saved one is loaded |
-| 9. Only the organizer deletes a trip, or edits its plan, costs, link, old totals or what suppliers were paid | Proved for every mutation, and checked |
-| 9. The organizer is going | Checked |
-| 10. A trip's time zone and currency never change, and its history isn't rewritten | Proved for every mutation, and checked |
-| 11. Each change adds one line of history, with that day's date and the caller's name | Proved for every mutation, and checked. That it goes at the end is only checked, and that it describes the change is only tested |
-| 12. No two people on a trip are shown under the same name | Proved for a trip's `Roster`. Which spellings count as the same, that the number is the lowest free one, and that every screen uses the roster are only tested |
-| Someone keeps their name on a trip for good | Only tested. It rests on two things that are proved for every mutation, and checked: no account is renamed, and a trip's list of people only grows at its end |
-| 13. A newcomer releases nobody unless their request for that trip is approved | Proved for every mutation, and checked |
-| Only its guest makes a request, only the organizer answers it, and it goes when they join, the link is replaced or the trip is deleted | Proved for every mutation, and checked. The limit of 50 is only tested |
-| 13. Neither asking nor answering changes what anyone owes | Proved for `requests.ask` and `requests.answer`. So is that asking adds no line of history, that asking again changes nothing, and that a new answer adds one line |
-| 14. Only a trip's organizer is sent an address, and only from a request for that trip | Proved for `requests.list`, and for `access.requests`, the only function that gives out a saved address. That no other reply has one is only tested, by playing a scene in two worlds |
-| 15. Following the plan brings every balance to zero, and the organizer's to what suppliers are due | Proved for `Books.plan`, which checks on every call that the balances add up. It's proved that they do if the trip lists each person once, including all who have a place or a payment, and that today's mutations keep it so |
-| 15. Paying all or part of a line changes no other | Proved for the amount between every two people. That the lines are listed in order, and reach the page with the right names, is only tested |
-| Nobody is sent to collect more than they paid over their share, and a cost's refunds come to its excess | Proved for a `Bill`, as is that those who joined first come first |
-| 16. Only a payment's receiver, or an organizer who didn't send it, makes it count, and it's then final. Nobody but those and its sender records or cancels it, and each step adds a line of history | Proved for every mutation, and checked. It's also proved that a balance counts just the confirmed payments, once each. That a payment is saved as it was typed, and the limit of 500, are only tested |
-| 17. No payment changes anyone's share, price of leaving or turn | Proved for recording, confirming and canceling one, and for `suppliers.set_paid`, which also changes no other figure |
-| 18. No rise overpays a supplier, and a cost with anything paid toward it stays | Checked |
-| 19. A trip isn't deleted while anyone else has a place, a balance, a refund or an unconfirmed payment | Proved for every mutation, and checked |
-| 20. An old total can only be cleared | Checked. It's proved that `shares.clear_total` leaves the others alone |
-| 21. Moving a trip changes nobody's share, balance or turn | Proved for `moving.move`: it changes only dates and the history, and no share, turn or balance depends on those. For balances, that takes a trip that lists each person once, as in rule 15 |
-| A move takes the trip's end and each open cost as far as its first day, which is today or later, and locks or reopens no cost. Choosing the same first day changes nothing | Proved for `moving.move`. That a fair move is accepted, which cost a refusal names, and the dates on the form and in the history are only tested |
-| 22. A refused move changes nothing | Proved for `moving.move` |
-| 23. Recording a payment tells someone who has gone nothing about who has joined, beyond their own page | It's proved that they get one fixed refusal for anyone whom their page doesn't offer, joined or not, and that nothing is saved. That it offers just those in their own lines and payments is only tested. Nothing is said of how long a reply takes |
-| If nothing else changes, the listed rises give the exact price of leaving on every day to come | Proved for `Sheet.rises`, and for the quote that `standing_of` makes from it. That the queries pass that the caller and today's date is only tested |
-| A traveler other than the organizer can leave at today's price, unless the trip is over or the clock has been set back | Proved. Telling that it's been set back is only tested, and so is that other fair requests are accepted |
-| A saved trip opens only for someone who has joined it or has its link | Proved for the functions in src/access.stet, the only ones through which a query or a mutation can open one |
-| Without the link, a stranger is answered as if the trip didn't exist, and someone who has left and isn't in line is told only that, apart from their own money | Proved for the 15 queries that take a trip's id, which src/privacy.stet lists by hand. Three of them answer someone who has left. It's proved that they get only their own lines of the plan. That they get only their own balance, refunds, payments and the names in those is only tested |
-| Neither of them learns who is going, or what others have paid, from a link, their list of trips or a mutation other than joining | Only tested, by playing a scene in two worlds. A leaver's own lines and refunds do depend on what others have paid |
+| 1. A leaver keeps their share of each locked cost, and of no other | Always |
+| A leaver waits in line if they owe something, and not otherwise | Proved |
+| 2. A departure raises nobody's share of a locked cost | Always |
+| 3. A newcomer releases just the first in line. A leaver who waits goes to the end, and the rest keep their order | Always |
+| The line has just those who are waiting, with no ties. A newcomer takes over each of the first one's shares, to the cent | Proved |
+| 4. A leaver owes exactly the price that they confirmed | Proved for the price that the page sends, and there's no other way to leave. Asking again after a change is tested, and has a known bug |
+| A guest joins only on the figures, and in the place, that they confirmed | Proved for the terms that the page sends |
+| 5. What someone owes never goes up while they wait | Always. Their balance can still change |
+| If nothing else changes, the listed rises give the exact price of leaving on every day to come | Proved |
+| Anyone going but the organizer may leave at today's price, unless the trip is over or the clock has been set back | Proved. Telling that it's been set back is tested |
+| 8. Nobody joins or leaves for another, and a new trip has only whoever planned it | Always |
+| 8. Nobody holds two places | Proved, and verified again as a saved trip is loaded |
+| 13. A newcomer releases nobody without the organizer's approval | Always |
+| Only a guest makes their request, and only the organizer answers it. It goes when they join, the link is replaced or the trip is deleted | Always. The limit of 50 is tested |
+| 13. Neither asking nor answering changes what anyone owes. Asking adds no line of history, and asking again changes nothing | Proved |
 
-The proofs are about calls that return, and trust Stet's store and sign-in. Nothing is proved about the page, or about which day it is in a time zone. Tests read the page's figures back, and cover stale screens, ended sessions, races, lost replies, crashes, strangers and a clock that's set back. Others play generated histories, on the sheet and on the real server, and compare each person's shares, price of leaving, rises, turn, request, name, balance, refunds and plan with a plain model. The scripts in test/ run the largest trip through the built server, and open two that earlier versions saved. slow/largest_books.py adds 25,000 payments, and is run by hand.
+| Costs, dates and history | How we know |
+|-|-|
+| 6. A cost's shares add up to it, to the cent, and none is negative. Those who are going pay within a cent of each other, and only they and those in line pay | Proved |
+| 7. A locked cost isn't raised or given another last day | Always. The organizer can still remove it and enter a dearer one |
+| 9. Only the organizer deletes a trip, or edits its details, costs, link, old totals or what suppliers were paid | Always |
+| 9. The organizer is going | Checked |
+| 10. A trip's time zone and currency never change, and its history isn't rewritten | Always |
+| 11. Each change adds one line of history, with the date and who made it | Always. That it goes at the end is checked, and what it says is tested |
+| 21. Moving a trip changes nobody's share, balance or turn | Proved |
+| A move's new first day is today or later. The trip's end and each open cost move as far, and no cost locks or reopens. Choosing the same first day changes nothing | Proved |
+| 22. A refused move changes nothing | Proved. Which cost the refusal names is tested |
+
+| Payments | How we know |
+|-|-|
+| 15. Following the plan brings every balance to zero, but the organizer's to what suppliers are due | Proved, for a trip with no old totals. Each call also checks that the balances add up |
+| 15. Paying all or part of a line changes no other line's amount | Proved. The order of the lines is tested |
+| A cost's refunds come to what was overpaid. Those who joined first come first, and nobody collects more than they paid over their share | Proved |
+| 16. Only a payment's receiver, or an organizer who didn't send it, makes it count, and it's then final. Only they and its sender record or cancel it, and each step adds a line of history | Always. That it's saved as it was typed, and the limit of 500, are tested |
+| A balance counts just the confirmed payments, once each | Proved |
+| 17. No payment, to a person or a supplier, changes anyone's share, price of leaving or turn | Proved |
+| Recording what someone has paid a supplier changes no other such figure | Proved |
+| 18. No rise in what's been paid takes it past a cost's total, and a cost with anything paid toward it isn't removed | Checked |
+| 19. A trip isn't deleted while anyone else has a place, a balance, a refund or an unconfirmed payment | Always |
+| 20. An old total can only be cleared | Checked. It's proved that clearing one leaves the others alone |
+
+| Names and privacy | How we know |
+|-|-|
+| 12. No two people on a trip are shown under the same name | Proved only as the server compares names. Which spellings it treats as the same is tested, and **a name can still be made to look like another's** (REVIEWS.md) |
+| A namesake gets the lowest free number, and keeps that name on the trip for good | Tested |
+| 14. Only the organizer sees another person's email address, and only from a request for that trip | Proved for the list of requests. That no other reply has an address is tested |
+| Only someone who has joined a trip, even if they've since left, or who has its link can open any of it | Proved |
+| Without the link, a stranger is answered as if the trip didn't exist | Proved for the 15 ways to read a trip, which src/privacy.stet lists by hand. Tested for tries at changing one |
+| Without the link, someone who has left and isn't in line sees only the trip's name, place and dates, and their own money | Proved that they're refused the rest of the trip, and that they get only their own lines of the plan. That they get only their own balance, refunds and payments is tested. Their lines can name a newcomer, and depend on what others have paid |
+| 23. Recording a payment tells someone who has gone nothing about who has joined, beyond their own page | Proved only for refusals: for anyone whom their page doesn't offer, joined or not, they get the same one, and nothing is saved. Whom it offers is tested. A payment that's accepted can bring a new name onto their page |
+| A link doesn't show who else is going, or what anyone has paid | Tested. It does show the organizer's name, how many are going and who is first in line, and whoever joins by it sees the whole trip |
+
+Tests read the page's figures back, and cover stale screens, ended sessions, races, lost replies, crashes, strangers and a clock that's set back. Others play generated histories, on the sheet and on the real server, and compare each person's shares, price of leaving, rises, turn, request, name, balance, refunds and plan with a plain model. The privacy tests play a scene twice, changing only a secret, and compare what outsiders are sent. The scripts in test/ run the largest trip through the built server, and open two that earlier versions saved. slow/largest_books.py adds 25,000 payments, and is run by hand.
 
 ## The code
 - src/sheet.stet and its parts work out the shares, and have the proofs. Start there. src/sheet_fairness.stet states the rules that each edit of a sheet is proved to keep.
