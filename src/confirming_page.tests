@@ -1,6 +1,7 @@
 // If a screen's figures change while it's open, the next press does nothing but say so. That has to
 // hold however the page comes to hear of the change.
 import test_tabs { BrowserTab, css }
+import time
 import server/scenarios { TestClient, kill, start, wait }
 import ./account { joined, sign_in_by_form }
 import ./cost { Amount, Booking }
@@ -8,6 +9,8 @@ import ./costs { chalet, rebook }
 import ./joining { Party, party_of_three, skip_days }
 import ./leaving { debts }
 import ./main { play }
+import ./moving
+import ./organizing
 
 with scenarios
 
@@ -83,5 +86,68 @@ test "each change of terms stops one press of Join, however it reaches the page"
     di = Viewer { name: "di", client, tab: client.open_tab("/join/{party.id}/{party.code}") }
     di.confirm_after_changes(party, absence, "Join the trip")
     expect debts(party) == "ann 22500, bo 22500, cy 22500, di 22500"
+  })
+}
+
+fn hand_over(party: Party, organizer: TestClient, name: Str) {
+  organizer.send(Server.organizing.hand_over(party.id, party.id_of(name)))
+  wait(10s)
+}
+
+// The trip is over by March 29, when Ann moves it to May 1.
+fn end_and_move(party: Party) {
+  skip_days(28)
+  wait(10s)
+  party.ann.send(Server.moving.move(party.id, time.Date { year: 2027, month: 5, day: 1 }))
+  wait(10s)
+}
+
+test "a price that changed while Bo was the organizer stops one press" with test_tabs {
+  play(() => {
+    party = party_of_three()
+    bo = Viewer { name: "bo", client: party.bo, tab: party.open(party.bo, "/leave") }
+    hand_over(party, party.ann, "bo")
+    skip_days(2)
+    hand_over(party, party.bo, "ann")
+    expect bo.tab.is_visible("It was $0.00 when you opened this screen, and it's now $300.00.")
+    bo.expect_stopped(party, "Leave at this price")
+    bo.tab.click("Leave at this price")
+    expect debts(party) == "ann 45000, cy 45000, bo 30000"
+  })
+}
+
+test "a handover that changed no price stops no press" with test_tabs {
+  play(() => {
+    party = party_of_three()
+    tab = party.open(party.bo, "/leave")
+    hand_over(party, party.ann, "bo")
+    hand_over(party, party.bo, "ann")
+    tab.click("Leave at this price")
+    expect debts(party) == "ann 60000, cy 60000"
+  })
+}
+
+test "a price that changed while the trip was over stops one press" with test_tabs {
+  play(() => {
+    party = party_of_three()
+    bo = Viewer { name: "bo", client: party.bo, tab: party.open(party.bo, "/leave") }
+    end_and_move(party)
+    expect bo.tab.is_visible("It was $0.00 when you opened this screen, and it's now $400.00.")
+    bo.expect_stopped(party, "Leave at this price")
+    bo.tab.click("Leave at this price")
+    expect debts(party) == "ann 40000, cy 40000, bo 40000"
+  })
+}
+
+test "terms that changed while the trip was over stop one press" with test_tabs {
+  play(() => {
+    (party, client) = (party_of_three(), joined("di"))
+    di = Viewer { name: "di", client, tab: client.open_tab("/join/{party.id}/{party.code}") }
+    expect di.tab.texts(css(".figures dd")) == ["$300.00", "$0.00"]
+    end_and_move(party)
+    expect di.tab.texts(css(".figures dd")) == ["$300.00", "$300.00"]
+    di.expect_stopped(party, "Join the trip")
+    di.tab.click("Join the trip")
+    expect debts(party) == "ann 30000, bo 30000, cy 30000, di 30000"
   })
 }
