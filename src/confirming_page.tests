@@ -1,16 +1,21 @@
 // If a screen's figures change while it's open, the next press does nothing but say so. That has to
 // hold however the page comes to hear of the change.
+import calls { Edit }
 import test_tabs { BrowserTab, css }
 import time
 import server/scenarios { TestClient, kill, start, wait }
 import ./account { joined, sign_in_by_form }
 import ./cost { Amount, Booking }
-import ./costs { chalet, rebook }
+import ./costs { chalet, cost_named, rebook }
 import ./joining { Party, party_of_three, skip_days }
 import ./leaving { debts }
 import ./main { play }
 import ./moving
 import ./organizing
+import ./shares
+import ./sheet { march }
+import ./trip { Plan }
+import ./trips { ski_week }
 
 with scenarios
 
@@ -149,5 +154,80 @@ test "terms that changed while the trip was over stop one press" with test_tabs 
     di.expect_stopped(party, "Join the trip")
     di.tab.click("Join the trip")
     expect debts(party) == "ann 30000, bo 30000, cy 30000, di 30000"
+  })
+}
+
+// Each of the last three takes the button away, or brings it back.
+type Step = press | lower_the_chalet | end_or_reopen | swap_organizer | come_or_go_elsewhere
+
+// The screen is opened between the two lists.
+data Visit { before: List<Step>, during: List<Step> } where before.size <= 2 and during.size <= 8
+
+// It's March 6, so both costs are locked in, and whoever leaves waits in line.
+fn take_step(party: Party, person: TestClient, step: Step) {
+  trip = party.ann.send(Server.trips.heading(party.id))
+  payers = party.ann.send(Server.shares.payers(party.id))
+  role = payers.first_where(payer => payer.name == person.name)?.role
+  organizer = if trip.may_manage { party.ann } else { person }
+  is_over = trip.plan.ends < trip.today
+  match step {
+    :press => {}
+    :lower_the_chalet => {
+      booking = cost_named(organizer, party.id, "Chalet").booking
+      rebook(organizer, party.id, Booking { ..booking, amount: booking.amount - 12 })
+    }
+    :end_or_reopen => {
+      plan = if is_over { ski_week } else { Plan { ..ski_week, starts: march(1), ends: march(5) } }
+      _ = organizer.send(Server.organizing.change_plan(party.id, Edit.of(trip.plan, plan)))
+    }
+    :swap_organizer if role == :traveler => hand_over(party, party.ann, person.name)
+    :swap_organizer => if role == :organizer { hand_over(party, person, "ann") }
+    :come_or_go_elsewhere => if not is_over and role != :organizer { party.come_or_go(person) }
+  }
+
+  wait(10s)
+}
+
+// A press goes through just when the figures are those that the screen first offered, or those at
+// which the last press was stopped. This only knows what the person can see.
+fn expect_no_surprise(party: Party, person: TestClient, address: Str, button: Str, visit: Visit) {
+  skip_days(5)
+  for step in visit.before { take_step(party, person, step) }
+  tab = person.open_tab(address)
+  var agreed: List<Text>? = none
+  for step in visit.during + [Step.press] {
+    figures = tab.texts(css(".figures dd, .card > .alert.success"))
+    is_offered = tab.is_visible(button)
+    if is_offered and agreed is none { agreed = figures }
+    if is_offered and step is :press {
+      before = debts(party)
+      tab.click(button)
+      wait(2s)
+      has_gone_through = tab.address() != address
+      expect has_gone_through == (agreed == figures)
+      if has_gone_through { return }
+      expect debts(party) == before
+      agreed = figures
+    }
+
+    take_step(party, person, step)
+  }
+}
+
+test "whatever happens to an open leave screen, nobody leaves at a new price unasked" (visit: Visit)
+    with test_tabs {
+  set_time_limit(2m)
+  play(() => {
+    party = party_of_three()
+    expect_no_surprise(party, party.bo, "/trips/{party.id}/leave", "Leave at this price", visit)
+  })
+}
+
+test "whatever happens to an open invitation, nobody joins on new terms unasked" (visit: Visit)
+    with test_tabs {
+  set_time_limit(2m)
+  play(() => {
+    party = party_of_three()
+    expect_no_surprise(party, joined("di"), "/join/{party.id}/{party.code}", "Join the trip", visit)
   })
 }
