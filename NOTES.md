@@ -20,7 +20,7 @@ A cost is *locked in* once its last day to cancel has ended. What someone *owes*
 1. Whoever leaves still owes their share of each cost that was locked in that day, and of no other.
 2. A departure never raises anyone else's share of a cost that is locked in, even by a cent.
 3. A newcomer releases exactly one person if anyone is waiting: the one who left first. Nobody jumps the line.
-4. Nobody leaves at a price that they haven't confirmed. If it has changed since their screen was opened, up or down, they confirm again.
+4. Nobody leaves or joins on figures that they haven't confirmed. If those have changed since their screen was opened, up or down, they confirm again.
 5. What someone owes never goes up after they've left.
 6. The shares of a cost add up to that cost, to the cent.
 7. A cost that is locked in can't be raised or given another last day.
@@ -66,6 +66,7 @@ A cost is *locked in* once its last day to cancel has ended. What someone *owes*
 - Joining uses up the request, so a later join needs a new one. Replacing the link or deleting the trip clears every request, answered or not. A guest can't withdraw one.
 - A guest gets no number until they join. Until then a request has their account's name, and the history calls them "a guest named Cy".
 - A guest confirms again if their share, the locked part of it, or whose place they'd take has changed since they opened the invitation.
+- A change stops one press of Leave or Join, even if the screen offered no way to do that for a while. The first figures that it offered are the ones it opened with, and a guest who needs approval has been offered them too. A change that's undone before the press stops nothing.
 - The organizer has to hand the job over before leaving. The traveler who gets it isn't asked, and can't leave until they've passed it on.
 - For each cost, the organizer records how much each person who has ever joined has paid its supplier. Lowering a figure records a refund.
 - If a cost's total falls below what's been paid toward it, the excess is a refund to collect, and stops counting as paid. It falls on those who paid more than their share of that cost, in order of first joining, each up to their surplus. A refund names its cost, even to someone who has left.

@@ -196,7 +196,7 @@ fn expect_no_surprise(party: Party, person: TestClient, address: Str, button: St
   tab = person.open_tab(address)
   var agreed: List<Text>? = none
   for step in visit.during + [Step.press] {
-    figures = tab.texts(css(".figures dd, .card > .alert.success"))
+    figures = tab.texts(css(".figures dd, .figures + .alert"))
     is_offered = tab.is_visible(button)
     if is_offered and agreed is none { agreed = figures }
     if is_offered and step is :press {

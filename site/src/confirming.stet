@@ -3,12 +3,18 @@ import calls { Seen }
 
 const double_press_time = 500ms
 
-// After `shown` changes, one press fails with `message`, and the next one runs `on.confirm`.
+// After `offered` changes, one press fails with `message`, and the next one runs `on.confirm`.
 // `calls.deciding_on` isn't enough, since it lets through a change that comes with a sign-in.
-pub helper confirming<T: Owned + Copy + Equal>(shown: T, message: Str, on.confirm: Seen<T>) {
-  // The figures as they were when the screen opened, or when a press was last stopped.
-  var known = shown
-  live latest = shown
+//
+// `offered` is none while there's nothing to confirm. Start this in the screen itself, since a view
+// that comes and goes with the offer would forget the earlier figures.
+pub helper confirming<T: Owned + Copy + Equal>(offered: T?, message: Str, on.confirm: Seen<T>) {
+  // The first figures that the screen offered.
+  pub var opening = offered
+
+  // Those, or the figures as they were when a press was last stopped.
+  var known = offered
+  live latest = offered
 
   // The server stopped a press for a change that hasn't arrived yet, so that won't stop another.
   var is_behind = false
@@ -16,7 +22,8 @@ pub helper confirming<T: Owned + Copy + Equal>(shown: T, message: Str, on.confir
   task catch_up {
     restart on @latest
 
-    if @is_behind { @known = @latest }
+    if @opening is none { @opening = @latest }
+    if @known is none or @is_behind { accept_latest() }
     @is_behind = false
   }
 
@@ -26,8 +33,10 @@ pub helper confirming<T: Owned + Copy + Equal>(shown: T, message: Str, on.confir
       ask_again()
     }
 
+    figures = @known else return
+
     // allow(unchecked-edit): a refresh never changes `known`.
-    await on.confirm(Seen.of(@known)) catch refusal {
+    await on.confirm(Seen.of(figures)) catch refusal {
       if refusal.code != "changed_elsewhere" { fail refusal }
       @is_behind = @known == @latest
       ask_again()
@@ -35,7 +44,11 @@ pub helper confirming<T: Owned + Copy + Equal>(shown: T, message: Str, on.confir
   }
 
   fn ask_again() {
-    @known = @latest
+    accept_latest()
     fail calls.invalid(message)
+  }
+
+  fn accept_latest() {
+    if @latest is not none { @known = @latest }
   }
 }

@@ -12,9 +12,18 @@ import ./plan { WhereAndWhen }
 import ./welcome { HouseRules }
 import ./words { money }
 
+const offer_changed = "This offer has changed. Check it again, and then join."
+
 view Join(id: Text, code: Text) at "/join/{id}/{code}" in Shell {
   live invitation = await Server.joining.invitation(id, code)
   live trip = @invitation.trip
+  live terms: Terms? = if @invitation.entry is :open(offer) { offer.terms } else { none }
+  live decision = confirming(@terms, offer_changed, on.confirm: await join(value))
+
+  fn join(seen: Seen<Terms>) {
+    await Server.joining.join(id, code, seen)
+    router.push("/trips/{id}")
+  }
 
   <title>"Join {@trip.plan.name}"</title>
   <main class="flow">
@@ -32,6 +41,7 @@ view Join(id: Text, code: Text) at "/join/{id}/{code}" in Shell {
         offer={offer}
         needs_approval={@invitation.needs_approval}
         status={@invitation.request}
+        decision={@decision}
       />
       :closed(reason) => <p class="alert warning">{reason}</p>
       :already_going => {
@@ -45,16 +55,14 @@ view Join(id: Text, code: Text) at "/join/{id}/{code}" in Shell {
   </main>
 }
 
-const offer_changed = "This offer has changed. Check it again, and then join."
-
-view OfferForm(trip: Heading, code: Str, offer: Offer, needs_approval: Bool, status: Status?) {
-  live decision = confirming(offer.terms, offer_changed, on.confirm: await join(value))
-
-  fn join(terms: Seen<Terms>) {
-    await Server.joining.join(trip.id, code, terms)
-    router.push("/trips/{trip.id}")
-  }
-
+view OfferForm(
+  trip: Heading,
+  code: Str,
+  offer: Offer,
+  needs_approval: Bool,
+  status: Status?,
+  decision: confirming<Terms>,
+) {
   <div class="card stack">
     <dl class="figures">
       <div><dt>"Your share would be"</dt><dd>{money(offer.terms.total, trip.currency)}</dd></div>
@@ -80,7 +88,7 @@ view OfferForm(trip: Heading, code: Str, offer: Offer, needs_approval: Bool, sta
     }
     if not needs_approval {
       <div class="row">
-        <button class="primary" on.click={await @decision.press()}>"Join the trip"</button>
+        <button class="primary" on.click={await decision.press()}>"Join the trip"</button>
       </div>
     } else if status is none {
       <p class="request">

@@ -13,6 +13,8 @@ import ./standing { NextRise, StandingCard }
 import ./trip_layout { TripLayout }
 import ./words { money, release_text }
 
+const price_changed = "The price has changed, so you're still on the trip. Please confirm again."
+
 view Leave(id: Text) at "/trips/{id}/leave" in TripLayout {
   live trip = await Server.trips.heading(id)
   live standing = await Server.leaving.standing(id)
@@ -20,10 +22,17 @@ view Leave(id: Text) at "/trips/{id}/leave" in TripLayout {
   live payers = await Server.shares.payers(id)
   live outlook = await Server.leaving.outlook(id)
   live turn = @payers.count(payer => payer.role is :waiting) + 1
+  live offer: Quote? = if @standing is :going(quote) and quote.may_leave { quote } else { none }
+  live decision = confirming(@offer?.price, price_changed, on.confirm: await leave(value))
+
+  fn leave(price: Seen<Int>) {
+    await Server.leaving.leave(id, price)
+    router.push("/trips/{id}")
+  }
 
   <title>"Leave {@trip.plan.name}?"</title>
-  if @standing is :going(quote) and quote.may_leave {
-    <Confirmation trip={@trip} quote={quote} turn={@turn} outlook={@outlook}/>
+  if @offer is some(quote) {
+    <Confirmation trip={@trip} quote={quote} turn={@turn} outlook={@outlook} decision={@decision}/>
     <div class="columns">
       <section class="kept">
         <hgroup><h2>"You'd still owe"</h2><p>"It's too late to cancel these."</p></hgroup>
@@ -41,19 +50,15 @@ view Leave(id: Text) at "/trips/{id}/leave" in TripLayout {
   }
 }
 
-const price_changed = "The price has changed, so you're still on the trip. Please confirm again."
-
-view Confirmation(trip: Heading, quote: Quote, turn: Int, outlook: Position?) {
-  live decision = confirming(quote.price, price_changed, on.confirm: await leave(value))
-  var opening_price = quote.price
-
-  fn leave(price: Seen<Int>) {
-    await Server.leaving.leave(trip.id, price)
-    router.push("/trips/{trip.id}")
-  }
-
+view Confirmation(
+  trip: Heading,
+  quote: Quote,
+  turn: Int,
+  outlook: Position?,
+  decision: confirming<Int>,
+) {
   <div class="card standing">
-    <form on.submit={await @decision.press()}>
+    <form on.submit={await decision.press()}>
       <dl class="figures">
         <div>
           <dt>"Leaving today costs you"</dt>
@@ -67,9 +72,9 @@ view Confirmation(trip: Heading, quote: Quote, turn: Int, outlook: Position?) {
         }
         if outlook is some(position) { <Outlook position={position} currency={trip.currency}/> }
       </div>
-      if quote.price != @opening_price {
+      if decision.opening is some(opening_price) and opening_price != quote.price {
         <p class="alert warning" role="status">
-          "It was {money(@opening_price, trip.currency)} when you opened this screen, and it's now {money(quote.price, trip.currency)}."
+          "It was {money(opening_price, trip.currency)} when you opened this screen, and it's now {money(quote.price, trip.currency)}."
         </p>
       }
       <div class="row">
