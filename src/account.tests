@@ -20,10 +20,21 @@ fn post_join(login: Str, name: Str, code: Text?) -> Reply {
   anonymous().post_call(Server.account.join(name, "{login}@example.com", "a-password", code))
 }
 
+pub fn joined_at(address: Str, name: Str) -> TestClient {
+  since = checkpoint()
+  anonymous().send(Server.account.join(name, address, "a-password", none))
+  code = code_in_mail("MAIL", since)
+  reply = anonymous().post_call(Server.account.join(name, address, "a-password", code))
+  as_user(address).with_login(reply)
+}
+
 // Returns the code in the newest mail to them, which starts with that or with a link that ends in
 // it.
 pub fn mailed_code(name: Str, since: Checkpoint) -> Text {
-  to_them: Text = "MAIL {name.lower_ascii()}@example.com"
+  code_in_mail("MAIL {name.lower_ascii()}@example.com", since)
+}
+
+fn code_in_mail(to_them: Str, since: Checkpoint) -> Text {
   expect becomes_true(20s, () => not since.outgoing_calls(to_them).is_empty())
   line = copy last_as_reply(since.outgoing_calls(to_them)).body.lines()[0]
   Text(line.cut('#').1 else line)

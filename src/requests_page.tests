@@ -1,7 +1,7 @@
 // Asking for a place, and answering, as people see them on the page.
 import test_tabs { BrowserTab, css }
 import server/scenarios { becomes_true }
-import ./account { joined, joined_as }
+import ./account { joined, joined_as, joined_at }
 import ./leaving { debts, leave_at }
 import ./main { play }
 import ./requests { party_without_bo }
@@ -111,5 +111,32 @@ test "an answer in the history doesn't mistake a guest for a traveler of that na
       "ann approved a request from bo",
       "ann declined a request from cy (2)",
     ]
+  })
+}
+
+const imitation_warning = "may imitate another"
+
+// Whether each request in the list warns the organizer.
+fn warnings(tab: BrowserTab) -> List<Bool> {
+  tab.texts(css(".requests li")).map(row => row.contains(imitation_warning))
+}
+
+test "the organizer is warned of a look-alike address, and can still answer it" with test_tabs {
+  play(() => {
+    party = party_without_bo()
+    addresses: List<Text> = [
+      "di@example.com",
+      "di@ex\u{430}mple.com",
+      "d\u{456}@example.com",
+      "di.o'neil+ski@example.com",
+    ]
+    for address in addresses { party.ask(joined_at(address, "Di")) }
+    ann = party.open(party.ann)
+    expect warnings(ann) == [false, true, true, false]
+    for (button, status) in [("Approve", "Approved"), ("Decline", "Declined")] {
+      for address in addresses { ann.click("{button} {address}") }
+      expect ann.texts(css(".requests .badge")) == List.filled(4, Text(status))
+      expect warnings(ann) == [false, true, true, false]
+    }
   })
 }
