@@ -140,3 +140,25 @@ test "the organizer is warned of a look-alike address, and can still answer it" 
     }
   })
 }
+
+// Plain characters, and then some from each length of UTF-8. U+212A is a K once it's normalized.
+table Letter | character: Char {
+  latin      | 'a'
+  digit      | '1'
+  accented   | 'é'
+  long_s     | '\u{17f}'
+  greek      | '\u{3bf}'
+  armenian   | '\u{585}'
+  kelvin     | '\u{212a}'
+  full_width | '\u{ff45}'
+  math       | '\u{1d5ba}'
+}
+
+test "a request warns just if some part of its address isn't ASCII" with test_tabs {
+  (character, at) = (each(Letter.all).character, each(0, 2, 3, 6, 14))
+  play(() => {
+    (party, plain) = (party_without_bo(), "di@example.com")
+    party.ask(joined_at("{plain[..at]}{character}{plain[at..]}", "Di"))
+    expect warnings(party.open(party.ann)) == [character > '\u{7f}']
+  })
+}
