@@ -59,6 +59,7 @@ A cost is *locked in* once its last day to cancel has ended. What someone *owes*
 - A move's line of history gives the number of days, the direction and the trip's new dates.
 - A guest whose joining would release someone sees the offer, but can only ask for the place, and is told that the organizer will see their address. That commits them to nothing, and asking again changes nothing. Nobody else can ask, and nor can anyone once the trip is over.
 - The organizer sees each request, oldest first, with its name and address, on the trip's first screen. Their list of trips marks a trip with an unanswered one. Until the trip is over, the invitation tells the guest where theirs stands.
+- A request whose address has any character outside ASCII warns the organizer, in words, that it may imitate another. The warning stays once it's answered, and no account or request is refused for it.
 - The organizer approves or declines, and can change the answer until the guest joins. Giving the same answer again changes nothing, and adds no line. A new organizer takes over the requests with their answers, and can change those.
 - The organizer is trusted with approvals, even of a second account of their own.
 - An approved guest joins by their own press, on the terms of that moment. Approval holds no place for them.

@@ -18,6 +18,7 @@ The app keeps the books, and doesn't move money or send reminders. It has these 
 - **The organizer is trusted with costs and dates.** They can backdate a cost, remove a locked one and enter it again, or move the trip's end, with nobody's consent and no days of grace. The history shows what they did.
 - **Someone who has gone can change the plan.** Money that they record as received counts at once, and their new lines may name someone whom they hadn't been shown. That can change other people's lines too. The history shows that payment.
 - **A second account can still join while nobody is in line,** since that needs no approval. It releases nobody, but it takes a share and sees the sheet, and nobody can see whose it is or remove it.
+- **A plain look-alike address gets no warning.** The organizer is warned of a request whose address has a character outside ASCII, but not of one with "rn" for "m", or "1" for "l".
 - **A server's clock that ran fast can cost a traveler money.** Whoever leaves meanwhile is held to the costs that it locked early. Once it's put right, nobody else can leave until those costs have really locked, and by then they owe their share of them too, and of any others that have locked since.
 
 ## What's proved and what's tested

@@ -77,6 +77,7 @@ fieldset[name=code] { display: contents }
 .requests li { flex-wrap: wrap }
 .requests .guest { flex: 1 1 12rem }
 .requests .guest small { white-space: normal } /* so that no part of an address is cut off */
+.requests .alert { margin-block: .4rem 0; white-space: normal }
 .plan-line span { white-space: normal }
 .invite-link { display: grid; grid-template-columns: 1fr auto; gap: .5rem }
 

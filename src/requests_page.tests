@@ -155,10 +155,13 @@ table Letter | character: Char {
 }
 
 test "a request warns just if some part of its address isn't ASCII" with test_tabs {
-  (character, at) = (each(Letter.all).character, each(0, 2, 3, 6, 14))
+  at = each(0, 2, 3, 6, 14)
   play(() => {
     (party, plain) = (party_without_bo(), "di@example.com")
-    party.ask(joined_at("{plain[..at]}{character}{plain[at..]}", "Di"))
-    expect warnings(party.open(party.ann)) == [character > '\u{7f}']
+    for letter in Letter.all {
+      party.ask(joined_at("{plain[..at]}{letter.character}{plain[at..]}", "Di"))
+    }
+
+    expect warnings(party.open(party.ann)) == Letter.all.map(it => it.character > '\u{7f}')
   })
 }

@@ -19,7 +19,15 @@ pub view RequestList(trip_id: Str, listed: [ListedRequest]) {
 view RequestRow(trip_id: Str, request: ListedRequest) {
   <li>
     <Initials name={request.name}/>
-    <div class="guest"><b>{request.name}</b><small>{request.address}</small></div>
+    <div class="guest">
+      <b>{request.name}</b>
+      <small>{request.address}</small>
+      if not request.address.bytes.is_ascii() {
+        <p class="alert warning">
+          "This address has unusual characters, so it may imitate another. Check with your friend before you approve it."
+        </p>
+      }
+    </div>
     <span class="row end">
       match request.status {
         :unanswered => <span class="badge warning">"Unanswered"</span>
