@@ -190,12 +190,23 @@ pub table Spelling | text: Str {
   second_second    | "CY (2) (2)"
   organizers       | "Ann"
   other            | "Di"
+  overridden       | "\u{202e}yC"
+  marked           | "C\u{200f}y\u{2067}"
+  blank_cell       | "Cy\u{2800}"
+  second_by_cell   | "Cy\u{2800}(2)"
 }
 
-// What people are shown as, if they first join in this order. It only knows ASCII.
+// A Spelling as it's drawn.
+pub fn drawn(typed: Str) -> Text {
+  var name = typed.replace("\u{2800}", " ")
+  for control in ["\u{202e}", "\u{200f}", "\u{2067}"] { name = name.replace(control, "") }
+  name
+}
+
+// What people are shown as, if they first join in this order. It only knows Spellings.
 pub fn shown_names(typed: [Text]) -> List<Text> {
   var shown = List<Text>()
-  for name in typed {
+  for name in typed.map(it => drawn(it)) {
     choices = [copy name] + List.filled_by(typed.size, i => Text("{name.trim()} ({i + 2})"))
     free = choices.filter(choice => {
       not shown.any(other => other.trim().equals_no_case_ascii(choice.trim()))

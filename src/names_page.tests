@@ -1,10 +1,20 @@
 // Names that could pass for another's, or garble what's beside them, as the page draws them.
+import calls { Edit, Seen }
 import test_tabs { BrowserTab, css }
 import server/scenarios
 import ./account { joined_as }
+import ./cost { Booking }
+import ./costs { chalet, cost_named, van }
+import ./joining { Party, skip_days }
 import ./leaving { leave_at }
 import ./main { play }
-import ./suppliers { locked_party, pay_supplier }
+import ./organizing
+import ./payments { awaited }
+import ./shares
+import ./sheet { march }
+import ./suppliers { locked_party, pay_supplier, paying_call }
+import ./trip { Plan }
+import ./trips { ski_week }
 
 with scenarios
 
@@ -58,5 +68,152 @@ test "a name can't have the page's own mark for you, or for someone who has left
     expect tab.texts(css(".share-grid thead th:has(.badge svg)")) == ["bo Left"]
     expect tab.texts(css(".share-grid thead th:not(:has(.badge))"))
       == ["Cost", "ann", "cy", "ann (you)", "bo (left)"]
+  })
+}
+
+// Each of these would reorder what follows it. The last three also break out of a plain isolate.
+table Unruly     | text: Str {
+  hebrew         | "דנה"
+  arabic         | "ليلى"
+  overridden     | "\u{202e}ob"
+  closes_isolate | "a\u{2069}\u{202e}b"
+  opens_isolate  | "\u{2067}דנה\u{2067}"
+  ends_paragraph | "דנה\u{2029}דנה\u{85}דנה\u{1c}דנה"
+}
+
+fn is_unruly_letter(character: Char) -> Bool { character is '\u{590}'..='\u{6ff}' }
+
+fn is_unruly_control(character: Char) -> Bool {
+  character is '\u{202e}' | '\u{2067}'..='\u{2069}' | '\u{2029}' | '\u{85}' | '\u{1c}'
+}
+
+// By Unicode's rules, what's in an isolate can't reorder what's outside, unless it has a control.
+fn keeps_its_order(line: Str) -> Bool {
+  var is_isolated = false
+  for character in line.chars {
+    if character == (if is_isolated { '\u{2069}' } else { '\u{2068}' }) {
+      is_isolated = not is_isolated
+    } else if is_unruly_control(character) or (is_unruly_letter(character) and not is_isolated) {
+      return false
+    }
+  }
+
+  not is_isolated
+}
+
+// Leaves out an avatar and a form's field, since each is a box of its own.
+fn without_boxes(line: Str, avatars: [Text]) -> Text {
+  var rest = line.split('<').list().map(part => Text(part.cut('>').1 else part)).join("")
+  for initials in avatars {
+    rest = rest.replace("[Your account: {initials}", "")
+    if rest.starts_with("(") { rest = Text(rest.cut_text(") {initials} ").1 else rest) }
+  }
+
+  rest
+}
+
+fn expect_in_order(tab: BrowserTab, showing: Str) {
+  screen = tab.screen()
+  expect screen.contains(showing)
+  avatars = tab.texts(css(".avatar"))
+  lines = screen.lines().map(line => without_boxes(line, avatars))
+  others = tab.texts(css("option")) + [tab.title()]
+  expect (lines + others).filter(line => not keeps_its_order(line)) == []
+}
+
+// Everything on this trip has `name`, and its history has each deed that names anything. Its first
+// cost is locked in, Bo has a refund to collect for the second, and Cy is in line.
+fn party_named(name: Str) -> Party {
+  (ann, bo, cy) = (joined_as("ann", name), joined_as("bo", name), joined_as("cy", name))
+  plan = Plan { ..ski_week, name, destination: name }
+  id = ann.send(Server.trips.create(ski_week, "UTC", :usd))
+  _ = ann.send(Server.organizing.change_plan(id, Edit.of(ski_week, plan)))
+  party = Party { id, code: ann.send(Server.joining.link_code(id)), ann, bo, cy }
+  for member in [party.bo, party.cy] { party.admit(member) }
+  people = party.ann.send(Server.shares.payers(id)).map(payer => payer.id)
+
+  party.ann.send(Server.costs.add(id, Booking { ..van, title: name }))
+  saved = cost_named(party.ann, id, name)
+  for booking in [Booking { ..van, title: name, amount: 1 }, Booking { ..van, title: "{name}!" }] {
+    was = party.ann.send(Server.costs.list(id))[0].cost.booking
+    _ = party.ann.send(Server.costs.change(id, saved.id, Edit.of(was, booking)))
+  }
+
+  party.ann.send(Server.costs.remove(id, Seen.of(cost_named(party.ann, id, "{name}!"))))
+  party.ann.send(Server.costs.add(id, Booking { ..chalet, title: name }))
+  party.ann.send(Server.costs.add(id, Booking { ..van, title: "{name}?", pricing: :per_person }))
+  _ = party.ann.send(paying_call(party, "{name}?", people[1], 900))
+  _ = party.ann.send(paying_call(party, "{name}?", people[1], 800))
+  for _ in 0..3 {
+    party.bo.send(Server.payments.record(id, people[1], people[0], 5))
+  }
+
+  party.ann.send(Server.payments.confirm(id, awaited(party, party.ann)))
+  party.ann.send(Server.payments.cancel(id, awaited(party, party.ann)))
+  party.ann.send(Server.organizing.hand_over(id, people[1]))
+  party.bo.send(Server.organizing.hand_over(id, people[0]))
+  skip_days(2)
+  leave_at(party, party.cy, 300_00)
+  party
+}
+
+test "no name of a person, cost, trip or place reorders anything, on any screen" with test_tabs {
+  set_time_limit(2m)
+  name = each(Unruly.all).text
+  play(() => {
+    (party, guest) = (party_named(name), joined_as("di", name))
+    party.ask(guest)
+    party.decline(guest)
+    expect_in_order(guest.open_tab("/join/{party.id}/{party.code}"), "You'd take over from")
+    for (screen, showing) in [
+      ("", "You have a refund"),
+      ("/leave", "You'd have a refund"),
+      ("/settings", "Only the organizer"),
+    ] {
+      expect_in_order(party.open(party.bo, screen), showing)
+    }
+
+    tab = party.open(party.ann)
+    expect_in_order(tab, "Requests for a place")
+    for (screen, button, showing) in [
+      ("", "[aria-label^=Remove][aria-label*='?']", "Do this if it was canceled"),
+      ("/shares", ".settle-up header button", "New payment"),
+      ("/shares", ".unconfirmed td button:first-child", "It's then final."),
+      ("/shares", "[aria-label^='Record who'][aria-label*='?']", "Who paid for"),
+    ] {
+      tab.visit("/trips/{party.id}{screen}")
+      expect_in_order(tab, "$")
+      if screen == "/shares" { expect_amounts_at_the_right(tab) }
+      tab.click(css(button))
+      expect_in_order(tab, showing)
+    }
+
+    tab.visit("/trips/{party.id}/settings")
+    for (day, showing) in [("2027-04-03", "Stays at"), ("2027-03-04", "in at once")] {
+      tab.type("New first day", day)
+      expect_in_order(tab, showing)
+    }
+
+    tab.type("First day", "2027-03-01")
+    tab.type("Last day", "2027-03-01")
+    tab.click("Save")
+    expect_in_order(tab, "The trip can't end before")
+
+    party.approve(guest)
+    party.admit(guest)
+    expect_in_order(party.open(party.cy), "You've left this trip")
+    alone = party.ann.send(Server.trips.create(Plan { ..ski_week, name }, "UTC", :usd))
+    for (address, showing) in [
+      ("/trips/{party.id}/history", "joined, and released"),
+      ("/", "Your trips"),
+      ("/account", "Your account"),
+      ("/trips/{alone}/settings", "Calling it off"),
+    ] {
+      tab.visit(address)
+      expect_in_order(tab, showing)
+    }
+
+    tab.click("Delete this trip")
+    expect_in_order(tab, "for good?")
   })
 }

@@ -6,7 +6,7 @@ import ./history
 import ./joining { Party, party_of_three, skip_days }
 import ./leaving { debts, leave_at }
 import ./main { play }
-import ./model { Spelling, shown_names }
+import ./model { Spelling, drawn, shown_names }
 import ./organizing
 import ./payments { seen_by, sending }
 import ./shares
@@ -90,7 +90,7 @@ test "everyone has a name of their own, in every reply and for good" (spellings:
       party.admit(guests[i])
       expect party.bo.send(Server.history.newest(party.id, none)).lines[0].deed == :joined(in_line)
       expect_shown_as(party, guests[i], shown[i])
-      expect guests[i].send(Server.account.my_name()) == typed[i]
+      expect guests[i].send(Server.account.my_name()) == drawn(typed[i])
       in_line = shown[i]
     }
   })

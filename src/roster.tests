@@ -28,6 +28,15 @@ test "nobody passes for another by adding what a browser wouldn't draw" {
   expect shown(["Cy Lee", disguise])[1] == "{disguise} (2)"
 }
 
+test "no character that Unicode says controls direction is shown, or tells two names apart" {
+  ranges = unicode.property_ranges("Bidi_Control") else panic("it's a property")
+  for range in ranges.chunks(2) {
+    for code in range[0]..=range[1] {
+      expect shown(["{Char(code)}Cy", "C{Char(code)}y{Char(code)}"]) == ["Cy", "Cy (2)"]
+    }
+  }
+}
+
 test "thousands of namesakes don't slow a trip down" {
   expect shown(List.filled(5000, Text("Cy"))).last() == "Cy (5000)"
 }
