@@ -84,6 +84,7 @@ A cost is *locked in* once its last day to cancel has ended. What someone *owes*
 - The leave screen gives the balance and refunds that leaving would bring. Only a change of price has to be confirmed again.
 - Someone who left and isn't in line stays among the balances while they have a balance, a refund to collect or an old total. Their own page offers a payment with just those with whom they may record one. For anyone else they get the same refusal, in the same words, as for someone who never joined.
 - If a joiner's name is already shown for anyone else who has ever been on the trip, theirs gets the lowest free number from 2, as in "Cy (2)". They keep that on this trip for good, and their account's name stays as it is.
+- People's names are drawn and compared without the characters that control the direction of text, and a blank Braille cell counts as a space. That goes for older accounts too, so it can give someone on a saved trip a number, or a later namesake a higher one.
 - Names are compared without case, outer spaces, or what a browser wouldn't draw: invisible characters and repeated spaces. Accents count, and so do letters of another alphabet that only look the same.
 - Trips that were saved before names were numbered are numbered too, in the order in which people first joined. Their old lines of history show the number of whoever acted, and any other name as it was written.
 - A trip has up to 50 people and 100 costs, each of up to 10,000,000. A payment is from 0.01 to 10,000,000, and each person can record 500 on a trip, counting any that were canceled. A trip holds up to 50 requests, answered or not, and refuses more with a reason.

@@ -1,11 +1,13 @@
 // Joining, signing in, and a user's own account.
 import server/backend { Password, Session, User }
+import ../share/names
 import ./account_mail
 import ./state { database, State }
 
 pub type UserName = state.UserName
 
-pub fn name_of(db: State, user_id: Str) -> Text { db.names.get(user_id) else "" }
+// A name is saved as it was typed, and made plain here, so that older accounts' names are too.
+pub fn name_of(db: State, user_id: Str) -> Text { names.plain(db.names.get(user_id) else "") }
 
 export query my_name(user: User, db: State) -> Text { name_of(db, user.id) }
 
