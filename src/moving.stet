@@ -2,6 +2,7 @@
 import calls { CallError }
 import time
 import server/backend { Now, Tx, User }
+import ../share/names { isolated }
 import ./access
 import ./cost { Day, Title, moved_by }
 import ./state { State }
@@ -76,10 +77,10 @@ fn moved(take trip: Trip, starts: time.Date, today: time.Date) -> Trip {
     if trip.sheet.is_fixed(cost, today) {
       // This can only happen if the clock has been set back.
       if last_day > ends {
-        fail calls.invalid("The trip can't end before the last day to cancel {title}.")
+        fail calls.invalid("The trip can't end before the last day to cancel {isolated(title)}.")
       }
     } else if time.days_between(today, last_day) + days < 0 {
-      fail calls.invalid("That would lock {title} in at once. Choose a later day.")
+      fail calls.invalid("That would lock {isolated(title)} in at once. Choose a later day.")
     }
   }
 

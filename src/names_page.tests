@@ -11,7 +11,6 @@ import ./main { play }
 import ./organizing
 import ./payments { awaited }
 import ./shares
-import ./sheet { march }
 import ./suppliers { locked_party, pay_supplier, paying_call }
 import ./trip { Plan }
 import ./trips { ski_week }

@@ -1,6 +1,7 @@
 // What an organizer does to the trip itself.
 import calls { Edit }
 import server/backend { Tx }
+import ../share/names { isolated }
 import ./access
 import ./books { Books }
 import ./roster { Roster }
@@ -14,7 +15,9 @@ export mutation change_plan(edit db: State, edit tx: Tx, id: Text, edited: Edit<
   plan = edited.over(trip.plan)
   if plan == trip.plan { return plan }
   if trip.sheet.costs.first_where(cost => cost.booking.last_day > plan.ends) is some(late) {
-    fail calls.invalid("The trip can't end before the last day to cancel {late.booking.title}.")
+    fail calls.invalid(
+      "The trip can't end before the last day to cancel {isolated(late.booking.title)}."
+    )
   }
 
   trip.plan = plan

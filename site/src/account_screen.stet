@@ -1,4 +1,5 @@
 // A user's own account.
+import ../../share/names { isolated }
 import ../../src/account
 import ./layout { Field, Shell }
 
@@ -8,7 +9,7 @@ view AccountScreen() at "/account" in Shell {
 
   <title>"Your account"</title>
   <main class="flow narrow">
-    <hgroup><h1>"Your account"</h1><p>{@name}</p></hgroup>
+    <hgroup><h1>"Your account"</h1><p>{isolated(@name)}</p></hgroup>
     <form
       class="card"
       on.submit={

@@ -3,6 +3,7 @@ import editing { Draft }
 import icons { Icon }
 import extra/data_table
 import widgets/dialog
+import ../../share/names { isolated }
 import ../../src/settling { Member }
 import ../../src/suppliers { ListedBill }
 import ../../src/trip { Paid }
@@ -22,14 +23,14 @@ pub view BillList(trip: Heading, bills: List<ListedBill>, members: [Member]) {
     <data_table.Table table={@table} label="Suppliers" empty="No costs yet">
       view cell(bill, field) {
         match field {
-          "title" => <b>{bill.title}</b>
+          "title" => <b>{isolated(bill.title)}</b>
           "outlays" => <Outlays trip={trip} bill={bill}/>
           "total" => "{money(bill.total, trip.currency)}"
           "due" => <b class="due">{money(bill.due, trip.currency)}</b>
           else => {
             <button
               class="ghost icon"
-              aria-label="Record who paid for {bill.title}"
+              aria-label="Record who paid for {isolated(bill.title)}"
               on.click={@edited_id = bill.id}
             >
               <Icon name={icons.pencil}/>
@@ -59,7 +60,7 @@ view Outlays(trip: Heading, bill: ListedBill) {
   <span class="two-lines">
     for outlay in bill.outlays {
       <span class="outlay">
-        "{outlay.name} {money(outlay.paid.units, trip.currency)}"
+        "{isolated(outlay.name)} {money(outlay.paid.units, trip.currency)}"
         if outlay.refund > 0 {
           ", with a refund of {money(outlay.refund, trip.currency)} to collect"
         }
@@ -75,14 +76,16 @@ view BillEditor(trip: Heading, bill: ListedBill, members: [Member], on.close) {
 
   <dialog.Dialog aria-label="Record who paid" on.close={on.close()}>
     <div class="stack">
-      <h2>"Who paid for {bill.title}?"</h2>
+      <h2>"Who paid for {isolated(bill.title)}?"</h2>
       <p>
         "Its supplier is still due {money(bill.due, trip.currency)}. To record a refund, lower the figure of whoever got it."
       </p>
       <label>
         "Person"
         <select value={edit @person}>
-          for member in members { <option value={member.id}>{member.name}</option> }
+          for member in members {
+            <option value={member.id}>{isolated(member.name)}</option>
+          }
         </select>
       </label>
       <FigureForm

@@ -4,6 +4,7 @@ import icons { Icon }
 import time
 import extra/data_table
 import widgets/dialog
+import ../../share/names { isolated }
 import ../../src/cost { Cost }
 import ../../src/costs { ListedCost }
 import ../../src/trips { Heading }
@@ -79,7 +80,7 @@ fn columns(may_manage: Bool) -> List<data_table.Column> {
 
 view CostName(trip: Heading, row: ListedCost) {
   <span class="two-lines">
-    <b class="cost-title">{row.cost.booking.title}</b>
+    <b class="cost-title">{isolated(row.cost.booking.title)}</b>
     <small class="cost-split">
       match row.cost.booking.pricing {
         :group => "Shared by {row.payer_count}"
@@ -110,7 +111,7 @@ view CostButtons(trip_id: Str, cost: Cost, on.open) {
   live decision = calls.deciding_on(cost)
 
   fn remove() {
-    question = "Remove {cost.booking.title}?"
+    question = "Remove {isolated(cost.booking.title)}?"
     detail = "Do this if it was canceled or refunded. Nobody will owe a share of it, including anyone who has left."
     if await dialog.confirm(question, detail: detail, accept: "Remove", is_destructive: true) {
       await Server.costs.remove(trip_id, @decision.seen)
@@ -118,10 +119,18 @@ view CostButtons(trip_id: Str, cost: Cost, on.open) {
   }
 
   <span class="row-buttons">
-    <button class="ghost icon" aria-label="Edit {cost.booking.title}" on.click={on.open()}>
+    <button
+      class="ghost icon"
+      aria-label="Edit {isolated(cost.booking.title)}"
+      on.click={on.open()}
+    >
       <Icon name={icons.pencil}/>
     </button>
-    <button class="ghost icon" aria-label="Remove {cost.booking.title}" on.click={await remove()}>
+    <button
+      class="ghost icon"
+      aria-label="Remove {isolated(cost.booking.title)}"
+      on.click={await remove()}
+    >
       <Icon name={icons.trash_2}/>
     </button>
   </span>

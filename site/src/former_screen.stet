@@ -1,4 +1,5 @@
 // All that someone sees of a trip once they've left it, and aren't in line.
+import ../../share/names { isolated }
 import ../../src/payments
 import ../../src/settling
 import ../../src/trips
@@ -14,10 +15,12 @@ view Former(id: Text, edit unconfirmed_page: Int = 1, edit page: Int = 1) at "/l
   live unconfirmed = await Server.payments.list(id, false, @unconfirmed_page)
   live confirmed = await Server.payments.list(id, true, @page)
 
-  <title>{@card.plan.name}</title>
+  <title>{isolated(@card.plan.name)}</title>
   <main class="flow">
     <div class="banner">
-      <div class="scenery"><h1>{@card.plan.name}</h1><WhereAndWhen plan={@card.plan}/></div>
+      <div class="scenery">
+        <h1>{isolated(@card.plan.name)}</h1><WhereAndWhen plan={@card.plan}/>
+      </div>
     </div>
     <div class="row">
       if @card.standing is :former {

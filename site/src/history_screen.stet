@@ -1,5 +1,6 @@
 // A trip's history, newest first.
 import locale
+import ../../share/names { isolated }
 import ../../src/cost { Booking }
 import ../../src/event { Deed, Guest }
 import ../../src/history
@@ -12,13 +13,13 @@ view History(id: Text, before: Text? = none) at "/trips/{id}/history" in TripLay
   live trip = await Server.trips.heading(id)
   live page = await Server.history.newest(id, before)
 
-  <title>"History of {@trip.plan.name}"</title>
+  <title>"History of {isolated(@trip.plan.name)}"</title>
   <ol class="list history">
     for line in @page.lines {
       <li>
         <Initials name={line.name}/>
         <div>
-          <span class="deed"><b>{line.name}</b>" {describe(line.deed, @trip)}"</span>
+          <span class="deed"><b>{isolated(line.name)}</b>" {describe(line.deed, @trip)}"</span>
           if detail(line.deed, @trip) is some(text) { <small>{text}</small> }
         </div>
         <span class="muted end">{short_date(line.day, @trip.today)}</span>
@@ -38,26 +39,29 @@ fn describe(deed: Deed, trip: Heading) -> Text {
     :planned => "started the trip"
     :replanned(_) => "changed the plan"
     :moved(days, _, _) => "moved the trip {move_text(days)}"
-    :handed_over(name) => "made {name} the organizer"
+    :handed_over(name) => "made {isolated(name)} the organizer"
     :replaced_link => "replaced the invitation link"
     :joined(none) => "joined"
-    :joined(some(name)) => "joined, and released {name}"
+    :joined(some(name)) => "joined, and released {isolated(name)}"
     :came_back => "came back"
     :left(0) => "left, owing nothing"
     :left(owing) => "left, owing {money(owing, trip.currency)}"
-    :added_cost(booking) => "added {booking.title}"
-    :changed_cost(was, now) if was.title != now.title => "changed {was.title} to {now.title}"
-    :changed_cost(was, _) => "changed {was.title}"
-    :removed_cost(booking) => "removed {booking.title}"
-    :set_paid(name, total) => "noted that {name} has paid {money(total, trip.currency)} in all"
+    :added_cost(booking) => "added {isolated(booking.title)}"
+    :changed_cost(was, now) if was.title != now.title =>
+      "changed {isolated(was.title)} to {isolated(now.title)}"
+    :changed_cost(was, _) => "changed {isolated(was.title)}"
+    :removed_cost(booking) => "removed {isolated(booking.title)}"
+    :set_paid(name, total) =>
+      "noted that {isolated(name)} has paid {money(total, trip.currency)} in all"
     :paid_supplier(name, title, was, now) if now < was =>
-      "noted that {name} got {money(was - now, trip.currency)} back for {title}"
+      "noted that {isolated(name)} got {money(was - now, trip.currency)} back for {isolated(title)}"
     :paid_supplier(name, title, was, now) =>
-      "noted that {name} paid {money(now - was, trip.currency)} toward {title}"
+      "noted that {isolated(name)} paid {money(now - was, trip.currency)} toward {isolated(title)}"
     :recorded_payment(transfer, _) => "recorded {payment_label(transfer, trip.currency)}"
     :confirmed_payment(transfer) => "confirmed {payment_label(transfer, trip.currency)}"
     :canceled_payment(transfer) => "canceled {payment_label(transfer, trip.currency)}"
-    :cleared_total(name, total) => "cleared {name}'s old total of {money(total, trip.currency)}"
+    :cleared_total(name, total) =>
+      "cleared {isolated(name)}'s old total of {money(total, trip.currency)}"
     :approved(guest) => "approved a request from {guest_label(guest)}"
     :declined(guest) => "declined a request from {guest_label(guest)}"
   }
@@ -65,14 +69,14 @@ fn describe(deed: Deed, trip: Heading) -> Text {
 
 // A guest only gets a number by joining, so this keeps them from passing for a traveler.
 fn guest_label(guest: Guest) -> Text {
-  if guest.is_new { "a guest named {guest.name}" } else { guest.name }
+  if guest.is_new { "a guest named {isolated(guest.name)}" } else { isolated(guest.name) }
 }
 
 fn detail(deed: Deed, trip: Heading) -> Text? {
   match deed {
     :replanned(plan) => {
-      place: Text = if plan.destination.is_blank() { "" } else { ", {plan.destination}" }
-      "{plan.name}{place}, {locale.date(plan.starts)} – {locale.date(plan.ends)}"
+      place: Text = if plan.destination.is_blank() { "" } else { ", {isolated(plan.destination)}" }
+      "{isolated(plan.name)}{place}, {locale.date(plan.starts)} – {locale.date(plan.ends)}"
     }
     :moved(_, starts, ends) => "{locale.date(starts)} – {locale.date(ends)}"
     :added_cost(booking) | :removed_cost(booking) => terms(booking, trip)

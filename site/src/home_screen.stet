@@ -1,5 +1,6 @@
 // The first screen lists the user's trips.
 import icons { Icon }
+import ../../share/names { isolated }
 import ../../src/trips { TripCard }
 import ./layout { Shell }
 import ./plan { WhereAndWhen }
@@ -34,7 +35,7 @@ view Home() at "/" in Shell {
 view Card(card: TripCard) {
   <a class="trip-card" href="/trips/{card.id}">
     <div class="scenery">
-      <h2>{card.plan.name}</h2>
+      <h2>{isolated(card.plan.name)}</h2>
       <WhereAndWhen plan={card.plan}/>
     </div>
     <div class="two-lines">

@@ -1,6 +1,7 @@
 // What an invitation link opens.
 import calls { Seen }
 import router
+import ../../share/names { isolated }
 import ../../src/joining { Offer, Terms }
 import ../../src/request { Status }
 import ../../src/requests
@@ -25,12 +26,14 @@ view Join(id: Text, code: Text) at "/join/{id}/{code}" in Shell {
     router.push("/trips/{id}")
   }
 
-  <title>"Join {@trip.plan.name}"</title>
+  <title>"Join {isolated(@trip.plan.name)}"</title>
   <main class="flow">
     <div class="banner">
       <div class="scenery">
-        <span>"Organized by {@trip.organizer_name} · {@invitation.going_count} going"</span>
-        <h1>{@trip.plan.name}</h1>
+        <span>
+          "Organized by {isolated(@trip.organizer_name)} · {@invitation.going_count} going"
+        </span>
+        <h1>{isolated(@trip.plan.name)}</h1>
         <WhereAndWhen plan={@trip.plan}/>
       </div>
     </div>
@@ -72,7 +75,9 @@ view OfferForm(
       </div>
     </dl>
     if offer.terms.releases is some(name) {
-      <p class="alert success">"You'd take over from {name}, who would then owe nothing."</p>
+      <p class="alert success">
+        "You'd take over from {isolated(name)}, who would then owe nothing."
+      </p>
     } else if offer.terms.is_own_place {
       <p class="alert">"You'd take your own place back, and give up your turn in line."</p>
     }

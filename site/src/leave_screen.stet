@@ -1,6 +1,7 @@
 // Where a traveler sees the price of leaving, and confirms it.
 import calls { Seen }
 import router
+import ../../share/names { isolated }
 import ../../src/costs { ListedCost }
 import ../../src/leaving { Quote }
 import ../../src/settling { Position }
@@ -30,7 +31,7 @@ view Leave(id: Text) at "/trips/{id}/leave" in TripLayout {
     router.push("/trips/{id}")
   }
 
-  <title>"Leave {@trip.plan.name}?"</title>
+  <title>"Leave {isolated(@trip.plan.name)}?"</title>
   if @offer is some(quote) {
     <Confirmation trip={@trip} quote={quote} turn={@turn} outlook={@outlook} decision={@decision}/>
     <div class="columns">
@@ -98,7 +99,7 @@ view Outlook(position: Position, currency: Currency) {
   </p>
   for i, refund in position.refunds key i {
     <p class="outlook">
-      "You'd have a refund of {money(refund.amount, currency)} to collect for {refund.title}."
+      "You'd have a refund of {money(refund.amount, currency)} to collect for {isolated(refund.title)}."
     </p>
   }
 }
@@ -107,7 +108,7 @@ view Shares(listed: [ListedCost], currency: Currency) {
   <ul class="list">
     for row in listed key row.cost.id {
       <li>
-        <div>{row.cost.booking.title}</div>
+        <div>{isolated(row.cost.booking.title)}</div>
         <span class="number end">{money(row.my_share, currency)}</span>
       </li>
     }

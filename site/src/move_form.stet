@@ -3,6 +3,7 @@ import icons { Icon }
 import locale
 import time
 import widgets/toasts
+import ../../share/names { isolated }
 import ../../src/moving { NewDates }
 import ../../src/trips { Heading }
 import ./layout { Field }
@@ -56,7 +57,7 @@ view DateList(trip: Heading, dates: NewDates) {
     for cost in dates.costs {
       <li>
         <div>
-          {cost.title}
+          {isolated(cost.title)}
           <small>
             if cost.stays { "Stays at " } else { "Cancel by " }
             {short_date(cost.last_day, trip.today)}

@@ -1,5 +1,6 @@
 // The totals that a trip kept before there were payments. The organizer clears them.
 import widgets/dialog
+import ../../share/names { isolated }
 import ../../src/shares { Payer }
 import ../../src/trips { Heading }
 import ./words { money }
@@ -10,7 +11,7 @@ pub view OldTotals(trip: Heading, payers: [Payer]) {
   fn clear(payer: Payer) {
     detail = "It will stop counting as paid, and can't be put back. Then record the real payments."
     if await dialog.confirm(
-      "Clear {payer.name}'s old total?",
+      "Clear {isolated(payer.name)}'s old total?",
       detail: detail,
       accept: "Yes, clear it",
       is_destructive: true,
@@ -25,10 +26,13 @@ pub view OldTotals(trip: Heading, payers: [Payer]) {
       <ul class="list">
         for payer in @holders {
           <li>
-            <div><b>{payer.name}</b></div>
+            <div><b>{isolated(payer.name)}</b></div>
             <span class="number end">{money(payer.old_total, trip.currency)}</span>
             if trip.may_manage {
-              <button aria-label="Clear {payer.name}'s total" on.click={await clear(payer)}>
+              <button
+                aria-label="Clear {isolated(payer.name)}'s total"
+                on.click={await clear(payer)}
+              >
                 "Clear"
               </button>
             }

@@ -1,5 +1,6 @@
 // The dialog in which someone records a payment from one person to another.
 import widgets/dialog
+import ../../share/names { isolated }
 import ../../src/cost { Money }
 import ../../src/payments
 import ../../src/settling { Member, PlanLine }
@@ -58,5 +59,7 @@ pub view NewPayment(
 
 view Choices(members: [Member]) {
   <option value="">"Choose someone"</option>
-  for member in members { <option value={member.id}>{member.name}</option> }
+  for member in members {
+    <option value={member.id}>{isolated(member.name)}</option>
+  }
 }

@@ -3,6 +3,7 @@ import locale
 import extra/data_table
 import extra/data_table/pagination { Pagination }
 import widgets/dialog
+import ../../share/names { isolated }
 import ../../src/payments { ListedPayment, PaymentPage }
 import ../../src/trip { Currency }
 import ./words { money, payment_label }
@@ -34,7 +35,7 @@ pub view PaymentList(
           match field {
             "people" => {
               <span class="two-lines">
-                <b>"{row.transfer.sender} to {row.transfer.receiver}"</b>
+                <b>"{isolated(row.transfer.sender)} to {isolated(row.transfer.receiver)}"</b>
                 <small>{locale.date(row.day)}</small>
               </span>
             }

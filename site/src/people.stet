@@ -1,5 +1,6 @@
 // Who is going, and who is waiting to be replaced.
 import avatar { Avatar }
+import ../../share/names { isolated }
 import ../../src/shares { Payer }
 import ../../src/trips { Heading }
 import ./invite { InviteButton }
@@ -47,7 +48,7 @@ view Person(trip: Heading, payer: Payer) {
 
 pub view NameAndRole(trip: Heading, payer: Payer) {
   <b class="name">
-    {payer.name} if payer.is_me { " (you)" }
+    {isolated(payer.name)} if payer.is_me { " (you)" }
   </b>
   if payer.left_on is some(day) {
     <small>"Left {short_date(day, trip.today)}"</small>

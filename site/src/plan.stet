@@ -2,13 +2,14 @@
 import editing { Draft }
 import icons { Icon }
 import locale
+import ../../share/names { isolated }
 import ../../src/trip { Plan }
 import ./layout { Field }
 
 pub view WhereAndWhen(plan: Plan) {
   <p class="where-and-when">
     if not plan.destination.is_blank() {
-      <span><Icon name={icons.map_pin}/>{plan.destination}</span>
+      <span><Icon name={icons.map_pin}/>{isolated(plan.destination)}</span>
     }
     <span>
       <Icon name={icons.calendar}/>

@@ -1,4 +1,5 @@
 // Tells someone what they're to pay or get.
+import ../../share/names { isolated }
 import ../../src/settling { Position, Summary }
 import ../../src/trip { Currency }
 import ../../src/trips { Heading }
@@ -11,9 +12,9 @@ pub view PositionCard(trip: Heading, summary: Summary) {
     <PositionNotes position={summary.position} currency={trip.currency}>
       for i, line in @lines key i {
         if line.sender.is_me {
-          <small>"{money(line.amount, trip.currency)} to {line.receiver.name}"</small>
+          <small>"{money(line.amount, trip.currency)} to {isolated(line.receiver.name)}"</small>
         } else if line.receiver.is_me {
-          <small>"{money(line.amount, trip.currency)} from {line.sender.name}"</small>
+          <small>"{money(line.amount, trip.currency)} from {isolated(line.sender.name)}"</small>
         }
       }
     </PositionNotes>
@@ -39,7 +40,7 @@ pub view PositionNotes(position: Position, currency: Currency, children: view())
     }
     for i, refund in position.refunds key i {
       <span>
-        "You have a refund of {money(refund.amount, currency)} to collect for {refund.title}"
+        "You have a refund of {money(refund.amount, currency)} to collect for {isolated(refund.title)}"
       </span>
     }
     if position.to_confirm > 0 {

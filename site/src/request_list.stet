@@ -1,4 +1,5 @@
 // The guests who have asked for a place, and the organizer's buttons to answer them.
+import ../../share/names { isolated }
 import ../../src/requests { ListedRequest }
 import ./people { Initials }
 
@@ -20,7 +21,7 @@ view RequestRow(trip_id: Str, request: ListedRequest) {
   <li>
     <Initials name={request.name}/>
     <div class="guest">
-      <b>{request.name}</b>
+      <b>{isolated(request.name)}</b>
       <small>{request.address}</small>
       if not request.address.bytes.is_ascii() {
         <p class="alert warning">

@@ -3,6 +3,7 @@ import editing { Draft }
 import router
 import widgets/dialog
 import widgets/toasts
+import ../../share/names { isolated }
 import ../../src/organizing
 import ../../src/shares { Payer }
 import ../../src/trips { Heading }
@@ -15,7 +16,7 @@ view Settings(id: Text) at "/trips/{id}/settings" in TripLayout {
   live trip = await Server.trips.heading(id)
   live payers = await Server.shares.payers(id)
 
-  <title>"Settings for {@trip.plan.name}"</title>
+  <title>"Settings for {isolated(@trip.plan.name)}"</title>
   if @trip.may_manage {
     <div class="columns">
       <div class="stack">
@@ -32,7 +33,9 @@ view Settings(id: Text) at "/trips/{id}/settings" in TripLayout {
       </div>
     </div>
   } else {
-    <p class="empty">"Only the organizer, {@trip.organizer_name}, can change this trip."</p>
+    <p class="empty">
+      "Only the organizer, {isolated(@trip.organizer_name)}, can change this trip."
+    </p>
   }
 }
 
@@ -96,7 +99,9 @@ view Handover(id: Str, travelers: [Payer]) {
         "New organizer"
         <select name="person" required>
           <option value="">"Choose someone"</option>
-          for traveler in travelers { <option value={traveler.id}>{traveler.name}</option> }
+          for traveler in travelers {
+            <option value={traveler.id}>{isolated(traveler.name)}</option>
+          }
         </select>
       </label>
       <button>"Hand over"</button>
@@ -107,7 +112,7 @@ view Handover(id: Str, travelers: [Payer]) {
 view Deletion(trip: Heading) {
   fn delete() {
     if await dialog.confirm(
-      "Delete {trip.plan.name} for good?",
+      "Delete {isolated(trip.plan.name)} for good?",
       accept: "Delete",
       is_destructive: true,
     ) {

@@ -1,5 +1,6 @@
 // The plan: who is to pay whom.
 import icons { Icon }
+import ../../share/names { isolated }
 import ../../src/settling { PlanLine, Summary }
 import ../../src/trip { Currency }
 import ./payment_form { NewPayment }
@@ -30,14 +31,14 @@ pub view SettleUp(trip_id: Str, currency: Currency, summary: Summary) {
           <li>
             <div class="plan-line">
               <span>
-                "{line.sender.name} is to pay {line.receiver.name} "
+                "{isolated(line.sender.name)} is to pay {isolated(line.receiver.name)} "
                 <b>{money(line.amount, currency)}</b>
               </span>
             </div>
             if line.may_record {
               <button
                 class="end"
-                aria-label="Record a payment from {line.sender.name} to {line.receiver.name}"
+                aria-label="Record a payment from {isolated(line.sender.name)} to {isolated(line.receiver.name)}"
                 on.click={
                   @chosen = line
                   @is_recording = true

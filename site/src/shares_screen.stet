@@ -1,6 +1,7 @@
 // Who is to pay whom, what's been paid, and everyone's share of every cost.
 import icons { Icon }
 import extra/data_table
+import ../../share/names { isolated }
 import ../../src/payments
 import ../../src/settling
 import ../../src/shares { CostShares, Payer }
@@ -27,7 +28,7 @@ view WhoPays(
   live unconfirmed = await Server.payments.list(id, false, @unconfirmed_page)
   live confirmed = await Server.payments.list(id, true, @page)
 
-  <title>"Who pays for {@trip.plan.name}"</title>
+  <title>"Who pays for {isolated(@trip.plan.name)}"</title>
   <SettleUp trip_id={id} currency={@trip.currency} summary={@summary}/>
   <OldTotals trip={@trip} payers={@payers}/>
   <PaymentList
@@ -72,7 +73,7 @@ view ShareGrid(trip: Heading, payers: [Payer], costs: List<CostShares>) {
     view cell(row, field) {
       if field == "title" {
         <b>
-          "{row.title} "
+          "{isolated(row.title)} "
           if row.is_locked {
             <Icon name={icons.lock}/><span class="sr-only">"Locked in"</span>
           }
@@ -87,6 +88,11 @@ view ShareGrid(trip: Heading, payers: [Payer], costs: List<CostShares>) {
 }
 
 fn payer_column(payer: Payer) -> data_table.Column {
-  label: Text = if payer.role is :waiting { "{payer.name} (left)" } else { payer.name }
+  label: Text = if payer.role is :waiting {
+    "{isolated(payer.name)} (left)"
+  } else {
+    isolated(payer.name)
+  }
+
   data_table.column(payer.id, label, numeric: true, has_data: false)
 }

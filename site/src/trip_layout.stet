@@ -1,5 +1,6 @@
 // The banner and the links that go above each of a trip's screens.
 import router
+import ../../share/names { isolated }
 import ../../src/trips
 import ./layout { Shell }
 import ./plan { WhereAndWhen }
@@ -7,11 +8,11 @@ import ./plan { WhereAndWhen }
 pub view TripLayout(id: Text, children: view()) at "/trips/{id}" in Shell {
   live trip = await Server.trips.heading(id)
 
-  <title>{@trip.plan.name}</title>
+  <title>{isolated(@trip.plan.name)}</title>
   <main class="flow">
     <div class="banner">
       <div class="scenery">
-        <h1>{@trip.plan.name}</h1>
+        <h1>{isolated(@trip.plan.name)}</h1>
         <WhereAndWhen plan={@trip.plan}/>
       </div>
       <nav aria-label="This trip">

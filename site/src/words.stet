@@ -1,13 +1,14 @@
 // How amounts and days are written.
 import locale
 import time
+import ../../share/names { isolated }
 import ../../src/event { Transfer }
 import ../../src/trip { Currency }
 
 pub fn money(cents: Int, currency: Currency) -> Text { locale.money_minor(cents, currency.code) }
 
 pub fn payment_label(transfer: Transfer, currency: Currency) -> Text {
-  "{money(transfer.amount, currency)} from {transfer.sender} to {transfer.receiver}"
+  "{money(transfer.amount, currency)} from {isolated(transfer.sender)} to {isolated(transfer.receiver)}"
 }
 
 // This leaves out the year if it's the current one.
