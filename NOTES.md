@@ -88,6 +88,7 @@ A cost is *locked in* once its last day to cancel has ended. What someone *owes*
 - People's names are drawn and compared without the characters that control the direction of text, and a blank Braille cell counts as a space. That goes for older accounts too, so it can give someone on a saved trip a number, or a later namesake a higher one.
 - Names are compared without case, outer spaces, or what a browser wouldn't draw: invisible characters and repeated spaces. Accents count, and so do letters of another alphabet that only look the same.
 - Each name reads in the direction of its first letter, so a Hebrew or Arabic one reads from right to left, and any number comes at its left. The names of costs, trips and places are drawn without direction controls too, but stay in their forms as they were typed.
+- The marks for "you" and "left" are badges with a picture, which can't be typed in a name.
 - Trips that were saved before names were numbered are numbered too, in the order in which people first joined. Their old lines of history show the number of whoever acted, and any other name as it was written.
 - A trip has up to 50 people and 100 costs, each of up to 10,000,000. A payment is from 0.01 to 10,000,000, and each person can record 500 on a trip, counting any that were canceled. A trip holds up to 50 requests, answered or not, and refuses more with a reason.
 - On the list of trips, a month and its day stay on one line.

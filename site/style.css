@@ -72,6 +72,7 @@ fieldset[name=code] { display: contents }
 
 /* People */
 :is(.people, .history, .requests, .settle-up, .old-totals) li { align-items: center; min-height: 3.75rem }
+.mark { border: 1px solid; vertical-align: middle }
 .people header { min-height: 2.4rem }
 .turn { display: grid; place-content: center; flex: none; width: 2rem; height: 2rem; border: 2px dashed var(--held); border-radius: 50%; color: var(--held); font-weight: 700 }
 .requests li { flex-wrap: wrap }

@@ -205,7 +205,7 @@ test "a friend follows the link, creates an account, and joins" with scenarios, 
     expect di.texts(css(".figures dd")) == ["$300.00", "$225.00"]
     expect di.texts(css(".my-share")) == ["$225.00", "$75.00"]
     di.click("Join the trip")
-    expect di.texts(css(".going .name")) == ["ann", "bo", "cy", "di (you)"]
+    expect di.texts(css(".going .name")) == ["ann", "bo", "cy", "di You"]
     expect not di.is_visible("Add a cost") and not di.is_visible("Edit Van")
   })
 }

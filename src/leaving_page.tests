@@ -76,7 +76,7 @@ test "someone leaves second, moves up the line, and is released" with test_tabs 
 
     tab.click("Leave at this price")
     expect tab.texts(css(".figures dd")) == ["$300.00", "No. 2"]
-    expect tab.texts(css(".line .name")) == ["cy", "bo (you)"]
+    expect tab.texts(css(".line .name")) == ["cy", "bo You"]
     expect tab.texts(css(".people .number")) == ["$600.00", "$300.00", "$300.00"]
     expect tab.texts(css(".people h2")) == ["Going (1)", "Waiting to be replaced (2)"]
     expect tab.texts(css(".turn")) == ["1", "2"]

@@ -32,7 +32,7 @@ test "namesakes get the lowest free number, and keep it on that trip alone" with
     party.admit(last)
     ann = party.open(party.ann)
     expect ann.texts(css(".going .name"))
-      == ["ann (you)", "bo", "cy", "cy (2)", "Cy (2) (2)", "Cy (3)"]
+      == ["ann You", "bo", "cy", "cy (2)", "Cy (2) (2)", "Cy (3)"]
     expect ann.texts(css(".going .avatar")).last() == "C3"
 
     leave_at(party, last, 150_00)

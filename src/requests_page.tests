@@ -39,7 +39,7 @@ test "a guest asks, is declined and then approved, and joins" with test_tabs {
     expect ann.texts(css(".requests .badge")) == ["Approved"]
     expect_soon(di, "The organizer has approved your request.")
     di.click("Join the trip")
-    expect di.texts(css(".people .name")) == ["ann", "di (you)", "cy"]
+    expect di.texts(css(".people .name")) == ["ann", "di You", "cy"]
     expect becomes_true(5s, () => not ann.is_visible("Requests for a place"))
   })
 }

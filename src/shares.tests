@@ -14,7 +14,7 @@ test "everyone sees each share of each cost" with scenarios, test_tabs {
     leave_at(party, party.bo, 300_00)
     tab = party.open(party.bo)
     tab.click("Who pays")
-    expect tab.texts(css(".share-grid thead th")) == ["Cost", "ann", "cy", "bo (left)"]
+    expect tab.texts(css(".share-grid thead th")) == ["Cost", "ann", "cy", "bo Left"]
     expect tab.texts(css(".share")) == ["$300.00", "$300.00", "$300.00", "$150.00", "$150.00", "–"]
     expect tab.count(css(".share.held")) == 1 and not tab.is_visible("Record who paid for Van")
     expect tab.texts(css(".owes")) == ["$450.00", "$450.00", "$300.00"]
@@ -39,10 +39,10 @@ test "someone who paid and was released is listed until they're paid back"
     expect tab.texts(css(".balance"))
       == ["Settled", "Owes $400.00", "Owes $300.00", "Gets $250.50 back"]
     expect party.bo.open_tab("/").is_visible("You're to get $250.50")
-    expect party.open(party.cy).texts(css(".people .name")) == ["ann", "di", "cy (you)"]
+    expect party.open(party.cy).texts(css(".people .name")) == ["ann", "di", "cy You"]
 
     party.bo.send(sending(party, "ann", "bo", 250.50))
     tab.reload()
-    expect tab.texts(css(".name")) == ["ann (you)", "di", "cy"]
+    expect tab.texts(css(".name")) == ["ann You", "di", "cy"]
   })
 }

@@ -1,5 +1,6 @@
 // Who is going, and who is waiting to be replaced.
 import avatar { Avatar }
+import icons { Icon }
 import ../../share/names { isolated }
 import ../../src/shares { Payer }
 import ../../src/trips { Heading }
@@ -46,9 +47,15 @@ view Person(trip: Heading, payer: Payer) {
   <span class="number end">{money(payer.owes, trip.currency)}</span>
 }
 
+// This goes beside a name. It's a badge with a picture, since any words alone could be typed in one.
+pub view Mark(icon: icons.Drawing, label: Str) {
+  <span class="badge mark"><Icon name={icon}/>{label}</span>
+}
+
 pub view NameAndRole(trip: Heading, payer: Payer) {
   <b class="name">
-    {isolated(payer.name)} if payer.is_me { " (you)" }
+    {isolated(payer.name)}
+    if payer.is_me { " " <Mark icon={icons.user} label="You"/> }
   </b>
   if payer.left_on is some(day) {
     <small>"Left {short_date(day, trip.today)}"</small>

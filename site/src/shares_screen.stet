@@ -11,6 +11,7 @@ import ./balances { Balances }
 import ./bill_list { BillList }
 import ./old_totals { OldTotals }
 import ./payment_list { PaymentList }
+import ./people { Mark }
 import ./settle_up { SettleUp }
 import ./trip_layout { TripLayout }
 import ./words { money }
@@ -70,6 +71,17 @@ view ShareGrid(trip: Heading, payers: [Payer], costs: List<CostShares>) {
     cards={false}
     class="pin-first share-grid"
   >
+    view header(index, column) {
+      if payers.first_where(payer => payer.id == column.field) is some(payer) {
+        <th scope="col" class="numeric">
+          {column.label}
+          if payer.role is :waiting { " " <Mark icon={icons.door_open} label="Left"/> }
+        </th>
+      } else {
+        <data_table.Header table={@table} index={index} column={column}/>
+      }
+    }
+
     view cell(row, field) {
       if field == "title" {
         <b>
@@ -88,11 +100,5 @@ view ShareGrid(trip: Heading, payers: [Payer], costs: List<CostShares>) {
 }
 
 fn payer_column(payer: Payer) -> data_table.Column {
-  label: Text = if payer.role is :waiting {
-    "{isolated(payer.name)} (left)"
-  } else {
-    isolated(payer.name)
-  }
-
-  data_table.column(payer.id, label, numeric: true, has_data: false)
+  data_table.column(payer.id, isolated(payer.name), numeric: true, has_data: false)
 }
