@@ -86,11 +86,18 @@ fieldset[name=code] { display: contents }
 .two-lines { display: inline-grid; padding-block: .3rem; white-space: normal }
 .two-lines small { color: var(--muted-foreground) }
 .cell-row { display: inline-flex; flex-wrap: wrap; align-items: center; gap: .2rem .5rem; white-space: nowrap }
-.share-grid b { display: inline-block; min-width: min(14rem, 30vw); padding-block: .4rem }
-.share-grid thead th, .share-grid thead th * { white-space: normal; overflow-wrap: anywhere } /* so that a name keeps its number */
 .last-day { min-width: 3.2rem }
 .row-buttons { display: inline-flex }
 .row-buttons button { margin: 0 }
+.data-table td { white-space: normal; overflow-wrap: anywhere } /* so that nothing is cut off */
+
+/* Cost by cost. A column is as wide as its shares, names wrap, and the table scrolls sideways. */
+.share-grid { margin-inline: 0; padding-inline: 0 } /* or shares would show to the left of the names */
+.share-grid table { table-layout: auto; min-width: 0 }
+.share-grid th:first-child { width: 0 } /* so that any spare room goes to the shares */
+.share-grid .share { white-space: nowrap }
+.share-grid b { display: block; width: min(14rem, 36vw); padding-block: .4rem }
+.share-grid .payer { width: max-content; max-width: 8rem; margin-inline-start: auto; white-space: normal; overflow-wrap: anywhere }
 
 @media (max-width: 48rem) {
   .welcome { grid-template-columns: 1fr; gap: 2rem }

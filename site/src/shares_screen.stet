@@ -74,8 +74,10 @@ view ShareGrid(trip: Heading, payers: [Payer], costs: List<CostShares>) {
     view header(index, column) {
       if payers.first_where(payer => payer.id == column.field) is some(payer) {
         <th scope="col" class="numeric">
-          {column.label}
-          if payer.role is :waiting { " " <Mark icon={icons.door_open} label="Left"/> }
+          <div class="payer">
+            {column.label}
+            if payer.role is :waiting { " " <Mark icon={icons.door_open} label="Left"/> }
+          </div>
         </th>
       } else {
         <data_table.Header table={@table} index={index} column={column}/>
