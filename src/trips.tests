@@ -1,9 +1,12 @@
+import calls { Edit }
 import test_tabs { css, open_tab }
 import time
 import server/scenarios { TestClient }
 import ./account { join_by_form, joined }
 import ./joining { party_of_three, skip_days }
+import ./leaving { leave_at }
 import ./main { play }
+import ./organizing
 import ./sheet { march }
 
 // A scene starts on March 1, 2027, at 09:00 UTC.
@@ -69,5 +72,33 @@ test "on the list, a month and its day stay on one line at any width" with scena
       tab.resize(width, 800)
       expect tab.bounding_boxes(dates).map(box => box.height) == heights
     }
+  })
+}
+
+test "a trip that ends in another year shows both years, on each screen with its dates"
+    with scenarios, test_tabs {
+  play(() => {
+    party = party_of_three()
+    leave_at(party, party.cy, 0)
+    long = Plan { ..ski_week, ends: time.Date { year: 2028, month: 3, day: 27 } }
+    _ = party.ann.send(Server.organizing.change_plan(party.id, Edit.of(ski_week, long)))
+    for tab in [
+      party.open(party.bo),
+      party.bo.open_tab("/"),
+      joined("di").open_tab("/join/{party.id}/{party.code}"),
+      party.open(party.cy),
+    ] {
+      expect tab.is_visible("Mar 20, 2027 – Mar 27, 2028")
+    }
+  })
+}
+
+test "a trip over New Year shows both years" with scenarios, test_tabs {
+  play(() => {
+    ann = joined("ann")
+    starts = time.Date { year: 2027, month: 12, day: 28 }
+    ends = time.Date { year: 2028, month: 1, day: 3 }
+    _ = ann.send(Server.trips.create(Plan { ..ski_week, starts, ends }, "UTC", :usd))
+    expect ann.open_tab("/").is_visible("Dec 28, 2027 – Jan 3, 2028")
   })
 }
