@@ -102,3 +102,34 @@ test "a trip over New Year shows both years" with scenarios, test_tabs {
     expect ann.open_tab("/").is_visible("Dec 28, 2027 – Jan 3, 2028")
   })
 }
+
+const months = ["Jan", "Feb", "Mar", "Apr", "May", "Jun", "Jul", "Aug", "Sep", "Oct", "Nov", "Dec"]
+
+// Reads a day such as "Mar 20, 2027", or "Mar 20" in `usual_year`.
+fn read_day(text: Str, usual_year: Int) -> time.Date? {
+  (month_and_day, year) = text.cut(',')
+  month = try months.find(month_and_day[..3]) + 1
+  day = try month_and_day[4..].to_int()
+  time.Date.parse("{year?.trim() else "{usual_year}"}-{month.zero_pad(2)}-{day.zero_pad(2)}")
+}
+
+test "a trip's dates read back as just the days that were planned" with scenarios, test_tabs {
+  starts = time.Date.parse(each("2026-12-31", "2027-01-01", "2027-03-20", "2028-02-29"))
+    else panic("it's a date")
+  play(() => {
+    ann = joined("ann")
+    plans = [0, 1, 7, 364, 365, 366, 373, 1461].map(days => {
+      Plan { ..ski_week, starts, ends: starts.plus_days(days) else panic("it's a date") }
+    })
+
+    for plan in plans { _ = ann.send(Server.trips.create(plan, "UTC", :usd)) }
+    shown = ann.open_tab("/").texts(css(".where-and-when > :last-child"))
+    expect shown.size == plans.size
+    for i, card in ann.send(Server.trips.mine()) {
+      // A first day with no year is taken to be in the last day's.
+      (first, last) = shown[i].cut_text(" – ")
+      ends = read_day(last else first, 0) else panic("the last day has its year")
+      expect ends == card.plan.ends and read_day(first, Int(ends.year)) == starts
+    }
+  })
+}
