@@ -92,4 +92,5 @@ A cost is *locked in* once its last day to cancel has ended. What someone *owes*
 - Trips that were saved before names were numbered are numbered too, in the order in which people first joined. Their old lines of history show the number of whoever acted, and any other name as it was written.
 - A trip has up to 50 people and 100 costs, each of up to 10,000,000. A payment is from 0.01 to 10,000,000, and each person can record 500 on a trip, counting any that were canceled. A trip holds up to 50 requests, answered or not, and refuses more with a reason.
 - From 340 pixels wide, no table cuts off an amount, a name or a lock. In "Cost by cost", names wrap, and the people's columns scroll sideways beside the costs' names.
+- Wherever a trip's first and last days are in different years, both years are shown.
 - On the list of trips, a month and its day stay on one line.

@@ -5,6 +5,7 @@ import locale
 import ../../share/names { isolated }
 import ../../src/trip { Plan }
 import ./layout { Field }
+import ./words { short_date }
 
 pub view WhereAndWhen(plan: Plan) {
   <p class="where-and-when">
@@ -15,7 +16,7 @@ pub view WhereAndWhen(plan: Plan) {
       <Icon name={icons.calendar}/>
       <span>
         if plan.starts != plan.ends {
-          <span class="date">{locale.date(plan.starts, :month_and_day)}</span>" – "
+          <span class="date">{short_date(plan.starts, plan.ends)}</span>" – "
         }
         <span class="date">{locale.date(plan.ends)}</span>
       </span>

@@ -11,9 +11,9 @@ pub fn payment_label(transfer: Transfer, currency: Currency) -> Text {
   "{money(transfer.amount, currency)} from {isolated(transfer.sender)} to {isolated(transfer.receiver)}"
 }
 
-// This leaves out the year if it's the current one.
-pub fn short_date(day: time.Date, today: time.Date) -> Text {
-  locale.date(day, if day.year == today.year { :month_and_day } else { :medium })
+// This leaves out the year if it's that of `known`, which is today or a date that's shown with it.
+pub fn short_date(day: time.Date, known: time.Date) -> Text {
+  locale.date(day, if day.year == known.year { :month_and_day } else { :medium })
 }
 
 // `days` is negative for a move to an earlier date.
