@@ -1,8 +1,7 @@
 # Notes
 
 ## Open questions
-- **Should moving a trip also move a cost that's already locked in?** The ticket moves "its costs' last days", but rule 7 gives a locked cost no other last day. Moving one later would reopen it, so that a traveler could leave for free and raise the others' shares. So it keeps its last day while the rest of the trip moves, and the form says so. If its supplier has agreed to new terms, the organizer has to remove it and enter it again.
-- **Should money that someone who has gone records as received still count at once?** It does, as for anyone. But that changes their balance, so a made-up payment can bring a person who is owed money into their lines of the plan, and so onto their page. Rule 23 allows that, and the history shows the payment.
+None.
 
 ## Who may see and do what
 - **Anyone with an account** can plan a trip, and is then its organizer and its first traveler.
@@ -53,7 +52,7 @@ A cost is *locked in* once its last day to cancel has ended. What someone *owes*
 - A cost that's locked in can still be renamed, lowered or, if nothing is paid toward it, removed, as after a refund or a typing mistake. Anyone held to nothing else then leaves the line. The organizer may enter a removed cost again, with any amount and last day.
 - If the server's clock is set back, a cost that someone is already held to still can't be raised or moved, and nobody can leave that trip until the cost's last day has ended again. By then they owe that cost too, and the earlier leaver isn't let off.
 - A cost's last day can't be after the trip ends. Once it has ended, nobody can join or leave, so nobody in line is released. The organizer may move its end, which can reopen a trip that's over, or close the line early.
-- To move a trip, the organizer chooses a new first day, which is today or later in the trip's time zone. Its end, and the last day of each cost that isn't locked in, move by the same number of days. A trip that has begun or is over can be moved too. Editing its dates under "The plan" moves no cost.
+- To move a trip, the organizer chooses a new first day, which is today or later in the trip's time zone. Its end, and the last day of each cost that isn't locked in, move by the same number of days. A locked cost keeps its last day, and the form says so. A trip that has begun or is over can be moved too. Editing its dates under "The plan" moves no cost.
 - The form shows the new dates, or why they'd be refused, but a move goes by the dates as they are at saving. Choosing the day on which the trip already starts changes nothing and adds no line, even if that day has passed.
 - A move is refused if it would take a date past the year 2999, or lock a cost at once. That refusal names the cost with the earliest last day, and of several, the first that was entered.
 - If the clock has been set back, a cost that someone is held to keeps its last day in a move, and the trip can't be moved to end before that day.
@@ -67,12 +66,12 @@ A cost is *locked in* once its last day to cancel has ended. What someone *owes*
 - Joining while nobody is in line needs no approval, even after being declined. Nor does taking one's own place back.
 - Joining uses up the request, so a later join needs a new one. Replacing the link or deleting the trip clears every request, answered or not. A guest can't withdraw one.
 - A guest gets no number until they join. Until then a request has their account's name, and the history calls them "a guest named Cy".
-- A guest confirms again if their share, the locked part of it, or whose place they'd take has changed since they opened the invitation.
+- A guest confirms again if their share, the locked part of it, or whose place they'd take has changed since they opened the invitation. A change of the trip's dates alone doesn't stop them.
 - A change stops one press of Leave or Join, even if the screen offered no way to do that for a while. The first figures that it offered are the ones it opened with, and a guest who needs approval has been offered them too. A change that's undone before the press stops nothing.
 - The organizer has to hand the job over before leaving. The traveler who gets it isn't asked, and can't leave until they've passed it on.
 - For each cost, the organizer records how much each person who has ever joined has paid its supplier. Lowering a figure records a refund.
 - If a cost's total falls below what's been paid toward it, the excess is a refund to collect, and stops counting as paid. It falls on those who paid more than their share of that cost, in order of first joining, each up to their surplus. A refund names its cost, even to someone who has left.
-- A payment is between two different people who have ever joined. If whoever records it could confirm it, it counts at once. Until it's confirmed it changes no figure, and afterward a mistake is mended by a payment the other way.
+- A payment is between two different people who have ever joined. If whoever records it could confirm it, it counts at once, even if they've gone. Until it's confirmed it changes no figure, and afterward a mistake is mended by a payment the other way.
 - The organizer who may confirm or cancel a payment is whoever has the job at that moment. A handover confirms nothing.
 - Confirming a payment again, canceling it again or clearing a total again changes nothing, and adds no line. A canceled payment can't be confirmed, and shows only in the history.
 - The page asks before it confirms a payment, since that can't be undone.
@@ -85,7 +84,7 @@ A cost is *locked in* once its last day to cancel has ended. What someone *owes*
 - The leave screen gives the balance and refunds that leaving would bring. Only a change of price has to be confirmed again.
 - Someone who left and isn't in line stays among the balances while they have a balance, a refund to collect or an old total. Their own page offers a payment with just those with whom they may record one. For anyone else they get the same refusal, in the same words, as for someone who never joined.
 - If a joiner's name is already shown for anyone else who has ever been on the trip, theirs gets the lowest free number from 2, as in "Cy (2)". They keep that on this trip for good, and their account's name stays as it is.
-- People's names are drawn and compared without the characters that control the direction of text, and a blank Braille cell counts as a space. That goes for older accounts too, so it can give someone on a saved trip a number, or a later namesake a higher one.
+- People's names are drawn and compared without the characters that control the direction of text, and a blank Braille cell counts as a space. That goes for older accounts too, so it can give someone on a saved trip a number, or a later namesake a higher one. A name with nothing else in it is drawn blank.
 - Names are compared without case, outer spaces, or what a browser wouldn't draw: invisible characters and repeated spaces. Accents count, and so do letters of another alphabet that only look the same.
 - Each name reads in the direction of its first letter, so a Hebrew or Arabic one reads from right to left, and any number comes at its left. The names of costs, trips and places are drawn without direction controls too, but stay in their forms as they were typed.
 - The marks for "you" and "left" are badges with a picture, which can't be typed in a name.

@@ -14,11 +14,16 @@ That needs Node 22.15 or later, and the tests need Chromium and Python 3. To try
 
 The app keeps the books, and doesn't move money or send reminders. It has these limits:
 - **A refund to collect is a guess until the real refund is recorded.** If a cost's total falls below what's been paid toward it, the app puts the excess on those who paid more than their share, in order of first joining. The supplier may pay back someone else, and the plan can change when the organizer records that. If the total goes back up first, as when a newcomer joins, the money counts as paid again.
+- **A refund to collect has no deadline.** It stays after its cost's last day has passed, though the supplier may no longer pay it.
+- **Money that's recorded twice can count twice,** as when its sender and its receiver each record it. The app doesn't warn of that, and the mend is a payment the other way.
+- **A guest doesn't confirm the trip's dates,** only their share, its locked part and whose place they'd take. So someone on a stale screen can join a trip that has just been moved.
+- **A new organizer isn't asked.** They can't leave until they've passed the job on.
 - **The organizer is trusted with payments,** except those that they send. They record what anyone has paid a supplier, themselves included, and can make a payment between two others count. They could also hand the job to a second account of their own, which could then confirm theirs.
 - **The organizer is trusted with costs and dates.** They can backdate a cost, remove a locked one and enter it again, or move the trip's end, with nobody's consent and no days of grace. The history shows what they did.
 - **Someone who has gone can change the plan.** Money that they record as received counts at once, and their new lines may name someone whom they hadn't been shown. That can change other people's lines too. The history shows that payment.
 - **A second account can still join while nobody is in line,** since that needs no approval. It releases nobody, but it takes a share and sees the sheet, and nobody can see whose it is or remove it.
 - **A plain look-alike address gets no warning.** The organizer is warned of a request whose address has a character outside ASCII, but not of one with "rn" for "m", or "1" for "l".
+- **Letters that only look alike count as different.** So "Cy" with a Cyrillic "С" gets no number beside "Cy". Nor does a name that mixes the two directions of writing, and is drawn like another whose words are in a different order.
 - **A server's clock that ran fast can cost a traveler money.** Whoever leaves meanwhile is held to the costs that it locked early. Once it's put right, nobody else can leave until those costs have really locked, and by then they owe their share of them too, and of any others that have locked since.
 
 ## What's proved and what's tested
@@ -29,7 +34,7 @@ The numbers are those of the rules in NOTES.md. What someone *owes* is their sha
 - **Tested:** only tests cover it.
 
 These gaps apply to every rule below:
-- **Nothing is proved about the page,** or that each figure and name reaches the right place on it. That's tested, and REVIEWS.md lists the known bugs.
+- **Nothing is proved about the page,** or that each figure and name reaches the right place on it. That's tested.
 - **The proofs about money start from a list of payments.** That the list has all of a trip's saved payments is tested. They also need the trip to list each of its people once, and it's proved that today's code keeps it so.
 - **Which day it is in the trip's time zone** is tested.
 - **Most proofs say what can't happen.** That a fair request is accepted and saved is tested.
@@ -42,8 +47,8 @@ These gaps apply to every rule below:
 | 2. A departure raises nobody's share of a locked cost | Always |
 | 3. A newcomer releases just the first in line. A leaver who waits goes to the end, and the rest keep their order | Always |
 | The line has just those who are waiting, with no ties. A newcomer takes over each of the first one's shares, to the cent | Proved |
-| 4. A leaver owes exactly the price that they confirmed | Proved for the price that the page sends, and there's no other way to leave. Asking again after a change is tested, and has a known bug |
-| A guest joins only on the figures, and in the place, that they confirmed | Proved for the terms that the page sends |
+| 4. A leaver owes exactly the price that they confirmed | Proved for the price that the page sends, and there's no other way to leave. Asking again after a change is tested |
+| 4. A guest joins only on the figures, and in the place, that they confirmed | Proved for the terms that the page sends. Asking again after a change is tested |
 | 5. What someone owes never goes up while they wait | Always. Their balance can still change |
 | If nothing else changes, the listed rises give the exact price of leaving on every day to come | Proved |
 | Anyone going but the organizer may leave at today's price, unless the trip is over or the clock has been set back | Proved. Telling that it's been set back is tested |
@@ -80,7 +85,9 @@ These gaps apply to every rule below:
 
 | Names and privacy | How we know |
 |-|-|
-| 12. No two people on a trip are shown under the same name | Proved only as the server compares names. Which spellings it treats as the same is tested, and **a name can still be made to look like another's** (REVIEWS.md) |
+| 12. No two people on a trip are shown under the same name | Proved only as the server compares names. Which spellings it treats as the same is tested, and letters that only look alike count as different |
+| 24. No name reorders anything beside it, or has the page's marks for "you" and "left" | Tested |
+| The organizer is warned of a request whose address isn't plain ASCII | Tested |
 | A namesake gets the lowest free number, and keeps that name on the trip for good | Tested |
 | 14. Only the organizer sees another person's email address, and only from a request for that trip | Proved for the list of requests. That no other reply has an address is tested |
 | Only someone who has joined a trip, even if they've since left, or who has its link can open any of it | Proved |
@@ -89,7 +96,7 @@ These gaps apply to every rule below:
 | 23. Recording a payment tells someone who has gone nothing about who has joined, beyond their own page | Proved only for refusals: for anyone whom their page doesn't offer, joined or not, they get the same one, and nothing is saved. Whom it offers is tested. A payment that's accepted can bring a new name onto their page |
 | A link doesn't show who else is going, or what anyone has paid | Tested. It does show the organizer's name, how many are going and who is first in line, and whoever joins by it sees the whole trip |
 
-Tests read the page's figures back, and cover stale screens, ended sessions, races, lost replies, crashes, strangers and a clock that's set back. Others play generated histories, on the sheet and on the real server, and compare each person's shares, price of leaving, rises, turn, request, name, balance, refunds and plan with a plain model. The privacy tests play a scene twice, changing only a secret, and compare what outsiders are sent. The scripts in test/ run the largest trip through the built server, and open two that earlier versions saved. slow/largest_books.py adds 25,000 payments, and is run by hand.
+Tests read the page's figures back, and cover stale screens, ended sessions, races, lost replies, crashes, strangers and a clock that's set back. Others play generated histories, on the sheet and on the real server, and compare each person's shares, price of leaving, rises, turn, request, name, balance, refunds and plan with a plain model. Some draw what can happen to an open screen before a press, put unruly names on every screen, or look for anything cut off in a table, from 340 pixels wide. The privacy tests play a scene twice, changing only a secret, and compare what outsiders are sent. The scripts in test/ run the largest trip through the built server, and open two that earlier versions saved. slow/largest_books.py adds 25,000 payments, and is run by hand.
 
 ## The code
 - src/sheet.stet and its parts work out the shares, and have the proofs. Start there. src/sheet_fairness.stet states the rules that each edit of a sheet is proved to keep.
@@ -97,6 +104,7 @@ Tests read the page's figures back, and cover stale screens, ended sessions, rac
 - src/state.stet and src/trip_rules.stet say what's saved and how it may change. src/access.stet says who may do what.
 - src/moving.stet moves a trip to new dates, and works out what the form shows first.
 - src/requests.stet has guests' requests for a place, and src/roster.stet tells apart people who share a name.
+- share/names.stet says how a name is drawn, on the page and in the server's refusals.
 - src/routes.stet lists the files of queries and mutations, which the screens in site/src/ call.
 
 The page uses Stet's look, data tables, pagination, dialogs, toasts, combobox, avatars and icons. It leaves out widgets/tabs, since each of a trip's sections has its own address and so is a link. Stet has no chart, so the staircase of prices is drawn by hand.

@@ -1,5 +1,7 @@
 # Reviews
 
+All five bugs below have since been fixed, and the owner has settled all twelve questions as the program works.
+
 ## 2027-01-08, of commit 263cd21
 I read the server and the page, and found three bugs, all in what the page shows or asks. I found no lost data, no panic, and no wrong share, balance or plan on the server.
 
