@@ -47,7 +47,7 @@ view Person(trip: Heading, payer: Payer) {
   <span class="number end">{money(payer.owes, trip.currency)}</span>
 }
 
-// This goes beside a name. It's a badge with a picture, since any words alone could be typed in one.
+// This goes beside a name. It's a badge with a picture, which nobody can type as part of theirs.
 pub view Mark(icon: icons.Drawing, label: Str) {
   <span class="badge mark"><Icon name={icon}/>{label}</span>
 }
