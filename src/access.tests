@@ -3,20 +3,24 @@ import time
 import server/access_test { Customer }
 import server/scenarios { Reply, TestClient, anonymous, checkpoint }
 import server/two_worlds
-import ./account { joined, joined_as, mailed_code }
 import ./cost { Booking }
-import ./costs { booked_by, chalet, cost_named }
-import ./joining { Party, party_of_three, skip_days }
-import ./leaving { leave_at }
+import ./costs
+import ./joining
+import ./leaving
 import ./main { play }
 import ./moving
 import ./organizing
-import ./payments { awaited, sending }
-import ./requests { party_without_bo }
+import ./payments
+import ./requests
 import ./reset
+import ./scenes/money { awaited, paying_call, sending }
+import ./scenes/party {
+  Party, booked_by, cost_named, leave_at, party_of_three, party_without_bo, skip_days,
+}
+import ./scenes/samples { chalet, ski_week }
+import ./scenes/users { joined, joined_as, mailed_code }
 import ./shares
-import ./suppliers { paying_call }
-import ./trips { ski_week }
+import ./suppliers
 
 // This fails if a user can see or change what's another's. It finds each export by itself.
 test "each route keeps users apart" with scenarios {

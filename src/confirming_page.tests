@@ -4,18 +4,16 @@ import calls { Edit }
 import test_tabs { BrowserTab, css }
 import time
 import server/scenarios { TestClient, kill, start, wait }
-import ./account { joined, sign_in_by_form }
 import ./cost { Amount, Booking }
-import ./costs { chalet, cost_named, rebook }
-import ./joining { Party, party_of_three, skip_days }
-import ./leaving { debts }
 import ./main { play }
 import ./moving
 import ./organizing
+import ./scenes/party { Party, cost_named, debts, party_of_three, rebook, skip_days }
+import ./scenes/samples { chalet, march, ski_week }
+import ./scenes/users { joined, sign_in_by_form }
 import ./shares
-import ./sheet { march }
 import ./trip { Plan }
-import ./trips { ski_week }
+import ./trips
 
 with scenarios
 

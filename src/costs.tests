@@ -1,30 +1,9 @@
 import test_tabs { css }
-import server/scenarios { TestClient, wait }
-import ./account { joined }
+import server/scenarios { wait }
 import ./main { play }
-import ./sheet { booked, march }
-import ./trips { planned_by }
-
-pub const chalet = booked("Chalet", 900, 2).booking
-pub const van = booked("Van", 300, 4).booking
-
-// Returns the id of a trip that has the chalet and the van.
-pub fn booked_by(organizer: TestClient) -> Text {
-  id = planned_by(organizer)
-  for booking in [van, chalet] { organizer.send(Server.costs.add(id, booking)) }
-  id
-}
-
-pub fn cost_named(member: TestClient, id: Str, title: Str) -> Cost {
-  listed = member.send(Server.costs.list(id))
-  (listed.first_where(it => it.cost.booking.title == title) else panic("it isn't listed")).cost
-}
-
-// Replaces the booking that has the same title.
-pub fn rebook(member: TestClient, id: Str, booking: Booking) {
-  saved = cost_named(member, id, booking.title)
-  _ = member.send(Server.costs.change(id, saved.id, Edit.of(saved.booking, booking)))
-}
+import ./scenes/party { booked_by, cost_named, planned_by, rebook }
+import ./scenes/samples { chalet, march, van }
+import ./scenes/users { joined }
 
 test "a cost can be raised through its last day, and after that only lowered" with scenarios {
   play(() => {

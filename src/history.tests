@@ -1,17 +1,15 @@
 import calls { Edit, Seen }
 import test_tabs { css }
 import server/scenarios
-import ./account { joined }
 import ./cost { Booking }
-import ./costs { booked_by, cost_named, rebook, van }
-import ./joining { party_of_three, skip_days }
-import ./leaving { leave_at }
+import ./costs
 import ./main { play }
 import ./moving
 import ./organizing
-import ./sheet { march }
+import ./scenes/party { booked_by, cost_named, leave_at, party_of_three, rebook, skip_days }
+import ./scenes/samples { march, ski_week, van }
+import ./scenes/users { joined }
 import ./trip { Plan }
-import ./trips { ski_week }
 
 test "the history tells who left, who released whom and how costs changed"
     with scenarios, test_tabs {

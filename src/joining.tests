@@ -1,88 +1,14 @@
-import calls { ExportCall }
-import test_tabs { BrowserTab, css, open_tab }
-import server/scenarios { TestClient, move_clock }
-import ./account { join_by_form, joined }
+import test_tabs { css, open_tab }
+import server/scenarios
 import ./cost { Booking }
-import ./costs { booked_by, chalet, rebook, van }
+import ./costs
 import ./history
-import ./leaving { debts, leave_at }
 import ./main { play }
-import ./requests
-import ./shares
-import ./sheet { march, sheet_of }
-import ./state { sample_trip }
-
-// Ann organizes a trip with Bo and Cy. The $900 chalet can be canceled through March 2, and the
-// $300 van through March 4.
-pub data Party { id: Text, code: Text, ann: TestClient, bo: TestClient, cy: TestClient }
-
-pub fn party_of_three() -> Party {
-  ann = joined("ann")
-  id = booked_by(ann)
-  code = ann.send(Server.joining.link_code(id))
-  party = Party { id, code, ann, bo: joined("bo"), cy: joined("cy") }
-  party.admit(party.bo)
-  party.admit(party.cy)
-  party
-}
-
-// It's March 3. The chalet can be canceled through March 10, and the van through March 14.
-pub fn open_party() -> Party {
-  party = party_of_three()
-  rebook(party.ann, party.id, Booking { ..chalet, last_day: march(10) })
-  rebook(party.ann, party.id, Booking { ..van, last_day: march(14) })
-  skip_days(2)
-  party
-}
-
-pub fn Party.offer_to(self, guest: TestClient) -> Offer {
-  :open(offer) = @invitation_to(guest).entry else panic("it isn't open")
-  offer
-}
-
-pub fn Party.joining_call(self, guest: TestClient) -> ExportCall<()> {
-  Server.joining.join(@id, @code, Seen.of(@offer_to(guest).terms))
-}
-
-pub fn Party.invitation_to(self, guest: TestClient) -> Invitation {
-  guest.send(Server.joining.invitation(@id, @code))
-}
-
-pub fn Party.ask(self, guest: TestClient) { guest.send(Server.requests.ask(@id, @code)) }
-
-pub fn Party.answering_call(self, guest: TestClient, is_approved: Bool) -> ExportCall<()> {
-  listed = @ann.send(Server.requests.list(@id))
-  request = listed.first_where(it => it.address == "{guest.name}@example.com")
-    else panic("they haven't asked")
-  Server.requests.answer(@id, request.id, is_approved)
-}
-
-pub fn Party.approve(self, guest: TestClient) { @ann.send(@answering_call(guest, true)) }
-
-pub fn Party.decline(self, guest: TestClient) { @ann.send(@answering_call(guest, false)) }
-
-// If they need Ann's approval, they ask and get it.
-pub fn Party.clear_the_way(self, guest: TestClient) {
-  if not @invitation_to(guest).needs_approval { return }
-  @ask(guest)
-  @approve(guest)
-}
-
-pub fn Party.admit(self, guest: TestClient) {
-  @clear_the_way(guest)
-  guest.send(@joining_call(guest))
-}
-
-pub fn Party.id_of(self, name: Str) -> Text {
-  payers = @ann.send(Server.shares.payers(@id))
-  (payers.first_where(payer => payer.name == name) else panic("they aren't listed")).id
-}
-
-pub fn Party.open(self, member: TestClient, screen: Str = "") -> BrowserTab {
-  member.open_tab("/trips/{@id}{screen}")
-}
-
-pub fn skip_days(count: Int) { move_clock(24h * count) }
+import ./scenes/party { debts, leave_at, party_of_three, rebook, skip_days }
+import ./scenes/samples { march, sample_trip, van }
+import ./scenes/users { join_by_form, joined }
+import ./sheet { sheet_of }
+import ./trips
 
 test "a guest is offered their share as it would be, and joins only once" with scenarios {
   play(() => {
@@ -123,14 +49,6 @@ test "someone who is released just before they come back is asked again" with sc
     expect party.bo.send(coming_back) fails e and e.code == "changed_elsewhere"
     expect debts(party) == "ann 40000, di 40000, cy 40000"
   })
-}
-
-pub fn Party.come_or_go(self, friend: TestClient) {
-  if friend.send(Server.trips.mine()).first()?.standing is some(:going(quote)) {
-    leave_at(self, friend, quote.price)
-  } else {
-    @admit(friend)
-  }
 }
 
 test "joining does just what the offer said, whoever has come or gone since" with scenarios {

@@ -1,23 +1,15 @@
 import tasks
-import server/scenarios { TestClient, kill, move_clock, start }
-import ./account { joined }
+import server/scenarios { kill, move_clock, start }
 import ./cost { Booking }
-import ./costs { chalet, rebook, van }
-import ./joining { Party, party_of_three, skip_days }
-import ./main { play }
-import ./shares
-import ./sheet { booked, march }
-import ./trips { ski_week }
+import ./costs
 import ./history
-
-pub fn leave_at(party: Party, member: TestClient, price: Cents) {
-  member.send(Server.leaving.leave(party.id, Seen.of(price)))
-}
-
-// What each person owes, in cents. Those who are waiting come last.
-pub fn debts(party: Party) -> Text {
-  party.ann.send(Server.shares.payers(party.id)).map(it => "{it.name} {it.owes}").join(", ")
-}
+import ./joining
+import ./main { play }
+import ./scenes/party { Party, debts, leave_at, party_of_three, rebook, skip_days }
+import ./scenes/samples { booked, chalet, march, ski_week, van }
+import ./scenes/users { joined }
+import ./shares
+import ./trips
 
 test "a price that has gone up or down has to be confirmed again" with scenarios {
   play(() => {

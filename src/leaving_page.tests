@@ -1,13 +1,12 @@
 // Leaving, and being released, as people see them on the page.
 import test_tabs { css }
 import server/scenarios { becomes_true, move_clock, wait }
-import ./account { joined, sign_in_by_form }
 import ./cost { Booking }
-import ./costs { chalet, rebook }
-import ./joining { party_of_three, skip_days }
-import ./leaving { debts, leave_at }
+import ./costs
 import ./main { play }
-import ./sheet { booked }
+import ./scenes/party { debts, leave_at, party_of_three, rebook, skip_days }
+import ./scenes/samples { booked, chalet }
+import ./scenes/users { joined, sign_in_by_form }
 
 with scenarios
 

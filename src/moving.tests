@@ -1,35 +1,27 @@
 import calls { Edit }
 import tasks
 import server/scenarios { kill, move_clock, start, stored_rows }
-import ./account { joined }
 import ./costs
 import ./event
 import ./history
-import ./joining { Party, open_party, skip_days }
-import ./leaving { debts, leave_at }
+import ./leaving
 import ./main { play }
 import ./organizing
-import ./payments { line_count, sending }
-import ./settling { plan_for }
+import ./scenes/money { pay_supplier, plan_for, sending }
+import ./scenes/party {
+  Party, april_dates, dates, debts, leave_at, line_count, locked_party, open_party, skip_days,
+}
+import ./scenes/samples { booked, march, ski_week }
+import ./scenes/users { joined }
+import ./settling
 import ./shares
-import ./sheet { booked, march }
-import ./suppliers { locked_party, pay_supplier }
-import ./trips { ski_week }
+import ./trips
 
 with scenarios
 
 fn day(text: Str) -> time.Date { time.Date.parse(text) else panic("it isn't a date") }
 
 fn move_to(party: Party, starts: Str) { party.ann.send(Server.moving.move(party.id, day(starts))) }
-
-// The trip's first and last days, and then each cost's last day to cancel.
-pub fn dates(party: Party) -> Text {
-  plan = party.ann.send(Server.trips.heading(party.id)).plan
-  bookings = party.ann.send(Server.costs.list(party.id)).map(it => it.cost.booking)
-  "{plan.starts} to {plan.ends}: {bookings.map(it => "{it.title} {it.last_day}").join(", ")}"
-}
-
-pub const april_dates = "2027-04-03 to 2027-04-10: Chalet 2027-03-24, Van 2027-03-28"
 
 // What leaving would cost Bo, in cents.
 fn prices(party: Party) -> Text {

@@ -2,13 +2,9 @@
 import test_tabs { BrowserTab, css }
 import server/scenarios { becomes_true, wait }
 import ./cost { Booking }
-import ./costs { rebook, van }
-import ./joining { open_party }
 import ./main { play }
-import ./moving { april_dates, dates }
-import ./payments { line_count }
-import ./sheet { march }
-import ./suppliers { locked_party }
+import ./scenes/party { april_dates, dates, line_count, locked_party, open_party, rebook }
+import ./scenes/samples { march, van }
 
 with scenarios
 

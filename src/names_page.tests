@@ -2,18 +2,19 @@
 import calls { Edit, Seen }
 import test_tabs { BrowserTab, css }
 import server/scenarios
-import ./account { joined_as }
 import ./cost { Booking }
-import ./costs { chalet, cost_named, van }
-import ./joining { Party, skip_days }
-import ./leaving { leave_at }
+import ./costs
+import ./joining
 import ./main { play }
 import ./organizing
-import ./payments { awaited }
+import ./payments
+import ./scenes/money { awaited, pay_supplier, paying_call }
+import ./scenes/party { Party, cost_named, leave_at, locked_party, skip_days }
+import ./scenes/samples { chalet, ski_week, van }
+import ./scenes/users { joined_as }
 import ./shares
-import ./suppliers { locked_party, pay_supplier, paying_call }
 import ./trip { Plan }
-import ./trips { ski_week }
+import ./trips
 
 with scenarios
 

@@ -1,17 +1,18 @@
 // People who share a name, as the others on their trip see them.
 import test_tabs { css }
 import server/scenarios { TestClient }
-import ./account { joined_as }
+import ./account
 import ./history
-import ./joining { Party, party_of_three, skip_days }
-import ./leaving { debts, leave_at }
+import ./joining
 import ./main { play }
 import ./model { Spelling, drawn, shown_names }
 import ./organizing
-import ./payments { seen_by, sending }
+import ./scenes/money { pay_supplier, seen_by, sending }
+import ./scenes/party { Party, debts, leave_at, party_of_three, planned_by, skip_days }
+import ./scenes/users { joined_as }
 import ./shares
-import ./suppliers { pay_supplier }
-import ./trips { planned_by }
+import ./suppliers
+import ./trips
 
 with scenarios
 

@@ -1,17 +1,16 @@
 import calls { Seen }
 import test_tabs { css }
 import server/scenarios { stored_rows }
-import ./account { joined }
 import ./cost { Booking }
-import ./costs { booked_by, cost_named, rebook, van }
-import ./joining { party_of_three, skip_days }
-import ./leaving { leave_at }
+import ./costs
+import ./joining
 import ./main { play }
 import ./moving
-import ./payments { awaited, sending }
-import ./sheet { march }
-import ./suppliers { pay_supplier }
-import ./trips { ski_week }
+import ./payments
+import ./scenes/money { awaited, pay_supplier, sending }
+import ./scenes/party { booked_by, cost_named, leave_at, party_of_three, rebook, skip_days }
+import ./scenes/samples { march, ski_week, van }
+import ./scenes/users { joined }
 
 with scenarios
 

@@ -1,40 +1,15 @@
-import calls { ExportCall }
 import tasks
 import server/scenarios { TestClient, kill, start }
-import ./account { joined }
-import ./history
-import ./joining { Party, open_party, party_of_three, skip_days }
-import ./leaving { leave_at }
 import ./main { play }
 import ./organizing
-import ./settling { plan_for }
+import ./scenes/money { awaited, plan_for, seen_by, sending }
+import ./scenes/party {
+  Party, leave_at, line_count, open_party, party_of_three, planned_by, skip_days,
+}
+import ./scenes/users { joined }
 import ./shares
-import ./trips { planned_by }
 
 with scenarios
-
-pub fn sending(party: Party, sender: Str, receiver: Str, amount: Amount) -> ExportCall<()> {
-  Server.payments.record(party.id, party.id_of(sender), party.id_of(receiver), amount)
-}
-
-// The id of the first unconfirmed payment that they're shown.
-pub fn awaited(party: Party, member: TestClient) -> Text {
-  member.send(Server.payments.list(party.id, false, 1)).rows[0].id
-}
-
-// The payments that they're shown, in cents. Those that are unconfirmed come first, with a "?".
-pub fn seen_by(party: Party, member: TestClient) -> Text {
-  [(false, "?"), (true, "")]
-    .flat_map(((is_confirmed, mark)) => {
-      rows = member.send(Server.payments.list(party.id, is_confirmed, 1)).rows
-      rows.map(it => Text("{it.transfer.sender}>{it.transfer.receiver} {it.transfer.amount}{mark}"))
-    })
-    .join(", ")
-}
-
-pub fn line_count(party: Party) -> Int {
-  party.ann.send(Server.history.newest(party.id, none)).lines.size
-}
 
 test "a payment counts at once if its receiver records it, or an organizer who didn't send it" {
   play(() => {

@@ -1,26 +1,20 @@
 import calls { Seen }
 import tasks
 import server/scenarios { TestClient, kill, start, stored_rows }
-import ./account { joined, joined_as }
-import ./costs { cost_named }
+import ./costs
 import ./event { Guest }
 import ./history
-import ./joining { Party, party_of_three, skip_days }
-import ./leaving { debts, leave_at }
+import ./joining
 import ./main { play }
 import ./organizing
+import ./scenes/party {
+  Party, cost_named, debts, leave_at, party_of_three, party_without_bo, planned_by, skip_days,
+}
+import ./scenes/users { joined, joined_as }
 import ./shares
-import ./trips { planned_by }
+import ./trips
 
 with scenarios
-
-// The chalet is locked in, and Bo has left at $300.
-pub fn party_without_bo() -> Party {
-  party = party_of_three()
-  skip_days(2)
-  leave_at(party, party.bo, 300_00)
-  party
-}
 
 const bo_is_held = "ann 45000, cy 45000, bo 30000"
 

@@ -1,10 +1,9 @@
 // Asking for a place, and answering, as people see them on the page.
 import test_tabs { BrowserTab, css }
 import server/scenarios { becomes_true }
-import ./account { joined, joined_as, joined_at }
-import ./leaving { debts, leave_at }
 import ./main { play }
-import ./requests { party_without_bo }
+import ./scenes/party { debts, leave_at, party_without_bo }
+import ./scenes/users { joined, joined_as, joined_at }
 
 with scenarios
 

@@ -2,10 +2,9 @@
 // everything would keep every rule, so this also expects each fair request to be accepted.
 import calls { Edit, Seen }
 import server/scenarios { TestClient }
-import ./account { joined }
 import ./cost { Booking, Money }
-import ./costs { cost_named }
-import ./joining { Terms, skip_days }
+import ./costs
+import ./joining { Terms }
 import ./leaving { Hold, Quote, Standing }
 import ./main { play }
 import ./model { Deal, Friend, Model, Move, Step, opening }
@@ -14,11 +13,14 @@ import ./moving
 import ./organizing
 import ./payments
 import ./requests
+import ./scenes/party { cost_named, planned_by, rebook, skip_days }
+import ./scenes/samples { booked, march }
+import ./scenes/users { joined }
 import ./settling
 import ./shares
-import ./sheet { Rise, booked, march }
+import ./sheet { Rise }
 import ./suppliers
-import ./trips { planned_by }
+import ./trips
 
 type Steps = List<Step> where it.size <= 14
 
@@ -82,7 +84,7 @@ fn Group.send_move(edit self, move: Move, before: Model) {
   }
 }
 
-fn Group.rebook(self, slot: Int, deal: Deal) { costs.rebook(@ann, @id, booking_of(slot, deal)) }
+fn Group.rebook(self, slot: Int, deal: Deal) { rebook(@ann, @id, booking_of(slot, deal)) }
 
 fn booking_of(slot: Int, deal: Deal) -> Booking {
   booked("{slot}", deal.amount, deal.last_day, deal.pricing).booking

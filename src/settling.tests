@@ -1,24 +1,19 @@
 // Settling up, from the first payment to the last. The chalet is locked in, and the van is open.
 import server/scenarios { TestClient }
-import ./account { joined }
 import ./cost { Booking }
-import ./costs { chalet, rebook }
-import ./joining { Party, skip_days }
-import ./leaving { leave_at }
+import ./leaving
 import ./main { play }
 import ./organizing
-import ./payments { awaited, line_count, seen_by, sending }
+import ./payments
+import ./scenes/money {
+  awaited, party_with_flights, pay_supplier, plan_for, refunds, seen_by, sending,
+}
+import ./scenes/party { Party, leave_at, line_count, locked_party, rebook, skip_days }
+import ./scenes/samples { chalet }
+import ./scenes/users { joined }
 import ./shares
-import ./sheet { booked }
-import ./suppliers { locked_party, pay_supplier, refunds }
 
 with scenarios
-
-// The lines that they're shown, in cents.
-pub fn plan_for(party: Party, member: TestClient) -> Text {
-  lines = member.send(Server.settling.summary(party.id)).plan else panic("there's no plan")
-  lines.map(it => "{it.sender.name}>{it.receiver.name} {it.amount}").join(", ")
-}
 
 fn position(party: Party, member: TestClient) -> Position {
   member.send(Server.settling.summary(party.id)).position
@@ -103,15 +98,6 @@ test "money that the organizer holds for suppliers goes with the job" {
     party.ann.send(Server.organizing.hand_over(party.id, party.id_of("cy")))
     expect plan_for(party, party.ann) == "ann>cy 30000"
   })
-}
-
-// Each has paid $200 for their own flight, which can still be canceled, and Ann for the chalet.
-pub fn party_with_flights() -> Party {
-  party = locked_party()
-  party.ann.send(Server.costs.add(party.id, booked("Flights", 200, 9, :per_person).booking))
-  for name in ["ann", "bo", "cy"] { pay_supplier(party, "Flights", name, 200) }
-  pay_supplier(party, "Chalet", "ann", 900)
-  party
 }
 
 test "a leaver collects their own ticket from its supplier, and not from the others" {

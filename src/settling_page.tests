@@ -1,12 +1,10 @@
 // Settling up, as people see it on the page.
 import test_tabs { css }
 import server/scenarios { becomes_true, wait }
-import ./account { joined }
-import ./leaving { debts }
 import ./main { play }
-import ./payments { seen_by, sending }
-import ./settling { party_with_flights }
-import ./suppliers { locked_party, pay_supplier }
+import ./scenes/money { party_with_flights, pay_supplier, seen_by, sending }
+import ./scenes/party { debts, locked_party }
+import ./scenes/users { joined }
 
 with scenarios
 

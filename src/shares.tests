@@ -1,11 +1,9 @@
 import test_tabs { css }
 import server/scenarios
-import ./account { joined }
-import ./joining { party_of_three, skip_days }
-import ./leaving { leave_at }
 import ./main { play }
-import ./payments { sending }
-import ./suppliers { pay_supplier }
+import ./scenes/money { pay_supplier, sending }
+import ./scenes/party { leave_at, party_of_three, skip_days }
+import ./scenes/users { joined }
 
 test "everyone sees each share of each cost" with scenarios, test_tabs {
   play(() => {

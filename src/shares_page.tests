@@ -1,15 +1,15 @@
 // "Cost by cost" and the other tables, as a browser lays them out.
 import test_tabs { BrowserTab, css }
 import server/scenarios
-import ./account { joined, joined_as }
 import ./cost { Amount }
-import ./joining { Party, party_of_three, skip_days }
-import ./main { play }
-import ./payments { sending }
-import ./sheet { booked }
-import ./suppliers { pay_supplier }
-import ./trips { ski_week }
 import ./costs
+import ./joining
+import ./main { play }
+import ./scenes/money { pay_supplier, sending }
+import ./scenes/party { Party, party_of_three, skip_days }
+import ./scenes/samples { booked, ski_week }
+import ./scenes/users { joined, joined_as }
+import ./trips
 
 with scenarios
 

@@ -1,12 +1,7 @@
-import ./cost { Amount, Booking, Day, Pricing }
+import ./cost { Booking }
+import ./scenes/samples { booked, march }
 
-pub fn march(day: Int) -> Day { time.Date { year: 2027, month: 3, day } }
-
-// The title is the id too.
-pub fn booked(title: Str, amount: Amount, last_day: Int, pricing: Pricing = :group) -> Cost {
-  Cost { id: title, booking: Booking { title, amount, pricing, last_day: march(last_day) } }
-}
-
+// Only this module can build or edit a sheet by hand, so these three aren't in scenes/.
 pub fn sheet_of(people: [Str], costs: List<Cost>) -> Sheet {
   Sheet { places: people.map(person => Place { person }), costs }
 }
@@ -19,7 +14,7 @@ pub fn forge_cost(edit sheet: Sheet, at: Size, forge: fn(edit Booking)) {
 }
 
 // What each person with a place owes, in cents.
-pub fn debts(sheet: Sheet) -> Text {
+fn debts(sheet: Sheet) -> Text {
   sheet.places.map(place => "{place.person} {sheet.owed_by(place.person)}").join(", ")
 }
 
@@ -37,7 +32,7 @@ test "a price for each person isn't divided" {
 // ## Leaving
 
 // The chalet can be canceled through March 5, and the van through March 10.
-pub fn three_friends() -> Sheet {
+fn three_friends() -> Sheet {
   sheet_of(["ann", "bo", "cy"], [booked("Van", 300, 10), booked("Chalet", 900, 5)])
 }
 

@@ -1,7 +1,7 @@
 // Plays generated histories on a Sheet and on the plain model.
 import ./model { Friend, Model, Step, opening }
-import ./sheet { Rise, Sheet, booked, march, sheet_of }
-import ./state { sample_trip }
+import ./scenes/samples { booked, march, sample_trip }
+import ./sheet { Rise, Sheet, sheet_of }
 import ./trip_rules { Change }
 
 // The model has already taken this step, which moved the trip by `days`.

@@ -3,30 +3,9 @@
 import ./cost { Booking }
 import ./payment { Stage }
 import ./request { Status }
-import ./sheet { Place, booked, forge_cost, forge_places, march, sheet_of }
+import ./scenes/samples { march, sample_trip }
+import ./sheet { Place, forge_cost, forge_places, sheet_of }
 import ./trip { Paid }
-import ./trips { ski_week }
-
-// It's March 8, so the chalet is locked in and the van isn't. Bo has left, and then Cy.
-pub fn sample_trip() -> Trip {
-  var sheet =
-    sheet_of(["ann", "cy", "bo", "di"], [booked("Chalet", 900.02, 5), booked("Van", 300, 10)])
-  for person in ["bo", "cy"] { sheet.leave(person, march(6)) }
-  people = sheet.places.map(place => place.person)
-  var trip = Trip {
-    plan: ski_week,
-    zone: "UTC",
-    currency: :usd,
-    organizer: "ann",
-    link_code: "a-code",
-    people,
-    sheet,
-  }
-
-  pay(edit trip, "Van", "ann", 200)
-  trip.old_totals["di"] = 100
-  trip
-}
 
 fn pay(edit trip: Trip, cost_id: Str, person: Str, paid: Paid) {
   trip.supplier_figures.get_or_insert(cost_id, Map())[person] = paid
@@ -50,7 +29,7 @@ fn request_with(status: Status) -> Request {
 }
 
 // Bo pays Di.
-pub fn payment_at(stage: Stage, id: Str) -> Payment {
+fn payment_at(stage: Stage, id: Str) -> Payment {
   Payment { id, sender: "bo", receiver: "di", amount: 5, recorder: "bo", day: march(8), stage }
 }
 

@@ -1,39 +1,17 @@
-import calls { ExportCall, Seen }
+import calls { Seen }
 import test_tabs { BrowserTab, css }
 import server/scenarios
 import ./cost { Booking }
-import ./costs { chalet, cost_named, rebook }
-import ./joining { Party, party_of_three, skip_days }
+import ./costs
 import ./main { play }
+import ./scenes/money { pay_supplier, paying_call, refunds }
+import ./scenes/party { Party, cost_named, locked_party, rebook }
+import ./scenes/samples { chalet }
 
 with scenarios
 
-// The ticket's cases start here: the $900 chalet is locked in, and the $300 van is open.
-pub fn locked_party() -> Party {
-  party = party_of_three()
-  skip_days(2)
-  party
-}
-
-pub fn paying_call(party: Party, title: Str, person: Str, paid: Paid) -> ExportCall<Paid> {
-  bills = party.ann.send(Server.suppliers.list(party.id))
-  bill = bills.first_where(it => it.title == title) else panic("it isn't listed")
-  was = bill.outlays.first_where(it => it.person == person)?.paid else 0
-  Server.suppliers.set_paid(party.id, bill.id, person, Edit.of(was, paid))
-}
-
-pub fn pay_supplier(party: Party, title: Str, name: Str, paid: Paid) {
-  _ = party.ann.send(paying_call(party, title, party.id_of(name), paid))
-}
-
 fn dues(party: Party) -> List<Cents> {
   party.ann.send(Server.suppliers.list(party.id)).map(bill => bill.due)
-}
-
-// Each refund to collect, in cents.
-pub fn refunds(party: Party) -> Text {
-  outlays = party.ann.send(Server.suppliers.list(party.id)).flat_map(bill => bill.outlays)
-  outlays.filter(it => it.refund != 0).map(it => "{it.name} {it.refund}").join(", ")
 }
 
 test "only the organizer records what a supplier was paid, and not past the cost's total" {
@@ -81,7 +59,7 @@ test "an excess falls on those who paid over their share, and a figure can then 
 
 // ## Through the page
 
-pub fn record_figure(tab: BrowserTab, title: Str, person: Str, paid: Str) {
+fn record_figure(tab: BrowserTab, title: Str, person: Str, paid: Str) {
   tab.click("Record who paid for {title}")
   tab.type(css("dialog select"), person)
   tab.type("Paid so far (USD)", paid)

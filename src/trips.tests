@@ -1,25 +1,12 @@
 import calls { Edit }
 import test_tabs { css, open_tab }
 import time
-import server/scenarios { TestClient }
-import ./account { join_by_form, joined }
-import ./joining { party_of_three, skip_days }
-import ./leaving { leave_at }
+import server/scenarios
 import ./main { play }
 import ./organizing
-import ./sheet { march }
-
-// A scene starts on March 1, 2027, at 09:00 UTC.
-pub const ski_week = Plan {
-  name: "Ski week",
-  destination: "Chamonix",
-  starts: march(20),
-  ends: march(27),
-}
-
-pub fn planned_by(organizer: TestClient) -> Text {
-  organizer.send(Server.trips.create(ski_week, "UTC", :usd))
-}
+import ./scenes/party { leave_at, party_of_three, skip_days }
+import ./scenes/samples { march, ski_week }
+import ./scenes/users { join_by_form, joined }
 
 test "someone plans a trip, which is listed for them and for nobody else"
     with scenarios, test_tabs {
