@@ -1,4 +1,4 @@
-import calls { Edit, Seen }
+import calls { Edit }
 import time
 import server/access_test { Customer }
 import server/scenarios { Reply, TestClient, anonymous, checkpoint }
@@ -6,7 +6,6 @@ import server/two_worlds
 import ./cost { Booking }
 import ./costs
 import ./joining
-import ./leaving
 import ./main { play }
 import ./moving
 import ./organizing
@@ -19,7 +18,6 @@ import ./scenes/party {
 }
 import ./scenes/samples { chalet, ski_week }
 import ./scenes/users { joined, joined_as, mailed_code }
-import ./shares
 import ./suppliers
 
 // This fails if a user can see or change what's another's. It finds each export by itself.
@@ -151,20 +149,17 @@ fn pry(party: Party, outsiders: [TestClient]) {
 fn set_up_users(name: Str) -> Customer {
   (user, signed_out) = (joined(name), joined("old-{name}"))
   expect signed_out.post("/_calls/sign_out", "").status() == 204
-  (friend, id) = (joined("friend-{name}"), booked_by(user))
-  code = user.send(Server.joining.link_code(id))
-  :open(offer) = friend.send(Server.joining.invitation(id, code)).entry else panic("it isn't open")
-  friend.send(Server.joining.join(id, code, Seen.of(offer.terms)))
-  friend.send(Server.leaving.leave(id, Seen.of(0)))
-  friend.send(Server.joining.join(id, code, Seen.of(offer.terms)))
-  payers = user.send(Server.shares.payers(id))
-  user.send(Server.organizing.hand_over(id, payers[1].id))
-  friend.send(Server.organizing.hand_over(id, payers[0].id))
+  (friend, leaver) = (joined("friend-{name}"), joined("leaver-{name}"))
+  id = booked_by(user)
+  party = Party(id, user, friend, leaver)
+  leave_at(party, friend, 0)
+  party.admit(friend)
+  (user_id, friend_id) = (party.id_of(name), party.id_of(friend.name))
+  user.send(Server.organizing.hand_over(id, friend_id))
+  friend.send(Server.organizing.hand_over(id, user_id))
 
   // Someone is in line, and a guest has asked for their place.
-  (leaver, guest) = (joined("leaver-{name}"), joined("guest-{name}"))
-  party = Party { id, code, ann: user, bo: friend, cy: leaver }
-  party.admit(leaver)
+  guest = joined("guest-{name}")
   user.send(Server.costs.add(id, Booking {
     ..chalet,
     last_day: time.Date { year: 2027, month: 2, day: 1 },
@@ -173,11 +168,11 @@ fn set_up_users(name: Str) -> Customer {
   leave_at(party, leaver, 300_00)
   party.clear_the_way(guest)
 
-  _ = user.send(paying_call(party, "Van", payers[1].id, 20))
+  _ = user.send(paying_call(party, "Van", friend_id, 20))
 
   // One payment is confirmed, one is canceled and one awaits the user.
   for _ in 0..3 {
-    friend.send(Server.payments.record(id, payers[1].id, payers[0].id, 5))
+    friend.send(Server.payments.record(id, friend_id, user_id, 5))
   }
 
   user.send(Server.payments.confirm(id, awaited(party, user)))

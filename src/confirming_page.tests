@@ -8,7 +8,7 @@ import ./cost { Amount, Booking }
 import ./main { play }
 import ./moving
 import ./organizing
-import ./scenes/party { Party, cost_named, debts, party_of_three, rebook, skip_days }
+import ./scenes/party { Party, cost_named, debts, locked_party, party_of_three, rebook, skip_days }
 import ./scenes/samples { chalet, march, ski_week }
 import ./scenes/users { joined, sign_in_by_form }
 import ./shares
@@ -72,8 +72,7 @@ test "each change of price stops one press of Leave, however it reaches the page
   set_time_limit(2m)
   absence = each(Absence.all)
   play(() => {
-    party = party_of_three()
-    skip_days(2)
+    party = locked_party()
     bo = Viewer { name: "bo", client: party.bo, tab: party.open(party.bo, "/leave") }
     bo.confirm_after_changes(party, absence, "Leave at this price")
     expect debts(party) == "ann 35000, cy 35000, bo 20000"
@@ -84,8 +83,7 @@ test "each change of terms stops one press of Join, however it reaches the page"
   set_time_limit(2m)
   absence = each(Absence.all)
   play(() => {
-    (party, client) = (party_of_three(), joined("di"))
-    skip_days(2)
+    (party, client) = (locked_party(), joined("di"))
     di = Viewer { name: "di", client, tab: client.open_tab("/join/{party.id}/{party.code}") }
     di.confirm_after_changes(party, absence, "Join the trip")
     expect debts(party) == "ann 22500, bo 22500, cy 22500, di 22500"

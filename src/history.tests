@@ -6,7 +6,7 @@ import ./costs
 import ./main { play }
 import ./moving
 import ./organizing
-import ./scenes/party { booked_by, cost_named, leave_at, party_of_three, rebook, skip_days }
+import ./scenes/party { booked_by, cost_named, leave_at, locked_party, party_of_three, rebook }
 import ./scenes/samples { march, ski_week, van }
 import ./scenes/users { joined }
 import ./trip { Plan }
@@ -14,8 +14,7 @@ import ./trip { Plan }
 test "the history tells who left, who released whom and how costs changed"
     with scenarios, test_tabs {
   play(() => {
-    party = party_of_three()
-    skip_days(2)
+    party = locked_party()
     leave_at(party, party.cy, 300_00)
     leave_at(party, party.bo, 300_00)
     party.admit(joined("di"))

@@ -4,7 +4,7 @@ import ./cost { Booking }
 import ./costs
 import ./history
 import ./main { play }
-import ./scenes/party { debts, leave_at, party_of_three, rebook, skip_days }
+import ./scenes/party { debts, leave_at, locked_party, party_of_three, rebook, skip_days }
 import ./scenes/samples { march, sample_trip, van }
 import ./scenes/users { join_by_form, joined }
 import ./sheet { sheet_of }
@@ -12,8 +12,7 @@ import ./trips
 
 test "a guest is offered their share as it would be, and joins only once" with scenarios {
   play(() => {
-    (party, di) = (party_of_three(), joined("di"))
-    skip_days(2)
+    (party, di) = (locked_party(), joined("di"))
     expect party.offer_to(di).terms
       == Terms { total: 300_00, locked: 225_00, releases: none, is_own_place: false }
     call = party.joining_call(di)
@@ -109,8 +108,7 @@ test "a full trip opens again when someone leaves" {
 
 test "a friend follows the link, creates an account, and joins" with scenarios, test_tabs {
   play(() => {
-    party = party_of_three()
-    skip_days(2)
+    party = locked_party()
     bo = party.open(party.bo)
     bo.click("Invite friends")
     path = "/join/{party.id}/{party.code}"

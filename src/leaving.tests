@@ -5,7 +5,9 @@ import ./costs
 import ./history
 import ./joining
 import ./main { play }
-import ./scenes/party { Party, debts, leave_at, party_of_three, rebook, skip_days }
+import ./scenes/party {
+  Party, debts, leave_at, locked_party, party_of_three, party_without_bo, rebook, skip_days,
+}
 import ./scenes/samples { booked, chalet, march, ski_week, van }
 import ./scenes/users { joined }
 import ./shares
@@ -13,8 +15,7 @@ import ./trips
 
 test "a price that has gone up or down has to be confirmed again" with scenarios {
   play(() => {
-    party = party_of_three()
-    skip_days(2)
+    party = locked_party()
     expect leave_at(party, party.bo, 0) fails e and e.message.contains("Please confirm again.")
     party.admit(joined("di"))
     expect leave_at(party, party.bo, 300_00) fails e and e.message.contains("Please confirm again.")
@@ -26,8 +27,7 @@ test "a price that has gone up or down has to be confirmed again" with scenarios
 
 test "a change that leaves the price alone doesn't stop anyone" with scenarios {
   play(() => {
-    party = party_of_three()
-    skip_days(2)
+    party = locked_party()
     rebook(party.ann, party.id, Booking { ..van, amount: 500 })
     leave_at(party, party.cy, 300_00)
     leave_at(party, party.bo, 300_00)
@@ -51,9 +51,7 @@ test "a last day ends at midnight in the trip's own time zone" with scenarios {
 
 test "a backdated cost doesn't reach someone who has left, but a discount does" with scenarios {
   play(() => {
-    party = party_of_three()
-    skip_days(2)
-    leave_at(party, party.bo, 300_00)
+    party = party_without_bo()
     party.ann.send(Server.costs.add(party.id, booked("Guide", 100, 1).booking))
     rebook(party.ann, party.id, booked("Van", 300, 1).booking)
     rebook(party.ann, party.id, Booking { ..chalet, amount: 600 })
@@ -63,9 +61,7 @@ test "a backdated cost doesn't reach someone who has left, but a discount does" 
 
 test "nobody leaves twice, as the organizer, as a stranger, or after the trip" with scenarios {
   play(() => {
-    party = party_of_three()
-    skip_days(2)
-    leave_at(party, party.bo, 300_00)
+    party = party_without_bo()
     expect leave_at(party, party.bo, 300_00) fails e
       and e.message == "You've already left this trip."
     expect leave_at(party, party.ann, 300_00) fails e and e.message.starts_with("Make someone else")
@@ -77,9 +73,7 @@ test "nobody leaves twice, as the organizer, as a stranger, or after the trip" w
 
 test "someone who is released no longer sees the sheet or the link" with scenarios {
   play(() => {
-    party = party_of_three()
-    skip_days(2)
-    leave_at(party, party.bo, 300_00)
+    party = party_without_bo()
     party.admit(joined("di"))
     expect party.bo.send(Server.shares.payers(party.id)) fails e and e.kind is :forbidden
     expect party.bo.send(Server.costs.list(party.id)) fails e and e.kind is :forbidden
@@ -102,8 +96,7 @@ test "no newcomer is spent on someone whose share of a locked cost was nothing" 
 
 test "two people leave at once, and two newcomers who race each release one" with scenarios {
   play(() => {
-    (party, guests) = (party_of_three(), [joined("di"), joined("ed")])
-    skip_days(2)
+    (party, guests) = (locked_party(), [joined("di"), joined("ed")])
     simulate(only: [], () => {
       leavers = [copy party.bo, copy party.cy]
       _ = tasks.map_index(2, i => leave_at(party, leavers[i], 300_00))
@@ -126,8 +119,7 @@ test "two people leave at once, and two newcomers who race each release one" wit
 
 test "a leaver and a newcomer race, and whoever comes second is asked again" with scenarios {
   play(() => {
-    (party, di) = (party_of_three(), joined("di"))
-    skip_days(2)
+    (party, di) = (locked_party(), joined("di"))
     callers = [copy party.bo, copy di]
     racing = [Server.leaving.leave(party.id, Seen.of(300_00)), party.joining_call(di)]
     statuses =
@@ -144,8 +136,7 @@ test "a leaver and a newcomer race, and whoever comes second is asked again" wit
 
 test "a newcomer releases only one person, through crashes, repeats and a restart" with scenarios {
   play(() => {
-    party = party_of_three()
-    skip_days(2)
+    party = locked_party()
     leave_at(party, party.cy, 300_00)
     leave_at(party, party.bo, 300_00)
     di = joined("di")
@@ -163,9 +154,7 @@ test "a newcomer releases only one person, through crashes, repeats and a restar
 
 // Bo left once the chalet had locked in. The clock now says that it can still be canceled.
 fn party_with_clock_set_back() -> Party {
-  party = party_of_three()
-  skip_days(2)
-  leave_at(party, party.bo, 300_00)
+  party = party_without_bo()
   skip_days(-1)
   party
 }

@@ -4,7 +4,7 @@ import server/scenarios { becomes_true, move_clock, wait }
 import ./cost { Booking }
 import ./costs
 import ./main { play }
-import ./scenes/party { debts, leave_at, party_of_three, rebook, skip_days }
+import ./scenes/party { debts, leave_at, locked_party, party_of_three, rebook, skip_days }
 import ./scenes/samples { booked, chalet }
 import ./scenes/users { joined, sign_in_by_form }
 
@@ -63,8 +63,7 @@ test "the staircase draws each price to scale" with test_tabs {
 
 test "someone leaves second, moves up the line, and is released" with test_tabs {
   play(() => {
-    party = party_of_three()
-    skip_days(2)
+    party = locked_party()
     leave_at(party, party.cy, 300_00)
     tab = party.open(party.bo)
     tab.click("I can't make it")
@@ -113,8 +112,7 @@ test "if midnight passes while the screen is open, the traveler confirms again" 
 
 test "if the price changes while the press is on its way, they confirm again" with test_tabs {
   play(() => {
-    party = party_of_three()
-    skip_days(2)
+    party = locked_party()
     tab = party.open(party.bo, "/leave")
     tab.set_network(:late_request(3s))
     tab.click("Leave at this price")
@@ -145,8 +143,7 @@ test "if the price changes while they're signed out, they confirm again" with te
 
 test "someone leaves though the reply is lost, and later comes back" with test_tabs {
   play(() => {
-    party = party_of_three()
-    skip_days(2)
+    party = locked_party()
     leave_at(party, party.cy, 300_00)
     tab = party.open(party.bo, "/leave")
     tab.set_network(:lost_reply(1))
@@ -174,8 +171,7 @@ test "someone who leaves in time is told that they owe nothing" with test_tabs {
 
 test "a trip's card says where its reader stands" with test_tabs {
   play(() => {
-    party = party_of_three()
-    skip_days(2)
+    party = locked_party()
     leave_at(party, party.cy, 300_00)
     summary = css(".trip-card .two-lines > *")
     expect party.bo.open_tab("/").texts(summary)

@@ -101,14 +101,15 @@ test "a new first day is today or later, in the trip's own time zone" {
   play(() => {
     ann = joined("ann")
     id = ann.send(Server.trips.create(ski_week, "Pacific/Honolulu", :usd))
-    party = Party { id, code: "", ann, bo: ann, cy: ann }
+    party = Party(id, ann, joined("bo"), joined("cy"))
+    lines = line_count(party)
     expect_refused(party, "2027-02-27", "Choose today or a later day.")
     move_to(party, "2027-02-28")
 
     // Once the trip is over, its own first day still changes nothing, and a new one reopens it.
     skip_days(10)
     move_to(party, "2027-02-28")
-    expect line_count(party) == 2
+    expect line_count(party) == lines + 1
     move_to(party, "2027-03-20")
     expect ann.send(Server.leaving.standing(id)) is :going(_)
   })

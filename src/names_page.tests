@@ -4,7 +4,6 @@ import test_tabs { BrowserTab, css }
 import server/scenarios
 import ./cost { Booking }
 import ./costs
-import ./joining
 import ./main { play }
 import ./organizing
 import ./payments
@@ -128,8 +127,7 @@ fn party_named(name: Str) -> Party {
   plan = Plan { ..ski_week, name, destination: name }
   id = ann.send(Server.trips.create(ski_week, "UTC", :usd))
   _ = ann.send(Server.organizing.change_plan(id, Edit.of(ski_week, plan)))
-  party = Party { id, code: ann.send(Server.joining.link_code(id)), ann, bo, cy }
-  for member in [party.bo, party.cy] { party.admit(member) }
+  party = Party(id, ann, bo, cy)
   people = party.ann.send(Server.shares.payers(id)).map(payer => payer.id)
 
   party.ann.send(Server.costs.add(id, Booking { ..van, title: name }))

@@ -8,7 +8,7 @@ import ./main { play }
 import ./model { Spelling, drawn, shown_names }
 import ./organizing
 import ./scenes/money { pay_supplier, seen_by, sending }
-import ./scenes/party { Party, debts, leave_at, party_of_three, planned_by, skip_days }
+import ./scenes/party { Party, debts, leave_at, locked_party, party_of_three, planned_by }
 import ./scenes/users { joined_as }
 import ./shares
 import ./suppliers
@@ -26,8 +26,7 @@ test "a second Cy is told apart from the first" {
 
 test "namesakes get the lowest free number, and keep it on that trip alone" with test_tabs {
   play(() => {
-    (party, last) = (party_of_three(), joined_as("third", "Cy"))
-    skip_days(2)
+    (party, last) = (locked_party(), joined_as("third", "Cy"))
     party.admit(joined_as("first", "cy"))
     party.admit(joined_as("second", "Cy (2)"))
     party.admit(last)
@@ -77,8 +76,7 @@ type Spellings = List<Spelling> where 2 <= it.size <= 5
 
 test "everyone has a name of their own, in every reply and for good" (spellings: Spellings) {
   play(() => {
-    party = party_of_three()
-    skip_days(2)
+    party = locked_party()
     typed = spellings.map(spelling => Text(spelling.text))
     shown = shown_names(["ann", "bo", "cy"] + typed)[3..]
     guests = List.filled_by(typed.size, i => joined_as("guest{i}", typed[i]))

@@ -8,7 +8,7 @@ import ./main { play }
 import ./moving
 import ./payments
 import ./scenes/money { awaited, pay_supplier, sending }
-import ./scenes/party { booked_by, cost_named, leave_at, party_of_three, rebook, skip_days }
+import ./scenes/party { booked_by, cost_named, leave_at, party_of_three, party_without_bo, rebook }
 import ./scenes/samples { march, ski_week, van }
 import ./scenes/users { joined }
 
@@ -37,9 +37,7 @@ test "nobody but the organizer can do the organizer's jobs" {
 
 test "a trip isn't handed to someone who has left, or deleted while they owe" {
   play(() => {
-    party = party_of_three()
-    skip_days(2)
-    leave_at(party, party.bo, 300_00)
+    party = party_without_bo()
     leave_at(party, party.cy, 300_00)
     expect party.ann.send(Server.organizing.hand_over(party.id, party.id_of("bo"))) fails e
       and e.message == "Choose someone else who is still going."

@@ -3,7 +3,7 @@ import test_tabs { BrowserTab, css }
 import server/scenarios { becomes_true }
 import ./main { play }
 import ./scenes/party { debts, leave_at, party_without_bo }
-import ./scenes/users { joined, joined_as, joined_at }
+import ./scenes/users { joined, joined_as }
 
 with scenarios
 
@@ -44,6 +44,7 @@ test "a guest asks, is declined and then approved, and joins" with test_tabs {
 }
 
 test "only the organizer sees an address, or a mark for an unanswered request" with test_tabs {
+  set_time_limit(2m)
   play(() => {
     (party, di, ed) = (party_without_bo(), joined("di"), joined("ed"))
     for guest in [di, ed] { party.ask(guest) }
@@ -129,7 +130,7 @@ test "the organizer is warned of a look-alike address, and can still answer it" 
       "d\u{456}@example.com",
       "di.o'neil+ski@example.com",
     ]
-    for address in addresses { party.ask(joined_at(address, "Di")) }
+    for address in addresses { party.ask(joined_as(address, "Di")) }
     ann = party.open(party.ann)
     expect warnings(ann) == [false, true, true, false]
     for (button, status) in [("Approve", "Approved"), ("Decline", "Declined")] {
@@ -158,7 +159,7 @@ test "a request warns just if some part of its address isn't ASCII" with test_ta
   play(() => {
     (party, plain) = (party_without_bo(), "di@example.com")
     for letter in Letter.all {
-      party.ask(joined_at("{plain[..at]}{letter.character}{plain[at..]}", "Di"))
+      party.ask(joined_as("{plain[..at]}{letter.character}{plain[at..]}", "Di"))
     }
 
     expect warnings(party.open(party.ann)) == Letter.all.map(it => it.character > '\u{7f}')

@@ -2,14 +2,12 @@ import test_tabs { css }
 import server/scenarios
 import ./main { play }
 import ./scenes/money { pay_supplier, sending }
-import ./scenes/party { leave_at, party_of_three, skip_days }
+import ./scenes/party { leave_at, party_of_three, party_without_bo, skip_days }
 import ./scenes/users { joined }
 
 test "everyone sees each share of each cost" with scenarios, test_tabs {
   play(() => {
-    party = party_of_three()
-    skip_days(2)
-    leave_at(party, party.bo, 300_00)
+    party = party_without_bo()
     tab = party.open(party.bo)
     tab.click("Who pays")
     expect tab.texts(css(".share-grid thead th")) == ["Cost", "ann", "cy", "bo Left"]

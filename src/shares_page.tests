@@ -3,7 +3,6 @@ import test_tabs { BrowserTab, css }
 import server/scenarios
 import ./cost { Amount }
 import ./costs
-import ./joining
 import ./main { play }
 import ./scenes/money { pay_supplier, sending }
 import ./scenes/party { Party, party_of_three, skip_days }
@@ -53,11 +52,7 @@ test "among eight people, each hotel has its whole name, and just the locked one
 // The trip has no costs yet.
 fn party_in_kroner() -> Party {
   ann = joined("ann")
-  id = ann.send(Server.trips.create(ski_week, "UTC", :nok))
-  code = ann.send(Server.joining.link_code(id))
-  party = Party { id, code, ann, bo: joined("bo"), cy: joined("cy") }
-  for member in [party.bo, party.cy] { party.admit(member) }
-  party
+  Party(ann.send(Server.trips.create(ski_week, "UTC", :nok)), ann, joined("bo"), joined("cy"))
 }
 
 test "on a phone, a share in kroner is shown whole" with test_tabs {

@@ -4,7 +4,7 @@ import time
 import server/scenarios
 import ./main { play }
 import ./organizing
-import ./scenes/party { leave_at, party_of_three, skip_days }
+import ./scenes/party { leave_at, locked_party, party_of_three }
 import ./scenes/samples { march, ski_week }
 import ./scenes/users { join_by_form, joined }
 
@@ -50,8 +50,7 @@ test "trips are listed soonest first, and those that are over come last" with sc
 
 test "on the list, a month and its day stay on one line at any width" with scenarios, test_tabs {
   play(() => {
-    party = party_of_three()
-    skip_days(2)
+    party = locked_party()
     (tab, dates) = (party.bo.open_tab("/"), css(".trip-card .date"))
     expect tab.texts(dates) == ["Mar 20", "Mar 27, 2027", "Mar 5"]
     heights = tab.bounding_boxes(dates).map(box => box.height)

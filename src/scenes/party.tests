@@ -26,18 +26,20 @@ pub fn booked_by(organizer: TestClient) -> Text {
   id
 }
 
-// Ann organizes a trip with Bo and Cy. The $900 chalet can be canceled through March 2, and the
-// $300 van through March 4.
+// Ann organizes a trip with Bo and Cy. `code` is its link's.
 pub data Party { id: Text, code: Text, ann: TestClient, bo: TestClient, cy: TestClient }
 
+// Bo and then Cy join a trip that Ann has planned.
+pub fn Party.new(id: Str, ann: TestClient, bo: TestClient, cy: TestClient) -> Party {
+  party = Party { id, code: ann.send(Server.joining.link_code(id)), ann, bo, cy }
+  for member in [bo, cy] { party.admit(member) }
+  party
+}
+
+// It's March 1. The $900 chalet can be canceled through March 2, and the $300 van through March 4.
 pub fn party_of_three() -> Party {
   ann = joined("ann")
-  id = booked_by(ann)
-  code = ann.send(Server.joining.link_code(id))
-  party = Party { id, code, ann, bo: joined("bo"), cy: joined("cy") }
-  party.admit(party.bo)
-  party.admit(party.cy)
-  party
+  Party(booked_by(ann), ann, joined("bo"), joined("cy"))
 }
 
 // It's March 3. The chalet can be canceled through March 10, and the van through March 14.
@@ -58,8 +60,7 @@ pub fn locked_party() -> Party {
 
 // The chalet is locked in, and Bo has left at $300.
 pub fn party_without_bo() -> Party {
-  party = party_of_three()
-  skip_days(2)
+  party = locked_party()
   leave_at(party, party.bo, 300_00)
   party
 }

@@ -9,32 +9,31 @@ import ../account
 // the result, or fails as it would on the page. `post_call` returns the whole reply.
 pub fn joined(name: Str) -> TestClient { joined_as(name, name) }
 
-// Their address is `login` at example.com.
+// `login` is their email address, or just its first part if that's at example.com.
 pub fn joined_as(login: Str, name: Str) -> TestClient {
   since = checkpoint()
-  _ = post_join(login, name, none)
+  expect post_join(login, name, none).status() == 200
   as_user(login).with_login(post_join(login, name, mailed_code(login, since)))
 }
 
 pub fn post_join(login: Str, name: Str, code: Text?) -> Reply {
-  anonymous().post_call(Server.account.join(name, "{login}@example.com", "a-password", code))
+  anonymous().post_call(Server.account.join(name, address_of(login), "a-password", code))
 }
 
-pub fn joined_at(address: Str, name: Str) -> TestClient {
-  since = checkpoint()
-  anonymous().send(Server.account.join(name, address, "a-password", none))
-  code = code_in_mail("MAIL", since)
-  reply = anonymous().post_call(Server.account.join(name, address, "a-password", code))
-  as_user(address).with_login(reply)
+fn address_of(login: Str) -> Text {
+  if login.has('@') { login } else { "{login}@example.com" }
 }
 
 // Returns the code in the newest mail to them, which starts with that or with a link that ends in
 // it.
-pub fn mailed_code(name: Str, since: Checkpoint) -> Text {
-  code_in_mail("MAIL {name.lower_ascii()}@example.com", since)
-}
+pub fn mailed_code(login: Str, since: Checkpoint) -> Text {
+  // Mail spells an address differently if it isn't ASCII, so then any mail will do.
+  to_them: Text = if login.bytes.is_ascii() {
+    "MAIL {address_of(login).lower_ascii()}"
+  } else {
+    "MAIL"
+  }
 
-fn code_in_mail(to_them: Str, since: Checkpoint) -> Text {
   expect becomes_true(20s, () => not since.outgoing_calls(to_them).is_empty())
   line = copy last_as_reply(since.outgoing_calls(to_them)).body.lines()[0]
   Text(line.cut('#').1 else line)
