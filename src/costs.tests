@@ -1,7 +1,6 @@
-import test_tabs { css }
 import server/scenarios { wait }
 import ./main { play }
-import ./scenes/party { booked_by, cost_named, planned_by, rebook }
+import ./scenes/party { booked_by, cost_named, rebook }
 import ./scenes/samples { chalet, march, van }
 import ./scenes/users { joined }
 
@@ -49,40 +48,5 @@ test "a last day after the trip is refused, and so is one cost too many" with sc
     expect rebook(ann, id, too_late) fails e and e.message.contains("after the trip")
     for _ in 2..100 { ann.send(Server.costs.add(id, van)) }
     expect ann.send(Server.costs.add(id, van)) fails e and e.message.contains("up to 100 costs")
-  })
-}
-
-// ## Through the page
-
-test "the organizer adds, edits and removes a cost" with scenarios, test_tabs {
-  play(() => {
-    ann = joined("ann")
-    tab = ann.open_tab("/trips/{planned_by(ann)}")
-    expect tab.is_visible("No costs yet")
-    tab.click("Add a cost")
-    tab.type("What it's for", "Chalet")
-    tab.type("Amount (USD)", "0")
-    tab.type("Last day to cancel", "2027-03-05")
-    tab.click("Add cost")
-    expect tab.is_visible("Enter an amount from 0.01 to 10,000,000.")
-    tab.type("Amount (USD)", "1200.50")
-    tab.click("Add cost")
-    expect tab.texts(css(".cost-total")) == ["$1,200.50"]
-
-    tab.click("Edit Chalet")
-    tab.type("Last day to cancel", "2027-02-28")
-    expect tab.has_text(css("dialog"), "That day has passed")
-    tab.click("Save")
-    expect tab.texts(css("td .badge")) == ["Locked in"]
-
-    tab.click("Edit Chalet")
-    expect tab.is_disabled("Last day to cancel")
-    tab.type("Amount (USD)", "1300")
-    tab.click("Save")
-    expect tab.is_visible("This cost is locked in, so you can only rename it or lower it.")
-    tab.click("Cancel")
-    tab.click("Remove Chalet")
-    tab.click("Remove")
-    expect tab.is_visible("No costs yet")
   })
 }

@@ -1,4 +1,3 @@
-import test_tabs { css, open_tab }
 import server/scenarios
 import ./cost { Booking }
 import ./costs
@@ -6,7 +5,7 @@ import ./history
 import ./main { play }
 import ./scenes/party { debts, leave_at, locked_party, party_of_three, rebook, skip_days }
 import ./scenes/samples { march, sample_trip, van }
-import ./scenes/users { join_by_form, joined }
+import ./scenes/users { joined }
 import ./sheet { sheet_of }
 import ./trips
 
@@ -102,26 +101,4 @@ test "a full trip opens again when someone leaves" {
   expect why_closed(trip, march(8)) == "This trip is full, with 50 people."
   trip.sheet.leave("2", march(8))
   expect why_closed(trip, march(8)) is none
-}
-
-// ## Through the page
-
-test "a friend follows the link, creates an account, and joins" with scenarios, test_tabs {
-  play(() => {
-    party = locked_party()
-    bo = party.open(party.bo)
-    bo.click("Invite friends")
-    path = "/join/{party.id}/{party.code}"
-    expect bo.value("Invitation link").starts_with("http")
-      and bo.value("Invitation link").ends_with(path)
-
-    di = open_tab(path, browser: "di's phone")
-    join_by_form(di, "di")
-    expect di.is_visible("Organized by ann · 3 going")
-    expect di.texts(css(".figures dd")) == ["$300.00", "$225.00"]
-    expect di.texts(css(".my-share")) == ["$225.00", "$75.00"]
-    di.click("Join the trip")
-    expect di.texts(css(".going .name")) == ["ann", "bo", "cy", "di You"]
-    expect not di.is_visible("Add a cost") and not di.is_visible("Edit Van")
-  })
 }

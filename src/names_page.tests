@@ -8,7 +8,7 @@ import ./main { play }
 import ./organizing
 import ./payments
 import ./scenes/money { awaited, pay_supplier, paying_call }
-import ./scenes/party { Party, cost_named, leave_at, locked_party, skip_days }
+import ./scenes/party { Party, cost_named, leave_at, locked_party, planned_by, skip_days }
 import ./scenes/samples { chalet, ski_week, van }
 import ./scenes/users { joined_as }
 import ./shares
@@ -25,6 +25,31 @@ fn expect_amounts_at_the_right(tab: BrowserTab) {
   for i, line in tab.bounding_boxes(css(".plan-line > span")) {
     expect (amounts[i].x + amounts[i].width - line.x - line.width).abs() < 1
   }
+}
+
+test "namesakes get the lowest free number, and keep it on that trip alone" with test_tabs {
+  play(() => {
+    (party, last) = (locked_party(), joined_as("third", "Cy"))
+    party.admit(joined_as("first", "cy"))
+    party.admit(joined_as("second", "Cy (2)"))
+    party.admit(last)
+    ann = party.open(party.ann)
+    expect ann.texts(css(".going .name"))
+      == ["ann You", "bo", "cy", "cy (2)", "Cy (2) (2)", "Cy (3)"]
+    expect ann.texts(css(".going .avatar")).last() == "C3"
+
+    leave_at(party, last, 150_00)
+    di = joined_as("di", "di").open_tab("/join/{party.id}/{party.code}")
+    expect di.is_visible("You'd take over from Cy (3), who would then owe nothing.")
+
+    party.admit(last)
+    ann.click("Who pays")
+    expect ann.texts(css(".name")).last() == "Cy (3)"
+    expect ann.texts(css(".share-grid thead th")).last() == "Cy (3)"
+    expect party.open(party.bo, "/history").texts(css(".deed"))[..2]
+      == ["Cy (3) came back", "Cy (3) left, owing $150.00"]
+    expect last.send(Server.shares.payers(planned_by(last)))[0].name == "Cy"
+  })
 }
 
 test "names with a direction override or a blank cell are drawn without it" with test_tabs {

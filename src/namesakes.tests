@@ -1,5 +1,4 @@
-// People who share a name, as the others on their trip see them.
-import test_tabs { css }
+// People who share a name, in each of the server's replies.
 import server/scenarios { TestClient }
 import ./account
 import ./history
@@ -8,7 +7,7 @@ import ./main { play }
 import ./model { Spelling, drawn, shown_names }
 import ./organizing
 import ./scenes/money { pay_supplier, seen_by, sending }
-import ./scenes/party { Party, debts, leave_at, locked_party, party_of_three, planned_by }
+import ./scenes/party { Party, debts, locked_party, party_of_three }
 import ./scenes/users { joined_as }
 import ./shares
 import ./suppliers
@@ -21,31 +20,6 @@ test "a second Cy is told apart from the first" {
     party = party_of_three()
     party.admit(joined_as("bo2", "cy"))
     expect debts(party) == "ann 30000, bo 30000, cy 30000, cy (2) 30000"
-  })
-}
-
-test "namesakes get the lowest free number, and keep it on that trip alone" with test_tabs {
-  play(() => {
-    (party, last) = (locked_party(), joined_as("third", "Cy"))
-    party.admit(joined_as("first", "cy"))
-    party.admit(joined_as("second", "Cy (2)"))
-    party.admit(last)
-    ann = party.open(party.ann)
-    expect ann.texts(css(".going .name"))
-      == ["ann You", "bo", "cy", "cy (2)", "Cy (2) (2)", "Cy (3)"]
-    expect ann.texts(css(".going .avatar")).last() == "C3"
-
-    leave_at(party, last, 150_00)
-    di = joined_as("di", "di").open_tab("/join/{party.id}/{party.code}")
-    expect di.is_visible("You'd take over from Cy (3), who would then owe nothing.")
-
-    party.admit(last)
-    ann.click("Who pays")
-    expect ann.texts(css(".name")).last() == "Cy (3)"
-    expect ann.texts(css(".share-grid thead th")).last() == "Cy (3)"
-    expect party.open(party.bo, "/history").texts(css(".deed"))[..2]
-      == ["Cy (3) came back", "Cy (3) left, owing $150.00"]
-    expect last.send(Server.shares.payers(planned_by(last)))[0].name == "Cy"
   })
 }
 

@@ -1,10 +1,28 @@
+// Signing in, and changing or resetting a password, on the page.
 import test_tabs { open_tab }
 import server/scenarios { anonymous, checkpoint }
 import ./account
 import ./main { play }
+import ./reset
 import ./scenes/users { joined, mailed_code, sign_in_by_form }
 
-test "a mailed link replaces a forgotten password, and works once" with scenarios, test_tabs {
+with scenarios
+
+test "signing in takes the right password, which its owner can change" with test_tabs {
+  play(() => {
+    (_, tab) = (joined("ann"), open_tab("/"))
+    sign_in_by_form(tab, "ann", "a-wrong-one")
+    expect tab.is_visible("Those details don't match an account.")
+    sign_in_by_form(tab, "ann", "a-password")
+    tab.visit("/account")
+    tab.type("Current password", "a-password")
+    tab.type("New password", "another-password")
+    tab.click("Change password")
+    expect tab.is_visible("Your password has been changed.")
+  })
+}
+
+test "a mailed link replaces a forgotten password, and works once" with test_tabs {
   play(() => {
     (old_session, tab, since) = (joined("ann"), open_tab("/"), checkpoint())
     tab.click("Forgot your password?")
