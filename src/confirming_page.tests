@@ -1,15 +1,16 @@
 // If a screen's figures change while it's open, the next press does nothing but say so. That has to
 // hold however the page comes to hear of the change.
-import calls { Edit }
+import calls { Edit, Seen }
 import test_tabs { BrowserTab, css }
 import time
 import server/scenarios { TestClient, kill, start, wait }
 import ./cost { Amount, Booking }
+import ./costs
 import ./main { play }
 import ./moving
 import ./organizing
 import ./scenes/party { Party, cost_named, debts, locked_party, party_of_three, rebook, skip_days }
-import ./scenes/samples { chalet, march, ski_week }
+import ./scenes/samples { booked, chalet, march, ski_week }
 import ./scenes/users { joined, sign_in_by_form }
 import ./shares
 import ./trip { Plan }
@@ -125,6 +126,22 @@ test "a handover that changed no price stops no press" with test_tabs {
     hand_over(party, party.bo, "ann")
     tab.click("Leave at this price")
     expect debts(party) == "ann 60000, cy 60000"
+  })
+}
+
+test "a change that's undone before the press takes its warning with it, and stops nothing"
+    with test_tabs {
+  play(() => {
+    party = locked_party()
+    tab = party.open(party.bo, "/leave")
+    party.ann.send(Server.costs.add(party.id, booked("Guide", 90, 1).booking))
+    wait(10s)
+    expect tab.is_visible("It was $300.00 when you opened this screen, and it's now $330.00.")
+    party.ann.send(Server.costs.remove(party.id, Seen.of(cost_named(party.ann, party.id, "Guide"))))
+    wait(10s)
+    expect not tab.has_text(css("main"), "when you opened this screen")
+    tab.click("Leave at this price")
+    expect debts(party) == "ann 45000, cy 45000, bo 30000"
   })
 }
 

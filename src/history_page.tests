@@ -8,6 +8,7 @@ import ./history
 import ./main { play }
 import ./moving
 import ./organizing
+import ./scenes/money { sending }
 import ./scenes/party { cost_named, leave_at, locked_party, party_of_three, rebook }
 import ./scenes/samples { march, ski_week, van }
 import ./scenes/users { joined }
@@ -84,5 +85,42 @@ test "a change to any one part of a plan shows in the history" with test_tabs {
       details = party.open(party.bo, "/history").texts(css(".history small"))
       expect details[0] != details[1]
     }
+  })
+}
+
+test "the 51st newest line is on a second page, which links back to the first" with test_tabs {
+  play(() => {
+    party = party_of_three()
+    for _ in 0..46 { party.ann.send(Server.organizing.replace_link(party.id)) }
+    tab = party.open(party.ann, "/history")
+    expect tab.texts(css(".deed"))
+      == List.filled(46, Text("ann replaced the invitation link"))
+        + ["cy joined", "bo joined", "ann added Chalet", "ann added Van"]
+    expect tab.is_visible("Older") and not tab.is_visible("Newest")
+    tab.click("Older")
+    expect tab.texts(css(".deed")) == ["ann started the trip"]
+    expect tab.is_visible("Newest") and not tab.is_visible("Older")
+  })
+}
+
+test "the history tells of a new name, a payment that counted, a free exit and a handover"
+    with test_tabs {
+  play(() => {
+    party = party_of_three()
+    renaming = Edit.of(van, Booking { ..van, title: "Minibus" })
+    _ = party.ann.send(
+      Server.costs.change(party.id, cost_named(party.ann, party.id, "Van").id, renaming)
+    )
+    party.ann.send(sending(party, "bo", "ann", 50))
+    leave_at(party, party.cy, 0)
+    party.ann.send(Server.organizing.hand_over(party.id, party.id_of("bo")))
+    tab = party.open(party.ann, "/history")
+    expect tab.texts(css(".deed"))[..4] == [
+      "ann made bo the organizer",
+      "cy left, owing nothing",
+      "ann recorded $50.00 from bo to ann",
+      "ann changed Van to Minibus",
+    ]
+    expect tab.texts(css(".history li:nth-child(3) small")) == ["It counted at once."]
   })
 }

@@ -2,8 +2,9 @@
 import test_tabs { css, open_tab }
 import server/scenarios
 import ./main { play }
-import ./scenes/party { locked_party }
-import ./scenes/users { join_by_form }
+import ./organizing
+import ./scenes/party { locked_party, party_of_three }
+import ./scenes/users { join_by_form, joined }
 
 with scenarios
 
@@ -24,5 +25,14 @@ test "a friend follows the link, creates an account, and joins" with test_tabs {
     di.click("Join the trip")
     expect di.texts(css(".going .name")) == ["ann", "bo", "cy", "di You"]
     expect not di.is_visible("Add a cost") and not di.is_visible("Edit Van")
+  })
+}
+
+test "a link that has been replaced says to ask for a new one" with test_tabs {
+  play(() => {
+    party = party_of_three()
+    party.ann.send(Server.organizing.replace_link(party.id))
+    tab = joined("di").open_tab("/join/{party.id}/{party.code}")
+    expect tab.is_visible("That invitation link doesn't work. Ask your friend for a new one.")
   })
 }

@@ -4,7 +4,9 @@ import server/scenarios { becomes_true, move_clock, wait }
 import ./cost { Booking }
 import ./costs
 import ./main { play }
-import ./scenes/party { debts, leave_at, locked_party, party_of_three, rebook, skip_days }
+import ./scenes/party {
+  debts, leave_at, locked_party, party_of_three, party_without_bo, rebook, skip_days,
+}
 import ./scenes/samples { booked, chalet }
 import ./scenes/users { joined, sign_in_by_form }
 
@@ -182,5 +184,27 @@ test "a trip's card says where its reader stands" with test_tabs {
     expect party.ann.open_tab("/").texts(summary)
       == ["This trip is over", "Your share came to $450.00"]
     expect party.open(party.cy).texts(css(".figures dd")) == ["$300.00"]
+  })
+}
+
+test "someone whose share falls to nothing keeps their turn, and uses up a newcomer"
+    with test_tabs {
+  play(() => {
+    (party, di) = (party_without_bo(), joined("di"))
+    rebook(party.ann, party.id, Booking { ..chalet, amount: 0.01 })
+    expect debts(party) == "ann 15001, cy 15000, bo 0"
+    expect party.open(party.bo).texts(css(".figures dd")) == ["$0.00", "No. 1"]
+    expect party.invitation_to(di).needs_approval and party.offer_to(di).terms.releases == "bo"
+    party.admit(di)
+    expect debts(party) == "ann 10001, di 10000, cy 10000"
+  })
+}
+
+test "the organizer's leave screen says to hand over first, and has no button" with test_tabs {
+  play(() => {
+    party = party_of_three()
+    tab = party.open(party.ann, "/leave")
+    expect tab.is_visible("To leave, first make someone else the organizer.")
+    expect not tab.is_visible("Leave at this price") and not tab.is_visible("I can't make it")
   })
 }

@@ -48,3 +48,11 @@ test "an organizer deletes a trip that nobody has joined" with test_tabs {
     expect tab.is_visible("No trips yet")
   })
 }
+
+test "a traveler who opens Settings is told who can change the trip" with test_tabs {
+  play(() => {
+    party = party_of_three()
+    tab = party.open(party.bo, "/settings")
+    expect tab.is_visible("Only the organizer, ann, can change this trip.")
+  })
+}

@@ -1,9 +1,11 @@
 // Settling up, as people see it on the page.
 import test_tabs { css }
 import server/scenarios { becomes_true, wait }
+import ./costs
 import ./main { play }
 import ./scenes/money { party_with_flights, pay_supplier, seen_by, sending }
-import ./scenes/party { debts, locked_party }
+import ./scenes/party { debts, leave_at, locked_party, party_of_three }
+import ./scenes/samples { booked }
 import ./scenes/users { joined }
 
 with scenarios
@@ -129,5 +131,40 @@ test "someone who is released goes on to a page of their own, and settles there"
     expect tab.is_visible("There's nothing to settle.") and not tab.screen().contains("cy")
     tab.back()
     expect tab.address() == "/"
+  })
+}
+
+test "money that two people record counts twice, until a payment the other way mends it"
+    with test_tabs {
+  play(() => {
+    party = party_of_three()
+    pay_supplier(party, "Chalet", "ann", 900)
+    for recorder in [party.bo, party.ann] { recorder.send(sending(party, "bo", "ann", 400)) }
+    (tab, lines) = (party.open(party.ann, "/shares"), css(".plan-line"))
+    expect tab.texts(lines) == ["cy is to pay ann $400.00"]
+    tab.click("Confirm $400.00 from bo to ann")
+    tab.click("Yes, it arrived")
+    expect tab.texts(lines) == ["cy is to pay bo $400.00"]
+    party.bo.send(sending(party, "ann", "bo", 400))
+    expect becomes_true(5s, () => tab.texts(lines) == ["cy is to pay ann $400.00"])
+  })
+}
+
+test "a newcomer turns a leaver's refund into money that they're to get" with test_tabs {
+  play(() => {
+    party = party_of_three()
+    party.ann.send(Server.costs.add(party.id, booked("Flights", 200, 9, :per_person).booking))
+    for name in ["ann", "bo", "cy"] { pay_supplier(party, "Flights", name, 200) }
+    leave_at(party, party.bo, 0)
+    (bo, notes) = (party.open(party.bo), css(".position > *"))
+    expect bo.texts(notes) == ["You have a refund of $200.00 to collect for Flights"]
+
+    party.admit(joined("di"))
+    expect becomes_true(5s, () => bo.texts(notes) == ["You're to get $200.00"])
+    ann = party.open(party.ann, "/shares")
+    expect ann.texts(css(".plan-line"))
+      == ["cy is to pay ann $400.00", "di is to pay ann $400.00", "di is to pay bo $200.00"]
+    expect ann.texts(css(".name, .name + small"))
+      == ["ann You", "Organizer", "cy", "di", "bo", "No longer on the trip"]
   })
 }
