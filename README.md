@@ -100,7 +100,7 @@ Tests read the page's figures back, and cover stale screens, ended sessions, rac
 
 ## The code
 - src/sheet.stet and its parts work out the shares, and have the proofs. Start there. src/sheet_fairness.stet states the rules that each edit of a sheet is proved to keep.
-- src/books.stet works out the balances, from each cost's bill (src/bill.stet) and the payments. src/settlement.stet turns balances into a plan.
+- src/books.stet works out the balances, from each cost's bill (src/bill.stet) and the payments. src/repayment.stet turns balances into a plan.
 - src/state.stet and src/trip_rules.stet say what's saved and how it may change. src/access.stet says who may do what.
 - src/moving.stet moves a trip to new dates, and works out what the form shows first.
 - src/requests.stet has guests' requests for a place, and src/roster.stet tells apart people who share a name.

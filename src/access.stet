@@ -92,7 +92,7 @@ pub fn requests(db: State, user_id: Str, id: Str) -> List<(Text, Text, Status)> 
   })
 }
 
-// Whether they may see a payment, or a line of the plan, between these two people.
+// Whether they may see a payment or a repayment between these two people.
 pub fn may_see(trip: Trip, user_id: Str, sender: Str, receiver: Str) -> Bool {
   user_id == sender or user_id == receiver or may(trip, user_id, :see)
 }
@@ -114,8 +114,8 @@ pub fn may_confirm(trip: Trip, user_id: Str, payment: Payment) -> Bool {
   may_handle(trip, user_id, payment.sender, payment.receiver) and user_id != payment.sender
 }
 
-// All of a trip's payments, oldest first. Even someone who has left needs them all for their lines
-// of the plan to be worked out, so ask `may_see` before you show one.
+// All of a trip's payments, oldest first. Even someone who has left needs them all for their
+// repayments to be worked out, so ask `may_see` before you show one.
 pub fn payments(db: State, user_id: Str, id: Str) -> List<Payment> {
   claim if succeeds { db.saved_trip(id)?.people.has(user_id) == true }
 

@@ -4,8 +4,9 @@ part books_proofs
 import ./bill { Bill, same_shares_same_bill }
 import ./cost { Cents }
 import ./payment { Payment }
-import ./settlement {
-  Line, amount_between, change_for, is_plan_for, lines_for, net_sent, paying_keeps_other_lines,
+import ./repayment {
+  Repayment, amount_between, are_repayments_for, change_for, net_sent,
+  paying_keeps_other_repayments, repayments_for,
 }
 import ./sheet { redating_changes_no_share }
 import ./trip { Trip, are_distinct, counted_once }
@@ -62,40 +63,41 @@ pub fn Books.balance_of(self, person: Str) -> Cents {
 }
 
 // Nobody knows where the money in an old total went.
-pub fn Books.have_plan(self) -> Bool { @trip.old_totals.is_empty() }
+pub fn Books.can_settle(self) -> Bool { @trip.old_totals.is_empty() }
 
-// In the plan, the organizer collects whatever suppliers are still due.
+// In settling up, the organizer collects whatever suppliers are still due.
 pub fn Books.collected_by(self, person: Str) -> Cents {
-  if @have_plan() and person == @trip.organizer { @suppliers_due() } else { 0 }
+  if @can_settle() and person == @trip.organizer { @suppliers_due() } else { 0 }
 }
 
-// A line's people are positions in the trip's `people`.
-pub fn Books.plan(self) -> List<Line> {
-  // Following it brings every balance to zero, but the organizer's to what suppliers are due.
-  claim if @have_plan() {
+// Who is to pay whom. A repayment's people are indexes into the trip's `people`.
+pub fn Books.repayments(self) -> List<Repayment> {
+  // Rule 15: they bring every balance to zero, but the organizer's to what suppliers are due.
+  claim if @can_settle() {
     every at, person in @trip.people {
       @balance_of(person) - net_sent(result, at)
         == if person == @trip.organizer { @suppliers_due() } else { 0 }
     }
   }
 
-  claim if @have_plan() { @are_settled_by(result) }
+  claim if @can_settle() { @are_settled_by(result) }
 
-  if not @have_plan() { return [] }
+  if not @can_settle() { return [] }
   balances = @trip.people.map(person => @balance_of(person) - @collected_by(person))
   prove identical(balances, @to_settle())
-  lines_for(balances)
+  repayments_for(balances)
 }
 
-// Everyone who is named in their lines of the plan, or in their payments that aren't canceled.
+// Everyone who is named in their repayments, or in their payments that aren't canceled.
 pub fn Books.named_to(self, person: Str) -> List<Text> {
   claim every other in result { @trip.people.has(other) }
 
   people = @trip.people
-  lines = @plan().filter(line => people[line.sender] == person or people[line.receiver] == person)
+  repayments =
+    @repayments().filter(it => people[it.sender] == person or people[it.receiver] == person)
   own = @payments.filter(payment => payment.stage != :canceled and payment.involves(person))
   people.filter(other => {
-    lines.any(line => people[line.sender] == other or people[line.receiver] == other)
+    repayments.any(it => people[it.sender] == other or people[it.receiver] == other)
       or own.any(payment => payment.involves(other))
   })
 }

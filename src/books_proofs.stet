@@ -1,4 +1,4 @@
-// Why a trip's books always have a plan, and what paying a line does to it. None of this runs.
+// Why a trip's books can always be settled, and what a payment does to that. None of this runs.
 part of books
 
 // What a payment adds to someone's "paid".
@@ -22,11 +22,13 @@ spec fn Books.to_settle(self) -> [Int] {
   )
 }
 
-spec fn Books.are_settled_by(self, lines: [Line]) -> Bool { is_plan_for(lines, @to_settle()) }
+spec fn Books.are_settled_by(self, repayments: [Repayment]) -> Bool {
+  are_repayments_for(repayments, @to_settle())
+}
 
-// No cent is lost or counted twice, so `Books.plan` meets what `lines_for` requires.
+// No cent is lost or counted twice, so `Books.repayments` meets what `repayments_for` requires.
 pub proof fn balances_add_up(books: Books) {
-  require books.have_plan() and books.trip.lists_everyone_once()
+  require books.can_settle() and books.trip.lists_everyone_once()
   require every payment in books.payments {
     books.trip.people.has(payment.sender) and books.trip.people.has(payment.receiver)
   }
@@ -80,13 +82,13 @@ proof fn payments_cancel_out(people: [Text], payments: [Payment], count: Size) {
   }
 }
 
-// `was` is the plan. `now` is the same trip's, once a payment of all or part of a line has counted.
-pub proof fn paying_changes_no_other_line(
+// Rule 15. `was` and `now` are a trip's repayments, before and after all or part of one is paid.
+pub proof fn paying_changes_no_other_repayment(
   before: Books,
   after: Books,
-  was: [Line],
-  now: [Line],
-  paid: Line,
+  was: [Repayment],
+  now: [Repayment],
+  paid: Repayment,
 ) {
   spec people = before.trip.people
 
@@ -110,7 +112,7 @@ pub proof fn paying_changes_no_other_line(
   }
 
   prove identical(after.bills, before.bills)
-  paying_keeps_other_lines(
+  paying_keeps_other_repayments(
     before.to_settle(),
     after.to_settle(),
     was,

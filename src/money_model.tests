@@ -37,10 +37,10 @@ fn can_vouch(person: Str, cash: Cash) -> Bool {
   person == cash.receiver or (person == "ann" and cash.sender != "ann")
 }
 
-// Someone who has gone knows only of those in their own lines and payments.
+// Someone who has gone knows only of those in their own repayments and payments.
 pub fn Purse.knows_of(self, model: Model, person: Str, other: Str) -> Bool {
   if model.going.has(person) or model.queue.has(person) { return @people.has(other) }
-  (@plan(model) + @unconfirmed + @confirmed).any(cash => {
+  (@repayments(model) + @unconfirmed + @confirmed).any(cash => {
     pair = [cash.sender, cash.receiver]
     pair.has(person) and pair.has(other)
   })
@@ -95,17 +95,17 @@ pub fn Purse.balance(self, model: Model, person: Text) -> Int {
   model.owed(person) - (to_suppliers + sent - received)
 }
 
-pub fn Purse.plan(self, model: Model) -> List<Cash> {
-  var left = @people.map(person => @balance(model, person)), plan = List<Cash>()
+pub fn Purse.repayments(self, model: Model) -> List<Cash> {
+  var left = @people.map(person => @balance(model, person)), repayments = List<Cash>()
   left[0] -= @due(model)
   while left.find_where(it => it > 0) is some(owing) {
     owed = left.find_where(it => it < 0) else panic("the balances add up")
     amount = min(left[owing], -left[owed])
-    plan.push(Cash { sender: @people[owing], receiver: @people[owed], amount })
+    repayments.push(Cash { sender: @people[owing], receiver: @people[owed], amount })
     left[owing] -= amount
     left[owed] += amount
   }
 
   expect left.all(it => it == 0)
-  plan
+  repayments
 }

@@ -7,7 +7,7 @@ import ./history
 import ./leaving
 import ./main { play }
 import ./organizing
-import ./scenes/money { pay_supplier, plan_for, sending }
+import ./scenes/money { pay_supplier, sending, who_pays_whom }
 import ./scenes/party {
   Party, april_dates, dates, debts, leave_at, line_count, locked_party, open_party, skip_days,
 }
@@ -135,7 +135,7 @@ test "a move leaves the balances and the plan as they were" {
     party.ann.send(sending(party, "bo", "ann", 150))
     for starts in ["2027-03-20", "2027-04-03"] {
       move_to(party, starts)
-      expect plan_for(party, party.ann) == "bo>ann 25000, cy>ann 40000"
+      expect who_pays_whom(party, party.ann) == "bo>ann 25000, cy>ann 40000"
       expect party.ann.send(Server.settling.summary(party.id)).position.to_suppliers == 300_00
     }
   })

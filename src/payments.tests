@@ -2,7 +2,7 @@ import tasks
 import server/scenarios { TestClient, kill, start }
 import ./main { play }
 import ./organizing
-import ./scenes/money { awaited, plan_for, seen_by, sending }
+import ./scenes/money { awaited, seen_by, sending, who_pays_whom }
 import ./scenes/party {
   Party, leave_at, line_count, open_party, party_of_three, planned_by, skip_days,
 }
@@ -110,7 +110,7 @@ test "someone who has gone records a payment only with those who are named on th
     party.ann.send(sending(party, "cy", "ann", 100))
     leave_at(party, party.cy, 0)
     party.admit(joined("di"))
-    expect plan_for(party, party.ann) == "bo>ann 40000, di>ann 30000, di>cy 10000"
+    expect who_pays_whom(party, party.ann) == "bo>ann 40000, di>ann 30000, di>cy 10000"
     for name in ["ann", "di"] { party.cy.send(sending(party, "cy", name, 1)) }
 
     (refusals, lines) = (answers_to(party, party.cy, cy, ed), line_count(party))

@@ -82,11 +82,13 @@ pub fn reply_to(user: User, now: Now, db: State, id: Text, asked: Query) -> Repl
     result is :refused(reason) and reason == has_left
   }
 
-  // They're given no line of the plan but their own.
+  // They're given no repayment but their own.
   claim if result is :summary(summary)
-      and summary.plan is some(lines)
+      and summary.plan is some(repayments)
       and saved?.sheet.has_place(user.id) != true {
-    every line in lines { line.sender.id == user.id or line.receiver.id == user.id }
+    every repayment in repayments {
+      repayment.sender.id == user.id or repayment.receiver.id == user.id
+    }
   }
 
   // Only the organizer is shown requests, and each address is from a request for this trip.

@@ -260,12 +260,13 @@ fn Group.expect_same_money(self, model: Model, purse: Purse) {
     expect summary.position.to_confirm == purse.unconfirmed.count(cash => cash.receiver == name)
     expect summary.members.map(it => it.name)
       == purse.people.filter(other => purse.knows_of(model, name, other))
-    lines = summary.plan else panic("there are no old totals")
-    expect lines.map(it => Cash {
+    repayments = summary.plan else panic("there are no old totals")
+    expect repayments.map(it => Cash {
       sender: it.sender.name,
       receiver: it.receiver.name,
       amount: it.amount,
-    }) == purse.plan(model).filter(it => has_place or it.sender == name or it.receiver == name)
+    })
+      == purse.repayments(model).filter(it => has_place or it.sender == name or it.receiver == name)
   }
 }
 

@@ -1,4 +1,4 @@
-// What someone is to pay or get, and the plan for settling up.
+// The query that tells someone what they're to pay or get, and who is to pay whom.
 import server/backend { User }
 import ./access
 import ./books { Books }
@@ -9,8 +9,9 @@ import ./state { State }
 // `title` is the cost's.
 pub data Refund { title: Text, amount: Cents }
 
-// `to_suppliers` is what the plan leaves them to pay suppliers. The rest of their balance is what
-// they're to pay other people, or to get from them. `to_confirm` counts payments sent to them.
+// Where someone's money stands. `to_suppliers` is what they're to pay suppliers, and the rest of
+// their balance is what they're to pay other people, or to get from them. `to_confirm` counts
+// payments sent to them.
 pub data Position { balance: Cents, to_suppliers: Cents, refunds: List<Refund>, to_confirm: Int }
 
 pub fn position_of(books: Books, person: Str) -> Position {
@@ -27,12 +28,14 @@ pub fn position_of(books: Books, person: Str) -> Position {
 }
 
 pub data Member { key id: Text, name: Text, is_me: Bool }
-pub data PlanLine { sender: Member, receiver: Member, amount: Cents, may_record: Bool }
+pub data ListedRepayment { sender: Member, receiver: Member, amount: Cents, may_record: Bool }
 
-// `plan` is none while any old total remains. `members` are those to offer for a new payment.
-pub data Summary { position: Position, plan: List<PlanLine>?, members: List<Member> }
+// `plan` is the page's word for the repayments, and has nothing to do with a trip's `Plan`. It's
+// none while any old total remains. `members` are those to offer for a new payment.
+pub data Summary { position: Position, plan: List<ListedRepayment>?, members: List<Member> }
 
-// Someone who has gone gets only their own lines, and the people in those and in their payments.
+// Someone who has gone gets only their own repayments, and the people in those and in their
+// payments.
 export query summary(user: User, db: State, id: Text) -> Summary {
   // The page offers just those with whom they may record a payment.
   claim if succeeds and access.known_people(db, user.id, id) returns known {
@@ -48,12 +51,12 @@ export query summary(user: User, db: State, id: Text) -> Summary {
     Member { id: person, name: roster.name_of(person), is_me: person == user.id }
   })
 
-  var lines = List<PlanLine>()
-  for line in books.plan() {
-    (sender, receiver) = (members[line.sender], members[line.receiver])
+  var repayments = List<ListedRepayment>()
+  for repayment in books.repayments() {
+    (sender, receiver) = (members[repayment.sender], members[repayment.receiver])
     if not access.may_see(trip, user.id, sender.id, receiver.id) { continue }
     may_record = access.may_handle(trip, user.id, sender.id, receiver.id)
-    lines.push(PlanLine { sender, receiver, amount: line.amount, may_record })
+    repayments.push(ListedRepayment { sender, receiver, amount: repayment.amount, may_record })
   }
 
   if not access.may(trip, user.id, :see) {
@@ -63,6 +66,6 @@ export query summary(user: User, db: State, id: Text) -> Summary {
     members.retain(member => named.has(member.id))
   }
 
-  plan = if books.have_plan() { some(lines) } else { none }
+  plan = if books.can_settle() { some(repayments) } else { none }
   Summary { position: position_of(books, user.id), plan, members }
 }

@@ -27,7 +27,8 @@ pub table Currency | code: Str | label: Str {
   chf              | "CHF"     | "Swiss franc"
 }
 
-// What the organizer says about a trip.
+// A trip's name, place and dates. The page also calls its list of who is to pay whom "the plan",
+// but to the code those are repayments.
 pub data Plan { name: Title, destination: Destination, starts: Day, ends: Day }
   where starts <= ends, "A trip can't end before it starts."
 

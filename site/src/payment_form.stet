@@ -3,27 +3,27 @@ import widgets/dialog
 import ../../share/names { isolated }
 import ../../src/cost { Money }
 import ../../src/payments
-import ../../src/settling { Member, PlanLine }
+import ../../src/settling { ListedRepayment, Member }
 import ../../src/trip { Currency }
 import ./layout { Field }
 
-// If there's a `line`, it fills the form in.
+// If there's a `repayment`, it fills the form in.
 pub view NewPayment(
   trip_id: Str,
   currency: Currency,
   members: [Member],
-  line: PlanLine?,
+  repayment: ListedRepayment?,
   on.close,
 ) {
   live me = members.first_where(member => member.is_me)?.id else ""
-  live sender: Text = line?.sender.id else @me
-  live receiver: Text = line?.receiver.id else ""
+  live sender: Text = repayment?.sender.id else @me
+  live receiver: Text = repayment?.receiver.id else ""
 
   <dialog.Dialog aria-label="New payment" on.close={on.close()}>
     <form
       key="{trip_id} {@sender} {@receiver}"
       on.submit={
-        // allow(unchecked-edit): this adds a payment, and the line only suggests its figures.
+        // allow(unchecked-edit): this adds a payment, and the repayment only suggests its figures.
         await Server.payments.record(trip_id, form)
         on.close()
       }
@@ -46,7 +46,7 @@ pub view NewPayment(
         label="Amount ({currency.code})"
         name="amount"
         inputmode="decimal"
-        value={if line is some(planned) { "{Money.units(planned.amount)}" } else { "" }}
+        value={if repayment is some(it) { "{Money.units(it.amount)}" } else { "" }}
         required
       />
       <footer>

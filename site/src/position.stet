@@ -6,15 +6,16 @@ import ../../src/trips { Heading }
 import ./words { money }
 
 pub view PositionCard(trip: Heading, summary: Summary) {
-  live lines = summary.plan else []
+  live repayments = summary.plan else []
 
   <div class="card row">
     <PositionNotes position={summary.position} currency={trip.currency}>
-      for i, line in @lines key i {
-        if line.sender.is_me {
-          <small>"{money(line.amount, trip.currency)} to {isolated(line.receiver.name)}"</small>
-        } else if line.receiver.is_me {
-          <small>"{money(line.amount, trip.currency)} from {isolated(line.sender.name)}"</small>
+      for i, repayment in @repayments key i {
+        amount = money(repayment.amount, trip.currency)
+        if repayment.sender.is_me {
+          <small>"{amount} to {isolated(repayment.receiver.name)}"</small>
+        } else if repayment.receiver.is_me {
+          <small>"{amount} from {isolated(repayment.sender.name)}"</small>
         }
       }
     </PositionNotes>

@@ -1,14 +1,14 @@
-// The plan: who is to pay whom.
+// Who is to pay whom.
 import icons { Icon }
 import ../../share/names { isolated }
-import ../../src/settling { PlanLine, Summary }
+import ../../src/settling { ListedRepayment, Summary }
 import ../../src/trip { Currency }
 import ./payment_form { NewPayment }
 import ./words { money }
 
 pub view SettleUp(trip_id: Str, currency: Currency, summary: Summary) {
   var is_recording = false
-  var chosen: PlanLine? = none
+  var chosen: ListedRepayment? = none
 
   <section class="settle-up">
     <header>
@@ -24,23 +24,23 @@ pub view SettleUp(trip_id: Str, currency: Currency, summary: Summary) {
         </button>
       }
     </header>
-    if summary.plan is some(lines) {
-      if lines.is_empty() { <p class="muted">"There's nothing to settle."</p> }
+    if summary.plan is some(repayments) {
+      if repayments.is_empty() { <p class="muted">"There's nothing to settle."</p> }
       <ul class="list">
-        for line in lines key "{line.sender.id} {line.receiver.id}" {
+        for repayment in repayments key "{repayment.sender.id} {repayment.receiver.id}" {
           <li>
             <div class="plan-line">
               <span>
-                "{isolated(line.sender.name)} is to pay {isolated(line.receiver.name)} "
-                <b>{money(line.amount, currency)}</b>
+                "{isolated(repayment.sender.name)} is to pay {isolated(repayment.receiver.name)} "
+                <b>{money(repayment.amount, currency)}</b>
               </span>
             </div>
-            if line.may_record {
+            if repayment.may_record {
               <button
                 class="end"
-                aria-label="Record a payment from {isolated(line.sender.name)} to {isolated(line.receiver.name)}"
+                aria-label="Record a payment from {isolated(repayment.sender.name)} to {isolated(repayment.receiver.name)}"
                 on.click={
-                  @chosen = line
+                  @chosen = repayment
                   @is_recording = true
                 }
               >
@@ -60,7 +60,7 @@ pub view SettleUp(trip_id: Str, currency: Currency, summary: Summary) {
         trip_id={trip_id}
         currency={currency}
         members={summary.members}
-        line={@chosen}
+        repayment={@chosen}
         on.close={@is_recording = false}
       />
     }

@@ -59,8 +59,8 @@ pub fn seen_by(party: Party, member: TestClient) -> Text {
     .join(", ")
 }
 
-// The lines that they're shown, in cents.
-pub fn plan_for(party: Party, member: TestClient) -> Text {
-  lines = member.send(Server.settling.summary(party.id)).plan else panic("there's no plan")
-  lines.map(it => "{it.sender.name}>{it.receiver.name} {it.amount}").join(", ")
+// The repayments that they're shown, in cents.
+pub fn who_pays_whom(party: Party, member: TestClient) -> Text {
+  repayments = member.send(Server.settling.summary(party.id)).plan else panic("there's no plan")
+  repayments.map(it => "{it.sender.name}>{it.receiver.name} {it.amount}").join(", ")
 }

@@ -1,6 +1,6 @@
-// Why the plan works. Lay the debts end to end along a ruler, and the credits beside them. Each
-// line is then where its sender's debt overlaps its receiver's credit. None of this runs.
-part of settlement
+// Why `repayments_for` works. Lay the debts end to end along a ruler, and the credits beside them.
+// A repayment is then where its sender's debt overlaps its receiver's credit. None of this runs.
+part of repayment
 
 // Where on the ruler someone's debt begins, and their credit.
 spec fn debt_mark(balances: [Int], at: Int) -> Int {
@@ -21,20 +21,25 @@ spec fn overlap(balances: [Int], sender: Int, receiver: Int) -> Int {
   max(end - start, 0)
 }
 
-pub spec fn is_plan_for(lines: [Line], balances: [Int]) -> Bool {
-  is_plan_until(lines, balances, balances.size, 0)
+pub spec fn are_repayments_for(repayments: [Repayment], balances: [Int]) -> Bool {
+  are_repayments_until(repayments, balances, balances.size, 0)
 }
 
-spec fn is_plan_until(lines: [Line], balances: [Int], sender: Int, receiver: Int) -> Bool {
+spec fn are_repayments_until(
+  repayments: [Repayment],
+  balances: [Int],
+  sender: Int,
+  receiver: Int,
+) -> Bool {
   every i in 0..balances.size {
     every j in 0..balances.size {
-      amount_between(lines, i, j)
+      amount_between(repayments, i, j)
         == if i < sender or (i == sender and j < receiver) { overlap(balances, i, j) } else { 0 }
     }
   }
 }
 
-// How far along the ruler the plan has got when it comes to this pair.
+// How far along the ruler the loop has got when it comes to this pair.
 spec fn moved_before(balances: [Int], sender: Int, receiver: Int) -> Int {
   min(
     max(credit_mark(balances, receiver), debt_mark(balances, sender)),
@@ -84,7 +89,7 @@ proof fn marks_add_up(balances: [Int], at: Int) {
   if at > 0 { marks_add_up(balances, at - 1) }
 }
 
-// As much as fits both is their overlap, and paying it moves the plan on to the next pair.
+// As much as fits both is their overlap, and paying it moves the loop on to the next pair.
 proof fn one_step(balances: [Int], sender: Int, receiver: Int) {
   require 0 <= sender < balances.size and 0 <= receiver < balances.size
 
@@ -101,17 +106,19 @@ proof fn one_step(balances: [Int], sender: Int, receiver: Int) {
   marks_rise(balances)
 }
 
-// Paying all or part of a line cuts the same stretch out of the debts and the credits.
-pub proof fn paying_keeps_other_lines(
+// Paying all or part of a repayment cuts the same stretch out of the debts and the credits.
+pub proof fn paying_keeps_other_repayments(
   before: [Int],
   after: [Int],
-  was: [Line],
-  now: [Line],
+  was: [Repayment],
+  now: [Repayment],
   sender: Int,
   receiver: Int,
   amount: Int,
 ) {
-  require is_plan_for(was, before) and is_plan_for(now, after) and after.size == before.size
+  require are_repayments_for(was, before)
+    and are_repayments_for(now, after)
+    and after.size == before.size
   require 0 <= sender < before.size and 0 <= receiver < before.size
   require 0 < amount <= amount_between(was, sender, receiver)
   require every at, balance in before {
