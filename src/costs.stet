@@ -56,7 +56,7 @@ export mutation change(
   claim if succeeds { identical(db, old db) or db.is_fair_save(old db, id, tx) }
 
   var trip = access.trip(db, tx.user_id, id, :manage)
-  at = position_of(trip, cost_id)
+  at = index_of(trip, cost_id)
   saved = copy trip.sheet.costs[at]
   booking = edited.over(saved.booking)
   if booking == saved.booking { return booking }
@@ -74,7 +74,7 @@ export mutation remove(edit db: State, edit tx: Tx, id: Text, seen: Seen<Cost>) 
   claim if succeeds { db.is_fair_save(old db, id, tx) }
 
   var trip = access.trip(db, tx.user_id, id, :manage)
-  saved = copy trip.sheet.costs[position_of(trip, seen.value.id)]
+  saved = copy trip.sheet.costs[index_of(trip, seen.value.id)]
   seen.check_unchanged(saved)
   if trip.sum_paid(saved.id) != 0 {
     fail calls.invalid("Something has been paid toward this cost. Record its refund first.")
@@ -84,7 +84,7 @@ export mutation remove(edit db: State, edit tx: Tx, id: Text, seen: Seen<Cost>) 
   db.save(edit tx, id, trip, :removed_cost(saved.booking))
 }
 
-pub fn position_of(trip: Trip, cost_id: Str) -> Size {
+pub fn index_of(trip: Trip, cost_id: Str) -> Size {
   trip.sheet.costs.find_where(cost => cost.id == cost_id)
     else fail calls.not_found("That cost has been removed.")
 }

@@ -1,4 +1,5 @@
-// A line in a trip's history.
+// Something that happened on a trip, as it's saved. The page and NOTES.md call it a line of
+// history.
 import time
 import ./cost { Booking, Cents, Day }
 import ./trip { Plan }

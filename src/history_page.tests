@@ -47,11 +47,11 @@ test "the history tells who left, who released whom and how costs changed" with 
   })
 }
 
-test "the history says where a trip has been moved to" with test_tabs {
+test "the history gives a trip's new destination" with test_tabs {
   play(() => {
     party = party_of_three()
-    moved = Edit.of(ski_week, Plan { ..ski_week, destination: "Zermatt" })
-    _ = party.ann.send(Server.organizing.change_plan(party.id, moved))
+    edited = Edit.of(ski_week, Plan { ..ski_week, destination: "Zermatt" })
+    _ = party.ann.send(Server.organizing.change_plan(party.id, edited))
     expect party.open(party.bo, "/history").texts(css(".history small"))[0]
       == "Ski week, Zermatt, Mar 20, 2027 – Mar 27, 2027"
   })

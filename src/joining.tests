@@ -50,14 +50,14 @@ test "someone who is released just before they come back is asked again" with sc
 }
 
 test "joining does just what the offer said, whoever has come or gone since" with scenarios {
-  (guest, moves) = (each(0..4), [each(0..4), each(0..4)])
+  (guest, others) = (each(0..4), [each(0..4), each(0..4)])
   play(() => {
     party = party_of_three()
     friends = [copy party.bo, copy party.cy, joined("di"), joined("ed")]
     skip_days(4)
     for leaver in friends[..2] { party.come_or_go(leaver) }
     (offer, call) = (party.offer_to(friends[guest]), party.joining_call(friends[guest]))
-    for who in moves {
+    for who in others {
       if who != guest { party.come_or_go(friends[who]) }
     }
 

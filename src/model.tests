@@ -153,7 +153,11 @@ pub fn Model.rises(self, person: Str) -> List<(Int, Int)> {
 // ## Requests
 
 // `press` is a try at joining or leaving, whether or not they've been approved.
-pub type Move = ask(Friend) | answer(Friend, is_approved: Bool) | press(Friend) | replace_link
+pub type RequestStep =
+  | ask(Friend)
+  | answer(Friend, is_approved: Bool)
+  | press(Friend)
+  | replace_link
 
 fn Model.would_release(self, person: Str) -> Bool {
   not (@going.has(person) or @queue.has(person) or @queue.is_empty())
@@ -164,8 +168,8 @@ pub fn Model.is_kept_out(self, person: Str) -> Bool {
 }
 
 // Returns false if it's refused.
-pub fn Model.attempt(edit self, move: Move) -> Bool {
-  match move {
+pub fn Model.attempt(edit self, step: RequestStep) -> Bool {
+  match step {
     :ask(friend) if @requests.has(friend.name) => {}
     :ask(friend) if @would_release(friend.name) => @requests[friend.name] = :unanswered
     :answer(friend, true) if @requests.has(friend.name) => @requests[friend.name] = :approved

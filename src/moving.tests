@@ -9,7 +9,7 @@ import ./main { play }
 import ./organizing
 import ./scenes/money { pay_supplier, sending, who_pays_whom }
 import ./scenes/party {
-  Party, april_dates, dates, debts, leave_at, line_count, locked_party, open_party, skip_days,
+  Party, april_dates, dates, debts, event_count, leave_at, locked_party, open_party, skip_days,
 }
 import ./scenes/samples { booked, march, ski_week }
 import ./scenes/users { joined }
@@ -44,9 +44,9 @@ const locks_chalet = "That would lock Chalet in at once. Choose a later day."
 test "a trip that's put off takes its last days with it" {
   play(() => {
     party = open_party()
-    lines = line_count(party)
+    events = event_count(party)
     move_to(party, "2027-04-03")
-    expect dates(party) == april_dates and line_count(party) == lines + 1
+    expect dates(party) == april_dates and event_count(party) == events + 1
     expect last_deed(party) == :moved(14, day("2027-04-03"), day("2027-04-10"))
     expect prices(party) == "0, 30000 after 2027-03-24, 40000 after 2027-03-28"
     skip_days(8)
@@ -102,14 +102,14 @@ test "a new first day is today or later, in the trip's own time zone" {
     ann = joined("ann")
     id = ann.send(Server.trips.create(ski_week, "Pacific/Honolulu", :usd))
     party = Party(id, ann, joined("bo"), joined("cy"))
-    lines = line_count(party)
+    events = event_count(party)
     expect_refused(party, "2027-02-27", "Choose today or a later day.")
     move_to(party, "2027-02-28")
 
     // Once the trip is over, its own first day still changes nothing, and a new one reopens it.
     skip_days(10)
     move_to(party, "2027-02-28")
-    expect line_count(party) == lines + 1
+    expect event_count(party) == events + 1
     move_to(party, "2027-03-20")
     expect ann.send(Server.leaving.standing(id)) is :going(_)
   })
@@ -118,13 +118,13 @@ test "a new first day is today or later, in the trip's own time zone" {
 test "of several who move a trip at the same time, only the organizer does, and only once" {
   play(() => {
     party = open_party()
-    (call, lines) = (Server.moving.move(party.id, day("2027-04-03")), line_count(party))
+    (call, events) = (Server.moving.move(party.id, day("2027-04-03")), event_count(party))
     racing = [copy party.ann, copy party.bo, copy party.ann, joined("mal")]
     statuses = simulate(only: [], () => tasks.map_index(4, i => racing[i].post_call(call).status()))
     expect statuses == [200, 403, 200, 404]
     kill()
     start([])
-    expect dates(party) == april_dates and line_count(party) == lines + 1
+    expect dates(party) == april_dates and event_count(party) == events + 1
   })
 }
 

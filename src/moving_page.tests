@@ -3,7 +3,7 @@ import test_tabs { BrowserTab, css }
 import server/scenarios { becomes_true, wait }
 import ./cost { Booking }
 import ./main { play }
-import ./scenes/party { april_dates, dates, line_count, locked_party, open_party, rebook }
+import ./scenes/party { april_dates, dates, event_count, locked_party, open_party, rebook }
 import ./scenes/samples { march, van }
 
 with scenarios
@@ -17,19 +17,19 @@ test "two screens show the new dates and move the trip once, and the old way mov
     party = open_party()
     expect not party.open(party.bo, "/settings").is_visible("Move the trip")
     (first, second) = (party.open(party.ann, "/settings"), party.open(party.ann, "/settings"))
-    lines = line_count(party)
+    events = event_count(party)
     for tab in [first, second] {
       tab.type("New first day", "2027-04-03")
       expect outcome(tab)
         == ["Apr 3, 2027 – Apr 10, 2027, 14 days later", "Cancel by Mar 24", "Cancel by Mar 28"]
     }
 
-    expect line_count(party) == lines
+    expect event_count(party) == events
     first.click("Move to these dates")
     expect first.is_visible("Apr 3 – Apr 10, 2027") and first.value("New first day") == ""
     expect becomes_true(5s, () => outcome(second) == ["The trip already starts on that day."])
     second.click("Move to these dates")
-    expect dates(party) == april_dates and line_count(party) == lines + 1
+    expect dates(party) == april_dates and event_count(party) == events + 1
 
     expect first.value("First day") == "2027-04-03"
     first.type("Last day", "2027-04-12")

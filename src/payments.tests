@@ -4,7 +4,7 @@ import ./main { play }
 import ./organizing
 import ./scenes/money { awaited, seen_by, sending, who_pays_whom }
 import ./scenes/party {
-  Party, leave_at, line_count, open_party, party_of_three, planned_by, skip_days,
+  Party, event_count, leave_at, open_party, party_of_three, planned_by, skip_days,
 }
 import ./scenes/users { joined }
 import ./shares
@@ -48,7 +48,7 @@ test "of two who confirm and two who cancel at the same time, one side wins, onc
   play(() => {
     party = party_of_three()
     party.bo.send(sending(party, "bo", "cy", 1))
-    (payment, lines) = (awaited(party, party.bo), line_count(party))
+    (payment, events) = (awaited(party, party.bo), event_count(party))
     (yes, no) =
       (Server.payments.confirm(party.id, payment), Server.payments.cancel(party.id, payment))
     racing = [(party.ann, yes), (party.bo, no), (party.cy, yes), (party.cy, no)]
@@ -61,7 +61,7 @@ test "of two who confirm and two who cancel at the same time, one side wins, onc
     kill()
     start([])
     expect seen_by(party, party.bo) == if is_confirmed { "bo>cy 100" } else { "" }
-    expect line_count(party) == lines + 1
+    expect event_count(party) == events + 1
   })
 }
 
@@ -113,9 +113,9 @@ test "someone who has gone records a payment only with those who are named on th
     expect who_pays_whom(party, party.ann) == "bo>ann 40000, di>ann 30000, di>cy 10000"
     for name in ["ann", "di"] { party.cy.send(sending(party, "cy", name, 1)) }
 
-    (refusals, lines) = (answers_to(party, party.cy, cy, ed), line_count(party))
+    (refusals, events) = (answers_to(party, party.cy, cy, ed), event_count(party))
     expect refusals.all(it => it.starts_with("400") and it.contains("never on this trip"))
-    expect answers_to(party, party.cy, cy, bo) == refusals and line_count(party) == lines
+    expect answers_to(party, party.cy, cy, bo) == refusals and event_count(party) == events
 
     // A payment names him until it's canceled.
     party.bo.send(sending(party, "bo", "cy", 5))

@@ -22,7 +22,7 @@ fn requests_seen_by(party: Party, member: TestClient) -> List<Text> {
   member.send(Server.requests.list(party.id)).map(it => "{it.name} {it.address} {it.status.name}")
 }
 
-fn history_of(party: Party) -> List<history.Line> {
+fn history_of(party: Party) -> List<history.ListedEvent> {
   party.cy.send(Server.history.newest(party.id, none)).lines
 }
 
@@ -70,7 +70,7 @@ test "asking and approving change nothing until the guest joins" {
     expect (terms.total, terms.locked) == (400_00, 300_00)
     di.send(party.joining_call(di))
     expect debts(party) == "ann 40000, di 40000, cy 40000"
-    expect history_of(party)[..3].map(line => line.deed)
+    expect history_of(party)[..3].map(it => it.deed)
       == [:joined("bo"), :approved(Guest { name: "di", is_new: true }), :left(300_00)]
   })
 }
@@ -107,7 +107,7 @@ test "the organizer can change an answer until the guest joins, and each change 
     party.decline(di)
     expect_kept_out(party, di)
     for _ in 0..2 { party.approve(di) }
-    expect history_of(party)[..4].map(line => line.deed)
+    expect history_of(party)[..4].map(it => it.deed)
       == [:approved(named), :declined(named), :approved(named), :left(300_00)]
     di.send(party.joining_call(di))
     expect party.ann.send(approving) fails e and e.message.starts_with("That request is gone.")
@@ -134,7 +134,7 @@ test "joining uses up a request, and someone who was released has to ask too" {
     leave_at(party, di, 300_00)
     expect_kept_out(party, party.bo)
     party.admit(party.bo)
-    expect history_of(party)[..2].map(line => line.deed)
+    expect history_of(party)[..2].map(it => it.deed)
       == [:joined("di"), :approved(Guest { name: "bo", is_new: false })]
     leave_at(party, party.cy, 300_00)
     expect party.invitation_to(di).request is none

@@ -7,7 +7,7 @@ import ./costs
 import ./joining { Terms }
 import ./leaving { Hold, Quote, Standing }
 import ./main { play }
-import ./model { Deal, Friend, Model, Move, Step, opening }
+import ./model { Deal, Friend, Model, RequestStep, Step, opening }
 import ./money_model { Cash, Dealing, Purse }
 import ./moving
 import ./organizing
@@ -63,8 +63,8 @@ fn Group.send(self, step: Step, before: Model, after: Model) {
   }
 }
 
-fn Group.send_move(edit self, move: Move, before: Model) {
-  match move {
+fn Group.send_request_step(edit self, step: RequestStep, before: Model) {
+  match step {
     :ask(friend) => @friends[Int(friend)].send(Server.requests.ask(@id, @code))
     :answer(friend, is_approved) => {
       listed = @ann.send(Server.requests.list(@id))
@@ -171,12 +171,12 @@ fn Group.take_step(edit self, edit model: Model, step: Step) {
   @expect_same(model)
 }
 
-fn Group.attempt(edit self, edit model: Model, move: Move) {
+fn Group.attempt(edit self, edit model: Model, step: RequestStep) {
   before = copy model
-  if model.attempt(move) {
-    @send_move(move, before)
+  if model.attempt(step) {
+    @send_request_step(step, before)
   } else {
-    expect @send_move(move, before) fails e and e.message.contains(match move {
+    expect @send_request_step(step, before) fails e and e.message.contains(match step {
       :ask(_) => "no need to ask"
       :answer(_, _) => "That request is gone."
       else => "organizer's approval"
@@ -194,17 +194,19 @@ test "the server agrees with the model, and refuses just what it does" (steps: S
   })
 }
 
-type Moves = List<Move> where 10 <= it.size <= 20
+type RequestSteps = List<RequestStep> where 10 <= it.size <= 20
 
-// Generated moves follow these, so that they start with two in line and two requests.
-const first_moves: List<Move> = [:press(:bo), :ask(:flo), :ask(:ed), :answer(:ed, true)]
+// Generated steps follow these, so that they start with two in line and two requests.
+const first_request_steps: List<RequestStep> = [
+  :press(:bo), :ask(:flo), :ask(:ed), :answer(:ed, true),
+]
 
-test "the server agrees with the model on who may ask, and who may join" (moves: Moves)
+test "the server agrees with the model on who may ask, and who may join" (steps: RequestSteps)
     with scenarios {
   play(() => {
     var model = Model {}, group = new_group(model)
     for step in opening { group.take_step(edit model, step) }
-    for move in first_moves + moves { group.attempt(edit model, move) }
+    for step in first_request_steps + steps { group.attempt(edit model, step) }
   })
 }
 

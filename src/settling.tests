@@ -8,7 +8,7 @@ import ./payments
 import ./scenes/money {
   awaited, party_with_flights, pay_supplier, refunds, seen_by, sending, who_pays_whom,
 }
-import ./scenes/party { Party, leave_at, line_count, locked_party, rebook, skip_days }
+import ./scenes/party { Party, event_count, leave_at, locked_party, rebook, skip_days }
 import ./scenes/samples { chalet }
 import ./scenes/users { joined }
 import ./shares
@@ -39,7 +39,7 @@ test "a payment changes no figure until it's confirmed, and then counts once" {
     party = locked_party()
     (id, ann, bo, cy) = (party.id, party.ann, party.bo, party.cy)
     pay_supplier(party, "Chalet", "ann", 900)
-    (figures, lines) = (ann.send(Server.shares.payers(id)), line_count(party))
+    (figures, events) = (ann.send(Server.shares.payers(id)), event_count(party))
     bo.send(sending(party, "bo", "ann", 150))
     payment = awaited(party, ann)
     for member in [bo, cy] {
@@ -59,7 +59,7 @@ test "a payment changes no figure until it's confirmed, and then counts once" {
     cy.send(sending(party, "cy", "ann", 400))
     ann.send(Server.payments.cancel(id, awaited(party, ann)))
     expect who_pays_whom(party, ann) == "bo>ann 25000, cy>ann 40000"
-      and line_count(party) == lines + 4
+      and event_count(party) == events + 4
 
     ann.send(sending(party, "ann", "bo", 10))
     expect ann.send(Server.payments.confirm(id, awaited(party, ann))) fails e

@@ -71,6 +71,7 @@ pub fn Place.pays(self, cost: Cost) -> Bool {
 
 fn Place.turn(self) -> Int { @departure?.turn else 0 }
 
+// An index into `places`, and nothing to do with money. saved/ records this name.
 fn Sheet.position(self, person: Str) -> Size? {
   @places.find_where(place => place.person == person)
 }

@@ -1,4 +1,5 @@
-// The line of people who are waiting to be replaced.
+// The line of people who are waiting to be replaced. What the page calls a line of history is an
+// Event, and a line of the plan is a Repayment.
 part of sheet
 
 pub fn Sheet.departure_of(self, person: Str) -> Departure? { @place_of(person)?.departure }

@@ -10,7 +10,7 @@ import ./event { Deed, Event }
 import ./payment { Payment }
 import ./request { Request, Status }
 import ./trip { Trip, day_in }
-import ./trip_rules { Change, is_fair_edit, is_fair_start, is_fair_step, replaces_someone }
+import ./trip_rules { Change, is_fair_edit, is_fair_start, is_fair_payment_step, replaces_someone }
 
 // A form shows the message that follows each `where`.
 pub type UserName = Text
@@ -78,7 +78,7 @@ pub spec fn State.is_fair_save(self, before: State, id: Str, tx: saved_state.Tx)
   today = day_in(was.zone, tx.now) else return false
   @trips.differs_only_at(before.trips, id)
     and is_fair_edit(was, trip, tx.user_id, today)
-    and @has_new_line(before, id, tx.user_id, today)
+    and @has_new_event(before, id, tx.user_id, today)
 }
 
 // The same for a payment. Each mutation that changes one claims this.
@@ -93,20 +93,20 @@ pub spec fn State.is_fair_payment(
   payment = @saved_payment(id, payment_id) else return false
   today = day_in(trip.zone, tx.now) else return false
   @payments.differs_only_at(before.payments, (id, payment_id))
-    and is_fair_step(trip, tx.user_id, before.saved_payment(id, payment_id), payment)
+    and is_fair_payment_step(trip, tx.user_id, before.saved_payment(id, payment_id), payment)
     and trip.people.has(tx.user_id)
-    and @has_new_line(before, id, tx.user_id, today)
+    and @has_new_event(before, id, tx.user_id, today)
 }
 
-spec fn State.has_new_line(self, before: State, id: Str, actor: Str, day: time.Date) -> Bool {
+spec fn State.has_new_event(self, before: State, id: Str, actor: Str, day: time.Date) -> Bool {
   @events.count_in(:under(id)) == before.events.count_in(:under(id)) + 1
     and every key: (Text, Text) {
       identical(@events.row(key), before.events.row(key))
         or (key.0 == id
           and before.events.row(key) is none
-          and opened(id, @events.row(key)) is some(line)
-          and line.actor == actor
-          and line.day == day)
+          and opened(id, @events.row(key)) is some(event)
+          and event.actor == actor
+          and event.day == day)
     }
 }
 
@@ -119,7 +119,7 @@ pub fn State.add(edit self, edit tx: saved_state.Tx, id: Str, take trip: Trip) {
 pub fn State.save(edit self, edit tx: saved_state.Tx, id: Str, take trip: Trip, deed: Deed) {
   claim @trips.differs_only_at(old @trips, id) and identical(@saved_trip(id), some(old trip))
   claim day_in(old trip.zone, tx.now) is some(today)
-    and @has_new_line(old self, id, tx.user_id, today)
+    and @has_new_event(old self, id, tx.user_id, today)
 
   @record(edit tx, id, trip, deed)
   @trips.put(id, Private(id, trip))
@@ -136,7 +136,7 @@ pub fn State.save_payment(
 ) {
   claim @payments.differs_only_at(old @payments, (id, old payment.id))
   claim identical(@saved_payment(id, old payment.id), some(old payment))
-  claim day_in(trip.zone, tx.now) is some(today) and @has_new_line(old self, id, tx.user_id, today)
+  claim day_in(trip.zone, tx.now) is some(today) and @has_new_event(old self, id, tx.user_id, today)
 
   @record(edit tx, id, trip, deed)
   @payments.put((id, copy payment.id), Private(id, payment))
@@ -314,7 +314,7 @@ pub State is saved_state.Stored {
       stored = before.trips.get(id)
       trip = opened(id, stored) else return false
       payment = opened(id, new_row) else return false
-      is_fair_step(trip, tx.user_id, opened(id, old_row), payment)
+      is_fair_payment_step(trip, tx.user_id, opened(id, old_row), payment)
     })
 
     kept_fair_steps =

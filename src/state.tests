@@ -22,7 +22,7 @@ fn trip_for_one() -> Trip {
 }
 
 // This sorts before any new id.
-const first_line: (Text, Text) = ("ski", "0")
+const first_event: (Text, Text) = ("ski", "0")
 
 fn request_with(status: Status) -> Request {
   Request { order: "0", address: Private("ski", "guest@example.com"), status }
@@ -46,7 +46,7 @@ fn broken_by(user_id: Str, make_edit: fn(edit State, edit saved_state.Tx)) -> Te
     before.payments.insert(("ski", stage.name), Private("ski", payment_at(stage, stage.name)))
   }
 
-  before.events.insert(first_line, Private("ski", Event {
+  before.events.insert(first_event, Private("ski", Event {
     day: march(1),
     actor: "ann",
     deed: :planned,
@@ -268,41 +268,42 @@ test "each step of a payment adds a line" {
     == "each step of a payment adds a line"
 }
 
-const dis_line = Event { day: march(8), actor: "di", deed: :came_back }
+const dis_event = Event { day: march(8), actor: "di", deed: :came_back }
 
-fn broken_by_line(user_id: Str, key: (Text, Text), event: Event) -> Text {
+fn broken_by_event(user_id: Str, key: (Text, Text), event: Event) -> Text {
   broken_by(user_id, (db, _) => db.events.put(key, Private("ski", event)))
 }
 
 test "history is never rewritten" {
   rule = "history is never rewritten"
-  expect broken_by("ann", (db, _) => db.events.remove(first_line)) == rule
-  expect broken_by_line("di", first_line, dis_line) == rule
+  expect broken_by("ann", (db, _) => db.events.remove(first_event)) == rule
+  expect broken_by_event("di", first_event, dis_event) == rule
 }
 
 test "a trip's history has a line for each change, and goes with it" {
   rule = "a trip's history has a line for each change, and goes with it"
   relinked = Trip { ..sample_trip(), link_code: "another" }
   expect broken_by("ann", (db, _) => db.trips.put("ski", Private("ski", relinked))) == rule
-  leaving_a_line = broken_by("ann", (db, tx) => {
+  leaving_an_event = broken_by("ann", (db, tx) => {
     db.save(edit tx, "spa", trip_for_one(), :planned)
     db.trips.remove("spa")
   })
 
-  expect leaving_a_line == rule
+  expect leaving_an_event == rule
 }
 
 test "a new line has today's date, and the name of the member who acted" {
   rule = "a new line has today's date, and the name of the member who acted"
-  expect broken_by_line("di", ("ski", "1"), dis_line) == ""
-  expect broken_by_line("ann", ("ski", "1"), dis_line) == rule
-  expect broken_by_line("di", ("ski", "1"), Event { ..dis_line, day: march(5) }) == rule
-  expect broken_by_line("mal", ("ski", "1"), Event { ..dis_line, actor: "mal" }) == rule
-  expect broken_by_line("ann", ("spa", "1"), Event { ..dis_line, actor: "ann" }) == rule
+  expect broken_by_event("di", ("ski", "1"), dis_event) == ""
+  expect broken_by_event("ann", ("ski", "1"), dis_event) == rule
+  expect broken_by_event("di", ("ski", "1"), Event { ..dis_event, day: march(5) }) == rule
+  expect broken_by_event("mal", ("ski", "1"), Event { ..dis_event, actor: "mal" }) == rule
+  expect broken_by_event("ann", ("spa", "1"), Event { ..dis_event, actor: "ann" }) == rule
 }
 
 test "a new line goes at the end of its history" {
-  expect broken_by_line("di", ("ski", ""), dis_line) == "a new line goes at the end of its history"
+  expect broken_by_event("di", ("ski", ""), dis_event)
+    == "a new line goes at the end of its history"
 }
 
 test "a trip that other people are on isn't deleted" {

@@ -69,7 +69,7 @@ export mutation set_paid(
   }
 
   var trip = access.trip(db, tx.user_id, id, :manage)
-  cost = copy trip.sheet.costs[costs.position_of(trip, cost_id)]
+  cost = copy trip.sheet.costs[costs.index_of(trip, cost_id)]
   if not trip.people.has(person) { fail calls.invalid("They were never on this trip.") }
 
   was = trip.paid_toward(cost_id, person)

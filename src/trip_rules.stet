@@ -23,7 +23,7 @@ pub fn replaces_someone(before: Trip, after: Trip, actor: Str) -> Bool {
 }
 
 // Whether `actor` may take a payment from `was`, which is none if it's new, to `now`.
-pub fn is_fair_step(trip: Trip, actor: Str, was: read Payment?, now: Payment) -> Bool {
+pub fn is_fair_payment_step(trip: Trip, actor: Str, was: read Payment?, now: Payment) -> Bool {
   // Rule 16, whatever else this comes to allow.
   claim if result and now.stage is :confirmed { actor != now.sender }
   claim if result { was?.stage != :confirmed }

@@ -15,14 +15,14 @@ view History(id: Text, before: Text? = none) at "/trips/{id}/history" in TripLay
 
   <title>"History of {isolated(@trip.plan.name)}"</title>
   <ol class="list history">
-    for line in @page.lines {
+    for listed in @page.lines {
       <li>
-        <Initials name={line.name}/>
+        <Initials name={listed.name}/>
         <div>
-          <span class="deed"><b>{isolated(line.name)}</b>" {describe(line.deed, @trip)}"</span>
-          if detail(line.deed, @trip) is some(text) { <small>{text}</small> }
+          <span class="deed"><b>{isolated(listed.name)}</b>" {describe(listed.deed, @trip)}"</span>
+          if detail(listed.deed, @trip) is some(text) { <small>{text}</small> }
         </div>
-        <span class="muted end">{short_date(line.day, @trip.today)}</span>
+        <span class="muted end">{short_date(listed.day, @trip.today)}</span>
       </li>
     }
   </ol>

@@ -158,6 +158,6 @@ pub fn dates(party: Party) -> Text {
 // This is what `dates` gives once `open_party`'s trip has been put off by two weeks.
 pub const april_dates = "2027-04-03 to 2027-04-10: Chalet 2027-03-24, Van 2027-03-28"
 
-pub fn line_count(party: Party) -> Int {
+pub fn event_count(party: Party) -> Int {
   party.ann.send(Server.history.newest(party.id, none)).lines.size
 }
