@@ -21,6 +21,8 @@ pub const has_left = "You've left this trip, and you owe none of its costs."
 pub const not_your_payment =
   calls.forbidden("Only a payment's sender, its receiver or the organizer can do that.")
 
+pub const never_joined = calls.invalid("They were never on this trip.")
+
 pub type Action = see | manage | leave
 
 // Says why someone may not do this. The first row that matches wins.

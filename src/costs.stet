@@ -1,8 +1,9 @@
 // A trip's costs, which its organizer enters.
-import calls { Edit, Seen }
+import calls { CallError, Edit, Seen }
 import fields
 import time
 import server/backend { Now, Tx, User }
+import ../share/names { isolated }
 import ./access
 import ./cost { Booking, Cents, Cost }
 import ./sheet { Sheet }
@@ -87,6 +88,11 @@ export mutation remove(edit db: State, edit tx: Tx, id: Text, seen: Seen<Cost>) 
 pub fn index_of(trip: Trip, cost_id: Str) -> Size {
   trip.sheet.costs.find_where(cost => cost.id == cost_id)
     else fail calls.not_found("That cost has been removed.")
+}
+
+// The refusal for dates on which a trip would end before this cost's last day.
+pub fn ends_too_soon_for(cost: Cost) -> CallError {
+  calls.invalid("The trip can't end before the last day to cancel {isolated(cost.booking.title)}.")
 }
 
 fn check_last_day(trip: Trip, booking: Booking) {

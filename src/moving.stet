@@ -5,6 +5,7 @@ import server/backend { Now, Tx, User }
 import ../share/names { isolated }
 import ./access
 import ./cost { Day, Title, moved_by }
+import ./costs
 import ./state { State }
 import ./trip { Plan, Trip, day_in }
 
@@ -76,9 +77,7 @@ fn moved(take trip: Trip, starts: time.Date, today: time.Date) -> Trip {
     (title, last_day) = (cost.booking.title, cost.booking.last_day)
     if trip.sheet.is_fixed(cost, today) {
       // This can only happen if the clock has been set back.
-      if last_day > ends {
-        fail calls.invalid("The trip can't end before the last day to cancel {isolated(title)}.")
-      }
+      if last_day > ends { fail costs.ends_too_soon_for(cost) }
     } else if time.days_between(today, last_day) + days < 0 {
       fail calls.invalid("That would lock {isolated(title)} in at once. Choose a later day.")
     }

@@ -1,9 +1,9 @@
 // What an organizer does to the trip itself.
 import calls { Edit }
 import server/backend { Tx }
-import ../share/names { isolated }
 import ./access
 import ./books { Books }
+import ./costs
 import ./roster { Roster }
 import ./state { State }
 import ./trip { Plan }
@@ -15,9 +15,7 @@ export mutation change_plan(edit db: State, edit tx: Tx, id: Text, edited: Edit<
   plan = edited.over(trip.plan)
   if plan == trip.plan { return plan }
   if trip.sheet.costs.first_where(cost => cost.booking.last_day > plan.ends) is some(late) {
-    fail calls.invalid(
-      "The trip can't end before the last day to cancel {isolated(late.booking.title)}."
-    )
+    fail costs.ends_too_soon_for(late)
   }
 
   trip.plan = plan

@@ -5,15 +5,14 @@ import time
 import server/backend { Tx, User }
 import ./access
 import ./cost { Amount }
-import ./event { Transfer }
+import ./event { Deed, Transfer }
 import ./payment { Payment, Stage }
 import ./roster { Roster }
 import ./state { State }
+import ./trip { Trip }
 
 const max_recorded = 500
 const page_size = 25
-
-pub const never_joined = calls.invalid("They were never on this trip.")
 
 pub data ListedPayment {
   key id: Text,
@@ -84,7 +83,7 @@ export mutation record(
   if not access.may_handle(trip, recorder, sender, receiver) { fail access.not_your_payment }
   if sender == receiver { fail calls.invalid("Choose two different people.") }
   known = access.known_people(db, recorder, id)
-  if not known.has(sender) or not known.has(receiver) { fail never_joined }
+  if not known.has(sender) or not known.has(receiver) { fail access.never_joined }
 
   if db.payments.count_by(it => it.recorder, (id, recorder)) >= max_recorded {
     fail calls.invalid("You can record up to {max_recorded} payments on a trip.")
@@ -110,16 +109,7 @@ export mutation confirm(edit db: State, edit tx: Tx, id: Text, payment_id: Text)
     )
   }
 
-  if payment.stage is :confirmed { return }
-  if payment.stage is :canceled { fail calls.invalid("That payment has been canceled.") }
-  transfer = named(Roster(db, trip.people), payment)
-  db.save_payment(
-    edit tx,
-    id,
-    trip,
-    Payment { ..payment, stage: :confirmed },
-    :confirmed_payment(transfer),
-  )
+  conclude(edit db, edit tx, id, trip, payment, :confirmed)
 }
 
 export mutation cancel(edit db: State, edit tx: Tx, id: Text, payment_id: Text) {
@@ -133,7 +123,15 @@ export mutation cancel(edit db: State, edit tx: Tx, id: Text, payment_id: Text) 
     fail access.not_your_payment
   }
 
-  if payment.stage is :canceled { return }
+  conclude(edit db, edit tx, id, trip, payment, :canceled)
+}
+
+// Confirms or cancels a payment for good. Doing the same again changes nothing.
+fn conclude(edit db: State, edit tx: Tx, id: Str, trip: Trip, payment: Payment, stage: Stage) {
+  require stage != :unconfirmed
+
+  if payment.stage == stage { return }
+  if payment.stage is :canceled { fail calls.invalid("That payment has been canceled.") }
   if payment.stage is :confirmed {
     fail calls.invalid(
       "That payment is confirmed, so it's final. Record one the other way to mend it."
@@ -141,13 +139,13 @@ export mutation cancel(edit db: State, edit tx: Tx, id: Text, payment_id: Text) 
   }
 
   transfer = named(Roster(db, trip.people), payment)
-  db.save_payment(
-    edit tx,
-    id,
-    trip,
-    Payment { ..payment, stage: :canceled },
-    :canceled_payment(transfer),
-  )
+  deed: Deed = if stage is :confirmed {
+    :confirmed_payment(transfer)
+  } else {
+    :canceled_payment(transfer)
+  }
+
+  db.save_payment(edit tx, id, trip, Payment { ..payment, stage }, deed)
 }
 
 fn named(roster: Roster, payment: Payment) -> Transfer {

@@ -143,7 +143,7 @@ pub fn try_recording(
   claim if succeeds
       and (old db).saved_trip(id)?.sheet.has_place(user.id) == false
       and not result.0.any(member => member.id == other) {
-    result.1 == payments.never_joined and identical(db, old db)
+    result.1 == access.never_joined and identical(db, old db)
   }
 
   offered = settling.summary(user, db, id).members

@@ -70,7 +70,7 @@ export mutation set_paid(
 
   var trip = access.trip(db, tx.user_id, id, :manage)
   cost = copy trip.sheet.costs[costs.index_of(trip, cost_id)]
-  if not trip.people.has(person) { fail calls.invalid("They were never on this trip.") }
+  if not trip.people.has(person) { fail access.never_joined }
 
   was = trip.paid_toward(cost_id, person)
   paid = edited.over(was)
