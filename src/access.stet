@@ -105,11 +105,20 @@ pub fn may_handle(trip: Trip, user_id: Str, sender: Str, receiver: Str) -> Bool 
 }
 
 // Those whom the user may name in a new payment. For someone who has gone, that's just the people
-// on their own page, so that trying an id can't tell them who else has joined.
-pub fn known_people(db: State, user_id: Str, id: Str) -> List<Text> {
-  joined = joined_trip(db, user_id, id)
-  if may(joined, user_id, :see) { return joined.people }
-  Books(joined, payments(db, user_id, id)).named_to(user_id)
+// on their own page, so that trying an id can't tell them who else has joined. Only that needs
+// the trip's books, which are slow to work out, so pass them just if you already have them.
+pub fn known_people(
+  db: State,
+  id: Str,
+  trip: Trip,
+  user_id: Str,
+  books: read Books? = none,
+) -> List<Text> {
+  if may(trip, user_id, :see) { return trip.people }
+  match books {
+    some(ready) => ready.named_to(user_id)
+    none => Books(trip, payments(db, user_id, id)).named_to(user_id)
+  }
 }
 
 pub fn may_confirm(trip: Trip, user_id: Str, payment: Payment) -> Bool {

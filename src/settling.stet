@@ -38,7 +38,9 @@ pub data Summary { position: Position, plan: List<ListedRepayment>?, members: Li
 // payments.
 export query summary(user: User, db: State, id: Text) -> Summary {
   // The page offers just those with whom they may record a payment.
-  claim if succeeds and access.known_people(db, user.id, id) returns known {
+  claim if succeeds
+      and db.saved_trip(id) is some(saved)
+      and access.known_people(db, id, saved, user.id) returns known {
     every person: Text {
       known.has(person) == result.members.any(member => member.id == person)
     }
@@ -47,25 +49,26 @@ export query summary(user: User, db: State, id: Text) -> Summary {
   trip = access.joined_trip(db, user.id, id)
   books = Books(trip, access.payments(db, user.id, id))
   roster = Roster(db, trip.people)
-  var members = trip.people.map(person => {
-    Member { id: person, name: roster.name_of(person), is_me: person == user.id }
-  })
-
   var repayments = List<ListedRepayment>()
   for repayment in books.repayments() {
-    (sender, receiver) = (members[repayment.sender], members[repayment.receiver])
-    if not access.may_see(trip, user.id, sender.id, receiver.id) { continue }
-    may_record = access.may_handle(trip, user.id, sender.id, receiver.id)
-    repayments.push(ListedRepayment { sender, receiver, amount: repayment.amount, may_record })
+    (sender, receiver) = (trip.people[repayment.sender], trip.people[repayment.receiver])
+    if not access.may_see(trip, user.id, sender, receiver) { continue }
+    repayments.push(ListedRepayment {
+      sender: Member(roster, sender, user),
+      receiver: Member(roster, receiver, user),
+      amount: repayment.amount,
+      may_record: access.may_handle(trip, user.id, sender, receiver),
+    })
   }
 
-  if not access.may(trip, user.id, :see) {
-    named = books.named_to(user.id)
-    prove if access.known_people(db, user.id, id) returns known { identical(known, named) }
-    prove every person in trip.people { members.any(member => member.id == person) }
-    members.retain(member => named.has(member.id))
+  known = access.known_people(db, id, trip, user.id, books: books)
+  Summary {
+    position: position_of(books, user.id),
+    plan: if books.can_settle() { some(repayments) } else { none },
+    members: known.map(person => Member(roster, person, user)),
   }
+}
 
-  plan = if books.can_settle() { some(repayments) } else { none }
-  Summary { position: position_of(books, user.id), plan, members }
+fn Member.new(roster: Roster, person: Str, reader: User) -> Member {
+  Member { id: person, name: roster.name_of(person), is_me: person == reader.id }
 }
