@@ -112,7 +112,7 @@ pub fn known_people(
   id: Str,
   trip: Trip,
   user_id: Str,
-  books: read Books? = none,
+  books: read Books?,
 ) -> List<Text> {
   if may(trip, user_id, :see) { return trip.people }
   match books {

@@ -82,7 +82,7 @@ export mutation record(
   if db.payments.has((id, payment.id)) { panic("a new payment has a new id") }
   if not access.may_handle(trip, recorder, sender, receiver) { fail access.not_your_payment }
   if sender == receiver { fail calls.invalid("Choose two different people.") }
-  known = access.known_people(db, id, trip, recorder)
+  known = access.known_people(db, id, trip, recorder, none)
   if not known.has(sender) or not known.has(receiver) { fail access.never_joined }
 
   if db.payments.count_by(it => it.recorder, (id, recorder)) >= max_recorded {

@@ -40,7 +40,7 @@ export query summary(user: User, db: State, id: Text) -> Summary {
   // The page offers just those with whom they may record a payment.
   claim if succeeds
       and db.saved_trip(id) is some(saved)
-      and access.known_people(db, id, saved, user.id) returns known {
+      and access.known_people(db, id, saved, user.id, none) returns known {
     every person: Text {
       known.has(person) == result.members.any(member => member.id == person)
     }
@@ -61,7 +61,7 @@ export query summary(user: User, db: State, id: Text) -> Summary {
     })
   }
 
-  known = access.known_people(db, id, trip, user.id, books: books)
+  known = access.known_people(db, id, trip, user.id, books)
   Summary {
     position: position_of(books, user.id),
     plan: if books.can_settle() { some(repayments) } else { none },
