@@ -4,8 +4,8 @@ import ../../src/payments
 import ../../src/settling
 import ../../src/trips
 import ./layout { Shell }
-import ./payment_list { PaymentList }
-import ./plan { WhereAndWhen }
+import ./payment_list { PaymentLists }
+import ./plan { Banner }
 import ./position { PositionNotes }
 import ./settle_up { SettleUp }
 
@@ -17,11 +17,7 @@ view Former(id: Text, edit unconfirmed_page: Int = 1, edit page: Int = 1) at "/l
 
   <title>{isolated(@card.plan.name)}</title>
   <main class="flow">
-    <div class="banner">
-      <div class="scenery">
-        <h1>{isolated(@card.plan.name)}</h1><WhereAndWhen plan={@card.plan}/>
-      </div>
-    </div>
+    <Banner plan={@card.plan}/>
     <div class="row">
       if @card.standing is :former {
         <span>"You've left this trip, and you owe none of its costs."</span>
@@ -32,19 +28,13 @@ view Former(id: Text, edit unconfirmed_page: Int = 1, edit page: Int = 1) at "/l
     </div>
     <div class="card"><PositionNotes position={@summary.position} currency={@card.currency}/></div>
     <SettleUp trip_id={id} currency={@card.currency} summary={@summary}/>
-    <PaymentList
+    <PaymentLists
       trip_id={id}
       currency={@card.currency}
-      is_confirmed={false}
-      found={@unconfirmed}
-      page={edit @unconfirmed_page}
-    />
-    <PaymentList
-      trip_id={id}
-      currency={@card.currency}
-      is_confirmed={true}
-      found={@confirmed}
-      page={edit @page}
+      unconfirmed={@unconfirmed}
+      confirmed={@confirmed}
+      unconfirmed_page={edit @unconfirmed_page}
+      confirmed_page={edit @page}
     />
   </main>
 }

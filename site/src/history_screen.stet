@@ -1,5 +1,4 @@
 // A trip's history, newest first.
-import locale
 import ../../share/names { isolated }
 import ../../src/cost { Booking }
 import ../../src/event { Deed, Guest }
@@ -7,7 +6,7 @@ import ../../src/history
 import ../../src/trips { Heading }
 import ./people { Initials }
 import ./trip_layout { TripLayout }
-import ./words { money, move_text, payment_label, short_date }
+import ./words { date_range, money, move_text, payment_label, short_date }
 
 view History(id: Text, before: Text? = none) at "/trips/{id}/history" in TripLayout {
   live trip = await Server.trips.heading(id)
@@ -76,9 +75,9 @@ fn detail(deed: Deed, trip: Heading) -> Text? {
   match deed {
     :replanned(plan) => {
       place: Text = if plan.destination.is_blank() { "" } else { ", {isolated(plan.destination)}" }
-      "{isolated(plan.name)}{place}, {locale.date(plan.starts)} – {locale.date(plan.ends)}"
+      "{isolated(plan.name)}{place}, {date_range(plan.starts, plan.ends)}"
     }
-    :moved(_, starts, ends) => "{locale.date(starts)} – {locale.date(ends)}"
+    :moved(_, starts, ends) => date_range(starts, ends)
     :added_cost(booking) | :removed_cost(booking) => terms(booking, trip)
     :changed_cost(was, now) => "Now {terms(now, trip)}. It was {terms(was, trip)}."
     :paid_supplier(_, _, was, now) if was > 0 =>

@@ -9,7 +9,7 @@ import ../../src/trips { Heading }
 import ./confirming { confirming }
 import ./cost_list { CostTable }
 import ./layout { Shell }
-import ./plan { WhereAndWhen }
+import ./plan { Banner }
 import ./welcome { HouseRules }
 import ./words { money }
 
@@ -28,15 +28,10 @@ view Join(id: Text, code: Text) at "/join/{id}/{code}" in Shell {
 
   <title>"Join {isolated(@trip.plan.name)}"</title>
   <main class="flow">
-    <div class="banner">
-      <div class="scenery">
-        <span>
-          "Organized by {isolated(@trip.organizer_name)} · {@invitation.going_count} going"
-        </span>
-        <h1>{isolated(@trip.plan.name)}</h1>
-        <WhereAndWhen plan={@trip.plan}/>
-      </div>
-    </div>
+    <Banner
+      plan={@trip.plan}
+      caption="Organized by {isolated(@trip.organizer_name)} · {@invitation.going_count} going"
+    />
     match @invitation.entry {
       :open(offer) => <OfferForm
         trip={@trip}

@@ -7,7 +7,7 @@ import ../../share/names { isolated }
 import ../../src/moving { NewDates }
 import ../../src/trips { Heading }
 import ./layout { Field }
-import ./words { move_text, short_date }
+import ./words { date_range, move_text, short_date }
 
 pub view MoveForm(trip: Heading) {
   var starts: time.Date? = none
@@ -50,7 +50,7 @@ view MoveButton(...button) {<button ...>"Move to these dates"</button>}
 
 view DateList(trip: Heading, dates: NewDates) {
   <p>
-    <b>"{locale.date(dates.plan.starts)} – {locale.date(dates.plan.ends)}"</b>
+    <b>{date_range(dates.plan.starts, dates.plan.ends)}</b>
     ", {move_text(dates.days)}"
   </p>
   <ul class="list">

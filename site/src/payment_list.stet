@@ -1,4 +1,4 @@
-// A trip's confirmed payments, or those that have yet to be, a page at a time.
+// A trip's payments, a page at a time.
 import locale
 import extra/data_table
 import extra/data_table/pagination { Pagination }
@@ -8,7 +8,35 @@ import ../../src/payments { ListedPayment, PaymentPage }
 import ../../src/trip { Currency }
 import ./words { money, payment_label }
 
-pub view PaymentList(
+// The unconfirmed payments, any `children`, and then the confirmed ones. Only a screen can await a
+// query, so it fetches the two pages.
+pub view PaymentLists(
+  trip_id: Str,
+  currency: Currency,
+  unconfirmed: PaymentPage,
+  confirmed: PaymentPage,
+  edit unconfirmed_page: Int,
+  edit confirmed_page: Int,
+  children: view(),
+) {
+  <PaymentList
+    trip_id={trip_id}
+    currency={currency}
+    is_confirmed={false}
+    found={unconfirmed}
+    page={edit @unconfirmed_page}
+  />
+  children()
+  <PaymentList
+    trip_id={trip_id}
+    currency={currency}
+    is_confirmed={true}
+    found={confirmed}
+    page={edit @confirmed_page}
+  />
+}
+
+view PaymentList(
   trip_id: Str,
   currency: Currency,
   is_confirmed: Bool,

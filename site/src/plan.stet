@@ -7,6 +7,18 @@ import ../../src/trip { Plan }
 import ./layout { Field }
 import ./words { short_date }
 
+// `caption` goes above the trip's name, and `children` below the picture.
+pub view Banner(plan: Plan, caption: Text? = none, children: view()) {
+  <div class="banner">
+    <div class="scenery">
+      if caption is some(text) { <span>{text}</span> }
+      <h1>{isolated(plan.name)}</h1>
+      <WhereAndWhen plan={plan}/>
+    </div>
+    children()
+  </div>
+}
+
 pub view WhereAndWhen(plan: Plan) {
   <p class="where-and-when">
     if not plan.destination.is_blank() {

@@ -10,7 +10,7 @@ import ../../src/trips { Heading }
 import ./balances { Balances }
 import ./bill_list { BillList }
 import ./old_totals { OldTotals }
-import ./payment_list { PaymentList }
+import ./payment_list { PaymentLists }
 import ./people { Mark }
 import ./settle_up { SettleUp }
 import ./trip_layout { TripLayout }
@@ -32,22 +32,17 @@ view WhoPays(
   <title>"Who pays for {isolated(@trip.plan.name)}"</title>
   <SettleUp trip_id={id} currency={@trip.currency} summary={@summary}/>
   <OldTotals trip={@trip} payers={@payers}/>
-  <PaymentList
+  <PaymentLists
     trip_id={id}
     currency={@trip.currency}
-    is_confirmed={false}
-    found={@unconfirmed}
-    page={edit @unconfirmed_page}
-  />
-  <Balances trip={@trip} payers={@payers}/>
-  <BillList trip={@trip} bills={@bills} members={@summary.members}/>
-  <PaymentList
-    trip_id={id}
-    currency={@trip.currency}
-    is_confirmed={true}
-    found={@confirmed}
-    page={edit @page}
-  />
+    unconfirmed={@unconfirmed}
+    confirmed={@confirmed}
+    unconfirmed_page={edit @unconfirmed_page}
+    confirmed_page={edit @page}
+  >
+    <Balances trip={@trip} payers={@payers}/>
+    <BillList trip={@trip} bills={@bills} members={@summary.members}/>
+  </PaymentLists>
   <section>
     <hgroup>
       <h2>"Cost by cost"</h2>

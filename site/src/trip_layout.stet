@@ -3,18 +3,14 @@ import router
 import ../../share/names { isolated }
 import ../../src/trips
 import ./layout { Shell }
-import ./plan { WhereAndWhen }
+import ./plan { Banner }
 
 pub view TripLayout(id: Text, children: view()) at "/trips/{id}" in Shell {
   live trip = await Server.trips.heading(id)
 
   <title>{isolated(@trip.plan.name)}</title>
   <main class="flow">
-    <div class="banner">
-      <div class="scenery">
-        <h1>{isolated(@trip.plan.name)}</h1>
-        <WhereAndWhen plan={@trip.plan}/>
-      </div>
+    <Banner plan={@trip.plan}>
       <nav aria-label="This trip">
         <TripLink href="/trips/{id}" section="">"Overview"</TripLink>
         <TripLink href="/trips/{id}/shares" section="shares">"Who pays"</TripLink>
@@ -23,7 +19,7 @@ pub view TripLayout(id: Text, children: view()) at "/trips/{id}" in Shell {
           <TripLink href="/trips/{id}/settings" section="settings">"Settings"</TripLink>
         }
       </nav>
-    </div>
+    </Banner>
     children()
   </main>
 }

@@ -16,6 +16,11 @@ pub fn short_date(day: time.Date, known: time.Date) -> Text {
   locale.date(day, if day.year == known.year { :month_and_day } else { :medium })
 }
 
+// Both days have their year.
+pub fn date_range(first: time.Date, last: time.Date) -> Text {
+  "{locale.date(first)} – {locale.date(last)}"
+}
+
 // `days` is negative for a move to an earlier date.
 pub fn move_text(days: Int) -> Text {
   "{days.abs().with_noun("day", "days")} {if days < 0 { "earlier" } else { "later" }}"
