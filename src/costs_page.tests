@@ -13,6 +13,8 @@ test "the organizer adds, edits and removes a cost" with test_tabs {
     tab = ann.open_tab("/trips/{planned_by(ann)}")
     expect tab.is_visible("No costs yet")
     tab.click("Add a cost")
+    tab.click("Add cost")
+    expect tab.is_visible("Enter a name of up to 80 characters.")
     tab.type("What it's for", "Chalet")
     tab.type("Amount (USD)", "0")
     tab.type("Last day to cancel", "2027-03-05")

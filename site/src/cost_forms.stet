@@ -1,4 +1,4 @@
-// The dialogs in which the organizer adds a cost and edits one.
+// The dialog in which the organizer adds a cost or edits one.
 import editing { Draft }
 import widgets/dialog
 import ../../src/cost { Booking }
@@ -6,51 +6,56 @@ import ../../src/costs { ListedCost }
 import ../../src/trips { Heading }
 import ./layout { Field }
 
-pub view NewCost(trip: Heading, on.close) {
+// This edits `listed`, or adds a cost if that's none.
+pub view CostDialog(trip: Heading, listed: ListedCost?, on.close) {
+  <dialog.Dialog aria-label={title_for(listed)} on.close={on.close()}>
+    match listed {
+      none => <AddingForm trip={trip} on.close={on.close()}/>
+      some(row) => <EditingForm trip={trip} listed={row} on.close={on.close()}/>
+    }
+  </dialog.Dialog>
+}
+
+fn title_for(listed: ListedCost?) -> Str {
+  if listed is none { "New cost" } else { "Edit cost" }
+}
+
+// These two differ in their draft, which a form has to declare in its own view. One draft of an
+// optional could serve both, but would give a blank name a vaguer error.
+view AddingForm(trip: Heading, on.close) {
   var draft = Draft<Booking>.blank()
 
-  <dialog.Dialog aria-label="New cost" on.close={on.close()}>
-    <form
-      edits={edit @draft}
-      key={trip.id}
-      on.submit={
-        await Server.costs.add(trip.id, form)
-        on.close()
-      }
-    >
-      <h2>"New cost"</h2>
-      <BookingFields trip={trip} booking={edit @draft} is_locked={false}/>
-      <footer>
-        <button type="button" on.click={on.close()}>"Cancel"</button>
-        <button class="primary">"Add cost"</button>
-      </footer>
-    </form>
-  </dialog.Dialog>
+  <form
+    edits={edit @draft}
+    key={trip.id}
+    on.submit={
+      await Server.costs.add(trip.id, form)
+      on.close()
+    }
+  >
+    <FormBody trip={trip} listed={none} booking={edit @draft} on.close={on.close()}/>
+  </form>
 }
 
-pub view CostEditor(trip: Heading, listed: ListedCost, on.close) {
+view EditingForm(trip: Heading, listed: ListedCost, on.close) {
   var draft = Draft.of(listed.cost.booking)
 
-  <dialog.Dialog aria-label="Edit cost" on.close={on.close()}>
-    <form
-      edits={edit @draft}
-      key={listed.cost.id}
-      on.submit={
-        await Server.costs.change(trip.id, listed.cost.id, form)
-        on.close()
-      }
-    >
-      <h2>"Edit cost"</h2>
-      <BookingFields trip={trip} booking={edit @draft} is_locked={listed.is_locked}/>
-      <footer>
-        <button type="button" on.click={on.close()}>"Cancel"</button>
-        <button class="primary">"Save"</button>
-      </footer>
-    </form>
-  </dialog.Dialog>
+  <form
+    edits={edit @draft}
+    key={listed.cost.id}
+    on.submit={
+      await Server.costs.change(trip.id, listed.cost.id, form)
+      on.close()
+    }
+  >
+    <FormBody trip={trip} listed={listed} booking={edit @draft} on.close={on.close()}/>
+  </form>
 }
 
-view BookingFields(trip: Heading, edit booking: Draft<Booking>, is_locked: Bool) {
+view FormBody(trip: Heading, listed: ListedCost?, edit booking: Draft<Booking>, on.close) {
+  live is_locked = listed?.is_locked == true
+
+  <h2>{title_for(listed)}</h2>
   <Field label="What it's for" value={edit @booking.title} required/>
   <div class="pair">
     <Field
@@ -61,7 +66,7 @@ view BookingFields(trip: Heading, edit booking: Draft<Booking>, is_locked: Bool)
     />
     <label>
       "That's the price for"
-      <select value={edit @booking.pricing} disabled={is_locked}>
+      <select value={edit @booking.pricing} disabled={@is_locked}>
         <option value="group">"The whole group"</option>
         <option value="per_person">"Each person"</option>
       </select>
@@ -71,10 +76,10 @@ view BookingFields(trip: Heading, edit booking: Draft<Booking>, is_locked: Bool)
     label="Last day to cancel"
     type="date"
     value={edit @booking.last_day}
-    disabled={is_locked}
+    disabled={@is_locked}
     required
   />
-  if is_locked {
+  if @is_locked {
     <p class="alert">
       "This is locked in. You can lower it, but you can't raise it again afterward."
     </p>
@@ -83,4 +88,10 @@ view BookingFields(trip: Heading, edit booking: Draft<Booking>, is_locked: Bool)
       "That day has passed, so everyone who's going is held to this at once."
     </p>
   }
+  <footer>
+    <button type="button" on.click={on.close()}>"Cancel"</button>
+    <button class="primary">
+      if listed is none { "Add cost" } else { "Save" }
+    </button>
+  </footer>
 }

@@ -8,7 +8,7 @@ import ../../share/names { isolated }
 import ../../src/cost { Cost }
 import ../../src/costs { ListedCost }
 import ../../src/trips { Heading }
-import ./cost_forms { CostEditor, NewCost }
+import ./cost_forms { CostDialog }
 import ./words { money, short_date, zone_label }
 
 pub view CostList(trip: Heading, listed: List<ListedCost>) {
@@ -39,7 +39,9 @@ pub view CostList(trip: Heading, listed: List<ListedCost>) {
     } else {
       <CostTable trip={trip} listed={listed}/>
     }
-    if @is_adding { <NewCost trip={trip} on.close={@is_adding = false}/> }
+    if @is_adding {
+      <CostDialog trip={trip} listed={none} on.close={@is_adding = false}/>
+    }
   </section>
 }
 
@@ -63,7 +65,7 @@ pub view CostTable(trip: Heading, listed: List<ListedCost>) {
     "A cost locks in when its last day ends, at midnight {zone_label(trip.zone)} time."
   </small>
   if listed.first_where(row => @edited_id == row.cost.id) is some(row) {
-    <CostEditor trip={trip} listed={row} on.close={@edited_id = none}/>
+    <CostDialog trip={trip} listed={row} on.close={@edited_id = none}/>
   }
 }
 
