@@ -1,13 +1,14 @@
 // The names that a trip shows for its people. They aren't saved, and yet they never change, since
 // `State.rules` only lets a trip's list of people grow at its end, and lets no account be renamed.
 import unicode
+import ../share/names { key_of }
 import ./account
 import ./event { Guest }
 import ./state { State }
 
 // `names` is by user id.
 pub type Roster { names: Map<Text, Text> }
-  // No two people are shown under the same name.
+  // Rule 12: no two people are shown under the same name.
   claim are_distinct(@names)
 
 // `people` is everyone who has ever joined the trip, in the order in which they first did.
@@ -49,15 +50,4 @@ spec fn are_distinct(names: Map<Text, Text>) -> Bool {
   every one, name in names {
     every other, other_name in names { one == other or key_of(name) != key_of(other_name) }
   }
-}
-
-// This ignores case and outer spaces, and what a browser wouldn't draw: an invisible character, or
-// a second space between words.
-fn key_of(name: Str) -> Text {
-  var visible = ""
-  for character in name.chars {
-    if not unicode.is_default_ignorable(character) { visible.push_char(character) }
-  }
-
-  unicode.name_key(unicode.words(visible).join(" "))
 }
