@@ -78,7 +78,7 @@ pub fn needs_approval(db: State, id: Str, trip: Trip, user_id: Str) -> Bool {
 
 // Each guest who has asked for a place, oldest first, with their email address.
 pub fn requests(db: State, user_id: Str, id: Str) -> List<(Text, Text, Status)> {
-  // Only a trip's organizer is given an address, and only from a request for that trip.
+  // Rule 14: only a trip's organizer is given an address, and only from a request for that trip.
   claim if succeeds {
     every (guest, address, _) in result {
       db.saved_trip(id)?.organizer == user_id and db.saved_address(id, guest) == address

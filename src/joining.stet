@@ -50,7 +50,7 @@ export query invitation(user: User, now: Now, db: State, id: Text, code: Text) -
 export mutation join(edit db: State, edit tx: Tx, id: Text, code: Text, seen: Seen<Terms>) {
   claim if succeeds { db.is_fair_save(old db, id, tx) }
 
-  // Nobody joins unless they then have exactly the terms that they confirmed.
+  // Rule 4: nobody joins unless they then have exactly the terms that they confirmed.
   claim if succeeds {
     db.saved_trip(id) is some(saved)
       and day_in(saved.zone, tx.now) is some(day)

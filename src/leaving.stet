@@ -67,7 +67,7 @@ export query outlook(user: User, now: Now, db: State, id: Text) -> Position? {
 export mutation leave(edit db: State, edit tx: Tx, id: Text, seen_price: Seen<Cents>) {
   claim if succeeds { db.is_fair_save(old db, id, tx) }
 
-  // Nobody leaves unless they then owe exactly the price that they confirmed.
+  // Rule 4: nobody leaves unless they then owe exactly the price that they confirmed.
   claim if succeeds {
     db.saved_trip(id) is some(saved)
       and not saved.sheet.is_going(tx.user_id)

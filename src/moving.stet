@@ -37,9 +37,11 @@ export query preview(user: User, now: Now, db: State, id: Text, starts: time.Dat
 // This takes a day, and not a number of days, so a second screen can't move the trip twice.
 export mutation move(edit db: State, edit tx: Tx, id: Text, starts: time.Date) {
   claim if succeeds { identical(db, old db) or db.is_fair_save(old db, id, tx) }
+
+  // Rule 22.
   claim if fails { identical(db, old db) }
 
-  // Only dates change, and `redating_changes_no_balance` says what follows from that.
+  // Rule 21: only dates change, and `redating_changes_no_balance` says what follows from that.
   claim identical(db.payments, old db.payments)
   claim if succeeds {
     (old db).saved_trip(id) is some(was)

@@ -64,7 +64,7 @@ export mutation record(
   receiver: Text,
   amount: Amount,
 ) {
-  // No payment changes anyone's share, price of leaving or turn in line.
+  // Rule 17: no payment changes anyone's share, price of leaving or turn in line.
   claim identical(db.trips, old db.trips)
 
   trip = access.joined_trip(db, tx.user_id, id)

@@ -22,7 +22,7 @@ export query list(user: User, db: State, id: Text) -> List<ListedRequest> {
 }
 
 export mutation ask(edit db: State, edit tx: Tx, id: Text, code: Text) {
-  // Asking changes nobody's share, opens no more of the trip, and adds no line of history.
+  // Rule 13: asking changes nobody's share. It opens no more of the trip, and adds no history.
   claim identical(db.trips, old db.trips) and identical(db.events, old db.events)
 
   // Asking again changes nothing.
@@ -54,7 +54,7 @@ export mutation ask(edit db: State, edit tx: Tx, id: Text, code: Text) {
 export mutation answer(edit db: State, edit tx: Tx, id: Text, guest: Text, is_approved: Bool) {
   claim if succeeds { identical(db, old db) or db.is_fair_save(old db, id, tx) }
 
-  // An answer changes nobody's share, and holds no place.
+  // Rule 13: an answer changes nobody's share, and holds no place.
   claim every trip_id: Text {
     identical(db.saved_trip(trip_id), (old db).saved_trip(trip_id))
   }

@@ -75,7 +75,7 @@ pub proof fn counted_once(people: [Text], one: Str, amount: Int) {
   if people.size > 0 { counted_once(people[..people.size - 1], one, amount) }
 }
 
-// On any trip, no cent is lost or charged twice, since at least the organizer pays for each cost.
+// Rule 6: no cent is lost or charged twice, since at least the organizer pays for each cost.
 pub proof fn every_cost_is_covered(trip: Trip, cost: Cost) {
   spec amount = cost.booking.amount.units
   claim trip.sheet.payer_count(cost) > 0
